@@ -1,0 +1,102 @@
+// Splits a text into letters, where a group that the teachers have declared counts as one.
+import unicode
+
+// `key` is what letters are compared by. It ignores capitals and the shape of an apostrophe.
+pub data Letter { written: Text, key: Text }
+
+data Span { from: Size, to: Size } where from < to
+
+const apostrophes: List<Text> = ["'", "’", "‘", "ʼ", "´", "`"]
+
+pub const usual_groups: List<Text> = [
+  "ch", "chh", "ch'", "kh", "k'", "ll", "ph", "p'", "qh", "q'", "sh", "th", "t'",
+]
+
+pub fn key_of(written: Str) -> Text {
+  var key = unicode.nfc(unicode.lower(written))
+  for apostrophe in apostrophes {
+    if key.contains(apostrophe) { key = key.replace(apostrophe, "'") }
+  }
+
+  key
+}
+
+pub fn written_text(letters: [Letter]) -> Text { letters.map(letter => letter.written).join("") }
+
+pub fn key_text(letters: [Letter]) -> Text { letters.map(letter => letter.key).join("") }
+
+// A group is a letter followed by at least one more letter or apostrophe.
+pub fn is_group(key: Str) -> Bool {
+  parts = characters(key)
+  parts.size >= 2 and is_alphabetic(parts[0]) and parts.all(it => it == "'" or is_alphabetic(it))
+}
+
+pub fn is_alphabetic(key: Str) -> Bool {
+  for char in key.chars { return unicode.is_letter(char) }
+  false
+}
+
+pub fn split_letters(text: Str, groups: [Text]) -> List<Letter> {
+  written = characters(text)
+  keys = written.map(character => key_of(character))
+  letter_spans(keys, groups.map(group => characters(key_of(group)))).map(span => Letter {
+    written: written[span.from..span.to].join(""),
+    key: keys[span.from..span.to].join(""),
+  })
+}
+
+fn characters(text: Str) -> List<Text> {
+  var found = List<Text>()
+  for character in unicode.graphemes(text) { found.push(character) }
+  found
+}
+
+spec fn stands_at(keys: [Text], at: Int, group: [Text]) -> Bool {
+  0 <= at and at + group.size <= keys.size and keys[at..at + group.size] == group
+}
+
+// Reads from the left, so with both "ch" and "hu" declared, "chu" is "ch" and then "u".
+fn letter_spans(keys: [Text], groups: [List<Text>]) -> List<Span> {
+  // The letters cover the text, in order, with no hole and no overlap.
+  claim if result.is_empty() {
+    keys.is_empty()
+  } else {
+    result[0].from == 0 and result[result.size - 1].to == keys.size
+  }
+
+  claim every i in 1..result.size { result[i - 1].to == result[i].from }
+
+  // No letter stops partway through a group that begins where it does.
+  claim every span in result {
+    every group in groups {
+      if stands_at(keys, span.from, group) { span.from + group.size <= span.to }
+    }
+  }
+
+  // Characters are joined only where they spell a group.
+  claim every span in result {
+    span.to == span.from + 1 or any group in groups {
+      stands_at(keys, span.from, group) and span.to == span.from + group.size
+    }
+  }
+
+  var spans = List<Span>(), from: Size = 0
+  while from < keys.size {
+    to = from + letter_size(keys, from, groups)
+    spans.push(Span { from, to })
+    from = to
+  }
+
+  spans
+}
+
+fn letter_size(keys: [Text], at: Size, groups: [List<Text>]) -> Size {
+  var size: Size = 1
+  for group in groups {
+    if size < group.size <= keys.size - at and keys[at..at + group.size] == group {
+      size = group.size
+    }
+  }
+
+  size
+}
