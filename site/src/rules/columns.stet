@@ -63,6 +63,9 @@ pub fn sounds_of(letters: [Letter]) -> List<Sound> {
   letters.map(letter => Sound { key: letter.key, family: family(letter.key) })
 }
 
+// A rough shape of a word, which most of its spellings share.
+pub fn outline(sounds: [Sound]) -> List<Int> { sounds.map(sound => Int(sound.family)) }
+
 fn Sound.is_vowel(self) -> Bool { @family is :open_vowel | :front_vowel | :back_vowel }
 
 fn exchange_cost(a: Sound, b: Sound) -> Int {

@@ -36,6 +36,11 @@ pub fn is_alphabetic(key: Str) -> Bool {
   false
 }
 
+pub fn is_capitalized(written: Str) -> Bool {
+  for char in written.chars { return unicode.is_upper(char) }
+  false
+}
+
 pub fn split_letters(text: Str, groups: [Text]) -> List<Letter> {
   written = characters(text)
   keys = written.map(character => key_of(character))

@@ -1,0 +1,98 @@
+// Cuts two versions of a story into pairs of stretches that correspond.
+import ./alignment { cut_both }
+import ./columns { Column, align_letters, differs, distance, sounds_of }
+import ./letters { Letter, is_capitalized }
+import ./matching { longest_word, match_words }
+import ./sides { Both, Side }
+import ./tokens { Token }
+
+// A pair is a word in its two spellings, or the punctuation between words, or a stretch where the
+// versions have different words. Only the first kind has columns.
+pub data Pair { tokens: Both<List<Token>>, columns: List<Column> }
+
+// What a run of differing columns may cost. "qhuwi" for "ccohue" is under it, and "irqi" for "wawa"
+// is over it, however many suffixes the two share.
+const costliest_run = 40
+
+pub fn pair_up(tokens: Both<List<Token>>) -> List<Pair> {
+  claim result.flat_map(pair => pair.tokens.a) == tokens.a
+  claim result.flat_map(pair => pair.tokens.b) == tokens.b
+
+  matches = sure_matches(tokens)
+  starts = Set.of(matches)
+  parts = cut_both(tokens.a, tokens.b, cuts_around(tokens, matches))
+  var pairs = List<Pair>(), at = Both<Int> { a: 0, b: 0 }
+  for done, part in parts {
+    invariant pairs.flat_map(pair => pair.tokens.a) == parts[..done].flat_map(it => it.a)
+    invariant pairs.flat_map(pair => pair.tokens.b) == parts[..done].flat_map(it => it.b)
+
+    columns = if starts.has(at) { align_letters(part.a[0].letters, part.b[0].letters) } else { [] }
+    at = Both { a: at.a + part.a.size, b: at.b + part.b.size }
+    pairs.push(Pair { tokens: part, columns })
+  }
+
+  pairs
+}
+
+fn cuts_around(tokens: Both<List<Token>>, matches: [Both<Int>]) -> List<Both<Int>> {
+  var cuts = List<Both<Int>>(), from = Both<Int> { a: 0, b: 0 }
+  for at in matches {
+    cuts += cuts_between(tokens, from, at)
+    from = Both { a: at.a + 1, b: at.b + 1 }
+    cuts.extend([at, from])
+  }
+
+  cuts + cuts_between(tokens, from, Both { a: tokens.a.size, b: tokens.b.size })
+}
+
+// If both versions have words between two matches, the punctuation at each end is cut off, so that
+// choosing the words leaves it alone. Words that only one version has come and go with theirs.
+fn cuts_between(tokens: Both<List<Token>>, from: Both<Int>, to: Both<Int>) -> List<Both<Int>> {
+  (a_from, a_to) = word_bounds(tokens.a[from.a..to.a]) else return []
+  (b_from, b_to) = word_bounds(tokens.b[from.b..to.b]) else return []
+  [Both { a: from.a + a_from, b: from.b + b_from }, Both { a: from.a + a_to, b: from.b + b_to }]
+}
+
+fn word_bounds(tokens: [Token]) -> (Int, Int)? {
+  (try tokens.find_where(it => it.is_word), (try tokens.find_last_where(it => it.is_word)) + 1)
+}
+
+// Leaves out the matches that are better discussed as different words.
+fn sure_matches(tokens: Both<List<Token>>) -> List<Both<Int>> {
+  matches = match_words(tokens)
+  matched = Both { a: Set.of(matches.map(at => at.a)), b: Set.of(matches.map(at => at.b)) }
+  matches.filter(at => {
+    not has_another_root(tokens.a[at.a], tokens.b[at.b]) and not Side.all.any(side => {
+      partner = tokens.get(side.other())[at.get(side.other())]
+      goes_with_neighbor(tokens.get(side), at.get(side), partner, matched.get(side))
+    })
+  })
+}
+
+fn has_another_root(a: Token, b: Token) -> Bool {
+  if a.key == b.key { return false }
+  var run = 0
+  for column in align_letters(a.letters, b.letters) {
+    run = if differs(column) { run + letters_apart(column.a, column.b) } else { 0 }
+    if run > costliest_run { return true }
+  }
+
+  false
+}
+
+// Whether a word has to be chosen together with an unmatched word beside it. That's so if the other
+// version joins the two, as "wasimanta" does "wasi manta", or if the capital moves between them.
+fn goes_with_neighbor(tokens: [Token], at: Int, partner: Token, matched: Set<Int>) -> Bool {
+  word = tokens[at]
+
+  // Words and gaps alternate, so a word's neighbors are two tokens away.
+  [at - 2, at + 2].any(beside => {
+    neighbor = tokens.get(beside) else return false
+    if matched.has(beside) or neighbor.letters.size > longest_word { return false }
+    if beside < at and is_capitalized(word.text) != is_capitalized(partner.text) { return true }
+    joined = sounds_of(tokens[min(at, beside)].letters) + sounds_of(tokens[max(at, beside)].letters)
+    distance(joined, sounds_of(partner.letters)) < letters_apart(word.letters, partner.letters)
+  })
+}
+
+fn letters_apart(a: [Letter], b: [Letter]) -> Int { distance(sounds_of(a), sounds_of(b)) }

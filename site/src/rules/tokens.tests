@@ -1,0 +1,15 @@
+import ./letters { usual_groups }
+
+test "words are told from punctuation" {
+  tokens = split_tokens("—¿Pitaq, ñañay?\n", usual_groups)
+  expect tokens.map(token => token.text) == ["—¿", "Pitaq", ", ", "ñañay", "?\n"]
+  expect phrase_of(tokens) == "Pitaq ñañay"
+}
+
+test "an apostrophe inside a word is part of it, even with no groups" {
+  expect phrase_of(split_tokens("'t’anta' nin", [])) == "t’anta nin"
+}
+
+test "the tokens add up to the text" (text: Text) {
+  expect text_of(split_tokens(text, usual_groups)) == text
+}
