@@ -1,0 +1,87 @@
+import ./columns { align_letters }
+import ./letters { split_letters, usual_groups }
+import ./sides { Both, Side }
+
+// Reads words such as "atuq/atoq", or just "mayu" for one that both versions spell alike.
+fn aligned(list: Str) -> List<AlignedWord> {
+  list.split(' ').list().map(entry => {
+    (a, other) = entry.cut('/')
+    b = other else a
+    columns = align_letters(split_letters(a, usual_groups), split_letters(b, usual_groups))
+    AlignedWord { forms: Both { a, b }, columns, times: 1 }
+  })
+}
+
+// Describes each pattern, and then lists its counterexamples.
+fn patterns_in(list: Str) -> List<Text> {
+  words = aligned(list)
+  find_patterns(words).map(pattern => {
+    neighbors = pattern.neighbors.map(it => Text("{it.place.name} {it.letter}".trim())).join(", ")
+    against = pattern.counterexamples.map(it => " {words[it.word].forms.a}").join("")
+    "{pattern.forms.a}/{pattern.forms.b} ({neighbors}){against}"
+  })
+}
+
+test "a substitution in one word is no pattern, even if it's there twice" {
+  expect patterns_in("sunqu/sonqo mayu").is_empty()
+}
+
+test "the neighbors of a substitution are found" {
+  expect patterns_in("qucha/qocha q'uñi/q'oñi atuq/atoq yuq/yoq mayu tuta puñuy muchay")
+    == ["u/o (after q, after q', before q)"]
+}
+
+test "a neighbor may be one letter away, or the edge of the word" {
+  expect patterns_in("urqa/orqa sunqa/sonqa urpi suni uma") == ["u/o (two_before q)"]
+  expect patterns_in("kanchik/kanchis rinchik/rinchis tika") == ["k/s (at_end)"]
+}
+
+test "a substitution that always happens needs no neighbors" {
+  expect patterns_in("wasi/huasi wawa/huahua wira/huira") == ["w/hu ()"]
+}
+
+test "each kind of counterexample is listed" {
+  examples = "qucha/qocha quri/qori quy/qoy qusa/qosa quwi/qowi qupa/qopa mayu tuta runa kuka"
+  expect patterns_in("{examples} quispe qolla qula/qala qoya/quya kusa/kosa")
+    == ["u/o (after q) quispe qolla qula qoya kusa"]
+}
+
+test "two patterns of one letter are told apart by their neighbors" {
+  expect patterns_in("kay/cay kan/can killa/quilla kiru/quiru")
+    == ["k/c (before a)", "k/qu (before i)"]
+}
+
+test "an added letter is a pattern only if it has a place" {
+  expect patterns_in("huk/uk hatun/atun ama") == ["h/ (at_start) ama"]
+  expect patterns_in("huk/uk mayah/maya").is_empty()
+}
+
+test "a letter inside a declared group is no counterexample" {
+  expect patterns_in("huk/juk hatun/jatun chay phuyu") == ["h/j ()"]
+}
+
+type Sample = a | u | o | h | w | q
+
+fn spelled(letters: [Sample]) -> Text { letters.map(it => it.name).join("") }
+
+test "every run of columns that spells a form is a site" (a: List<Sample>, b: List<Sample>) {
+  columns = aligned("{spelled(a)}/{spelled(b)}")[0].columns.map(forms_of)
+  forms = each(Forms { a: "u", b: "o" }, Forms { a: "w", b: "hu" })
+  var expected = Set<(Int, Int)>()
+  for side in Side.all {
+    for from in 0..columns.size {
+      for to in from + 1..=columns.size {
+        run = columns[from..to].map(column => column.get(side))
+        is_tight = not run[0].is_empty() and not run[run.size - 1].is_empty()
+        other = columns[from..to].map(column => column.get(side.other())).join("")
+        is_reversed = side == :a and run.join("") == forms.b and other == forms.a
+        if is_tight and (run.join("") == forms.get(side) or is_reversed) {
+          expected.add((from, to))
+        }
+      }
+    }
+  }
+
+  expect find_sites(columns, forms).map(site => (Int(site.from), Int(site.to))).sorted()
+    == expected.keys().sorted()
+}
