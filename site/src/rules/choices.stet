@@ -1,0 +1,64 @@
+// What the teachers have decided. Nothing else can make the text differ from its starting version.
+import json { Json }
+import ./letters { key_of }
+import ./sides { Forms, Side }
+import ./tokens { Token }
+
+// Of two forms, the one that was chosen.
+pub data Ruling { forms: Forms, side: Side }
+pub Ruling is Json
+
+pub fn Ruling.chosen(self) -> Str { @forms.get(@side) }
+
+pub fn Ruling.replaced(self) -> Str { @forms.get(@side.other()) }
+
+// Carries a pattern's ruling over to a word in which the two versions don't show the pattern.
+pub data Extension { ruling: Ruling, word: Text }
+pub Extension is Json
+
+pub data Choices {
+  // The version that the text starts from, and takes its punctuation from.
+  base: Side = :a,
+  patterns: List<Ruling> = [],
+  words: List<Ruling> = [],
+  extensions: List<Extension> = [],
+  // Each exempt word's key, with the word as it was entered.
+  exempt: Map<Text, Text> = Map(),
+}
+
+pub Choices is Json
+
+pub fn side_chosen(rulings: [Ruling], forms: Forms) -> Side? {
+  rulings.first_where(ruling => ruling.forms == forms)?.side
+}
+
+// With no side, the question is open again.
+pub fn choose(edit rulings: List<Ruling>, forms: Forms, side: Side?) {
+  claim every ruling: Ruling {
+    rulings.has(ruling)
+      == if ruling.forms == forms { side == ruling.side } else { (old rulings).has(ruling) }
+  }
+
+  rulings.retain(ruling => ruling.forms != forms)
+  if side is some(chosen) { rulings.push(Ruling { forms, side: chosen }) }
+}
+
+// Quechua adds suffixes to names, so an entry that ends in a hyphen covers every word that begins
+// with it. "Qosqo-" covers "Qosqo" and "Qosqopi".
+fn covers(entry: Str, key: Str) -> Bool {
+  entry == key or (entry.strip_suffix("-") is some(stem) and key.starts_with(stem))
+}
+
+pub fn Choices.is_exempt(self, token: Token) -> Bool {
+  claim if @exempt.has(token.key) { result }
+  claim if @exempt.is_empty() { not result }
+
+  @exempt.any((entry, _) => covers(entry, token.key))
+}
+
+pub fn Choices.add_exempt(edit self, word: Str) { @exempt[key_of(word)] = word }
+
+// Removes every entry that covers the word.
+pub fn Choices.remove_exempt(edit self, word: Token) {
+  @exempt.retain((entry, _) => not covers(entry, word.key))
+}

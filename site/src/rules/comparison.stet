@@ -1,0 +1,105 @@
+// Compares two versions of a story. The result depends on no choice, so it holds still while the
+// teachers make them.
+import ./columns { Column, differs }
+import ./offers { Offer, find_occurrences, offers_alone, offers_in, pattern_at }
+import ./pairs { Pair, pair_up }
+import ./patterns { AlignedWord, Pattern, find_patterns }
+import ./sides { Both, Forms }
+import ./tokens { Token, split_tokens }
+
+// `same` covers punctuation and capitals too. A `spelling` differs only by patterns.
+pub type Kind = same | spelling | word_difference
+
+pub data Passage {
+  tokens: Both<List<Token>>,
+  forms: Forms,
+  kind: Kind,
+  // These are empty unless the passage is one word in its two spellings.
+  columns: List<Column>,
+  // The columns that differ, though no pattern accounts for them.
+  unexplained: List<Int>,
+  offers: Both<List<Offer>>,
+}
+
+// A word difference is decided once, for all the passages that have it.
+pub data WordDifference { key forms: Forms, passages: List<Int> }
+
+pub data Comparison {
+  passages: List<Passage>,
+  words: List<AlignedWord>,
+  patterns: List<Pattern>,
+  differences: List<WordDifference>,
+}
+
+pub fn compare(texts: Both<Text>, groups: [Text]) -> Comparison {
+  pairs = pair_up(texts.map(text => split_tokens(text, groups)))
+  words = aligned_words(pairs)
+  patterns = find_patterns(words)
+  passages = pairs.map(pair => {
+    if pair.columns.is_empty() {
+      unaligned_passage(pair, patterns)
+    } else {
+      aligned_passage(pair, patterns)
+    }
+  })
+
+  differences = word_differences(passages)
+  Comparison { passages, words, patterns, differences }
+}
+
+pub fn Passage.has_words(self) -> Bool { not (@forms.a.is_empty() and @forms.b.is_empty()) }
+
+pub fn Comparison.count(self, kind: Kind) -> Int {
+  @passages.count(passage => passage.kind == kind and passage.has_words())
+}
+
+fn keys_of(pair: Pair) -> Forms {
+  pair.tokens.map(tokens => tokens.filter(it => it.is_word).map(word => word.key).join(" "))
+}
+
+fn aligned_words(pairs: [Pair]) -> List<AlignedWord> {
+  var words = Map<Forms, AlignedWord>()
+  for pair in pairs {
+    if pair.columns.is_empty() { continue }
+    forms = keys_of(pair)
+    words.get_or_insert(forms, AlignedWord { forms, columns: pair.columns, times: 0 }).times += 1
+  }
+
+  words.values()
+}
+
+fn aligned_passage(pair: Pair, patterns: [Pattern]) -> Passage {
+  (forms, columns) = (keys_of(pair), pair.columns)
+  occurrences = find_occurrences(columns, patterns)
+  var unexplained = List<Int>()
+  for at, column in columns {
+    if differs(column) and pattern_at(occurrences, at) is none { unexplained.push(at) }
+  }
+
+  kind: Kind = if forms.a == forms.b {
+    :same
+  } else if unexplained.is_empty() {
+    :spelling
+  } else {
+    :word_difference
+  }
+
+  offers = Both { a: offers_in(columns, occurrences, :a), b: offers_in(columns, occurrences, :b) }
+  Passage { tokens: pair.tokens, forms, kind, columns, unexplained, offers }
+}
+
+fn unaligned_passage(pair: Pair, patterns: [Pattern]) -> Passage {
+  forms = keys_of(pair)
+  kind: Kind = if forms.a == forms.b { :same } else { :word_difference }
+  offers = pair.tokens.map(tokens => offers_alone(tokens, patterns))
+  Passage { tokens: pair.tokens, forms, kind, columns: [], unexplained: [], offers }
+}
+
+fn word_differences(passages: [Passage]) -> List<WordDifference> {
+  var found = Map<Forms, List<Int>>()
+  for at, passage in passages {
+    if passage.kind == :word_difference { found.get_or_insert(passage.forms, []).push(at) }
+  }
+
+  found.map((forms, places) => WordDifference { forms, passages: places })
+}

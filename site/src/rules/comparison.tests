@@ -1,0 +1,46 @@
+import ./letters { usual_groups }
+import ./samples
+
+fn compared(a: Str, b: Str) -> Comparison { compare(Both { a, b }, usual_groups) }
+
+fn listed(forms: [Forms]) -> List<Text> { forms.map(it => "{it.a}/{it.b}") }
+
+test "a difference that no pattern accounts for is a word difference" {
+  found = compared("Qucha, quri, mayu, qullqi irqi.", "Qocha qori Mayu qolqi wawa")
+  expect listed(found.patterns.map(it => it.forms)) == ["u/o"]
+  expect listed(found.differences.map(it => it.forms)) == ["qullqi/qolqi", "irqi/wawa"]
+  expect Kind.all.map(kind => found.count(kind)) == [1, 2, 2]
+  expect found.passages[found.differences[0].passages[0]].unexplained == [2]
+}
+
+test "a substitution away from its neighbors is a counterexample, and no word difference" {
+  found = compared("qucha quri tumi tuta muna", "qocha qori tomi tuta muna")
+  expect found.patterns[0].counterexamples.map(it => found.words[it.word].forms.b) == ["tomi"]
+  expect found.differences.is_empty()
+}
+
+test "a word that differs twice is one difference, and makes no pattern" {
+  found = compared("qucha mayu qucha", "qocha mayu qocha")
+  expect found.patterns.is_empty()
+  expect found.differences.map(it => it.passages) == [[0, 4]]
+}
+
+test "the first sample has the patterns that a reader would find" {
+  found = compare(samples.fox_and_condor, usual_groups)
+  expect listed(found.patterns.map(it => it.forms)) == ["u/o", "k/s", "i/e", "p/q"]
+}
+
+test "the second sample has the patterns that a reader would find" {
+  found = compare(samples.mouse_and_moon, usual_groups)
+  expect listed(found.patterns.map(it => it.forms)).sorted()
+    == ["h/j", "k/c", "k/qu", "q/cc", "u/o", "w/hu"]
+}
+
+test "swapping the versions finds the same patterns, mirrored" {
+  texts = each(samples.fox_and_condor, samples.mouse_and_moon)
+  straight = compared(texts.a, texts.b).patterns
+    .map(it => (it.forms.a, it.forms.b, it.neighbors, it.counterexamples.size))
+  swapped = compared(texts.b, texts.a).patterns
+    .map(it => (it.forms.b, it.forms.a, it.neighbors, it.counterexamples.size))
+  expect straight == swapped
+}
