@@ -5,7 +5,7 @@ import ./offers { Offer, find_occurrences, offers_alone, offers_in, pattern_at }
 import ./pairs { Pair, pair_up }
 import ./patterns { AlignedWord, Pattern, find_patterns }
 import ./sides { Both, Forms }
-import ./tokens { Token, split_tokens }
+import ./tokens { Token, apostrophe_in, split_tokens }
 
 // `same` covers punctuation and capitals too. A `spelling` differs only by patterns.
 pub type Kind = same | spelling | word_difference
@@ -29,10 +29,13 @@ pub data Comparison {
   words: List<AlignedWord>,
   patterns: List<Pattern>,
   differences: List<WordDifference>,
+  // The shape of apostrophe to give a new letter, for a text that starts from each version.
+  apostrophes: Both<Text>,
 }
 
 pub fn compare(texts: Both<Text>, groups: [Text]) -> Comparison {
-  pairs = pair_up(texts.map(text => split_tokens(text, groups)))
+  tokens = texts.map(text => split_tokens(text, groups))
+  pairs = pair_up(tokens)
   words = aligned_words(pairs)
   patterns = find_patterns(words)
   passages = pairs.map(pair => {
@@ -44,7 +47,9 @@ pub fn compare(texts: Both<Text>, groups: [Text]) -> Comparison {
   })
 
   differences = word_differences(passages)
-  Comparison { passages, words, patterns, differences }
+  used = tokens.map(it => apostrophe_in(it))
+  apostrophes = Both<Text> { a: used.a else used.b else "'", b: used.b else used.a else "'" }
+  Comparison { passages, words, patterns, differences, apostrophes }
 }
 
 pub fn Passage.has_words(self) -> Bool { not (@forms.a.is_empty() and @forms.b.is_empty()) }

@@ -6,7 +6,7 @@ pub data Letter { written: Text, key: Text }
 
 data Span { from: Size, to: Size } where from < to
 
-const apostrophes: List<Text> = ["'", "’", "‘", "ʼ", "´", "`"]
+pub const apostrophes: List<Text> = ["'", "’", "‘", "ʼ", "´", "`"]
 
 pub const usual_groups: List<Text> = [
   "ch", "chh", "ch'", "kh", "k'", "ll", "ph", "p'", "qh", "q'", "sh", "th", "t'",

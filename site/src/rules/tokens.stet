@@ -1,6 +1,6 @@
 // Splits a text into words and the gaps between them.
 import unicode
-import ./letters { Letter, key_text, split_letters, written_text }
+import ./letters { Letter, apostrophes, key_text, split_letters, written_text }
 
 pub data Token { letters: List<Letter>, is_word: Bool, text: Text, key: Text }
 
@@ -29,6 +29,12 @@ pub fn text_of(tokens: [Token]) -> Text { tokens.map(token => token.text).join("
 // Returns just the words, with a space between each two.
 pub fn phrase_of(tokens: [Token]) -> Text {
   tokens.filter(token => token.is_word).map(word => word.text).join(" ")
+}
+
+// Returns the first apostrophe that's in a word, in the shape that it was typed.
+pub fn apostrophe_in(tokens: [Token]) -> Text? {
+  word = try tokens.first_where(token => token.is_word and token.key.contains("'"))
+  apostrophes.first_where(apostrophe => word.text.contains(apostrophe))
 }
 
 // An apostrophe that no group has taken is part of a word only between two letters, since

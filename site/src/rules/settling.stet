@@ -1,0 +1,104 @@
+// Makes one text from a comparison and the teachers' choices.
+import ./choices { Choices, Extension, Ruling }
+import ./comparison { Comparison, Passage }
+import ./offers { Offer }
+import ./respelling { respell }
+import ./sides { Side }
+import ./tokens { Token }
+
+// A token of the shared text. `loose` has the offers that a chosen pattern would make here, if the
+// teachers carried it over to this word.
+pub data Settled { token: Token, text: Text, applied: List<Offer> = [], loose: List<Offer> = [] }
+
+// Returns the version whose words the shared text has in this passage.
+pub fn source_of(passage: Passage, choices: Choices) -> Side {
+  other = choices.base.other()
+  takes_other = not has_exempt(passage, choices.base, choices) and match passage.kind {
+    :same => false
+    :spelling => has_exempt(passage, other, choices)
+    :word_difference => choices.words.has(Ruling { forms: passage.forms, side: other })
+  }
+
+  if takes_other { other } else { choices.base }
+}
+
+pub fn has_exempt(passage: Passage, side: Side, choices: Choices) -> Bool {
+  passage.tokens.get(side).any(token => choices.is_exempt(token))
+}
+
+pub fn settle(passage: Passage, choices: Choices, apostrophe: Str) -> List<Settled> {
+  spec start = passage.tokens.get(choices.base)
+  spec other = passage.tokens.get(choices.base.other())
+
+  // The words are the starting version's, unless the other's were chosen or are exempt.
+  claim result.map(it => it.token) == start
+    or (result.map(it => it.token) == other
+      and (choices.words.has(Ruling { forms: passage.forms, side: choices.base.other() })
+        or other.any(token => choices.is_exempt(token))))
+
+  // A word is respelled only if one of its patterns has been decided against the way it's written.
+  claim every it in result {
+    it.text == it.token.text or any offer in it.applied { choices.patterns.has(offer.ruling) }
+  }
+
+  // An exempt word is never respelled, and one in the starting version is never replaced or
+  // dropped.
+  claim every it in result {
+    if choices.is_exempt(it.token) { it.text == it.token.text }
+  }
+
+  claim every at, token in start {
+    if choices.is_exempt(token) { at < result.size and result[at].text == token.text }
+  }
+
+  source = source_of(passage, choices)
+  tokens = passage.tokens.get(source)
+  List.filled_by(
+    tokens.size,
+    at => settle_token(tokens[at], at, passage.offers.get(source), choices, apostrophe),
+  )
+}
+
+fn settle_token(
+  token: Token,
+  at: Int,
+  offers: [Offer],
+  choices: Choices,
+  apostrophe: Str,
+) -> Settled {
+  claim result.token == token
+  claim if choices.is_exempt(token) or result.applied.is_empty() { result.text == token.text }
+
+  // Choosing a form changes the pattern's examples. Any other word takes a choice of its own.
+  claim every offer in result.applied {
+    choices.patterns.has(offer.ruling)
+      and (offer.is_example
+        or choices.extensions.has(Extension { ruling: offer.ruling, word: token.key }))
+  }
+
+  if choices.is_exempt(token) { return Settled { token, text: token.text } }
+  wanted = offers.filter(offer => offer.token == at and choices.patterns.has(offer.ruling))
+  applied = wanted.filter(offer => reaches(offer, token, choices))
+  loose = wanted.filter(offer => not reaches(offer, token, choices))
+  Settled { token, text: respell(token, applied, apostrophe), applied, loose }
+}
+
+fn reaches(offer: Offer, token: Token, choices: Choices) -> Bool {
+  offer.is_example or choices.extensions.has(Extension { ruling: offer.ruling, word: token.key })
+}
+
+// Returns the text that's copied and downloaded.
+pub fn shared_text(comparison: Comparison, choices: Choices) -> Text {
+  // With no choices, it's the starting version, to the letter.
+  claim if choices.patterns.is_empty() and choices.words.is_empty() and choices.exempt.is_empty() {
+    result
+      == comparison.passages
+        .flat_map(passage => passage.tokens.get(choices.base).map(token => token.text))
+        .join("")
+  }
+
+  apostrophe = comparison.apostrophes.get(choices.base)
+  comparison.passages
+    .flat_map(passage => settle(passage, choices, apostrophe).map(it => it.text))
+    .join("")
+}

@@ -1,0 +1,117 @@
+import ./comparison { compare }
+import ./letters { key_of, usual_groups }
+import ./sides { Both }
+import ./tokens { phrase_of, split_tokens }
+
+fn ruling(a: Str, b: Str, side: Side) -> Ruling { Ruling { forms: Both { a, b }, side } }
+
+fn shared(a: Str, b: Str, take choices: Choices, exempt: [Text] = []) -> Text {
+  var all = choices
+  for word in exempt { all.add_exempt(word) }
+  shared_text(compare(Both { a, b }, usual_groups), all)
+}
+
+const three = "Qusqu: qucha, QURI, qiru, qiwa, mayu, rumi."
+const five = "Qosqo qocha qori qero qewa mayu rumi"
+
+test "each pattern is chosen by itself, and capitals and punctuation are kept" {
+  expect shared(three, five, Choices { patterns: [ruling("u", "o", :b)] })
+    == "Qosqo: qocha, QORI, qiru, qiwa, mayu, rumi."
+  expect shared(three, five, Choices {
+    base: :b,
+    patterns: [ruling("u", "o", :b), ruling("i", "e", :a)],
+  }) == "Qosqo qocha qori qiro qiwa mayu rumi"
+}
+
+test "a counterexample changes only once the choice is carried over to it" {
+  o = ruling("u", "o", :b)
+  extensions: List<Extension> = [Extension { ruling: o, word: "qiru" }]
+  expect shared(three, five, Choices { patterns: [o], extensions }).contains("qiro,")
+  expect shared(three, five, Choices { extensions }) == three
+}
+
+test "an exempt spelling is in the text, whichever version it starts from" {
+  choices = Choices { base: each(Side.a, Side.b), patterns: [ruling("u", "o", :a)] }
+  (a, b) = ("Qusqu qucha Qusqupi", "Qosqo qocha Qosqopi")
+  expect shared(a, b, choices, exempt: ["qosqo"]) == "Qosqo qucha Qusqupi"
+  expect shared(a, b, choices, exempt: ["Qosqo-"]) == "Qosqo qucha Qosqopi"
+}
+
+test "a word choice can replace, add or drop words, but not an exempt one" {
+  words: List<Ruling> = [
+    ruling("irqi", "wawa", :b), ruling("", "ancha", :b), ruling("rosa", "", :b),
+  ]
+  (a, b) = ("Huk irqi, kusisqa. Hamuy, Rosa.", "Huk wawa kusisqa, ancha. Hamuy.")
+  expect shared(a, b, Choices { words }) == "Huk wawa, kusisqa, ancha. Hamuy."
+  expect shared(a, b, Choices { words }, exempt: ["Rosa", "irqi"])
+    == "Huk irqi, kusisqa, ancha. Hamuy, Rosa."
+}
+
+test "a word that's taken from the other version follows the chosen patterns" {
+  choices = Choices { patterns: [ruling("u", "o", :a)], words: [ruling("qullqi", "qolqi", :b)] }
+  expect shared("qucha qullqi", "qocha qolqi", choices) == "qucha qulqi"
+}
+
+test "a capital stays at the front when a letter is added or dropped there" {
+  (a, b) = ("Hatun HUK hamuy", "Atun UK amuy")
+  expect shared(a, b, Choices { patterns: [ruling("h", "", :b)] }) == b
+  expect shared(a, b, Choices { base: :b, patterns: [ruling("h", "", :a)] }) == a
+}
+
+test "a new letter gets the apostrophe that the text already uses" {
+  choices = Choices { patterns: [ruling("t", "t'", :b)] }
+  expect shared("Tanta tika q’ala", "t'anta t'ika q'ala", choices) == "T’anta t’ika q’ala"
+}
+
+test "a pattern that's carried over doesn't reach into a declared group" {
+  j = ruling("h", "j", :b)
+  choices = Choices { patterns: [j], extensions: [Extension { ruling: j, word: "hucha" }] }
+  expect shared("hatun hina hucha", "jatun jina hucha", choices) == "jatun jina jucha"
+}
+
+test "with no choices, any text is exactly its starting version" (a: Text, b: Text, base: Side) {
+  expect shared(a, b, Choices { base }) == if base == :a { a } else { b }
+}
+
+table Word | a: Str        | b: Str {
+  lake     | "qucha "      | "qocha "
+  gold     | "Quri, "      | "Ccori, "
+  yellow   | "q’illu "     | "q’ello "
+  fox      | "ATUQ. "      | "ATOQ. "
+  house    | "wasi "       | "huasi "
+  baby     | "Wawa\n"      | "Huahua\n"
+  big      | "Hatun "      | "Atun "
+  one      | "huk "        | "uk "
+  river    | "mayu "       | "mayu "
+  child    | "irqi "       | "warma "
+  very     | ""            | "ancha "
+  joined   | "wasi manta " | "huasimanta "
+}
+
+test "choosing one version throughout gives its words, from either start" (
+  story: List<Word>,
+  base: Side,
+  side: Side,
+) {
+  texts = Both { a: story.map(it => Text(it.a)).join(""), b: story.map(it => Text(it.b)).join("") }
+  found = compare(texts, usual_groups)
+  var choices = Choices {
+    base,
+    words: found.differences.map(it => Ruling { forms: it.forms, side }),
+  }
+
+  for pattern in found.patterns {
+    chosen = Ruling { forms: pattern.forms, side }
+    choices.patterns.push(chosen)
+    for stray in pattern.counterexamples.filter(it => it.site.found == pattern.forms) {
+      choices.extensions.push(Extension {
+        ruling: chosen,
+        word: found.words[stray.word].forms.get(side.other()),
+      })
+    }
+  }
+
+  expect words_in(shared_text(found, choices)) == words_in(texts.get(side))
+}
+
+fn words_in(text: Str) -> Text { key_of(phrase_of(split_tokens(text, usual_groups))) }
