@@ -1,0 +1,42 @@
+// Small pieces that several steps draw.
+import messages
+import ../rules/columns { Column, differs }
+import ../rules/letters { written_text }
+import ../rules/sides { Side }
+import ../rules/sites { Site }
+
+table Say               | text: Literal? {
+  version(letter: Text) | `Version {letter}`
+}
+
+Say is translated
+
+pub fn version_name(side: Side) -> Text { say(:version(side.letter)) }
+
+pub view SideTag(side: Side) {
+  <span class="side-tag side-{side.name}" aria-hidden="true">{side.letter}</span>
+}
+
+// Draws a word with version A above version B, and each letter in a tile of its own. With a
+// `focus`, only that site is marked.
+pub view Tiles(columns: List<Column>, focus: Site? = none) {
+  live spellings = Side.all.map(side => written_text(columns.flat_map(column => column.get(side))))
+
+  <span class="tiles" lang="qu" role="img" aria-label={@spellings.join(" / ")}>
+    for at, column in columns key at {
+      is_focus = focus is some(site) and site.from <= at < site.to
+      <span
+        class="tile"
+        class.differs={differs(column) and (focus is none or is_focus)}
+        class.focus={is_focus}
+      >
+        for side in Side.all {
+          letters = column.get(side)
+          <span class="side-{side.name}">
+            if letters.is_empty() { "·" } else { {written_text(letters)} }
+          </span>
+        }
+      </span>
+    }
+  </span>
+}

@@ -1,0 +1,148 @@
+// The first step, where the two versions are pasted and the letter groups are declared.
+import icons { Icon }
+import messages
+import uploads
+import widgets/combobox { MultiSelect, Option }
+import ../rules/columns { align_letters }
+import ../rules/letters { is_group, key_of, split_letters }
+import ../rules/samples
+import ../rules/sides { Both, Side }
+import ../workspace
+import ./parts { SideTag, Tiles, version_name }
+
+table Say                      | text: Literal? {
+  headline                     | `One Quechua story, two ways to write it`
+  pitch                        | `Paste both versions, and see them lined up letter by letter. Settle each spelling convention once, and save the discussion for the words that really differ. Neither spelling is wrong, and nothing changes until you choose.`
+  try_sample                   | `Try a sample:`
+  vowels_sample                | `Three or five vowels`
+  spanish_sample               | `Spanish-style letters`
+  paste_here                   | `Paste the story here, or drop a text file`
+  open_file                    | `Open a file`
+  open_file_for(version: Text) | `Open a file for {version}`
+  unreadable                   | `That file isn’t plain UTF-8 text. Open it in its own program, and paste the story here.`
+  groups                       | `Groups that count as one letter`
+  groups_hint                  | `These are never split. To add one, such as “hu” or “cc”, type it and press Enter.`
+  not_a_group(entry: Text)     | `“{entry}” wasn’t added. A group is a letter followed by more letters or an apostrophe.`
+  next_story                   | `Next story, same choices`
+  start_over                   | `Start over`
+  privacy                      | `Your work is saved in this browser, and is sent nowhere.`
+}
+
+Say is translated
+
+pub view TextsStep() {
+  <div class="stack step">
+    <Welcome/>
+    <div class="columns">
+      for side in Side.all { <StoryField side={side}/> }
+    </div>
+    <GroupsField/>
+    <div class="row">
+      <button
+        class="ghost"
+        disabled={not workspace.has_both_texts}
+        on.click={workspace.set_texts(Both { a: "", b: "" })}
+      >
+        {say(:next_story)}
+      </button>
+      <button class="ghost" disabled={workspace.is_fresh} on.click={workspace.start_over()}>
+        {say(:start_over)}
+      </button>
+      <small class="muted end">{say(:privacy)}</small>
+    </div>
+  </div>
+}
+
+view Welcome() {
+  live heart = align_letters(
+    split_letters("sunqucha", workspace.groups),
+    split_letters("sonqocha", workspace.groups),
+  )
+
+  <section class="welcome">
+    <div class="stack">
+      <h2>{say(:headline)}</h2>
+      <p class="lead">{say(:pitch)}</p>
+      // A sample is only offered while there's no story that it would replace.
+      if workspace.texts.a.is_blank() and workspace.texts.b.is_blank() {
+        <div class="row">
+          {say(:try_sample)}
+          <button on.click={workspace.set_texts(samples.fox_and_condor)}>
+            {say(:vowels_sample)}
+          </button>
+          <button on.click={workspace.set_texts(samples.mouse_and_moon)}>
+            {say(:spanish_sample)}
+          </button>
+        </div>
+      }
+    </div>
+    <div class="emblem"><Tiles columns={@heart}/></div>
+  </section>
+}
+
+view StoryField(side: Side) {
+  var is_unreadable = false
+
+  action open(files: List<File>) {
+    restart if running
+
+    text = await Files.read_text(files.first() else return)
+    @is_unreadable = text is none
+    if text is some(story) { workspace.set_text(side, story) }
+  }
+
+  <uploads.DropZone class="story side-{side.name}" on.files={open(value)}>
+    <div class="row">
+      <SideTag side={side}/>
+      <label for="story-{side.name}">{version_name(side)}</label>
+      <uploads.FileButton
+        class="ghost small end"
+        accept=".txt,text/plain"
+        multiple={false}
+        aria-label={say(:open_file_for(version_name(side)))}
+        on.files={open(value)}
+      >
+        <Icon name={icons.file_text}/>{say(:open_file)}
+      </uploads.FileButton>
+    </div>
+    <textarea
+      id="story-{side.name}"
+      lang="qu"
+      spellcheck="false"
+      placeholder={say(:paste_here)}
+      value={workspace.texts.get(side)}
+      on.input={
+        @is_unreadable = false
+        workspace.type_text(side, value)
+      }
+    ></textarea>
+    if @is_unreadable {
+      <p class="alert warning" role="alert">{say(:unreadable)}</p>
+    }
+  </uploads.DropZone>
+}
+
+view GroupsField() {
+  var refused: Text? = none
+
+  fn declare(entries: [Option]) {
+    keys = Set.of(entries.map(entry => key_of(entry.value))).keys()
+    @refused = keys.first_where(key => not is_group(key))
+    workspace.set_groups(keys.filter(key => is_group(key)))
+  }
+
+  <div class="stack groups">
+    <label for="groups">{say(:groups)}</label>
+    <MultiSelect
+      id="groups"
+      allows_custom={true}
+      options={[]}
+      chosen={workspace.groups.map(group => Option { value: group, label: group })}
+      on.change={declare(value)}
+    />
+    <small class="muted">{say(:groups_hint)}</small>
+    if @refused is some(entry) {
+      <p class="alert warning" role="alert">{say(:not_a_group(entry))}</p>
+    }
+  </div>
+}

@@ -1,0 +1,61 @@
+import test_tabs { css, open_tab, role }
+
+with test_tabs
+
+test "the texts outlast a reload" {
+  tab = open_tab("/")
+  tab.type("Version A", "qucha")
+  tab.type("Version B", "qocha")
+  tab.reload()
+  expect tab.value("Version A") == "qucha" and tab.value("Version B") == "qocha"
+}
+
+test "a sample fills both versions, and can't replace a story" {
+  tab = open_tab("/")
+  tab.click("Three or five vowels")
+  expect tab.value("Version B") == samples.fox_and_condor.b
+  expect not tab.is_visible("Three or five vowels")
+}
+
+test "starting over can be undone, and so can a burst of typing" {
+  tab = open_tab("/")
+  tab.type("Version A", "qu")
+  tab.type("Version A", "qucha")
+  tab.click("Start over")
+  expect tab.value("Version A") == ""
+  tab.click("Undo")
+  expect tab.value("Version A") == "qucha"
+  tab.click("Undo")
+  expect tab.value("Version A") == "" and tab.is_disabled("Undo")
+  tab.click("Redo")
+  expect tab.value("Version A") == "qucha"
+}
+
+test "two tabs share the work, and one can't undo the other's" {
+  (first, second) = (open_tab("/"), open_tab("/"))
+  first.type("Version A", "qucha")
+  second.type("Version B", "qocha")
+  expect first.value("Version B") == "qocha" and second.value("Version A") == "qucha"
+  expect first.is_disabled("Undo")
+}
+
+test "a dropped file is read, and one that isn't text changes nothing" {
+  tab = open_tab("/")
+  tab.add_file("story.txt", "text/plain", "ñawpa".bytes)
+  tab.add_file("story.doc", "application/msword", [0xd0, 0xcf, 0xff])
+  tab.drop_files("Version B", ["story.txt"])
+  tab.drop_files("Version B", ["story.doc"])
+  expect tab.value("Version B") == "ñawpa"
+  expect tab.has_text(role(:alert), "isn’t plain UTF-8 text")
+}
+
+test "a group is added once, and what isn't a group is refused" {
+  tab = open_tab("/")
+  for entry in ["HU", "CH’", "x"] {
+    tab.type("Groups that count as one letter", entry)
+    tab.press("enter")
+  }
+
+  expect tab.count(css(".chip")) == 14 and tab.is_visible("hu")
+  expect tab.has_text(role(:alert), "“x” wasn’t added")
+}

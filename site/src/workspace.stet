@@ -1,0 +1,74 @@
+// The page's state: the saved work, its undo history, and the comparison that follows from it.
+import json { Json }
+import storage
+import extra/undo
+import ./rules/choices { Choices }
+import ./rules/comparison { compare }
+import ./rules/letters { usual_groups }
+import ./rules/sides { Both, Side }
+
+data Work {
+  texts: Both<Text> = Both { a: "", b: "" },
+  groups: List<Text> = usual_groups,
+  choices: Choices = Choices {},
+}
+
+Work is Json
+
+var history = undo.History<Work>.new(max_steps: 200)
+
+// The text that was last typed in. A burst of typing is undone as one step.
+var typing_in: Side? = none
+
+live saved = storage.slot("work", Work {}, on.outside_change: forget_history())
+
+pub live texts = @saved.value.texts
+pub live groups = @saved.value.groups
+pub live chosen = @saved.value.choices
+pub live found = compare(@texts, @groups)
+pub live has_both_texts = not @texts.a.is_blank() and not @texts.b.is_blank()
+pub live is_fresh = @saved.value == Work {}
+pub live can_undo = @history.can_undo()
+pub live can_redo = @history.can_redo()
+
+pub fn type_text(side: Side, text: Str) {
+  if @typing_in != side { @history.record(@saved.value) }
+  @typing_in = side
+  @saved.change(work => work.texts.get(side) = text)
+}
+
+// The letter groups and the choices are kept, so that conventions carry over to the next story.
+pub fn set_texts(texts: Both<Text>) { change(work => work.texts = texts) }
+
+pub fn set_text(side: Side, text: Str) { change(work => work.texts.get(side) = text) }
+
+pub fn set_groups(groups: [Text]) { change(work => work.groups = groups) }
+
+pub fn start_over() { change(work => work = Work {}) }
+
+pub fn undo_step() {
+  var work = copy @saved.value
+  if @history.undo(edit work) { save(work) }
+}
+
+pub fn redo_step() {
+  var work = copy @saved.value
+  if @history.redo(edit work) { save(work) }
+}
+
+fn change(make_change: fn(edit Work)) {
+  var work = copy @saved.value
+  @history.change(edit work, make_change)
+  save(work)
+}
+
+fn save(work: Work) {
+  @typing_in = none
+  @saved.set(work)
+}
+
+// Otherwise Undo would erase what another tab has saved.
+fn forget_history() {
+  @typing_in = none
+  @history.clear()
+}
