@@ -13,3 +13,16 @@ header { display: flex; flex-wrap: wrap; align-items: center; justify-content: s
 main { padding-block: 0 4rem }
 h1 { display: flex; align-items: center; gap: .6rem; margin: 0; font-size: 1.2rem }
 .tools { --gap: .1rem }
+
+.steps { counter-reset: step; overflow-x: auto }
+.steps :global([role="tab"]) { flex: none }
+
+.steps :global([role="tab"])::before {
+  counter-increment: step;
+  content: counter(step) / "";
+  color: var(--primary-text);
+  font: 700 .85em var(--font-story);
+}
+
+#step { padding-top: .75rem; outline: none }
+footer { display: flex; justify-content: end; margin-top: 1.25rem }

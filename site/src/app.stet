@@ -1,18 +1,39 @@
 import icons { Icon }
 import messages
+import widgets/tabs
+import ./views/side_by_side { SideBySideStep }
 import ./views/texts { TextsStep }
 import ./workspace
 
-table Say | text: Literal? {
-  title   | `Two Spellings, One Reader`
-  undo    | `Undo`
-  redo    | `Redo`
+table Say          | text: Literal? {
+  title            | `Two Spellings, One Reader`
+  undo             | `Undo`
+  redo             | `Redo`
+  steps            | `Steps`
+  texts            | `Texts`
+  side_by_side     | `Side by side`
+  next(step: Text) | `Next: {step}`
+  needs_texts      | `There’s nothing to compare until both versions of the story are in.`
+  add_texts        | `Add the texts`
 }
 
 Say is translated
 
+table Step     | label: Say {
+  texts        | :texts
+  side_by_side | :side_by_side
+}
+
+var step = Step.texts
+
+fn go_to(next: Step) {
+  @step = next
+  Window.focus("step")
+  Window.scroll_to("top")
+}
+
 view Page() {
-  <div class="page">
+  <div class="page" id="top">
     <header>
       <h1><img src="/icon.svg" alt="" width="32" height="32"/>{say(:title)}</h1>
       <div class="row tools">
@@ -24,6 +45,40 @@ view Page() {
         </button>
       </div>
     </header>
-    <main><TextsStep/></main>
+    <main>
+      <tabs.Tabs
+        id="steps"
+        class="steps"
+        aria-label={say(:steps)}
+        items={Step.all}
+        selected={@step}
+        on.select={@step = value}
+      >
+        view label(tab) { {say(tab.label)} }
+      </tabs.Tabs>
+      <tabs.Panel id="steps"><div id="step" tabindex="-1"><CurrentStep/></div></tabs.Panel>
+      if Step.all.get(Int(@step) + 1) is some(next) {
+        <footer>
+          <button class="primary" disabled={not workspace.has_both_texts} on.click={go_to(next)}>
+            {say(:next(say(next.label)))}<Icon name={icons.arrow_right}/>
+          </button>
+        </footer>
+      }
+    </main>
   </div>
+}
+
+view CurrentStep() {
+  if @step != :texts and not workspace.has_both_texts {
+    <div class="empty">
+      <p>{say(:needs_texts)}</p>
+      <button on.click={go_to(:texts)}>{say(:add_texts)}</button>
+    </div>
+    return
+  }
+
+  match @step {
+    :texts => <TextsStep on.sample={go_to(:side_by_side)}/>
+    :side_by_side => <SideBySideStep/>
+  }
 }

@@ -25,3 +25,5 @@
 .tile > span { padding-inline: .14em }
 .differs > span { background: var(--tint); color: var(--ink); font-weight: 700 }
 .focus { outline: 1.5px solid var(--muted-foreground); font-weight: 700 }
+
+h2 { margin-bottom: .35rem; font-size: 1.45rem }

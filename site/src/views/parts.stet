@@ -13,6 +13,10 @@ Say is translated
 
 pub fn version_name(side: Side) -> Text { say(:version(side.letter)) }
 
+pub view Intro(heading: Str, lead: Str) {
+  <hgroup><h2>{heading}</h2><p class="lead">{lead}</p></hgroup>
+}
+
 pub view SideTag(side: Side) {
   <span class="side-tag side-{side.name}" aria-hidden="true">{side.letter}</span>
 }

@@ -30,9 +30,14 @@ table Say                      | text: Literal? {
 
 Say is translated
 
-pub view TextsStep() {
+pub view TextsStep(on.sample) {
   <div class="stack step">
-    <Welcome/>
+    <Welcome
+      on.pick={
+        workspace.set_texts(value)
+        on.sample()
+      }
+    />
     <div class="columns">
       for side in Side.all { <StoryField side={side}/> }
     </div>
@@ -53,7 +58,7 @@ pub view TextsStep() {
   </div>
 }
 
-view Welcome() {
+view Welcome(on.pick: Both<Text>) {
   live heart = align_letters(
     split_letters("sunqucha", workspace.groups),
     split_letters("sonqocha", workspace.groups),
@@ -67,12 +72,8 @@ view Welcome() {
       if workspace.texts.a.is_blank() and workspace.texts.b.is_blank() {
         <div class="row">
           {say(:try_sample)}
-          <button on.click={workspace.set_texts(samples.fox_and_condor)}>
-            {say(:vowels_sample)}
-          </button>
-          <button on.click={workspace.set_texts(samples.mouse_and_moon)}>
-            {say(:spanish_sample)}
-          </button>
+          <button on.click={on.pick(samples.fox_and_condor)}>{say(:vowels_sample)}</button>
+          <button on.click={on.pick(samples.mouse_and_moon)}>{say(:spanish_sample)}</button>
         </div>
       }
     </div>

@@ -13,6 +13,7 @@ test "the texts outlast a reload" {
 test "a sample fills both versions, and can't replace a story" {
   tab = open_tab("/")
   tab.click("Three or five vowels")
+  tab.click("Texts")
   expect tab.value("Version B") == samples.fox_and_condor.b
   expect not tab.is_visible("Three or five vowels")
 }
