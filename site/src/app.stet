@@ -1,6 +1,7 @@
 import icons { Icon }
 import messages
 import widgets/tabs
+import ./views/pattern_cards { PatternsStep }
 import ./views/side_by_side { SideBySideStep }
 import ./views/texts { TextsStep }
 import ./workspace
@@ -12,6 +13,7 @@ table Say          | text: Literal? {
   steps            | `Steps`
   texts            | `Texts`
   side_by_side     | `Side by side`
+  patterns         | `Patterns`
   next(step: Text) | `Next: {step}`
   needs_texts      | `There’s nothing to compare until both versions of the story are in.`
   add_texts        | `Add the texts`
@@ -22,6 +24,7 @@ Say is translated
 table Step     | label: Say {
   texts        | :texts
   side_by_side | :side_by_side
+  patterns     | :patterns
 }
 
 var step = Step.texts
@@ -80,5 +83,6 @@ view CurrentStep() {
   match @step {
     :texts => <TextsStep on.sample={go_to(:side_by_side)}/>
     :side_by_side => <SideBySideStep/>
+    :patterns => <PatternsStep/>
   }
 }

@@ -2,10 +2,10 @@
 import json { Json }
 import storage
 import extra/undo
-import ./rules/choices { Choices }
+import ./rules/choices { Choices, choose }
 import ./rules/comparison { compare }
 import ./rules/letters { usual_groups }
-import ./rules/sides { Both, Side }
+import ./rules/sides { Both, Forms, Side }
 
 data Work {
   texts: Both<Text> = Both { a: "", b: "" },
@@ -43,6 +43,10 @@ pub fn set_texts(texts: Both<Text>) { change(work => work.texts = texts) }
 pub fn set_text(side: Side, text: Str) { change(work => work.texts.get(side) = text) }
 
 pub fn set_groups(groups: [Text]) { change(work => work.groups = groups) }
+
+pub fn choose_pattern(forms: Forms, side: Side?) {
+  change(work => choose(edit work.choices.patterns, forms, side))
+}
 
 pub fn start_over() { change(work => work = Work {}) }
 

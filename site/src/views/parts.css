@@ -27,3 +27,23 @@
 .focus { outline: 1.5px solid var(--muted-foreground); font-weight: 700 }
 
 h2 { margin-bottom: .35rem; font-size: 1.45rem }
+
+.chooser { display: grid; grid-template-columns: repeat(auto-fit, minmax(var(--choice-width, 8rem), 1fr)); gap: .6rem }
+
+.chooser button {
+  justify-content: space-between;
+  height: auto;
+  padding: .55rem .8rem;
+  border: 2px solid var(--border);
+  background: var(--card);
+  color: var(--ink);
+  font-size: 1.2rem;
+  font-weight: 700;
+  overflow-wrap: anywhere;
+  white-space: normal;
+}
+
+.chooser button:hover { border-color: var(--ink) }
+.chooser button[aria-pressed="true"] { border-color: var(--ink); background: var(--tint) }
+.tick { display: flex; visibility: hidden }
+[aria-pressed="true"] .tick { visibility: visible }

@@ -1,8 +1,9 @@
 // Small pieces that several steps draw.
+import icons { Icon }
 import messages
 import ../rules/columns { Column, differs }
 import ../rules/letters { written_text }
-import ../rules/sides { Side }
+import ../rules/sides { Both, Side }
 import ../rules/sites { Site }
 
 table Say               | text: Literal? {
@@ -19,6 +20,25 @@ pub view Intro(heading: Str, lead: Str) {
 
 pub view SideTag(side: Side) {
   <span class="side-tag side-{side.name}" aria-hidden="true">{side.letter}</span>
+}
+
+// Offers each version's form, with equal weight. Pressing the chosen one again takes the choice
+// back.
+pub view Chooser(label: Str, forms: Both<Text>, chosen: Side?, on.choose: Side?) {
+  <div class="chooser" role="group" aria-label={label}>
+    for side in Side.all {
+      <button
+        class="side-{side.name}"
+        aria-label="{version_name(side)}: {forms.get(side)}"
+        aria-pressed={chosen == side}
+        on.click={on.choose(if chosen == side { none } else { side })}
+      >
+        <SideTag side={side}/>
+        <span lang="qu">{forms.get(side)}</span>
+        <span class="tick"><Icon name={icons.check}/></span>
+      </button>
+    }
+  </div>
 }
 
 // Draws a word with version A above version B, and each letter in a tile of its own. With a

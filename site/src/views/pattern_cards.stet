@@ -1,0 +1,97 @@
+// The step where a form is chosen for each pattern, with the evidence in view.
+import messages
+import ../rules/choices { side_chosen }
+import ../rules/patterns { Evidence, Pattern }
+import ../workspace
+import ./parts { Chooser, Intro, Tiles }
+import ./wording { form_name, objection, pattern_name, places_of }
+
+const first_few = 6
+
+table Say                     | text: Literal? {
+  heading                     | `Settle each convention once`
+  lead                        | `These substitutions turn up in two or more different words. A form that you choose is used in all of its examples. Press it again to take the choice back.`
+  no_patterns                 | `No substitution turns up in two different words, so there are no patterns to settle.`
+  undecided                   | `Not decided`
+  decided                     | `Decided`
+  examples(count: Int)        | `{count, plural, one {# example} other {# examples}}`
+  counterexamples(count: Int) | `{count, plural, =0 {No counterexamples among the paired words} one {# counterexample} other {# counterexamples}}`
+  show_all(count: Int)        | `Show all {count}`
+  show_fewer                  | `Show fewer`
+}
+
+Say is translated
+
+pub view PatternsStep() {
+  <div class="stack">
+    <Intro heading={say(:heading)} lead={say(:lead)}/>
+    if workspace.found.patterns.is_empty() { <p class="empty">{say(:no_patterns)}</p> }
+    for pattern in workspace.found.patterns { <PatternCard pattern={pattern}/> }
+  </div>
+}
+
+view PatternCard(pattern: Pattern) {
+  live chosen = side_chosen(workspace.chosen.patterns, pattern.forms)
+
+  <article class="card stack pattern">
+    <header>
+      <h3>{pattern_name(pattern.forms)}</h3>
+      <span class="status" class.primary={@chosen is not none}>
+        {say(if @chosen is none { :undecided } else { :decided })}
+      </span>
+      <ul class="places">
+        for place in places_of(pattern.neighbors) { <li>{place}</li> }
+      </ul>
+    </header>
+    <Chooser
+      label={pattern_name(pattern.forms)}
+      forms={pattern.forms.map(form => form_name(form))}
+      chosen={@chosen}
+      on.choose={workspace.choose_pattern(pattern.forms, value)}
+    />
+    <EvidenceList
+      class="examples"
+      heading={say(:examples(pattern.examples.size))}
+      all={pattern.examples}
+    >
+      view note(_) {}
+    </EvidenceList>
+    <EvidenceList
+      class="counterexamples"
+      heading={say(:counterexamples(pattern.counterexamples.size))}
+      all={pattern.counterexamples}
+    >
+      view note(evidence) {
+        <small>{objection(pattern.forms, evidence.site.found)}</small>
+      }
+    </EvidenceList>
+  </article>
+}
+
+view EvidenceList(heading: Str, all: List<Evidence>, note: view(Evidence), ...div) {
+  var shows_all = false
+  live shown = if @shows_all { all.size } else { min(all.size, first_few) }
+
+  <div ...>
+    <div class="row">
+      <h4>{heading}</h4>
+      if all.size > first_few {
+        <button
+          class="link small"
+          aria-expanded={@shows_all}
+          on.click={@shows_all = not @shows_all}
+        >
+          {say(if @shows_all { :show_fewer } else { :show_all(all.size) })}
+        </button>
+      }
+    </div>
+    <ul class="evidence">
+      for at, evidence in all[..@shown] key at {
+        <li>
+          <Tiles columns={workspace.found.words[evidence.word].columns} focus={evidence.site}/>
+          note(evidence)
+        </li>
+      }
+    </ul>
+  </div>
+}

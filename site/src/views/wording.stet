@@ -1,0 +1,64 @@
+// Puts patterns into words, for the pattern cards and the style sheet.
+import locale
+import messages
+import ../rules/sides { Forms }
+import ../rules/sites { Neighbor, Place }
+
+table Say                       | text: Literal? {
+  no_letter                     | `no letter`
+  either(a: Text, b: Text)      | `{a} or {b}`
+  anywhere                      | `anywhere in a word`
+  after(letters: Text)          | `after {letters}`
+  before(letters: Text)         | `before {letters}`
+  at_start                      | `at the start of a word`
+  at_end                        | `at the end of a word`
+  two_after(letters: Text)      | `two letters after {letters}`
+  two_before(letters: Text)     | `two letters before {letters}`
+  elsewhere                     | `The same exchange, without those neighbors`
+  both_write(form: Text)        | `Both versions have {form}`
+  each_writes(a: Text, b: Text) | `Here A has {a} and B has {b}`
+}
+
+Say is translated
+
+pub fn form_name(form: Str) -> Text {
+  if form.is_empty() { say(:no_letter) } else { form }
+}
+
+pub fn quoted(form: Str) -> Text {
+  if form.is_empty() { say(:no_letter) } else { "“{form}”" }
+}
+
+pub fn pattern_name(forms: Forms) -> Text { say(:either(quoted(forms.a), quoted(forms.b))) }
+
+// Returns a phrase for each place where a pattern is found, such as "after q or qh".
+pub fn places_of(neighbors: [Neighbor]) -> List<Text> {
+  if neighbors.is_empty() { return [say(:anywhere)] }
+  Place.all.filter(place => neighbors.any(it => it.place == place)).map(place => {
+    letters = neighbors.filter(it => it.place == place).map(it => quoted(it.letter))
+    say(phrase_for(place, locale.list(letters, :disjunction)))
+  })
+}
+
+fn phrase_for(place: Place, letters: Str) -> Say {
+  match place {
+    :after => :after(letters)
+    :before => :before(letters)
+    :at_start => :at_start
+    :at_end => :at_end
+    :two_after => :two_after(letters)
+    :two_before => :two_before(letters)
+  }
+}
+
+// Says why a site that has `found` counts against the pattern with these forms.
+pub fn objection(forms: Forms, found: Forms) -> Text {
+  if found == forms { return say(:elsewhere) }
+  say(
+    if found.a == found.b {
+      :both_write(quoted(found.a))
+    } else {
+      :each_writes(quoted(found.a), quoted(found.b))
+    }
+  )
+}
