@@ -25,3 +25,11 @@ h2, [lang="qu"] { font-family: var(--font-story) }
 
 .card { background: var(--card) }
 .lead { max-width: 46rem; color: var(--muted-foreground) }
+
+/* The shared text and the style sheet are each a sheet of paper, and are all that's printed. */
+.paper { padding: clamp(1.2rem, 5vw, 3.5rem); font-size: 1.12rem }
+
+@media print {
+  .screen-only, [role="tablist"] { display: none !important }
+  .paper { padding: 0; border: 0 }
+}

@@ -1,7 +1,10 @@
 import icons { Icon }
 import messages
 import widgets/tabs
+import widgets/toasts
 import ./views/pattern_cards { PatternsStep }
+import ./views/reading { WithPreview }
+import ./views/shared_text { SharedTextStep }
 import ./views/side_by_side { SideBySideStep }
 import ./views/texts { TextsStep }
 import ./workspace
@@ -14,6 +17,7 @@ table Say          | text: Literal? {
   texts            | `Texts`
   side_by_side     | `Side by side`
   patterns         | `Patterns`
+  shared_text      | `Shared text`
   next(step: Text) | `Next: {step}`
   needs_texts      | `There’s nothing to compare until both versions of the story are in.`
   add_texts        | `Add the texts`
@@ -25,6 +29,7 @@ table Step     | label: Say {
   texts        | :texts
   side_by_side | :side_by_side
   patterns     | :patterns
+  shared_text  | :shared_text
 }
 
 var step = Step.texts
@@ -68,6 +73,7 @@ view Page() {
         </footer>
       }
     </main>
+    <toasts.ToastList/>
   </div>
 }
 
@@ -83,6 +89,7 @@ view CurrentStep() {
   match @step {
     :texts => <TextsStep on.sample={go_to(:side_by_side)}/>
     :side_by_side => <SideBySideStep/>
-    :patterns => <PatternsStep/>
+    :patterns => <WithPreview><PatternsStep/></WithPreview>
+    :shared_text => <SharedTextStep/>
   }
 }

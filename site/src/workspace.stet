@@ -44,6 +44,8 @@ pub fn set_text(side: Side, text: Str) { change(work => work.texts.get(side) = t
 
 pub fn set_groups(groups: [Text]) { change(work => work.groups = groups) }
 
+pub fn set_base(side: Side) { change(work => work.choices.base = side) }
+
 pub fn choose_pattern(forms: Forms, side: Side?) {
   change(work => choose(edit work.choices.patterns, forms, side))
 }

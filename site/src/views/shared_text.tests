@@ -1,0 +1,29 @@
+import test_tabs { css }
+import ./helpers { copied_text, open_step, story_a, story_b }
+
+with test_tabs
+
+test "with no choices, the text is the version that it starts from" {
+  tab = open_step("Shared text")
+  expect copied_text(tab) == story_a and tab.count(css("mark")) == 0
+  tab.click("Start from Version B")
+  expect copied_text(tab) == story_b
+}
+
+test "a chosen form changes its examples and nothing else, and outlasts a reload" {
+  tab = open_step("Patterns")
+  tab.click("Version B: o")
+  expect tab.texts(css("aside mark")) == ["Qosqopi", "qocha", "qori", "Qocha"]
+  tab.reload()
+  expected = "Qosqopi qocha, qori, mayu. Rosa Quispe irqi tumita munan.\nQocha puñun."
+  expect copied_text(tab) == expected
+  tab.click("Download")
+  expect tab.downloads().map(file => (file.name, file.text())) == [("shared-text.txt", expected)]
+}
+
+test "undoing a choice puts the text back" {
+  tab = open_step("Patterns")
+  tab.click("Version B: o")
+  tab.click("Undo")
+  expect copied_text(tab) == story_a
+}
