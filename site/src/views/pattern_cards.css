@@ -1,4 +1,4 @@
-header { display: grid; grid-template-columns: 1fr auto; align-items: center; gap: .5rem }
+header { display: grid; grid-template-columns: 1fr auto; align-items: center; gap: .5rem; margin: 0 }
 h3 { margin: 0; font: 700 1.3rem var(--font-story) }
 h4 { margin: 0; font-size: .9rem }
 ul { display: flex; flex-wrap: wrap; margin: 0; padding: 0; list-style: none }

@@ -5,15 +5,15 @@ with test_tabs
 
 test "a pattern shows its neighbors, its examples and its counterexamples" {
   tab = open_step("Patterns")
-  expect tab.texts(css(".pattern h3")) == ["“u” or “o”"]
-  expect tab.texts(css(".places li")) == ["after “q”"]
+  expect tab.texts(css(".pattern h3")) == ["«u» or «o»"]
+  expect tab.texts(css(".places li")) == ["after «q»"]
   expect tab.texts(css("h4")) == ["4 examples", "2 counterexamples"]
   expect tab.count(css(".examples [aria-label='Qusqupi / Qosqopi']")) == 2
   expect tab.name_of(css(".counterexamples li:first-child .tiles")) == "Quispe / Quispe"
   expect tab.name_of(css(".counterexamples li:last-child .tiles")) == "tumita / tomita"
   expect tab.texts(css(".counterexamples .focus .side-b")) == ["u", "o"]
   expect tab.texts(css(".counterexamples small"))
-    == ["Both versions have “u”", "The same exchange, without those neighbors"]
+    == ["Both versions have «u»", "The same exchange, without those neighbors"]
 }
 
 test "no form is chosen at first, and a second press takes a choice back" {

@@ -21,8 +21,8 @@ table Say                      | text: Literal? {
   open_file_for(version: Text) | `Open a file for {version}`
   unreadable                   | `That file isn’t plain UTF-8 text. Open it in its own program, and paste the story here.`
   groups                       | `Groups that count as one letter`
-  groups_hint                  | `These are never split. To add one, such as “hu” or “cc”, type it and press Enter.`
-  not_a_group(entry: Text)     | `“{entry}” wasn’t added. A group is a letter followed by more letters or an apostrophe.`
+  groups_hint                  | `These are never split. To add one, such as «hu» or «cc», type it and press Enter.`
+  not_a_group(entry: Text)     | `«{entry}» wasn’t added. A group is a letter followed by more letters or an apostrophe.`
   next_story                   | `Next story, same choices`
   start_over                   | `Start over`
   privacy                      | `Your work is saved in this browser, and is sent nowhere.`

@@ -58,5 +58,5 @@ test "a group is added once, and what isn't a group is refused" {
   }
 
   expect tab.count(css(".chip")) == 14 and tab.is_visible("hu")
-  expect tab.has_text(role(:alert), "“x” wasn’t added")
+  expect tab.has_text(role(:alert), "«x» wasn’t added")
 }

@@ -26,7 +26,7 @@ pub fn form_name(form: Str) -> Text {
 }
 
 pub fn quoted(form: Str) -> Text {
-  if form.is_empty() { say(:no_letter) } else { "“{form}”" }
+  if form.is_empty() { say(:no_letter) } else { "«{form}»" }
 }
 
 pub fn pattern_name(forms: Forms) -> Text { say(:either(quoted(forms.a), quoted(forms.b))) }
