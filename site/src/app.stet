@@ -2,6 +2,7 @@ import icons { Icon }
 import messages
 import widgets/tabs
 import widgets/toasts
+import ./views/exempt_words { ExemptStep }
 import ./views/pattern_cards { PatternsStep }
 import ./views/reading { WithPreview }
 import ./views/shared_text { SharedTextStep }
@@ -17,6 +18,7 @@ table Say          | text: Literal? {
   texts            | `Texts`
   side_by_side     | `Side by side`
   patterns         | `Patterns`
+  exempt           | `Exempt words`
   shared_text      | `Shared text`
   next(step: Text) | `Next: {step}`
   needs_texts      | `There’s nothing to compare until both versions of the story are in.`
@@ -29,6 +31,7 @@ table Step     | label: Say {
   texts        | :texts
   side_by_side | :side_by_side
   patterns     | :patterns
+  exempt       | :exempt
   shared_text  | :shared_text
 }
 
@@ -90,6 +93,7 @@ view CurrentStep() {
     :texts => <TextsStep on.sample={go_to(:side_by_side)}/>
     :side_by_side => <SideBySideStep/>
     :patterns => <WithPreview><PatternsStep/></WithPreview>
+    :exempt => <WithPreview><ExemptStep/></WithPreview>
     :shared_text => <SharedTextStep/>
   }
 }

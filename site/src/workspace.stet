@@ -6,6 +6,7 @@ import ./rules/choices { Choices, choose }
 import ./rules/comparison { compare }
 import ./rules/letters { usual_groups }
 import ./rules/sides { Both, Forms, Side }
+import ./rules/tokens { Token }
 
 data Work {
   texts: Both<Text> = Both { a: "", b: "" },
@@ -48,6 +49,21 @@ pub fn set_base(side: Side) { change(work => work.choices.base = side) }
 
 pub fn choose_pattern(forms: Forms, side: Side?) {
   change(work => choose(edit work.choices.patterns, forms, side))
+}
+
+pub fn set_exempt(word: Token, is_exempt: Bool) {
+  change(work => if is_exempt {
+    work.choices.add_exempt(word.text)
+  } else {
+    work.choices.remove_exempt(word)
+  })
+}
+
+pub fn set_exempt_list(entries: [Text]) {
+  change(work => {
+    work.choices.exempt.clear()
+    for entry in entries { work.choices.add_exempt(entry) }
+  })
 }
 
 pub fn start_over() { change(work => work = Work {}) }

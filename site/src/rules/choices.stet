@@ -45,7 +45,7 @@ pub fn choose(edit rulings: List<Ruling>, forms: Forms, side: Side?) {
 
 // Quechua adds suffixes to names, so an entry that ends in a hyphen covers every word that begins
 // with it. "Qosqo-" covers "Qosqo" and "Qosqopi".
-fn covers(entry: Str, key: Str) -> Bool {
+pub fn covers(entry: Str, key: Str) -> Bool {
   entry == key or (entry.strip_suffix("-") is some(stem) and key.starts_with(stem))
 }
 

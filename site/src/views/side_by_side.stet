@@ -4,9 +4,11 @@ import widgets/dialog
 import ../rules/columns { differs }
 import ../rules/comparison { Kind, Passage }
 import ../rules/letters { written_text }
+import ../rules/names { spellings_in }
 import ../rules/sides { Both, Side }
 import ../rules/tokens { phrase_of, text_of }
 import ../workspace
+import ./exempt_words { ExemptBoxes }
 import ./parts { Intro, SideTag, Tiles }
 
 table Say         | text: Literal? {
@@ -16,6 +18,7 @@ table Say         | text: Literal? {
   spelling        | `Only the spelling differs`
   word_difference | `The words differ`
   close           | `Close`
+  exempt          | `Keep exactly as written`
 }
 
 Say is translated
@@ -77,6 +80,9 @@ view CloseUp(passage: Passage, on.close) {
       if not passage.columns.is_empty() {
         <div class="large"><Tiles columns={passage.columns}/></div>
       }
+      <fieldset>
+        <legend>{say(:exempt)}</legend><ExemptBoxes words={spellings_in(passage)}/>
+      </fieldset>
       <div class="row">
         <button class="end" autofocus on.click={on.close()}>{say(:close)}</button>
       </div>
