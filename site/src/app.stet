@@ -8,6 +8,7 @@ import ./views/reading { WithPreview }
 import ./views/shared_text { SharedTextStep }
 import ./views/side_by_side { SideBySideStep }
 import ./views/texts { TextsStep }
+import ./views/word_cards { WordsStep }
 import ./workspace
 
 table Say          | text: Literal? {
@@ -19,6 +20,7 @@ table Say          | text: Literal? {
   side_by_side     | `Side by side`
   patterns         | `Patterns`
   exempt           | `Exempt words`
+  words            | `Word differences`
   shared_text      | `Shared text`
   next(step: Text) | `Next: {step}`
   needs_texts      | `There’s nothing to compare until both versions of the story are in.`
@@ -32,6 +34,7 @@ table Step     | label: Say {
   side_by_side | :side_by_side
   patterns     | :patterns
   exempt       | :exempt
+  words        | :words
   shared_text  | :shared_text
 }
 
@@ -94,6 +97,7 @@ view CurrentStep() {
     :side_by_side => <SideBySideStep/>
     :patterns => <WithPreview><PatternsStep/></WithPreview>
     :exempt => <WithPreview><ExemptStep/></WithPreview>
+    :words => <WithPreview><WordsStep/></WithPreview>
     :shared_text => <SharedTextStep/>
   }
 }

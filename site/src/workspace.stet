@@ -51,6 +51,10 @@ pub fn choose_pattern(forms: Forms, side: Side?) {
   change(work => choose(edit work.choices.patterns, forms, side))
 }
 
+pub fn choose_word(forms: Forms, side: Side?) {
+  change(work => choose(edit work.choices.words, forms, side))
+}
+
 pub fn set_exempt(word: Token, is_exempt: Bool) {
   change(work => if is_exempt {
     work.choices.add_exempt(word.text)

@@ -3,6 +3,7 @@ import locale
 import messages
 import ../rules/sides { Forms }
 import ../rules/sites { Neighbor, Place }
+import ../rules/tokens { Token, phrase_of }
 
 table Say                       | text: Literal? {
   no_letter                     | `no letter`
@@ -17,6 +18,7 @@ table Say                       | text: Literal? {
   elsewhere                     | `The same exchange, without those neighbors`
   both_write(form: Text)        | `Both versions have {form}`
   each_writes(a: Text, b: Text) | `Here A has {a} and B has {b}`
+  no_word                       | `(no word)`
 }
 
 Say is translated
@@ -27,6 +29,12 @@ pub fn form_name(form: Str) -> Text {
 
 pub fn quoted(form: Str) -> Text {
   if form.is_empty() { say(:no_letter) } else { "«{form}»" }
+}
+
+pub fn words_or_nothing(tokens: [Token]) -> Text { phrase_or_nothing(phrase_of(tokens)) }
+
+pub fn phrase_or_nothing(phrase: Str) -> Text {
+  if phrase.is_empty() { say(:no_word) } else { phrase }
 }
 
 pub fn pattern_name(forms: Forms) -> Text { say(:either(quoted(forms.a), quoted(forms.b))) }

@@ -1,0 +1,41 @@
+import test_tabs { css }
+import ./helpers { copied_text, go_to, open_step }
+
+with test_tabs
+
+test "only true differences are listed, each in its sentence" {
+  tab = open_step("Word differences")
+  expect tab.texts(css(".difference h3")) == ["Different wording", "Only in Version B"]
+  expect tab.texts(css(".chooser [lang]")) == ["irqi", "wawa", "(no word)", "sumaq"]
+  expect tab.texts(css(".context [lang]"))[1] == "mayu. Rosa Quispe wawa tomita munan. Qocha"
+}
+
+test "a chosen word goes into the text" {
+  tab = open_step("Word differences")
+  tab.click("Version B: wawa")
+  tab.click("Version B: sumaq")
+  expect copied_text(tab)
+    == "Qusqupi qucha, quri, mayu. Rosa Quispe wawa tumita munan.\nQucha sumaq puñun."
+}
+
+test "a difference that's repeated is decided once" {
+  tab = open_step("Word differences", a: "Irqi puñun, irqi mikhun.", b: "Wawa puñun, wawa mikhun.")
+  expect tab.texts(css(".badge")) == ["2 times"]
+  tab.click("Version B: Wawa")
+  expect copied_text(tab) == "Wawa puñun, wawa mikhun."
+}
+
+test "exempting a word overrides an earlier choice to replace it, and the card says so" {
+  tab = open_step("Word differences")
+  tab.click("Version B: wawa")
+  go_to(tab, "Exempt words")
+  tab.type("Words to keep as written", "irqi")
+  go_to(tab, "Word differences")
+  expect tab.is_visible("This stays as in Version A, which has an exempt word here.")
+  expect copied_text(tab).contains("Quispe irqi tumita")
+}
+
+test "versions that differ only in spelling have no word differences" {
+  tab = open_step("Word differences", a: "qucha quri", b: "qocha qori")
+  expect tab.has_text(css(".empty"), "no word differences")
+}
