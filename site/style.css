@@ -4,14 +4,26 @@
 
 /* The versions are indigo and ochre. Red and green would say that one of them is wrong. */
 :root {
-  --a-ink: light-dark(#1f4a99, #a9c6ff);
-  --a-tint: light-dark(#dde8fb, #1f3258);
-  --b-ink: light-dark(#7d4a00, #f6c979);
-  --b-tint: light-dark(#fbe7bf, #4a3510);
-  --paper: light-dark(#faf6ef, #191614);
+  --a-ink: #1f4a99;
+  --a-tint: #dde8fb;
+  --b-ink: #7d4a00;
+  --b-tint: #fbe7bf;
+  --tile: #f1ece3;
+  --paper: #faf6ef;
   --font-story: "Charis SIL", Charter, Georgia, "DejaVu Serif", serif;
   --font-heading: var(--font-story);
   --font-size: 1rem;
+}
+
+@media screen and (prefers-color-scheme: dark) {
+  :root {
+    --a-ink: #a9c6ff;
+    --a-tint: #1f3258;
+    --b-ink: #f6c979;
+    --b-tint: #4a3510;
+    --tile: #2e2926;
+    --paper: #191614;
+  }
 }
 
 @media screen {

@@ -17,7 +17,7 @@
   min-width: .95em;
   overflow: hidden;
   border-radius: .22em;
-  background: light-dark(#f1ece3, #2a2623);
+  background: var(--tile);
   line-height: 1.5;
   text-align: center;
 }
