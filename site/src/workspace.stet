@@ -2,7 +2,7 @@
 import json { Json }
 import storage
 import extra/undo
-import ./rules/choices { Choices, choose }
+import ./rules/choices { Choices, Extension, choose }
 import ./rules/comparison { compare }
 import ./rules/letters { usual_groups }
 import ./rules/sides { Both, Forms, Side }
@@ -53,6 +53,13 @@ pub fn choose_pattern(forms: Forms, side: Side?) {
 
 pub fn choose_word(forms: Forms, side: Side?) {
   change(work => choose(edit work.choices.words, forms, side))
+}
+
+pub fn set_extended(extensions: [Extension], is_extended: Bool) {
+  change(work => {
+    work.choices.extensions.retain(it => not extensions.has(it))
+    if is_extended { work.choices.extensions.extend(extensions) }
+  })
 }
 
 pub fn set_exempt(word: Token, is_exempt: Bool) {

@@ -12,8 +12,8 @@ pub fn Ruling.chosen(self) -> Str { @forms.get(@side) }
 
 pub fn Ruling.replaced(self) -> Str { @forms.get(@side.other()) }
 
-// Carries a pattern's ruling over to a word in which the two versions don't show the pattern.
-pub data Extension { ruling: Ruling, word: Text }
+// Carries a pattern's ruling over to one letter of a word, where the pattern has no example.
+pub data Extension { ruling: Ruling, word: Text, letter: Int }
 pub Extension is Json
 
 pub data Choices {

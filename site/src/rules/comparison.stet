@@ -1,7 +1,7 @@
 // Compares two versions of a story. The result depends on no choice, so it holds still while the
 // teachers make them.
 import ./columns { Column, differs }
-import ./offers { Offer, find_occurrences, offers_alone, offers_in, pattern_at }
+import ./offers { Offer, find_occurrences, is_explained, offers_alone, offers_in }
 import ./pairs { Pair, pair_up }
 import ./patterns { AlignedWord, Pattern, find_patterns }
 import ./sides { Both, Forms }
@@ -16,8 +16,6 @@ pub data Passage {
   kind: Kind,
   // These are empty unless the passage is one word in its two spellings.
   columns: List<Column>,
-  // The columns that differ, though no pattern accounts for them.
-  unexplained: List<Int>,
   offers: Both<List<Offer>>,
 }
 
@@ -64,10 +62,12 @@ fn keys_of(pair: Pair) -> Forms {
 
 fn aligned_words(pairs: [Pair]) -> List<AlignedWord> {
   var words = Map<Forms, AlignedWord>()
-  for pair in pairs {
+  for passage, pair in pairs {
     if pair.columns.is_empty() { continue }
     forms = keys_of(pair)
-    words.get_or_insert(forms, AlignedWord { forms, columns: pair.columns, times: 0 }).times += 1
+    if not words.has(forms) {
+      words[forms] = AlignedWord { forms, columns: pair.columns, passage }
+    }
   }
 
   words.values()
@@ -76,28 +76,24 @@ fn aligned_words(pairs: [Pair]) -> List<AlignedWord> {
 fn aligned_passage(pair: Pair, patterns: [Pattern]) -> Passage {
   (forms, columns) = (keys_of(pair), pair.columns)
   occurrences = find_occurrences(columns, patterns)
-  var unexplained = List<Int>()
-  for at, column in columns {
-    if differs(column) and pattern_at(occurrences, at) is none { unexplained.push(at) }
-  }
-
+  is_spelling = every at, column in columns { not differs(column) or is_explained(occurrences, at) }
   kind: Kind = if forms.a == forms.b {
     :same
-  } else if unexplained.is_empty() {
+  } else if is_spelling {
     :spelling
   } else {
     :word_difference
   }
 
   offers = Both { a: offers_in(columns, occurrences, :a), b: offers_in(columns, occurrences, :b) }
-  Passage { tokens: pair.tokens, forms, kind, columns, unexplained, offers }
+  Passage { tokens: pair.tokens, forms, kind, columns, offers }
 }
 
 fn unaligned_passage(pair: Pair, patterns: [Pattern]) -> Passage {
   forms = keys_of(pair)
   kind: Kind = if forms.a == forms.b { :same } else { :word_difference }
   offers = pair.tokens.map(tokens => offers_alone(tokens, patterns))
-  Passage { tokens: pair.tokens, forms, kind, columns: [], unexplained: [], offers }
+  Passage { tokens: pair.tokens, forms, kind, columns: [], offers }
 }
 
 fn word_differences(passages: [Passage]) -> List<WordDifference> {

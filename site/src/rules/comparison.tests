@@ -10,7 +10,6 @@ test "a difference that no pattern accounts for is a word difference" {
   expect listed(found.patterns.map(it => it.forms)) == ["u/o"]
   expect listed(found.differences.map(it => it.forms)) == ["qullqi/qolqi", "irqi/wawa"]
   expect Kind.all.map(kind => found.count(kind)) == [1, 2, 2]
-  expect found.passages[found.differences[0].passages[0]].unexplained == [2]
 }
 
 test "a substitution away from its neighbors is a counterexample, and no word difference" {

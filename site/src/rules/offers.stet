@@ -1,5 +1,5 @@
 // Works out how each word could be respelled. An offer does nothing until a choice approves it.
-import ./choices { Ruling }
+import ./choices { Extension, Ruling }
 import ./columns { Column, forms_of }
 import ./matching { longest_word }
 import ./patterns { Pattern, is_near }
@@ -7,10 +7,18 @@ import ./sides { Both, Forms, Side }
 import ./sites { Site, find_sites }
 import ./tokens { Token }
 
+// What the other version has at the same place. At an `example` and at a `stray` it has the new
+// form, but a stray lacks the pattern's neighbors. At an `exception` it has something else, and an
+// `unpaired` word isn't in it.
+pub type Basis = example | stray | exception | unpaired
+
 // An offer to replace some whole letters of a passage's token by the form that `ruling` chooses.
-// Unless the place is one of the pattern's examples, the ruling alone doesn't approve it.
-pub data Offer { token: Int, from: Size, to: Size, ruling: Ruling, is_example: Bool }
-  where from <= to
+pub data Offer { token: Int, from: Size, to: Size, ruling: Ruling, basis: Basis } where from <= to
+
+// Returns what the teachers have to choose, besides the ruling, for an offer that's no example.
+pub fn Offer.extension(self, word: Token) -> Extension {
+  Extension { ruling: @ruling, word: word.key, letter: @from }
+}
 
 // An example or a counterexample of the pattern with these forms.
 pub data Occurrence { forms: Forms, site: Site, is_near: Bool }
@@ -28,33 +36,31 @@ pub fn find_occurrences(columns: [Column], patterns: [Pattern]) -> List<Occurren
   })
 }
 
-// Returns the forms of the pattern that accounts for a column, if there's one.
-pub fn pattern_at(occurrences: [Occurrence], column: Int) -> Forms? {
-  occurrences.first_where(
-    it => it.site.found == it.forms and it.site.from <= column < it.site.to
-  )?.forms
+// Whether one of the patterns accounts for a column.
+pub fn is_explained(occurrences: [Occurrence], column: Int) -> Bool {
+  occurrences.any(it => it.site.found == it.forms and it.site.from <= column < it.site.to)
 }
 
-pub fn offers_in(
-  columns: [Column],
-  occurrences: [Occurrence],
-  version: Side,
-  token: Int = 0,
-) -> List<Offer> {
+pub fn offers_in(columns: [Column], occurrences: [Occurrence], version: Side) -> List<Offer> {
   var offers = List<Offer>()
   for occurrence in occurrences {
     (forms, site) = (occurrence.forms, occurrence.site)
-    is_example = site.found == forms and occurrence.is_near
+    basis: Basis = if site.found != forms {
+      :exception
+    } else if occurrence.is_near {
+      :example
+    } else {
+      :stray
+    }
 
     // Letters that one pattern accounts for are settled by that pattern alone.
-    is_taken = any column in site.from..site.to { pattern_at(occurrences, column) is not none }
-    if is_taken and site.found != forms { continue }
+    is_taken = any column in site.from..site.to { is_explained(occurrences, column) }
+    if is_taken and basis == :exception { continue }
 
     side =
       Side.all.first_where(it => forms.get(it.other()) == site.found.get(version)) else continue
-    from = columns[..site.from].sum(column => column.get(version).size)
-    to = columns[..site.to].sum(column => column.get(version).size)
-    offers.push(Offer { token, from, to, ruling: Ruling { forms, side }, is_example })
+    (from, to) = site.letter_range(columns, version)
+    offers.push(Offer { token: 0, from, to, ruling: Ruling { forms, side }, basis })
   }
 
   offers.sorted_by(offer => (offer.from, offer.to))
@@ -66,7 +72,8 @@ pub fn offers_alone(tokens: [Token], patterns: [Pattern]) -> List<Offer> {
   for at, token in tokens {
     if not token.is_word or token.letters.size > longest_word { continue }
     columns: List<Column> = token.letters.map(letter => Column { a: [letter], b: [letter] })
-    offers += offers_in(columns, find_occurrences(columns, patterns), :a, token: at)
+    offers += offers_in(columns, find_occurrences(columns, patterns), :a)
+      .map(offer => Offer { ..offer, token: at, basis: :unpaired })
   }
 
   offers

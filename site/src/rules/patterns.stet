@@ -7,8 +7,8 @@ import ./sites { Neighbor, Site, find_sites, neighbors_of }
 // More letters than this are a suffix or a root, and not a way of spelling a sound.
 const longest_form = 2
 
-// A word in its two spellings, and how many times the story has it.
-pub data AlignedWord { forms: Forms, columns: List<Column>, times: Int }
+// A word in its two spellings, and the first passage that has it.
+pub data AlignedWord { forms: Forms, columns: List<Column>, passage: Int }
 
 // A site in one of the aligned words. `is_near` says whether the pattern's neighbors are there.
 pub data Evidence { word: Int, site: Site, is_near: Bool }

@@ -8,7 +8,7 @@ fn aligned(list: Str) -> List<AlignedWord> {
     (a, other) = entry.cut('/')
     b = other else a
     columns = align_letters(split_letters(a, usual_groups), split_letters(b, usual_groups))
-    AlignedWord { forms: Both { a, b }, columns, times: 1 }
+    AlignedWord { forms: Both { a, b }, columns, passage: 0 }
   })
 }
 

@@ -1,5 +1,5 @@
 // Makes one text from a comparison and the teachers' choices.
-import ./choices { Choices, Extension, Ruling }
+import ./choices { Choices, Ruling }
 import ./comparison { Comparison, Passage }
 import ./offers { Offer }
 import ./respelling { respell }
@@ -72,8 +72,7 @@ fn settle_token(
   // Choosing a form changes the pattern's examples. Any other word takes a choice of its own.
   claim every offer in result.applied {
     choices.patterns.has(offer.ruling)
-      and (offer.is_example
-        or choices.extensions.has(Extension { ruling: offer.ruling, word: token.key }))
+      and (offer.basis == :example or choices.extensions.has(offer.extension(token)))
   }
 
   if choices.is_exempt(token) { return Settled { token, text: token.text } }
@@ -84,7 +83,7 @@ fn settle_token(
 }
 
 fn reaches(offer: Offer, token: Token, choices: Choices) -> Bool {
-  offer.is_example or choices.extensions.has(Extension { ruling: offer.ruling, word: token.key })
+  offer.basis == :example or choices.extensions.has(offer.extension(token))
 }
 
 // Returns the text that's copied and downloaded.

@@ -1,3 +1,4 @@
+import ./choices { Extension }
 import ./comparison { compare }
 import ./letters { key_of, usual_groups }
 import ./sides { Both }
@@ -25,7 +26,7 @@ test "each pattern is chosen by itself, and capitals and punctuation are kept" {
 
 test "a counterexample changes only once the choice is carried over to it" {
   o = ruling("u", "o", :b)
-  extensions: List<Extension> = [Extension { ruling: o, word: "qiru" }]
+  extensions: List<Extension> = [Extension { ruling: o, word: "qiru", letter: 3 }]
   expect shared(three, five, Choices { patterns: [o], extensions }).contains("qiro,")
   expect shared(three, five, Choices { extensions }) == three
 }
@@ -65,7 +66,11 @@ test "a new letter gets the apostrophe that the text already uses" {
 
 test "a pattern that's carried over doesn't reach into a declared group" {
   j = ruling("h", "j", :b)
-  choices = Choices { patterns: [j], extensions: [Extension { ruling: j, word: "hucha" }] }
+  choices = Choices {
+    patterns: [j],
+    extensions: List.filled_by(5, letter => Extension { ruling: j, word: "hucha", letter }),
+  }
+
   expect shared("hatun hina hucha", "jatun jina hucha", choices) == "jatun jina jucha"
 }
 
@@ -100,14 +105,10 @@ test "choosing one version throughout gives its words, from either start" (
     words: found.differences.map(it => Ruling { forms: it.forms, side }),
   }
 
-  for pattern in found.patterns {
-    chosen = Ruling { forms: pattern.forms, side }
-    choices.patterns.push(chosen)
-    for stray in pattern.counterexamples.filter(it => it.site.found == pattern.forms) {
-      choices.extensions.push(Extension {
-        ruling: chosen,
-        word: found.words[stray.word].forms.get(side.other()),
-      })
+  choices.patterns = found.patterns.map(it => Ruling { forms: it.forms, side })
+  for passage in found.passages {
+    for offer in passage.offers.get(side.other()).filter(it => it.basis == :stray) {
+      choices.extensions.push(offer.extension(passage.tokens.get(side.other())[0]))
     }
   }
 

@@ -6,6 +6,11 @@ import ./sides { Both, Forms, Side }
 // two columns, where a letter might have been added.
 pub data Site { from: Size, to: Size, found: Forms } where from <= to
 
+// Returns where the site starts and ends among one version's letters.
+pub fn Site.letter_range(self, columns: [Column], side: Side) -> (Int, Int) {
+  (columns[..@from].sum(it => it.get(side).size), columns[..@to].sum(it => it.get(side).size))
+}
+
 // Where a site stands: right after a letter, right before it, at an edge of the word, or with one
 // letter in between, as the first "u" of "sunqu" is `two_before` its "q".
 pub type Place = after | before | at_start | at_end | two_after | two_before

@@ -1,10 +1,11 @@
 // The step where a form is chosen for each pattern, with the evidence in view.
 import messages
-import ../rules/choices { side_chosen }
+import ../rules/choices { Ruling, side_chosen }
 import ../rules/patterns { Evidence, Pattern }
+import ../rules/review { extension_at, is_held }
 import ../workspace
 import ./parts { Chooser, Intro, Tiles }
-import ./wording { form_name, objection, pattern_name, places_of }
+import ./wording { form_name, objection, pattern_name, places_of, quoted }
 
 const first_few = 6
 
@@ -18,6 +19,8 @@ table Say                     | text: Literal? {
   counterexamples(count: Int) | `{count, plural, =0 {No counterexamples among the paired words} one {# counterexample} other {# counterexamples}}`
   show_all(count: Int)        | `Show all {count}`
   show_fewer                  | `Show fewer`
+  here_too(form: Text)        | `Use {form} here too`
+  exempt                      | `Exempt`
 }
 
 Say is translated
@@ -63,9 +66,25 @@ view PatternCard(pattern: Pattern) {
     >
       view note(evidence) {
         <small>{objection(pattern.forms, evidence.site.found)}</small>
+        if @chosen is some(side) {
+          <HereToo evidence={evidence} ruling={Ruling { forms: pattern.forms, side }}/>
+        }
       }
     </EvidenceList>
   </article>
+}
+
+view HereToo(evidence: Evidence, ruling: Ruling) {
+  extension = extension_at(workspace.found, workspace.chosen, evidence, ruling) else return
+
+  <label>
+    <input
+      type="checkbox"
+      checked={workspace.chosen.extensions.has(extension)}
+      on.change={workspace.set_extended([extension], checked)}
+    />
+    {say(:here_too(quoted(ruling.chosen())))}
+  </label>
 }
 
 view EvidenceList(heading: Str, all: List<Evidence>, note: view(Evidence), ...div) {
@@ -90,6 +109,9 @@ view EvidenceList(heading: Str, all: List<Evidence>, note: view(Evidence), ...di
         <li>
           <Tiles columns={workspace.found.words[evidence.word].columns} focus={evidence.site}/>
           note(evidence)
+          if is_held(workspace.found, workspace.chosen, evidence) {
+            <span class="badge">{say(:exempt)}</span>
+          }
         </li>
       }
     </ul>

@@ -1,5 +1,5 @@
-import test_tabs { css }
-import ./helpers { open_step }
+import test_tabs { css, role }
+import ./helpers { go_to, open_step }
 
 with test_tabs
 
@@ -43,4 +43,26 @@ test "a long list of evidence can be opened in full" {
 test "two identical versions have no patterns" {
   tab = open_step("Patterns", a: "mayu", b: "mayu")
   expect tab.has_text(css(".empty"), "no patterns to settle")
+}
+
+test "a chosen form can be carried over to one counterexample, and taken back" {
+  tab = open_step("Patterns")
+  expect tab.count(css(".counterexamples input")) == 0
+  tab.click("Version B: o")
+  expect tab.texts(css(".counterexamples label")) == ["Use «o» here too", "Use «o» here too"]
+  tab.click(css(".counterexamples li:first-child input"))
+  expect tab.has_text(css(".reading"), "Qoispe irqi tumita")
+  tab.click(css(".counterexamples li:first-child input"))
+  expect tab.has_text(css(".reading"), "Quispe irqi tumita")
+}
+
+test "an exempt counterexample is still shown, and can't be respelled" {
+  tab = open_step("Patterns")
+  tab.click("Version B: o")
+  tab.click(css(".counterexamples li:first-child input"))
+  tab.click("Next: Exempt words")
+  tab.click(role(:checkbox, "Quispe"))
+  go_to(tab, "Patterns")
+  expect tab.texts(css(".counterexamples li:first-child .badge")) == ["Exempt"]
+  expect tab.count(css(".counterexamples input")) == 1 and tab.has_text(css(".reading"), "Quispe")
 }

@@ -1,15 +1,19 @@
 // The step that has the finished text.
 import messages
+import ../rules/review { open_differences, open_patterns }
 import ../rules/settling { shared_text }
 import ../workspace
 import ./exporting { ExportButtons }
+import ./loose_ends { LooseEnds }
 import ./parts { Intro, version_name }
 import ./reading { BasePicker, Reading }
 
-table Say             | text: Literal? {
-  heading             | `One text for every reader`
-  lead(version: Text) | `Wherever you haven’t chosen, and in all of its punctuation, this is {version} as it was pasted.`
-  file_name           | `shared-text.txt`
+table Say                         | text: Literal? {
+  heading                         | `One text for every reader`
+  lead(version: Text)             | `Wherever you haven’t chosen, and in all of its punctuation, this is {version} as it was pasted.`
+  file_name                       | `shared-text.txt`
+  open(patterns: Int, words: Int) | `Still open: {patterns, plural, one {# pattern} other {# patterns}} and {words, plural, one {# word difference} other {# word differences}}.`
+  all_decided                     | `Every pattern and every word difference has been decided.`
 }
 
 Say is translated
@@ -18,6 +22,8 @@ pub view SharedTextStep() {
   <div class="stack">
     <div class="stack screen-only">
       <Intro heading={say(:heading)} lead={say(:lead(version_name(workspace.chosen.base)))}/>
+      <Progress/>
+      <LooseEnds/>
       <div class="row">
         <BasePicker/>
         <ExportButtons
@@ -28,4 +34,13 @@ pub view SharedTextStep() {
     </div>
     <div class="card paper"><Reading/></div>
   </div>
+}
+
+view Progress() {
+  live patterns = open_patterns(workspace.found, workspace.chosen).size
+  live words = open_differences(workspace.found, workspace.chosen).size
+
+  <p class="status" class.success={@patterns + @words == 0}>
+    {say(if @patterns + @words == 0 { :all_decided } else { :open(@patterns, @words) })}
+  </p>
 }

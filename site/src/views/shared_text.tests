@@ -1,5 +1,5 @@
 import test_tabs { css }
-import ./helpers { copied_text, open_step, story_a, story_b }
+import ./helpers { copied_text, go_to, open_step, story_a, story_b }
 
 with test_tabs
 
@@ -26,4 +26,16 @@ test "undoing a choice puts the text back" {
   tab.click("Version B: o")
   tab.click("Undo")
   expect copied_text(tab) == story_a
+}
+
+test "what's still open is counted" {
+  tab = open_step("Shared text")
+  expect tab.is_visible("Still open: 1 pattern and 2 word differences.")
+  go_to(tab, "Word differences")
+  tab.click("Version A: irqi")
+  tab.click("Version A: (no word)")
+  go_to(tab, "Patterns")
+  tab.click("Version A: u")
+  expect copied_text(tab) == story_a
+  expect tab.is_visible("Every pattern and every word difference has been decided.")
 }

@@ -1,0 +1,65 @@
+// Tells the teachers what their choices have done, and what's left to decide.
+import ./choices { Choices, Extension, Ruling, side_chosen }
+import ./comparison { Comparison, Passage }
+import ./patterns { Evidence, Pattern }
+import ./respelling { respell }
+import ./settling { has_exempt, settle, source_of }
+
+// A word that's `now` one way in the shared text, and would be `respelled` with `extensions`.
+pub data LooseEnd { key word: Text, now: Text, respelled: Text, extensions: List<Extension> }
+
+pub fn open_patterns(found: Comparison, choices: Choices) -> List<Pattern> {
+  found.patterns.filter(pattern => side_chosen(choices.patterns, pattern.forms) is none)
+}
+
+// Returns the first passage of each word difference that no choice or exemption has settled.
+pub fn open_differences(found: Comparison, choices: Choices) -> List<Passage> {
+  found.differences.map(difference => found.passages[difference.passages[0]]).filter(passage => {
+    side_chosen(choices.words, passage.forms) is none
+      and not has_exempt(passage, choices.base, choices)
+  })
+}
+
+// Returns the words that a chosen form doesn't reach, though the teachers may well want it to.
+// Exceptions are left out, since neither version writes those with that form.
+pub fn loose_ends(found: Comparison, choices: Choices) -> List<LooseEnd> {
+  apostrophe = found.apostrophes.get(choices.base)
+  var ends = Map<Text, LooseEnd>()
+  for passage in found.passages {
+    for it in settle(passage, choices, apostrophe) {
+      loose = it.loose.filter(offer => offer.basis != :exception)
+      if loose.is_empty() or ends.has(it.token.key) { continue }
+      offers = (it.applied + loose).sorted_by(offer => (offer.from, offer.to))
+      ends[it.token.key] = LooseEnd {
+        word: it.token.key,
+        now: it.text,
+        respelled: respell(it.token, offers, apostrophe),
+        extensions: loose.map(offer => offer.extension(it.token)),
+      }
+    }
+  }
+
+  ends.values()
+}
+
+// Whether an exemption keeps this evidence's word out of every pattern's reach.
+pub fn is_held(found: Comparison, choices: Choices, evidence: Evidence) -> Bool {
+  passage = found.passages[found.words[evidence.word].passage]
+  has_exempt(passage, source_of(passage, choices), choices)
+}
+
+// Returns the extension that would carry a ruling over to a counterexample, if it has any work to
+// do.
+pub fn extension_at(
+  found: Comparison,
+  choices: Choices,
+  evidence: Evidence,
+  ruling: Ruling,
+) -> Extension? {
+  if is_held(found, choices, evidence) { return none }
+  passage = found.passages[found.words[evidence.word].passage]
+  source = source_of(passage, choices)
+  (from, _) = evidence.site.letter_range(passage.columns, source)
+  offer = try passage.offers.get(source).first_where(it => it.ruling == ruling and it.from == from)
+  offer.extension(passage.tokens.get(source)[0])
+}
