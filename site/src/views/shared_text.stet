@@ -3,6 +3,7 @@ import messages
 import ../rules/review { open_differences, open_patterns }
 import ../rules/settling { shared_text }
 import ../workspace
+import ./change_list { ChangeList }
 import ./exporting { ExportButtons }
 import ./loose_ends { LooseEnds }
 import ./parts { Intro, version_name }
@@ -33,6 +34,7 @@ pub view SharedTextStep() {
       </div>
     </div>
     <div class="card paper"><Reading/></div>
+    <ChangeList/>
   </div>
 }
 

@@ -1,0 +1,33 @@
+// Lists every way in which the shared text's words differ from its starting version's.
+import ./choices { Choices }
+import ./comparison { Comparison }
+import ./settling { Settled, settle, source_of }
+import ./sides { Forms }
+import ./tokens { phrase_of }
+
+pub type Cause = word_choice | exemption | pattern(Forms)
+
+pub data Change { was: Text, now: Text, causes: List<Cause>, times: Int = 0 }
+
+pub fn list_changes(found: Comparison, choices: Choices) -> List<Change> {
+  var changes = Map<(Text, Text), Change>()
+  for passage in found.passages {
+    settled = settle(passage, choices, found.apostrophes.get(choices.base))
+    (was, now) = (phrase_of(passage.tokens.get(choices.base)), settled_phrase(settled))
+    if was == now { continue }
+
+    var causes = Set<Cause>()
+    if source_of(passage, choices) != choices.base {
+      causes.add(if passage.kind == :word_difference { :word_choice } else { :exemption })
+    }
+
+    for offer in settled.flat_map(it => it.applied) { causes.add(:pattern(offer.ruling.forms)) }
+    changes.get_or_insert((was, now), Change { was, now, causes: causes.keys() }).times += 1
+  }
+
+  changes.values()
+}
+
+pub fn settled_phrase(settled: [Settled]) -> Text {
+  settled.filter(it => it.token.is_word).map(it => it.text).join(" ")
+}
