@@ -7,6 +7,7 @@ import ./views/pattern_cards { PatternsStep }
 import ./views/reading { WithPreview }
 import ./views/shared_text { SharedTextStep }
 import ./views/side_by_side { SideBySideStep }
+import ./views/style_sheet { StyleSheetStep }
 import ./views/texts { TextsStep }
 import ./views/word_cards { WordsStep }
 import ./workspace
@@ -22,6 +23,7 @@ table Say          | text: Literal? {
   exempt           | `Exempt words`
   words            | `Word differences`
   shared_text      | `Shared text`
+  style_sheet      | `Style sheet`
   next(step: Text) | `Next: {step}`
   needs_texts      | `There’s nothing to compare until both versions of the story are in.`
   add_texts        | `Add the texts`
@@ -36,6 +38,7 @@ table Step     | label: Say {
   exempt       | :exempt
   words        | :words
   shared_text  | :shared_text
+  style_sheet  | :style_sheet
 }
 
 var step = Step.texts
@@ -99,5 +102,6 @@ view CurrentStep() {
     :exempt => <WithPreview><ExemptStep/></WithPreview>
     :words => <WithPreview><WordsStep/></WithPreview>
     :shared_text => <SharedTextStep/>
+    :style_sheet => <StyleSheetStep/>
   }
 }

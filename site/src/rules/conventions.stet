@@ -1,0 +1,76 @@
+// Gathers what the style sheet says about each decided pattern, in the shared text's own words.
+import ./changes { settled_phrase }
+import ./choices { Choices, Ruling, side_chosen }
+import ./comparison { Comparison }
+import ./patterns { Pattern }
+import ./review { is_held }
+import ./settling { settle, source_of }
+import ./sites { Neighbor }
+import ./tokens { phrase_of }
+
+const most_examples = 5
+
+// `other` is the word in the version whose form wasn't chosen.
+pub data Example { word: Text, other: Text }
+
+pub data Convention {
+  ruling: Ruling,
+  neighbors: List<Neighbor>,
+  examples: List<Example>,
+  // The words that have the chosen form without the pattern's neighbors.
+  also: Set<Text> = Set(),
+  // The words that keep the other form.
+  exceptions: Set<Text> = Set(),
+}
+
+pub fn list_conventions(found: Comparison, choices: Choices) -> List<Convention> {
+  var conventions = found.patterns.filter_map(pattern => {
+    ruling = Ruling { forms: pattern.forms, side: try side_chosen(choices.patterns, pattern.forms) }
+    some(Convention {
+      ruling,
+      neighbors: pattern.neighbors,
+      examples: examples_of(pattern, ruling, found, choices),
+    })
+  })
+
+  for passage in found.passages {
+    settled = settle(passage, choices, found.apostrophes.get(choices.base))
+    for offer in passage.offers.get(source_of(passage, choices)) {
+      at = conventions.find_where(it => it.ruling.forms == offer.ruling.forms) else continue
+      edit convention = conventions[at]
+      word = settled[offer.token]
+
+      // An offer of the other form means that the word already has the chosen one.
+      has_chosen_form = offer.ruling != convention.ruling or word.applied.has(offer)
+      if not has_chosen_form {
+        convention.exceptions.add(word.text)
+      } else if offer.basis == :stray {
+        convention.also.add(word.text)
+      }
+    }
+  }
+
+  conventions
+}
+
+fn examples_of(
+  pattern: Pattern,
+  ruling: Ruling,
+  found: Comparison,
+  choices: Choices,
+) -> List<Example> {
+  var examples = List<Example>()
+  for evidence in pattern.examples {
+    if examples.size == most_examples { break }
+    if is_held(found, choices, evidence) { continue }
+    passage = found.passages[found.words[evidence.word].passage]
+    example = Example {
+      word: settled_phrase(settle(passage, choices, found.apostrophes.get(choices.base))),
+      other: phrase_of(passage.tokens.get(ruling.side.other())),
+    }
+
+    if not examples.has(example) { examples.push(example) }
+  }
+
+  examples
+}

@@ -1,0 +1,107 @@
+// Puts the style sheet into words. The page and the downloaded file are both made from these
+// sections, so they can't disagree.
+import messages
+import ../rules/changes { settled_phrase }
+import ../rules/choices { Choices, Ruling, side_chosen }
+import ../rules/comparison { Comparison }
+import ../rules/conventions { Convention, list_conventions }
+import ../rules/review { open_differences, open_patterns }
+import ../rules/settling { settle, source_of }
+import ./wording { pattern_name, phrase_or_nothing, places_of, quoted, words_or_nothing }
+
+table Say                           | text: Literal? {
+  conventions                       | `Spelling conventions`
+  we_write(form: Text, other: Text) | `We write {form} where others write {other}`
+  we_add(form: Text)                | `We write {form} where others leave it out`
+  we_omit(other: Text)              | `We leave out {other} where others write it`
+  places                            | `Where`
+  examples                          | `Examples`
+  example(word: Text, other: Text)  | `{word} (also {other})`
+  also                              | `Likewise in`
+  exceptions                        | `Exceptions`
+  words                             | `Word choices`
+  word(chosen: Text, other: Text)   | `{chosen}, where the other version has {other}`
+  exempt                            | `Words kept as written`
+  groups                            | `Groups that count as one letter`
+  earlier                           | `Chosen before, with no pattern in this story`
+  open                              | `Still to decide`
+}
+
+Say is translated
+
+pub data Detail { key label: Text, text: Text }
+pub data Entry { title: Text, details: List<Detail> = [] }
+pub data Section { key heading: Text, entries: List<Entry> }
+
+pub fn sections_of(found: Comparison, choices: Choices, groups: [Text]) -> List<Section> {
+  earlier =
+    choices.patterns.filter(ruling => not found.patterns.any(it => it.forms == ruling.forms))
+  [
+    Section {
+      heading: say(:conventions),
+      entries: list_conventions(found, choices).map(it => convention_entry(it)),
+    },
+    plain_section(:words, word_choices(found, choices)),
+    plain_section(:exempt, [choices.exempt.values().join(", ")]),
+    plain_section(:groups, [groups.join(", ")]),
+    plain_section(:earlier, earlier.map(ruling => rule_of(ruling))),
+    plain_section(:open, open_questions(found, choices)),
+  ].filter(section => not section.entries.is_empty())
+}
+
+pub fn plain_text(title: Str, sections: [Section]) -> Text {
+  var text = "{title}\n"
+  for section in sections {
+    text.add("\n{section.heading}\n")
+    for entry in section.entries {
+      text.add("- {entry.title}\n")
+      for detail in entry.details { text.add("    {detail.label}: {detail.text}\n") }
+    }
+  }
+
+  text
+}
+
+fn plain_section(heading: Say, lines: [Text]) -> Section {
+  Section {
+    heading: say(heading),
+    entries: lines.filter(it => not it.is_empty()).map(title => Entry { title }),
+  }
+}
+
+fn rule_of(ruling: Ruling) -> Text {
+  (form, other) = (quoted(ruling.chosen()), quoted(ruling.replaced()))
+  if ruling.chosen().is_empty() { return say(:we_omit(other)) }
+  say(if ruling.replaced().is_empty() { :we_add(form) } else { :we_write(form, other) })
+}
+
+fn convention_entry(convention: Convention) -> Entry {
+  examples = convention.examples.map(it => say(:example(it.word, it.other)))
+  details = [
+    Detail { label: say(:places), text: places_of(convention.neighbors).join("; ") },
+    Detail { label: say(:examples), text: examples.join(", ") },
+    Detail { label: say(:also), text: convention.also.keys().join(", ") },
+    Detail { label: say(:exceptions), text: convention.exceptions.keys().join(", ") },
+  ]
+
+  Entry { title: rule_of(convention.ruling), details: details.filter(it => not it.text.is_empty()) }
+}
+
+fn word_choices(found: Comparison, choices: Choices) -> List<Text> {
+  found.differences
+    .filter(it => side_chosen(choices.words, it.forms) is not none)
+    .map(difference => {
+      passage = found.passages[difference.passages[0]]
+      chosen = settled_phrase(settle(passage, choices, found.apostrophes.get(choices.base)))
+      other = passage.tokens.get(source_of(passage, choices).other())
+      say(:word(phrase_or_nothing(chosen), words_or_nothing(other)))
+    })
+}
+
+fn open_questions(found: Comparison, choices: Choices) -> List<Text> {
+  patterns = open_patterns(found, choices)
+    .map(it => "{pattern_name(it.forms)}: {places_of(it.neighbors).join("; ")}")
+  words = open_differences(found, choices)
+    .map(it => "{words_or_nothing(it.tokens.a)} / {words_or_nothing(it.tokens.b)}")
+  patterns + words
+}

@@ -1,0 +1,63 @@
+import test_tabs { css }
+import ./helpers { go_to, open_step }
+
+with test_tabs
+
+test "the style sheet has each decision, with examples from the shared text" {
+  tab = open_step("Patterns")
+  tab.click("Version B: o")
+  tab.click(css(".counterexamples li:last-child input"))
+  go_to(tab, "Exempt words")
+  tab.type("Words to keep as written", "Qusqu-")
+  go_to(tab, "Word differences")
+  tab.click("Version B: wawa")
+  go_to(tab, "Style sheet")
+  tab.click("Download")
+  expect tab.downloads()[0].text().trim() == """
+    Our style sheet
+
+    Spelling conventions
+    - We write «o» where others write «u»
+        Where: after «q»
+        Examples: qocha (also qucha), qori (also quri)
+        Likewise in: tomita
+        Exceptions: Qusqupi, Quispe
+
+    Word choices
+    - wawa, where the other version has irqi
+
+    Words kept as written
+    - Qusqu-
+
+    Groups that count as one letter
+    - ch, chh, ch', kh, k', ll, ph, p', qh, q', sh, th, t'
+
+    Still to decide
+    - (no word) / sumaq
+    """
+  expect tab.texts(css("dd"))
+    == ["after «q»", "qocha (also qucha), qori (also quri)", "tomita", "Qusqupi, Quispe"]
+}
+
+test "with no choices, the sheet prescribes nothing" {
+  tab = open_step("Style sheet")
+  expect tab.texts(css("h4")) == ["Groups that count as one letter", "Still to decide"]
+  expect tab.texts(css(".paper ul:last-of-type li"))
+    == ["«u» or «o»: after «q»", "irqi / wawa", "(no word) / sumaq"]
+}
+
+test "a convention carries over to the next story" {
+  tab = open_step("Patterns", a: "hatun huk ama", b: "atun uk ama")
+  tab.click("Version B: no letter")
+  go_to(tab, "Texts")
+  tab.click("Next story, same choices")
+  tab.type("Version A", "hamuy hina")
+  tab.type("Version B", "hamuy hina")
+  go_to(tab, "Style sheet")
+  expect tab.texts(css("h4")).last() == "Chosen before, with no pattern in this story"
+  expect tab.is_visible("We leave out «h» where others write it")
+  go_to(tab, "Texts")
+  tab.type("Version B", "amuy ina")
+  go_to(tab, "Style sheet")
+  expect tab.texts(css("dd")) == ["at the start of a word", "amuy (also hamuy), ina (also hina)"]
+}
