@@ -44,7 +44,7 @@ pub fn list_conventions(found: Comparison, choices: Choices) -> List<Convention>
       has_chosen_form = offer.ruling != convention.ruling or word.applied.has(offer)
       if not has_chosen_form {
         convention.exceptions.add(word.text)
-      } else if offer.basis == :stray {
+      } else if offer.basis is :beside_example | :stray {
         convention.also.add(word.text)
       }
     }

@@ -7,10 +7,17 @@ import ./sides { Both, Forms, Side }
 import ./sites { Site, find_sites }
 import ./tokens { Token }
 
-// What the other version has at the same place. At an `example` and at a `stray` it has the new
-// form, but a stray lacks the pattern's neighbors. At an `exception` it has something else, and an
-// `unpaired` word isn't in it.
-pub type Basis = example | stray | exception | unpaired
+pub type Basis =
+  // The other version has the new form here, with the pattern's neighbors.
+  | example
+  // It has the new form without the neighbors, in a word that has an example of some pattern.
+  | beside_example
+  // It has the new form, but nothing else suggests a convention, so this may be another word.
+  | stray
+  // The neighbors are here, and the other version doesn't have the new form.
+  | exception
+  // The neighbors are here, and the word has no partner.
+  | unpaired
 
 // An offer to replace some whole letters of a passage's token by the form that `ruling` chooses.
 pub data Offer { token: Int, from: Size, to: Size, ruling: Ruling, basis: Basis } where from <= to
@@ -45,13 +52,7 @@ pub fn offers_in(columns: [Column], occurrences: [Occurrence], version: Side) ->
   var offers = List<Offer>()
   for occurrence in occurrences {
     (forms, site) = (occurrence.forms, occurrence.site)
-    basis: Basis = if site.found != forms {
-      :exception
-    } else if occurrence.is_near {
-      :example
-    } else {
-      :stray
-    }
+    basis = basis_of(occurrence, occurrences)
 
     // Letters that one pattern accounts for are settled by that pattern alone.
     is_taken = any column in site.from..site.to { is_explained(occurrences, column) }
@@ -64,6 +65,12 @@ pub fn offers_in(columns: [Column], occurrences: [Occurrence], version: Side) ->
   }
 
   offers.sorted_by(offer => (offer.from, offer.to))
+}
+
+fn basis_of(occurrence: Occurrence, in_word: [Occurrence]) -> Basis {
+  if occurrence.site.found != occurrence.forms { return :exception }
+  if occurrence.is_near { return :example }
+  if in_word.any(it => it.is_near and it.site.found == it.forms) { :beside_example } else { :stray }
 }
 
 // A word that has no partner is lined up with itself, so it's never one of a pattern's examples.

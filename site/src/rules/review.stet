@@ -1,9 +1,11 @@
 // Tells the teachers what their choices have done, and what's left to decide.
 import ./choices { Choices, Extension, Ruling, side_chosen }
 import ./comparison { Comparison, Passage }
+import ./offers { Offer }
 import ./patterns { Evidence, Pattern }
 import ./respelling { respell }
 import ./settling { has_exempt, settle, source_of }
+import ./tokens { Token }
 
 // A word that's `now` one way in the shared text, and would be `respelled` with `extensions`.
 pub data LooseEnd { key word: Text, now: Text, respelled: Text, extensions: List<Extension> }
@@ -48,18 +50,17 @@ pub fn is_held(found: Comparison, choices: Choices, evidence: Evidence) -> Bool 
   has_exempt(passage, source_of(passage, choices), choices)
 }
 
-// Returns the extension that would carry a ruling over to a counterexample, if it has any work to
-// do.
-pub fn extension_at(
+// Returns the offer that a ruling makes at a counterexample, and the word that it's for.
+pub fn offer_at(
   found: Comparison,
   choices: Choices,
   evidence: Evidence,
   ruling: Ruling,
-) -> Extension? {
+) -> (Offer, Token)? {
   if is_held(found, choices, evidence) { return none }
   passage = found.passages[found.words[evidence.word].passage]
   source = source_of(passage, choices)
   (from, _) = evidence.site.letter_range(passage.columns, source)
   offer = try passage.offers.get(source).first_where(it => it.ruling == ruling and it.from == from)
-  offer.extension(passage.tokens.get(source)[0])
+  (offer, passage.tokens.get(source)[0])
 }

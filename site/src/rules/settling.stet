@@ -69,10 +69,11 @@ fn settle_token(
   claim result.token == token
   claim if choices.is_exempt(token) or result.applied.is_empty() { result.text == token.text }
 
-  // Choosing a form changes the pattern's examples. Any other word takes a choice of its own.
+  // Choosing a form respells the words that have examples. Any other takes a choice of its own.
   claim every offer in result.applied {
     choices.patterns.has(offer.ruling)
-      and (offer.basis == :example or choices.extensions.has(offer.extension(token)))
+      and (offer.basis is :example | :beside_example
+        or choices.extensions.has(offer.extension(token)))
   }
 
   if choices.is_exempt(token) { return Settled { token, text: token.text } }
@@ -82,8 +83,9 @@ fn settle_token(
   Settled { token, text: respell(token, applied, apostrophe), applied, loose }
 }
 
+// An offer beside an example goes with it, or "sunqu" would become "sunqo", which nobody writes.
 fn reaches(offer: Offer, token: Token, choices: Choices) -> Bool {
-  offer.basis == :example or choices.extensions.has(offer.extension(token))
+  offer.basis is :example | :beside_example or choices.extensions.has(offer.extension(token))
 }
 
 // Returns the text that's copied and downloaded.

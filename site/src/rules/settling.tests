@@ -17,7 +17,7 @@ const five = "Qosqo qocha qori qero qewa mayu rumi"
 
 test "each pattern is chosen by itself, and capitals and punctuation are kept" {
   expect shared(three, five, Choices { patterns: [ruling("u", "o", :b)] })
-    == "Qosqo: qocha, QORI, qiru, qiwa, mayu, rumi."
+    == "Qosqo: qocha, QORI, qiro, qiwa, mayu, rumi."
   expect shared(three, five, Choices {
     base: :b,
     patterns: [ruling("u", "o", :b), ruling("i", "e", :a)],
@@ -25,10 +25,17 @@ test "each pattern is chosen by itself, and capitals and punctuation are kept" {
 }
 
 test "a counterexample changes only once the choice is carried over to it" {
+  (a, b) = ("qucha quri mayu tuta rumi", "qocha qori mayu tuta romi")
   o = ruling("u", "o", :b)
-  extensions: List<Extension> = [Extension { ruling: o, word: "qiru", letter: 3 }]
-  expect shared(three, five, Choices { patterns: [o], extensions }).contains("qiro,")
-  expect shared(three, five, Choices { extensions }) == three
+  extensions: List<Extension> = [Extension { ruling: o, word: "rumi", letter: 1 }]
+  expect shared(a, b, Choices { patterns: [o] }) == "qocha qori mayu tuta rumi"
+  expect shared(a, b, Choices { patterns: [o], extensions }) == b
+  expect shared(a, b, Choices { extensions }) == a
+}
+
+test "a word is never left half respelled by one pattern" {
+  (a, b) = ("sunqu qucha quri mayu tuta", "sonqo qocha qori mayu tuta")
+  expect shared(a, b, Choices { patterns: [ruling("u", "o", :b)] }) == b
 }
 
 test "an exempt spelling is in the text, whichever version it starts from" {

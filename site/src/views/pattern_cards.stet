@@ -2,7 +2,7 @@
 import messages
 import ../rules/choices { Ruling, side_chosen }
 import ../rules/patterns { Evidence, Pattern }
-import ../rules/review { extension_at, is_held }
+import ../rules/review { is_held, offer_at }
 import ../workspace
 import ./parts { Chooser, Intro, Tiles }
 import ./wording { form_name, objection, pattern_name, places_of, quoted }
@@ -21,6 +21,7 @@ table Say                     | text: Literal? {
   show_fewer                  | `Show fewer`
   here_too(form: Text)        | `Use {form} here too`
   exempt                      | `Exempt`
+  goes_along                  | `Follows your choice`
 }
 
 Say is translated
@@ -75,7 +76,14 @@ view PatternCard(pattern: Pattern) {
 }
 
 view HereToo(evidence: Evidence, ruling: Ruling) {
-  extension = extension_at(workspace.found, workspace.chosen, evidence, ruling) else return
+  (offer, word) = offer_at(workspace.found, workspace.chosen, evidence, ruling) else return
+
+  if offer.basis == :beside_example {
+    <span class="badge">{say(:goes_along)}</span>
+    return
+  }
+
+  extension = offer.extension(word)
 
   <label>
     <input

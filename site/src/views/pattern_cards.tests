@@ -66,3 +66,10 @@ test "an exempt counterexample is still shown, and can't be respelled" {
   expect tab.texts(css(".counterexamples li:first-child .badge")) == ["Exempt"]
   expect tab.count(css(".counterexamples input")) == 1 and tab.has_text(css(".reading"), "Quispe")
 }
+
+test "a counterexample that changes with the rest of its word says so" {
+  tab = open_step("Patterns", a: "sunqu qucha quri mayu tuta", b: "sonqo qocha qori mayu tuta")
+  tab.click("Version B: o")
+  expect tab.texts(css(".counterexamples .badge")) == ["Follows your choice"]
+  expect tab.texts(css("aside mark")) == ["sonqo", "qocha", "qori"]
+}

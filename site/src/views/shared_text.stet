@@ -11,7 +11,7 @@ import ./reading { BasePicker, Reading }
 
 table Say                         | text: Literal? {
   heading                         | `One text for every reader`
-  lead(version: Text)             | `Wherever you haven’t chosen, and in all of its punctuation, this is {version} as it was pasted.`
+  lead(version: Text)             | `Wherever you haven’t chosen, this is {version} as it was pasted.`
   file_name                       | `shared-text.txt`
   open(patterns: Int, words: Int) | `Still open: {patterns, plural, one {# pattern} other {# patterns}} and {words, plural, one {# word difference} other {# word differences}}.`
   all_decided                     | `Every pattern and every word difference has been decided.`
