@@ -1,5 +1,6 @@
 import icons { Icon }
 import messages
+import widgets/dialog
 import widgets/tabs
 import widgets/toasts
 import ./views/exempt_words { ExemptStep }
@@ -82,6 +83,7 @@ view Page() {
         </footer>
       }
     </main>
+    <dialog.ConfirmDialog/>
     <toasts.ToastList/>
   </div>
 }

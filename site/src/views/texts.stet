@@ -3,6 +3,7 @@ import icons { Icon }
 import messages
 import uploads
 import widgets/combobox { MultiSelect, Option }
+import widgets/dialog
 import ../rules/columns { align_letters }
 import ../rules/letters { is_group, key_of, split_letters }
 import ../rules/samples
@@ -26,9 +27,20 @@ table Say                      | text: Literal? {
   next_story                   | `Next story, same choices`
   start_over                   | `Start over`
   privacy                      | `Your work is saved in this browser, and is sent nowhere.`
+  erase_question               | `Erase the texts, the letter groups that you added and every choice?`
+  erase                        | `Erase`
 }
 
 Say is translated
+
+// Undo is forgotten at a reload, and the choices may be the work of several meetings.
+action ask_to_start_over() {
+  skip if running
+
+  if await dialog.confirm(say(:erase_question), accept: say(:erase), is_destructive: true) {
+    workspace.start_over()
+  }
+}
 
 pub view TextsStep(on.sample) {
   <div class="stack step">
@@ -50,7 +62,7 @@ pub view TextsStep(on.sample) {
       >
         {say(:next_story)}
       </button>
-      <button class="ghost" disabled={workspace.is_fresh} on.click={workspace.start_over()}>
+      <button class="ghost" disabled={workspace.is_fresh} on.click={ask_to_start_over()}>
         {say(:start_over)}
       </button>
       <small class="muted end">{say(:privacy)}</small>

@@ -18,11 +18,15 @@ test "a sample fills both versions, and can't replace a story" {
   expect not tab.is_visible("Three or five vowels")
 }
 
-test "starting over can be undone, and so can a burst of typing" {
+test "starting over asks first and can be undone, and so can a burst of typing" {
   tab = open_tab("/")
   tab.type("Version A", "qu")
   tab.type("Version A", "qucha")
   tab.click("Start over")
+  tab.click("Cancel")
+  expect tab.value("Version A") == "qucha"
+  tab.click("Start over")
+  tab.click("Erase")
   expect tab.value("Version A") == ""
   tab.click("Undo")
   expect tab.value("Version A") == "qucha"
