@@ -9,7 +9,20 @@
 .margin { display: grid; align-content: start; gap: .2rem; padding-top: .3rem }
 .words { display: flex; flex-wrap: wrap; align-items: center; gap: .9rem .3rem; min-width: 0 }
 
-.word { display: flex; flex-wrap: wrap; gap: 0; width: auto; padding: .2rem .25rem; border-radius: .45rem; font: inherit; font-size: 1.1rem }
+.word {
+  display: flex;
+  flex-wrap: wrap;
+  gap: 0;
+  width: auto;
+  max-width: 100%;
+  padding: .2rem .25rem;
+  border-radius: .45rem;
+  font: inherit;
+  font-size: 1.1rem;
+  overflow-wrap: anywhere;
+  white-space: normal;
+}
+
 .word:hover { background: var(--secondary) }
 .run { display: grid; grid-auto-rows: minmax(1.6rem, auto); line-height: 1.6rem; text-align: center }
 .differs { min-width: .6em; overflow: hidden; border-radius: .25rem }

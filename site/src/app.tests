@@ -1,0 +1,49 @@
+import test_tabs { css, open_tab }
+import ./rules/samples { fox_and_condor }
+import ./views/helpers { copied_text, open_step }
+
+with test_tabs
+
+const step_names: List<Text> = [
+  "Texts", "Side by side", "Patterns", "Exempt words", "Word differences", "Shared text",
+  "Style sheet",
+]
+
+test "no step calls a spelling wrong" {
+  tab = open_step("Patterns", a: fox_and_condor.a, b: fox_and_condor.b)
+  tab.click("Version B: o")
+  for name in step_names {
+    helpers.go_to(tab, name)
+    shown = tab.screen().replace("Neither spelling is wrong", "").lower_ascii()
+    expect not ["wrong", "correct", "error", "mistake", "misspel"].any(word => shown.contains(word))
+  }
+}
+
+test "every step fits a phone" {
+  set_time_limit(120s)
+  tab = open_step(
+    "Patterns",
+    a: fox_and_condor.a,
+    b: fox_and_condor.b + " Tukuyninpi kusisqa tiyarqanku llaqtankupi, wiñaypaq wiñayninpaq.",
+  )
+  tab.click("Version B: o")
+  tab.resize(360, 740)
+  for name in step_names {
+    helpers.go_to(tab, name)
+    expect not tab.overflows_horizontally(css("html"))
+  }
+}
+
+test "the work goes on when the browser can't save it, and the page says so" {
+  tab = open_step("Patterns")
+  tab.set_storage_full(true)
+  tab.click("Version B: o")
+  expect tab.has_text(css("body"), "couldn't be saved")
+  expect copied_text(tab).starts_with("Qosqopi")
+}
+
+test "clicking and typing at random breaks nothing" {
+  set_time_limit(120s)
+  tab = open_step(step_names[each(0..7)])
+  tab.run_random_steps(60)
+}
