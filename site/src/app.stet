@@ -1,4 +1,5 @@
 import icons { Icon }
+import locale
 import messages
 import widgets/dialog
 import widgets/tabs
@@ -55,6 +56,7 @@ view Page() {
     <header>
       <h1><img src="/icon.svg" alt="" width="32" height="32"/>{say(:title)}</h1>
       <div class="row tools">
+        <OtherLanguage/>
         <button class="ghost" disabled={not workspace.can_undo} on.click={workspace.undo_step()}>
           <Icon name={icons.undo_2}/>{say(:undo)}
         </button>
@@ -86,6 +88,16 @@ view Page() {
     <dialog.ConfirmDialog/>
     <toasts.ToastList/>
   </div>
+}
+
+// Each language is a document of its own. A static host goes by the path, and Stet's own server by
+// the query.
+view OtherLanguage() {
+  if locale.language() == "es" {
+    <a class="button ghost" href="/?lang=en" lang="en">"English"</a>
+  } else {
+    <a class="button ghost" href="/index.es.html?lang=es" lang="es">"Castellano"</a>
+  }
 }
 
 view CurrentStep() {

@@ -47,3 +47,14 @@ test "clicking and typing at random breaks nothing" {
   tab = open_step(step_names[each(0..7)])
   tab.run_random_steps(60)
 }
+
+test "the page can be read in Spanish, with the work kept" {
+  tab = open_step("Patterns")
+  tab.click("Version B: o")
+  tab.click("Castellano")
+  helpers.go_to(tab, "Hoja de estilo")
+  expect tab.is_visible("Escribimos «o» donde otros escriben «u»")
+    and tab.is_visible("después de «q»")
+  tab.click("English")
+  expect tab.value("Version A") == helpers.story_a
+}
