@@ -14,7 +14,7 @@ main { padding-block: 0 4rem }
 h1 { display: flex; align-items: center; gap: .6rem; margin: 0; font-size: 1.2rem }
 .tools { --gap: .1rem }
 
-.steps { counter-reset: step; overflow-x: auto }
+.steps { counter-reset: step; flex-wrap: wrap; row-gap: 0 }
 .steps :global([role="tab"]) { flex: none }
 
 .steps :global([role="tab"])::before {
@@ -24,7 +24,7 @@ h1 { display: flex; align-items: center; gap: .6rem; margin: 0; font-size: 1.2re
   font: 700 .85em var(--font-story);
 }
 
-#step { padding-top: .75rem; outline: none }
+#step { padding-top: 1.6rem; outline: none }
 footer { display: flex; justify-content: end; margin-top: 1.25rem }
 
 @media print {
