@@ -76,6 +76,13 @@ fn settle_token(
         or choices.extensions.has(offer.extension(token)))
   }
 
+  // A chosen form is passed over for none of its examples, unless the word is exempt.
+  claim every offer in offers {
+    if offer.token == at and offer.basis == :example and choices.patterns.has(offer.ruling) {
+      choices.is_exempt(token) or result.applied.has(offer)
+    }
+  }
+
   if choices.is_exempt(token) { return Settled { token, text: token.text } }
   wanted = offers.filter(offer => offer.token == at and choices.patterns.has(offer.ruling))
   applied = wanted.filter(offer => reaches(offer, token, choices))

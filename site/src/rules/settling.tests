@@ -123,3 +123,47 @@ test "choosing one version throughout gives its words, from either start" (
 }
 
 fn words_in(text: Str) -> Text { key_of(phrase_of(split_tokens(text, usual_groups))) }
+
+table Syllable | a: Str | b: Str {
+  qu           | "qu"   | "qo"
+  qi           | "qi"   | "que"
+  wa           | "wa"   | "hua"
+  ha           | "ha"   | "a"
+  chi          | "chi"  | "shi"
+  llu          | "llu"  | "lu"
+  hu           | "hu"   | "hu"
+  so           | "so"   | "su"
+  ta           | "ta"   | "taa"
+  na           | "na"   | "na"
+}
+
+test "with everything decided, the words don't depend on the starting version" (
+  story: List<(Syllable, Syllable, Syllable)>,
+  picks: u32,
+) {
+  texts = Both {
+    a: story.map(((x, y, z)) => "{x.a}{y.a}{z.a}").join(" "),
+    b: story.map(((x, y, z)) => "{x.b}{y.b}{z.b}").join(" "),
+  }
+
+  found = compare(texts, usual_groups)
+  var choices = Choices {}
+  for at, pattern in found.patterns {
+    choices.patterns.push(Ruling { forms: pattern.forms, side: picked(picks, at) })
+  }
+
+  for at, word in found.differences {
+    choices.words.push(Ruling { forms: word.forms, side: picked(picks, at) })
+  }
+
+  for passage in found.passages {
+    for side in Side.all {
+      strays = passage.offers.get(side).filter(it => it.basis == :stray)
+      choices.extensions += strays.map(it => it.extension(passage.tokens.get(side)[0]))
+    }
+  }
+
+  expect shared_text(found, choices) == shared_text(found, Choices { ..choices, base: :b })
+}
+
+fn picked(picks: u32, at: Int) -> Side { Side.all[(Int(picks) >> (at % 32)) & 1] }
