@@ -73,3 +73,26 @@ test "a counterexample that changes with the rest of its word says so" {
   expect tab.texts(css(".counterexamples .badge")) == ["Follows your choice"]
   expect tab.texts(css("aside mark")) == ["sonqo", "qocha", "qori"]
 }
+
+test "letters that another pattern accounts for are a counterexample, but are left to it" {
+  tab = open_step(
+    "Patterns",
+    a: "kay kan kawsay kallpa kapu kasa kama",
+    b: "cay can cawsay callpa capu gasa gama",
+  )
+  tab.click("Version B: c")
+  expect tab.texts(css(".pattern:first-of-type small"))
+    == ["Here A has «k» and B has «g»", "Here A has «k» and B has «g»"]
+  expect tab.count(css(".counterexamples input")) == 0
+}
+
+test "each kind of place is put into words" {
+  (a, b, place) = each(
+    ("atuq yuq mayu", "atoq yoq mayu", "before «q»"),
+    ("urqa sunqa urpi suni uma", "orqa sonqa urpi suni uma", "two letters before «q»"),
+    ("kanchik rinchikpa tika", "kanchis rinchispa tika", "two letters after «ch»"),
+    ("paymi kaytam ñuqam", "paymi kaytan ñuqan", "after «a»"),
+    ("mama kaytam rurum", "mama kaytan rurun", "at the end of a word"),
+  )
+  expect open_step("Patterns", a: a, b: b).texts(css(".places li")) == [place]
+}

@@ -39,3 +39,12 @@ test "what's still open is counted" {
   expect copied_text(tab) == story_a
   expect tab.is_visible("Every pattern and every word difference has been decided.")
 }
+
+test "a word difference that an exemption holds is no longer open" {
+  tab = open_step("Exempt words")
+  tab.type("Words to keep as written", "irqi")
+  go_to(tab, "Shared text")
+  expect tab.is_visible("Still open: 1 pattern and 1 word difference.")
+  tab.click("Start from Version B")
+  expect tab.is_visible("Still open: 1 pattern and 2 word differences.")
+}

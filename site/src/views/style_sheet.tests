@@ -61,3 +61,17 @@ test "a convention carries over to the next story" {
   go_to(tab, "Style sheet")
   expect tab.texts(css("dd")) == ["at the start of a word", "amuy (also hamuy), ina (also hina)"]
 }
+
+test "a convention reads the same from either starting version" {
+  tab = open_step(
+    "Patterns",
+    a: "sunqu qucha qolla mayu tuta runa",
+    b: "sonqo qocha qolla mayu tuta runa",
+  )
+  tab.click(each("Start from Version A", "Start from Version B"))
+  tab.click("Version A: u")
+  go_to(tab, "Style sheet")
+  expect tab.texts(css("dt")) == ["Where", "Examples", "Likewise in", "Exceptions"]
+  expect tab.texts(css("dd"))
+    == ["after «q»", "sunqu (also sonqo), qucha (also qocha)", "sunqu", "qolla"]
+}
