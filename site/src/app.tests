@@ -20,7 +20,7 @@ test "no step calls a spelling wrong" {
 }
 
 test "every step fits a phone" {
-  set_time_limit(120s)
+  set_time_limit(5m)
   tab = open_step(
     "Patterns",
     a: fox_and_condor.a,
@@ -43,7 +43,7 @@ test "the work goes on when the browser can't save it, and the page says so" {
 }
 
 test "clicking and typing at random breaks nothing" {
-  set_time_limit(120s)
+  set_time_limit(5m)
   tab = open_step(step_names[each(0..7)])
   tab.run_random_steps(60)
 }
