@@ -1,7 +1,7 @@
 // Lists every way in which the shared text's words differ from its starting version's.
 import ./choices { Choices }
 import ./comparison { Comparison }
-import ./settling { Settled, settle, source_of }
+import ./settling { Settled, settle_story, source_of }
 import ./sides { Forms }
 import ./tokens { phrase_of }
 
@@ -11,8 +11,8 @@ pub data Change { was: Text, now: Text, causes: List<Cause>, times: Int = 0 }
 
 pub fn list_changes(found: Comparison, choices: Choices) -> List<Change> {
   var changes = Map<(Text, Text), Change>()
-  for passage in found.passages {
-    settled = settle(passage, choices, found.apostrophes.get(choices.base))
+  for at, settled in settle_story(found, choices) {
+    passage = found.passages[at]
     (was, now) = (phrase_of(passage.tokens.get(choices.base)), settled_phrase(settled))
     if was == now { continue }
 

@@ -4,7 +4,7 @@ import ./choices { Choices, Ruling, side_chosen }
 import ./comparison { Comparison }
 import ./patterns { Pattern }
 import ./review { is_held }
-import ./settling { settle, source_of }
+import ./settling { Settled, settle_story, source_of }
 import ./sites { Neighbor }
 import ./tokens { phrase_of }
 
@@ -24,21 +24,21 @@ pub data Convention {
 }
 
 pub fn list_conventions(found: Comparison, choices: Choices) -> List<Convention> {
+  story = settle_story(found, choices)
   var conventions = found.patterns.filter_map(pattern => {
     ruling = Ruling { forms: pattern.forms, side: try side_chosen(choices.patterns, pattern.forms) }
     some(Convention {
       ruling,
       neighbors: pattern.neighbors,
-      examples: examples_of(pattern, ruling, found, choices),
+      examples: examples_of(pattern, ruling, found, choices, story),
     })
   })
 
-  for passage in found.passages {
-    settled = settle(passage, choices, found.apostrophes.get(choices.base))
+  for index, passage in found.passages {
     for offer in passage.offers.get(source_of(passage, choices)) {
       at = conventions.find_where(it => it.ruling.forms == offer.ruling.forms) else continue
       edit convention = conventions[at]
-      word = settled[offer.token]
+      word = story[index][offer.token]
 
       // An offer of the other form means that the word already has the chosen one.
       has_chosen_form = offer.ruling != convention.ruling or word.applied.has(offer)
@@ -58,15 +58,16 @@ fn examples_of(
   ruling: Ruling,
   found: Comparison,
   choices: Choices,
+  story: [List<Settled>],
 ) -> List<Example> {
   var examples = List<Example>()
   for evidence in pattern.examples {
     if examples.size == most_examples { break }
     if is_held(found, choices, evidence) { continue }
-    passage = found.passages[found.words[evidence.word].passage]
+    at = found.words[evidence.word].passage
     example = Example {
-      word: settled_phrase(settle(passage, choices, found.apostrophes.get(choices.base))),
-      other: phrase_of(passage.tokens.get(ruling.side.other())),
+      word: settled_phrase(story[at]),
+      other: phrase_of(found.passages[at].tokens.get(ruling.side.other())),
     }
 
     if not examples.has(example) { examples.push(example) }

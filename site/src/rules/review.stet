@@ -4,7 +4,7 @@ import ./comparison { Comparison, Passage }
 import ./offers { Offer }
 import ./patterns { Evidence, Pattern }
 import ./respelling { respell }
-import ./settling { has_exempt, settle, source_of }
+import ./settling { has_exempt, settle_story, source_of }
 import ./tokens { Token }
 
 // A word that's `now` one way in the shared text, and would be `respelled` with `extensions`.
@@ -27,8 +27,8 @@ pub fn open_differences(found: Comparison, choices: Choices) -> List<Passage> {
 pub fn loose_ends(found: Comparison, choices: Choices) -> List<LooseEnd> {
   apostrophe = found.apostrophes.get(choices.base)
   var ends = Map<Text, LooseEnd>()
-  for passage in found.passages {
-    for it in settle(passage, choices, apostrophe) {
+  for settled in settle_story(found, choices) {
+    for it in settled {
       loose = it.loose.filter(offer => offer.basis != :exception)
       if loose.is_empty() or ends.has(it.token.key) { continue }
       offers = (it.applied + loose).sorted_by(offer => (offer.from, offer.to))

@@ -26,7 +26,12 @@ pub fn has_exempt(passage: Passage, side: Side, choices: Choices) -> Bool {
   passage.tokens.get(side).any(token => choices.is_exempt(token))
 }
 
-pub fn settle(passage: Passage, choices: Choices, apostrophe: Str) -> List<Settled> {
+// Returns the shared text's tokens, with a list for each passage.
+pub fn settle_story(found: Comparison, choices: Choices) -> List<List<Settled>> {
+  found.passages.map(passage => settle(passage, choices, found.apostrophes.get(choices.base)))
+}
+
+fn settle(passage: Passage, choices: Choices, apostrophe: Str) -> List<Settled> {
   spec start = passage.tokens.get(choices.base)
   spec other = passage.tokens.get(choices.base.other())
 
@@ -105,8 +110,5 @@ pub fn shared_text(comparison: Comparison, choices: Choices) -> Text {
         .join("")
   }
 
-  apostrophe = comparison.apostrophes.get(choices.base)
-  comparison.passages
-    .flat_map(passage => settle(passage, choices, apostrophe).map(it => it.text))
-    .join("")
+  settle_story(comparison, choices).flat_map(settled => settled.map(it => it.text)).join("")
 }

@@ -1,7 +1,6 @@
 // The shared text as it stands, with the words that have changed marked.
 import messages
-import ../rules/comparison { Passage }
-import ../rules/settling { settle, source_of }
+import ../rules/settling { Settled, settle_story, source_of }
 import ../rules/sides { Side }
 import ../workspace
 import ./parts { version_name }
@@ -44,20 +43,22 @@ pub view BasePicker() {
 
 pub view Reading() {
   <p class="reading" lang="qu">
-    for at, passage in workspace.found.passages key at { <SettledPassage passage={passage}/> }
+    for at, settled in settle_story(workspace.found, workspace.chosen) key at {
+      <SettledPassage
+        settled={settled}
+        source={source_of(workspace.found.passages[at], workspace.chosen)}
+      />
+    }
   </p>
 }
 
 // A changed word has the color of the version whose form it took.
-view SettledPassage(passage: Passage) {
-  live base = workspace.chosen.base
-  live source = source_of(passage, workspace.chosen)
-
-  for at, it in settle(passage, workspace.chosen, workspace.found.apostrophes.get(@base)) key at {
+view SettledPassage(settled: List<Settled>, source: Side) {
+  for at, it in settled key at {
     if it.applied.first() is some(offer) {
       <mark class="side-{offer.ruling.side.name}" title={say(:was(it.token.text))}>{it.text}</mark>
-    } else if @source != @base and it.token.is_word {
-      <mark class="side-{@source.name}">{it.text}</mark>
+    } else if source != workspace.chosen.base and it.token.is_word {
+      <mark class="side-{source.name}">{it.text}</mark>
     } else {
       {it.text}
     }

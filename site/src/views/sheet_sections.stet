@@ -6,7 +6,7 @@ import ../rules/choices { Choices, Ruling, side_chosen }
 import ../rules/comparison { Comparison }
 import ../rules/conventions { Convention, list_conventions }
 import ../rules/review { open_differences, open_patterns }
-import ../rules/settling { settle, source_of }
+import ../rules/settling { settle_story, source_of }
 import ./wording { pattern_name, phrase_or_nothing, places_of, quoted, words_or_nothing }
 
 table Say                           | text: Literal? {
@@ -88,11 +88,12 @@ fn convention_entry(convention: Convention) -> Entry {
 }
 
 fn word_choices(found: Comparison, choices: Choices) -> List<Text> {
+  story = settle_story(found, choices)
   found.differences
     .filter(it => side_chosen(choices.words, it.forms) is not none)
     .map(difference => {
       passage = found.passages[difference.passages[0]]
-      chosen = settled_phrase(settle(passage, choices, found.apostrophes.get(choices.base)))
+      chosen = settled_phrase(story[difference.passages[0]])
       other = passage.tokens.get(source_of(passage, choices).other())
       say(:word(phrase_or_nothing(chosen), words_or_nothing(other)))
     })
