@@ -1,10 +1,12 @@
 // Tells the teachers what their choices have done, and what's left to decide.
 import ./choices { Choices, Extension, Ruling, side_chosen }
 import ./comparison { Comparison, Passage }
+import ./letters { key_of }
 import ./offers { Offer }
 import ./patterns { Evidence, Pattern }
 import ./respelling { respell }
 import ./settling { has_exempt, settle_story, source_of }
+import ./sides { Both }
 import ./tokens { Token }
 
 // A word that's `now` one way in the shared text, and would be `respelled` with `extensions`.
@@ -20,6 +22,30 @@ pub fn open_differences(found: Comparison, choices: Choices) -> List<Passage> {
     side_chosen(choices.words, passage.forms) is none
       and not has_exempt(passage, choices.base, choices)
   })
+}
+
+spec fn is_same_word(found: Comparison, one: Token, other: Token) -> Bool {
+  one.is_word
+    and other.is_word
+    and (one.key == other.key or any passage in found.passages {
+      passage.kind == :spelling and passage.forms == Both { a: one.key, b: other.key }
+    })
+}
+
+pub fn is_all_decided(found: Comparison, choices: Choices) -> Bool {
+  // A finished text spells no word in two ways, exempt places aside.
+  spec places = settle_story(found, choices).flat_map(settled => settled)
+  claim every one in places {
+    every other in places {
+      if result and is_same_word(found, one.token, other.token) {
+        key_of(one.text) == key_of(other.text)
+          or choices.is_exempt(one.token)
+          or choices.is_exempt(other.token)
+      }
+    }
+  }
+
+  open_patterns(found, choices).is_empty() and open_differences(found, choices).is_empty()
 }
 
 // Returns the words that a chosen form doesn't reach, though the teachers may well want it to.

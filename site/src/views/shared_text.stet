@@ -1,6 +1,6 @@
 // The step that has the finished text.
 import messages
-import ../rules/review { open_differences, open_patterns }
+import ../rules/review { is_all_decided, open_differences, open_patterns }
 import ../rules/settling { shared_text }
 import ../workspace
 import ./change_list { ChangeList }
@@ -41,8 +41,9 @@ pub view SharedTextStep() {
 view Progress() {
   live patterns = open_patterns(workspace.found, workspace.chosen).size
   live words = open_differences(workspace.found, workspace.chosen).size
+  live is_done = is_all_decided(workspace.found, workspace.chosen)
 
-  <p class="status" class.success={@patterns + @words == 0}>
-    {say(if @patterns + @words == 0 { :all_decided } else { :open(@patterns, @words) })}
+  <p class="status" class.success={@is_done}>
+    {say(if @is_done { :all_decided } else { :open(@patterns, @words) })}
   </p>
 }

@@ -1,0 +1,69 @@
+import ./comparison { compare }
+import ./letters { usual_groups }
+import ./settling { shared_text }
+import ./sides { Side }
+import ./tokens { split_tokens }
+
+table Word | spellings: List<Text> {
+  lake     | ["qucha", "qocha", "Ccocha", "QUCHA"]
+  heart    | ["sunqu", "Sonqo", "sunqo", "soncco"]
+  yellow   | ["q'illu", "q’ello", "Q'ellu", "Q’ILLO"]
+  stone    | ["rumi", "romi", "Rume", "ROMI"]
+  big      | ["hatun", "Atun", "Hatun", "aton"]
+}
+
+type Pick = Int where 0 <= it <= 3
+
+// A word as each writer happened to spell it at one place, if they have it at all.
+data Slip { word: Word, a: Pick?, b: Pick? }
+
+// The opening gives the story its patterns, and "tanta" keeps the versions in step.
+fn story_with(slips: [Slip]) -> Comparison {
+  var texts = Both<Text> {
+    a: "quri qusa qiwa qina qala qata hamuy hina.",
+    b: "qori qosa qewa qena ccala ccata amuy ina.",
+  }
+
+  for slip in slips {
+    texts.a.add(" {slip.a.map(pick => slip.word.spellings[pick]) else ""} tanta.")
+    texts.b.add(" {slip.b.map(pick => slip.word.spellings[pick]) else ""} tanta.")
+  }
+
+  compare(texts, usual_groups)
+}
+
+// Decides every pattern and word difference, each by one bit of `picks`.
+fn decide_all(found: Comparison, base: Side, picks: u16) -> Choices {
+  var choices = Choices { base }
+  for at, it in found.patterns { choices.patterns.push(picked(it.forms, picks, at)) }
+  for at, it in found.differences { choices.words.push(picked(it.forms, picks, at + 8)) }
+  choices
+}
+
+fn picked(forms: Both<Text>, picks: u16, at: Int) -> Ruling {
+  Ruling { forms, side: Side.all[(Int(picks) >> (at % 16)) & 1] }
+}
+
+// Compares every place with every other, straight from the definition.
+fn has_two_spellings(found: Comparison, choices: Choices) -> Bool {
+  paired = Set.of(found.passages.filter(it => it.kind == :spelling).map(it => it.forms))
+  places = settle_story(found, choices)
+    .flat_map(settled => settled)
+    .filter(it => it.token.is_word and not choices.is_exempt(it.token))
+  places.any(one => places.any(other => {
+    (a, b) = (one.token.key, other.token.key)
+    (a == b or paired.has(Both { a, b })) and key_of(one.text) != key_of(other.text)
+  }))
+}
+
+test "however the writers slip, a text that spells a word two ways isn't all decided" (
+  slips: List<Slip>,
+  base: Side,
+  picks: u16,
+  exempt: Word?,
+) {
+  found = story_with(slips)
+  var choices = decide_all(found, base, picks)
+  if exempt is some(word) { choices.add_exempt(word.spellings[0]) }
+  expect not (is_all_decided(found, choices) and has_two_spellings(found, choices))
+}
