@@ -35,6 +35,20 @@ It's written in Stet, whose pages are experimental. It has only been tried in Ch
 The proofs are about calls that return, and not about what's drawn. How well words are paired and
 neighbors are picked is only tested, as are the style sheet, saving and Undo.
 
+## One word, one spelling
+
+- Two places have the same word if they were pasted alike, or if the story pairs their pasted
+  spellings anywhere as differing only in spelling. Capitals and the shape of an apostrophe don't
+  count, and exempt places are left out.
+- **A word with another suffix is another word,** so *qocha* beside *quchapi* goes unnoticed.
+- Pairings chain, so the words are the same from either starting version. If B has *sonqo* and
+  *sonqu* where A has *sunqu*, those are one word. But so are *kata* and *qata*, if B has *cata* for
+  both. Exempt one to keep them apart.
+- The Shared text step names each word that the text spells in more than one way, and the style
+  sheet has it under "Still to decide". It isn't named while one of its patterns is undecided,
+  which means one that the versions differ by in that word. Named or not, it's no exception on the
+  sheet, and that step offers it no pattern.
+
 ## Where the brief is silent
 
 - A pattern is an exchange of up to two letters a side, in at least two different words. Anything

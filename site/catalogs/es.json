@@ -56,6 +56,7 @@
   "site/src/views/shared_text.Say.lead: Wherever you haven’t chosen, this is {version} as it was pasted.": "Donde no han decidido nada, es la {version} tal como la pegaron.",
   "site/src/views/shared_text.Say.file_name: shared-text.txt": "texto-comun.txt",
   "site/src/views/shared_text.Say.open: Still open: {patterns, plural, one {# pattern} other {# patterns}} and {words, plural, one {# word difference} other {# word differences}}.": "Falta decidir: {patterns, plural, one {# patrón} other {# patrones}} y {words, plural, one {# palabra distinta} other {# palabras distintas}}.",
+  "site/src/views/shared_text.Say.open_and_split: Still open: {patterns, plural, one {# pattern} other {# patterns}}, {words, plural, one {# word difference} other {# word differences}} and the spelling of {split, plural, one {# word} other {# words}}.": "Falta decidir: {patterns, plural, one {# patrón} other {# patrones}}, {words, plural, one {# palabra distinta} other {# palabras distintas}} y la escritura de {split, plural, one {# palabra} other {# palabras}}.",
   "site/src/views/shared_text.Say.all_decided: Every pattern and every word difference has been decided.": "Ya decidieron todos los patrones y todas las palabras distintas.",
   "site/src/views/sheet_sections.Say.exempt: Words kept as written": "Palabras que se conservan tal cual",
   "site/src/views/sheet_sections.Say.words: Word choices": "Palabras elegidas",
@@ -79,6 +80,7 @@
   "site/src/views/side_by_side.Say.spelling: Only the spelling differs": "Solo cambia la escritura",
   "site/src/views/side_by_side.Say.word_difference: The words differ": "Cambia la palabra",
   "site/src/views/side_by_side.Say.close: Close": "Cerrar",
+  "site/src/views/split_words.Say.heading: {count, plural, one {# word is spelled in more than one way} other {# words are spelled in more than one way}}": "{count, plural, one {# palabra está escrita de más de una manera} other {# palabras están escritas de más de una manera}}",
   "site/src/views/style_sheet.Say.title: Our style sheet": "Nuestra hoja de estilo",
   "site/src/views/style_sheet.Say.heading: What you’ve agreed": "Lo que han acordado",
   "site/src/views/style_sheet.Say.lead: Hand this out with the story. Its examples come from your own text.": "Repartan esta hoja junto con el cuento. Los ejemplos vienen de su propio texto.",

@@ -27,6 +27,8 @@ pub data Comparison {
   words: List<AlignedWord>,
   patterns: List<Pattern>,
   differences: List<WordDifference>,
+  // For each key that the story pairs with another spelling, the key that stands for them all.
+  same_words: Map<Text, Text>,
   // The shape of apostrophe to give a new letter, for a text that starts from each version.
   apostrophes: Both<Text>,
 }
@@ -45,10 +47,14 @@ pub fn compare(texts: Both<Text>, groups: [Text]) -> Comparison {
   })
 
   differences = word_differences(passages)
+  same_words = link_spellings(passages)
   used = tokens.map(it => apostrophe_in(it))
   apostrophes = Both<Text> { a: used.a else used.b else "'", b: used.b else used.a else "'" }
-  Comparison { passages, words, patterns, differences, apostrophes }
+  Comparison { passages, words, patterns, differences, same_words, apostrophes }
 }
+
+// Two places have the same word if this is the same for the keys that they were pasted with.
+pub fn Comparison.word_of(self, key: Text) -> Text { @same_words.get(key) else key }
 
 pub fn Passage.has_words(self) -> Bool { not (@forms.a.is_empty() and @forms.b.is_empty()) }
 
@@ -103,4 +109,22 @@ fn word_differences(passages: [Passage]) -> List<WordDifference> {
   }
 
   found.map((forms, places) => WordDifference { forms, passages: places })
+}
+
+fn link_spellings(passages: [Passage]) -> Map<Text, Text> {
+  var words = Map<Text, Text>()
+  for passage in passages {
+    if passage.kind != :spelling { continue }
+    (a, b) = (passage.forms.a, passage.forms.b)
+    word = Text(words.get(a) else words.get(b) else a)
+    other = Text(words.get(b) else word)
+    if other != word {
+      words = Map.of(words.into_list(), ((key, it)) => (key, if it == other { word } else { it }))
+    }
+
+    words[a] = word
+    words[b] = word
+  }
+
+  words
 }

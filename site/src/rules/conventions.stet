@@ -6,6 +6,7 @@ import ./patterns { Pattern }
 import ./review { is_held }
 import ./settling { Settled, settle_story, source_of }
 import ./sites { Neighbor }
+import ./split_words { split_words }
 import ./tokens { phrase_of }
 
 const most_examples = 5
@@ -19,12 +20,13 @@ pub data Convention {
   examples: List<Example>,
   // The words that have the chosen form without the pattern's neighbors.
   also: Set<Text> = Set(),
-  // The words that keep the other form.
+  // The words that keep the other form, unless their spelling is still to decide.
   exceptions: Set<Text> = Set(),
 }
 
 pub fn list_conventions(found: Comparison, choices: Choices) -> List<Convention> {
   story = settle_story(found, choices)
+  split = split_words(found, choices, story)
   var conventions = found.patterns.filter_map(pattern => {
     ruling = Ruling { forms: pattern.forms, side: try side_chosen(choices.patterns, pattern.forms) }
     some(Convention {
@@ -43,7 +45,8 @@ pub fn list_conventions(found: Comparison, choices: Choices) -> List<Convention>
       // An offer of the other form means that the word already has the chosen one.
       has_chosen_form = offer.ruling != convention.ruling or word.applied.has(offer)
       if not has_chosen_form {
-        convention.exceptions.add(word.text)
+        is_open = split.has(found.word_of(word.token.key)) and not choices.is_exempt(word.token)
+        if not is_open { convention.exceptions.add(word.text) }
       } else if offer.basis is :beside_example | :stray {
         convention.also.add(word.text)
       }

@@ -27,6 +27,9 @@ pub fn Offer.extension(self, word: Token) -> Extension {
   Extension { ruling: @ruling, word: word.key, letter: @from }
 }
 
+// Whether the other version has the new form here.
+pub fn Offer.is_attested(self) -> Bool { @basis is :example | :beside_example | :stray }
+
 // An example or a counterexample of the pattern with these forms.
 pub data Occurrence { forms: Forms, site: Site, is_near: Bool }
 

@@ -7,6 +7,7 @@ import ./patterns { Evidence, Pattern }
 import ./respelling { respell }
 import ./settling { has_exempt, settle_story, source_of }
 import ./sides { Both }
+import ./split_words { SplitWord, split_words }
 import ./tokens { Token }
 
 // A word that's `now` one way in the shared text, and would be `respelled` with `extensions`.
@@ -22,6 +23,11 @@ pub fn open_differences(found: Comparison, choices: Choices) -> List<Passage> {
     side_chosen(choices.words, passage.forms) is none
       and not has_exempt(passage, choices.base, choices)
   })
+}
+
+// Returns the words that are spelled in more than one way, though their patterns are all decided.
+pub fn open_spellings(found: Comparison, choices: Choices) -> Map<Text, SplitWord> {
+  split_words(found, choices, settle_story(found, choices)).filter((_, it) => it.is_named(choices))
 }
 
 spec fn is_same_word(found: Comparison, one: Token, other: Token) -> Bool {
@@ -45,18 +51,24 @@ pub fn is_all_decided(found: Comparison, choices: Choices) -> Bool {
     }
   }
 
-  open_patterns(found, choices).is_empty() and open_differences(found, choices).is_empty()
+  open_patterns(found, choices).is_empty()
+    and open_differences(found, choices).is_empty()
+    and open_spellings(found, choices).is_empty()
 }
 
 // Returns the words that a chosen form doesn't reach, though the teachers may well want it to.
-// Exceptions are left out, since neither version writes those with that form.
+// Exceptions are left out, since neither version writes those with that form. So is a word that has
+// several spellings already, which an offer could give one more.
 pub fn loose_ends(found: Comparison, choices: Choices) -> List<LooseEnd> {
   apostrophe = found.apostrophes.get(choices.base)
+  story = settle_story(found, choices)
+  split = split_words(found, choices, story)
   var ends = Map<Text, LooseEnd>()
-  for settled in settle_story(found, choices) {
+  for settled in story {
     for it in settled {
       loose = it.loose.filter(offer => offer.basis != :exception)
       if loose.is_empty() or ends.has(it.token.key) { continue }
+      if split.has(found.word_of(it.token.key)) { continue }
       offers = (it.applied + loose).sorted_by(offer => (offer.from, offer.to))
       ends[it.token.key] = LooseEnd {
         word: it.token.key,

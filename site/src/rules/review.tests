@@ -2,7 +2,6 @@ import ./comparison { compare }
 import ./letters { usual_groups }
 import ./settling { shared_text }
 import ./sides { Side }
-import ./tokens { split_tokens }
 
 table Word | spellings: List<Text> {
   lake     | ["qucha", "qocha", "Ccocha", "QUCHA"]

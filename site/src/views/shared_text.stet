@@ -1,6 +1,6 @@
 // The step that has the finished text.
 import messages
-import ../rules/review { is_all_decided, open_differences, open_patterns }
+import ../rules/review { is_all_decided, open_differences, open_patterns, open_spellings }
 import ../rules/settling { shared_text }
 import ../workspace
 import ./change_list { ChangeList }
@@ -8,12 +8,14 @@ import ./exporting { ExportButtons }
 import ./loose_ends { LooseEnds }
 import ./parts { Intro, version_name }
 import ./reading { BasePicker, Reading }
+import ./split_words { SplitWords }
 
 table Say                         | text: Literal? {
   heading                         | `One text for every reader`
   lead(version: Text)             | `Wherever you haven’t chosen, this is {version} as it was pasted.`
   file_name                       | `shared-text.txt`
   open(patterns: Int, words: Int) | `Still open: {patterns, plural, one {# pattern} other {# patterns}} and {words, plural, one {# word difference} other {# word differences}}.`
+  open_and_split(patterns: Int, words: Int, split: Int) | `Still open: {patterns, plural, one {# pattern} other {# patterns}}, {words, plural, one {# word difference} other {# word differences}} and the spelling of {split, plural, one {# word} other {# words}}.`
   all_decided                     | `Every pattern and every word difference has been decided.`
 }
 
@@ -41,9 +43,17 @@ pub view SharedTextStep() {
 view Progress() {
   live patterns = open_patterns(workspace.found, workspace.chosen).size
   live words = open_differences(workspace.found, workspace.chosen).size
+  live split = open_spellings(workspace.found, workspace.chosen)
   live is_done = is_all_decided(workspace.found, workspace.chosen)
 
   <p class="status" class.success={@is_done}>
-    {say(if @is_done { :all_decided } else { :open(@patterns, @words) })}
+    if @is_done {
+      {say(:all_decided)}
+    } else if @split.is_empty() {
+      {say(:open(@patterns, @words))}
+    } else {
+      {say(:open_and_split(@patterns, @words, @split.size))}
+    }
   </p>
+  <SplitWords words={@split}/>
 }

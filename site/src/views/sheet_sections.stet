@@ -5,9 +5,11 @@ import ../rules/changes { settled_phrase }
 import ../rules/choices { Choices, Ruling, side_chosen }
 import ../rules/comparison { Comparison }
 import ../rules/conventions { Convention, list_conventions }
-import ../rules/review { open_differences, open_patterns }
+import ../rules/review { open_differences, open_patterns, open_spellings }
 import ../rules/settling { settle_story, source_of }
-import ./wording { pattern_name, phrase_or_nothing, places_of, quoted, words_or_nothing }
+import ./wording {
+  pattern_name, phrase_or_nothing, places_of, quoted, spellings_of, words_or_nothing,
+}
 
 table Say                           | text: Literal? {
   conventions                       | `Spelling conventions`
@@ -104,5 +106,5 @@ fn open_questions(found: Comparison, choices: Choices) -> List<Text> {
     .map(it => "{pattern_name(it.forms)}: {places_of(it.neighbors).join("; ")}")
   words = open_differences(found, choices)
     .map(it => "{words_or_nothing(it.tokens.a)} / {words_or_nothing(it.tokens.b)}")
-  patterns + words
+  patterns + words + open_spellings(found, choices).map((_, word) => spellings_of(word))
 }

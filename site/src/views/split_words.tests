@@ -20,6 +20,7 @@ test "a word that's spelled two ways is still to decide, and is no exception" {
   tab = open_with_choice(lake_a, lake_b, "Version B: o")
   expect copied_text(tab) == lake_b
   expect not tab.is_visible(all_decided)
+  expect tab.is_visible("Still open: 0 patterns, 0 word differences and the spelling of 1 word.")
   expect tab.texts(css(".split-words li span")) == ["Qocha / qucha"]
   go_to(tab, "Style sheet")
   expect tab.texts(css("dt")) == ["Where", "Examples"]
@@ -35,4 +36,12 @@ test "a word that's spelled two ways isn't offered a third" {
   )
   expect not tab.screen().contains("Sunqo")
   expect tab.texts(css(".split-words li span")) == ["sonqo / Sunqu"]
+}
+
+test "exempt places are left out" {
+  tab = open_with_choice(lake_a, lake_b, "Version B: o")
+  go_to(tab, "Exempt words")
+  tab.type("Words to keep as written", "qucha")
+  expect copied_text(tab) == "Qucha patapi qori kan. Qosa qucha ukhupi. Mayu tuta runa."
+  expect tab.count(css(".split-words")) == 0 and tab.is_visible(all_decided)
 }

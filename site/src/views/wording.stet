@@ -3,6 +3,7 @@ import locale
 import messages
 import ../rules/sides { Forms }
 import ../rules/sites { Neighbor, Place }
+import ../rules/split_words { SplitWord }
 import ../rules/tokens { Token, phrase_of }
 
 table Say                       | text: Literal? {
@@ -36,6 +37,8 @@ pub fn words_or_nothing(tokens: [Token]) -> Text { phrase_or_nothing(phrase_of(t
 pub fn phrase_or_nothing(phrase: Str) -> Text {
   if phrase.is_empty() { say(:no_word) } else { phrase }
 }
+
+pub fn spellings_of(word: SplitWord) -> Text { word.spellings.values().join(" / ") }
 
 pub fn pattern_name(forms: Forms) -> Text { say(:either(quoted(forms.a), quoted(forms.b))) }
 
