@@ -3,6 +3,7 @@ import ./choices { Extension, Ruling }
 import ./columns { Column, forms_of }
 import ./matching { longest_word }
 import ./patterns { Pattern, is_near }
+import ./respelling { Exchange }
 import ./sides { Both, Forms, Side }
 import ./sites { Site, find_sites }
 import ./tokens { Token }
@@ -25,6 +26,10 @@ pub data Offer { token: Int, from: Size, to: Size, ruling: Ruling, basis: Basis 
 // Returns what the teachers have to choose, besides the ruling, for an offer that's no example.
 pub fn Offer.extension(self, word: Token) -> Extension {
   Extension { ruling: @ruling, word: word.key, letter: @from }
+}
+
+pub fn Offer.exchange(self) -> Exchange {
+  Exchange { from: @from, to: @to, form: @ruling.chosen() }
 }
 
 // Whether the other version has the new form here.

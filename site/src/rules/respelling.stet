@@ -1,22 +1,24 @@
-// Applies approved offers to one word.
+// Exchanges some letters of one word, and keeps its capitals.
 import unicode
 import ./letters { Letter, is_capitalized, written_text }
-import ./offers { Offer }
 import ./tokens { Token }
 
-// Some whole letters of a word, and the offer that replaces them, if there's one.
-data Piece { letters: List<Letter>, offer: Offer? = none }
+// Puts `form`, which is a key, in place of a word's letters `from..to`.
+pub data Exchange { from: Size, to: Size, form: Text } where from <= to
 
-// `offers` are in order. A new letter that has an apostrophe is written with `apostrophe`.
-pub fn respell(word: Token, offers: [Offer], apostrophe: Str) -> Text {
-  claim if offers.is_empty() { result == word.text }
+// Some whole letters of a word, and the exchange that replaces them, if there's one.
+data Piece { letters: List<Letter>, exchange: Exchange? = none }
 
-  if offers.is_empty() { return word.text }
+// `exchanges` are in order. A new letter that has an apostrophe is written with `apostrophe`.
+pub fn respell(word: Token, exchanges: [Exchange], apostrophe: Str) -> Text {
+  claim if exchanges.is_empty() { result == word.text }
+
+  if exchanges.is_empty() { return word.text }
   var text = "", at = 0
-  for piece in cut_pieces(word.letters, offers) {
+  for piece in cut_pieces(word.letters, exchanges) {
     was = written_text(piece.letters)
-    now = if piece.offer is some(offer) {
-      with_capital(offer.ruling.chosen().replace("'", apostrophe), is_capitalized(was))
+    now = if piece.exchange is some(exchange) {
+      with_capital(exchange.form.replace("'", apostrophe), is_capitalized(was))
     } else if at == 0 and not text.is_empty() {
       with_capital(was, false)  // A letter has been added in front, and takes over the capital.
     } else {
@@ -31,24 +33,24 @@ pub fn respell(word: Token, offers: [Offer], apostrophe: Str) -> Text {
   if is_capitalized(word.text) { with_capital(text, true) } else { text }
 }
 
-// Of two offers that overlap, the first is used.
-fn cut_pieces(letters: [Letter], offers: [Offer]) -> List<Piece> {
-  // The word is only ever cut between letters, and only where an offer says.
+// Of two exchanges that overlap, the first is used.
+fn cut_pieces(letters: [Letter], exchanges: [Exchange]) -> List<Piece> {
+  // The word is only ever cut between letters, and only where an exchange says.
   claim result.flat_map(piece => piece.letters) == letters
   claim every piece in result {
-    if piece.offer is some(offer) {
-      offers.has(offer)
-        and offer.to <= letters.size
-        and piece.letters == letters[offer.from..offer.to]
+    if piece.exchange is some(exchange) {
+      exchanges.has(exchange)
+        and exchange.to <= letters.size
+        and piece.letters == letters[exchange.from..exchange.to]
     }
   }
 
   var pieces = List<Piece>(), at: Size = 0
-  for offer in offers {
-    if offer.from < at { continue }
-    pieces.push(Piece { letters: letters[at..offer.from] })
-    pieces.push(Piece { letters: letters[offer.from..offer.to], offer })
-    at = offer.to
+  for exchange in exchanges {
+    if exchange.from < at { continue }
+    pieces.push(Piece { letters: letters[at..exchange.from] })
+    pieces.push(Piece { letters: letters[exchange.from..exchange.to], exchange })
+    at = exchange.to
   }
 
   pieces.push(Piece { letters: letters[at..] })

@@ -73,7 +73,7 @@ pub fn loose_ends(found: Comparison, choices: Choices) -> List<LooseEnd> {
       ends[it.token.key] = LooseEnd {
         word: it.token.key,
         now: it.text,
-        respelled: respell(it.token, offers, apostrophe),
+        respelled: respell(it.token, offers.map(offer => offer.exchange()), apostrophe),
         extensions: loose.map(offer => offer.extension(it.token)),
       }
     }

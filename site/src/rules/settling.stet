@@ -92,7 +92,8 @@ fn settle_token(
   wanted = offers.filter(offer => offer.token == at and choices.patterns.has(offer.ruling))
   applied = wanted.filter(offer => reaches(offer, token, choices))
   loose = wanted.filter(offer => not reaches(offer, token, choices))
-  Settled { token, text: respell(token, applied, apostrophe), applied, loose }
+  text = respell(token, applied.map(offer => offer.exchange()), apostrophe)
+  Settled { token, text, applied, loose }
 }
 
 // An offer beside an example goes with it, or "sunqu" would become "sunqo", which nobody writes.
