@@ -48,6 +48,11 @@ neighbors are picked is only tested, as are the style sheet, saving and Undo.
   sheet has it under "Still to decide". It isn't named while one of its patterns is undecided,
   which means one that the versions differ by in that word. Named or not, it's no exception on the
   sheet, and that step offers it no pattern.
+- One press gives all its places one whole spelling: of those in the text, the one with most of the
+  chosen forms, or on a tie the first. Each place keeps its capitals. The press is saved, can be
+  undone, and shows in the list of changes.
+- A press holds for as long as its spelling is the one that would be offered. If a later choice, an
+  exemption or an edit changes that, the word is as it would be without the press.
 
 ## Where the brief is silent
 

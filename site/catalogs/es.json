@@ -20,6 +20,7 @@
   "site/src/views/change_list.Say.times: Times": "Veces",
   "site/src/views/change_list.Say.word_choice: Word difference": "Palabra distinta",
   "site/src/views/change_list.Say.exemption: Exempt word": "Palabra exenta",
+  "site/src/views/change_list.Say.whole_spelling: One spelling throughout": "Una sola escritura en todo el texto",
   "site/src/views/exempt_words.Say.exempt: Words to keep as written": "Palabras que se conservan tal cual",
   "site/src/views/exempt_words.Say.heading: Leave names and local words as they are": "Dejen como están los nombres y las palabras locales",
   "site/src/views/exempt_words.Say.lead: An exempt word stays exactly as written, whatever else you choose. If the versions differ only in how they spell it, the text gets the spelling that you exempt.": "Una palabra exenta queda tal como está escrita, decidan lo que decidan. Si las versiones solo difieren en su escritura, el texto lleva la que ustedes marquen.",
@@ -81,6 +82,8 @@
   "site/src/views/side_by_side.Say.word_difference: The words differ": "Cambia la palabra",
   "site/src/views/side_by_side.Say.close: Close": "Cerrar",
   "site/src/views/split_words.Say.heading: {count, plural, one {# word is spelled in more than one way} other {# words are spelled in more than one way}}": "{count, plural, one {# palabra está escrita de más de una manera} other {# palabras están escritas de más de una manera}}",
+  "site/src/views/split_words.Say.lead: One press gives a word the same spelling at every place, and each keeps its capitals. If they’re really different words, exempt one.": "Al presionar, la palabra se escribe igual en todos los lugares, y cada uno conserva sus mayúsculas. Si en realidad son palabras distintas, marquen una como exenta.",
+  "site/src/views/split_words.Say.throughout: Use {spelling} throughout": "Usar {spelling} en todo el texto",
   "site/src/views/style_sheet.Say.title: Our style sheet": "Nuestra hoja de estilo",
   "site/src/views/style_sheet.Say.heading: What you’ve agreed": "Lo que han acordado",
   "site/src/views/style_sheet.Say.lead: Hand this out with the story. Its examples come from your own text.": "Repartan esta hoja junto con el cuento. Los ejemplos vienen de su propio texto.",

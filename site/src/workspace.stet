@@ -2,7 +2,7 @@
 import json { Json }
 import storage
 import extra/undo
-import ./rules/choices { Choices, Extension, choose }
+import ./rules/choices { Choices, Extension, WholeSpelling, choose }
 import ./rules/comparison { compare }
 import ./rules/letters { usual_groups }
 import ./rules/sides { Both, Forms, Side }
@@ -60,6 +60,10 @@ pub fn set_extended(extensions: [Extension], is_extended: Bool) {
     work.choices.extensions.retain(it => not extensions.has(it))
     if is_extended { work.choices.extensions.extend(extensions) }
   })
+}
+
+pub fn choose_spelling(spelling: WholeSpelling) {
+  change(work => work.choices.spellings.push(spelling))
 }
 
 pub fn set_exempt(word: Token, is_exempt: Bool) {

@@ -5,9 +5,9 @@ import ./settling { Settled, settle_story, source_of }
 import ./sides { Forms }
 import ./tokens { phrase_of }
 
-pub type Cause = word_choice | exemption | pattern(Forms)
+pub type Cause = word_choice | exemption | whole_spelling | pattern(Forms)
 
-pub data Change { was: Text, now: Text, causes: List<Cause>, times: Int = 0 }
+pub data Change { was: Text, now: Text, causes: Set<Cause> = Set(), times: Int = 0 }
 
 pub fn list_changes(found: Comparison, choices: Choices) -> List<Change> {
   var changes = Map<(Text, Text), Change>()
@@ -16,13 +16,18 @@ pub fn list_changes(found: Comparison, choices: Choices) -> List<Change> {
     (was, now) = (phrase_of(passage.tokens.get(choices.base)), settled_phrase(settled))
     if was == now { continue }
 
-    var causes = Set<Cause>()
+    // One change may have different causes at different places.
+    edit change = changes.get_or_insert((was, now), Change { was, now })
+    change.times += 1
     if source_of(passage, choices) != choices.base {
-      causes.add(if passage.kind == :word_difference { :word_choice } else { :exemption })
+      change.causes.add(if passage.kind == :word_difference { :word_choice } else { :exemption })
     }
 
-    for offer in settled.flat_map(it => it.applied) { causes.add(:pattern(offer.ruling.forms)) }
-    changes.get_or_insert((was, now), Change { was, now, causes: causes.keys() }).times += 1
+    for offer in settled.flat_map(it => it.applied) {
+      change.causes.add(:pattern(offer.ruling.forms))
+    }
+
+    if settled.any(it => it.unified is not none) { change.causes.add(:whole_spelling) }
   }
 
   changes.values()

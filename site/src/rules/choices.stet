@@ -16,12 +16,17 @@ pub fn Ruling.replaced(self) -> Str { @forms.get(@side.other()) }
 pub data Extension { ruling: Ruling, word: Text, letter: Int }
 pub Extension is Json
 
+// Gives every place of a word one whole spelling. `word` is a key that it was pasted with.
+pub data WholeSpelling { word: Text, spelling: Text }
+pub WholeSpelling is Json
+
 pub data Choices {
   // The version that the text starts from, and takes its punctuation from.
   base: Side = :a,
   patterns: List<Ruling> = [],
   words: List<Ruling> = [],
   extensions: List<Extension> = [],
+  spellings: List<WholeSpelling> = [],
   // Each exempt word's key, with the word as it was entered.
   exempt: Map<Text, Text> = Map(),
 }

@@ -31,6 +31,7 @@ pub data Comparison {
   same_words: Map<Text, Text>,
   // The shape of apostrophe to give a new letter, for a text that starts from each version.
   apostrophes: Both<Text>,
+  groups: List<Text>,
 }
 
 pub fn compare(texts: Both<Text>, groups: [Text]) -> Comparison {
@@ -50,7 +51,7 @@ pub fn compare(texts: Both<Text>, groups: [Text]) -> Comparison {
   same_words = link_spellings(passages)
   used = tokens.map(it => apostrophe_in(it))
   apostrophes = Both<Text> { a: used.a else used.b else "'", b: used.b else used.a else "'" }
-  Comparison { passages, words, patterns, differences, same_words, apostrophes }
+  Comparison { passages, words, patterns, differences, same_words, apostrophes, groups }
 }
 
 // Two places have the same word if this is the same for the keys that they were pasted with.

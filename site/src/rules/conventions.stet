@@ -1,10 +1,8 @@
 // Gathers what the style sheet says about each decided pattern, in the shared text's own words.
-import ./changes { settled_phrase }
 import ./choices { Choices, Ruling, side_chosen }
 import ./comparison { Comparison }
-import ./patterns { Pattern }
-import ./review { is_held }
-import ./settling { Settled, settle_story, source_of }
+import ./letters { key_of }
+import ./settling { settle_story, source_of }
 import ./sites { Neighbor }
 import ./split_words { split_words }
 import ./tokens { phrase_of }
@@ -17,7 +15,7 @@ pub data Example { word: Text, other: Text }
 pub data Convention {
   ruling: Ruling,
   neighbors: List<Neighbor>,
-  examples: List<Example>,
+  examples: List<Example> = [],
   // The words that have the chosen form without the pattern's neighbors.
   also: Set<Text> = Set(),
   // The words that keep the other form, unless their spelling is still to decide.
@@ -29,11 +27,7 @@ pub fn list_conventions(found: Comparison, choices: Choices) -> List<Convention>
   split = split_words(found, choices, story)
   var conventions = found.patterns.filter_map(pattern => {
     ruling = Ruling { forms: pattern.forms, side: try side_chosen(choices.patterns, pattern.forms) }
-    some(Convention {
-      ruling,
-      neighbors: pattern.neighbors,
-      examples: examples_of(pattern, ruling, found, choices, story),
-    })
+    some(Convention { ruling, neighbors: pattern.neighbors })
   })
 
   for index, passage in found.passages {
@@ -42,13 +36,16 @@ pub fn list_conventions(found: Comparison, choices: Choices) -> List<Convention>
       edit convention = conventions[at]
       word = story[index][offer.token]
 
-      // An offer of the other form means that the word already has the chosen one.
-      has_chosen_form = offer.ruling != convention.ruling or word.applied.has(offer)
+      // An offer of the other form means that the word was pasted with the chosen one.
+      has_chosen_form = (offer.ruling == convention.ruling) == word.follows(offer)
       if not has_chosen_form {
         is_open = split.has(found.word_of(word.token.key)) and not choices.is_exempt(word.token)
         if not is_open { convention.exceptions.add(word.text) }
       } else if offer.basis is :beside_example | :stray {
         convention.also.add(word.text)
+      } else if offer.basis == :example and not choices.is_exempt(word.token) {
+        other = phrase_of(passage.tokens.get(convention.ruling.side.other()))
+        convention.add_example(Example { word: word.text, other })
       }
     }
   }
@@ -56,25 +53,9 @@ pub fn list_conventions(found: Comparison, choices: Choices) -> List<Convention>
   conventions
 }
 
-fn examples_of(
-  pattern: Pattern,
-  ruling: Ruling,
-  found: Comparison,
-  choices: Choices,
-  story: [List<Settled>],
-) -> List<Example> {
-  var examples = List<Example>()
-  for evidence in pattern.examples {
-    if examples.size == most_examples { break }
-    if is_held(found, choices, evidence) { continue }
-    at = found.words[evidence.word].passage
-    example = Example {
-      word: settled_phrase(story[at]),
-      other: phrase_of(found.passages[at].tokens.get(ruling.side.other())),
-    }
-
-    if not examples.has(example) { examples.push(example) }
-  }
-
-  examples
+fn Convention.add_example(edit self, example: Example) {
+  if @examples.size == most_examples { return }
+  (word, other) = (key_of(example.word), key_of(example.other))
+  if @examples.any(it => key_of(it.word) == word and key_of(it.other) == other) { return }
+  @examples.push(example)
 }

@@ -1,6 +1,7 @@
 // Exchanges some letters of one word, and keeps its capitals.
 import unicode
-import ./letters { Letter, is_capitalized, written_text }
+import ./columns { align_letters, differs }
+import ./letters { Letter, is_capitalized, key_text, written_text }
 import ./tokens { Token }
 
 // Puts `form`, which is a key, in place of a word's letters `from..to`.
@@ -31,6 +32,21 @@ pub fn respell(word: Token, exchanges: [Exchange], apostrophe: Str) -> Text {
 
   if word.letters.size > 1 and word.text == unicode.upper(word.text) { return unicode.upper(text) }
   if is_capitalized(word.text) { with_capital(text, true) } else { text }
+}
+
+// Returns the exchanges that turn one spelling into another.
+pub fn exchanges_between(was: [Letter], now: [Letter]) -> List<Exchange> {
+  var exchanges = List<Exchange>(), from: Size = 0
+  for column in align_letters(was, now) {
+    to = from + column.a.size
+    if differs(column) {
+      exchanges.push(Exchange { from, to, form: key_text(column.b) })
+    }
+
+    from = to
+  }
+
+  exchanges
 }
 
 // Of two exchanges that overlap, the first is used.

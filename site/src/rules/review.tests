@@ -1,6 +1,6 @@
+import ./choices { WholeSpelling }
 import ./comparison { compare }
-import ./letters { usual_groups }
-import ./settling { shared_text }
+import ./letters { is_capitalized, usual_groups }
 import ./sides { Side }
 
 table Word | spellings: List<Text> {
@@ -65,4 +65,36 @@ test "however the writers slip, a text that spells a word two ways isn't all dec
   var choices = decide_all(found, base, picks)
   if exempt is some(word) { choices.add_exempt(word.spellings[0]) }
   expect not (is_all_decided(found, choices) and has_two_spellings(found, choices))
+}
+
+test "however the writers slip, one press for each named word finishes the text" (
+  slips: List<Slip>,
+  base: Side,
+  picks: u16,
+  exempt: Word?,
+  takes_offers: Bool,
+) {
+  found = story_with(slips)
+  var choices = decide_all(found, base, picks)
+  if exempt is some(word) { choices.add_exempt(word.spellings[0]) }
+  if takes_offers {
+    choices.extensions = loose_ends(found, choices).flat_map(it => it.extensions)
+  }
+
+  before = settle_story(found, choices).flat_map(settled => settled)
+  named = open_spellings(found, choices)
+  expect not loose_ends(found, choices).any(end => named.has(found.word_of(end.word)))
+
+  choices.spellings =
+    named.map((word, it) => WholeSpelling { word, spelling: it.preferred(choices, usual_groups) })
+  expect is_all_decided(found, choices) and not has_two_spellings(found, choices)
+  expect not loose_ends(found, choices).any(end => named.has(found.word_of(end.word)))
+  for at, place in settle_story(found, choices).flat_map(settled => settled) {
+    if choices.is_exempt(place.token) or not named.has(found.word_of(place.token.key)) {
+      expect place == before[at]
+    } else {
+      expect before.any(it => key_of(it.text) == key_of(place.text))
+      expect is_capitalized(place.text) == is_capitalized(place.token.text)
+    }
+  }
 }

@@ -1,14 +1,28 @@
 // Makes one text from a comparison and the teachers' choices.
 import ./choices { Choices, Ruling }
 import ./comparison { Comparison, Passage }
+import ./letters { key_of, split_letters }
 import ./offers { Offer }
-import ./respelling { respell }
+import ./respelling { Exchange, exchanges_between, respell }
 import ./sides { Side }
+import ./split_words { whole_spellings }
 import ./tokens { Token }
 
 // A token of the shared text. `loose` has the offers that a chosen pattern would make here, if the
 // teachers carried it over to this word.
-pub data Settled { token: Token, text: Text, applied: List<Offer> = [], loose: List<Offer> = [] }
+pub data Settled {
+  token: Token,
+  text: Text,
+  applied: List<Offer> = [],
+  loose: List<Offer> = [],
+  // What was done to the token in place of any offers, if it took another place's whole spelling.
+  unified: List<Exchange>? = none,
+}
+
+// Whether the text has an offer's new form, by whichever choice.
+pub fn Settled.follows(self, offer: Offer) -> Bool {
+  if @unified is some(exchanges) { exchanges.has(offer.exchange()) } else { @applied.has(offer) }
+}
 
 // Returns the version whose words the shared text has in this passage.
 pub fn source_of(passage: Passage, choices: Choices) -> Side {
@@ -28,7 +42,26 @@ pub fn has_exempt(passage: Passage, side: Side, choices: Choices) -> Bool {
 
 // Returns the shared text's tokens, with a list for each passage.
 pub fn settle_story(found: Comparison, choices: Choices) -> List<List<Settled>> {
-  found.passages.map(passage => settle(passage, choices, found.apostrophes.get(choices.base)))
+  apostrophe = found.apostrophes.get(choices.base)
+  story = found.passages.map(passage => settle(passage, choices, apostrophe))
+  spellings = whole_spellings(found, choices, story)
+  if spellings.is_empty() { return story }
+  story.map(settled => settled.map(place => unify(place, spellings, found, choices)))
+}
+
+fn unify(
+  place: Settled,
+  spellings: Map<Text, Text>,
+  found: Comparison,
+  choices: Choices,
+) -> Settled {
+  token = place.token
+  spelling = spellings.get(found.word_of(token.key)) else return place
+  if choices.is_exempt(token) { return place }
+  if key_of(place.text) == spelling { return Settled { ..place, loose: [] } }
+  exchanges = exchanges_between(token.letters, split_letters(spelling, found.groups))
+  text = respell(token, exchanges, found.apostrophes.get(choices.base))
+  Settled { token, text, unified: exchanges }
 }
 
 fn settle(passage: Passage, choices: Choices, apostrophe: Str) -> List<Settled> {
@@ -104,7 +137,10 @@ fn reaches(offer: Offer, token: Token, choices: Choices) -> Bool {
 // Returns the text that's copied and downloaded.
 pub fn shared_text(comparison: Comparison, choices: Choices) -> Text {
   // With no choices, it's the starting version, to the letter.
-  claim if choices.patterns.is_empty() and choices.words.is_empty() and choices.exempt.is_empty() {
+  claim if choices.patterns.is_empty()
+      and choices.words.is_empty()
+      and choices.exempt.is_empty()
+      and choices.spellings.is_empty() {
     result
       == comparison.passages
         .flat_map(passage => passage.tokens.get(choices.base).map(token => token.text))

@@ -1,7 +1,8 @@
-// Finds the words that the shared text spells in more than one way.
-import ./choices { Choices, side_chosen }
+// Finds the words that the shared text spells in more than one way, and picks one for each.
+import ./choices { Choices, Ruling, side_chosen }
+import ./columns { align_letters, forms_of }
 import ./comparison { Comparison }
-import ./letters { key_of }
+import ./letters { key_of, split_letters }
 import ./settling { Settled, source_of }
 import ./sides { Forms }
 
@@ -45,4 +46,49 @@ pub fn split_words(
 // Deciding a pattern may well settle the word, so it isn't named to the teachers until then.
 pub fn SplitWord.is_named(self, choices: Choices) -> Bool {
   @patterns.all(forms => side_chosen(choices.patterns, forms) is not none)
+}
+
+// Returns the key of the spelling with most of the chosen forms, or on a tie the first.
+pub fn SplitWord.preferred(self, choices: Choices, groups: [Text]) -> Text {
+  claim @spellings.has(result)
+
+  rulings = choices.patterns.filter(ruling => @patterns.has(ruling.forms))
+  var best: Text = @spellings.key_at(0)
+  for spelling, _ in @spellings {
+    // Only the letters that differ can tell two spellings apart, and a chosen form may be no
+    // letter.
+    columns =
+      align_letters(split_letters(best, groups), split_letters(spelling, groups)).map(forms_of)
+    if rulings.sum(ruling => gain(columns, ruling)) > 0 { best = spelling }
+  }
+
+  best
+}
+
+// How many more times side B of the columns has the chosen form than side A does.
+fn gain(columns: [Forms], ruling: Ruling) -> Int {
+  (chosen, replaced) = (ruling.chosen(), ruling.replaced())
+  columns.count(it => it.a == replaced and it.b == chosen)
+    - columns.count(it => it.a == chosen and it.b == replaced)
+}
+
+// Returns the whole spellings that are in force, by word. One holds only while it's the one that
+// would be offered, so it can't outlast or overrule the choices that it came from.
+pub fn whole_spellings(
+  found: Comparison,
+  choices: Choices,
+  story: [List<Settled>],
+) -> Map<Text, Text> {
+  var in_force = Map<Text, Text>()
+  if choices.spellings.is_empty() { return in_force }
+  words = split_words(found, choices, story)
+  for pressed in choices.spellings {
+    name = found.word_of(pressed.word)
+    word = words.get(name) else continue
+    if word.is_named(choices) and word.preferred(choices, found.groups) == pressed.spelling {
+      in_force[name] = pressed.spelling
+    }
+  }
+
+  in_force
 }

@@ -1,7 +1,8 @@
-import ./choices { Ruling }
+import ./choices { WholeSpelling }
 import ./comparison { compare }
 import ./letters { usual_groups }
 import ./review { open_spellings }
+import ./settling { shared_text }
 import ./sides { Both, Side }
 
 // The opening gives every story the patterns u/o, i/e and h/nothing.
@@ -51,4 +52,44 @@ test "an exempt spelling is left out, and the word's others still count" {
   var choices = Choices { patterns: [o] }
   choices.add_exempt("qoqo")
   expect named(found, choices) == ["quqo ququ"]
+}
+
+fn press_all(found: Comparison, choices: Choices) -> Choices {
+  spellings = open_spellings(found, choices)
+    .map((word, it) => WholeSpelling { word, spelling: it.preferred(choices, usual_groups) })
+  Choices { ..choices, spellings }
+}
+
+fn ending(found: Comparison, choices: Choices) -> Text {
+  shared_text(found, choices).cut_text(". ").1 else panic("every story has the opening")
+}
+
+test "the spelling with most of the chosen forms is used, or on a tie the first" {
+  (a, b, expected) = each(
+    ("Qiqu qiqu QIQU", "Qiqu qequ QEQO", "Qeqo qeqo QEQO"),
+    ("qiqu qiqu", "qiqo qequ", "qiqo qiqo"),
+    ("qiqu qiqu", "qequ qiqo", "qequ qequ"),
+    ("rumi, romi", "romi, romi", "romi, romi"),
+    ("Hatun hatun", "Hatun atun", "Atun atun"),
+    ("Q’umu q'umu q'uMu", "Q’umu q'omu q'uMu", "Q’omu q'omu q'oMu"),
+  )
+  found = story(a, b)
+  expect ending(found, press_all(found, Choices { patterns: [o, e, ruling("h", "", :b)] }))
+    == expected
+}
+
+test "a press doesn't outlast the choice that it came from, but holds from either start" {
+  found = story("qucha qucha qocha", "qocha qucha qocha")
+  pressed = press_all(found, Choices { patterns: [ruling("u", "o", :a)] })
+  expect ending(found, Choices { ..pressed, base: each(Side.a, Side.b) }) == "qucha qucha qucha"
+  expect ending(found, Choices { ..pressed, patterns: [] }) == "qucha qucha qocha"
+  expect ending(found, Choices { ..pressed, patterns: [o] }) == "qocha qucha qocha"
+  expect named(found, Choices { ..pressed, patterns: [o] }) == ["qocha qucha"]
+}
+
+test "a place that's exempted after the press is as it was written" {
+  found = story("ququ Quqo quqo ququ", "qoqo Quqo qoqo ququ")
+  var choices = press_all(found, Choices { patterns: [o] })
+  choices.add_exempt("quqo")
+  expect ending(found, choices) == "qoqo Quqo quqo qoqo"
 }

@@ -6,14 +6,15 @@ import ../rules/changes { Cause, list_changes }
 import ../workspace
 import ./wording { pattern_name, phrase_or_nothing }
 
-table Say     | text: Literal? {
-  heading     | `Every change, and the choice behind it`
-  was         | `Was`
-  now         | `Now`
-  cause       | `Your choice`
-  times       | `Times`
-  word_choice | `Word difference`
-  exemption   | `Exempt word`
+table Say        | text: Literal? {
+  heading        | `Every change, and the choice behind it`
+  was            | `Was`
+  now            | `Now`
+  cause          | `Your choice`
+  times          | `Times`
+  word_choice    | `Word difference`
+  exemption      | `Exempt word`
+  whole_spelling | `One spelling throughout`
 }
 
 Say is translated
@@ -25,7 +26,7 @@ pub view ChangeList() {
   live rows = list_changes(workspace.found, workspace.chosen).map(change => Row {
     was: phrase_or_nothing(change.was),
     now: phrase_or_nothing(change.now),
-    cause: change.causes.map(cause => cause_name(cause)).join("; "),
+    cause: change.causes.keys().map(cause => cause_name(cause)).join("; "),
     times: change.times,
   })
 
@@ -48,6 +49,7 @@ fn cause_name(cause: Cause) -> Text {
   match cause {
     :word_choice => say(:word_choice)
     :exemption => say(:exemption)
+    :whole_spelling => say(:whole_spelling)
     :pattern(forms) => pattern_name(forms)
   }
 }

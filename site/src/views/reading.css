@@ -8,6 +8,7 @@ h3 { margin: 0; font-size: 1rem }
 
 .reading { margin: 0; line-height: 1.7; overflow-wrap: anywhere; white-space: pre-wrap }
 mark { padding: .05em .15em; border-radius: .25em; background: var(--tint); color: var(--ink) }
+.unified { --ink: var(--primary-text); --tint: var(--selected) }
 
 @media print {
   mark { padding: 0; background: none; color: inherit }

@@ -52,11 +52,14 @@ pub view Reading() {
   </p>
 }
 
-// A changed word has the color of the version whose form it took.
+// A changed word has the color of the version whose form it took. A whole spelling may mix the
+// versions' forms, so it has a color of its own.
 view SettledPassage(settled: List<Settled>, source: Side) {
   for at, it in settled key at {
     if it.applied.first() is some(offer) {
       <mark class="side-{offer.ruling.side.name}" title={say(:was(it.token.text))}>{it.text}</mark>
+    } else if it.unified is not none {
+      <mark class="unified" title={say(:was(it.token.text))}>{it.text}</mark>
     } else if source != workspace.chosen.base and it.token.is_word {
       <mark class="side-{source.name}">{it.text}</mark>
     } else {

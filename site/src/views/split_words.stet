@@ -1,10 +1,14 @@
-// Names the words that the shared text spells in more than one way.
+// Names the words that the shared text spells in more than one way, and offers one for each.
 import messages
+import ../rules/choices { WholeSpelling }
 import ../rules/split_words { SplitWord }
-import ./wording { spellings_of }
+import ../workspace
+import ./wording { quoted, spellings_of }
 
-table Say             | text: Literal? {
-  heading(count: Int) | `{count, plural, one {# word is spelled in more than one way} other {# words are spelled in more than one way}}`
+table Say                    | text: Literal? {
+  heading(count: Int)        | `{count, plural, one {# word is spelled in more than one way} other {# words are spelled in more than one way}}`
+  lead                       | `One press gives a word the same spelling at every place, and each keeps its capitals. If they’re really different words, exempt one.`
+  throughout(spelling: Text) | `Use {spelling} throughout`
 }
 
 Say is translated
@@ -13,9 +17,16 @@ pub view SplitWords(words: Map<Text, SplitWord>) {
   if words.is_empty() { return }
   <div class="card stack split-words" style.gap="0.6rem" tabindex="-1">
     <h3>{say(:heading(words.size))}</h3>
+    <p class="muted">{say(:lead)}</p>
     <ul>
       for name, word in words key name {
-        <li class="row"><span lang="qu">{spellings_of(word)}</span></li>
+        spelling = word.preferred(workspace.chosen, workspace.groups)
+        <li class="row">
+          <span lang="qu">{spellings_of(word)}</span>
+          <button on.click={workspace.choose_spelling(WholeSpelling { word: name, spelling })}>
+            {say(:throughout(quoted(word.spellings[spelling])))}
+          </button>
+        </li>
       }
     </ul>
   </div>

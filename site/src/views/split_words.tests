@@ -36,6 +36,9 @@ test "a word that's spelled two ways isn't offered a third" {
   )
   expect not tab.screen().contains("Sunqo")
   expect tab.texts(css(".split-words li span")) == ["sonqo / Sunqu"]
+  tab.click("Use «sonqo» throughout")
+  expect copied_text(tab) == "Qocha qori sonqo mayu tuta runa. Sonqo."
+  expect tab.count(css(".loose-ends")) == 0
 }
 
 test "exempt places are left out" {
@@ -44,4 +47,71 @@ test "exempt places are left out" {
   tab.type("Words to keep as written", "qucha")
   expect copied_text(tab) == "Qucha patapi qori kan. Qosa qucha ukhupi. Mayu tuta runa."
   expect tab.count(css(".split-words")) == 0 and tab.is_visible(all_decided)
+}
+
+test "one press gives the word one spelling, and can be undone" {
+  tab = open_with_choice(lake_a, lake_b, "Version B: o")
+  tab.click("Use «Qocha» throughout")
+  expect copied_text(tab) == "Qocha patapi qori kan. Qosa qocha ukhupi. Mayu tuta runa."
+  expect tab.is_visible(all_decided) and tab.count(css(".split-words")) == 0
+  expect tab.texts(css("mark")) == ["Qocha", "qori", "Qosa", "qocha"]
+  go_to(tab, "Style sheet")
+  expect tab.texts(css("dt")) == ["Where", "Examples"] and not tab.is_visible("Still to decide")
+  tab.click("Undo")
+  expect copied_text(tab) == lake_b and tab.is_visible("1 word is spelled in more than one way")
+}
+
+test "each place keeps its capitals, and the press outlasts a reload" {
+  tab = open_with_choice(
+    "Qucha quri qusa mayu tuta. QOCHA.",
+    "Qocha qori qosa mayu tuta. QOCHA.",
+    "Version A: u",
+  )
+  expect tab.texts(css(".split-words li span")) == ["Qucha / QOCHA"]
+  tab.click("Use «Qucha» throughout")
+  tab.reload()
+  expect copied_text(tab) == "Qucha quri qusa mayu tuta. QUCHA."
+}
+
+test "the press is among the changes, even where a pattern makes the same change" {
+  tab = open_with_choice("qucha quri qusa qucha", "qocha qori qosa qucha", "Version B: o")
+  tab.click("Use «qocha» throughout")
+  expect tab.texts(css("tbody tr:first-child :is(td, th)"))
+    == ["qucha", "qocha", "«u» or «o»; One spelling throughout", "2"]
+}
+
+test "a word that loses a chosen form on a tie is no example of it" {
+  tab = open_step(
+    "Patterns",
+    a: "qiqu qiqu quri qusa qiwa qina mayu tuta misi",
+    b: "qequ qiqo qori qosa qewa qena mayu tuta misi",
+  )
+  tab.click("Version B: e")
+  tab.click("Version B: o")
+  go_to(tab, "Shared text")
+  tab.click("Use «qequ» throughout")
+  go_to(tab, "Style sheet")
+  expect tab.texts(css("dd")) == [
+    "after «q»",
+    "qequ (also qiqu), qewa (also qiwa), qena (also qina)",
+    "after «q»",
+    "qori (also quri), qosa (also qusa)",
+    "qequ",
+  ]
+}
+
+test "work that was saved before there were whole spellings still opens" {
+  tab = open_step("Shared text")
+  tab.store(
+    :local,
+    "work",
+    `{"texts":{"a":"`
+      + lake_a
+      + `","b":"`
+      + lake_b
+      + `"},"groups":["ch","kh"],"choices":{"base":"a",`
+      + `"patterns":[{"forms":{"a":"u","b":"o"},"side":"b"}],"words":[],"extensions":[],"exempt":{}}}`,
+  )
+  tab.reload()
+  expect copied_text(tab) == lake_b and tab.is_visible("Use «Qocha» throughout")
 }
