@@ -4,11 +4,26 @@ import test_tabs { BrowserTab, css, open_tab, role }
 pub const story_a = "Qusqupi qucha, quri, mayu. Rosa Quispe irqi tumita munan.\nQucha puñun."
 pub const story_b = "Qosqopi qocha qori mayu. Rosa Quispe wawa tomita munan. Qocha sumaq puñun."
 
+// «p» or «q» is found after «a» from two examples, though both versions keep «p» there three times.
+pub const mother_a = "Mamap wasinpi mana kaptinpas sapa tuta qaparin llapan. Papa tapukuy."
+pub const mother_b = "Mamaq wasinpi mana kaqtinpas sapa tuta qaparin llapan."
+
+// It's found at the end of a word from three examples, and both versions have «q» there four times.
+pub const endings_a = "Mamap, ayllup, wasip: munaq, rimaq, yachaq, hamuq, papa, pampa. Takiq."
+pub const endings_b = "Mamaq, aylluq, wasiq: munaq, rimaq, yachaq, hamuq, papa, pampa."
+
 pub fn open_step(step: Str, a: Str = story_a, b: Str = story_b) -> BrowserTab {
   tab = open_tab("/")
   tab.type("Version A", a)
   tab.type("Version B", b)
   go_to(tab, step)
+  tab
+}
+
+pub fn open_with_choice(a: Str, b: Str, choice: Str) -> BrowserTab {
+  tab = open_step("Patterns", a: a, b: b)
+  tab.click(choice)
+  go_to(tab, "Shared text")
   tab
 }
 

@@ -1,5 +1,8 @@
 import test_tabs { css }
-import ./helpers { copied_text, go_to, open_step }
+import ../rules/samples { fox_and_condor }
+import ./helpers {
+  copied_text, endings_a, endings_b, go_to, mother_a, mother_b, open_step, open_with_choice,
+}
 
 with test_tabs
 
@@ -25,4 +28,26 @@ test "words that only one version has can all be respelled at once, but for exem
   expect tab.is_visible("2 more words could follow your choices")
   tab.click("Respell them all")
   expect copied_text(tab) == "qocha qori mayu. Qosqomanta quwikuna qollqiyki."
+}
+
+test "a choice with as many words against it as for it isn't offered to other words" {
+  last = each(" llapan", "")
+  (a, b) = (mother_a.replace(" llapan", last), mother_b.replace(" llapan", last))
+  tab = open_with_choice(a, b, "Version B: q")
+  expect copied_text(tab) == "{b} Papa tapukuy."
+  expect tab.texts(css(".loose-ends button")).is_empty()
+}
+
+test "what counts against a choice depends on which form was chosen" {
+  tab = open_with_choice(endings_a + " Llaqtap.", endings_b, "Version B: q")
+  expect tab.texts(css(".loose-ends button")) == ["Llaqtap → Llaqtaq"]
+  go_to(tab, "Patterns")
+  tab.click("Version A: p")
+  go_to(tab, "Shared text")
+  expect tab.texts(css(".loose-ends button")).is_empty()
+}
+
+test "the first sample still offers «e» to a word that has no partner" {
+  tab = open_with_choice(fox_and_condor.a, fox_and_condor.b, "Version B: e")
+  expect tab.is_visible("qiwa → qewa")
 }

@@ -1,5 +1,5 @@
-import test_tabs { BrowserTab, css }
-import ./helpers { copied_text, go_to, open_step }
+import test_tabs { css }
+import ./helpers { copied_text, go_to, open_step, open_with_choice }
 
 with test_tabs
 
@@ -8,13 +8,6 @@ const all_decided = "Every pattern and every word difference has been decided."
 // Version B slips, and has "Qocha" once and "qucha" once.
 const lake_a = "Qucha patapi quri kan. Qusa qucha ukhupi. Mayu tuta runa."
 const lake_b = "Qocha patapi qori kan. Qosa qucha ukhupi. Mayu tuta runa."
-
-fn open_with_choice(a: Str, b: Str, choice: Str) -> BrowserTab {
-  tab = open_step("Patterns", a: a, b: b)
-  tab.click(choice)
-  go_to(tab, "Shared text")
-  tab
-}
 
 test "a word that's spelled two ways is still to decide, and is no exception" {
   tab = open_with_choice(lake_a, lake_b, "Version B: o")

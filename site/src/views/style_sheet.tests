@@ -1,5 +1,5 @@
 import test_tabs { css }
-import ./helpers { go_to, open_step }
+import ./helpers { endings_a, endings_b, go_to, mother_a, mother_b, open_step, open_with_choice }
 
 with test_tabs
 
@@ -74,4 +74,22 @@ test "a convention reads the same from either starting version" {
   expect tab.texts(css("dt")) == ["Where", "Examples", "Likewise in", "Exceptions"]
   expect tab.texts(css("dd"))
     == ["after «q»", "sunqu (also sonqo), qucha (also qocha)", "sunqu", "qolla"]
+}
+
+test "a choice that its counterexamples contradict is a list of words, and not a rule" {
+  (a, b, choice, words) = each(
+    (mother_a, mother_b, "Version B: q", "Mamaq, kaqtinpas"),
+    (endings_a, endings_b, "Version A: p", "Mamap, ayllup, wasip"),
+  )
+  tab = open_with_choice(a, b, choice)
+  go_to(tab, "Style sheet")
+  expect tab.texts(css("dd")) == [words]
+  expect tab.texts(css("dt")) == ["Holds only in these words"]
+}
+
+test "the same pattern is a rule with the form that nothing contradicts" {
+  tab = open_with_choice(endings_a, endings_b, "Version B: q")
+  go_to(tab, "Style sheet")
+  expect tab.texts(css("dd"))
+    == ["at the end of a word", "Mamaq (also Mamap), aylluq (also ayllup), wasiq (also wasip)"]
 }
