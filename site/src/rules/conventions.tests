@@ -1,0 +1,58 @@
+import ./comparison { compare }
+import ./letters { usual_groups }
+import ./review { loose_ends }
+import ./sides { Both, Side }
+
+table Word | one: Str  | other: Str {
+  mother   | "mamap"   | "mamaq"
+  being    | "kaptin"  | "kaqtin"
+  alone    | "sapa"    | "saqa"
+  asking   | "tapukuy" | "taqukuy"
+  house    | "wasip"   | "huasiq"
+  baby     | "wawa"    | "huahua"
+  big      | "hatun"   | "atun"
+  like     | "hina"    | "ina"
+}
+
+type Writing = differently | both_one | both_other | unpaired_one | unpaired_other
+
+fn written(word: Word, writing: Writing) -> Both<Text> {
+  match writing {
+    :differently => Both { a: word.one, b: word.other }
+    :both_one => Both { a: "{word.one}ta", b: "{word.one}ta" }
+    :both_other => Both { a: "{word.other}man", b: "{word.other}man" }
+    :unpaired_one => Both { a: "{word.one}kuna", b: "" }
+    :unpaired_other => Both { a: "{word.other}lla", b: "" }
+  }
+}
+
+test "a choice is given as a rule just if its examples outnumber the places that keep the other form" (
+  story: List<(Word, Writing)>,
+  side: Side,
+) {
+  words = [Word.mother, :being].map(word => written(word, :differently))
+    + story.map(((word, writing)) => written(word, writing))
+  found = compare(
+    Both { a: words.map(it => it.a).join(" pampi "), b: words.map(it => it.b).join(" pampi ") },
+    usual_groups,
+  )
+  choices = Choices { patterns: found.patterns.map(it => Ruling { forms: it.forms, side }) }
+  offered = loose_ends(found, choices).flat_map(end => end.extensions)
+  for at, convention in list_conventions(found, choices) {
+    (pattern, other) = (found.patterns[at], Text(convention.ruling.replaced()))
+    kept = pattern.counterexamples.filter(it => it.site.found == Both { a: other, b: other })
+    is_rule = pattern.examples.size > kept.size
+    if is_rule {
+      expect convention.neighbors == pattern.neighbors
+      expect kept.is_empty() or not convention.exceptions.is_empty()
+    } else {
+      expect convention.neighbors.is_empty() and convention.exceptions.is_empty()
+    }
+
+    for passage in found.passages.filter(it => it.forms.b.is_empty()) {
+      for offer in passage.offers.a.filter(it => it.ruling == convention.ruling) {
+        expect offered.has(offer.extension(passage.tokens.a[offer.token])) == is_rule
+      }
+    }
+  }
+}
