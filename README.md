@@ -54,6 +54,20 @@ neighbors are picked is only tested, as are the style sheet, saving and Undo.
 - A press holds for as long as its spelling is the one that would be offered. If a later choice, an
   exemption or an edit changes that, the word is as it would be without the press.
 
+## A rule, or word by word
+
+A short story can't tell what the real rule is, so there's one simple test. Count the
+counterexamples where both versions have the form that wasn't chosen. If they're at least as many as
+the pattern's examples, the choice holds word by word. The counts are the card's, exempt words
+included, and are made afresh for each story.
+
+- It changes the same words as any choice, and its card says that it holds only for them.
+- The Shared text step doesn't offer it to a word that has no partner, except as a whole spelling.
+- The style sheet gives no neighbors or exceptions for it. It lists each of its words once, with
+  those that it was carried over to, and without exempt ones.
+
+**An offer is still a guess,** even from a choice that passes the test. Read it before you press it.
+
 ## Where the brief is silent
 
 - A pattern is an exchange of up to two letters a side, in at least two different words. Anything
@@ -62,8 +76,8 @@ neighbors are picked is only tested, as are the style sheet, saving and Undo.
 - A counterexample has the neighbors without the exchange, or the exchange without the neighbors.
   Only words that are paired across the versions count as evidence.
 - A chosen form changes its examples, and the same exchange elsewhere in a word that has an example
-  of any pattern, so that *sunqu* becomes *sonqo* and not *sunqo*. Every other word is offered, and
-  takes a press of its own.
+  of any pattern, so that *sunqu* becomes *sonqo* and not *sunqo*. Every other word takes a press
+  of its own.
 - The text starts from version A, unless B is chosen, and has that version's punctuation. Words
   that are taken from the other version bring their own capitals, and words that are added or
   dropped bring that version's punctuation.

@@ -49,6 +49,7 @@
   "site/src/views/pattern_cards.Say.show_fewer: Show fewer": "Ver menos",
   "site/src/views/pattern_cards.Say.here_too: Use {form} here too": "Aquí también {form}",
   "site/src/views/pattern_cards.Say.goes_along: Follows your choice": "Sigue su decisión",
+  "site/src/views/pattern_cards.Say.word_by_word: This choice holds only for these words. Both versions have {other} in at least as many counterexamples as there are examples.": "Esta decisión vale solo para estas palabras. Hay al menos tantos contraejemplos con {other} en las dos versiones como ejemplos.",
   "site/src/views/reading.Say.was: Was {word}": "Antes: {word}",
   "site/src/views/reading.Say.so_far: The text so far": "El texto hasta ahora",
   "site/src/views/reading.Say.start_from: Start from": "Partir de",
@@ -74,6 +75,7 @@
   "site/src/views/sheet_sections.Say.word: {chosen}, where the other version has {other}": "{chosen}, donde la otra versión dice {other}",
   "site/src/views/sheet_sections.Say.groups: Groups that count as one letter": "Grupos que cuentan como una sola letra",
   "site/src/views/sheet_sections.Say.earlier: Chosen before, with no pattern in this story": "Acuerdos anteriores, sin patrón en este cuento",
+  "site/src/views/sheet_sections.Say.only_in: Holds only in these words": "Vale solo en estas palabras",
   "site/src/views/side_by_side.Say.exempt: Keep exactly as written": "Conservar tal como está escrita",
   "site/src/views/side_by_side.Say.heading: The two versions, letter by letter": "Las dos versiones, letra por letra",
   "site/src/views/side_by_side.Say.lead: Version A is above, and version B is below. Press a word to look at it closely.": "La versión A va arriba y la B, abajo. Presionen una palabra para verla de cerca.",

@@ -58,3 +58,20 @@ test "the page can be read in Spanish, with the work kept" {
   tab.click("English")
   expect tab.value("Version A") == helpers.story_a
 }
+
+test "a word with two spellings, and a choice that holds word by word, are in Spanish too" {
+  tab = open_step("Patterns", a: "{helpers.mother_a} Mamap.", b: helpers.mother_b)
+  tab.click("Version B: q")
+  tab.click("Castellano")
+  helpers.go_to(tab, "Patrones")
+  expect tab.has_text(css(".pattern .alert"), "vale solo para estas palabras")
+  helpers.go_to(tab, "Texto común")
+  expect tab.is_visible(
+    "Falta decidir: 0 patrones, 1 palabra distinta y la escritura de 1 palabra."
+  )
+  expect tab.is_visible("1 palabra está escrita de más de una manera")
+  tab.click("Usar «Mamaq» en todo el texto")
+  expect tab.is_visible("Una sola escritura en todo el texto")
+  helpers.go_to(tab, "Hoja de estilo")
+  expect tab.is_visible("Vale solo en estas palabras")
+}

@@ -14,7 +14,9 @@ pub data Example { word: Text, other: Text }
 
 pub data Convention {
   ruling: Ruling,
-  neighbors: List<Neighbor>,
+  // A choice that holds word by word has just this, which is all of its words by their keys.
+  only_in: Map<Text, Text>? = none,
+  neighbors: List<Neighbor> = [],
   examples: List<Example> = [],
   // The words that have the chosen form without the pattern's neighbors.
   also: Set<Text> = Set(),
@@ -27,6 +29,10 @@ pub fn list_conventions(found: Comparison, choices: Choices) -> List<Convention>
   split = split_words(found, choices, story)
   var conventions = found.patterns.filter_map(pattern => {
     ruling = Ruling { forms: pattern.forms, side: try side_chosen(choices.patterns, pattern.forms) }
+    if pattern.holds_word_by_word(ruling.side) {
+      return some(Convention { ruling, only_in: Map<Text, Text>() })
+    }
+
     some(Convention { ruling, neighbors: pattern.neighbors })
   })
 
@@ -38,12 +44,17 @@ pub fn list_conventions(found: Comparison, choices: Choices) -> List<Convention>
 
       // An offer of the other form means that the word was pasted with the chosen one.
       has_chosen_form = (offer.ruling == convention.ruling) == word.follows(offer)
-      if not has_chosen_form {
-        is_open = split.has(found.word_of(word.token.key)) and not choices.is_exempt(word.token)
+      is_exempt = choices.is_exempt(word.token)
+      if edit convention.only_in is some(words) {
+        if has_chosen_form and not is_exempt and (offer.is_attested() or word.follows(offer)) {
+          _ = words.get_or_insert(key_of(word.text), word.text)
+        }
+      } else if not has_chosen_form {
+        is_open = split.has(found.word_of(word.token.key)) and not is_exempt
         if not is_open { convention.exceptions.add(word.text) }
       } else if offer.basis is :beside_example | :stray {
         convention.also.add(word.text)
-      } else if offer.basis == :example and not choices.is_exempt(word.token) {
+      } else if offer.basis == :example and not is_exempt {
         other = phrase_of(passage.tokens.get(convention.ruling.side.other()))
         convention.add_example(Example { word: word.text, other })
       }

@@ -56,3 +56,22 @@ test "a choice is given as a rule just if its examples outnumber the places that
     }
   }
 }
+
+test "a choice that holds word by word lists all of its words once, but for exempt ones" {
+  kept = "pakay yakay wakay hakay chakay llakay ñakay imakay utakay"
+  found = compare(
+    Both {
+      a: "Akaka akaka makay takay sakay lakay nakay rakay {kept}",
+      b: "Acaca acaca macay tacay sacay lacay nacay racay {kept}",
+    },
+    usual_groups,
+  )
+  var choices = Choices {
+    base: each(Side.a, Side.b),
+    patterns: [Ruling { forms: found.patterns[0].forms, side: :b }],
+  }
+
+  choices.add_exempt("racay")
+  words = list_conventions(found, choices)[0].only_in else panic("it's nine against eight")
+  expect words.values() == ["Acaca", "macay", "tacay", "sacay", "lacay", "nacay"]
+}

@@ -1,7 +1,7 @@
 // Discovers the letter substitutions that recur, with the evidence for and against each.
 import ./columns { Column, differs, forms_of }
 import ./neighbors { Observation, fewest_words, telling_neighbors }
-import ./sides { Forms }
+import ./sides { Forms, Side }
 import ./sites { Neighbor, Site, find_sites, neighbors_of }
 
 // More letters than this are a suffix or a root, and not a way of spelling a sound.
@@ -19,6 +19,14 @@ pub data Pattern {
   neighbors: List<Neighbor>,
   examples: List<Evidence>,
   counterexamples: List<Evidence>,
+}
+
+// Whether choosing this side's form makes no rule, since both versions keep the other form in at
+// least as many counterexamples as there are examples.
+pub fn Pattern.holds_word_by_word(self, side: Side) -> Bool {
+  other = @forms.get(side.other())
+  @counterexamples.count(it => it.site.found.a == other and it.site.found.b == other)
+    >= @examples.size
 }
 
 // Returns the patterns, with the best attested first.

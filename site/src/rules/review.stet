@@ -58,15 +58,23 @@ pub fn is_all_decided(found: Comparison, choices: Choices) -> Bool {
 
 // Returns the words that a chosen form doesn't reach, though the teachers may well want it to.
 // Exceptions are left out, since neither version writes those with that form. So is a word that has
-// several spellings already, which an offer could give one more.
+// several spellings already, which an offer could give one more. A choice that holds word by word
+// says nothing about a word that has no partner.
 pub fn loose_ends(found: Comparison, choices: Choices) -> List<LooseEnd> {
   apostrophe = found.apostrophes.get(choices.base)
   story = settle_story(found, choices)
   split = split_words(found, choices, story)
+  rules = choices.patterns.filter(ruling => {
+    found.patterns.any(it => it.forms == ruling.forms and not it.holds_word_by_word(ruling.side))
+  })
+
   var ends = Map<Text, LooseEnd>()
   for settled in story {
     for it in settled {
-      loose = it.loose.filter(offer => offer.basis != :exception)
+      loose = it.loose.filter(offer => {
+        offer.basis == :stray or (offer.basis == :unpaired and rules.has(offer.ruling))
+      })
+
       if loose.is_empty() or ends.has(it.token.key) { continue }
       if split.has(found.word_of(it.token.key)) { continue }
       offers = (it.applied + loose).sorted_by(offer => (offer.from, offer.to))

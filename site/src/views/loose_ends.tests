@@ -51,3 +51,10 @@ test "the first sample still offers «e» to a word that has no partner" {
   tab = open_with_choice(fox_and_condor.a, fox_and_condor.b, "Version B: e")
   expect tab.is_visible("qiwa → qewa")
 }
+
+test "a choice that holds word by word is still offered to a stray, and to its own word" {
+  tab = open_with_choice("Pisi pukyu {mother_a} MAMAP.", "Qisi pukyu {mother_b}", "Version B: q")
+  expect tab.texts(css(".loose-ends button")) == ["Pisi → Qisi"]
+  tab.click("Use «Mamaq» throughout")
+  expect copied_text(tab).ends_with("Papa tapukuy. MAMAQ.")
+}

@@ -15,6 +15,7 @@ table Say                     | text: Literal? {
   no_patterns                 | `No substitution turns up in two different words, so there are no patterns to settle.`
   undecided                   | `Not decided`
   decided                     | `Decided`
+  word_by_word(other: Text)   | `This choice holds only for these words. Both versions have {other} in at least as many counterexamples as there are examples.`
   examples(count: Int)        | `{count, plural, one {# example} other {# examples}}`
   counterexamples(count: Int) | `{count, plural, =0 {No counterexamples among the paired words} one {# counterexample} other {# counterexamples}}`
   show_all(count: Int)        | `Show all {count}`
@@ -53,6 +54,9 @@ view PatternCard(pattern: Pattern) {
       chosen={@chosen}
       on.choose={workspace.choose_pattern(pattern.forms, value)}
     />
+    if @chosen is some(side) and pattern.holds_word_by_word(side) {
+      <p class="alert">{say(:word_by_word(quoted(pattern.forms.get(side.other()))))}</p>
+    }
     <EvidenceList
       class="examples"
       heading={say(:examples(pattern.examples.size))}

@@ -1,5 +1,5 @@
 import test_tabs { css, role }
-import ./helpers { go_to, open_step }
+import ./helpers { go_to, mother_a, mother_b, open_step }
 
 with test_tabs
 
@@ -95,4 +95,18 @@ test "each kind of place is put into words" {
     ("mama kaytam rurum", "mama kaytan rurun", "at the end of a word"),
   )
   expect open_step("Patterns", a: a, b: b).texts(css(".places li")) == [place]
+}
+
+test "a choice that holds word by word says so, and keeps all of its evidence" {
+  tab = open_step("Patterns", a: mother_a, b: mother_b)
+  tab.click("Version A: p")
+  expect tab.count(css(".pattern .alert")) == 0
+  tab.click("Version B: q")
+  expect tab.has_text(css(".pattern .alert"), "holds only for these words. Both versions have «p»")
+  expect tab.texts(css(".places li")) == ["after «a»"]
+  expect tab.texts(css("h4")) == ["2 examples", "3 counterexamples"]
+  expect tab.count(css(".counterexamples label", text: "Use «q» here too")) == 3
+  tab.click(css(".counterexamples li:first-child input"))
+  go_to(tab, "Style sheet")
+  expect tab.texts(css("dd")) == ["Mamaq, kaqtinpas, saqa"]
 }

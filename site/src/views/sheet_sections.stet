@@ -16,6 +16,7 @@ table Say                           | text: Literal? {
   we_write(form: Text, other: Text) | `We write {form} where others write {other}`
   we_add(form: Text)                | `We write {form} where others leave it out`
   we_omit(other: Text)              | `We leave out {other} where others write it`
+  only_in                           | `Holds only in these words`
   places                            | `Where`
   examples                          | `Examples`
   example(word: Text, other: Text)  | `{word} (also {other})`
@@ -78,6 +79,12 @@ fn rule_of(ruling: Ruling) -> Text {
 }
 
 fn convention_entry(convention: Convention) -> Entry {
+  title = rule_of(convention.ruling)
+  if convention.only_in is some(words) {
+    text = phrase_or_nothing(words.values().join(", "))
+    return Entry { title, details: [Detail { label: say(:only_in), text }] }
+  }
+
   examples = convention.examples.map(it => say(:example(it.word, it.other)))
   details = [
     Detail { label: say(:places), text: places_of(convention.neighbors).join("; ") },
@@ -86,7 +93,7 @@ fn convention_entry(convention: Convention) -> Entry {
     Detail { label: say(:exceptions), text: convention.exceptions.keys().join(", ") },
   ]
 
-  Entry { title: rule_of(convention.ruling), details: details.filter(it => not it.text.is_empty()) }
+  Entry { title, details: details.filter(it => not it.text.is_empty()) }
 }
 
 fn word_choices(found: Comparison, choices: Choices) -> List<Text> {
