@@ -46,7 +46,7 @@ view Progress() {
   live split = open_spellings(workspace.found, workspace.chosen)
   live is_done = is_all_decided(workspace.found, workspace.chosen)
 
-  <p class="status" class.success={@is_done}>
+  <p class="status" class.success={@is_done} style.white-space="normal">
     if @is_done {
       {say(:all_decided)}
     } else if @split.is_empty() {

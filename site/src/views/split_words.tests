@@ -108,3 +108,10 @@ test "work that was saved before there were whole spellings still opens" {
   tab.reload()
   expect copied_text(tab) == lake_b and tab.is_visible("Use «Qocha» throughout")
 }
+
+test "the notice fits a phone" {
+  set_time_limit(5m)
+  tab = open_with_choice(lake_a, lake_b, "Version B: o")
+  tab.resize(360, 740)
+  expect not tab.overflows_horizontally(css("html"))
+}
