@@ -19,14 +19,17 @@ It's written in Stet, whose pages are experimental. It has only been tried in Ch
 3. **Patterns.** Each shows its neighboring letters, examples and counterexamples. Choose a form.
 4. **Exempt words.** Tick or type the names and local words. `Qosqo-` covers its suffixes too.
 5. **Word differences.** See each in its sentence, and choose a word.
-6. **Shared text.** Copy, download or print it. Every changed word is listed with its cause.
+6. **Shared text.** Settle any word that it spells two ways, and then copy, download or print it.
+   Every changed word is listed with its cause.
 7. **Style sheet.** The agreements, with examples and exceptions from the text.
 
 ## The rules, and how each is checked
 
 | Rule | Proved | Only tested |
 |-|-|-|
-| Nothing changes without a choice. | Aligning loses, adds and moves no word or letter. With no choices, the shared text is the starting version's side of the comparison. A word is replaced only by a word choice or an exemption, and respelled only by a pattern that was decided. | That splitting the pasted text and building the comparison lose nothing. Which respellings each word is offered, and the letters and capitals that they write. |
+| Nothing changes without a choice. | Aligning loses, adds and moves no word or letter. With no choices, the shared text is the starting version's side of the comparison. A word is replaced only by a word choice or an exemption, and respelled only by a pattern that was decided or a whole spelling that was chosen for it. | That splitting the pasted text and building the comparison lose nothing. Which respellings each word is offered, and the letters and capitals that they write. |
+| A finished text spells no word two ways. | Everything counts as decided only if any two places that were pasted alike, or whose pasted spellings are paired, are spelled alike, exempt places aside. | Which pairs differ only in spelling, and ignoring capitals and apostrophes. Which words are named, which spelling a press gives, and that pressing each finishes the text. |
+| A contradicted choice isn't given as a rule. | Nothing. | The offers and the style sheet, on written stories and on generated ones. |
 | Declared groups are never split. | No letter stops partway through a group that begins where it does. Aligning and respelling cut a word only between letters. | Recognizing a group in capitals or with another apostrophe, and joining its characters into the letter. |
 | Exempt words stay exactly as written. | An exempt word is never respelled, and one in the starting version is never replaced or dropped. | Matching an entry to a word, whatever its capitals and suffixes. |
 | Every pattern shows its counterexamples. | Of the places that were found, each one that goes against the pattern is among its counterexamples. | Finding those places and their neighbors, and drawing them. A card shows the count and the first six, with a button for the rest. |
@@ -41,16 +44,16 @@ neighbors are picked is only tested, as are the style sheet, saving and Undo.
   spellings anywhere as differing only in spelling. Capitals and the shape of an apostrophe don't
   count, and exempt places are left out.
 - **A word with another suffix is another word,** so *qocha* beside *quchapi* goes unnoticed.
-- Pairings chain, so the words are the same from either starting version. If B has *sonqo* and
-  *sonqu* where A has *sunqu*, those are one word. But so are *kata* and *qata*, if B has *cata* for
-  both. Exempt one to keep them apart.
+- Pairings chain, so what counts as one word doesn't depend on the starting version. If B has
+  *sonqo* and *sonqu* where A has *sunqu*, those are one word. But so are *kata* and *qata*, if B has
+  *cata* for both. Exempt one to keep them apart.
 - The Shared text step names each word that the text spells in more than one way, and the style
   sheet has it under "Still to decide". It isn't named while one of its patterns is undecided,
   which means one that the versions differ by in that word. Named or not, it's no exception on the
   sheet, and that step offers it no pattern.
 - One press gives all its places one whole spelling: of those in the text, the one with most of the
-  chosen forms, or on a tie the first. Each place keeps its capitals. The press is saved, can be
-  undone, and shows in the list of changes.
+  chosen forms, or on a tie the first. So a place can lose a chosen form that the spelling lacks.
+  Each keeps its capitals. The press is saved, can be undone, and shows in the list of changes.
 - A press holds for as long as its spelling is the one that would be offered. If a later choice, an
   exemption or an edit changes that, the word is as it would be without the press.
 
@@ -96,7 +99,8 @@ reviewed the sample stories, and no native speaker has reviewed the Spanish.**
 
 - `site/src/rules/` has no vars or views. A text goes through `letters`, `tokens`, `pairs` (with
   `matching` and `columns`), `patterns` (with `sites` and `neighbors`) and `offers` to make a
-  `comparison`. `settling` applies the `choices` to that.
+  `comparison`. `settling` applies the `choices` to that, first to each passage, and then to the
+  words that `split_words` finds spelled two ways.
 - `site/src/workspace.stet` has the state, and `site/src/views/` draws the steps.
 - `site/catalogs/es.json` has the Spanish. `stet build` lists what it lacks.
 

@@ -22,16 +22,26 @@ pub data Passage {
 // A word difference is decided once, for all the passages that have it.
 pub data WordDifference { key forms: Forms, passages: List<Int> }
 
-pub data Comparison {
-  passages: List<Passage>,
-  words: List<AlignedWord>,
-  patterns: List<Pattern>,
-  differences: List<WordDifference>,
+pub type Comparison {
+  pub readonly passages: List<Passage>,
+  pub readonly words: List<AlignedWord>,
+  pub readonly patterns: List<Pattern>,
+  pub readonly differences: List<WordDifference>,
   // For each key that the story pairs with another spelling, the key that stands for them all.
-  same_words: Map<Text, Text>,
+  pub readonly same_words: Map<Text, Text>,
   // The shape of apostrophe to give a new letter, for a text that starts from each version.
-  apostrophes: Both<Text>,
-  groups: List<Text>,
+  pub readonly apostrophes: Both<Text>,
+  pub readonly groups: List<Text>,
+}
+  claim links_all(@same_words, @passages)
+
+// Whether all the spellings that these passages pair are known to be of one word.
+spec fn links_all(words: Map<Text, Text>, passages: [Passage]) -> Bool {
+  every it in passages {
+    if it.kind == :spelling {
+      words.has(it.forms.a) and words.get(it.forms.a) == words.get(it.forms.b)
+    }
+  }
 }
 
 pub fn compare(texts: Both<Text>, groups: [Text]) -> Comparison {
@@ -113,8 +123,12 @@ fn word_differences(passages: [Passage]) -> List<WordDifference> {
 }
 
 fn link_spellings(passages: [Passage]) -> Map<Text, Text> {
+  claim links_all(result, passages)
+
   var words = Map<Text, Text>()
-  for passage in passages {
+  for done, passage in passages {
+    invariant links_all(words, passages[..done])
+
     if passage.kind != :spelling { continue }
     (a, b) = (passage.forms.a, passage.forms.b)
     word = Text(words.get(a) else words.get(b) else a)

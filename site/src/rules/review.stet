@@ -53,7 +53,7 @@ pub fn is_all_decided(found: Comparison, choices: Choices) -> Bool {
 
   open_patterns(found, choices).is_empty()
     and open_differences(found, choices).is_empty()
-    and open_spellings(found, choices).is_empty()
+    and split_words(found, choices, settle_story(found, choices)).is_empty()
 }
 
 // Returns the words that a chosen form doesn't reach, though the teachers may well want it to.

@@ -42,6 +42,20 @@ pub fn has_exempt(passage: Passage, side: Side, choices: Choices) -> Bool {
 
 // Returns the shared text's tokens, with a list for each passage.
 pub fn settle_story(found: Comparison, choices: Choices) -> List<List<Settled>> {
+  // Each place is as `settle` left it, unless a whole spelling was chosen for its word. An exempt
+  // place is as it was left even then.
+  claim result.size == found.passages.size
+  claim every at, passage in found.passages {
+    before = settle(passage, choices, found.apostrophes.get(choices.base))
+    result[at].size == before.size and every index, place in before {
+      result[at][index].token == place.token
+        and (result[at][index].text == place.text
+          or (not choices.is_exempt(place.token) and any it in choices.spellings {
+            found.word_of(it.word) == found.word_of(place.token.key)
+          }))
+    }
+  }
+
   apostrophe = found.apostrophes.get(choices.base)
   story = found.passages.map(passage => settle(passage, choices, apostrophe))
   spellings = whole_spellings(found, choices, story)
@@ -137,15 +151,36 @@ fn reaches(offer: Offer, token: Token, choices: Choices) -> Bool {
 // Returns the text that's copied and downloaded.
 pub fn shared_text(comparison: Comparison, choices: Choices) -> Text {
   // With no choices, it's the starting version, to the letter.
-  claim if choices.patterns.is_empty()
-      and choices.words.is_empty()
-      and choices.exempt.is_empty()
-      and choices.spellings.is_empty() {
+  claim if has_no_choices(choices) {
     result
       == comparison.passages
         .flat_map(passage => passage.tokens.get(choices.base).map(token => token.text))
         .join("")
   }
 
-  settle_story(comparison, choices).flat_map(settled => settled.map(it => it.text)).join("")
+  story = settle_story(comparison, choices)
+  proof if has_no_choices(choices) {
+    prove every at, passage in comparison.passages {
+      identical(
+        story[at].map(it => it.text),
+        passage.tokens.get(choices.base).map(token => token.text),
+      )
+    }
+
+    flat_map_same(
+      story,
+      settled => settled.map(it => it.text),
+      comparison.passages,
+      passage => passage.tokens.get(choices.base).map(token => token.text),
+    )
+  }
+
+  story.flat_map(settled => settled.map(it => it.text)).join("")
+}
+
+spec fn has_no_choices(choices: Choices) -> Bool {
+  choices.patterns.is_empty()
+    and choices.words.is_empty()
+    and choices.exempt.is_empty()
+    and choices.spellings.is_empty()
 }

@@ -8,9 +8,9 @@ import ./sides { Forms }
 
 pub data SplitWord {
   // Each spelling's key, with the way that it's first written, in the order of the text.
-  spellings: Map<Text, Text> = Map(),
+  spellings: Map<Text, Text>,
   // The patterns that the versions differ by in this word, or that have been carried over to it.
-  patterns: Set<Forms> = Set(),
+  patterns: Set<Forms>,
 }
 
 // Returns each such word under its `Comparison.word_of`. Exempt places are left out.
@@ -19,28 +19,78 @@ pub fn split_words(
   choices: Choices,
   story: [List<Settled>],
 ) -> Map<Text, SplitWord> {
-  var words = Map<Text, SplitWord>()
-  for settled in story {
-    for it in settled {
-      if not it.token.is_word or choices.is_exempt(it.token) { continue }
-      edit word = words.get_or_insert(found.word_of(it.token.key), SplitWord {})
-      spelling = key_of(it.text)
-      if not word.spellings.has(spelling) { word.spellings[spelling] = it.text }
+  spec places = story.flat_map(settled => settled)
+  claim every one in places {
+    every other in places {
+      if counts(one, choices)
+          and counts(other, choices)
+          and found.word_of(one.token.key) == found.word_of(other.token.key) {
+        key_of(one.text) == key_of(other.text) or result.has(found.word_of(one.token.key))
+      }
     }
   }
 
-  words.retain((_, word) => word.spellings.size > 1)
+  spellings = spellings_by_word(found, choices, story.flat_map(settled => settled))
+  patterns = patterns_by_word(found, choices, story)
+  var words = Map<Text, SplitWord>()
+  for word, ways in spellings {
+    invariant every name, its in spellings { _rest.has(name) or its.size <= 1 or words.has(name) }
+
+    if ways.size > 1 {
+      words[word] = SplitWord { spellings: ways, patterns: patterns.get(word) else Set() }
+    }
+  }
+
+  prove every name, its in spellings {
+    every one, _ in its {
+      every other, _ in its { one == other or words.has(name) }
+    }
+  }
+
+  words
+}
+
+fn spellings_by_word(
+  found: Comparison,
+  choices: Choices,
+  places: [Settled],
+) -> Map<Text, Map<Text, Text>> {
+  claim every it in places {
+    if counts(it, choices) {
+      result.get(found.word_of(it.token.key)) is some(ways) and ways.has(key_of(it.text))
+    }
+  }
+
+  var words = Map<Text, Map<Text, Text>>()
+  for place in places {
+    if not counts(place, choices) { continue }
+    edit ways = words.get_or_insert(found.word_of(place.token.key), Map())
+    _ = ways.get_or_insert(key_of(place.text), place.text)
+  }
+
+  words
+}
+
+fn patterns_by_word(
+  found: Comparison,
+  choices: Choices,
+  story: [List<Settled>],
+) -> Map<Text, Set<Forms>> {
+  var words = Map<Text, Set<Forms>>()
   for at, passage in found.passages {
     for offer in passage.offers.get(source_of(passage, choices)) {
       place = story[at][offer.token]
-      if not offer.is_attested() and not place.applied.has(offer) { continue }
-      if edit words.get(found.word_of(place.token.key)) is some(word) {
-        word.patterns.add(offer.ruling.forms)
+      if offer.is_attested() or place.applied.has(offer) {
+        words.get_or_insert(found.word_of(place.token.key), Set()).add(offer.ruling.forms)
       }
     }
   }
 
   words
+}
+
+fn counts(place: Settled, choices: Choices) -> Bool {
+  place.token.is_word and not choices.is_exempt(place.token)
 }
 
 // Deciding a pattern may well settle the word, so it isn't named to the teachers until then.
@@ -79,6 +129,10 @@ pub fn whole_spellings(
   choices: Choices,
   story: [List<Settled>],
 ) -> Map<Text, Text> {
+  claim every name, _ in result {
+    any it in choices.spellings { found.word_of(it.word) == name }
+  }
+
   var in_force = Map<Text, Text>()
   if choices.spellings.is_empty() { return in_force }
   words = split_words(found, choices, story)
