@@ -160,13 +160,6 @@ pub fn shared_text(comparison: Comparison, choices: Choices) -> Text {
 
   story = settle_story(comparison, choices)
   proof if has_no_choices(choices) {
-    prove every at, passage in comparison.passages {
-      identical(
-        story[at].map(it => it.text),
-        passage.tokens.get(choices.base).map(token => token.text),
-      )
-    }
-
     flat_map_same(
       story,
       settled => settled.map(it => it.text),

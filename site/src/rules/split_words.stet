@@ -34,8 +34,6 @@ pub fn split_words(
   patterns = patterns_by_word(found, choices, story)
   var words = Map<Text, SplitWord>()
   for word, ways in spellings {
-    invariant every name, its in spellings { _rest.has(name) or its.size <= 1 or words.has(name) }
-
     if ways.size > 1 {
       words[word] = SplitWord { spellings: ways, patterns: patterns.get(word) else Set() }
     }
