@@ -103,21 +103,19 @@ pub fn SplitWord.preferred(self, choices: Choices, groups: [Text]) -> Text {
   rulings = choices.patterns.filter(ruling => @patterns.has(ruling.forms))
   var best: Text = @spellings.key_at(0)
   for spelling, _ in @spellings {
-    // Only the letters that differ can tell two spellings apart, and a chosen form may be no
-    // letter.
+    // A chosen form may be no letter at all, so it's counted where two spellings differ.
     columns =
       align_letters(split_letters(best, groups), split_letters(spelling, groups)).map(forms_of)
-    if rulings.sum(ruling => gain(columns, ruling)) > 0 { best = spelling }
+    gained = columns.count(it => is_chosen_over(it.b, it.a, rulings))
+    lost = columns.count(it => is_chosen_over(it.a, it.b, rulings))
+    if gained > lost { best = spelling }
   }
 
   best
 }
 
-// How many more times side B of the columns has the chosen form than side A does.
-fn gain(columns: [Forms], ruling: Ruling) -> Int {
-  (chosen, replaced) = (ruling.chosen(), ruling.replaced())
-  columns.count(it => it.a == replaced and it.b == chosen)
-    - columns.count(it => it.a == chosen and it.b == replaced)
+fn is_chosen_over(form: Str, other: Str, rulings: [Ruling]) -> Bool {
+  rulings.any(ruling => ruling.chosen() == form and ruling.replaced() == other)
 }
 
 // Returns the whole spellings that are in force, by word. One holds only while it's the one that

@@ -93,3 +93,15 @@ test "a place that's exempted after the press is as it was written" {
   choices.add_exempt("quqo")
   expect ending(found, choices) == "qoqo Quqo quqo qoqo"
 }
+
+test "a form that two patterns chose counts once" {
+  found = story("qiqu qiqo qiqu qoya", "qequ qiqu qiqo quya")
+  choices = press_all(found, Choices { patterns: [o, e, ruling("o", "u", :a)] })
+  expect ending(found, choices) == "qequ qequ qequ qoya"
+}
+
+test "a word that's waiting for one of its patterns isn't offered a third spelling" {
+  found = story("suqiqu tuta. Suqiqu", "soqeqo tuta.")
+  choices = Choices { patterns: [e] }
+  expect named(found, choices).is_empty() and review.loose_ends(found, choices).is_empty()
+}
