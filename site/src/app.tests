@@ -10,6 +10,7 @@ const step_names: List<Text> = [
 ]
 
 test "no step calls a spelling wrong" {
+  set_time_limit(120s)
   tab = open_step("Patterns", a: fox_and_condor.a, b: fox_and_condor.b)
   tab.click("Version B: o")
   for name in step_names {

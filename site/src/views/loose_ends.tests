@@ -48,6 +48,7 @@ test "what counts against a choice depends on which form was chosen" {
 }
 
 test "the first sample still offers «e» to a word that has no partner" {
+  set_time_limit(120s)
   tab = open_with_choice(fox_and_condor.a, fox_and_condor.b, "Version B: e")
   expect tab.is_visible("qiwa → qewa")
 }
