@@ -28,7 +28,7 @@ It's written in Stet, whose pages are experimental. It has only been tried in Ch
 | Rule | Proved | Only tested |
 |-|-|-|
 | Nothing changes without a choice. | Aligning loses, adds and moves no word or letter. With no choices, the shared text is the starting version's side of the comparison. A word is replaced only by a word choice or an exemption, and respelled only by a pattern that was decided or a whole spelling that was chosen for it. | That splitting the pasted text and building the comparison lose nothing. Which respellings each word is offered, and the letters and capitals that they write. |
-| A finished text spells no word two ways. | Everything counts as decided only if any two places that were pasted alike, or whose pasted spellings are paired, are spelled alike, exempt places aside. | Which pairs differ only in spelling, and ignoring capitals and apostrophes. Which words are named, which spelling a press gives, and that pressing each finishes the text. |
+| A finished text spells no word two ways. | Everything counts as decided only if any two places that were pasted alike, or whose pasted spellings are paired as differing only in spelling, are spelled alike, exempt places aside. | Which pairs differ only in spelling, and ignoring capitals and apostrophes. Which words are named, which spelling a press gives, and that pressing each finishes the text. |
 | A contradicted choice isn't given as a rule. | Nothing. | The offers and the style sheet, on written stories and on generated ones. |
 | Declared groups are never split. | No letter stops partway through a group that begins where it does. Aligning and respelling cut a word only between letters. | Recognizing a group in capitals or with another apostrophe, and joining its characters into the letter. |
 | Exempt words stay exactly as written. | An exempt word is never respelled, and one in the starting version is never replaced or dropped. | Matching an entry to a word, whatever its capitals and suffixes. |
