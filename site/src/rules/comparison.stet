@@ -4,7 +4,7 @@ import ./columns { Column, differs }
 import ./offers { Offer, find_occurrences, is_explained, offers_alone, offers_in }
 import ./pairs { Pair, pair_up }
 import ./patterns { AlignedWord, Pattern, find_patterns }
-import ./sides { Both, Forms }
+import ./sides { Both, Forms, Side }
 import ./tokens { Token, apostrophe_in, split_tokens }
 
 // `same` covers punctuation and capitals too. A `spelling` differs only by patterns.
@@ -44,7 +44,14 @@ spec fn links_all(words: Map<Text, Text>, passages: [Passage]) -> Bool {
   }
 }
 
+pub spec fn Comparison.pasted(self, side: Side) -> [u8] {
+  @passages.flat_map(passage => passage.tokens.get(side)).flat_map(token => token.text.bytes)
+}
+
 pub fn compare(texts: Both<Text>, groups: [Text]) -> Comparison {
+  // Each side of the passages is the text that was pasted, to the byte.
+  claim every side: Side { result.pasted(side) == texts.get(side) }
+
   tokens = texts.map(text => split_tokens(text, groups))
   pairs = pair_up(tokens)
   words = aligned_words(pairs)
@@ -57,6 +64,8 @@ pub fn compare(texts: Both<Text>, groups: [Text]) -> Comparison {
     }
   })
 
+  proof flat_map_same(passages, it => it.tokens.get(:a), pairs, it => it.tokens.a)
+  proof flat_map_same(passages, it => it.tokens.get(:b), pairs, it => it.tokens.b)
   differences = word_differences(passages)
   same_words = link_spellings(passages)
   used = tokens.map(it => apostrophe_in(it))

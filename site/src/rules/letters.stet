@@ -1,5 +1,6 @@
 // Splits a text into letters, where a group that the teachers have declared counts as one.
 import unicode
+import ./joining { joins_bytes }
 
 // `key` is what letters are compared by. It ignores capitals and the shape of an apostrophe.
 pub data Letter { written: Text, key: Text }
@@ -21,9 +22,19 @@ pub fn key_of(written: Str) -> Text {
   key
 }
 
-pub fn written_text(letters: [Letter]) -> Text { letters.map(letter => letter.written).join("") }
+pub fn written_text(letters: [Letter]) -> Text {
+  claim result == letters.flat_map(letter => letter.written.bytes)
 
-pub fn key_text(letters: [Letter]) -> Text { letters.map(letter => letter.key).join("") }
+  proof joins_bytes(letters.map(letter => letter.written), letters, letter => letter.written.bytes)
+  letters.map(letter => letter.written).join("")
+}
+
+pub fn key_text(letters: [Letter]) -> Text {
+  claim result == letters.flat_map(letter => letter.key.bytes)
+
+  proof joins_bytes(letters.map(letter => letter.key), letters, letter => letter.key.bytes)
+  letters.map(letter => letter.key).join("")
+}
 
 // A group is a letter followed by at least one more letter or apostrophe.
 pub fn is_group(key: Str) -> Bool {
@@ -42,17 +53,36 @@ pub fn is_capitalized(written: Str) -> Bool {
 }
 
 pub fn split_letters(text: Str, groups: [Text]) -> List<Letter> {
+  claim result.flat_map(letter => letter.written.bytes) == text
+
   written = characters(text)
   keys = written.map(character => key_of(character))
-  letter_spans(keys, groups.map(group => characters(key_of(group)))).map(span => Letter {
-    written: written[span.from..span.to].join(""),
-    key: keys[span.from..span.to].join(""),
-  })
+  spans = letter_spans(keys, groups.map(group => characters(key_of(group))))
+  var letters = List<Letter>()
+  for done, span in spans {
+    invariant letters.flat_map(letter => letter.written.bytes)
+      == written[..if done == 0 { 0 } else { spans[done - 1].to }].flat_map(it => it.bytes)
+
+    parts = written[span.from..span.to]
+    proof joins_bytes(parts, parts, it => it.bytes)
+    letters.push(Letter { written: parts.join(""), key: keys[span.from..span.to].join("") })
+  }
+
+  letters
 }
 
 fn characters(text: Str) -> List<Text> {
-  var found = List<Text>()
-  for character in unicode.graphemes(text) { found.push(character) }
+  claim result.flat_map(character => character.bytes) == text
+
+  var found = List<Text>(), rest = text
+  while not rest.is_empty() {
+    invariant found.flat_map(it => it.bytes) + rest.bytes == text
+
+    character = unicode.first_graphemes(rest, 1)
+    found.push(character)
+    rest = rest[character.size..]
+  }
+
   found
 }
 

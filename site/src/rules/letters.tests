@@ -32,3 +32,8 @@ test "a group has two or more letters, and nothing else" {
 test "splitting loses nothing" (text: Text, groups: List<Text>) {
   expect written_text(split_letters(text, groups)) == text
 }
+
+test "a text's characters are those that a reader sees" (text: Text) {
+  whole = "{text}\r\n🇵🇪🇧🇴n\u{303}"
+  expect characters(whole) == unicode.graphemes(whole).map(it => Text(it))
+}

@@ -1,10 +1,11 @@
 // Makes one text from a comparison and the teachers' choices.
 import ./choices { Choices, Ruling }
-import ./comparison { Comparison, Passage }
+import ./comparison { Comparison, Passage, compare }
+import ./joining { joins_bytes, joins_groups }
 import ./letters { key_of, split_letters }
 import ./offers { Offer }
 import ./respelling { Exchange, exchanges_between, respell }
-import ./sides { Side }
+import ./sides { Both, Side }
 import ./split_words { whole_spellings }
 import ./tokens { Token }
 
@@ -151,24 +152,24 @@ fn reaches(offer: Offer, token: Token, choices: Choices) -> Bool {
 // Returns the text that's copied and downloaded.
 pub fn shared_text(comparison: Comparison, choices: Choices) -> Text {
   // With no choices, it's the starting version, to the letter.
-  claim if has_no_choices(choices) {
-    result
-      == comparison.passages
-        .flat_map(passage => passage.tokens.get(choices.base).map(token => token.text))
-        .join("")
-  }
+  claim if has_no_choices(choices) { result == comparison.pasted(choices.base) }
+
+  // It's made of the very places that the other claims are about.
+  claim result == bytes_of(settle_story(comparison, choices).flat_map(settled => settled))
 
   story = settle_story(comparison, choices)
-  proof if has_no_choices(choices) {
-    flat_map_same(
-      story,
-      settled => settled.map(it => it.text),
-      comparison.passages,
-      passage => passage.tokens.get(choices.base).map(token => token.text),
-    )
-  }
+  places = story.flat_map(settled => settled)
+  proof joins_bytes(places.map(it => it.text), places, it => it.text.bytes)
+  proof if has_no_choices(choices) { reads_as_pasted(story, comparison, choices.base) }
+  places.map(it => it.text).join("")
+}
 
-  story.flat_map(settled => settled.map(it => it.text)).join("")
+pub proof fn nothing_changes_without_a_choice(texts: Both<Text>, groups: [Text], choices: Choices) {
+  require has_no_choices(choices)
+
+  claim if compare(texts, groups) returns found and shared_text(found, choices) returns text {
+    text == texts.get(choices.base)
+  }
 }
 
 spec fn has_no_choices(choices: Choices) -> Bool {
@@ -176,4 +177,32 @@ spec fn has_no_choices(choices: Choices) -> Bool {
     and choices.words.is_empty()
     and choices.exempt.is_empty()
     and choices.spellings.is_empty()
+}
+
+spec fn bytes_of(places: [Settled]) -> [u8] { places.flat_map(place => place.text.bytes) }
+
+proof fn reads_as_pasted(story: [List<Settled>], found: Comparison, side: Side) {
+  require story.size == found.passages.size
+  require every at, passage in found.passages {
+    story[at].map(it => it.text) == passage.tokens.get(side).map(it => it.text)
+  }
+
+  claim bytes_of(story.flat_map(settled => settled)) == found.pasted(side)
+
+  spec pasted = found.passages.map(passage => passage.tokens.get(side))
+  prove every at, tokens in pasted {
+    bytes_of(story[at]) == tokens.flat_map(it => it.text.bytes)
+  } by {
+    flat_map_same(story[at], it => it.text.bytes, tokens, it => it.text.bytes)
+  }
+
+  joins_groups(story, it => bytes_of(it), it => it, it => it.text.bytes)
+  flat_map_same(story, it => bytes_of(it), pasted, tokens => tokens.flat_map(it => it.text.bytes))
+  joins_groups(
+    pasted,
+    tokens => tokens.flat_map(it => it.text.bytes),
+    it => it,
+    it => it.text.bytes,
+  )
+  flat_map_same(pasted, it => it, found.passages, it => it.tokens.get(side))
 }

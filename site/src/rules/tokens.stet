@@ -1,14 +1,35 @@
 // Splits a text into words and the gaps between them.
 import unicode
+import ./joining { joins_groups }
 import ./letters { Letter, apostrophes, key_text, split_letters, written_text }
 
-pub data Token { letters: List<Letter>, is_word: Bool, text: Text, key: Text }
+pub type Token {
+  pub readonly letters: List<Letter>,
+  pub readonly is_word: Bool,
+  pub readonly text: Text,
+  pub readonly key: Text,
+}
+  claim @text == @letters.flat_map(letter => letter.written.bytes)
+  claim @key == @letters.flat_map(letter => letter.key.bytes)
 
 pub fn split_tokens(text: Str, groups: [Text]) -> List<Token> {
-  letters = split_letters(text, groups)
+  claim result.flat_map(token => token.text.bytes) == text
+
+  tokens = group_letters(split_letters(text, groups))
+  proof joins_groups(tokens, it => it.text.bytes, it => it.letters, it => it.written.bytes)
+  tokens
+}
+
+fn group_letters(letters: [Letter]) -> List<Token> {
+  claim result.flat_map(token => token.letters) == letters
+
   in_word = List.filled_by(letters.size, at => is_in_word(letters, at))
   var tokens = List<Token>(), from = 0
-  for to in 1..=letters.size {
+  for last in 0..letters.size {
+    invariant 0 <= from <= last and tokens.flat_map(token => token.letters) == letters[..from]
+    invariant last < letters.size or from == last
+
+    to = last + 1
     if to < letters.size and in_word[to] == in_word[from] { continue }
     run = letters[from..to]
     tokens.push(Token {
