@@ -14,24 +14,61 @@ pub type Token {
 
 pub fn split_tokens(text: Str, groups: [Text]) -> List<Token> {
   claim result.flat_map(token => token.text.bytes) == text
+  claim result.flat_map(token => token.letters) == split_letters(text, groups)
+  claim are_whole_words(result)
 
   tokens = group_letters(split_letters(text, groups))
   proof joins_groups(tokens, it => it.text.bytes, it => it.letters, it => it.written.bytes)
   tokens
 }
 
+// Words and gaps alternate, and one apostrophe isn't enough to part two words.
+spec fn are_whole_words(tokens: [Token]) -> Bool {
+  (every token in tokens { is_word_or_gap(token.letters, token.is_word) })
+    and (every at in 1..tokens.size { tokens[at - 1].is_word != tokens[at].is_word })
+    and (every at in 1..tokens.size - 1 { not is_lone_apostrophe(tokens[at].letters) })
+}
+
+// A word has only letters and digits, with single apostrophes between them. A gap has neither.
+spec fn is_word_or_gap(letters: [Letter], is_word: Bool) -> Bool {
+  letters.size > 0 and every at, letter in letters {
+    if letter.key != "'" {
+      is_alphanumeric(letter) == is_word
+    } else if is_word {
+      0 < at < letters.size - 1 and letters[at - 1].key != "'"
+    }
+  }
+}
+
+spec fn is_lone_apostrophe(letters: [Letter]) -> Bool {
+  letters.size == 1 and letters[0].key == "'"
+}
+
 fn group_letters(letters: [Letter]) -> List<Token> {
   claim result.flat_map(token => token.letters) == letters
+  claim are_whole_words(result)
 
   in_word = List.filled_by(letters.size, at => is_in_word(letters, at))
   var tokens = List<Token>(), from = 0
   for last in 0..letters.size {
     invariant 0 <= from <= last and tokens.flat_map(token => token.letters) == letters[..from]
     invariant last < letters.size or from == last
+    invariant every at in from..min(last + 1, letters.size) { in_word[at] == in_word[from] }
+    invariant tokens.is_empty() == (from == 0)
+    invariant if 0 < from < letters.size {
+      tokens[tokens.size - 1].is_word == in_word[from - 1] and in_word[from - 1] != in_word[from]
+    }
+
+    invariant every token in tokens { is_word_or_gap(token.letters, token.is_word) }
+    invariant every at in 1..tokens.size { tokens[at - 1].is_word != tokens[at].is_word }
+    invariant every at in 1..tokens.size {
+      if is_lone_apostrophe(tokens[at].letters) { at == tokens.size - 1 and from == letters.size }
+    }
 
     to = last + 1
     if to < letters.size and in_word[to] == in_word[from] { continue }
     run = letters[from..to]
+    proof run_is_whole(letters, in_word, from, to)
     tokens.push(Token {
       letters: run,
       is_word: in_word[from],
@@ -68,6 +105,20 @@ fn is_in_word(letters: [Letter], at: Int) -> Bool {
 }
 
 fn is_alphanumeric(letter: Letter) -> Bool {
+  claim result == (letter.key.chars.first() is some(char) and unicode.is_word_char(char))
+  claim if letter.key == "'" { not result }
+
   for char in letter.key.chars { return unicode.is_word_char(char) }
   false
+}
+
+proof fn run_is_whole(letters: [Letter], in_word: [Bool], from: Int, to: Int) {
+  require 0 <= from < to <= letters.size and in_word.size == letters.size
+  require every at, it in in_word { it == is_in_word(letters, at) }
+  require every at in from..to { in_word[at] == in_word[from] }
+  require from == 0 or in_word[from - 1] != in_word[from]
+  require to == letters.size or in_word[to] != in_word[from]
+
+  claim is_word_or_gap(letters[from..to], in_word[from])
+  claim if is_lone_apostrophe(letters[from..to]) { from == 0 or to == letters.size }
 }
