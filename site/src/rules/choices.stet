@@ -49,9 +49,13 @@ pub fn choose(edit rulings: List<Ruling>, forms: Forms, side: Side?) {
 }
 
 // Quechua adds suffixes to names, so an entry that ends in a hyphen covers every word that begins
-// with it. "Qosqo-" covers "Qosqo" and "Qosqopi".
+// with it. "Qosqo-" covers "Qosqo" and "Qosqopi". A last apostrophe doesn't count, since the group
+// q' takes the quotation mark that closes ‘Atuq’.
 pub fn covers(entry: Str, key: Str) -> Bool {
-  entry == key or (entry.strip_suffix("-") is some(stem) and key.starts_with(stem))
+  entry == key
+    or key.strip_suffix("'") == entry
+    or entry.strip_suffix("'") == key
+    or (entry.strip_suffix("-") is some(stem) and key.starts_with(stem))
 }
 
 pub fn Choices.is_exempt(self, token: Token) -> Bool {

@@ -13,8 +13,15 @@ pub const usual_groups: List<Text> = [
   "ch", "chh", "ch'", "kh", "k'", "ll", "ph", "p'", "qh", "q'", "sh", "th", "t'",
 ]
 
+// A word processor puts this where a line may break inside a word. It can't be seen.
+const soft_hyphen = "\u{ad}"
+
 pub fn key_of(written: Str) -> Text {
   var key = unicode.nfc(unicode.lower(written))
+  if key.contains(soft_hyphen) { key = key.replace(soft_hyphen, "") }
+
+  // A word's key has to be that of its letters, and only this one is lowered by where it stands.
+  if key.contains("ς") { key = key.replace("ς", "σ") }
   for apostrophe in apostrophes {
     if key.contains(apostrophe) { key = key.replace(apostrophe, "'") }
   }
@@ -71,6 +78,7 @@ pub fn split_letters(text: Str, groups: [Text]) -> List<Letter> {
   letters
 }
 
+// A soft hyphen goes with the character before it.
 fn characters(text: Str) -> List<Text> {
   claim result.flat_map(character => character.bytes) == text
 
@@ -78,9 +86,10 @@ fn characters(text: Str) -> List<Text> {
   while not rest.is_empty() {
     invariant found.flat_map(it => it.bytes) + rest.bytes == text
 
-    character = unicode.first_graphemes(rest, 1)
-    found.push(character)
-    rest = rest[character.size..]
+    var size = unicode.first_graphemes(rest, 1).size
+    while rest[size..].starts_with(soft_hyphen) { size += soft_hyphen.size }
+    found.push(rest[..size])
+    rest = rest[size..]
   }
 
   found

@@ -35,5 +35,14 @@ test "splitting loses nothing" (text: Text, groups: List<Text>) {
 
 test "a text's characters are those that a reader sees" (text: Text) {
   whole = "{text}\r\n🇵🇪🇧🇴n\u{303}"
-  expect characters(whole) == unicode.graphemes(whole).map(it => Text(it))
+  var expected = List<Text>()
+  for it in unicode.graphemes(whole) {
+    if it == soft_hyphen and not expected.is_empty() {
+      expected[expected.size - 1].add(it)
+    } else {
+      expected.push(it)
+    }
+  }
+
+  expect characters(whole) == expected
 }

@@ -40,7 +40,21 @@ pub fn is_in_story(entry: Str, passages: [Passage]) -> Bool {
 
 // Exemptions go word by word, so "Rosa Quispe-" is the entries "Rosa" and "Quispe-".
 pub fn read_entries(typed: Str, groups: [Text]) -> List<Text> {
-  var entries = split_tokens(typed, groups).filter(token => token.is_word).map(word => word.text)
-  if typed.trim().ends_with("-") and not entries.is_empty() { entries[entries.size - 1].add("-") }
+  tokens = split_tokens(typed, groups)
+  var entries = List<Text>()
+  for at, token in tokens {
+    if not token.is_word { continue }
+    gap = tokens.get(at + 1)?.text else ""
+
+    // The hyphen of "Machu-Picchu" joins two words, and ends neither.
+    has_hyphen = if at + 2 < tokens.size {
+      gap.starts_with("-") and gap != "-"
+    } else {
+      gap.has('-')
+    }
+
+    entries.push(if has_hyphen { "{token.text}-" } else { token.text })
+  }
+
   entries
 }

@@ -1,0 +1,68 @@
+import ./comparison { compare }
+import ./letters { usual_groups }
+import ./names { read_entries }
+import ./settling { shared_text }
+import ./sides { Both }
+import ./tokens { split_tokens }
+
+fn exempting(typed: Str) -> Choices {
+  var choices = Choices {}
+  for entry in read_entries(typed, usual_groups) { choices.add_exempt(entry) }
+  choices
+}
+
+fn exempt_in(text: Str, choices: Choices) -> Text {
+  split_tokens(text, usual_groups).filter(it => choices.is_exempt(it)).map(it => it.text).join(" ")
+}
+
+test "an entry covers its word, and with a hyphen the words that begin with it" {
+  text = "QOSQO Qosqopi Qosq llaqtaqosqo Qosqo-pi Q’ero Limapi"
+  expect exempt_in(text, exempting("qosqo q'ero")) == "QOSQO Qosqo Q’ero"
+  expect exempt_in(text, exempting("Lima Qosqo-")) == "QOSQO Qosqopi Qosqo"
+}
+
+test "each of several entries keeps its hyphen, but one that joins two words is no entry's" {
+  expect read_entries("Qosqo- Rosa Puno-, Lima- ", usual_groups)
+    == ["Qosqo-", "Rosa", "Puno-", "Lima-"]
+  expect read_entries("Machu-Picchu - Rosa", usual_groups) == ["Machu", "Picchu", "Rosa"]
+  expect read_entries("Qosqo -", usual_groups) == ["Qosqo-"]
+  expect read_entries("-", usual_groups).is_empty()
+}
+
+test "an exempt word stays as written, whatever stands around it" {
+  (open, close) = each(("", ""), ("«", "»"), ("—¿", "?"), ("‘", "’"), ("'", "',"), ("\"", "\""))
+  found = compare(
+    Both {
+      a: "yuq suq mayu tuta runa {open}Atuq{close} nin, Atuq.",
+      b: "yoq soq mayu tuta runa {open}Atoq{close} nin, Atoq.",
+    },
+    usual_groups,
+  )
+  var choices = exempting(each("Atuq", "{open}Atuq{close}"))
+  choose(edit choices.patterns, Both { a: "u", b: "o" }, :b)
+  expect shared_text(found, choices) == "yoq soq mayu tuta runa {open}Atuq{close} nin, Atuq."
+}
+
+test "a soft hyphen, which can't be seen, doesn't cut an exempt word in two" {
+  found = compare(
+    Both { a: "qucha quri mayu Qus\u{ad}qu", b: "qocha qo\u{ad}ri mayu Qos\u{ad}qo" },
+    usual_groups,
+  )
+  var choices = exempting("Qusqu")
+  choose(edit choices.patterns, Both { a: "u", b: "o" }, :b)
+  expect shared_text(found, choices) == "qocha qori mayu Qus\u{ad}qu"
+}
+
+test "any word that's ticked is exempt, until it's unticked" (text: Text) {
+  for word in split_tokens("{text} N\u{303}USTA T´ika", usual_groups).filter(it => it.is_word) {
+    var choices = Choices {}
+    choices.add_exempt(word.text)
+    expect choices.is_exempt(word)
+    choices.remove_exempt(word)
+    expect not choices.is_exempt(word)
+  }
+}
+
+test "a word whose last capital has two small forms can be exempted" {
+  expect exempt_in("ΟΔΟΣ", exempting("ΟΔΟΣ")) == "ΟΔΟΣ"
+}
