@@ -52,22 +52,42 @@ pub fn choose(edit rulings: List<Ruling>, forms: Forms, side: Side?) {
 // with it. "Qosqo-" covers "Qosqo" and "Qosqopi". A last apostrophe doesn't count, since the group
 // q' takes the quotation mark that closes ‘Atuq’.
 pub fn covers(entry: Str, key: Str) -> Bool {
+  claim result == is_entry_for(entry, key)
+
   entry == key
     or key.strip_suffix("'") == entry
     or entry.strip_suffix("'") == key
     or (entry.strip_suffix("-") is some(stem) and key.starts_with(stem))
 }
 
+spec fn is_entry_for(entry: [u8], key: [u8]) -> Bool {
+  entry == key
+    or entry + "'" == key
+    or entry == key + "'"
+    or any stem in 0..=key.size { entry == key[..stem] + "-" }
+}
+
 pub fn Choices.is_exempt(self, token: Token) -> Bool {
+  claim result == any entry, _ in @exempt { is_entry_for(entry, token.key) }
   claim if @exempt.has(token.key) { result }
   claim if @exempt.is_empty() { not result }
 
   @exempt.any((entry, _) => covers(entry, token.key))
 }
 
-pub fn Choices.add_exempt(edit self, word: Str) { @exempt[key_of(word)] = word }
+pub fn Choices.add_exempt(edit self, word: Str) {
+  claim every entry: Text {
+    @exempt.has(entry) == (entry == key_of(word) or (old @exempt).has(entry))
+  }
+
+  @exempt[key_of(word)] = word
+}
 
 // Removes every entry that covers the word.
 pub fn Choices.remove_exempt(edit self, word: Token) {
+  claim every entry: Text {
+    @exempt.has(entry) == ((old @exempt).has(entry) and not is_entry_for(entry, word.key))
+  }
+
   @exempt.retain((entry, _) => not covers(entry, word.key))
 }
