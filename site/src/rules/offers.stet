@@ -3,7 +3,7 @@ import ./choices { Extension, Ruling }
 import ./columns { Column, forms_of }
 import ./matching { longest_word }
 import ./patterns { Pattern, is_near }
-import ./respelling { Exchange }
+import ./respelling { Exchange, without_overlaps }
 import ./sides { Both, Forms, Side }
 import ./sites { Site, find_sites }
 import ./tokens { Token }
@@ -30,6 +30,19 @@ pub fn Offer.extension(self, word: Token) -> Extension {
 
 pub fn Offer.exchange(self) -> Exchange {
   Exchange { from: @from, to: @to, form: @ruling.chosen() }
+}
+
+// Returns what taking these offers does to their word. They're sorted by their place in it.
+pub fn exchanges_for(offers: [Offer]) -> List<Exchange> {
+  claim every it in result {
+    any offer in offers {
+      it.from == offer.from
+        and it.to == offer.to
+        and it.form == offer.ruling.forms.get(offer.ruling.side)
+    }
+  }
+
+  without_overlaps(offers.map(offer => offer.exchange()))
 }
 
 // Whether the other version has the new form here.

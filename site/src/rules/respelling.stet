@@ -10,7 +10,8 @@ pub data Exchange { from: Size, to: Size, form: Text } where from <= to
 // Some whole letters of a word, and the exchange that replaces them, if there's one.
 data Piece { letters: List<Letter>, exchange: Exchange? = none }
 
-// `exchanges` are in order. A new letter that has an apostrophe is written with `apostrophe`.
+// `exchanges` are in order, and don't overlap. A new letter that has an apostrophe is written with
+// `apostrophe`.
 pub fn respell(word: Token, exchanges: [Exchange], apostrophe: Str) -> Text {
   claim if exchanges.is_empty() { result == word.text }
 
@@ -49,7 +50,32 @@ pub fn exchanges_between(was: [Letter], now: [Letter]) -> List<Exchange> {
   exchanges
 }
 
-// Of two exchanges that overlap, the first is used.
+// `exchanges` are sorted. Of two that overlap, or add letters at the same place, the first is kept.
+pub fn without_overlaps(exchanges: [Exchange]) -> List<Exchange> {
+  claim every it in result { exchanges.has(it) }
+  claim are_apart(result)
+  claim if are_apart(exchanges) { result == exchanges }
+
+  var kept = List<Exchange>()
+  for done, exchange in exchanges {
+    invariant if are_apart(exchanges) { kept == exchanges[..done] }
+
+    if kept.last() is some(last) and (exchange.from < last.to or exchange.to == last.from) {
+      continue
+    }
+
+    kept.push(exchange)
+  }
+
+  kept
+}
+
+spec fn are_apart(exchanges: [Exchange]) -> Bool {
+  every at in 1..exchanges.size {
+    exchanges[at - 1].to <= exchanges[at].from and exchanges[at - 1].from < exchanges[at].to
+  }
+}
+
 fn cut_pieces(letters: [Letter], exchanges: [Exchange]) -> List<Piece> {
   // The word is only ever cut between letters, and only where an exchange says.
   claim result.flat_map(piece => piece.letters) == letters
@@ -63,7 +89,6 @@ fn cut_pieces(letters: [Letter], exchanges: [Exchange]) -> List<Piece> {
 
   var pieces = List<Piece>(), at: Size = 0
   for exchange in exchanges {
-    if exchange.from < at { continue }
     pieces.push(Piece { letters: letters[at..exchange.from] })
     pieces.push(Piece { letters: letters[exchange.from..exchange.to], exchange })
     at = exchange.to

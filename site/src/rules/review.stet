@@ -2,7 +2,7 @@
 import ./choices { Choices, Extension, Ruling, side_chosen }
 import ./comparison { Comparison, Passage }
 import ./letters { key_of }
-import ./offers { Offer }
+import ./offers { Offer, exchanges_for }
 import ./patterns { Evidence, Pattern }
 import ./respelling { respell }
 import ./settling { has_exempt, settle_story, source_of }
@@ -81,7 +81,7 @@ pub fn loose_ends(found: Comparison, choices: Choices) -> List<LooseEnd> {
       ends[it.token.key] = LooseEnd {
         word: it.token.key,
         now: it.text,
-        respelled: respell(it.token, offers.map(offer => offer.exchange()), apostrophe),
+        respelled: respell(it.token, exchanges_for(offers), apostrophe),
         extensions: loose.map(offer => offer.extension(it.token)),
       }
     }

@@ -3,7 +3,7 @@ import ./choices { Choices, Ruling }
 import ./comparison { Comparison, Passage, compare }
 import ./joining { joins_bytes, joins_groups }
 import ./letters { key_of, split_letters }
-import ./offers { Offer }
+import ./offers { Offer, exchanges_for }
 import ./respelling { Exchange, exchanges_between, respell }
 import ./sides { Both, Side }
 import ./split_words { whole_spellings }
@@ -140,7 +140,7 @@ fn settle_token(
   wanted = offers.filter(offer => offer.token == at and choices.patterns.has(offer.ruling))
   applied = wanted.filter(offer => reaches(offer, token, choices))
   loose = wanted.filter(offer => not reaches(offer, token, choices))
-  text = respell(token, applied.map(offer => offer.exchange()), apostrophe)
+  text = respell(token, exchanges_for(applied), apostrophe)
   Settled { token, text, applied, loose }
 }
 
