@@ -14,32 +14,62 @@ data Piece { letters: List<Letter>, exchange: Exchange? = none }
 // `apostrophe`.
 pub fn respell(word: Token, exchanges: [Exchange], apostrophe: Str) -> Text {
   claim if exchanges.is_empty() { result == word.text }
+  claim is_respelling(result, word, exchanges, apostrophe)
 
   if exchanges.is_empty() { return word.text }
-  var text = "", at = 0
-  for piece in cut_pieces(word.letters, exchanges) {
-    was = written_text(piece.letters)
-    now = if piece.exchange is some(exchange) {
-      with_capital(exchange.form.replace("'", apostrophe), is_capitalized(was))
-    } else if at == 0 and not text.is_empty() {
-      with_capital(was, false)  // A letter has been added in front, and takes over the capital.
-    } else {
-      was
-    }
-
-    text.add(now)
-    at += piece.letters.size
-  }
-
+  text = write_pieces(cut_pieces(word.letters, exchanges), apostrophe)
+  prove is_recased(text, exchanged(word.letters, exchanges, :written(apostrophe)))
   if word.letters.size > 1 and word.text == unicode.upper(word.text) { return unicode.upper(text) }
   if is_capitalized(word.text) { with_capital(text, true) } else { text }
 }
 
+fn write_pieces(pieces: [Piece], apostrophe: Str) -> Text {
+  claim is_recased(result, pieces.flat_map(it => it.spelled(:written(apostrophe))))
+
+  var text = "", at = 0
+  for done, piece in pieces {
+    invariant is_utf8(pieces[..done].flat_map(it => it.spelled(:written(apostrophe))))
+    invariant is_recased(text, pieces[..done].flat_map(it => it.spelled(:written(apostrophe))))
+
+    was = written_text(piece.letters)
+
+    // A letter that has been added in front takes over the capital.
+    loses_capital = at == 0 and not text.is_empty()
+    now = if piece.exchange is some(exchange) {
+      with_capital(
+        exchange.form.replace("'", apostrophe),
+        is_capitalized(was) and not loses_capital,
+      )
+    } else if loses_capital {
+      with_capital(was, false)
+    } else {
+      was
+    }
+
+    spec before = pieces[..done].flat_map(it => it.spelled(:written(apostrophe)))
+    proof utf8_join(before, piece.spelled(:written(apostrophe)))
+    proof recased_join(text, before, now, piece.spelled(:written(apostrophe)))
+    text.add(now)
+    at += piece.letters.size
+  }
+
+  text
+}
+
 // Returns the exchanges that turn one spelling into another.
 pub fn exchanges_between(was: [Letter], now: [Letter]) -> List<Exchange> {
+  claim exchanged(was, result, :keys) == now.flat_map(it => it.key.bytes)
+
+  columns = align_letters(was, now)
   var exchanges = List<Exchange>(), from: Size = 0
-  for column in align_letters(was, now) {
+  for done, column in columns {
+    invariant from == columns[..done].flat_map(it => it.a).size
+    invariant if exchanges.last() is some(last) { last.to <= from }
+    invariant exchanged(columns[..done].flat_map(it => it.a), exchanges, :keys)
+      == spelled(columns[..done].flat_map(it => it.b), :keys)
+
     to = from + column.a.size
+    proof keeps_the_rest(columns[..done].flat_map(it => it.a), column.a, exchanges, :keys)
     if differs(column) {
       exchanges.push(Exchange { from, to, form: key_text(column.b) })
     }
@@ -87,30 +117,116 @@ fn cut_pieces(letters: [Letter], exchanges: [Exchange]) -> List<Piece> {
     }
   }
 
+  claim every script: Script {
+    result.flat_map(it => it.spelled(script)) == exchanged(letters, exchanges, script)
+  }
+
   var pieces = List<Piece>(), at: Size = 0
-  for exchange in exchanges {
+  for done, exchange in exchanges {
+    invariant at <= letters.size and at == if done == 0 { 0 } else { exchanges[done - 1].to }
+    invariant every script: Script {
+      pieces.flat_map(it => it.spelled(script))
+        == exchanged(letters[..at], exchanges[..done], script)
+    }
+
     pieces.push(Piece { letters: letters[at..exchange.from] })
     pieces.push(Piece { letters: letters[exchange.from..exchange.to], exchange })
+    prove every script: Script {
+      exchanged(letters[..exchange.from], exchanges[..done], script)
+        == exchanged(letters[..at], exchanges[..done], script)
+          + spelled(letters[at..exchange.from], script)
+    } by {
+      keeps_the_rest(letters[..at], letters[at..exchange.from], exchanges[..done], script)
+    }
+
     at = exchange.to
   }
 
   pieces.push(Piece { letters: letters[at..] })
+  prove every script: Script {
+    exchanged(letters, exchanges, script)
+      == exchanged(letters[..at], exchanges, script) + spelled(letters[at..], script)
+  } by {
+    keeps_the_rest(letters[..at], letters[at..], exchanges, script)
+  }
+
   pieces
 }
 
 fn with_capital(text: Str, has_capital: Bool) -> Text {
-  var cased = ""
-  for char in text.chars {
-    cased.push_char(
-      if not cased.is_empty() {
-        char
-      } else if has_capital {
-        unicode.upper_char(char)
-      } else {
-        unicode.lower_char(char)
-      }
-    )
-  }
+  claim is_recased(result, text)
 
-  cased
+  first = text.chars.first() else return ""
+  var cased = ""
+  cased.push_char(if has_capital { unicode.upper_char(first) } else { unicode.lower_char(first) })
+  rest = text[first.utf8_size()..]
+  proof utf8_chars_join(cased, rest)
+  cased + rest
+}
+
+// Whether `text` is the word with just these exchanges made, capitals aside.
+pub spec fn is_respelling(text: Str, word: Token, exchanges: [Exchange], apostrophe: Str) -> Bool {
+  any joined: Text {
+    is_recased(joined, exchanged(word.letters, exchanges, :written(apostrophe)))
+      and (is_recased(text, joined) or text == unicode.upper(joined))
+  }
+}
+
+// A word can be spelled out by its keys, or as it's written, with an apostrophe for new letters.
+pub spec type Script = keys | written([u8])
+
+// Spells out the letters, with each exchange's form in place of those that it replaces.
+pub spec fn exchanged(letters: [Letter], exchanges: [Exchange], script: Script) -> [u8] {
+  decreases exchanges.size
+
+  last = exchanges.last() else return spelled(letters, script)
+  exchanged(letters[..min(last.from, letters.size)], exchanges[..exchanges.size - 1], script)
+    + last.spelled(script)
+    + spelled(letters[min(last.to, letters.size)..], script)
+}
+
+spec fn spelled(letters: [Letter], script: Script) -> [u8] {
+  if script is :keys {
+    letters.flat_map(it => it.key.bytes)
+  } else {
+    letters.flat_map(it => it.written.bytes)
+  }
+}
+
+spec fn Exchange.spelled(self, script: Script) -> [u8] {
+  if script is :written(apostrophe) { @form.bytes.replace("'", apostrophe) } else { @form.bytes }
+}
+
+spec fn Piece.spelled(self, script: Script) -> [u8] {
+  if @exchange is some(exchange) { exchange.spelled(script) } else { spelled(@letters, script) }
+}
+
+// Whether each character is the one that it was, or that one's capital or small form.
+spec fn is_recased(text: [u8], original: [u8]) -> Bool {
+  (now, was) = (utf8_chars(text), utf8_chars(original))
+  now.size == was.size and every at, char in was {
+    now[at] == char or any it: Char {
+      Int(it) == char
+        and (now[at] == Int(unicode.upper_char(it)) or now[at] == Int(unicode.lower_char(it)))
+    }
+  }
+}
+
+proof fn recased_join(a: [u8], a_was: [u8], b: [u8], b_was: [u8]) {
+  require is_utf8(a) and is_utf8(a_was) and is_recased(a, a_was) and is_recased(b, b_was)
+  claim is_recased(a + b, a_was + b_was)
+
+  utf8_chars_join(a, b)
+  utf8_chars_join(a_was, b_was)
+}
+
+proof fn keeps_the_rest(letters: [Letter], rest: [Letter], exchanges: [Exchange], script: Script) {
+  require if exchanges.last() is some(last) { last.to <= letters.size }
+  claim exchanged(letters + rest, exchanges, script)
+    == exchanged(letters, exchanges, script) + spelled(rest, script)
+
+  if exchanges.last() is some(last) {
+    prove (letters + rest)[..last.from] == letters[..last.from]
+    prove (letters + rest)[last.to..] == letters[last.to..] + rest
+  }
 }
