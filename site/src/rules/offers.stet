@@ -34,15 +34,25 @@ pub fn Offer.exchange(self) -> Exchange {
 
 // Returns what taking these offers does to their word. They're sorted by their place in it.
 pub fn exchanges_for(offers: [Offer]) -> List<Exchange> {
-  claim every it in result {
-    any offer in offers {
-      it.from == offer.from
-        and it.to == offer.to
-        and it.form == offer.ruling.forms.get(offer.ruling.side)
-    }
-  }
+  claim are_exchanges_of(result, offers)
 
   without_overlaps(offers.map(offer => offer.exchange()))
+}
+
+// Each exchange is one that was offered, and none is left out unless two of the offers overlap.
+pub spec fn are_exchanges_of(made: [Exchange], offers: [Offer]) -> Bool {
+  (every it in made {
+    any offer in offers { offer.asks_for(it) }
+  })
+    and if every at in 1..offers.size {
+      offers[at - 1].to <= offers[at].from and offers[at - 1].from < offers[at].to
+    } {
+      made.size == offers.size and every at, offer in offers { offer.asks_for(made[at]) }
+    }
+}
+
+spec fn Offer.asks_for(self, it: Exchange) -> Bool {
+  it.from == @from and it.to == @to and it.form == @ruling.forms.get(@ruling.side)
 }
 
 // Whether the other version has the new form here.

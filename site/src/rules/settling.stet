@@ -3,8 +3,8 @@ import ./choices { Choices, Ruling }
 import ./comparison { Comparison, Passage, compare }
 import ./joining { joins_bytes, joins_groups }
 import ./letters { key_of, split_letters }
-import ./offers { Offer, exchanges_for }
-import ./respelling { Exchange, exchanges_between, respell }
+import ./offers { Offer, are_exchanges_of, exchanges_for }
+import ./respelling { Exchange, exchanged, exchanges_between, is_respelling, respell }
 import ./sides { Both, Side }
 import ./split_words { whole_spellings }
 import ./tokens { Token }
@@ -57,11 +57,58 @@ pub fn settle_story(found: Comparison, choices: Choices) -> List<List<Settled>> 
     }
   }
 
+  // Each place is written as a chosen whole spelling says, or else as the chosen offers for it do.
+  claim every at, passage in found.passages {
+    every index, place in result[at] {
+      follows_offers(
+        place,
+        index,
+        passage.offers.get(source_of(passage, choices)),
+        choices,
+        found.apostrophes.get(choices.base),
+      )
+        or any it in choices.spellings {
+          found.word_of(it.word) == found.word_of(place.token.key)
+            and is_spelled(place, it.spelling, found, choices.base)
+        }
+    }
+  }
+
   apostrophe = found.apostrophes.get(choices.base)
   story = found.passages.map(passage => settle(passage, choices, apostrophe))
   spellings = whole_spellings(found, choices, story)
   if spellings.is_empty() { return story }
   story.map(settled => settled.map(place => unify(place, spellings, found, choices)))
+}
+
+// Whether the place has the exchanges of the offers that it took and no others, each of which was
+// made for this token and approved.
+spec fn follows_offers(
+  place: Settled,
+  at: Int,
+  offers: [Offer],
+  choices: Choices,
+  apostrophe: Str,
+) -> Bool {
+  opaque
+
+  any made: List<Exchange> {
+    is_respelling(place.text, place.token, made, apostrophe)
+      and are_exchanges_of(made, place.applied)
+  }
+    and every offer in place.applied {
+      offers.has(offer) and offer.token == at and choices.patterns.has(offer.ruling)
+    }
+}
+
+// Whether the place has just the exchanges that turn its letters into those of `spelling`.
+spec fn is_spelled(place: Settled, spelling: Str, found: Comparison, base: Side) -> Bool {
+  opaque
+
+  place.unified is some(made)
+    and is_respelling(place.text, place.token, made, found.apostrophes.get(base))
+    and exchanged(place.token.letters, made, :keys)
+      == split_letters(spelling, found.groups).flat_map(it => it.key.bytes)
 }
 
 fn unify(
@@ -70,6 +117,15 @@ fn unify(
   found: Comparison,
   choices: Choices,
 ) -> Settled {
+  claim result.token == place.token
+  claim if choices.is_exempt(place.token) or not spellings.has(found.word_of(place.token.key)) {
+    result == place
+  }
+
+  claim result == Settled { ..place, loose: result.loose }
+    or (spellings.get(found.word_of(place.token.key)) is some(it)
+      and is_spelled(result, it, found, choices.base))
+
   token = place.token
   spelling = spellings.get(found.word_of(token.key)) else return place
   if choices.is_exempt(token) { return place }
@@ -104,6 +160,10 @@ fn settle(passage: Passage, choices: Choices, apostrophe: Str) -> List<Settled> 
     if choices.is_exempt(token) { at < result.size and result[at].text == token.text }
   }
 
+  claim every at, it in result {
+    follows_offers(it, at, passage.offers.get(source_of(passage, choices)), choices, apostrophe)
+  }
+
   source = source_of(passage, choices)
   tokens = passage.tokens.get(source)
   List.filled_by(
@@ -122,6 +182,8 @@ fn settle_token(
   claim result.token == token
   claim if choices.is_exempt(token) or result.applied.is_empty() { result.text == token.text }
 
+  claim follows_offers(result, at, offers, choices, apostrophe)
+
   // Choosing a form respells the words that have examples. Any other takes a choice of its own.
   claim every offer in result.applied {
     choices.patterns.has(offer.ruling)
@@ -136,6 +198,7 @@ fn settle_token(
     }
   }
 
+  prove is_respelling(token.text, token, [], apostrophe)
   if choices.is_exempt(token) { return Settled { token, text: token.text } }
   wanted = offers.filter(offer => offer.token == at and choices.patterns.has(offer.ruling))
   applied = wanted.filter(offer => reaches(offer, token, choices))

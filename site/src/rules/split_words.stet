@@ -125,8 +125,8 @@ pub fn whole_spellings(
   choices: Choices,
   story: [List<Settled>],
 ) -> Map<Text, Text> {
-  claim every name, _ in result {
-    any it in choices.spellings { found.word_of(it.word) == name }
+  claim every name, spelling in result {
+    any it in choices.spellings { found.word_of(it.word) == name and it.spelling == spelling }
   }
 
   var in_force = Map<Text, Text>()
