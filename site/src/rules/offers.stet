@@ -1,6 +1,6 @@
 // Works out how each word could be respelled. An offer does nothing until a choice approves it.
 import ./choices { Extension, Ruling }
-import ./columns { Column, forms_of }
+import ./columns { Column, spelling_of }
 import ./matching { longest_word }
 import ./patterns { Pattern, is_near }
 import ./respelling { Exchange, without_overlaps }
@@ -62,7 +62,7 @@ pub fn Offer.is_attested(self) -> Bool { @basis is :example | :beside_example | 
 pub data Occurrence { forms: Forms, site: Site, is_near: Bool }
 
 pub fn find_occurrences(columns: [Column], patterns: [Pattern]) -> List<Occurrence> {
-  spelling = columns.map(forms_of)
+  spelling = spelling_of(columns)
   patterns.flat_map(pattern => {
     find_sites(spelling, pattern.forms)
       .map(site => Occurrence {

@@ -1,8 +1,8 @@
 // Discovers the letter substitutions that recur, with the evidence for and against each.
-import ./columns { Column, differs, forms_of }
+import ./columns { Column, differs, forms_of, key_row, row_of, spelling_of }
 import ./neighbors { Observation, fewest_words, telling_neighbors }
 import ./sides { Forms, Side }
-import ./sites { Neighbor, Site, find_sites, neighbors_of }
+import ./sites { Neighbor, Site, bears_on, find_sites, neighbors_of }
 
 // More letters than this are a suffix or a root, and not a way of spelling a sound.
 const longest_form = 2
@@ -29,17 +29,42 @@ pub fn Pattern.holds_word_by_word(self, side: Side) -> Bool {
     >= @examples.size
 }
 
+// Any run of any word's columns that has one of the forms is an example if it has both the
+// neighbors and the exchange, and a counterexample if it has one without the other.
+pub spec fn Pattern.lists_every_site(self, words: [AlignedWord]) -> Bool {
+  every word, it in words {
+    (a, b) = (key_row(it.columns, :a), key_row(it.columns, :b))
+    every site: Site {
+      if site.is_in(a, b) and bears_on(@forms, a, b, site.from, site.to) {
+        match (has_neighbor(@neighbors, it.columns, site), site.found == @forms) {
+          (true, true) => @examples.has(Evidence { word, site, is_near: true })
+          (true, false) => @counterexamples.has(Evidence { word, site, is_near: true })
+          (false, true) => @counterexamples.has(Evidence { word, site, is_near: false })
+          (false, false) => true
+        }
+      }
+    }
+  }
+}
+
+spec fn has_neighbor(neighbors: [Neighbor], columns: [Column], site: Site) -> Bool {
+  neighbors.size == 0 or any it in neighbors { it.stands_by_columns(columns, site.from, site.to) }
+}
+
 // Returns the patterns, with the best attested first.
 pub fn find_patterns(words: [AlignedWord]) -> List<Pattern> {
-  spellings = words.map(word => word.columns.map(forms_of))
+  claim every pattern in result { pattern.lists_every_site(words) }
+
+  spellings = words.map(word => spelling_of(word.columns))
   recurring(words)
     .filter_map(forms => study(forms, words, spellings))
     .sorted_by(pattern => -pattern.examples.size)
 }
 
 pub fn is_near(neighbors: [Neighbor], columns: [Column], site: Site) -> Bool {
-  neighbors.is_empty()
-    or neighbors_of(columns, site).any(((neighbor, _)) => neighbors.has(neighbor))
+  claim result == has_neighbor(neighbors, columns, site)
+
+  neighbors.is_empty() or neighbors_of(columns, site).any(neighbor => neighbors.has(neighbor))
 }
 
 fn recurring(words: [AlignedWord]) -> List<Forms> {
@@ -56,15 +81,33 @@ fn recurring(words: [AlignedWord]) -> List<Forms> {
   found_in.keys()
 }
 
-fn study(forms: Forms, words: [AlignedWord], spellings: [List<Forms>]) -> Pattern? {
-  var sites = List<(Int, Site)>()
-  for word, spelling in spellings {
-    for site in find_sites(spelling, forms) { sites.push((word, site)) }
+fn sites_in_words(spellings: [List<Forms>], forms: Forms) -> List<(Int, Site)> {
+  claim every word, spelling in spellings {
+    (a, b) = (row_of(spelling, :a), row_of(spelling, :b))
+    every site: Site {
+      if site.is_in(a, b) and bears_on(forms, a, b, site.from, site.to) { result.has((word, site)) }
+    }
   }
 
+  var sites = List<(Int, Site)>()
+  for word, spelling in spellings {
+    sites += find_sites(spelling, forms).map(site => (Int(word), site))
+  }
+
+  sites
+}
+
+fn study(forms: Forms, words: [AlignedWord], spellings: [List<Forms>]) -> Pattern? {
+  proved require spellings.size == words.size and every at, word in words {
+    every side: Side { row_of(spellings[at], side) == key_row(word.columns, side) }
+  }
+
+  claim if result is some(pattern) { pattern.lists_every_site(words) }
+
+  sites = sites_in_words(spellings, forms)
   neighbors = telling_neighbors(sites.map(((word, site)) => Observation {
     word,
-    neighbors: neighbors_of(words[word].columns, site).map(((neighbor, _)) => neighbor),
+    neighbors: neighbors_of(words[word].columns, site),
     is_substituted: site.found == forms,
   }))
 
@@ -90,6 +133,15 @@ fn weigh(forms: Forms, neighbors: [Neighbor], evidence: [Evidence]) -> Pattern {
   }
 
   claim every it in result.examples { evidence.has(it) and it.is_near and it.site.found == forms }
+  claim every it in evidence {
+    if it.is_near and it.site.found == forms { result.examples.has(it) }
+  }
+
+  claim every it in result.counterexamples {
+    evidence.has(it) and it.is_near != (it.site.found == forms)
+  }
+
+  claim result.forms == forms and result.neighbors == neighbors
 
   Pattern {
     forms,

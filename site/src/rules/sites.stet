@@ -1,5 +1,7 @@
 // Finds the places in a word that bear on a pattern, and the letters around them.
-import ./columns { Column }
+import ./columns { Column, row_of }
+import ./joining { joins_bytes }
+import ./letters { Letter }
 import ./sides { Both, Forms, Side }
 
 // A run of a word's columns, with what each version has there. An empty run is the place between
@@ -18,17 +20,55 @@ pub type Place = after | before | at_start | at_end | two_after | two_before
 // `letter` is a key, and is empty for the edges of a word.
 pub data Neighbor { place: Place, letter: Text = "" }
 
-const places_behind: List<Place> = [:after, :two_after]
-const places_ahead: List<Place> = [:before, :two_before]
+// Whether the cells `from..to` spell the form, with no empty cell to spare. The form that has no
+// letter is an empty cell, or else the place between two cells that aren't empty.
+pub spec fn spells(row: [[u8]], from: Int, to: Int, form: [u8]) -> Bool {
+  0 <= from <= to <= row.size
+    and row[from..to].flat_map(cell => cell) == form
+    and if form.size > 0 {
+      from < to and row[from].size > 0 and row[to - 1].size > 0
+    } else {
+      to == from + 1
+        or (to == from
+          and (from == 0 or row[from - 1].size > 0)
+          and (to == row.size or row[to].size > 0))
+    }
+}
+
+// Whether the site is a run of these rows, and says truly what each has there.
+pub spec fn Site.is_in(self, a: [[u8]], b: [[u8]]) -> Bool {
+  @to <= a.size
+    and @to <= b.size
+    and @found.a == a[@from..@to].flat_map(cell => cell)
+    and @found.b == b[@from..@to].flat_map(cell => cell)
+}
+
+pub spec fn bears_on(forms: Forms, a: [[u8]], b: [[u8]], from: Int, to: Int) -> Bool {
+  spells(a, from, to, forms.a)
+    or spells(b, from, to, forms.b)
+    or (spells(a, from, to, forms.b)
+      and to <= b.size
+      and b[from..to].flat_map(cell => cell) == forms.a)
+}
 
 // Returns every site where version A has `forms.a` or version B has `forms.b`, and every site where
 // the versions have the two forms the other way round.
 pub fn find_sites(columns: [Forms], forms: Forms) -> List<Site> {
+  spec a = row_of(columns, :a)
+  spec b = row_of(columns, :b)
+  claim every site: Site {
+    result.has(site) == (site.is_in(a, b) and bears_on(forms, a, b, site.from, site.to))
+  }
+
   var sites = List<Site>()
-  for from in 0..=columns.size {
-    for side in Side.all {
-      site = site_at(columns, from, side, forms.get(side)) else continue
-      if not sites.has(site) { sites.push(site) }
+  for from in 0..columns.size + 1 {
+    invariant every it: Site {
+      sites.has(it) == (it.from < from and it.is_in(a, b) and bears_on(forms, a, b, it.from, it.to))
+    }
+
+    if site_at(columns, from, :a, forms.a) is some(site) { sites.push(site) }
+    if site_at(columns, from, :b, forms.b) is some(site) and not sites.has(site) {
+      sites.push(site)
     }
 
     reversed = site_at(columns, from, :a, forms.b) else continue
@@ -39,13 +79,27 @@ pub fn find_sites(columns: [Forms], forms: Forms) -> List<Site> {
 }
 
 fn site_at(columns: [Forms], from: Size, side: Side, form: Str) -> Site? {
+  claim every to: Size {
+    spells(row_of(columns, side), from, to, form) == (result?.to == to)
+  }
+
+  claim if result is some(site) {
+    site.from == from and site.is_in(row_of(columns, :a), row_of(columns, :b))
+  }
+
   to = try end_of_form(columns, from, side, form)
   run = columns[from..to]
+  proof joins_bytes(run.map(it => it.a), row_of(columns, :a)[from..to], cell => cell)
+  proof joins_bytes(run.map(it => it.b), row_of(columns, :b)[from..to], cell => cell)
   found = Both { a: run.map(it => it.a).join(""), b: run.map(it => it.b).join("") }
   Site { from, to, found }
 }
 
 fn end_of_form(columns: [Forms], from: Size, side: Side, form: Str) -> Size? {
+  require from <= columns.size
+  spec row = row_of(columns, side)
+  claim every to: Size { spells(row, from, to, form) == (result == to) }
+
   if form.is_empty() {
     if from < columns.size and columns[from].get(side).is_empty() { return from + 1 }
 
@@ -55,45 +109,100 @@ fn end_of_form(columns: [Forms], from: Size, side: Side, form: Str) -> Size? {
 
   var rest = form
   for at in from..columns.size {
+    invariant row[from..at].flat_map(cell => cell) + rest.bytes == form and rest.size > 0
+    invariant at == from or row[from].size > 0
+    invariant every to in from..=at { not spells(row, from, to, form) }
+
+    prove every to in at + 1..=row.size {
+      if spells(row, from, to, form) {
+        form.bytes.starts_with(row[from..at].flat_map(cell => cell) + row[at])
+      }
+    } by {
+      passes_through(row, from, at + 1, to, form)
+    }
+
     letters = columns[at].get(side)
     if at == from and letters.is_empty() { return none }
+    proof utf8_match(rest, letters, 0)
     rest = try rest.strip_prefix(letters)
-    if rest.is_empty() { return at + 1 }
+    if rest.is_empty() {
+      prove spells(row, from, at + 1, form)
+      prove every to in at + 1..=row.size {
+        if spells(row, from, to, form) { to == at + 1 }
+      } by {
+        passes_through(row, from, at + 1, to, form)
+      }
+
+      return at + 1
+    }
   }
 
   none
 }
 
-// Returns a site's neighbors in either version, each with the column that it's in.
-pub fn neighbors_of(columns: [Column], site: Site) -> List<(Neighbor, Int?)> {
-  var found = List<(Neighbor, Int?)>()
-  for side in Side.all {
-    var seen = 0
-    for at in reverse 0..site.from {
-      for letter in reverse columns[at].get(side) {
-        if seen < 2 {
-          found.push((Neighbor { place: places_behind[seen], letter: letter.key }, at))
-        }
+// Part of a run that spells a form spells the start of it, and never all of it.
+proof fn passes_through(row: [[u8]], from: Int, at: Int, to: Int, form: [u8]) {
+  require spells(row, from, to, form) and form.size > 0 and from <= at <= to
 
-        seen += 1
-      }
-    }
+  spec start = row[from..at].flat_map(cell => cell)
+  claim form.starts_with(start) and (at == to or start.size < form.size)
 
-    if seen == 0 { found.push((Neighbor { place: :at_start }, none)) }
+  prove row[from..to] == row[from..at] + row[at..to]
+  flat_map_join(row[from..at], row[at..to], cell => cell)
+  prove at == to or row[at..to].flat_map(cell => cell).size >= row[to - 1].size
+}
 
-    seen = 0
-    for at in site.to..columns.size {
-      for letter in columns[at].get(side) {
-        if seen < 2 {
-          found.push((Neighbor { place: places_ahead[seen], letter: letter.key }, at))
-        }
-
-        seen += 1
-      }
-    }
-
-    if seen == 0 { found.push((Neighbor { place: :at_end }, none)) }
+// Returns a site's neighbors in either version.
+pub fn neighbors_of(columns: [Column], site: Site) -> List<Neighbor> {
+  claim every it: Neighbor {
+    result.has(it) == it.stands_by_columns(columns, site.from, site.to)
   }
 
+  (before, after) = (columns[..site.from], columns[site.to..])
+  neighbors_between(before.flat_map(it => it.a), after.flat_map(it => it.a))
+    + neighbors_between(before.flat_map(it => it.b), after.flat_map(it => it.b))
+}
+
+pub fn neighbors_between(before: [Letter], after: [Letter]) -> List<Neighbor> {
+  claim every it: Neighbor { result.has(it) == it.stands_between(before, after) }
+
+  var found = List<Neighbor>()
+  found.push(
+    if before.last() is some(it) {
+      Neighbor { place: :after, letter: it.key }
+    } else {
+      Neighbor { place: :at_start }
+    }
+  )
+  if before.get(before.size - 2) is some(it) {
+    found.push(Neighbor { place: :two_after, letter: it.key })
+  }
+
+  found.push(
+    if after.first() is some(it) {
+      Neighbor { place: :before, letter: it.key }
+    } else {
+      Neighbor { place: :at_end }
+    }
+  )
+  if after.get(1) is some(it) { found.push(Neighbor { place: :two_before, letter: it.key }) }
   found
+}
+
+// Whether this is a neighbor of the place that has these letters before it and after it.
+pub spec fn Neighbor.stands_between(self, before: [Letter], after: [Letter]) -> Bool {
+  match @place {
+    :after => before.size >= 1 and before[before.size - 1].key == @letter
+    :two_after => before.size >= 2 and before[before.size - 2].key == @letter
+    :at_start => before.size == 0 and @letter == ""
+    :before => after.size >= 1 and after[0].key == @letter
+    :two_before => after.size >= 2 and after[1].key == @letter
+    :at_end => after.size == 0 and @letter == ""
+  }
+}
+
+pub spec fn Neighbor.stands_by_columns(self, columns: [Column], from: Int, to: Int) -> Bool {
+  0 <= from <= to <= columns.size
+    and (@stands_between(columns[..from].flat_map(it => it.a), columns[to..].flat_map(it => it.a))
+      or @stands_between(columns[..from].flat_map(it => it.b), columns[to..].flat_map(it => it.b)))
 }
