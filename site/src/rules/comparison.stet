@@ -2,7 +2,7 @@
 // teachers make them.
 import ./columns { Column, differs }
 import ./offers { Offer, find_occurrences, is_explained, offers_alone, offers_in }
-import ./pairs { Pair, pair_up }
+import ./pairs { Pair, lines_up, pair_up }
 import ./patterns { AlignedWord, Pattern, find_patterns }
 import ./sides { Both, Forms, Side }
 import ./tokens { Token, apostrophe_in, split_tokens }
@@ -52,6 +52,21 @@ pub fn compare(texts: Both<Text>, groups: [Text]) -> Comparison {
   // Each side of the passages is the text that was pasted, to the byte.
   claim every side: Side { result.pasted(side) == texts.get(side) }
 
+  // Each pair of spellings that's lined up anywhere is weighed for and against every pattern.
+  claim every it in result.passages { lines_up(it.columns, it.tokens) }
+  claim every it in result.passages {
+    it.columns.is_empty() or any word in result.words { word.forms == it.forms }
+  }
+
+  claim every word in result.words {
+    result.passages.get(word.passage) is some(it)
+      and it.forms == word.forms
+      and it.columns == word.columns
+      and not it.columns.is_empty()
+  }
+
+  claim every pattern in result.patterns { pattern.lists_every_site(result.words) }
+
   tokens = texts.map(text => split_tokens(text, groups))
   pairs = pair_up(tokens)
   words = aligned_words(pairs)
@@ -87,8 +102,17 @@ fn keys_of(pair: Pair) -> Forms {
 }
 
 fn aligned_words(pairs: [Pair]) -> List<AlignedWord> {
+  claim every pair in pairs {
+    pair.columns.is_empty() or any word in result { word.forms == keys_of(pair) }
+  }
+
+  claim every word in result { is_from(word, pairs) }
+
   var words = Map<Forms, AlignedWord>()
   for passage, pair in pairs {
+    invariant every it in pairs[..passage] { it.columns.is_empty() or words.has(keys_of(it)) }
+    invariant every key, word in words { word.forms == key and is_from(word, pairs) }
+
     if pair.columns.is_empty() { continue }
     forms = keys_of(pair)
     if not words.has(forms) {
@@ -96,10 +120,21 @@ fn aligned_words(pairs: [Pair]) -> List<AlignedWord> {
     }
   }
 
+  prove every key, word in words { words.values().has(word) }
   words.values()
 }
 
+spec fn is_from(word: AlignedWord, pairs: [Pair]) -> Bool {
+  pairs.get(word.passage) is some(pair)
+    and keys_of(pair) == word.forms
+    and pair.columns == word.columns
+    and not pair.columns.is_empty()
+}
+
 fn aligned_passage(pair: Pair, patterns: [Pattern]) -> Passage {
+  claim result.tokens == pair.tokens and result.forms == keys_of(pair)
+  claim result.columns == pair.columns
+
   (forms, columns) = (keys_of(pair), pair.columns)
   occurrences = find_occurrences(columns, patterns)
   is_spelling = every at, column in columns { not differs(column) or is_explained(occurrences, at) }
@@ -116,6 +151,9 @@ fn aligned_passage(pair: Pair, patterns: [Pattern]) -> Passage {
 }
 
 fn unaligned_passage(pair: Pair, patterns: [Pattern]) -> Passage {
+  claim result.tokens == pair.tokens and result.forms == keys_of(pair)
+  claim result.columns.is_empty()
+
   forms = keys_of(pair)
   kind: Kind = if forms.a == forms.b { :same } else { :word_difference }
   offers = pair.tokens.map(tokens => offers_alone(tokens, patterns))

@@ -17,6 +17,7 @@ const costliest_run = 40
 pub fn pair_up(tokens: Both<List<Token>>) -> List<Pair> {
   claim result.flat_map(pair => pair.tokens.a) == tokens.a
   claim result.flat_map(pair => pair.tokens.b) == tokens.b
+  claim every pair in result { lines_up(pair.columns, pair.tokens) }
 
   matches = sure_matches(tokens)
   starts = Set.of(matches)
@@ -32,6 +33,15 @@ pub fn pair_up(tokens: Both<List<Token>>) -> List<Pair> {
   }
 
   pairs
+}
+
+// If there are columns, they have all the letters of the word that each side begins with.
+pub spec fn lines_up(columns: [Column], tokens: Both<List<Token>>) -> Bool {
+  if columns.size == 0 { return true }
+  tokens.a.size > 0
+    and tokens.b.size > 0
+    and columns.flat_map(it => it.a) == tokens.a[0].letters
+    and columns.flat_map(it => it.b) == tokens.b[0].letters
 }
 
 fn cuts_around(tokens: Both<List<Token>>, matches: [Both<Int>]) -> List<Both<Int>> {
