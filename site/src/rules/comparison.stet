@@ -66,6 +66,9 @@ pub fn compare(texts: Both<Text>, groups: [Text]) -> Comparison {
   }
 
   claim every pattern in result.patterns { pattern.lists_every_site(result.words) }
+  claim every pattern in result.patterns {
+    pattern.accounts_for_every_letter(result.words, result.patterns.map(it => it.forms))
+  }
 
   tokens = texts.map(text => split_tokens(text, groups))
   pairs = pair_up(tokens)

@@ -1,8 +1,12 @@
 // Discovers the letter substitutions that recur, with the evidence for and against each.
 import ./columns { Column, differs, forms_of, key_row, row_of, spelling_of }
+import ./letters { Letter }
 import ./neighbors { Observation, fewest_words, telling_neighbors }
 import ./sides { Forms, Side }
-import ./sites { Neighbor, Site, bears_on, find_sites, neighbors_of }
+import ./sites {
+  Neighbor, Site, bears_on, find_runs, find_sites, neighbors_between, neighbors_of, site_around,
+  spells,
+}
 
 // More letters than this are a suffix or a root, and not a way of spelling a sound.
 const longest_form = 2
@@ -47,6 +51,43 @@ pub spec fn Pattern.lists_every_site(self, words: [AlignedWord]) -> Bool {
   }
 }
 
+// However the letters were lined up, each place where a version has its form and the neighbors is
+// in a counterexample, or else in one of the exchanges that are `known`.
+pub spec fn Pattern.accounts_for_every_letter(self, words: [AlignedWord], known: [Forms]) -> Bool {
+  every word, it in words {
+    every side: Side {
+      every from: Size {
+        every to: Size {
+          if is_predicted(@forms, @neighbors, it.columns, side, from, to) {
+            any site: Site {
+              site.has_letters(it.columns, side, from, to)
+                and (known.has(site.found)
+                  or @counterexamples.has(Evidence { word, site, is_near: true }))
+            }
+          }
+        }
+      }
+    }
+  }
+}
+
+spec fn is_predicted(
+  forms: Forms,
+  neighbors: [Neighbor],
+  columns: [Column],
+  side: Side,
+  from: Size,
+  to: Size,
+) -> Bool {
+  opaque
+
+  letters = columns.flat_map(column => column.get(side))
+  forms.get(side).size > 0
+    and spells(letters.map(it => it.key.bytes), from, to, forms.get(side))
+    and (neighbors.size == 0
+      or any it in neighbors { it.stands_between(letters[..from], letters[to..]) })
+}
+
 spec fn has_neighbor(neighbors: [Neighbor], columns: [Column], site: Site) -> Bool {
   neighbors.size == 0 or any it in neighbors { it.stands_by_columns(columns, site.from, site.to) }
 }
@@ -54,11 +95,82 @@ spec fn has_neighbor(neighbors: [Neighbor], columns: [Column], site: Site) -> Bo
 // Returns the patterns, with the best attested first.
 pub fn find_patterns(words: [AlignedWord]) -> List<Pattern> {
   claim every pattern in result { pattern.lists_every_site(words) }
+  claim every pattern in result {
+    pattern.accounts_for_every_letter(words, result.map(it => it.forms))
+  }
 
   spellings = words.map(word => spelling_of(word.columns))
-  recurring(words)
+  patterns = recurring(words)
     .filter_map(forms => study(forms, words, spellings))
     .sorted_by(pattern => -pattern.examples.size)
+  known = patterns.map(it => it.forms)
+  whole = patterns.map(pattern => with_hidden_counterexamples(pattern, words, known))
+  prove whole.map(it => it.forms) == known
+  whole
+}
+
+// A form may share its column with other letters, as "h" does where "hu" stands for "w", and is
+// then no site. It's a counterexample all the same, unless that column is a pattern of its own.
+fn with_hidden_counterexamples(pattern: Pattern, words: [AlignedWord], known: [Forms]) -> Pattern {
+  claim result.forms == pattern.forms
+  claim if pattern.lists_every_site(words) { result.lists_every_site(words) }
+  claim result.accounts_for_every_letter(words, known)
+
+  predicted = words.map(
+    it => predicted_sites(pattern, it.columns, :a) + predicted_sites(pattern, it.columns, :b)
+  )
+  Pattern { ..pattern, counterexamples: with_unknown(pattern.counterexamples, predicted, known) }
+}
+
+// Adds each word's sites that aren't `known` exchanges, in the order of the story.
+fn with_unknown(listed: [Evidence], sites: [List<Site>], known: [Forms]) -> List<Evidence> {
+  claim every it in listed { result.has(it) }
+  claim every word, in_word in sites {
+    every site in in_word {
+      known.has(site.found) or result.has(Evidence { word, site, is_near: true })
+    }
+  }
+
+  var all: List<Evidence> = listed
+  for word, in_word in sites {
+    for site in in_word {
+      evidence = Evidence { word, site, is_near: true }
+      if not known.has(site.found) and not all.has(evidence) { all.push(evidence) }
+    }
+  }
+
+  all.sorted_by(it => it.word)
+}
+
+// Returns a site around each place where one version has its form, with the neighbors.
+fn predicted_sites(pattern: Pattern, columns: [Column], side: Side) -> List<Site> {
+  claim every from: Size {
+    every to: Size {
+      if is_predicted(pattern.forms, pattern.neighbors, columns, side, from, to) {
+        any site in result { site.has_letters(columns, side, from, to) }
+      }
+    }
+  }
+
+  (form, neighbors) = (pattern.forms.get(side), pattern.neighbors)
+  if form.is_empty() { return [] }
+  letters = columns.flat_map(column => column.get(side))
+  runs = find_runs(letters, form)
+  var sites = List<Site>()
+  for done, (from, to) in runs {
+    invariant every run in runs[..done] {
+      if is_predicted(pattern.forms, neighbors, columns, side, run.0, run.1) {
+        any site in sites { site.has_letters(columns, side, run.0, run.1) }
+      }
+    }
+
+    around = neighbors_between(letters[..from], letters[to..])
+    if neighbors.is_empty() or around.any(it => neighbors.has(it)) {
+      sites.push(site_around(columns, side, from, to))
+    }
+  }
+
+  sites
 }
 
 pub fn is_near(neighbors: [Neighbor], columns: [Column], site: Site) -> Bool {

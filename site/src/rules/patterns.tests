@@ -60,6 +60,17 @@ test "a letter inside a declared group is no counterexample" {
   expect patterns_in("huk/juk hatun/jatun chay phuyu") == ["h/j ()"]
 }
 
+test "a form is a counterexample even where it's lined up together with other letters" {
+  expect patterns_in("huk/juk hatun/jatun huasi/wasi") == ["h/j () huasi"]
+  expect patterns_in("juk/huk jatun/hatun wasi/huasi") == ["j/h () wasi"]
+  expect patterns_in("quyta/qta qucha/qocha quri/qori qusa mayu tuta tuyka")
+    == ["u/o (after q) quyta qusa"]
+}
+
+test "a letter inside another pattern's form is no counterexample" {
+  expect patterns_in("huk/juk hatun/jatun huasi/wasi huira/wira") == ["h/j ()", "hu/w () huk"]
+}
+
 type Sample = a | u | o | h | w | q
 
 fn spelled(letters: [Sample]) -> Text { letters.map(it => it.name).join("") }
@@ -84,4 +95,22 @@ test "every run of columns that spells a form is a site" (a: List<Sample>, b: Li
 
   expect find_sites(columns, forms).map(site => (Int(site.from), Int(site.to))).sorted()
     == expected.keys().sorted()
+}
+
+test "a counterexample is listed once, and really has a form of its pattern" (
+  drawn: List<(List<Sample>, List<Sample>)>,
+) {
+  list = drawn.map(((a, b)) => " {spelled(a)}ta/{spelled(b)}ta").join("")
+  words = aligned("qucha/qocha quri/qori huk/juk hina/jina{list}")
+  for pattern in find_patterns(words) {
+    all = pattern.examples + pattern.counterexamples
+    expect Set.of(all.map(it => (it.word, it.site))).size == all.size
+    for it in pattern.counterexamples {
+      (found, forms) = (it.site.found, pattern.forms)
+      expect it.is_near == (found != forms)
+      expect found.a.contains(forms.a)
+        or found.b.contains(forms.b)
+        or found == Both { a: forms.b, b: forms.a }
+    }
+  }
 }

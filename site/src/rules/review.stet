@@ -106,7 +106,8 @@ pub fn offer_at(
   if is_held(found, choices, evidence) { return none }
   passage = found.passages[found.words[evidence.word].passage]
   source = source_of(passage, choices)
-  (from, _) = evidence.site.letter_range(passage.columns, source)
-  offer = try passage.offers.get(source).first_where(it => it.ruling == ruling and it.from == from)
+  (from, to) = evidence.site.letter_range(passage.columns, source)
+  offer = try passage.offers.get(source)
+    .first_where(it => it.ruling == ruling and it.from == from and it.to == to)
   (offer, passage.tokens.get(source)[0])
 }

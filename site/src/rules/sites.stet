@@ -1,5 +1,5 @@
 // Finds the places in a word that bear on a pattern, and the letters around them.
-import ./columns { Column, row_of }
+import ./columns { Column, key_row, row_of, spelling_of }
 import ./joining { joins_bytes }
 import ./letters { Letter }
 import ./sides { Both, Forms, Side }
@@ -10,7 +10,17 @@ pub data Site { from: Size, to: Size, found: Forms } where from <= to
 
 // Returns where the site starts and ends among one version's letters.
 pub fn Site.letter_range(self, columns: [Column], side: Side) -> (Int, Int) {
-  (columns[..@from].sum(it => it.get(side).size), columns[..@to].sum(it => it.get(side).size))
+  (count_letters(columns, @from, side), count_letters(columns, @to, side))
+}
+
+fn count_letters(columns: [Column], before: Size, side: Side) -> Int {
+  claim result == letters_before(columns, before, side)
+
+  columns[..before].sum(it => it.get(side).size)
+}
+
+pub spec fn letters_before(columns: [Column], column: Size, side: Side) -> Int {
+  columns[..min(column, columns.size)].flat_map(it => it.get(side)).size
 }
 
 // Where a site stands: right after a letter, right before it, at an edge of the word, or with one
@@ -87,7 +97,13 @@ fn site_at(columns: [Forms], from: Size, side: Side, form: Str) -> Site? {
     site.from == from and site.is_in(row_of(columns, :a), row_of(columns, :b))
   }
 
-  to = try end_of_form(columns, from, side, form)
+  site_of(columns, from, try end_of_form(columns, from, side, form))
+}
+
+fn site_of(columns: [Forms], from: Size, to: Size) -> Site {
+  claim result.from == from and result.to == to
+  claim result.is_in(row_of(columns, :a), row_of(columns, :b))
+
   run = columns[from..to]
   proof joins_bytes(run.map(it => it.a), row_of(columns, :a)[from..to], cell => cell)
   proof joins_bytes(run.map(it => it.b), row_of(columns, :b)[from..to], cell => cell)
@@ -150,6 +166,57 @@ proof fn passes_through(row: [[u8]], from: Int, at: Int, to: Int, form: [u8]) {
   prove row[from..to] == row[from..at] + row[at..to]
   flat_map_join(row[from..at], row[at..to], cell => cell)
   prove at == to or row[at..to].flat_map(cell => cell).size >= row[to - 1].size
+}
+
+// Returns where each run of one version's letters that spells the form starts and ends.
+pub fn find_runs(letters: [Letter], form: Str) -> List<(Size, Size)> {
+  claim every from in 0..letters.size {
+    every to in from..=letters.size {
+      if spells(letters.map(it => it.key.bytes), from, to, form) { result.has((from, to)) }
+    }
+  }
+
+  claim every run in result { run.1 <= letters.size }
+
+  alone = letters.map(it => Forms { a: it.key, b: it.key })
+  prove row_of(alone, :a) == letters.map(it => it.key.bytes)
+  var runs = List<(Size, Size)>()
+  for from in 0..letters.size {
+    if end_of_form(alone, from, :a, form) is some(to) { runs.push((from, to)) }
+  }
+
+  runs
+}
+
+// Returns the fewest columns that have all of one version's letters `from..to`.
+pub fn site_around(columns: [Column], side: Side, from: Size, to: Size) -> Site {
+  proved require to <= columns.flat_map(it => it.get(side)).size
+
+  claim result.has_letters(columns, side, from, to)
+
+  var first: Size = 0, end = columns.size
+  while count_letters(columns, first + 1, side) <= from {
+    invariant letters_before(columns, first, side) <= from
+
+    first += 1
+  }
+
+  while count_letters(columns, end - 1, side) >= to {
+    invariant to <= letters_before(columns, end, side)
+
+    end -= 1
+  }
+
+  site_of(spelling_of(columns), first, end)
+}
+
+// Whether this is a site of the word, and has all of one version's letters `from..to`.
+pub spec fn Site.has_letters(self, columns: [Column], side: Side, from: Int, to: Int) -> Bool {
+  opaque
+
+  @is_in(key_row(columns, :a), key_row(columns, :b))
+    and letters_before(columns, @from, side) <= from
+    and to <= letters_before(columns, @to, side)
 }
 
 // Returns a site's neighbors in either version.

@@ -1,5 +1,5 @@
 import test_tabs { css, role }
-import ./helpers { go_to, mother_a, mother_b, open_step }
+import ./helpers { copied_text, go_to, mother_a, mother_b, open_step }
 
 with test_tabs
 
@@ -109,4 +109,13 @@ test "a choice that holds word by word says so, and keeps all of its evidence" {
   tab.click(css(".counterexamples li:first-child input"))
   go_to(tab, "Style sheet")
   expect tab.texts(css("dd")) == ["Mamaq, kaqtinpas, saqa"]
+}
+
+test "a card shows a counterexample whose form shares a tile with another letter" {
+  tab = open_step("Patterns", a: "hatun hina huasi", b: "jatun jina wasi")
+  tab.click("Version B: j")
+  expect tab.texts(css(".counterexamples h4")) == ["1 counterexample"]
+  expect tab.texts(css(".counterexamples small")) == ["Here A has «hu» and B has «w»"]
+  expect tab.count(css(".counterexamples input")) == 0
+  expect copied_text(tab) == "jatun jina huasi"
 }
