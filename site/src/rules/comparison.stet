@@ -44,6 +44,18 @@ spec fn links_all(words: Map<Text, Text>, passages: [Passage]) -> Bool {
   }
 }
 
+spec fn Passage.has_sound_offers(self) -> Bool {
+  opaque
+
+  every side: Side {
+    every it in @offers.get(side) {
+      @tokens.get(side).get(it.token) is some(word)
+        and it.fits(word.letters)
+        and it.is_truthful(@columns, side)
+    }
+  }
+}
+
 pub spec fn Comparison.pasted(self, side: Side) -> [u8] {
   @passages.flat_map(passage => passage.tokens.get(side)).flat_map(token => token.text.bytes)
 }
@@ -51,6 +63,10 @@ pub spec fn Comparison.pasted(self, side: Side) -> [u8] {
 pub fn compare(texts: Both<Text>, groups: [Text]) -> Comparison {
   // Each side of the passages is the text that was pasted, to the byte.
   claim every side: Side { result.pasted(side) == texts.get(side) }
+
+  // A pattern is offered only for letters that spell its other form. The offers that need no press
+  // of their own are made only where the other version has the chosen form.
+  claim every it in result.passages { it.has_sound_offers() }
 
   // Each pair of spellings that's lined up anywhere is weighed for and against every pattern.
   claim every it in result.passages { lines_up(it.columns, it.tokens) }
@@ -137,6 +153,9 @@ spec fn is_from(word: AlignedWord, pairs: [Pair]) -> Bool {
 fn aligned_passage(pair: Pair, patterns: [Pattern]) -> Passage {
   claim result.tokens == pair.tokens and result.forms == keys_of(pair)
   claim result.columns == pair.columns
+  claim if not pair.columns.is_empty() and lines_up(pair.columns, pair.tokens) {
+    result.has_sound_offers()
+  }
 
   (forms, columns) = (keys_of(pair), pair.columns)
   occurrences = find_occurrences(columns, patterns)
@@ -156,6 +175,7 @@ fn aligned_passage(pair: Pair, patterns: [Pattern]) -> Passage {
 fn unaligned_passage(pair: Pair, patterns: [Pattern]) -> Passage {
   claim result.tokens == pair.tokens and result.forms == keys_of(pair)
   claim result.columns.is_empty()
+  claim result.has_sound_offers()
 
   forms = keys_of(pair)
   kind: Kind = if forms.a == forms.b { :same } else { :word_difference }

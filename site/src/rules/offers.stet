@@ -1,11 +1,12 @@
 // Works out how each word could be respelled. An offer does nothing until a choice approves it.
 import ./choices { Extension, Ruling }
-import ./columns { Column, spelling_of }
+import ./columns { Column, key_row, spelling_of }
+import ./letters { Letter }
 import ./matching { longest_word }
 import ./patterns { Pattern, is_near }
 import ./respelling { Exchange, without_overlaps }
 import ./sides { Both, Forms, Side }
-import ./sites { Site, find_sites }
+import ./sites { Site, find_sites, letters_before, reads_its_letters }
 import ./tokens { Token }
 
 pub type Basis =
@@ -58,10 +59,28 @@ spec fn Offer.asks_for(self, it: Exchange) -> Bool {
 // Whether the other version has the new form here.
 pub fn Offer.is_attested(self) -> Bool { @basis is :example | :beside_example | :stray }
 
+// Whether the letters that it would replace spell the form that wasn't chosen.
+pub spec fn Offer.fits(self, letters: [Letter]) -> Bool {
+  @to <= letters.size
+    and letters[@from..@to].flat_map(it => it.key.bytes) == @ruling.forms.get(@ruling.side.other())
+}
+
+// An offer that says the other version has the new form is made just where it does.
+pub spec fn Offer.is_truthful(self, columns: [Column], version: Side) -> Bool {
+  @basis is :exception | :unpaired or any site: Site {
+    site.is_in(key_row(columns, :a), key_row(columns, :b))
+      and site.found == @ruling.forms
+      and letters_before(columns, site.from, version) == @from
+      and letters_before(columns, site.to, version) == @to
+  }
+}
+
 // An example or a counterexample of the pattern with these forms.
 pub data Occurrence { forms: Forms, site: Site, is_near: Bool }
 
 pub fn find_occurrences(columns: [Column], patterns: [Pattern]) -> List<Occurrence> {
+  claim every it in result { it.site.is_in(key_row(columns, :a), key_row(columns, :b)) }
+
   spelling = spelling_of(columns)
   patterns.flat_map(pattern => {
     find_sites(spelling, pattern.forms)
@@ -80,6 +99,16 @@ pub fn is_explained(occurrences: [Occurrence], column: Int) -> Bool {
 }
 
 pub fn offers_in(columns: [Column], occurrences: [Occurrence], version: Side) -> List<Offer> {
+  proved require every it in occurrences {
+    it.site.is_in(key_row(columns, :a), key_row(columns, :b))
+  }
+
+  claim every it in result {
+    it.token == 0 and it.fits(columns.flat_map(column => column.get(version)))
+  }
+
+  claim every it in result { it.is_truthful(columns, version) }
+
   var offers = List<Offer>()
   for occurrence in occurrences {
     (forms, site) = (occurrence.forms, occurrence.site)
@@ -92,6 +121,7 @@ pub fn offers_in(columns: [Column], occurrences: [Occurrence], version: Side) ->
     side =
       Side.all.first_where(it => forms.get(it.other()) == site.found.get(version)) else continue
     (from, to) = site.letter_range(columns, version)
+    proof reads_its_letters(site, columns, version)
     offers.push(Offer { token: 0, from, to, ruling: Ruling { forms, side }, basis })
   }
 
@@ -106,10 +136,16 @@ fn basis_of(occurrence: Occurrence, in_word: [Occurrence]) -> Basis {
 
 // A word that has no partner is lined up with itself, so it's never one of a pattern's examples.
 pub fn offers_alone(tokens: [Token], patterns: [Pattern]) -> List<Offer> {
+  claim every it in result {
+    it.basis == :unpaired and tokens.get(it.token) is some(word) and it.fits(word.letters)
+  }
+
   var offers = List<Offer>()
   for at, token in tokens {
     if not token.is_word or token.letters.size > longest_word { continue }
     columns: List<Column> = token.letters.map(letter => Column { a: [letter], b: [letter] })
+    proof flat_map_same(columns, it => it.get(:a), token.letters, letter => [letter])
+    prove columns.flat_map(it => it.get(:a)) == token.letters
     offers += offers_in(columns, find_occurrences(columns, patterns), :a)
       .map(offer => Offer { ..offer, token: at, basis: :unpaired })
   }

@@ -1,6 +1,6 @@
 // Finds the places in a word that bear on a pattern, and the letters around them.
 import ./columns { Column, key_row, row_of, spelling_of }
-import ./joining { joins_bytes }
+import ./joining { joins_bytes, joins_groups }
 import ./letters { Letter }
 import ./sides { Both, Forms, Side }
 
@@ -21,6 +21,35 @@ fn count_letters(columns: [Column], before: Size, side: Side) -> Int {
 
 pub spec fn letters_before(columns: [Column], column: Size, side: Side) -> Int {
   columns[..min(column, columns.size)].flat_map(it => it.get(side)).size
+}
+
+// What a site says that a version has there is what that version's letters spell.
+pub proof fn reads_its_letters(site: Site, columns: [Column], side: Side) {
+  require site.is_in(key_row(columns, :a), key_row(columns, :b))
+
+  spec letters = columns.flat_map(it => it.get(side))
+  spec from = letters_before(columns, site.from, side)
+  spec to = letters_before(columns, site.to, side)
+  claim from <= to <= letters.size
+    and letters[from..to].flat_map(it => it.key.bytes) == site.found.get(side)
+
+  spec run = columns[site.from..site.to]
+  prove columns[..site.to] == columns[..site.from] + run
+  flat_map_join(columns[..site.from], run, it => it.get(side))
+  flat_map_join(columns[..site.to], columns[site.to..], it => it.get(side))
+  prove letters[from..to] == run.flat_map(it => it.get(side))
+  joins_groups(
+    run,
+    column => column.get(side).flat_map(it => it.key.bytes),
+    it => it.get(side),
+    it => it.key.bytes,
+  )
+  flat_map_same(
+    run,
+    column => column.get(side).flat_map(it => it.key.bytes),
+    key_row(columns, side)[site.from..site.to],
+    cell => cell,
+  )
 }
 
 // Where a site stands: right after a letter, right before it, at an edge of the word, or with one
