@@ -1,7 +1,7 @@
 // Compares two versions of a story. The result depends on no choice, so it holds still while the
 // teachers make them.
-import ./columns { Column, differs }
-import ./offers { Offer, find_occurrences, is_explained, offers_alone, offers_in }
+import ./columns { Column, differs, key_row }
+import ./offers { Offer, find_occurrences, is_exchanged, is_explained, offers_alone, offers_in }
 import ./pairs { Pair, lines_up, pair_up }
 import ./patterns { AlignedWord, Pattern, find_patterns }
 import ./sides { Both, Forms, Side }
@@ -44,6 +44,30 @@ spec fn links_all(words: Map<Text, Text>, passages: [Passage]) -> Bool {
   }
 }
 
+// Whether two spellings count as one word only where any linking of these pairs would join them.
+spec fn links_only(words: Map<Text, Text>, passages: [Passage]) -> Bool {
+  every any_links: Map<Text, Text> {
+    if links_all(any_links, passages) {
+      every key, word in words {
+        any_links.has(key) and any_links.get(key) == any_links.get(word)
+      }
+    }
+  }
+}
+
+spec fn Passage.is_of_its_kind(self, patterns: [Pattern]) -> Bool {
+  opaque
+
+  (a, b) = (key_row(@columns, :a), key_row(@columns, :b))
+  only_patterns_differ = @columns.size > 0
+    and every at in 0..@columns.size { a[at] == b[at] or is_exchanged(@columns, at, patterns) }
+  match @kind {
+    :same => @forms.a == @forms.b
+    :spelling => @forms.a != @forms.b and only_patterns_differ
+    :word_difference => @forms.a != @forms.b and not only_patterns_differ
+  }
+}
+
 spec fn Passage.has_sound_offers(self) -> Bool {
   opaque
 
@@ -63,6 +87,10 @@ pub spec fn Comparison.pasted(self, side: Side) -> [u8] {
 pub fn compare(texts: Both<Text>, groups: [Text]) -> Comparison {
   // Each side of the passages is the text that was pasted, to the byte.
   claim every side: Side { result.pasted(side) == texts.get(side) }
+
+  // Two paired words differ only in spelling just if the patterns account for all that differs.
+  claim every it in result.passages { it.is_of_its_kind(result.patterns) }
+  claim links_only(result.same_words, result.passages)
 
   // A pattern is offered only for letters that spell its other form. The offers that need no press
   // of their own are made only where the other version has the chosen form.
@@ -117,6 +145,10 @@ pub fn Comparison.count(self, kind: Kind) -> Int {
 }
 
 fn keys_of(pair: Pair) -> Forms {
+  claim every side: Side {
+    if pair.tokens.get(side) is [word] and word.is_word { result.get(side) == word.key }
+  }
+
   pair.tokens.map(tokens => tokens.filter(it => it.is_word).map(word => word.key).join(" "))
 }
 
@@ -153,6 +185,7 @@ spec fn is_from(word: AlignedWord, pairs: [Pair]) -> Bool {
 fn aligned_passage(pair: Pair, patterns: [Pattern]) -> Passage {
   claim result.tokens == pair.tokens and result.forms == keys_of(pair)
   claim result.columns == pair.columns
+  claim if not pair.columns.is_empty() { result.is_of_its_kind(patterns) }
   claim if not pair.columns.is_empty() and lines_up(pair.columns, pair.tokens) {
     result.has_sound_offers()
   }
@@ -175,6 +208,7 @@ fn aligned_passage(pair: Pair, patterns: [Pattern]) -> Passage {
 fn unaligned_passage(pair: Pair, patterns: [Pattern]) -> Passage {
   claim result.tokens == pair.tokens and result.forms == keys_of(pair)
   claim result.columns.is_empty()
+  claim result.is_of_its_kind(patterns)
   claim result.has_sound_offers()
 
   forms = keys_of(pair)
@@ -194,10 +228,12 @@ fn word_differences(passages: [Passage]) -> List<WordDifference> {
 
 fn link_spellings(passages: [Passage]) -> Map<Text, Text> {
   claim links_all(result, passages)
+  claim links_only(result, passages)
 
   var words = Map<Text, Text>()
   for done, passage in passages {
     invariant links_all(words, passages[..done])
+    invariant links_only(words, passages)
 
     if passage.kind != :spelling { continue }
     (a, b) = (passage.forms.a, passage.forms.b)

@@ -6,7 +6,7 @@ import ./matching { longest_word }
 import ./patterns { Pattern, is_near }
 import ./respelling { Exchange, without_overlaps }
 import ./sides { Both, Forms, Side }
-import ./sites { Site, find_sites, letters_before, reads_its_letters }
+import ./sites { Site, bears_on, find_sites, letters_before, reads_its_letters }
 import ./tokens { Token }
 
 pub type Basis =
@@ -80,6 +80,11 @@ pub data Occurrence { forms: Forms, site: Site, is_near: Bool }
 
 pub fn find_occurrences(columns: [Column], patterns: [Pattern]) -> List<Occurrence> {
   claim every it in result { it.site.is_in(key_row(columns, :a), key_row(columns, :b)) }
+  claim every at in 0..columns.size {
+    is_exchanged(columns, at, patterns) == any it in result {
+      it.site.found == it.forms and it.site.from <= at < it.site.to
+    }
+  }
 
   spelling = spelling_of(columns)
   patterns.flat_map(pattern => {
@@ -91,6 +96,19 @@ pub fn find_occurrences(columns: [Column], patterns: [Pattern]) -> List<Occurren
       })
       .filter(it => it.is_near or it.site.found == it.forms)
   })
+}
+
+// Whether the column is in a run where the versions have the two forms of one of the patterns.
+pub spec fn is_exchanged(columns: [Column], at: Int, patterns: [Pattern]) -> Bool {
+  (a, b) = (key_row(columns, :a), key_row(columns, :b))
+  any pattern in patterns {
+    any site: Site {
+      site.is_in(a, b)
+        and bears_on(pattern.forms, a, b, site.from, site.to)
+        and site.found == pattern.forms
+        and site.from <= at < site.to
+    }
+  }
 }
 
 // Whether one of the patterns accounts for a column.
