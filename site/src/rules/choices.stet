@@ -34,6 +34,9 @@ pub data Choices {
 pub Choices is Json
 
 pub fn side_chosen(rulings: [Ruling], forms: Forms) -> Side? {
+  claim (result is none) == every it in rulings { it.forms != forms }
+  claim if result is some(side) { rulings.has(Ruling { forms, side }) }
+
   rulings.first_where(ruling => ruling.forms == forms)?.side
 }
 

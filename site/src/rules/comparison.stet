@@ -34,6 +34,21 @@ pub type Comparison {
   pub readonly groups: List<Text>,
 }
   claim links_all(@same_words, @passages)
+  claim lists_all(@differences, @passages)
+
+// Whether these are the passages' word differences, each beginning with a passage that has it.
+spec fn lists_all(differences: [WordDifference], passages: [Passage]) -> Bool {
+  (every it in passages {
+    it.kind != :word_difference or any difference in differences { difference.forms == it.forms }
+  })
+    and every difference in differences {
+      difference.passages.first() is some(at) and has_difference(passages, at, difference.forms)
+    }
+}
+
+spec fn has_difference(passages: [Passage], at: Int, forms: Forms) -> Bool {
+  passages.get(at) is some(it) and it.kind == :word_difference and it.forms == forms
+}
 
 // Whether all the spellings that these passages pair are known to be of one word.
 spec fn links_all(words: Map<Text, Text>, passages: [Passage]) -> Bool {
@@ -136,7 +151,11 @@ pub fn compare(texts: Both<Text>, groups: [Text]) -> Comparison {
 }
 
 // Two places have the same word if this is the same for the keys that they were pasted with.
-pub fn Comparison.word_of(self, key: Text) -> Text { @same_words.get(key) else key }
+pub fn Comparison.word_of(self, key: Text) -> Text {
+  claim result == if @same_words.has(key) { @same_words[key] } else { key }
+
+  @same_words.get(key) else key
+}
 
 pub fn Passage.has_words(self) -> Bool { not (@forms.a.is_empty() and @forms.b.is_empty()) }
 
@@ -218,8 +237,15 @@ fn unaligned_passage(pair: Pair, patterns: [Pattern]) -> Passage {
 }
 
 fn word_differences(passages: [Passage]) -> List<WordDifference> {
+  claim lists_all(result, passages)
+
   var found = Map<Forms, List<Int>>()
   for at, passage in passages {
+    invariant every it in passages[..at] { it.kind != :word_difference or found.has(it.forms) }
+    invariant every forms, places in found {
+      places.size > 0 and has_difference(passages, places[0], forms)
+    }
+
     if passage.kind == :word_difference { found.get_or_insert(passage.forms, []).push(at) }
   }
 

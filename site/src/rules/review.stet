@@ -7,7 +7,7 @@ import ./patterns { Evidence, Pattern }
 import ./respelling { respell }
 import ./settling { has_exempt, settle_story, source_of }
 import ./sides { Both }
-import ./split_words { SplitWord, split_words }
+import ./split_words { SplitWord, is_place_of, split_words }
 import ./tokens { Token }
 
 // A word that's `now` one way in the shared text, and would be `respelled` with `extensions`.
@@ -38,6 +38,11 @@ spec fn is_same_word(found: Comparison, one: Token, other: Token) -> Bool {
     })
 }
 
+spec fn is_settled(passage: Passage, choices: Choices) -> Bool {
+  (any it in choices.words { it.forms == passage.forms })
+    or any token in passage.tokens.get(choices.base) { choices.is_exempt(token) }
+}
+
 pub fn is_all_decided(found: Comparison, choices: Choices) -> Bool {
   // A finished text spells no word in two ways, exempt places aside.
   spec places = settle_story(found, choices).flat_map(settled => settled)
@@ -50,6 +55,34 @@ pub fn is_all_decided(found: Comparison, choices: Choices) -> Bool {
       }
     }
   }
+
+  // It's finished only once each pattern and word difference has been settled.
+  claim if result {
+    every pattern in found.patterns {
+      any it in choices.patterns { it.forms == pattern.forms }
+    }
+  }
+
+  claim every passage in found.passages {
+    if result and passage.kind == :word_difference {
+      any it in found.passages { it.forms == passage.forms and is_settled(it, choices) }
+    }
+  }
+
+  // And then nothing but a word with two spellings keeps it from being finished.
+  claim result
+    or (any pattern in found.patterns {
+      every it in choices.patterns { it.forms != pattern.forms }
+    })
+    or (any it in found.passages { it.kind == :word_difference and not is_settled(it, choices) })
+    or any one in places {
+      any other in places {
+        word = found.word_of(one.token.key)
+        is_place_of(word, one, found, choices)
+          and is_place_of(word, other, found, choices)
+          and key_of(one.text) != key_of(other.text)
+      }
+    }
 
   open_patterns(found, choices).is_empty()
     and open_differences(found, choices).is_empty()

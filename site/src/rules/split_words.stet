@@ -30,6 +30,17 @@ pub fn split_words(
     }
   }
 
+  // A word is listed only if two of its places really differ.
+  claim every name, _ in result {
+    any one in places {
+      any other in places {
+        is_place_of(name, one, found, choices)
+          and is_place_of(name, other, found, choices)
+          and key_of(one.text) != key_of(other.text)
+      }
+    }
+  }
+
   spellings = spellings_by_word(found, choices, story.flat_map(settled => settled))
   patterns = patterns_by_word(found, choices, story)
   var words = Map<Text, SplitWord>()
@@ -37,6 +48,14 @@ pub fn split_words(
     if ways.size > 1 {
       words[word] = SplitWord { spellings: ways, patterns: patterns.get(word) else Set() }
     }
+  }
+
+  prove every name, _ in words {
+    spellings.get(name) is some(its)
+      and its.size > 1
+      and its.key_at(0) != its.key_at(1)
+      and its.has(its.key_at(0))
+      and its.has(its.key_at(1))
   }
 
   prove every name, its in spellings {
@@ -56,6 +75,14 @@ fn spellings_by_word(
   claim every it in places {
     if counts(it, choices) {
       result.get(found.word_of(it.token.key)) is some(ways) and ways.has(key_of(it.text))
+    }
+  }
+
+  claim every name, ways in result {
+    every spelling, _ in ways {
+      any it in places {
+        is_place_of(name, it, found, choices) and key_of(it.text) == spelling
+      }
     }
   }
 
@@ -85,6 +112,12 @@ fn patterns_by_word(
   }
 
   words
+}
+
+pub spec fn is_place_of(word: Text, place: Settled, found: Comparison, choices: Choices) -> Bool {
+  place.token.is_word
+    and not choices.is_exempt(place.token)
+    and found.word_of(place.token.key) == word
 }
 
 fn counts(place: Settled, choices: Choices) -> Bool {
