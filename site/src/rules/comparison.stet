@@ -3,7 +3,7 @@
 import ./columns { Column, differs, key_row }
 import ./offers { Offer, find_occurrences, is_exchanged, is_explained, offers_alone, offers_in }
 import ./pairs { Pair, lines_up, pair_up }
-import ./patterns { AlignedWord, Pattern, find_patterns }
+import ./patterns { AlignedWord, Pattern, are_distinct, find_patterns }
 import ./sides { Both, Forms, Side }
 import ./tokens { Token, apostrophe_in, split_tokens }
 
@@ -124,6 +124,7 @@ pub fn compare(texts: Both<Text>, groups: [Text]) -> Comparison {
       and not it.columns.is_empty()
   }
 
+  claim are_distinct(result.patterns)
   claim every pattern in result.patterns { pattern.lists_every_site(result.words) }
   claim every pattern in result.patterns {
     pattern.accounts_for_every_letter(result.words, result.patterns.map(it => it.forms))
@@ -190,7 +191,7 @@ fn aligned_words(pairs: [Pair]) -> List<AlignedWord> {
     }
   }
 
-  prove every key, word in words { words.values().has(word) }
+  prove every _, word in words { words.values().has(word) }
   words.values()
 }
 

@@ -2,6 +2,7 @@
 import ./choices { Choices, Ruling, side_chosen }
 import ./comparison { Comparison }
 import ./letters { key_of }
+import ./patterns { Pattern }
 import ./settling { settle_story, source_of }
 import ./sites { Neighbor }
 import ./split_words { split_words }
@@ -24,7 +25,27 @@ pub data Convention {
   exceptions: Set<Text> = Set(),
 }
 
+// A contradicted choice has only its list of words. Any other has its pattern's neighbors.
+spec fn Convention.is_fair_to(self, pattern: Pattern) -> Bool {
+  @ruling.forms == pattern.forms
+    and if pattern.is_contradicted(@ruling.side) {
+      @only_in is not none and @neighbors.is_empty() and @exceptions.is_empty()
+    } else {
+      @only_in is none and @neighbors == pattern.neighbors
+    }
+}
+
 pub fn list_conventions(found: Comparison, choices: Choices) -> List<Convention> {
+  claim every it in result {
+    choices.patterns.has(it.ruling) and any pattern in found.patterns { it.is_fair_to(pattern) }
+  }
+
+  claim every pattern in found.patterns {
+    every ruling in choices.patterns {
+      ruling.forms != pattern.forms or any it in result { it.is_fair_to(pattern) }
+    }
+  }
+
   story = settle_story(found, choices)
   split = split_words(found, choices, story)
   var conventions = found.patterns.filter_map(pattern => {
@@ -36,8 +57,13 @@ pub fn list_conventions(found: Comparison, choices: Choices) -> List<Convention>
     some(Convention { ruling, neighbors: pattern.neighbors })
   })
 
+  spec begun = conventions
   for index, passage in found.passages {
+    invariant keeps_their_kinds(conventions, begun)
+
     for offer in passage.offers.get(source_of(passage, choices)) {
+      invariant keeps_their_kinds(conventions, begun)
+
       at = conventions.find_where(it => it.ruling.forms == offer.ruling.forms) else continue
       edit convention = conventions[at]
       word = story[index][offer.token]
@@ -62,6 +88,15 @@ pub fn list_conventions(found: Comparison, choices: Choices) -> List<Convention>
   }
 
   conventions
+}
+
+spec fn keeps_their_kinds(now: [Convention], begun: [Convention]) -> Bool {
+  now.size == begun.size and every at, it in now {
+    it.ruling == begun[at].ruling
+      and it.neighbors == begun[at].neighbors
+      and (it.only_in is none) == (begun[at].only_in is none)
+      and (it.only_in is none or it.exceptions.is_empty())
+  }
 }
 
 fn Convention.add_example(edit self, example: Example) {

@@ -28,9 +28,17 @@ pub data Pattern {
 // Whether choosing this side's form makes no rule, since both versions keep the other form in at
 // least as many counterexamples as there are examples.
 pub fn Pattern.holds_word_by_word(self, side: Side) -> Bool {
+  claim result == @is_contradicted(side)
+
   other = @forms.get(side.other())
   @counterexamples.count(it => it.site.found.a == other and it.site.found.b == other)
     >= @examples.size
+}
+
+pub spec fn Pattern.is_contradicted(self, chosen: Side) -> Bool {
+  not_chosen = if chosen == :a { @forms.b } else { @forms.a }
+  kept = Forms { a: not_chosen, b: not_chosen }
+  not (@examples.size > @counterexamples.count(it => it.site.found == kept))
 }
 
 // Any run of any word's columns that has one of the forms is an example if it has both the
@@ -94,19 +102,40 @@ spec fn has_neighbor(neighbors: [Neighbor], columns: [Column], site: Site) -> Bo
 
 // Returns the patterns, with the best attested first.
 pub fn find_patterns(words: [AlignedWord]) -> List<Pattern> {
+  claim are_distinct(result)
   claim every pattern in result { pattern.lists_every_site(words) }
   claim every pattern in result {
     pattern.accounts_for_every_letter(words, result.map(it => it.forms))
   }
 
-  spellings = words.map(word => spelling_of(word.columns))
-  patterns = recurring(words)
-    .filter_map(forms => study(forms, words, spellings))
-    .sorted_by(pattern => -pattern.examples.size)
+  patterns = study_all(words)
   known = patterns.map(it => it.forms)
   whole = patterns.map(pattern => with_hidden_counterexamples(pattern, words, known))
   prove whole.map(it => it.forms) == known
   whole
+}
+
+pub spec fn are_distinct(patterns: [Pattern]) -> Bool {
+  every one in patterns {
+    every other in patterns { one.forms != other.forms or one == other }
+  }
+}
+
+fn study_all(words: [AlignedWord]) -> List<Pattern> {
+  claim are_distinct(result)
+  claim every pattern in result { pattern.lists_every_site(words) }
+
+  spellings = words.map(word => spelling_of(word.columns))
+  candidates = recurring(words)
+  var patterns = List<Pattern>()
+  for done, forms in candidates {
+    invariant are_distinct(patterns) and every it in patterns { candidates[..done].has(it.forms) }
+    invariant every it in patterns { it.lists_every_site(words) }
+
+    if study(forms, words, spellings) is some(pattern) { patterns.push(pattern) }
+  }
+
+  patterns.sorted_by(pattern => -pattern.examples.size)
 }
 
 // A form may share its column with other letters, as "h" does where "hu" stands for "w", and is
@@ -214,7 +243,7 @@ fn study(forms: Forms, words: [AlignedWord], spellings: [List<Forms>]) -> Patter
     every side: Side { row_of(spellings[at], side) == key_row(word.columns, side) }
   }
 
-  claim if result is some(pattern) { pattern.lists_every_site(words) }
+  claim if result is some(pattern) { pattern.forms == forms and pattern.lists_every_site(words) }
 
   sites = sites_in_words(spellings, forms)
   neighbors = telling_neighbors(sites.map(((word, site)) => Observation {

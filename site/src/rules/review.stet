@@ -5,7 +5,7 @@ import ./letters { key_of }
 import ./offers { Offer, exchanges_for }
 import ./patterns { Evidence, Pattern }
 import ./respelling { respell }
-import ./settling { has_exempt, settle_story, source_of }
+import ./settling { Settled, has_exempt, settle_story, source_of }
 import ./sides { Both }
 import ./split_words { SplitWord, is_place_of, split_words }
 import ./tokens { Token }
@@ -94,6 +94,10 @@ pub fn is_all_decided(found: Comparison, choices: Choices) -> Bool {
 // several spellings already, which an offer could give one more. A choice that holds word by word
 // says nothing about a word that has no partner.
 pub fn loose_ends(found: Comparison, choices: Choices) -> List<LooseEnd> {
+  claim every end in result {
+    every it in end.extensions { may_be_offered(it, found, settle_story(found, choices)) }
+  }
+
   apostrophe = found.apostrophes.get(choices.base)
   story = settle_story(found, choices)
   split = split_words(found, choices, story)
@@ -103,7 +107,15 @@ pub fn loose_ends(found: Comparison, choices: Choices) -> List<LooseEnd> {
 
   var ends = Map<Text, LooseEnd>()
   for settled in story {
+    invariant every _, end in ends {
+      every it in end.extensions { may_be_offered(it, found, story) }
+    }
+
     for it in settled {
+      invariant every _, end in ends {
+        every made in end.extensions { may_be_offered(made, found, story) }
+      }
+
       loose = it.loose.filter(offer => {
         offer.basis == :stray or (offer.basis == :unpaired and rules.has(offer.ruling))
       })
@@ -121,6 +133,21 @@ pub fn loose_ends(found: Comparison, choices: Choices) -> List<LooseEnd> {
   }
 
   ends.values()
+}
+
+// A contradicted choice is offered only to a word whose partner has the chosen form.
+spec fn may_be_offered(extension: Extension, found: Comparison, story: [List<Settled>]) -> Bool {
+  ruling = extension.ruling
+  (any it in found.patterns {
+    it.forms == ruling.forms and not it.is_contradicted(ruling.side)
+  })
+    or any settled in story {
+      any place in settled {
+        place.token.key == extension.word and any it in place.loose {
+          it.basis == :stray and it.ruling == ruling and it.from == extension.letter
+        }
+      }
+    }
 }
 
 // Whether an exemption keeps this evidence's word out of every pattern's reach.

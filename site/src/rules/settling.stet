@@ -96,7 +96,7 @@ spec fn follows_offers(
     is_respelling(place.text, place.token, made, apostrophe)
       and are_exchanges_of(made, place.applied)
   }
-    and every offer in place.applied {
+    and every offer in place.applied + place.loose {
       offers.has(offer) and offer.token == at and choices.patterns.has(offer.ruling)
     }
 }
@@ -106,6 +106,7 @@ spec fn is_spelled(place: Settled, spelling: Str, found: Comparison, base: Side)
   opaque
 
   place.unified is some(made)
+    and place.loose.is_empty()
     and is_respelling(place.text, place.token, made, found.apostrophes.get(base))
     and exchanged(place.token.letters, made, :keys)
       == split_letters(spelling, found.groups).flat_map(it => it.key.bytes)
@@ -122,7 +123,8 @@ fn unify(
     result == place
   }
 
-  claim result == Settled { ..place, loose: result.loose }
+  claim result == place
+    or result == Settled { ..place, loose: [] }
     or (spellings.get(found.word_of(place.token.key)) is some(it)
       and is_spelled(result, it, found, choices.base))
 
