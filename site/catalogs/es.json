@@ -99,6 +99,7 @@
   "site/src/views/texts.Say.open_file: Open a file": "Abrir un archivo",
   "site/src/views/texts.Say.open_file_for: Open a file for {version}": "Abrir un archivo para la {version}",
   "site/src/views/texts.Say.unreadable: That file isn’t plain UTF-8 text. Open it in its own program, and paste the story here.": "Ese archivo no es texto simple en UTF-8. Ábranlo con su programa y peguen el cuento aquí.",
+  "site/src/views/texts.Say.groups: Groups that count as one letter": "Grupos que cuentan como una sola letra",
   "site/src/views/texts.Say.groups_hint: These are never split. To add one, such as «hu» or «cc», type it and press Enter.": "Nunca se separan. Para agregar uno, como «hu» o «cc», escríbanlo y presionen Enter.",
   "site/src/views/texts.Say.not_a_group: «{entry}» wasn’t added. A group is a letter followed by more letters or an apostrophe.": "No se agregó «{entry}». Un grupo es una letra seguida de más letras o de un apóstrofo.",
   "site/src/views/texts.Say.next_story: Next story, same choices": "Otro cuento, mismos acuerdos",

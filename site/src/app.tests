@@ -1,4 +1,4 @@
-import test_tabs { css, open_tab }
+import test_tabs { BrowserTab, css, open_tab }
 import ./rules/samples { fox_and_condor }
 import ./views/helpers { copied_text, open_step }
 
@@ -17,6 +17,45 @@ test "no step calls a spelling wrong" {
     helpers.go_to(tab, name)
     shown = tab.screen().replace("Neither spelling is wrong", "").lower_ascii()
     expect not ["wrong", "correct", "error", "mistake", "misspel"].any(word => shown.contains(word))
+  }
+}
+
+test "no step judges a spelling, whichever story, choices and language it has" {
+  set_time_limit(5m)
+  (a, b) = each(
+    (helpers.story_a[..], helpers.story_b[..]),
+    ("Mamap wasinpi kaptinpas sapa qaparin. Mamap.", "Mamaq wasinpi kaqtinpas sapa qaparin."),
+    ("Hatun wasi hina wawa, Wanka ama.", "Atun huasi ina huahua, Huanca ama. Allin huira."),
+  )
+  tab = open_step("Exempt words", a: a, b: b)
+  tab.type("Words to keep as written", "irqi Lima-")
+  tab.press("enter")
+  side = each("a", "b")
+  for name in ["Patterns", "Word differences"] {
+    helpers.go_to(tab, name)
+    for form in tab.texts(css(".chooser .side-{side} [lang]")) {
+      tab.click("Version {side.upper_ascii()}: {form}")
+    }
+  }
+
+  expect_no_judgment(tab)
+  tab.click("Castellano")
+  expect tab.is_visible("Hoja de estilo")
+  expect_no_judgment(tab)
+}
+
+fn expect_no_judgment(tab: BrowserTab) {
+  names = tab.texts(css("[role=tab]"))
+  expect names.size == step_names.size
+  for name in names {
+    helpers.go_to(tab, name)
+    expect helpers.judgments_in(tab.screen()) == []
+    expect tab.count(css("del, ins, s, .danger, [aria-invalid=true]")) == 0
+
+    // A browser would underline one spelling in red.
+    fields = "textarea, input[role=combobox]"
+    expect tab.count(css(fields))
+      == tab.count(css("textarea[spellcheck=false], input[role=combobox][spellcheck=false]"))
   }
 }
 

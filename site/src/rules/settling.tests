@@ -166,4 +166,29 @@ test "with everything decided, the words don't depend on the starting version" (
   expect shared_text(found, choices) == shared_text(found, Choices { ..choices, base: :b })
 }
 
+test "neither version is favored: swapping them and the choices gives the same text" (
+  story: List<(Syllable, Syllable, Bool)>,
+  base: Side,
+  picks: u32,
+) {
+  texts = Both {
+    a: story.map(((x, y, _)) => "{x.a}{y.a}manta").join(" "),
+    b: story.map(((x, y, slips)) => "{x.b}{if slips { y.a } else { y.b }}manta").join(" "),
+  }
+
+  found = compare(texts, usual_groups)
+  swapped = compare(Both { a: texts.b, b: texts.a }, usual_groups)
+  expect found.patterns.map(it => (it.forms.a, it.forms.b, it.neighbors, it.counterexamples.size))
+    == swapped.patterns.map(it => (it.forms.b, it.forms.a, it.neighbors, it.counterexamples.size))
+
+  patterns = List.filled_by(found.patterns.size, at => Ruling {
+    forms: found.patterns[at].forms,
+    side: picked(picks, at),
+  })
+
+  mirrored = patterns.map(it => ruling(it.forms.b, it.forms.a, it.side.other()))
+  expect shared_text(found, Choices { base, patterns })
+    == shared_text(swapped, Choices { base: base.other(), patterns: mirrored })
+}
+
 fn picked(picks: u32, at: Int) -> Side { Side.all[(Int(picks) >> (at % 32)) & 1] }

@@ -30,6 +30,7 @@ pub view ExemptStep() {
       <label for="exempt">{say(:exempt)}</label>
       <MultiSelect
         id="exempt"
+        spellcheck="false"
         allows_custom={true}
         options={[]}
         chosen={workspace.chosen.exempt.map((_, entry) => Option { value: entry, label: entry })}

@@ -1,4 +1,5 @@
 import test_tabs { BrowserTab, css, open_tab, role }
+import unicode
 
 // A story that's small enough to work out by hand. Its one pattern is u or o, after q.
 pub const story_a = "Qusqupi qucha, quri, mayu. Rosa Quispe irqi tumita munan.\nQucha puñun."
@@ -36,4 +37,22 @@ pub fn copied_text(tab: BrowserTab) -> Text {
   text = tab.copied() else panic("nothing was copied")
   expect tab.texts(css(".reading"))[0].words().list() == text.words().list()
   text
+}
+
+// The starts of the words that would put one spelling above the other, in English and in Spanish.
+const judging_stems: List<Text> = [
+  "wrong", "correct", "incorrect", "error", "erroneous", "mistak", "misspel", "typo", "fault", "fix",
+  "invalid", "proper", "improper", "standard", "nonstandard", "official", "bad", "better", "worse",
+  "corre", "corrig", "incorrec", "erróne", "errat", "errad", "equivoc", "inválid", "estándar",
+  "oficial", "normativ", "mejor", "peor", "arregl",
+]
+
+// These count only as whole words.
+const judging_words: List<Text> = ["right", "mal", "mala", "malo", "malas", "malos", "bien", "faltas"]
+
+pub fn judgments_in(text: Str) -> List<Text> {
+  said = unicode.lower(text.replace("Neither spelling is wrong", "").replace("Ninguna escritura está mal", ""))
+  unicode.split_where(said, char => not unicode.is_letter(char))
+    .filter(word => judging_words.has(word) or judging_stems.any(stem => word.starts_with(stem)))
+    .map(word => Text(word))
 }

@@ -148,6 +148,7 @@ view GroupsField() {
     <label for="groups">{say(:groups)}</label>
     <MultiSelect
       id="groups"
+      spellcheck="false"
       allows_custom={true}
       options={[]}
       chosen={workspace.groups.map(group => Option { value: group, label: group })}
