@@ -66,3 +66,38 @@ test "any word that's ticked is exempt, until it's unticked" (text: Text) {
 test "a word whose last capital has two small forms can be exempted" {
   expect exempt_in("ΟΔΟΣ", exempting("ΟΔΟΣ")) == "ΟΔΟΣ"
 }
+
+table Word    | a: Str         | b: Str {
+  name        | "Qusqu"        | "Qosqo"
+  with_suffix | "QUSQUpi"      | "Qosqopi"
+  only_in_a   | "Qusquta"      | ""
+  replaced    | "Qusqu llaqta" | "Lima"
+  quoted      | "‘Qusquq’"     | "‘Qosqoq’"
+  lake        | "qucha"        | "qocha"
+  slip        | "qucha"        | "qucha"
+  only_in_b   | ""             | "ancha"
+}
+
+table Gap | text: Str {
+  space   | " "
+  comma   | ", "
+  hyphen  | "-"
+  line    | ".\n—¿"
+}
+
+// The claims are about the text's places. This reads the finished text afresh, where an added or
+// a dropped word could have run into an exempt one.
+test "with all of B's forms and words chosen, A's exempt words are still whole words" (
+  story: List<(Word, Gap, Gap)>,
+) {
+  texts = Both<Text> {
+    a: "quri qusa mayu" + story.map(((word, gap, _)) => "{gap.text}{word.a}").join(""),
+    b: "qori qosa mayu" + story.map(((word, _, gap)) => "{gap.text}{word.b}").join(""),
+  }
+
+  found = compare(texts, usual_groups)
+  var choices = exempting("Qusqu-")
+  for it in found.patterns { choose(edit choices.patterns, it.forms, :b) }
+  for it in found.differences { choose(edit choices.words, it.forms, :b) }
+  expect exempt_in(shared_text(found, choices), choices) == exempt_in(texts.a, choices)
+}
