@@ -59,8 +59,9 @@ pub spec fn Pattern.lists_every_site(self, words: [AlignedWord]) -> Bool {
   }
 }
 
-// However the letters were lined up, each place where a version has its form and the neighbors is
-// in a counterexample, or else in one of the exchanges that are `known`.
+// That covers every run of letters, unless a version has several in one column. In such a word,
+// each place where it has its form and the neighbors is in a counterexample, or else in one of the
+// exchanges that are `known`.
 pub spec fn Pattern.accounts_for_every_letter(self, words: [AlignedWord], known: [Forms]) -> Bool {
   every word, it in words {
     every side: Side {
@@ -90,7 +91,8 @@ spec fn is_predicted(
   opaque
 
   letters = columns.flat_map(column => column.get(side))
-  forms.get(side).size > 0
+  (any column in columns { column.get(side).size > 1 })
+    and forms.get(side).size > 0
     and spells(letters.map(it => it.key.bytes), from, to, forms.get(side))
     and (neighbors.size == 0
       or any it in neighbors { it.stands_between(letters[..from], letters[to..]) })
@@ -171,7 +173,8 @@ fn with_unknown(listed: [Evidence], sites: [List<Site>], known: [Forms]) -> List
   all.sorted_by(it => it.word)
 }
 
-// Returns a site around each place where one version has its form, with the neighbors.
+// Returns a site around each place where one version has its form, with the neighbors. If each of
+// its letters has a column to itself, they've all been found already.
 fn predicted_sites(pattern: Pattern, columns: [Column], side: Side) -> List<Site> {
   claim every from: Size {
     every to: Size {
@@ -182,7 +185,7 @@ fn predicted_sites(pattern: Pattern, columns: [Column], side: Side) -> List<Site
   }
 
   (form, neighbors) = (pattern.forms.get(side), pattern.neighbors)
-  if form.is_empty() { return [] }
+  if form.is_empty() or columns.all(column => column.get(side).size <= 1) { return [] }
   letters = columns.flat_map(column => column.get(side))
   runs = find_runs(letters, form)
   var sites = List<Site>()

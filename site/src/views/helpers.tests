@@ -41,18 +41,23 @@ pub fn copied_text(tab: BrowserTab) -> Text {
 
 // The starts of the words that would put one spelling above the other, in English and in Spanish.
 const judging_stems: List<Text> = [
-  "wrong", "correct", "incorrect", "error", "erroneous", "mistak", "misspel", "typo", "fault", "fix",
-  "invalid", "proper", "improper", "standard", "nonstandard", "official", "bad", "better", "worse",
-  "corre", "corrig", "incorrec", "erróne", "errat", "errad", "equivoc", "inválid", "estándar",
-  "oficial", "normativ", "mejor", "peor", "arregl",
+  "wrong", "correct", "incorrect", "error", "erroneous", "mistak", "misspel", "typo", "fault",
+  "fix", "invalid", "proper", "improper", "standard", "nonstandard", "official", "bad", "better",
+  "worse", "corre", "corrig", "incorrec", "erróne", "errat", "errad", "equivoc", "inválid",
+  "estándar", "oficial", "normativ", "mejor", "peor", "arregl",
 ]
 
 // These count only as whole words.
-const judging_words: List<Text> = ["right", "mal", "mala", "malo", "malas", "malos", "bien", "faltas"]
+const judging_words: List<Text> = [
+  "right", "mal", "mala", "malo", "malas", "malos", "bien", "faltas",
+]
 
 pub fn judgments_in(text: Str) -> List<Text> {
-  said = unicode.lower(text.replace("Neither spelling is wrong", "").replace("Ninguna escritura está mal", ""))
-  unicode.split_where(said, char => not unicode.is_letter(char))
+  said = unicode.lower(
+    text.replace("Neither spelling is wrong", "").replace("Ninguna escritura está mal", "")
+  )
+  unicode
+    .split_where(said, char => not unicode.is_letter(char))
     .filter(word => judging_words.has(word) or judging_stems.any(stem => word.starts_with(stem)))
     .map(word => Text(word))
 }
