@@ -142,8 +142,12 @@ pub fn compare(texts: Both<Text>, groups: [Text]) -> Comparison {
     }
   })
 
-  proof flat_map_same(passages, it => it.tokens.get(:a), pairs, it => it.tokens.a)
-  proof flat_map_same(passages, it => it.tokens.get(:b), pairs, it => it.tokens.b)
+  // On either side, each passage has just its pair's tokens.
+  proof {
+    flat_map_same(passages, it => it.tokens.get(:a), pairs, it => it.tokens.a)
+    flat_map_same(passages, it => it.tokens.get(:b), pairs, it => it.tokens.b)
+  }
+
   differences = word_differences(passages)
   same_words = link_spellings(passages)
   used = tokens.map(it => apostrophe_in(it))

@@ -162,7 +162,6 @@ pub fn offers_alone(tokens: [Token], patterns: [Pattern]) -> List<Offer> {
   for at, token in tokens {
     if not token.is_word or token.letters.size > longest_word { continue }
     columns: List<Column> = token.letters.map(letter => Column { a: [letter], b: [letter] })
-    proof flat_map_same(columns, it => it.get(:a), token.letters, letter => [letter])
     prove columns.flat_map(it => it.get(:a)) == token.letters
     offers += offers_in(columns, find_occurrences(columns, patterns), :a)
       .map(offer => Offer { ..offer, token: at, basis: :unpaired })

@@ -1,6 +1,5 @@
 // Discovers the letter substitutions that recur, with the evidence for and against each.
 import ./columns { Column, differs, forms_of, key_row, row_of, spelling_of }
-import ./letters { Letter }
 import ./neighbors { Observation, fewest_words, telling_neighbors }
 import ./sides { Forms, Side }
 import ./sites {
@@ -112,9 +111,7 @@ pub fn find_patterns(words: [AlignedWord]) -> List<Pattern> {
 
   patterns = study_all(words)
   known = patterns.map(it => it.forms)
-  whole = patterns.map(pattern => with_hidden_counterexamples(pattern, words, known))
-  prove whole.map(it => it.forms) == known
-  whole
+  patterns.map(pattern => with_hidden_counterexamples(pattern, words, known))
 }
 
 pub spec fn are_distinct(patterns: [Pattern]) -> Bool {
@@ -132,7 +129,6 @@ fn study_all(words: [AlignedWord]) -> List<Pattern> {
   var patterns = List<Pattern>()
   for done, forms in candidates {
     invariant are_distinct(patterns) and every it in patterns { candidates[..done].has(it.forms) }
-    invariant every it in patterns { it.lists_every_site(words) }
 
     if study(forms, words, spellings) is some(pattern) { patterns.push(pattern) }
   }

@@ -18,7 +18,6 @@ pub fn respell(word: Token, exchanges: [Exchange], apostrophe: Str) -> Text {
 
   if exchanges.is_empty() { return word.text }
   text = write_pieces(cut_pieces(word.letters, exchanges), apostrophe)
-  prove is_recased(text, exchanged(word.letters, exchanges, :written(apostrophe)))
   if word.letters.size > 1 and word.text == unicode.upper(word.text) { return unicode.upper(text) }
   if is_capitalized(word.text) { with_capital(text, true) } else { text }
 }
@@ -28,7 +27,6 @@ fn write_pieces(pieces: [Piece], apostrophe: Str) -> Text {
 
   var text = "", at = 0
   for done, piece in pieces {
-    invariant is_utf8(pieces[..done].flat_map(it => it.spelled(:written(apostrophe))))
     invariant is_recased(text, pieces[..done].flat_map(it => it.spelled(:written(apostrophe))))
 
     was = written_text(piece.letters)
@@ -48,7 +46,6 @@ fn write_pieces(pieces: [Piece], apostrophe: Str) -> Text {
 
     spec before = pieces[..done].flat_map(it => it.spelled(:written(apostrophe)))
     proof utf8_join(before, piece.spelled(:written(apostrophe)))
-    proof recased_join(text, before, now, piece.spelled(:written(apostrophe)))
     text.add(now)
     at += piece.letters.size
   }
@@ -64,7 +61,6 @@ pub fn exchanges_between(was: [Letter], now: [Letter]) -> List<Exchange> {
   var exchanges = List<Exchange>(), from: Size = 0
   for done, column in columns {
     invariant from == columns[..done].flat_map(it => it.a).size
-    invariant if exchanges.last() is some(last) { last.to <= from }
     invariant exchanged(columns[..done].flat_map(it => it.a), exchanges, :keys)
       == spelled(columns[..done].flat_map(it => it.b), :keys)
 
@@ -87,9 +83,7 @@ pub fn without_overlaps(exchanges: [Exchange]) -> List<Exchange> {
   claim if are_apart(exchanges) { result == exchanges }
 
   var kept = List<Exchange>()
-  for done, exchange in exchanges {
-    invariant if are_apart(exchanges) { kept == exchanges[..done] }
-
+  for exchange in exchanges {
     if kept.last() is some(last) and (exchange.from < last.to or exchange.to == last.from) {
       continue
     }
@@ -135,8 +129,6 @@ fn cut_pieces(letters: [Letter], exchanges: [Exchange]) -> List<Piece> {
       exchanged(letters[..exchange.from], exchanges[..done], script)
         == exchanged(letters[..at], exchanges[..done], script)
           + spelled(letters[at..exchange.from], script)
-    } by {
-      keeps_the_rest(letters[..at], letters[at..exchange.from], exchanges[..done], script)
     }
 
     at = exchange.to
@@ -146,8 +138,6 @@ fn cut_pieces(letters: [Letter], exchanges: [Exchange]) -> List<Piece> {
   prove every script: Script {
     exchanged(letters, exchanges, script)
       == exchanged(letters[..at], exchanges, script) + spelled(letters[at..], script)
-  } by {
-    keeps_the_rest(letters[..at], letters[at..], exchanges, script)
   }
 
   pieces
@@ -160,7 +150,6 @@ fn with_capital(text: Str, has_capital: Bool) -> Text {
   var cased = ""
   cased.push_char(if has_capital { unicode.upper_char(first) } else { unicode.lower_char(first) })
   rest = text[first.utf8_size()..]
-  proof utf8_chars_join(cased, rest)
   cased + rest
 }
 
@@ -212,21 +201,12 @@ spec fn is_recased(text: [u8], original: [u8]) -> Bool {
   }
 }
 
-proof fn recased_join(a: [u8], a_was: [u8], b: [u8], b_was: [u8]) {
-  require is_utf8(a) and is_utf8(a_was) and is_recased(a, a_was) and is_recased(b, b_was)
-  claim is_recased(a + b, a_was + b_was)
-
-  utf8_chars_join(a, b)
-  utf8_chars_join(a_was, b_was)
-}
-
 proof fn keeps_the_rest(letters: [Letter], rest: [Letter], exchanges: [Exchange], script: Script) {
   require if exchanges.last() is some(last) { last.to <= letters.size }
   claim exchanged(letters + rest, exchanges, script)
     == exchanged(letters, exchanges, script) + spelled(rest, script)
 
   if exchanges.last() is some(last) {
-    prove (letters + rest)[..last.from] == letters[..last.from]
     prove (letters + rest)[last.to..] == letters[last.to..] + rest
   }
 }

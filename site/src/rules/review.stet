@@ -112,10 +112,6 @@ pub fn loose_ends(found: Comparison, choices: Choices) -> List<LooseEnd> {
     }
 
     for it in settled {
-      invariant every _, end in ends {
-        every made in end.extensions { may_be_offered(made, found, story) }
-      }
-
       loose = it.loose.filter(offer => {
         offer.basis == :stray or (offer.basis == :unpaired and rules.has(offer.ruling))
       })

@@ -34,9 +34,6 @@ pub proof fn reads_its_letters(site: Site, columns: [Column], side: Side) {
     and letters[from..to].flat_map(it => it.key.bytes) == site.found.get(side)
 
   spec run = columns[site.from..site.to]
-  prove columns[..site.to] == columns[..site.from] + run
-  flat_map_join(columns[..site.from], run, it => it.get(side))
-  flat_map_join(columns[..site.to], columns[site.to..], it => it.get(side))
   prove letters[from..to] == run.flat_map(it => it.get(side))
   joins_groups(
     run,
@@ -155,8 +152,6 @@ fn end_of_form(columns: [Forms], from: Size, side: Side, form: Str) -> Size? {
   var rest = form
   for at in from..columns.size {
     invariant row[from..at].flat_map(cell => cell) + rest.bytes == form and rest.size > 0
-    invariant at == from or row[from].size > 0
-    invariant every to in from..=at { not spells(row, from, to, form) }
 
     prove every to in at + 1..=row.size {
       if spells(row, from, to, form) {
@@ -172,11 +167,6 @@ fn end_of_form(columns: [Forms], from: Size, side: Side, form: Str) -> Size? {
     rest = try rest.strip_prefix(letters)
     if rest.is_empty() {
       prove spells(row, from, at + 1, form)
-      prove every to in at + 1..=row.size {
-        if spells(row, from, to, form) { to == at + 1 }
-      } by {
-        passes_through(row, from, at + 1, to, form)
-      }
 
       return at + 1
     }
@@ -191,10 +181,6 @@ proof fn passes_through(row: [[u8]], from: Int, at: Int, to: Int, form: [u8]) {
 
   spec start = row[from..at].flat_map(cell => cell)
   claim form.starts_with(start) and (at == to or start.size < form.size)
-
-  prove row[from..to] == row[from..at] + row[at..to]
-  flat_map_join(row[from..at], row[at..to], cell => cell)
-  prove at == to or row[at..to].flat_map(cell => cell).size >= row[to - 1].size
 }
 
 // Returns where each run of one version's letters that spells the form starts and ends.
@@ -230,11 +216,7 @@ pub fn site_around(columns: [Column], side: Side, from: Size, to: Size) -> Site 
     first += 1
   }
 
-  while count_letters(columns, end - 1, side) >= to {
-    invariant to <= letters_before(columns, end, side)
-
-    end -= 1
-  }
+  while count_letters(columns, end - 1, side) >= to { end -= 1 }
 
   site_of(spelling_of(columns), first, end)
 }

@@ -68,7 +68,6 @@ fn group_letters(letters: [Letter]) -> List<Token> {
     to = last + 1
     if to < letters.size and in_word[to] == in_word[from] { continue }
     run = letters[from..to]
-    proof run_is_whole(letters, in_word, from, to)
     tokens.push(Token {
       letters: run,
       is_word: in_word[from],
@@ -110,15 +109,4 @@ fn is_alphanumeric(letter: Letter) -> Bool {
 
   for char in letter.key.chars { return unicode.is_word_char(char) }
   false
-}
-
-proof fn run_is_whole(letters: [Letter], in_word: [Bool], from: Int, to: Int) {
-  require 0 <= from < to <= letters.size and in_word.size == letters.size
-  require every at, it in in_word { it == is_in_word(letters, at) }
-  require every at in from..to { in_word[at] == in_word[from] }
-  require from == 0 or in_word[from - 1] != in_word[from]
-  require to == letters.size or in_word[to] != in_word[from]
-
-  claim is_word_or_gap(letters[from..to], in_word[from])
-  claim if is_lone_apostrophe(letters[from..to]) { from == 0 or to == letters.size }
 }
