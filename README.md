@@ -25,18 +25,73 @@ It's written in Stet, whose pages are experimental. It has only been tried in Ch
 
 ## The rules, and how each is checked
 
-| Rule | Proved | Only tested |
-|-|-|-|
-| Nothing changes without a choice. | Aligning loses, adds and moves no word or letter. With no choices, the shared text is the starting version's side of the comparison. A word is replaced only by a word choice or an exemption, and respelled only by a pattern that was decided or a whole spelling that was chosen for it. | That splitting the pasted text and building the comparison lose nothing. Which respellings each word is offered, and the letters and capitals that they write. |
-| A finished text spells no word two ways. | Everything counts as decided only if any two places that were pasted alike, or whose pasted spellings are paired as differing only in spelling, are spelled alike, exempt places aside. | Which pairs differ only in spelling, and ignoring capitals and apostrophes. Which words are named, which spelling a press gives, and that pressing each finishes the text. |
-| A contradicted choice isn't given as a rule. | Nothing. | The offers and the style sheet, on written stories and on generated ones. |
-| Declared groups are never split. | No letter stops partway through a group that begins where it does. Aligning and respelling cut a word only between letters. | Recognizing a group in capitals or with another apostrophe, and joining its characters into the letter. |
-| Exempt words stay exactly as written. | An exempt word is never respelled, and one in the starting version is never replaced or dropped. | Matching an entry to a word, whatever its capitals and suffixes. |
-| Every pattern shows its counterexamples. | Of the places that were found, each one that goes against the pattern is among its counterexamples. | Finding those places and their neighbors, and drawing them. A card shows the count and the first six, with a button for the rest. |
-| Neither spelling is labeled wrong. | Nothing. | That no step says so in English, that swapping the samples' versions mirrors their patterns, and that a fully decided story has the same words from either start. |
+The proofs are about calls that return, and not about what's drawn. Indexes and ranges are checked
+at run time. Which words are paired, which patterns and neighbors are proposed, and which
+characters count as alike (capitals, apostrophes and accents typed apart) are only tested. So are
+saving and Undo.
 
-The proofs are about calls that return, and not about what's drawn. How well words are paired and
-neighbors are picked is only tested, as are the style sheet, saving and Undo.
+**Nothing changes without a choice.**
+
+- *Proved:* With no choices, the shared text is the starting version as it was pasted, to the byte.
+  A word is replaced only by a word choice or an exemption. A decided pattern changes only letters
+  that spell the form that wasn't chosen, and writes the chosen form there. Unless it was carried
+  over to that word, it does so only where the other version has the chosen form. A word that a
+  press changes gets the letters of the spelling that was pressed. All of that is capitals aside.
+- *Only tested:* That a respelled word keeps its capitals, that each example is offered its change,
+  and which of two changes is made where they overlap.
+
+**Exempt words stay exactly as written.**
+
+- *Proved:* A word is a whole run of letters and digits, with single apostrophes between them. It's
+  exempt just if an entry is that word, give or take a last apostrophe, or is its beginning and a
+  hyphen. Adding an entry loses no other, and unticking a word removes just those that cover it. An
+  exempt word is never respelled, and one in the starting version is never replaced or dropped.
+- *Only tested:* Turning what's typed or ticked into entries, and that no added or dropped word runs
+  into an exempt one.
+
+**Declared groups are never split.**
+
+- *Proved:* No letter stops partway through a group that begins where it does. Words, columns and
+  respellings are cut only between letters.
+- *Only tested:* Recognizing a group in capitals or with another apostrophe, and joining its
+  characters into the letter.
+
+**Every pattern shows its counterexamples.**
+
+- *Proved:* Each pair of spellings that's lined up is searched, with all of its letters, at one
+  place where it occurs. Any run of its columns that has a version's form is a counterexample if it
+  has the neighbors without the exchange, or the exchange without the neighbors. A form that has the
+  neighbors but shares a column with other letters is inside a counterexample too, or else inside
+  the exchange of some pattern.
+- *Only tested:* That none is made up or listed twice, and drawing them. A card shows the count and
+  the first six, with a button for the rest.
+
+**A finished text spells no word two ways.**
+
+- *Proved:* Two paired words differ only in spelling just if every column that differs is in the
+  exchange of some pattern. Spellings are one word just if such pairs link them. Everything counts
+  as decided only if each pattern has a choice, each word difference has a choice or an exempt word,
+  and any two places that were pasted alike, or are such a pair, are spelled alike, exempt places
+  aside. And once the patterns and word differences are settled, nothing but a word with two
+  spellings keeps it from counting as decided.
+- *Only tested:* When a word is named, which spelling a press offers, and that pressing each
+  finishes the text.
+
+**A contradicted choice isn't given as a rule.**
+
+- *Proved:* The style sheet is handed an entry for each decided pattern. If the card's counts
+  contradict the choice, the entry has a list of words, and no neighbors or exceptions. Otherwise it
+  has the pattern's neighbors. The Shared text step offers a contradicted choice only to a word
+  whose partner has the chosen form.
+- *Only tested:* Which words are listed, the sheet's wording, and that other choices are offered.
+
+**Neither spelling is labeled wrong.**
+
+- *Proved:* Nothing.
+- *Only tested:* No phrase in English or Spanish has a word from a list of those that judge, such as
+  "correct" or «mal». Nor does any step, on three stories with either side chosen, and nothing there
+  is struck out or spell-checked. Swapping the versions of a generated story mirrors its patterns
+  and gives the same text. A fully decided story has the same words from either start.
 
 ## One word, one spelling
 
@@ -44,6 +99,8 @@ neighbors are picked is only tested, as are the style sheet, saving and Undo.
   spellings anywhere as differing only in spelling. Capitals and the shape of an apostrophe don't
   count, and exempt places are left out.
 - **A word with another suffix is another word,** so *qocha* beside *quchapi* goes unnoticed.
+- So is one whose last letter makes a group with a closing single quote. Groups are never split, so
+  *‘atuq’* ends in `q'`, and goes unnoticed beside *atoq*. An exemption does cover both.
 - Pairings chain, so what counts as one word doesn't depend on the starting version. If B has
   *sonqo* and *sonqu* where A has *sunqu*, those are one word. But so are *kata* and *qata*, if B has
   *cata* for both. Exempt one to keep them apart.
@@ -77,7 +134,9 @@ included, and are made afresh for each story.
   else is a word difference, including a word that one version writes as two.
 - Neighbors describe this story, and aren't phonology. A short story can suggest a coincidence.
 - A counterexample has the neighbors without the exchange, or the exchange without the neighbors.
-  Only words that are paired across the versions count as evidence.
+  Only words that are paired across the versions count as evidence. *huasi* beside *wasi* counts
+  against «h» or «j», unless «hu» or «w» is a pattern of its own. A place inside such a column isn't
+  respelled or listed on the style sheet, and isn't counted as lacking a letter.
 - A chosen form changes its examples, and the same exchange elsewhere in a word that has an example
   of any pattern, so that *sunqu* becomes *sonqo* and not *sunqo*. Every other word takes a press
   of its own.
@@ -90,7 +149,8 @@ included, and are made afresh for each story.
   The groups of Southern Quechua are declared at first.
 - Choices carry over to the next story, wherever A and B have the same two forms again, even if the
   neighbors are different there. So keep each convention on the same side.
-- Capitals and the shape of an apostrophe aren't differences. A word of over 80 letters isn't aligned.
+- Capitals, the shape of an apostrophe and a word processor's unseen soft hyphens aren't differences.
+  A word of over 80 letters isn't aligned.
 
 Comparing 500 words took 0.3 seconds in Chromium, and 5,000 took 2. **No Quechua speaker has
 reviewed the sample stories, and no native speaker has reviewed the Spanish.**
@@ -100,7 +160,8 @@ reviewed the sample stories, and no native speaker has reviewed the Spanish.**
 - `site/src/rules/` has no vars or views. A text goes through `letters`, `tokens`, `pairs` (with
   `matching` and `columns`), `patterns` (with `sites` and `neighbors`) and `offers` to make a
   `comparison`. `settling` applies the `choices` to that, first to each passage, and then to the
-  words that `split_words` finds spelled two ways.
+  words that `split_words` finds spelled two ways. To see what's proved, start with the claims on
+  `compare`, `settle_story`, `shared_text` and `is_all_decided`.
 - `site/src/workspace.stet` has the state, and `site/src/views/` draws the steps.
 - `site/catalogs/es.json` has the Spanish. `stet build` lists what it lacks.
 
