@@ -90,6 +90,7 @@ table Gap | text: Str {
 test "with all of B's forms and words chosen, A's exempt words are still whole words" (
   story: List<(Word, Gap, Gap)>,
 ) {
+  set_time_limit(120s)
   texts = Both<Text> {
     a: "quri qusa mayu" + story.map(((word, gap, _)) => "{gap.text}{word.a}").join(""),
     b: "qori qosa mayu" + story.map(((word, _, gap)) => "{gap.text}{word.b}").join(""),

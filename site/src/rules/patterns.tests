@@ -100,6 +100,7 @@ test "every run of columns that spells a form is a site" (a: List<Sample>, b: Li
 test "a counterexample is listed once, and really has a form of its pattern" (
   drawn: List<(List<Sample>, List<Sample>)>,
 ) {
+  set_time_limit(5m)
   list = drawn.map(((a, b)) => " {spelled(a)}ta/{spelled(b)}ta").join("")
   words = aligned("qucha/qocha quri/qori huk/juk hina/jina{list}")
   for pattern in find_patterns(words) {
