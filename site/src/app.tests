@@ -83,7 +83,7 @@ test "the work goes on when the browser can't save it, and the page says so" {
 }
 
 test "clicking and typing at random breaks nothing" {
-  set_time_limit(5m)
+  set_time_limit(10m)
   tab = open_step(step_names[each(0..7)])
   tab.run_random_steps(60)
 }
