@@ -1,4 +1,5 @@
 import test_tabs { css, open_tab, role }
+import ./helpers
 
 with test_tabs
 
@@ -63,4 +64,12 @@ test "a group is added once, and what isn't a group is refused" {
 
   expect tab.count(css(".chip")) == 14 and tab.is_visible("hu")
   expect tab.has_text(role(:alert), "«x» wasn’t added")
+}
+
+test "Undo brings back a story that was typed over" {
+  tab = helpers.open_step("Patterns")
+  helpers.go_to(tab, "Texts")
+  tab.type("Version B", "x")
+  tab.click("Undo")
+  expect tab.value("Version B") == helpers.story_b
 }
