@@ -73,3 +73,35 @@ test "Undo brings back a story that was typed over" {
   tab.click("Undo")
   expect tab.value("Version B") == helpers.story_b
 }
+
+type Typing = add_letter | paste_line | backspace | type_over | cut_half | come_back
+
+test "however a story is typed, Undo reaches each text that was left, cut or typed over" (
+  typings: List<Typing>,
+) {
+  set_time_limit(5m)
+  tab = open_tab("/")
+  var text = Text(helpers.story_b), kept = List<Text>()
+  tab.type("Version A", text)
+  for typing in typings {
+    if typing is :type_over | :cut_half | :come_back and text.size > 3 { kept.push(text) }
+    match typing {
+      :add_letter => text.add("a")
+      :paste_line => text.add(" Mayu puñun.")
+      :backspace => text = Text(text.first_chars(max(text.char_count() - 1, 0)))
+      :type_over => text = "x"
+      :cut_half => text = Text(text.first_chars(text.char_count() / 2))
+      :come_back => for step in ["Patterns", "Texts"] { helpers.go_to(tab, step) }
+    }
+
+    if typing != :come_back { tab.type("Version A", text) }
+  }
+
+  var reached = Set.of([text])
+  while not tab.is_disabled("Undo") {
+    tab.click("Undo")
+    reached.add(tab.value("Version A"))
+  }
+
+  expect kept.filter(it => not reached.has(it)) == []
+}
