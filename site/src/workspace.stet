@@ -32,10 +32,22 @@ pub live is_fresh = @saved.value == Work {}
 pub live can_undo = @history.can_undo()
 pub live can_redo = @history.can_redo()
 
+// Cutting or typing over a selection begins a new burst, so that Undo can bring it back.
 pub fn type_text(side: Side, text: Str) {
-  if @typing_in != side { @history.record(@saved.value) }
+  if @typing_in != side or count_removed(@texts.get(side), text) > 1 {
+    @history.record(@saved.value)
+  }
+
   @typing_in = side
   @saved.change(work => work.texts.get(side) = text)
+}
+
+pub fn begin_typing() { @typing_in = none }
+
+// Returns how many characters an edit at one place has taken out.
+fn count_removed(was: Str, now: Str) -> Int {
+  start = was.common_prefix(now).size
+  was[start..].char_count() - was[start..].common_suffix(now[start..]).char_count()
 }
 
 // The letter groups and the choices are kept, so that conventions carry over to the next story.

@@ -124,6 +124,7 @@ view StoryField(side: Side) {
       spellcheck="false"
       placeholder={say(:paste_here)}
       value={workspace.texts.get(side)}
+      on.focus={workspace.begin_typing()}
       on.input={
         @is_unreadable = false
         workspace.type_text(side, value)

@@ -76,10 +76,9 @@ test "Undo brings back a story that was typed over" {
 
 type Typing = add_letter | paste_line | backspace | type_over | cut_half | come_back
 
-test "however a story is typed, Undo reaches each text that was left, cut or typed over" (
-  typings: List<Typing>,
-) {
-  set_time_limit(5m)
+test "however a story is typed, Undo reaches each text that was left, cut or typed over" {
+  set_time_limit(120s)
+  typings = [each(Typing.all), each(Typing.all)]
   tab = open_tab("/")
   var text = Text(helpers.story_b), kept = List<Text>()
   tab.type("Version A", text)
