@@ -104,3 +104,14 @@ test "however a story is typed, Undo reaches each text that was left, cut or typ
 
   expect kept.filter(it => not reached.has(it)) == []
 }
+
+test "going on to the next story asks before it erases this one" {
+  tab = helpers.open_step("Texts")
+  tab.click("Next story, same choices")
+  expect tab.value("Version A") == helpers.story_a
+  tab.click("Cancel")
+  expect tab.value("Version A") == helpers.story_a
+  tab.click("Next story, same choices")
+  tab.click("Erase")
+  expect tab.value("Version A") == "" and tab.value("Version B") == ""
+}
