@@ -115,3 +115,16 @@ test "going on to the next story asks before it erases this one" {
   tab.click("Erase")
   expect tab.value("Version A") == "" and tab.value("Version B") == ""
 }
+
+test "no one press on this step loses the story, even once Undo is forgotten" {
+  set_time_limit(120s)
+  tab = helpers.open_step("Texts")
+  buttons = tab.texts(css("#step button")).filter(it => not it.is_blank() and tab.count(it) == 1)
+  expect buttons.has("Start over")
+  for button in buttons {
+    tab.click(button)
+    tab.reload()
+    expect (button, tab.value("Version A"), tab.value("Version B"))
+      == (button, helpers.story_a, helpers.story_b)
+  }
+}
