@@ -106,6 +106,7 @@
   "site/src/views/texts.Say.start_over: Start over": "Empezar de nuevo",
   "site/src/views/texts.Say.privacy: Your work is saved in this browser, and is sent nowhere.": "Su trabajo se guarda en este navegador y no se envía a ningún lugar.",
   "site/src/views/texts.Say.erase_question: Erase the texts, the letter groups that you added and every choice?": "¿Borrar los textos, los grupos de letras que agregaron y todas las decisiones?",
+  "site/src/views/texts.Say.erase_texts_question: Erase both versions of this story? Your choices and letter groups are kept.": "¿Borrar las dos versiones de este cuento? Se conservan sus decisiones y los grupos de letras.",
   "site/src/views/texts.Say.erase: Erase": "Borrar",
   "site/src/views/word_cards.Say.heading: Talk over the words that really differ": "Conversen sobre las palabras que de verdad cambian",
   "site/src/views/word_cards.Say.times: {count, plural, one {once} other {# times}}": "{count, plural, one {una vez} other {# veces}}",

@@ -51,6 +51,7 @@ test "a convention carries over to the next story" {
   tab.click("Version B: no letter")
   go_to(tab, "Texts")
   tab.click("Next story, same choices")
+  tab.click("Erase")
   tab.type("Version A", "hamuy hina")
   tab.type("Version B", "hamuy hina")
   go_to(tab, "Style sheet")

@@ -28,6 +28,7 @@ table Say                      | text: Literal? {
   start_over                   | `Start over`
   privacy                      | `Your work is saved in this browser, and is sent nowhere.`
   erase_question               | `Erase the texts, the letter groups that you added and every choice?`
+  erase_texts_question         | `Erase both versions of this story? Your choices and letter groups are kept.`
   erase                        | `Erase`
 }
 
@@ -39,6 +40,14 @@ action ask_to_start_over() {
 
   if await dialog.confirm(say(:erase_question), accept: say(:erase), is_destructive: true) {
     workspace.start_over()
+  }
+}
+
+action ask_for_next_story() {
+  skip if running
+
+  if await dialog.confirm(say(:erase_texts_question), accept: say(:erase), is_destructive: true) {
+    workspace.set_texts(Both { a: "", b: "" })
   }
 }
 
@@ -55,11 +64,7 @@ pub view TextsStep(on.sample) {
     </div>
     <GroupsField/>
     <div class="row">
-      <button
-        class="ghost"
-        disabled={not workspace.has_both_texts}
-        on.click={workspace.set_texts(Both { a: "", b: "" })}
-      >
+      <button class="ghost" disabled={not workspace.has_both_texts} on.click={ask_for_next_story()}>
         {say(:next_story)}
       </button>
       <button class="ghost" disabled={workspace.is_fresh} on.click={ask_to_start_over()}>
