@@ -119,3 +119,17 @@ test "a card shows a counterexample whose form shares a tile with another letter
   expect tab.count(css(".counterexamples input")) == 0
   expect copied_text(tab) == "jatun jina huasi"
 }
+
+test "a ticked counterexample stays on its letter when a group is declared" {
+  tab = open_step(
+    "Patterns",
+    a: "qucha quri qusa mayu tuta runa huahuaququ",
+    b: "qocha qori qosa mayu tuta runa huahuaququ",
+  )
+  tab.click("Version B: o")
+  tab.click(css(".counterexamples li:first-child input"))
+  go_to(tab, "Texts")
+  tab.type("Groups that count as one letter", "hu")
+  tab.press("enter")
+  expect copied_text(tab) == "qocha qori qosa mayu tuta runa huahuaqoqu"
+}
