@@ -16,6 +16,8 @@ data Work {
 
 Work is Json
 
+fn Work.declare(edit self, groups: [Text]) { @groups = groups }
+
 var history = undo.History<Work>.new(max_steps: 200)
 
 // The text that was last typed in. A burst of typing is undone as one step.
@@ -55,7 +57,7 @@ pub fn set_texts(texts: Both<Text>) { change(work => work.texts = texts) }
 
 pub fn set_text(side: Side, text: Str) { change(work => work.texts.get(side) = text) }
 
-pub fn set_groups(groups: [Text]) { change(work => work.groups = groups) }
+pub fn set_groups(groups: [Text]) { change(work => work.declare(groups)) }
 
 pub fn set_base(side: Side) { change(work => work.choices.base = side) }
 
