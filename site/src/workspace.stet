@@ -16,7 +16,10 @@ data Work {
 
 Work is Json
 
-fn Work.declare(edit self, groups: [Text]) { @groups = groups }
+fn Work.declare(edit self, groups: [Text]) {
+  @choices.extensions = @choices.extensions.filter_map(it => it.regrouped(@groups, groups))
+  @groups = groups
+}
 
 var history = undo.History<Work>.new(max_steps: 200)
 

@@ -1,6 +1,6 @@
 // What the teachers have decided. Nothing else can make the text differ from its starting version.
 import json { Json }
-import ./letters { key_of }
+import ./letters { key_of, split_letters }
 import ./sides { Forms, Side }
 import ./tokens { Token }
 
@@ -15,6 +15,18 @@ pub fn Ruling.replaced(self) -> Str { @forms.get(@side.other()) }
 // Carries a pattern's ruling over to one letter of a word, where the pattern has no example.
 pub data Extension { ruling: Ruling, word: Text, letter: Int }
 pub Extension is Json
+
+// Counts the same place by other groups. Returns none if it has come to be inside one.
+pub fn Extension.regrouped(self, was: [Text], now: [Text]) -> Extension? {
+  start = try letter_starts(@word, was).get(@letter)
+  Extension { ..self, letter: try letter_starts(@word, now).find(start) }
+}
+
+// Returns the byte at which each letter starts, and then the end of the word.
+fn letter_starts(word: Str, groups: [Text]) -> List<Int> {
+  letters = split_letters(word, groups)
+  List.filled_by(letters.size + 1, at => letters[..at].sum(it => it.written.size))
+}
 
 // Gives every place of a word one whole spelling. `word` is a key that it was pasted with.
 pub data WholeSpelling { word: Text, spelling: Text }
