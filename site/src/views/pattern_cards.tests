@@ -133,3 +133,15 @@ test "a ticked counterexample stays on its letter when a group is declared" {
   tab.press("enter")
   expect copied_text(tab) == "qocha qori qosa mayu tuta runa huahuaqoqu"
 }
+
+test "a ticked counterexample stays ticked when the text starts from the other version" {
+  tab = open_step(
+    "Patterns",
+    a: "qucha quri qusa mayu tuta runa qusqupi",
+    b: "qocha qori qosa mayu tuta runa qosqupi",
+  )
+  tab.click("Version B: o")
+  tab.click(css(".counterexamples input"))
+  tab.click("Start from Version B")
+  expect copied_text(tab) == "qocha qori qosa mayu tuta runa qosqopi"
+}
