@@ -145,3 +145,33 @@ test "a ticked counterexample stays ticked when the text starts from the other v
   tab.click("Start from Version B")
   expect copied_text(tab) == "qocha qori qosa mayu tuta runa qosqopi"
 }
+
+test "any box on a card does the same from either start, and can be unticked from the other" {
+  set_time_limit(120s)
+  tab = open_step(
+    "Patterns",
+    a: "qucha quri qusa quwi quy mayu tuta runa kuka qusqupi qulqota qupa qolla rumi tumi",
+    b: "qocha qori qosa qowi qoy mayu tuta runa kuka qosqupi qolqota qupa qolla romi tomi",
+  )
+  (start, other) = each(("A", "B"), ("B", "A"))
+  tab.click(each("Version A: u", "Version B: o"))
+  tab.click("Start from Version {start}")
+  unticked = tab.texts(css(".reading"))[0].words().list().map(it => Text(it))
+  boxes = List
+    .filled_by(6, at => ".counterexamples li:nth-child({at + 1}) input")
+    .filter(box => tab.count(css(box)) == 1)
+  expect boxes.size >= 2
+  for box in boxes {
+    tab.click(css(box))
+    ticked = tab.texts(css(".reading"))[0]
+    word = ticked.words().list().first_where(it => not unticked.has(it)) else panic("no change")
+    tab.click("Start from Version {other}")
+    expect tab.has_text(css(".reading"), word)
+
+    // A version that was pasted with the chosen form needs no box.
+    if tab.count(css(box)) == 0 { tab.click("Start from Version {start}") }
+    tab.click(css(box))
+    tab.click("Start from Version {start}")
+    expect tab.texts(css(".reading")) == [unticked.join(" ")]
+  }
+}
