@@ -6,7 +6,7 @@ import ./offers { Offer, exchanges_for }
 import ./patterns { Evidence, Pattern }
 import ./respelling { respell }
 import ./settling { Settled, has_exempt, settle_story, source_of }
-import ./sides { Both }
+import ./sides { Both, Side }
 import ./split_words { SplitWord, is_place_of, split_words }
 import ./tokens { Token }
 
@@ -152,18 +152,29 @@ pub fn is_held(found: Comparison, choices: Choices, evidence: Evidence) -> Bool 
   has_exempt(passage, source_of(passage, choices), choices)
 }
 
-// Returns the offer that a ruling makes at a counterexample, and the word that it's for.
+// Returns the offer that a ruling makes at a counterexample, and what taking it has to save. That's
+// first for the word that's in the text, and then for its other spelling, in case the text is
+// started from that.
 pub fn offer_at(
   found: Comparison,
   choices: Choices,
   evidence: Evidence,
   ruling: Ruling,
-) -> (Offer, Token)? {
+) -> (Offer, List<Extension>)? {
   if is_held(found, choices, evidence) { return none }
   passage = found.passages[found.words[evidence.word].passage]
   source = source_of(passage, choices)
-  (from, to) = evidence.site.letter_range(passage.columns, source)
-  offer = try passage.offers.get(source)
+  offer = try offer_in(passage, source, evidence, ruling)
+  var extensions: List<Extension> = [offer.extension(passage.tokens.get(source)[0])]
+  if passage.kind == :spelling and offer_in(passage, source.other(), evidence, ruling) is some(it) {
+    extensions.push(it.extension(passage.tokens.get(source.other())[0]))
+  }
+
+  (offer, extensions)
+}
+
+fn offer_in(passage: Passage, side: Side, evidence: Evidence, ruling: Ruling) -> Offer? {
+  (from, to) = evidence.site.letter_range(passage.columns, side)
+  passage.offers.get(side)
     .first_where(it => it.ruling == ruling and it.from == from and it.to == to)
-  (offer, passage.tokens.get(source)[0])
 }

@@ -80,20 +80,18 @@ view PatternCard(pattern: Pattern) {
 }
 
 view HereToo(evidence: Evidence, ruling: Ruling) {
-  (offer, word) = offer_at(workspace.found, workspace.chosen, evidence, ruling) else return
+  (offer, extensions) = offer_at(workspace.found, workspace.chosen, evidence, ruling) else return
 
   if offer.basis == :beside_example {
     <span class="badge">{say(:goes_along)}</span>
     return
   }
 
-  extension = offer.extension(word)
-
   <label>
     <input
       type="checkbox"
-      checked={workspace.chosen.extensions.has(extension)}
-      on.change={workspace.set_extended([extension], checked)}
+      checked={workspace.chosen.extensions.has(extensions[0])}
+      on.change={workspace.set_extended(extensions, checked)}
     />
     {say(:here_too(quoted(ruling.chosen())))}
   </label>
