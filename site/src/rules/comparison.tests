@@ -43,3 +43,8 @@ test "swapping the versions finds the same patterns, mirrored" {
     .map(it => (it.forms.b, it.forms.a, it.neighbors, it.counterexamples.size))
   expect straight == swapped
 }
+
+test "another kind of quotation mark is no pattern" {
+  found = compared("nin ‘atuq’ mayu ‘sumaq’ q'ala.", "nin «atuq» mayu «sumaq» q'ala.")
+  expect listed(found.patterns.map(it => it.forms)) == [] and found.differences.is_empty()
+}

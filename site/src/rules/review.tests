@@ -98,3 +98,14 @@ test "however the writers slip, one press for each named word finishes the text"
     }
   }
 }
+
+test "a word in single quotes is the same word, though it ends in the q of q'" {
+  found = compare(
+    Both {
+      a: "yuq suq mayu tuta runa atuq nin, ‘atuq’.",
+      b: "yoq soq mayu tuta runa atoq nin, ‘atuq’.",
+    },
+    usual_groups,
+  )
+  expect not is_all_decided(found, decide_all(found, :a, 1))
+}
