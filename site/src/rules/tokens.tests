@@ -13,3 +13,40 @@ test "an apostrophe inside a word is part of it, even with no groups" {
 test "the tokens add up to the text" (text: Text) {
   expect text_of(split_tokens(text, usual_groups)) == text
 }
+
+table Word | text: Str {
+  fox      | "atuq"
+  one      | "HUK"
+  yellow   | "q’illu"
+  day      | "p'unchay"
+  snow     | "rit’i"
+  letter   | "q'"
+}
+
+table Marks | open: Str | close: Str {
+  no_marks  | ""        | ""
+  angled    | "«"       | "»"
+  curly     | "‘"       | "’"
+  straight  | "—'"      | "',"
+  question  | "‘¿"      | "?’"
+  nested    | "“‘"      | "’”."
+}
+
+test "quotation marks change no word, and split no letter" (
+  phrases: List<(Marks, Word, List<Word>)>,
+) {
+  var plain = "", quoted = ""
+  for (marks, first, rest) in phrases {
+    phrase = Text(first.text) + rest.map(word => " {word.text}").join("")
+    plain.add("{phrase} ")
+    quoted.add("{marks.open}{phrase}{marks.close} ")
+  }
+
+  expect letters_of_words(quoted) == letters_of_words(plain)
+}
+
+fn letters_of_words(text: Str) -> List<Text> {
+  split_tokens(text, usual_groups)
+    .filter(token => token.is_word)
+    .map(word => word.letters.map(letter => letter.key).join(" "))
+}
