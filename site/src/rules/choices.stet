@@ -65,7 +65,7 @@ pub fn choose(edit rulings: List<Ruling>, forms: Forms, side: Side?) {
 
 // Quechua adds suffixes to names, so an entry that ends in a hyphen covers every word that begins
 // with it. "Qosqo-" covers "Qosqo" and "Qosqopi". A last apostrophe doesn't count, since the group
-// q' takes the quotation mark that closes ‘Atuq’.
+// q' takes a closing quotation mark if the opening one isn't found.
 pub fn covers(entry: Str, key: Str) -> Bool {
   claim result == is_entry_for(entry, key)
 

@@ -63,7 +63,7 @@ pub fn split_letters(text: Str, groups: [Text]) -> List<Letter> {
   claim result.flat_map(letter => letter.written.bytes) == text
 
   written = characters(text)
-  keys = written.map(character => key_of(character))
+  keys = with_quotes_closed(written.map(character => key_of(character)), groups)
   spans = letter_spans(keys, groups.map(group => characters(key_of(group))))
   var letters = List<Letter>()
   for done, span in spans {
@@ -93,6 +93,56 @@ fn characters(text: Str) -> List<Text> {
   }
 
   found
+}
+
+// The mark that closes ‘atuq’ is punctuation, so it gets a key that no group has.
+fn with_quotes_closed(keys: [Text], groups: [Text]) -> List<Text> {
+  claim result.size == keys.size
+  claim every at, key in keys { result[at] == key or may_close_quote(keys, at) }
+
+  closing = closing_quotes(keys, groups)
+  List.filled_by(keys.size, at => if closing.has(at) { Text("\"") } else { keys[at] })
+}
+
+// Of the apostrophes that might close a quotation, the last one before the next quotation does.
+fn closing_quotes(keys: [Text], groups: [Text]) -> Set<Int> {
+  claim every at in result { may_close_quote(keys, at) }
+
+  var closing = Set<Int>(), last: Int? = none
+  for at in reverse 0..keys.size {
+    invariant every it in closing { may_close_quote(keys, it) }
+    invariant if last is some(it) { may_close_quote(keys, it) }
+
+    if opens_quote(keys, at) {
+      if last is some(it) { closing.add(it) }
+      last = none
+    } else if last is none and may_close_quote(keys, at) and not ends_lone_group(keys, at, groups) {
+      last = at
+    }
+  }
+
+  closing
+}
+
+fn opens_quote(keys: [Text], at: Int) -> Bool {
+  keys[at] == "'"
+    and not is_word_character(keys, at - 1)
+    and (is_word_character(keys, at + 1) or keys.get(at + 1) is some("¿" | "¡"))
+}
+
+fn may_close_quote(keys: [Text], at: Int) -> Bool {
+  0 <= at < keys.size and keys[at] == "'" and not is_word_character(keys, at + 1)
+}
+
+// A lesson may name the letter q' by itself.
+fn ends_lone_group(keys: [Text], at: Int, groups: [Text]) -> Bool {
+  var from = at
+  while is_word_character(keys, from - 1) { from -= 1 }
+  groups.has(keys[from..at + 1].join(""))
+}
+
+fn is_word_character(keys: [Text], at: Int) -> Bool {
+  keys.get(at) is some(key) and key.chars.first() is some(char) and unicode.is_word_char(char)
 }
 
 spec fn stands_at(keys: [Text], at: Int, group: [Text]) -> Bool {
