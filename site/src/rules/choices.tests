@@ -102,3 +102,15 @@ test "with all of B's forms and words chosen, A's exempt words are still whole w
   for it in found.differences { choose(edit choices.words, it.forms, :b) }
   expect exempt_in(shared_text(found, choices), choices) == exempt_in(texts.a, choices)
 }
+
+test "no other character that can't be seen hides an exempt word" {
+  unseen = each("\u{200b}", "\u{200c}", "\u{200d}", "\u{200e}", "\u{2060}", "\u{feff}")
+  found = compare(
+    Both { a: "qucha quri mayu Qus{unseen}qu", b: "qocha qo{unseen}ri mayu Qos{unseen}qo" },
+    usual_groups,
+  )
+  var choices = exempting("Qusqu")
+  choose(edit choices.patterns, Both { a: "u", b: "o" }, :b)
+  expect shared_text(found, choices) == "qocha qori mayu Qus{unseen}qu"
+  expect split_tokens("c{unseen}hay", usual_groups)[0].letters.map(it => it.key) == ["ch", "a", "y"]
+}
