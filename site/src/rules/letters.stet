@@ -13,12 +13,11 @@ pub const usual_groups: List<Text> = [
   "ch", "chh", "ch'", "kh", "k'", "ll", "ph", "p'", "qh", "q'", "sh", "th", "t'",
 ]
 
-// A word processor puts this where a line may break inside a word. It can't be seen.
-const soft_hyphen = "\u{ad}"
-
 pub fn key_of(written: Str) -> Text {
-  var key = unicode.nfc(unicode.lower(written))
-  if key.contains(soft_hyphen) { key = key.replace(soft_hyphen, "") }
+  var key = ""
+  for char in unicode.nfc(unicode.lower(written)).chars {
+    if not unicode.is_default_ignorable(char) { key.push_char(char) }
+  }
 
   // A word's key has to be that of its letters, and only this one is lowered by where it stands.
   if key.contains("ς") { key = key.replace("ς", "σ") }
@@ -78,7 +77,7 @@ pub fn split_letters(text: Str, groups: [Text]) -> List<Letter> {
   letters
 }
 
-// A soft hyphen goes with the character before it.
+// A character that can't be seen, such as a soft hyphen, goes with the one before it.
 fn characters(text: Str) -> List<Text> {
   claim result.flat_map(character => character.bytes) == text
 
@@ -87,7 +86,10 @@ fn characters(text: Str) -> List<Text> {
     invariant found.flat_map(it => it.bytes) + rest.bytes == text
 
     var size = unicode.first_graphemes(rest, 1).size
-    while rest[size..].starts_with(soft_hyphen) { size += soft_hyphen.size }
+    while rest[size..].chars.first() is some(char) and unicode.is_default_ignorable(char) {
+      size += unicode.first_graphemes(rest[size..], 1).size
+    }
+
     found.push(rest[..size])
     rest = rest[size..]
   }

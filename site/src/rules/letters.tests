@@ -37,7 +37,7 @@ test "a text's characters are those that a reader sees" (text: Text) {
   whole = "{text}\r\n🇵🇪🇧🇴n\u{303}"
   var expected = List<Text>()
   for it in unicode.graphemes(whole) {
-    if it == soft_hyphen and not expected.is_empty() {
+    if unicode.is_default_ignorable(it.char_list()[0]) and not expected.is_empty() {
       expected[expected.size - 1].add(it)
     } else {
       expected.push(it)
