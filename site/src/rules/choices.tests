@@ -114,3 +114,10 @@ test "no other character that can't be seen hides an exempt word" {
   expect shared_text(found, choices) == "qocha qori mayu Qus{unseen}qu"
   expect split_tokens("c{unseen}hay", usual_groups)[0].letters.map(it => it.key) == ["ch", "a", "y"]
 }
+
+test "an exempt word stays as written with a prime for its apostrophe" {
+  found = compare(Both { a: "qucha quri Q′umir", b: "qocha qori Q′omir" }, usual_groups)
+  var choices = exempting("Q'umir")
+  choose(edit choices.patterns, Both { a: "u", b: "o" }, :b)
+  expect shared_text(found, choices) == "qocha qori Q′umir"
+}
