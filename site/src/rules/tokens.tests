@@ -50,3 +50,11 @@ fn letters_of_words(text: Str) -> List<Text> {
     .filter(token => token.is_word)
     .map(word => word.letters.map(letter => letter.key).join(" "))
 }
+
+test "every mark that passes for an apostrophe makes the same letters" {
+  mark = each("'’‘‛´`′\u{2035}ʼʻʽʹˈˊꞌ＇".char_list())
+  for group in usual_groups.filter(it => it.ends_with("'")) {
+    tokens = split_tokens("a{group}i".replace("'", "{mark}"), usual_groups)
+    expect tokens.size == 1 and tokens[0].letters.map(it => it.key) == ["a", group, "i"]
+  }
+}
