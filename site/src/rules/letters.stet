@@ -7,7 +7,24 @@ pub data Letter { written: Text, key: Text }
 
 data Span { from: Size, to: Size } where from < to
 
-pub const apostrophes: List<Text> = ["'", "’", "‘", "ʼ", "´", "`"]
+pub const apostrophes: List<Text> = [
+  "'",
+  "’",
+  "‘",
+  "‛",
+  "´",
+  "`",
+  "′",
+  "\u{2035}",
+  "ʼ",
+  "ʻ",
+  "ʽ",
+  "ʹ",
+  "ˈ",
+  "ˊ",
+  "ꞌ",
+  "＇",
+]
 
 pub const usual_groups: List<Text> = [
   "ch", "chh", "ch'", "kh", "k'", "ll", "ph", "p'", "qh", "q'", "sh", "th", "t'",
@@ -21,6 +38,7 @@ pub fn key_of(written: Str) -> Text {
 
   // A word's key has to be that of its letters, and only this one is lowered by where it stands.
   if key.contains("ς") { key = key.replace("ς", "σ") }
+  if key.bytes.all(byte => byte is 'a'..='z') { return key }
   for apostrophe in apostrophes {
     if key.contains(apostrophe) { key = key.replace(apostrophe, "'") }
   }
