@@ -59,3 +59,8 @@ test "a choice that holds word by word is still offered to a stray, and to its o
   tab.click("Use «Mamaq» throughout")
   expect copied_text(tab).ends_with("Papa tapukuy. MAMAQ.")
 }
+
+test "a number is offered no letter" {
+  tab = open_with_choice("atun ina uk mayu. 1990", "hatun hina huk mayu.", "Version B: h")
+  expect tab.texts(css(".loose-ends button")) == []
+}
