@@ -48,3 +48,26 @@ test "another kind of quotation mark is no pattern" {
   found = compared("nin ‘atuq’ mayu ‘sumaq’ q'ala.", "nin «atuq» mayu «sumaq» q'ala.")
   expect listed(found.patterns.map(it => it.forms)) == [] and found.differences.is_empty()
 }
+
+test "numbers make no pattern, bear on none and are offered none" (
+  numbers: List<(u8, u8, Bool)>,
+  unpaired: u16,
+) {
+  set_time_limit(120s)
+  var a = "atun ina uk mayu", b = "hatun hina huk mayu"
+  expected = compared(a, b).patterns
+  for (in_a, in_b, has_suffix) in numbers {
+    suffix = if has_suffix { "pi" } else { "" }
+    a.add(" 19{in_a % 20}{suffix}")
+    b.add(" 19{in_b % 20}{suffix}")
+  }
+
+  found = compared("{a} mayu {unpaired}", "{b} mayu")
+  expect found.patterns == expected
+  for passage in found.passages {
+    for side in Side.all {
+      words = passage.offers.get(side).map(offer => passage.tokens.get(side)[offer.token].text)
+      expect words.filter(word => word[0].is_digit()) == []
+    }
+  }
+}
