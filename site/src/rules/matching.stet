@@ -2,6 +2,7 @@
 import diff
 import ./alignment { advance, cheapest_steps }
 import ./columns { Sound, distance, outline, skip_cost, sounds_of }
+import ./letters { is_alphabetic }
 import ./sides { Both }
 import ./tokens { Token }
 
@@ -19,6 +20,11 @@ data Word { token: Int, key: Text, sounds: List<Sound> }
 // Returns the positions, among the tokens, of the words that match. They're in order on both sides.
 pub fn match_words(tokens: Both<List<Token>>) -> List<Both<Int>> {
   match_stretch(words_of(tokens.a), words_of(tokens.b))
+}
+
+// A number or a blob is neither evidence for a pattern nor respelled by one.
+pub fn has_spelling(token: Token) -> Bool {
+  token.is_word and is_alphabetic(token.key) and token.letters.size <= longest_word
 }
 
 fn words_of(tokens: [Token]) -> List<Word> {

@@ -2,7 +2,7 @@
 import ./choices { Extension, Ruling }
 import ./columns { Column, key_row, spelling_of }
 import ./letters { Letter }
-import ./matching { longest_word }
+import ./matching { has_spelling }
 import ./patterns { Pattern, is_near }
 import ./respelling { Exchange, without_overlaps }
 import ./sides { Both, Forms, Side }
@@ -160,7 +160,7 @@ pub fn offers_alone(tokens: [Token], patterns: [Pattern]) -> List<Offer> {
 
   var offers = List<Offer>()
   for at, token in tokens {
-    if not token.is_word or token.letters.size > longest_word { continue }
+    if not has_spelling(token) { continue }
     columns: List<Column> = token.letters.map(letter => Column { a: [letter], b: [letter] })
     prove columns.flat_map(it => it.get(:a)) == token.letters
     offers += offers_in(columns, find_occurrences(columns, patterns), :a)

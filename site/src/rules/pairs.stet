@@ -2,12 +2,12 @@
 import ./alignment { cut_both }
 import ./columns { Column, align_letters, differs, distance, sounds_of }
 import ./letters { Letter, is_capitalized }
-import ./matching { longest_word, match_words }
+import ./matching { has_spelling, longest_word, match_words }
 import ./sides { Both, Side }
 import ./tokens { Token }
 
-// A pair is a word in its two spellings, or the punctuation between words, or a stretch where the
-// versions have different words. Only the first kind has columns.
+// A pair is a word in its two spellings, or a number, or the punctuation between words, or a
+// stretch where the versions have different words. Only the first kind has columns.
 pub data Pair { tokens: Both<List<Token>>, columns: List<Column> }
 
 // What a run of differing columns may cost. "qhuwi" for "ccohue" is under it, and "irqi" for "wawa"
@@ -27,7 +27,8 @@ pub fn pair_up(tokens: Both<List<Token>>) -> List<Pair> {
     invariant pairs.flat_map(pair => pair.tokens.a) == parts[..done].flat_map(it => it.a)
     invariant pairs.flat_map(pair => pair.tokens.b) == parts[..done].flat_map(it => it.b)
 
-    columns = if starts.has(at) { align_letters(part.a[0].letters, part.b[0].letters) } else { [] }
+    is_one_word = starts.has(at) and has_spelling(part.a[0]) and has_spelling(part.b[0])
+    columns = if is_one_word { align_letters(part.a[0].letters, part.b[0].letters) } else { [] }
     at = Both { a: at.a + part.a.size, b: at.b + part.b.size }
     pairs.push(Pair { tokens: part, columns })
   }
