@@ -76,3 +76,10 @@ test "a respelled word has its capitals as before, by exchanges or as a whole" (
   whole = exchanges_between(word.letters, split_letters("{now}ta", usual_groups))
   expect respell(word, whole, "’") == typed("{now}ta", capitals)
 }
+
+test "a name in capitals keeps them before a suffix" {
+  texts = Both<Text> { a: "ATUNpi ina uk WASIpi wawa", b: "HATUNpi hina huk HUASIpi huahua" }
+  found = compare(texts, usual_groups)
+  patterns = found.patterns.map(it => Ruling { forms: it.forms, side: :b })
+  expect shared_text(found, Choices { patterns }) == texts.b
+}
