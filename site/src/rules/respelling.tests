@@ -38,7 +38,7 @@ table Sample | key: Str {
 }
 
 type Edit = keep(Sample) | swap(Sample, Sample) | drop(Sample) | add(Sample)
-type Capitals = small | first | all
+type Capitals = small | first | all | all_but_suffix
 
 fn typed(key: Str, capitals: Capitals) -> Text {
   text = key.replace("'", "’")
@@ -47,6 +47,7 @@ fn typed(key: Str, capitals: Capitals) -> Text {
     :small => text
     :first => unicode.upper(first) + text[first.size..]
     :all => unicode.upper(text)
+    :all_but_suffix => unicode.upper(text) + "pas"
   }
 }
 
@@ -73,7 +74,7 @@ test "a respelled word has its capitals as before, by exchanges or as a whole" (
   // With the suffix, a word is long enough to tell a first capital from all capitals.
   word = split_tokens(typed("{was}ta", capitals), usual_groups)[0]
   expect respell(word, exchanges, "’") == typed("{now}ta", capitals)
-  whole = exchanges_between(word.letters, split_letters("{now}ta", usual_groups))
+  whole = exchanges_between(word.letters, split_letters(typed("{now}ta", capitals), usual_groups))
   expect respell(word, whole, "’") == typed("{now}ta", capitals)
 }
 
