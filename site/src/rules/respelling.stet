@@ -17,12 +17,18 @@ pub fn respell(word: Token, exchanges: [Exchange], apostrophe: Str) -> Text {
   claim is_respelling(result, word, exchanges, apostrophe)
 
   if exchanges.is_empty() { return word.text }
-  text = write_pieces(cut_pieces(word.letters, exchanges), apostrophe)
+  text = write_pieces(cut_pieces(word.letters, exchanges), apostrophe, capital_run(word.letters))
   if word.letters.size > 1 and word.text == unicode.upper(word.text) { return unicode.upper(text) }
   if is_capitalized(word.text) { with_capital(text, true) } else { text }
 }
 
-fn write_pieces(pieces: [Piece], apostrophe: Str) -> Text {
+// Returns how many letters at the start are in capitals, as in "UGELpi". One alone is no run.
+fn capital_run(letters: [Letter]) -> Int {
+  end = letters.find_where(it => it.written != unicode.upper(it.written)) else letters.size
+  if letters[..end].count(it => is_capitalized(it.written)) > 1 { end } else { 0 }
+}
+
+fn write_pieces(pieces: [Piece], apostrophe: Str, capitals: Int) -> Text {
   claim is_recased(result, pieces.flat_map(it => it.spelled(:written(apostrophe))))
 
   var text = "", at = 0
@@ -32,8 +38,10 @@ fn write_pieces(pieces: [Piece], apostrophe: Str) -> Text {
     was = written_text(piece.letters)
 
     // A letter that has been added in front takes over the capital.
-    loses_capital = at == 0 and not text.is_empty()
-    now = if piece.exchange is some(exchange) {
+    loses_capital = at == 0 and not text.is_empty() and capitals == 0
+    now = if piece.exchange is some(exchange) and at < capitals {
+      in_capitals(exchange.form.replace("'", apostrophe))
+    } else if piece.exchange is some(exchange) {
       with_capital(
         exchange.form.replace("'", apostrophe),
         is_capitalized(was) and not loses_capital,
@@ -141,6 +149,14 @@ fn cut_pieces(letters: [Letter], exchanges: [Exchange]) -> List<Piece> {
   }
 
   pieces
+}
+
+fn in_capitals(text: Str) -> Text {
+  claim is_recased(result, text)
+
+  var cased = ""
+  for char in text.chars { cased.push_char(unicode.upper_char(char)) }
+  cased
 }
 
 fn with_capital(text: Str, has_capital: Bool) -> Text {
