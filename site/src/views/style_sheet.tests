@@ -94,3 +94,12 @@ test "the same pattern is a rule with the form that nothing contradicts" {
   expect tab.texts(css("dd"))
     == ["at the end of a word", "Mamaq (also Mamap), aylluq (also ayllup), wasiq (also wasip)"]
 }
+
+test "a choice that held word by word isn't a rule on the next story's sheet" {
+  tab = open_with_choice(mother_a, mother_b, "Version B: q")
+  go_to(tab, "Texts")
+  for version in ["Version A", "Version B"] { tab.type(version, "papa") }
+  go_to(tab, "Style sheet")
+  expect tab.texts(css(".paper li")).last()
+    == "We chose «q» rather than «p» for some earlier words. That sets no rule for this story."
+}
