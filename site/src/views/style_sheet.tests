@@ -103,3 +103,18 @@ test "a choice that held word by word isn't a rule on the next story's sheet" {
   expect tab.texts(css(".paper li")).last()
     == "We chose «q» rather than «p» for some earlier words. That sets no rule for this story."
 }
+
+test "whatever the sheet says that we write, it says where, in this story and the next" {
+  set_time_limit(120s)
+  (a, b) = each((mother_a, mother_b), (endings_a, endings_b), ("hatun huk ama", "atun uk ama"))
+  tab = open_step("Patterns", a: a, b: b)
+  tab.click(css(".chooser button.side-{each("a", "b")}"))
+  for next in [b, "papa"] {
+    go_to(tab, "Texts")
+    tab.type("Version B", next)
+    go_to(tab, "Style sheet")
+    rules = tab.texts(css(".paper li")).filter(it => it.contains("where others"))
+    expect next != b or rules.size == 1
+    expect rules.filter(it => not it.contains("Where") and not it.contains("Holds only in")) == []
+  }
+}
