@@ -75,6 +75,7 @@
   "site/src/views/sheet_sections.Say.word: {chosen}, where the other version has {other}": "{chosen}, donde la otra versión dice {other}",
   "site/src/views/sheet_sections.Say.groups: Groups that count as one letter": "Grupos que cuentan como una sola letra",
   "site/src/views/sheet_sections.Say.earlier: Chosen before, with no pattern in this story": "Acuerdos anteriores, sin patrón en este cuento",
+  "site/src/views/sheet_sections.Say.we_chose: We chose {form} rather than {other} for some earlier words. That sets no rule for this story.": "Elegimos {form} en lugar de {other} para algunas palabras anteriores. No es una regla para este cuento.",
   "site/src/views/sheet_sections.Say.only_in: Holds only in these words": "Vale solo en estas palabras",
   "site/src/views/side_by_side.Say.exempt: Keep exactly as written": "Conservar tal como está escrita",
   "site/src/views/side_by_side.Say.heading: The two versions, letter by letter": "Las dos versiones, letra por letra",

@@ -27,6 +27,7 @@ table Say                           | text: Literal? {
   exempt                            | `Words kept as written`
   groups                            | `Groups that count as one letter`
   earlier                           | `Chosen before, with no pattern in this story`
+  we_chose(form: Text, other: Text) | `We chose {form} rather than {other} for some earlier words. That sets no rule for this story.`
   open                              | `Still to decide`
 }
 
@@ -37,8 +38,10 @@ pub data Entry { title: Text, details: List<Detail> = [] }
 pub data Section { key heading: Text, entries: List<Entry> }
 
 pub fn sections_of(found: Comparison, choices: Choices, groups: [Text]) -> List<Section> {
-  earlier =
-    choices.patterns.filter(ruling => not found.patterns.any(it => it.forms == ruling.forms))
+  // Where such a choice held was a fact about its own story, and isn't saved.
+  earlier = choices.patterns
+    .filter(ruling => not found.patterns.any(it => it.forms == ruling.forms))
+    .map(ruling => say(:we_chose(quoted(ruling.chosen()), quoted(ruling.replaced()))))
   [
     Section {
       heading: say(:conventions),
@@ -47,7 +50,7 @@ pub fn sections_of(found: Comparison, choices: Choices, groups: [Text]) -> List<
     plain_section(:words, word_choices(found, choices)),
     plain_section(:exempt, [choices.exempt.values().join(", ")]),
     plain_section(:groups, [groups.join(", ")]),
-    plain_section(:earlier, earlier.map(ruling => rule_of(ruling))),
+    plain_section(:earlier, earlier),
     plain_section(:open, open_questions(found, choices)),
   ].filter(section => not section.entries.is_empty())
 }

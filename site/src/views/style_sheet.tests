@@ -56,10 +56,11 @@ test "a convention carries over to the next story" {
   tab.type("Version B", "hamuy hina")
   go_to(tab, "Style sheet")
   expect tab.texts(css("h4")).last() == "Chosen before, with no pattern in this story"
-  expect tab.is_visible("We leave out «h» where others write it")
+  expect tab.has_text(css(".paper"), "We chose no letter rather than «h» for some earlier words")
   go_to(tab, "Texts")
   tab.type("Version B", "amuy ina")
   go_to(tab, "Style sheet")
+  expect tab.is_visible("We leave out «h» where others write it")
   expect tab.texts(css("dd")) == ["at the start of a word", "amuy (also hamuy), ina (also hina)"]
 }
 
