@@ -75,3 +75,13 @@ test "a choice that holds word by word lists all of its words once, but for exem
   words = list_conventions(found, choices)[0].only_in else panic("it's nine against eight")
   expect words.values() == ["Acaca", "macay", "tacay", "sacay", "lacay", "nacay"]
 }
+
+test "a word that keeps the other form is an exception, whatever it's paired with" {
+  (a, b, side, expected) = each(
+    ("hatun hina huasi", "jatun jina wasi", Side.b, "huasi"),
+    ("qucha quri mayu tuta qolata", "qocha qori mayu tuta qalata", Side.a, "qolata"),
+  )
+  found = compare(Both { a, b }, usual_groups)
+  choices = Choices { patterns: [Ruling { forms: found.patterns[0].forms, side }] }
+  expect list_conventions(found, choices)[0].exceptions.keys() == [expected]
+}
