@@ -1,7 +1,9 @@
 import ./comparison { compare }
 import ./letters { usual_groups }
 import ./review { loose_ends }
+import ./settling { shared_text }
 import ./sides { Both, Side }
+import ./tokens { split_tokens }
 
 table Word | one: Str  | other: Str {
   mother   | "mamap"   | "mamaq"
@@ -84,4 +86,40 @@ test "a word that keeps the other form is an exception, whatever it's paired wit
   found = compare(Both { a, b }, usual_groups)
   choices = Choices { patterns: [Ruling { forms: found.patterns[0].forms, side }] }
   expect list_conventions(found, choices)[0].exceptions.keys() == [expected]
+}
+
+table Odd  | a: Str     | b: Str {
+  alike    | "hallpa"   | "hallpa"
+  reversed | "jampi"    | "hampi"
+  crowded  | "huasipi"  | "wasipi"
+  third    | "jarawi"   | "xarawi"
+  added    | "ukucha"   | "hukucha"
+  alone    | "muhukuna" | ""
+  replaced | "lliklla"  | "ujuju"
+}
+
+// This reads the finished text afresh, as someone who's handed it with the sheet would.
+test "a rule's exceptions are just the words of the text that break it" (
+  drawn: Set<Odd>,
+  sides: (Side, Side, Side),
+) {
+  set_time_limit(120s)
+  found = compare(
+    Both {
+      a: "hatun hina hamuy hawa hucha hiru" + drawn.keys().map(it => " mayu {it.a}").join(""),
+      b: "jatun jina jamuy jawa jucha jiru" + drawn.keys().map(it => " mayu {it.b}").join(""),
+    },
+    usual_groups,
+  )
+  choices = Choices {
+    base: sides.0,
+    patterns: [Ruling { forms: Both { a: "h", b: "j" }, side: sides.1 }],
+    words: found.differences.map(it => Ruling { forms: it.forms, side: sides.2 }),
+  }
+
+  rule = list_conventions(found, choices)[0]
+  expect rule.only_in is none and rule.neighbors.is_empty()
+  breaking = split_tokens(shared_text(found, choices), usual_groups)
+    .filter(word => word.letters.any(letter => letter.key == rule.ruling.replaced()))
+  expect rule.exceptions.keys() == breaking.map(word => word.text)
 }
