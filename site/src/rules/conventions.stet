@@ -1,6 +1,8 @@
 // Gathers what the style sheet says about each decided pattern, in the shared text's own words.
 import ./choices { Choices, Ruling, side_chosen }
-import ./comparison { Comparison }
+import ./comparison { Comparison, Passage }
+import ./offers { Offer, offers_alone }
+import ./sides { Side }
 import ./letters { key_of }
 import ./patterns { Pattern }
 import ./settling { settle_story, source_of }
@@ -61,7 +63,7 @@ pub fn list_conventions(found: Comparison, choices: Choices) -> List<Convention>
   for index, passage in found.passages {
     invariant keeps_their_kinds(conventions, begun)
 
-    for offer in passage.offers.get(source_of(passage, choices)) {
+    for offer in bearings(passage, source_of(passage, choices), found.patterns) {
       invariant keeps_their_kinds(conventions, begun)
 
       at = conventions.find_where(it => it.ruling.forms == offer.ruling.forms) else continue
@@ -88,6 +90,19 @@ pub fn list_conventions(found: Comparison, choices: Choices) -> List<Convention>
   }
 
   conventions
+}
+
+// Returns an offer for each place where one version's words have a form of a pattern. Letters that
+// no pattern explains can hide a form, so a word that has some is read by itself as well.
+fn bearings(passage: Passage, side: Side, patterns: [Pattern]) -> List<Offer> {
+  offers = passage.offers.get(side)
+  if passage.kind != :word_difference or passage.columns.is_empty() { return offers }
+  hidden = offers_alone(passage.tokens.get(side), patterns).filter(alone => {
+    not offers.any(it => it.is_attested() and it.from < alone.to and alone.from < it.to)
+      and not offers.any(it => it.ruling == alone.ruling and it.from == alone.from)
+  })
+
+  offers + hidden
 }
 
 spec fn keeps_their_kinds(now: [Convention], begun: [Convention]) -> Bool {
