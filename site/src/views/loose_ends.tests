@@ -64,3 +64,8 @@ test "a number is offered no letter" {
   tab = open_with_choice("atun ina uk mayu. 1990", "hatun hina huk mayu.", "Version B: h")
   expect tab.texts(css(".loose-ends button")) == []
 }
+
+test "a word that has the chosen letter already isn't offered another" {
+  tab = open_with_choice("hatun hina huk. Hampiq", "atun ina uk.", "Version A: h")
+  expect tab.texts(css(".loose-ends button")) == []
+}
