@@ -123,3 +123,28 @@ test "a rule's exceptions are just the words of the text that break it" (
     .filter(word => word.letters.any(letter => letter.key == rule.ruling.replaced()))
   expect rule.exceptions.keys() == breaking.map(word => word.text)
 }
+
+type Root = ampi | ucha | iru | amu | uma | awa
+
+test "words that have the chosen letter are never held against choosing it" (
+  drawn: List<(Root, Side?)>,
+  is_at_end: Bool,
+  side: Side,
+  base: Side,
+) {
+  set_time_limit(120s)
+  var texts = Both<Text> { a: "atun ina uk", b: "atun ina uk" }
+  texts.get(side) = if is_at_end { "atunh inah ukh" } else { "hatun hina huk" }
+  for (root, lacking) in drawn {
+    word = if is_at_end { " {root.name}h" } else { " h{root.name}" }
+    for version in Side.all.filter(it => lacking != it) { texts.get(version).add(word) }
+  }
+
+  found = compare(texts, ["ch"])
+  pattern = found.patterns.first_where(it => it.forms.a + it.forms.b == "h") else panic("no «h»")
+  choices = Choices { base, patterns: [Ruling { forms: pattern.forms, side }] }
+  expect loose_ends(found, choices).all(end => not end.respelled.contains("hh"))
+  for it in pattern.counterexamples.filter(it => it.site.from == it.site.to) {
+    expect it.site.from != if is_at_end { found.words[it.word].columns.size } else { 0 }
+  }
+}
