@@ -143,7 +143,10 @@ test "words that have the chosen letter are never held against choosing it" (
   found = compare(texts, ["ch"])
   pattern = found.patterns.first_where(it => it.forms.a + it.forms.b == "h") else panic("no «h»")
   choices = Choices { base, patterns: [Ruling { forms: pattern.forms, side }] }
-  expect loose_ends(found, choices).all(end => not end.respelled.contains("hh"))
+  for end in loose_ends(found, choices) {
+    expect not end.respelled.replace("ch", "x").contains("hh")
+  }
+
   for it in pattern.counterexamples.filter(it => it.site.from == it.site.to) {
     expect it.site.from != if is_at_end { found.words[it.word].columns.size } else { 0 }
   }

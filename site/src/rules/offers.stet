@@ -3,7 +3,7 @@ import ./choices { Extension, Ruling }
 import ./columns { Column, key_row, spelling_of }
 import ./letters { Letter }
 import ./matching { has_spelling }
-import ./patterns { Pattern, is_near }
+import ./patterns { Pattern }
 import ./respelling { Exchange, without_overlaps }
 import ./sides { Both, Forms, Side }
 import ./sites { Site, bears_on, find_sites, letters_before, reads_its_letters }
@@ -92,7 +92,7 @@ pub fn find_occurrences(columns: [Column], patterns: [Pattern]) -> List<Occurren
       .map(site => Occurrence {
         forms: pattern.forms,
         site,
-        is_near: is_near(pattern.neighbors, columns, site),
+        is_near: pattern.is_near(columns, site),
       })
       .filter(it => it.is_near or it.site.found == it.forms)
   })

@@ -20,8 +20,10 @@ pub data Evidence { word: Int, site: Site, is_near: Bool }
 pub data Pattern {
   key forms: Forms,
   neighbors: List<Neighbor>,
-  examples: List<Evidence>,
-  counterexamples: List<Evidence>,
+  // Whether it adds a letter beside the same letter, as in "ta" and "taa".
+  doubles: Bool,
+  examples: List<Evidence> = [],
+  counterexamples: List<Evidence> = [],
 }
 
 // Whether choosing this side's form makes no rule, since both versions keep the other form in at
@@ -47,7 +49,7 @@ pub spec fn Pattern.lists_every_site(self, words: [AlignedWord]) -> Bool {
     (a, b) = (key_row(it.columns, :a), key_row(it.columns, :b))
     every site: Site {
       if site.is_in(a, b) and bears_on(@forms, a, b, site.from, site.to) {
-        match (has_neighbor(@neighbors, it.columns, site), site.found == @forms) {
+        match (@is_expected_at(it.columns, site), site.found == @forms) {
           (true, true) => @examples.has(Evidence { word, site, is_near: true })
           (true, false) => @counterexamples.has(Evidence { word, site, is_near: true })
           (false, true) => @counterexamples.has(Evidence { word, site, is_near: false })
@@ -95,6 +97,25 @@ spec fn is_predicted(
     and spells(letters.map(it => it.key.bytes), from, to, forms.get(side))
     and (neighbors.size == 0
       or any it in neighbors { it.stands_between(letters[..from], letters[to..]) })
+}
+
+spec fn Pattern.is_expected_at(self, columns: [Column], site: Site) -> Bool {
+  has_neighbor(@neighbors, columns, site)
+    and not (site.from == site.to and is_beside_added(@forms, columns, site) and not @doubles)
+}
+
+spec fn is_beside_added(forms: Forms, columns: [Column], site: Site) -> Bool {
+  opaque
+
+  (a, b) = (key_row(columns, :a), key_row(columns, :b))
+  any side: Side {
+    forms.get(side.other()).size == 0 and any run: Site {
+      run.is_in(a, b)
+        and bears_on(forms, a, b, run.from, run.to)
+        and (run.from == site.to or run.to == site.from)
+        and (run.found.a == forms.get(side) or run.found.b == forms.get(side))
+    }
+  }
 }
 
 spec fn has_neighbor(neighbors: [Neighbor], columns: [Column], site: Site) -> Bool {
@@ -201,10 +222,23 @@ fn predicted_sites(pattern: Pattern, columns: [Column], side: Side) -> List<Site
   sites
 }
 
-pub fn is_near(neighbors: [Neighbor], columns: [Column], site: Site) -> Bool {
-  claim result == has_neighbor(neighbors, columns, site)
+// The gap before the "h" of "hampiq" is no place to add one, whatever its neighbors.
+pub fn Pattern.is_near(self, columns: [Column], site: Site) -> Bool {
+  claim result == @is_expected_at(columns, site)
 
-  neighbors.is_empty() or neighbors_of(columns, site).any(neighbor => neighbors.has(neighbor))
+  (@neighbors.is_empty() or neighbors_of(columns, site).any(it => @neighbors.has(it)))
+    and (site.from < site.to or @doubles or not adjoins_added(@forms, columns, site))
+}
+
+// Whether the letters that one form has, and the other lacks, stand right beside the site.
+fn adjoins_added(forms: Forms, columns: [Column], site: Site) -> Bool {
+  claim result == is_beside_added(forms, columns, site)
+
+  if not forms.a.is_empty() and not forms.b.is_empty() { return false }
+  added = if forms.a.is_empty() { forms.b } else { forms.a }
+  find_sites(spelling_of(columns), forms).any(run => {
+    (run.from == site.to or run.to == site.from) and (run.found.a == added or run.found.b == added)
+  })
 }
 
 fn recurring(words: [AlignedWord]) -> List<Forms> {
@@ -254,39 +288,46 @@ fn study(forms: Forms, words: [AlignedWord], spellings: [List<Forms>]) -> Patter
   // "Add an h anywhere" isn't a convention that anyone could follow.
   if neighbors.is_empty() and (forms.a.is_empty() or forms.b.is_empty()) { return none }
 
-  weigh(forms, neighbors, sites.map(((word, site)) => Evidence {
+  doubles = sites.any(
+    ((word, site)) => site.found == forms and adjoins_added(forms, words[word].columns, site)
+  )
+  pattern = Pattern { forms, neighbors, doubles }
+  weigh(pattern, sites.map(((word, site)) => Evidence {
     word,
     site,
-    is_near: is_near(neighbors, words[word].columns, site),
+    is_near: pattern.is_near(words[word].columns, site),
   }))
 }
 
-fn weigh(forms: Forms, neighbors: [Neighbor], evidence: [Evidence]) -> Pattern {
+fn weigh(pattern: Pattern, evidence: [Evidence]) -> Pattern {
   // Wherever the pattern would mislead a teacher, it says so. That's where it predicts a
   // substitution that isn't there, and where there's one that it doesn't predict.
   claim every it in evidence {
-    if it.is_near and it.site.found != forms { result.counterexamples.has(it) }
+    if it.is_near and it.site.found != pattern.forms { result.counterexamples.has(it) }
   }
 
   claim every it in evidence {
-    if not it.is_near and it.site.found == forms { result.counterexamples.has(it) }
+    if not it.is_near and it.site.found == pattern.forms { result.counterexamples.has(it) }
   }
 
-  claim every it in result.examples { evidence.has(it) and it.is_near and it.site.found == forms }
+  claim every it in result.examples {
+    evidence.has(it) and it.is_near and it.site.found == pattern.forms
+  }
+
   claim every it in evidence {
-    if it.is_near and it.site.found == forms { result.examples.has(it) }
+    if it.is_near and it.site.found == pattern.forms { result.examples.has(it) }
   }
 
   claim every it in result.counterexamples {
-    evidence.has(it) and it.is_near != (it.site.found == forms)
+    evidence.has(it) and it.is_near != (it.site.found == pattern.forms)
   }
 
-  claim result.forms == forms and result.neighbors == neighbors
+  claim result.forms == pattern.forms and result.neighbors == pattern.neighbors
+  claim result.doubles == pattern.doubles
 
   Pattern {
-    forms,
-    neighbors,
-    examples: evidence.filter(it => it.is_near and it.site.found == forms),
-    counterexamples: evidence.filter(it => it.is_near != (it.site.found == forms)),
+    ..pattern,
+    examples: evidence.filter(it => it.is_near and it.site.found == pattern.forms),
+    counterexamples: evidence.filter(it => it.is_near != (it.site.found == pattern.forms)),
   }
 }

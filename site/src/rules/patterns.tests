@@ -56,6 +56,10 @@ test "an added letter is a pattern only if it has a place" {
   expect patterns_in("huk/uk mayah/maya").is_empty()
 }
 
+test "a single letter is a counterexample to doubling it" {
+  expect patterns_in("tata/tataa wawa/wawaa mama") == ["/a (after a) tata wawa mama mama"]
+}
+
 test "a letter inside a declared group is no counterexample" {
   expect patterns_in("huk/juk hatun/jatun chay phuyu") == ["h/j ()"]
 }
