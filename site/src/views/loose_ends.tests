@@ -69,3 +69,16 @@ test "a word that has the chosen letter already isn't offered another" {
   tab = open_with_choice("hatun hina huk. Hampiq", "atun ina uk.", "Version A: h")
   expect tab.texts(css(".loose-ends button")) == []
 }
+
+test "a word with «cc» is offered that pattern's form, and not the form for «c» twice" {
+  tab = open_with_choice(
+    "kay kan qala qata mayu.",
+    "cay can ccala ccata mayu. Ccatay",
+    "Version A: k",
+  )
+  go_to(tab, "Patterns")
+  tab.click("Version A: q")
+  go_to(tab, "Shared text")
+  tab.click("Start from Version B")
+  expect tab.texts(css(".loose-ends button")) == ["Ccatay → Qatay"]
+}
