@@ -237,7 +237,7 @@ fn unaligned_passage(pair: Pair, patterns: [Pattern]) -> Passage {
 
   forms = keys_of(pair)
   kind: Kind = if forms.a == forms.b { :same } else { :word_difference }
-  offers = pair.tokens.map(tokens => offers_alone(tokens, patterns))
+  offers = Both { a: offers_alone(pair.tokens.a, patterns, :a), b: offers_alone(pair.tokens.b, patterns, :b) }
   Passage { tokens: pair.tokens, forms, kind, columns: [], offers }
 }
 

@@ -97,8 +97,8 @@ pub fn list_conventions(found: Comparison, choices: Choices) -> List<Convention>
 fn bearings(passage: Passage, side: Side, patterns: [Pattern]) -> List<Offer> {
   offers = passage.offers.get(side)
   if passage.kind != :word_difference or passage.columns.is_empty() { return offers }
-  hidden = offers_alone(passage.tokens.get(side), patterns).filter(alone => {
-    not offers.any(it => it.is_attested() and it.from < alone.to and alone.from < it.to)
+  hidden = offers_alone(passage.tokens.get(side), patterns, side).filter(alone => {
+    not offers.any(it => it.is_attested() and it.overlaps(alone))
       and not offers.any(it => it.ruling == alone.ruling and it.from == alone.from)
   })
 

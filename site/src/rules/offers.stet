@@ -153,7 +153,7 @@ fn basis_of(occurrence: Occurrence, in_word: [Occurrence]) -> Basis {
 }
 
 // A word that has no partner is lined up with itself, so it's never one of a pattern's examples.
-pub fn offers_alone(tokens: [Token], patterns: [Pattern]) -> List<Offer> {
+pub fn offers_alone(tokens: [Token], patterns: [Pattern], version: Side) -> List<Offer> {
   claim every it in result {
     it.basis == :unpaired and tokens.get(it.token) is some(word) and it.fits(word.letters)
   }
@@ -163,9 +163,22 @@ pub fn offers_alone(tokens: [Token], patterns: [Pattern]) -> List<Offer> {
     if not has_spelling(token) { continue }
     columns: List<Column> = token.letters.map(letter => Column { a: [letter], b: [letter] })
     prove columns.flat_map(it => it.get(:a)) == token.letters
-    offers += offers_in(columns, find_occurrences(columns, patterns), :a)
+    in_word = offers_in(columns, find_occurrences(columns, patterns), :a)
+    offers += in_word
+      .filter(offer => not in_word.any(longer => offer.is_inside(longer, version)))
       .map(offer => Offer { ..offer, token: at, basis: :unpaired })
   }
 
   offers
 }
+
+// Whether this is for just a part of one of the version's own forms, such as one "c" of its "cc".
+fn Offer.is_inside(self, longer: Offer, version: Side) -> Bool {
+  longer.ruling.side != version
+    and @overlaps(longer)
+    and longer.from <= @from
+    and @to <= longer.to
+    and @to - @from < longer.to - longer.from
+}
+
+pub fn Offer.overlaps(self, other: Offer) -> Bool { @from < other.to and other.from < @to }
