@@ -154,8 +154,14 @@ fn cut_pieces(letters: [Letter], exchanges: [Exchange]) -> List<Piece> {
 fn in_capitals(text: Str) -> Text {
   claim is_recased(result, text)
 
+  chars = text.char_list()
   var cased = ""
-  for char in text.chars { cased.push_char(unicode.upper_char(char)) }
+  for done, char in chars {
+    invariant utf8_chars(cased) == chars[..done].map(it => Int(unicode.upper_char(it)))
+
+    cased.push_char(unicode.upper_char(char))
+  }
+
   cased
 }
 
