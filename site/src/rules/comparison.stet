@@ -103,6 +103,12 @@ pub fn compare(texts: Both<Text>, groups: [Text]) -> Comparison {
   // Each side of the passages is the text that was pasted, to the byte.
   claim every side: Side { result.pasted(side) == texts.get(side) }
 
+  // Its words and letters are read by the groups that were declared.
+  claim result.groups == groups
+  claim every side: Side {
+    result.passages.flat_map(it => it.tokens.get(side)) == split_tokens(texts.get(side), groups)
+  }
+
   // Two paired words differ only in spelling just if the patterns account for all that differs.
   claim every it in result.passages { it.is_of_its_kind(result.patterns) }
   claim links_only(result.same_words, result.passages)
@@ -237,7 +243,11 @@ fn unaligned_passage(pair: Pair, patterns: [Pattern]) -> Passage {
 
   forms = keys_of(pair)
   kind: Kind = if forms.a == forms.b { :same } else { :word_difference }
-  offers = Both { a: offers_alone(pair.tokens.a, patterns, :a), b: offers_alone(pair.tokens.b, patterns, :b) }
+  offers = Both {
+    a: offers_alone(pair.tokens.a, patterns, :a),
+    b: offers_alone(pair.tokens.b, patterns, :b),
+  }
+
   Passage { tokens: pair.tokens, forms, kind, columns: [], offers }
 }
 

@@ -57,6 +57,17 @@ pub fn settle_story(found: Comparison, choices: Choices) -> List<List<Settled>> 
     }
   }
 
+  // A chosen word is in the text, unless it would displace an exempt one.
+  claim every at, passage in found.passages {
+    other = choices.base.other()
+    if passage.kind == :word_difference {
+      takes_other = choices.words.has(Ruling { forms: passage.forms, side: other })
+        and every token in passage.tokens.get(choices.base) { not choices.is_exempt(token) }
+      result[at].map(it => it.token)
+        == passage.tokens.get(if takes_other { other } else { choices.base })
+    }
+  }
+
   // Each place is written as a chosen whole spelling says, or else as the chosen offers for it do.
   claim every at, passage in found.passages {
     every index, place in result[at] {
@@ -82,7 +93,7 @@ pub fn settle_story(found: Comparison, choices: Choices) -> List<List<Settled>> 
 }
 
 // Whether the place has the exchanges of the offers that it took and no others, each of which was
-// made for this token and approved.
+// made for this token and approved, and for this word if it has no example.
 spec fn follows_offers(
   place: Settled,
   at: Int,
@@ -98,6 +109,10 @@ spec fn follows_offers(
   }
     and every offer in place.applied + place.loose {
       offers.has(offer) and offer.token == at and choices.patterns.has(offer.ruling)
+    }
+    and every offer in place.applied {
+      offer.basis is :example | :beside_example
+        or choices.extensions.has(offer.extension(place.token))
     }
 }
 
@@ -146,6 +161,8 @@ fn settle(passage: Passage, choices: Choices, apostrophe: Str) -> List<Settled> 
     or (result.map(it => it.token) == other
       and (choices.words.has(Ruling { forms: passage.forms, side: choices.base.other() })
         or other.any(token => choices.is_exempt(token))))
+
+  claim result.map(it => it.token) == passage.tokens.get(source_of(passage, choices))
 
   // A word is respelled only if one of its patterns has been decided against the way it's written.
   claim every it in result {
