@@ -33,12 +33,14 @@ saving and Undo.
 **Nothing changes without a choice.**
 
 - *Proved:* With no choices, the shared text is the starting version as it was pasted, to the byte.
-  A word is replaced only by a word choice or an exemption. A decided pattern changes only letters
-  that spell the form that wasn't chosen, and writes the chosen form there. Unless it was carried
-  over to that word, it does so only where the other version has the chosen form. A word that a
-  press changes gets the letters of the spelling that was pressed. All of that is capitals aside.
+  A word is replaced only by a word choice or an exemption, and a chosen word is used unless it
+  would displace an exempt one. A decided pattern changes only letters that spell the form that
+  wasn't chosen, and writes the chosen form there. Unless it was carried over to that word, it does
+  so only where the other version has the chosen form. A word that a press changes gets the letters
+  of the spelling that was pressed. All of that is capitals aside.
 - *Only tested:* That a respelled word keeps its capitals, that each example is offered its change,
-  and which of two changes is made where they overlap.
+  and which of two changes is made where they overlap. That a choice which was carried over stays on
+  its letter when the groups or the starting version change.
 
 **Exempt words stay exactly as written.**
 
@@ -51,10 +53,11 @@ saving and Undo.
 
 **Declared groups are never split.**
 
-- *Proved:* No letter stops partway through a group that begins where it does. Words, columns and
-  respellings are cut only between letters.
-- *Only tested:* Recognizing a group in capitals or with another apostrophe, and joining its
-  characters into the letter.
+- *Proved:* The texts are read by the declared groups. No letter stops partway through a group that
+  begins where it does. Words, columns and respellings are cut only between letters. An apostrophe
+  that has a letter after it is never taken for a closing quotation mark.
+- *Only tested:* Cutting a group into characters, recognizing it in capitals or with another
+  apostrophe, and joining its characters into the letter. Which other apostrophes close a quotation.
 
 **Every pattern shows its counterexamples.**
 
@@ -62,18 +65,19 @@ saving and Undo.
   place where it occurs. Any run of its columns that has a version's form is a counterexample if it
   has the neighbors without the exchange, or the exchange without the neighbors. A form that has the
   neighbors but shares a column with other letters is inside a counterexample too, or else inside
-  the exchange of some pattern.
-- *Only tested:* That none is made up or listed twice, and drawing them. A card shows the count and
-  the first six, with a button for the rest.
+  the exchange of some pattern. The gap beside a letter that the pattern would add, as before the h
+  of *hampiq*, is left out, unless the pattern doubles that letter.
+- *Only tested:* Whether a pattern doubles a letter, that no counterexample is made up or listed
+  twice, and drawing them. A card shows the count and the first six, with a button for the rest.
 
 **A finished text spells no word two ways.**
 
 - *Proved:* Two paired words differ only in spelling just if every column that differs is in the
   exchange of some pattern. Spellings are one word just if such pairs link them. Everything counts
   as decided only if each pattern has a choice, each word difference has a choice or an exempt word,
-  and any two places that were pasted alike, or are such a pair, are spelled alike, exempt places
-  aside. And once the patterns and word differences are settled, nothing but a word with two
-  spellings keeps it from counting as decided.
+  and any two of the text's words that were pasted alike, or are such a pair, are spelled alike,
+  exempt places aside. And once the patterns and word differences are settled, nothing but a word
+  with two spellings keeps it from counting as decided.
 - *Only tested:* When a word is named, which spelling a press offers, and that pressing each
   finishes the text.
 
@@ -83,7 +87,8 @@ saving and Undo.
   contradict the choice, the entry has a list of words, and no neighbors or exceptions. Otherwise it
   has the pattern's neighbors. The Shared text step offers a contradicted choice only to a word
   whose partner has the chosen form.
-- *Only tested:* Which words are listed, the sheet's wording, and that other choices are offered.
+- *Only tested:* Which words and exceptions are listed, the sheet's wording, that an earlier story's
+  choice isn't given as a rule, and that other choices are offered.
 
 **Neither spelling is labeled wrong.**
 
@@ -91,7 +96,8 @@ saving and Undo.
 - *Only tested:* No phrase in English or Spanish has a word from a list of those that judge, such as
   "correct" or «mal». Nor does any step, on three stories with either side chosen, and nothing there
   is struck out or spell-checked. Swapping the versions of a generated story mirrors its patterns
-  and gives the same text. A fully decided story has the same words from either start.
+  and gives the same text. A fully decided story has the same words from either start, once the
+  Shared text step's offers are taken. Until then *tumita* beside *tomita* follows the start.
 
 ## One word, one spelling
 
@@ -99,8 +105,8 @@ saving and Undo.
   spellings anywhere as differing only in spelling. Capitals and the shape of an apostrophe don't
   count, and exempt places are left out.
 - **A word with another suffix is another word,** so *qocha* beside *quchapi* goes unnoticed.
-- So is one whose last letter makes a group with a closing single quote. Groups are never split, so
-  *‘atuq’* ends in `q'`, and goes unnoticed beside *atoq*. An exemption does cover both.
+- **The two sides of a word difference are different words,** even if only some letters differ. If A
+  has *qullqi* twice, and B has *qolqe* for one of them, choosing *qolqe* leaves both in the text.
 - Pairings chain, so what counts as one word doesn't depend on the starting version. If B has
   *sonqo* and *sonqu* where A has *sunqu*, those are one word. But so are *kata* and *qata*, if B has
   *cata* for both. Exempt one to keep them apart.
@@ -125,6 +131,8 @@ included, and are made afresh for each story.
 - The Shared text step doesn't offer it to a word that has no partner, except as a whole spelling.
 - The style sheet gives no neighbors or exceptions for it. It lists each of its words once, with
   those that it was carried over to, and without exempt ones.
+- In a later story that lacks the pattern, the sheet says that any such choice, or any rule, was
+  made for earlier words, and sets no rule there.
 
 **An offer is still a guess,** even from a choice that passes the test. Read it before you press it.
 
@@ -132,25 +140,35 @@ included, and are made afresh for each story.
 
 - A pattern is an exchange of up to two letters a side, in at least two different words. Anything
   else is a word difference, including a word that one version writes as two.
+- A word that begins with a digit is a number. It's no evidence, and no pattern respells it.
 - Neighbors describe this story, and aren't phonology. A short story can suggest a coincidence.
 - A counterexample has the neighbors without the exchange, or the exchange without the neighbors.
   Only words that are paired across the versions count as evidence. *huasi* beside *wasi* counts
   against «h» or «j», unless «hu» or «w» is a pattern of its own. A place inside such a column isn't
-  respelled or listed on the style sheet, and isn't counted as lacking a letter.
+  respelled, and isn't counted as lacking a letter. The style sheet has its word as an exception.
 - A chosen form changes its examples, and the same exchange elsewhere in a word that has an example
   of any pattern, so that *sunqu* becomes *sonqo* and not *sunqo*. Every other word takes a press
-  of its own.
+  of its own. One with no partner is offered nothing for a part of a form of its own version, such
+  as one c of «cc».
 - The text starts from version A, unless B is chosen, and has that version's punctuation. Words
   that are taken from the other version bring their own capitals, and words that are added or
   dropped bring that version's punctuation.
 - If the versions only spell a word differently, the text gets the spelling that's exempt. If both
   are, it gets the starting version's. A stretch of words that has an exempt one can't be replaced.
 - Groups are read from the left, longest first. With `ch` and `hu` declared, *chu* is `ch` and `u`.
-  The groups of Southern Quechua are declared at first.
+  The groups of Southern Quechua are declared at first. Declaring one drops any "Use … here too" for
+  a letter inside it.
+- The mark that closes *‘atuq’* is punctuation, and no part of `q'`. A group that stands alone, or
+  with no quotation open, keeps its apostrophe. So does *‘atuq’ta*.
+- An exemption doesn't find a name that's broken over two lines, or *Qusqu1* with a footnote's plain
+  digit. `Qusqu-` covers the second.
 - Choices carry over to the next story, wherever A and B have the same two forms again, even if the
   neighbors are different there. So keep each convention on the same side.
-- Capitals, the shape of an apostrophe and a word processor's unseen soft hyphens aren't differences.
-  A word of over 80 letters isn't aligned.
+- Capitals, the shape of an apostrophe and unseen characters, such as soft hyphens and zero-width
+  spaces, aren't differences. A word of over 80 letters isn't aligned.
+- Undo takes back a burst of typing at once. Entering a field, cutting and typing over a selection
+  each begin a new one. A reload or a change of language forgets Undo, so "Start over" and "Next
+  story" ask first.
 
 Comparing 500 words took 0.3 seconds in Chromium, and 5,000 took 2. **No Quechua speaker has
 reviewed the sample stories, and no native speaker has reviewed the Spanish.**
