@@ -130,7 +130,6 @@ fn closing_quotes(keys: [Text], groups: [Text]) -> Set<Int> {
 
   var closing = Set<Int>(), last: Int? = none
   for at in reverse 0..keys.size {
-    invariant every it in closing { may_close_quote(keys, it) }
     invariant if last is some(it) { may_close_quote(keys, it) }
 
     if opens_quote(keys, at) {

@@ -158,6 +158,7 @@ fn end_of_form(columns: [Forms], from: Size, side: Side, form: Str) -> Size? {
         form.bytes.starts_with(row[from..at].flat_map(cell => cell) + row[at])
       }
     } by {
+      // A longer run that spells the form has to begin with what's been read so far.
       passes_through(row, from, at + 1, to, form)
     }
 

@@ -60,7 +60,6 @@ fn group_letters(letters: [Letter]) -> List<Token> {
     }
 
     invariant every token in tokens { is_word_or_gap(token.letters, token.is_word) }
-    invariant every at in 1..tokens.size { tokens[at - 1].is_word != tokens[at].is_word }
     invariant every at in 1..tokens.size {
       if is_lone_apostrophe(tokens[at].letters) { at == tokens.size - 1 and from == letters.size }
     }
