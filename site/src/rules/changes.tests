@@ -1,0 +1,22 @@
+import ./choices { Ruling }
+import ./comparison { compare }
+import ./letters { usual_groups }
+import ./review { loose_ends }
+import ./sides { Both }
+
+// Here k is «c» before a, and «g» after n. Every offer is taken for a word that only A has.
+fn change_to(word: Str) -> Change? {
+  found = compare(
+    Both { a: "kay kasa ukat tanki sunku mayu. {word}", b: "cay casa ucat tangi sungu mayu." },
+    usual_groups,
+  )
+  var choices = Choices { patterns: found.patterns.map(it => Ruling { forms: it.forms, side: :b }) }
+  choices.extensions = loose_ends(found, choices).flat_map(end => end.extensions)
+  list_changes(found, choices).first_where(change => change.was == word)
+}
+
+test "of two patterns that ask for one letter, only the one that changed it is listed" {
+  change = change_to("wanka") else panic("it has both patterns' neighbors")
+  expect change.now == "wanca"
+  expect change.causes.keys() == [Cause.pattern(Both { a: "k", b: "c" })]
+}
