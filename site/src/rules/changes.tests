@@ -20,3 +20,16 @@ test "of two patterns that ask for one letter, only the one that changed it is l
   expect change.now == "wanca"
   expect change.causes.keys() == [Cause.pattern(Both { a: "k", b: "c" })]
 }
+
+type Syllable = ka | ki | an | ta
+
+test "a word's listed causes are just the patterns whose forms it has gained" (
+  drawn: (Syllable, Syllable, Syllable, Syllable),
+) {
+  set_time_limit(120s)
+  change = change_to("{drawn.0.name}{drawn.1.name}{drawn.2.name}{drawn.3.name}ka")
+    else panic("its last k is offered a «c»")
+  for form in ["c", "g"] {
+    expect change.causes.has(:pattern(Both { a: "k", b: form })) == change.now.contains(form)
+  }
+}
