@@ -23,7 +23,7 @@ pub fn list_changes(found: Comparison, choices: Choices) -> List<Change> {
       change.causes.add(if passage.kind == :word_difference { :word_choice } else { :exemption })
     }
 
-    for offer in settled.flat_map(it => it.applied) {
+    for offer in settled.flat_map(it => it.applied.filter(offer => it.follows(offer))) {
       change.causes.add(:pattern(offer.ruling.forms))
     }
 

@@ -22,7 +22,7 @@ pub data Settled {
 
 // Whether the text has an offer's new form, by whichever choice.
 pub fn Settled.follows(self, offer: Offer) -> Bool {
-  if @unified is some(exchanges) { exchanges.has(offer.exchange()) } else { @applied.has(offer) }
+  (@unified else exchanges_for(@applied)).has(offer.exchange())
 }
 
 // Returns the version whose words the shared text has in this passage.
