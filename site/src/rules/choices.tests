@@ -121,3 +121,16 @@ test "an exempt word stays as written with a prime for its apostrophe" {
   choose(edit choices.patterns, Both { a: "u", b: "o" }, :b)
   expect shared_text(found, choices) == "qocha qori Q′umir"
 }
+
+test "an exempt name stays as written with a footnote's digit, but not with a suffix" {
+  found = compare(
+    Both {
+      a: "Qusqu1 qucha quri mayu tuta. Qusqupi tiyan.",
+      b: "Qosqo1 qocha qori mayu tuta. Qosqopi tiyan.",
+    },
+    usual_groups,
+  )
+  var choices = exempting("Qusqu")
+  choose(edit choices.patterns, Both { a: "u", b: "o" }, :b)
+  expect shared_text(found, choices) == "Qusqu1 qocha qori mayu tuta. Qosqopi tiyan."
+}
