@@ -76,10 +76,12 @@ pub fn covers(entry: Str, key: Str) -> Bool {
 }
 
 spec fn is_entry_for(entry: [u8], key: [u8]) -> Bool {
-  entry == key
-    or entry + "'" == key
-    or entry == key + "'"
-    or any stem in 0..=key.size { entry == key[..stem] + "-" }
+  any end in 0..=key.size {
+    word = key[..end]
+    entry == word + "-"
+      or ((entry == word or entry + "'" == word or entry == word + "'")
+        and every byte in key[end..] { '0' <= byte <= '9' })
+  }
 }
 
 pub fn Choices.is_exempt(self, token: Token) -> Bool {

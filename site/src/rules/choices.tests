@@ -134,3 +134,11 @@ test "an exempt name stays as written with a footnote's digit, but not with a su
   choose(edit choices.patterns, Both { a: "u", b: "o" }, :b)
   expect shared_text(found, choices) == "Qusqu1 qocha qori mayu tuta. Qosqopi tiyan."
 }
+
+test "any footnote's number leaves a word exempt, and a letter beside it makes another word" (
+  number: u32,
+) {
+  (entry, word) = each(("Qusqu", "QUSQU"), ("Atuq", "Atuq’"), ("Atuq'", "Atuq"), ("R2", "R2"))
+  text = "{word}{number} {word}{number}pi {word}pi{number} {number}{word} {word[..1]}{number}x"
+  expect exempt_in(text, exempting(entry)) == "{word}{number}"
+}
