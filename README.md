@@ -45,9 +45,10 @@ saving and Undo.
 **Exempt words stay exactly as written.**
 
 - *Proved:* A word is a whole run of letters and digits, with single apostrophes between them. It's
-  exempt just if an entry is that word, give or take a last apostrophe, or is its beginning and a
-  hyphen. Adding an entry loses no other, and unticking a word removes just those that cover it. An
-  exempt word is never respelled, and one in the starting version is never replaced or dropped.
+  exempt just if it's an entry's word, give or take a last apostrophe, with nothing after that but
+  the digits 0 to 9, as in *Qusqu1*, or if an entry is its beginning and a hyphen. Adding an entry
+  loses no other, and unticking a word removes just those that cover it. An exempt word is never
+  respelled, and one in the starting version is never replaced or dropped.
 - *Only tested:* Turning what's typed or ticked into entries, and that no added or dropped word runs
   into an exempt one.
 
@@ -160,8 +161,7 @@ included, and are made afresh for each story.
   a letter inside it.
 - The mark that closes *‘atuq’* is punctuation, and no part of `q'`. A group that stands alone, or
   with no quotation open, keeps its apostrophe. So does *‘atuq’ta*.
-- An exemption doesn't find a name that's broken over two lines, or *Qusqu1* with a footnote's plain
-  digit. `Qusqu-` covers the second.
+- An exemption doesn't find a name that's broken over two lines.
 - Choices carry over to the next story, wherever A and B have the same two forms again, even if the
   neighbors are different there. So keep each convention on the same side.
 - Capitals, the shape of an apostrophe and unseen characters, such as soft hyphens and zero-width

@@ -65,14 +65,18 @@ pub fn choose(edit rulings: List<Ruling>, forms: Forms, side: Side?) {
 
 // Quechua adds suffixes to names, so an entry that ends in a hyphen covers every word that begins
 // with it. "Qosqo-" covers "Qosqo" and "Qosqopi". A last apostrophe doesn't count, since the group
-// q' takes a closing quotation mark if the opening one isn't found.
+// q' takes a closing quotation mark if the opening one isn't found. Nor does a footnote's number.
 pub fn covers(entry: Str, key: Str) -> Bool {
   claim result == is_entry_for(entry, key)
 
-  entry == key
-    or key.strip_suffix("'") == entry
-    or entry.strip_suffix("'") == key
+  is_word_and_digits(entry, key)
+    or (key.strip_prefix(entry) is some(rest) and is_word_and_digits("'", rest))
+    or (entry.strip_suffix("'") is some(word) and is_word_and_digits(word, key))
     or (entry.strip_suffix("-") is some(stem) and key.starts_with(stem))
+}
+
+fn is_word_and_digits(word: [u8], key: [u8]) -> Bool {
+  key.strip_prefix(word) is some(rest) and rest.all(byte => byte.is_digit())
 }
 
 spec fn is_entry_for(entry: [u8], key: [u8]) -> Bool {
