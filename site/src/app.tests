@@ -115,3 +115,29 @@ test "a word with two spellings, and a choice that holds word by word, are in Sp
   helpers.go_to(tab, "Hoja de estilo")
   expect tab.is_visible("Vale solo en estas palabras")
 }
+
+fn open_with_saved(text: Str) -> BrowserTab {
+  tab = open_tab("/")
+  tab.store(:local, "work", text)
+  tab.reload()
+  tab
+}
+
+test "saved work that can't be read is kept until a fresh start is confirmed" {
+  tab = open_with_saved("garbled")
+  tab.type("Version A", "qucha")
+  expect tab.stored(:local, "work") == "garbled" and tab.value("Version A") == "qucha"
+  expect tab.has_text(css(".unreadable"), "can’t be read")
+  expect tab.has_text(css(".unreadable"), "isn’t saving")
+  expect not tab.screen().contains("is saved in this browser")
+  tab.click("Start afresh")
+  tab.click("Cancel")
+  expect tab.stored(:local, "work") == "garbled"
+
+  tab.click("Start afresh")
+  tab.click("Replace it")
+  expect tab.count(css(".unreadable")) == 0 and tab.screen().contains("is saved in this browser")
+  tab.type("Version B", "qocha")
+  tab.reload()
+  expect tab.value("Version A") == "qucha" and tab.value("Version B") == "qocha"
+}
