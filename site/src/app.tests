@@ -141,3 +141,48 @@ test "saved work that can't be read is kept until a fresh start is confirmed" {
   tab.reload()
   expect tab.value("Version A") == "qucha" and tab.value("Version B") == "qocha"
 }
+
+test "whatever is wrong with the saved work, the whole page can be used and leaves it alone" {
+  set_time_limit(120s)
+  damaged = each(
+    "",
+    "null",
+    `{"texts":{"a":"Qucha patapi","b":"Qoc`,
+    `{"texts":["Qucha","Qocha"]}`,
+    `{"texts":{"a":"Qucha","b":"Qocha"},"choices":{"base":"c"}}`,
+  )
+  tab = open_with_saved(damaged)
+  always(
+    () => tab.stored(:local, "work") == damaged,
+    () => {
+      tab.click("Three or five vowels")
+      helpers.go_to(tab, "Texts")
+      tab.click("Start over")
+      tab.click("Erase")
+      tab.type("Version A", helpers.story_a)
+      tab.type("Version B", helpers.story_b)
+      helpers.go_to(tab, "Patterns")
+      for button in ["Version B: o", "Undo", "Redo"] { tab.click(button) }
+      expect copied_text(tab).starts_with("Qosqopi qocha, qori,")
+      for name in step_names {
+        helpers.go_to(tab, name)
+        expect tab.has_text(css(".unreadable"), "isn’t saving")
+      }
+
+      tab.reload()
+      expect tab.value("Version A") == "" and tab.count(css(".unreadable")) == 1
+    },
+  )
+}
+
+test "work that another tab damages is left alone, and one fresh start serves both tabs" {
+  (first, second) = (open_tab("/"), open_tab("/"))
+  first.type("Version A", "qucha")
+  first.store(:local, "work", "garbled")
+  first.type("Version A", "quri")
+  second.type("Version B", "qori")
+  expect first.stored(:local, "work") == "garbled"
+  first.click("Start afresh")
+  first.click("Replace it")
+  expect second.count(css(".unreadable")) == 0 and second.value("Version A") == "quri"
+}
