@@ -168,7 +168,10 @@ included, and are made afresh for each story.
   spaces, aren't differences. A word of over 80 letters isn't aligned.
 - Undo takes back a burst of typing at once. Entering a field, cutting and typing over a selection
   each begin a new one. A reload or a change of language forgets Undo, so "Start over" and "Next
-  story" ask first.
+  story" ask first. Opening a file doesn't, and can be undone.
+- Saved work that can't be read is left untouched, even by "Start over", until "Start afresh" is
+  confirmed. Meanwhile the page works, and says on every step that it isn't saving. Confirming saves
+  what's on the page, and any other tab then shows that in place of its own unsaved work.
 
 Comparing 500 words took 0.3 seconds in Chromium, and 5,000 took 2. **No Quechua speaker has
 reviewed the sample stories, and no native speaker has reviewed the Spanish.**

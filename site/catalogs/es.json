@@ -109,6 +109,10 @@
   "site/src/views/texts.Say.erase_question: Erase the texts, the letter groups that you added and every choice?": "¿Borrar los textos, los grupos de letras que agregaron y todas las decisiones?",
   "site/src/views/texts.Say.erase_texts_question: Erase both versions of this story? Your choices and letter groups are kept.": "¿Borrar las dos versiones de este cuento? Se conservan sus decisiones y los grupos de letras.",
   "site/src/views/texts.Say.erase: Erase": "Borrar",
+  "site/src/views/unreadable.Say.notice: The work saved in this browser can’t be read, and has been left untouched. You can use the page, but it isn’t saving: a reload or a change of language loses what you do.": "No se puede leer el trabajo guardado en este navegador, y se ha dejado tal como está. Pueden usar la página, pero no está guardando: al recargar o cambiar de idioma se pierde lo que hagan.",
+  "site/src/views/unreadable.Say.start_afresh: Start afresh": "Empezar desde cero",
+  "site/src/views/unreadable.Say.question: Replace the work that can’t be read with what’s on the page now?": "¿Reemplazar el trabajo que no se puede leer por lo que hay ahora en la página?",
+  "site/src/views/unreadable.Say.accept: Replace it": "Reemplazarlo",
   "site/src/views/word_cards.Say.heading: Talk over the words that really differ": "Conversen sobre las palabras que de verdad cambian",
   "site/src/views/word_cards.Say.times: {count, plural, one {once} other {# times}}": "{count, plural, one {una vez} other {# veces}}",
   "site/src/views/word_cards.Say.lead: No pattern accounts for these. The word that you choose still follows the patterns that it’s an example of.": "Ningún patrón explica estas diferencias. La palabra que elijan sigue igualmente los patrones de los que es ejemplo.",

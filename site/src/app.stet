@@ -11,6 +11,7 @@ import ./views/shared_text { SharedTextStep }
 import ./views/side_by_side { SideBySideStep }
 import ./views/style_sheet { StyleSheetStep }
 import ./views/texts { TextsStep }
+import ./views/unreadable { UnreadableNotice }
 import ./views/word_cards { WordsStep }
 import ./workspace
 
@@ -66,6 +67,7 @@ view Page() {
       </div>
     </header>
     <main>
+      <UnreadableNotice/>
       <tabs.Tabs
         id="steps"
         class="steps"

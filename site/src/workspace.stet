@@ -26,25 +26,34 @@ var history = undo.History<Work>.new(max_steps: 200)
 // The text that was last typed in. A burst of typing is undone as one step.
 var typing_in: Side? = none
 
-live saved = storage.slot("work", Work {}, on.outside_change: forget_history())
+live saved = storage.slot("work", Work {}, on.outside_change: follow_other_tab())
 
-pub live texts = @saved.value.texts
-pub live groups = @saved.value.groups
-pub live chosen = @saved.value.choices
+// Saved work that can't be read is left as it is, and the work goes on here meanwhile.
+var unsaved = Work {}
+pub live is_unreadable = @saved.is_unreadable
+live current = if @is_unreadable { @unsaved } else { @saved.value }
+
+pub live texts = @current.texts
+pub live groups = @current.groups
+pub live chosen = @current.choices
 pub live found = compare(@texts, @groups)
 pub live has_both_texts = not @texts.a.is_blank() and not @texts.b.is_blank()
-pub live is_fresh = @saved.value == Work {}
+pub live is_fresh = @current == Work {}
 pub live can_undo = @history.can_undo()
 pub live can_redo = @history.can_redo()
 
 // Cutting or typing over a selection begins a new burst, so that Undo can bring it back.
 pub fn type_text(side: Side, text: Str) {
   if @typing_in != side or count_removed(@texts.get(side), text) > 1 {
-    @history.record(@saved.value)
+    @history.record(@current)
   }
 
   @typing_in = side
-  @saved.change(work => work.texts.get(side) = text)
+  if @is_unreadable {
+    @unsaved.texts.get(side) = text
+  } else {
+    @saved.change(work => work.texts.get(side) = text)
+  }
 }
 
 pub fn begin_typing() { @typing_in = none }
@@ -100,29 +109,36 @@ pub fn set_exempt_list(entries: [Text]) {
 
 pub fn start_over() { change(work => work = Work {}) }
 
+// Saves what's on the page in place of the work that can't be read.
+pub fn start_afresh() {
+  // Another tab may have saved since the question was asked.
+  if @is_unreadable { @saved.set(replace(edit @unsaved, Work {})) }
+}
+
 pub fn undo_step() {
-  var work = copy @saved.value
+  var work = copy @current
   if @history.undo(edit work) { save(work) }
 }
 
 pub fn redo_step() {
-  var work = copy @saved.value
+  var work = copy @current
   if @history.redo(edit work) { save(work) }
 }
 
 fn change(make_change: fn(edit Work)) {
-  var work = copy @saved.value
+  var work = copy @current
   @history.change(edit work, make_change)
   save(work)
 }
 
 fn save(work: Work) {
   @typing_in = none
-  @saved.set(work)
+  if @is_unreadable { @unsaved = work } else { @saved.set(work) }
 }
 
-// Otherwise Undo would erase what another tab has saved.
-fn forget_history() {
+// Undo is forgotten, or it would erase what the other tab has saved.
+fn follow_other_tab() {
+  if not @is_unreadable { @unsaved = Work {} }
   @typing_in = none
   @history.clear()
 }

@@ -70,7 +70,7 @@ pub view TextsStep(on.sample) {
       <button class="ghost" disabled={workspace.is_fresh} on.click={ask_to_start_over()}>
         {say(:start_over)}
       </button>
-      <small class="muted end">{say(:privacy)}</small>
+      if not workspace.is_unreadable { <small class="muted end">{say(:privacy)}</small> }
     </div>
   </div>
 }
