@@ -48,3 +48,15 @@ test "a word difference that an exemption holds is no longer open" {
   tab.click("Start from Version B")
   expect tab.is_visible("Still open: 1 pattern and 2 word differences.")
 }
+
+test "a choice that leaves one word spelled two ways isn't all decided" {
+  tab = open_step(
+    "Word differences",
+    a: "Paypa qullqi kan. Qullqi wasipi tiyan.",
+    b: "Paypa qolqe kan. Qullqi wasipi tiyan.",
+  )
+  tab.click("Version B: qolqe")
+  expect copied_text(tab) == "Paypa qolqe kan. Qullqi wasipi tiyan."
+  expect tab.texts(css("p.status"))
+    == ["Still open: 0 patterns, 0 word differences and the spelling of 1 word."]
+}
