@@ -1,6 +1,6 @@
 // Tells the teachers what their choices have done, and what's left to decide.
 import ./choices { Choices, Extension, Ruling, side_chosen }
-import ./comparison { Comparison, Passage }
+import ./comparison { Comparison, Passage, WordDifference }
 import ./letters { key_of }
 import ./offers { Offer, exchanges_for }
 import ./patterns { Evidence, Pattern }
@@ -43,6 +43,28 @@ spec fn is_settled(passage: Passage, choices: Choices) -> Bool {
     or any token in passage.tokens.get(choices.base) { choices.is_exempt(token) }
 }
 
+spec fn has_both_words(
+  difference: WordDifference,
+  places: [Settled],
+  found: Comparison,
+  choices: Choices,
+) -> Bool {
+  found.passages[difference.passages[0]].columns.size > 0 and any one in places {
+    any other in places {
+      has_word(one, difference.forms.a, found, choices)
+        and has_word(other, difference.forms.b, found, choices)
+        and key_of(one.text) != key_of(other.text)
+    }
+  }
+}
+
+// Whether the place was pasted as that word, or has come to be spelled like it.
+spec fn has_word(place: Settled, key: Text, found: Comparison, choices: Choices) -> Bool {
+  place.token.is_word
+    and not choices.is_exempt(place.token)
+    and (found.word_of(place.token.key) == found.word_of(key) or key_of(place.text) == key)
+}
+
 pub fn is_all_decided(found: Comparison, choices: Choices) -> Bool {
   // A finished text spells no word in two ways, exempt places aside.
   spec places = settle_story(found, choices).flat_map(settled => settled)
@@ -54,6 +76,11 @@ pub fn is_all_decided(found: Comparison, choices: Choices) -> Bool {
           or choices.is_exempt(other.token)
       }
     }
+  }
+
+  // Nor does it have both words of a difference in a few letters, spelled differently.
+  claim every difference in found.differences {
+    not (result and has_both_words(difference, places, found, choices))
   }
 
   // It's finished only once each pattern and word difference has been settled.

@@ -99,6 +99,34 @@ test "however the writers slip, one press for each named word finishes the text"
   }
 }
 
+// Reads the finished text afresh, as someone who's handed it would.
+fn words_shown(found: Comparison, choices: Choices) -> List<Text> {
+  tokens.split_tokens(settling.shared_text(found, choices), usual_groups)
+    .filter(it => it.is_word)
+    .map(it => it.key)
+}
+
+test "however the writers slip, a finished text doesn't show both words of a small difference" (
+  slips: List<Slip>,
+  base: Side,
+  picks: u16,
+  takes_offers: Bool,
+) {
+  set_time_limit(120s)
+  found = story_with(slips)
+  var choices = decide_all(found, base, picks)
+  if takes_offers {
+    choices.extensions = loose_ends(found, choices).flat_map(it => it.extensions)
+  }
+
+  choices.spellings = open_spellings(found, choices)
+    .map((word, it) => WholeSpelling { word, spelling: it.preferred(choices, usual_groups) })
+  shown = words_shown(found, choices)
+  for it in found.differences.filter(it => not found.passages[it.passages[0]].columns.is_empty()) {
+    expect not (is_all_decided(found, choices) and shown.has(it.forms.a) and shown.has(it.forms.b))
+  }
+}
+
 test "a word in single quotes is the same word, though it ends in the q of q'" {
   found = compare(
     Both {
