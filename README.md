@@ -106,8 +106,7 @@ saving and Undo.
   spellings anywhere as differing only in spelling. Capitals and the shape of an apostrophe don't
   count, and exempt places are left out.
 - **A word with another suffix is another word,** so *qocha* beside *quchapi* goes unnoticed.
-- **The two sides of a word difference are different words,** even if only some letters differ. If A
-  has *qullqi* twice, and B has *qolqe* for one of them, choosing *qolqe* leaves both in the text.
+- The two sides of a word difference are different words, unless the teachers say otherwise (below).
 - Pairings chain, so what counts as one word doesn't depend on the starting version. If B has
   *sonqo* and *sonqu* where A has *sunqu*, those are one word. But so are *kata* and *qata*, if B has
   *cata* for both. Exempt one to keep them apart.
@@ -120,6 +119,18 @@ saving and Undo.
   Each keeps its capitals. The press is saved, can be undone, and shows in the list of changes.
 - A press holds for as long as its spelling is the one that would be offered. If a later choice, an
   exemption or an edit changes that, the word is as it would be without the press.
+
+## One word, or two
+
+The page can't tell *qullqi* and *qolqe*, which are one word, from *kata* and *qata*, which are two.
+
+- The Shared text step asks when a difference under "Letters that no pattern explains" is settled,
+  and the text still has both of its words, spelled differently, exempt places aside. A word that
+  has been respelled into one of them counts as that one. It waits until their patterns are decided,
+  and never asks about "Different wording".
+- Until it's answered, the text isn't decided. "They are different words" changes no text.
+- An answer is saved, can be undone, and holds while the choice at that difference stands. Changing
+  that choice drops it, so choosing the first word again asks again.
 
 ## A rule, or word by word
 

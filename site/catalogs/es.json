@@ -87,6 +87,9 @@
   "site/src/views/split_words.Say.heading: {count, plural, one {# word is spelled in more than one way} other {# words are spelled in more than one way}}": "{count, plural, one {# palabra está escrita de más de una manera} other {# palabras están escritas de más de una manera}}",
   "site/src/views/split_words.Say.lead: One press gives a word the same spelling at every place, and each keeps its capitals. If they’re really different words, exempt one.": "Al presionar, la palabra se escribe igual en todos los lugares, y cada uno conserva sus mayúsculas. Si en realidad son palabras distintas, marquen una como exenta.",
   "site/src/views/split_words.Say.throughout: Use {spelling} throughout": "Usar {spelling} en todo el texto",
+  "site/src/views/split_words.Say.question: One word, or two?": "¿Una palabra o dos?",
+  "site/src/views/split_words.Say.question_lead: The versions differ by these words at one place, and the text still has both.": "Las versiones difieren por estas palabras en un lugar, y el texto todavía tiene las dos.",
+  "site/src/views/split_words.Say.different: They are different words": "Son palabras distintas",
   "site/src/views/style_sheet.Say.title: Our style sheet": "Nuestra hoja de estilo",
   "site/src/views/style_sheet.Say.heading: What you’ve agreed": "Lo que han acordado",
   "site/src/views/style_sheet.Say.lead: Hand this out with the story. Its examples come from your own text.": "Repartan esta hoja junto con el cuento. Los ejemplos vienen de su propio texto.",

@@ -2,7 +2,7 @@
 import json { Json }
 import storage
 import extra/undo
-import ./rules/choices { Choices, Extension, WholeSpelling, choose }
+import ./rules/choices { Answer, Choices, Extension, WholeSpelling, choose }
 import ./rules/comparison { compare }
 import ./rules/letters { usual_groups }
 import ./rules/sides { Both, Forms, Side }
@@ -78,7 +78,7 @@ pub fn choose_pattern(forms: Forms, side: Side?) {
 }
 
 pub fn choose_word(forms: Forms, side: Side?) {
-  change(work => choose(edit work.choices.words, forms, side))
+  change(work => work.choices.choose_word(forms, side))
 }
 
 pub fn set_extended(extensions: [Extension], is_extended: Bool) {
@@ -91,6 +91,8 @@ pub fn set_extended(extensions: [Extension], is_extended: Bool) {
 pub fn choose_spelling(spelling: WholeSpelling) {
   change(work => work.choices.spellings.push(spelling))
 }
+
+pub fn answer(given: Answer) { change(work => work.choices.answers.push(given)) }
 
 pub fn set_exempt(word: Token, is_exempt: Bool) {
   change(work => if is_exempt {

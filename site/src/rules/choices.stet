@@ -32,6 +32,10 @@ fn letter_starts(word: Str, groups: [Text]) -> List<Int> {
 pub data WholeSpelling { word: Text, spelling: Text }
 pub WholeSpelling is Json
 
+// Says whether the two words of a difference are one word. It holds while `choice` stands.
+pub data Answer { choice: Ruling, is_one_word: Bool }
+pub Answer is Json
+
 pub data Choices {
   // The version that the text starts from, and takes its punctuation from.
   base: Side = :a,
@@ -39,6 +43,8 @@ pub data Choices {
   words: List<Ruling> = [],
   extensions: List<Extension> = [],
   spellings: List<WholeSpelling> = [],
+  // These are in the order that they were given.
+  answers: List<Answer> = [],
   // Each exempt word's key, with the word as it was entered.
   exempt: Map<Text, Text> = Map(),
 }
@@ -61,6 +67,12 @@ pub fn choose(edit rulings: List<Ruling>, forms: Forms, side: Side?) {
 
   rulings.retain(ruling => ruling.forms != forms)
   if side is some(chosen) { rulings.push(Ruling { forms, side: chosen }) }
+}
+
+// Any answer about the difference was for the earlier choice, and goes with it.
+pub fn Choices.choose_word(edit self, forms: Forms, side: Side?) {
+  choose(edit @words, forms, side)
+  @answers.retain(it => it.choice.forms != forms)
 }
 
 // Quechua adds suffixes to names, so an entry that ends in a hyphen covers every word that begins

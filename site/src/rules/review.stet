@@ -2,6 +2,7 @@
 import ./choices { Choices, Extension, Ruling, side_chosen }
 import ./comparison { Comparison, Passage, WordDifference }
 import ./letters { key_of }
+import ./lookalikes { Lookalikes, lookalikes }
 import ./offers { Offer, exchanges_for }
 import ./patterns { Evidence, Pattern }
 import ./respelling { respell }
@@ -28,6 +29,12 @@ pub fn open_differences(found: Comparison, choices: Choices) -> List<Passage> {
 // Returns the words that are spelled in more than one way, though their patterns are all decided.
 pub fn open_spellings(found: Comparison, choices: Choices) -> Map<Text, SplitWord> {
   split_words(found, choices, settle_story(found, choices)).filter((_, it) => it.is_named(choices))
+}
+
+// Returns the pairs to ask about, which are those whose patterns are all decided.
+pub fn open_lookalikes(found: Comparison, choices: Choices) -> List<Lookalikes> {
+  lookalikes(found, choices, settle_story(found, choices))
+    .filter(it => it.together.is_named(choices))
 }
 
 spec fn is_same_word(found: Comparison, one: Token, other: Token) -> Bool {
@@ -78,9 +85,12 @@ pub fn is_all_decided(found: Comparison, choices: Choices) -> Bool {
     }
   }
 
-  // Nor does it have both words of a difference in a few letters, spelled differently.
+  // Nor does it have both words of a difference in a few letters, spelled differently, unless the
+  // teachers have said that they're different words.
   claim every difference in found.differences {
-    not (result and has_both_words(difference, places, found, choices))
+    if result and has_both_words(difference, places, found, choices) {
+      any it in choices.answers { it.choice.forms == difference.forms and not it.is_one_word }
+    }
   }
 
   // It's finished only once each pattern and word difference has been settled.
@@ -96,12 +106,18 @@ pub fn is_all_decided(found: Comparison, choices: Choices) -> Bool {
     }
   }
 
-  // And then nothing but a word with two spellings keeps it from being finished.
+  // And then nothing but a word with two spellings, or such a pair, keeps it from being finished.
   claim result
     or (any pattern in found.patterns {
       every it in choices.patterns { it.forms != pattern.forms }
     })
     or (any it in found.passages { it.kind == :word_difference and not is_settled(it, choices) })
+    or (any difference in found.differences {
+      passage = found.passages[difference.passages[0]]
+      choice = Ruling { forms: difference.forms, side: source_of(passage, choices) }
+      has_both_words(difference, places, found, choices)
+        and every it in choices.answers { it.choice != choice or it.is_one_word }
+    })
     or any one in places {
       any other in places {
         word = found.word_of(one.token.key)
@@ -111,9 +127,11 @@ pub fn is_all_decided(found: Comparison, choices: Choices) -> Bool {
       }
     }
 
+  story = settle_story(found, choices)
   open_patterns(found, choices).is_empty()
     and open_differences(found, choices).is_empty()
-    and split_words(found, choices, settle_story(found, choices)).is_empty()
+    and split_words(found, choices, story).is_empty()
+    and lookalikes(found, choices, story).is_empty()
 }
 
 // Returns the words that a chosen form doesn't reach, though the teachers may well want it to.

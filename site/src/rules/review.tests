@@ -1,4 +1,4 @@
-import ./choices { WholeSpelling }
+import ./choices { Answer, WholeSpelling }
 import ./comparison { compare }
 import ./letters { is_capitalized, usual_groups }
 import ./sides { Side }
@@ -87,6 +87,8 @@ test "however the writers slip, one press for each named word finishes the text"
 
   choices.spellings =
     named.map((word, it) => WholeSpelling { word, spelling: it.preferred(choices, usual_groups) })
+  choices.answers =
+    open_lookalikes(found, choices).map(it => Answer { choice: it.choice, is_one_word: false })
   expect is_all_decided(found, choices) and not has_two_spellings(found, choices)
   expect not loose_ends(found, choices).any(end => named.has(found.word_of(end.word)))
   for at, place in settle_story(found, choices).flat_map(settled => settled) {

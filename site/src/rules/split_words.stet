@@ -67,7 +67,8 @@ pub fn split_words(
   words
 }
 
-fn spellings_by_word(
+// Returns each word's spellings by their keys, with the way that each is first written.
+pub fn spellings_by_word(
   found: Comparison,
   choices: Choices,
   places: [Settled],
@@ -96,7 +97,7 @@ fn spellings_by_word(
   words
 }
 
-fn patterns_by_word(
+pub fn patterns_by_word(
   found: Comparison,
   choices: Choices,
   story: [List<Settled>],

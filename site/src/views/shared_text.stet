@@ -1,6 +1,8 @@
 // The step that has the finished text.
 import messages
-import ../rules/review { is_all_decided, open_differences, open_patterns, open_spellings }
+import ../rules/review {
+  is_all_decided, open_differences, open_lookalikes, open_patterns, open_spellings,
+}
 import ../rules/settling { shared_text }
 import ../workspace
 import ./change_list { ChangeList }
@@ -8,7 +10,7 @@ import ./exporting { ExportButtons }
 import ./loose_ends { LooseEnds }
 import ./parts { Intro, version_name }
 import ./reading { BasePicker, Reading }
-import ./split_words { SplitWords }
+import ./split_words { Questions, SplitWords }
 
 table Say                         | text: Literal? {
   heading                         | `One text for every reader`
@@ -44,16 +46,18 @@ view Progress() {
   live patterns = open_patterns(workspace.found, workspace.chosen).size
   live words = open_differences(workspace.found, workspace.chosen).size
   live split = open_spellings(workspace.found, workspace.chosen)
+  live pairs = open_lookalikes(workspace.found, workspace.chosen)
   live is_done = is_all_decided(workspace.found, workspace.chosen)
 
   <p class="status" class.success={@is_done} style.white-space="normal">
     if @is_done {
       {say(:all_decided)}
-    } else if @split.is_empty() {
+    } else if @split.is_empty() and @pairs.is_empty() {
       {say(:open(@patterns, @words))}
     } else {
-      {say(:open_and_split(@patterns, @words, @split.size))}
+      {say(:open_and_split(@patterns, @words, @split.size + @pairs.size))}
     }
   </p>
   <SplitWords words={@split}/>
+  <Questions pairs={@pairs}/>
 }

@@ -1,6 +1,8 @@
-// Names the words that the shared text spells in more than one way, and offers one for each.
+// Names the words that the shared text spells in more than one way, and offers one for each. Where
+// two spellings may be different words, it asks.
 import messages
-import ../rules/choices { WholeSpelling }
+import ../rules/choices { Answer, WholeSpelling }
+import ../rules/lookalikes { Lookalikes }
 import ../rules/split_words { SplitWord }
 import ../workspace
 import ./wording { quoted, spellings_of }
@@ -9,6 +11,9 @@ table Say                    | text: Literal? {
   heading(count: Int)        | `{count, plural, one {# word is spelled in more than one way} other {# words are spelled in more than one way}}`
   lead                       | `One press gives a word the same spelling at every place, and each keeps its capitals. If they’re really different words, exempt one.`
   throughout(spelling: Text) | `Use {spelling} throughout`
+  question                   | `One word, or two?`
+  question_lead              | `The versions differ by these words at one place, and the text still has both.`
+  different                  | `They are different words`
 }
 
 Say is translated
@@ -26,6 +31,26 @@ pub view SplitWords(words: Map<Text, SplitWord>) {
           <button on.click={workspace.choose_spelling(WholeSpelling { word: name, spelling })}>
             {say(:throughout(quoted(word.spellings[spelling])))}
           </button>
+        </li>
+      }
+    </ul>
+  </div>
+}
+
+pub view Questions(pairs: List<Lookalikes>) {
+  if pairs.is_empty() { return }
+  <div class="card stack lookalikes" style.gap="0.6rem" tabindex="-1">
+    <h3>{say(:question)}</h3>
+    <p class="muted">{say(:question_lead)}</p>
+    <ul>
+      for pair in pairs {
+        <li class="row">
+          <span lang="qu">{spellings_of(pair.together)}</span>
+          <div class="row" role="group" aria-label={spellings_of(pair.together)}>
+            <button on.click={workspace.answer(Answer { choice: pair.choice, is_one_word: false })}>
+              {say(:different)}
+            </button>
+          </div>
         </li>
       }
     </ul>

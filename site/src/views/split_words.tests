@@ -1,4 +1,4 @@
-import test_tabs { css }
+import test_tabs { BrowserTab, css }
 import ./helpers { copied_text, go_to, open_step, open_with_choice }
 
 with test_tabs
@@ -114,4 +114,60 @@ test "the notice fits a phone" {
   tab = open_with_choice(lake_a, lake_b, "Version B: o")
   tab.resize(360, 740)
   expect not tab.overflows_horizontally(css("html"))
+}
+
+const cover_a = "Wasi kata hatun. Musuq kata kan. Huk irqi hamun. Chay irqi puñun."
+const cover_b = "Wasi qata hatun. Musuq kata kan. Huk wawa hamun. Chay irqi puñun."
+
+fn choose_word(tab: BrowserTab, choice: Str) {
+  go_to(tab, "Word differences")
+  tab.click(choice)
+  go_to(tab, "Shared text")
+}
+
+fn asked(tab: BrowserTab) -> List<Text> { tab.texts(css(".lookalikes li span")) }
+
+test "a small difference is asked about, different wording isn't, and the answer is kept" {
+  tab = open_step("Shared text", a: cover_a, b: cover_b)
+  expect asked(tab) == []
+  for choice in ["Version B: qata", "Version B: wawa"] { choose_word(tab, choice) }
+  expect asked(tab) == ["qata / kata"] and not tab.is_visible(all_decided)
+  tab.click("They are different words")
+  expect copied_text(tab) == cover_b and tab.is_visible(all_decided)
+  tab.click("Undo")
+  expect asked(tab) == ["qata / kata"]
+  tab.click("Redo")
+  tab.reload()
+  expect copied_text(tab) == cover_b and tab.is_visible(all_decided) and asked(tab) == []
+}
+
+test "an answer goes with the choice that it was given for" {
+  tab = open_step("Shared text", a: "{cover_a} Qata.", b: "{cover_b} Qata.")
+  choose_word(tab, "Version B: qata")
+  tab.click("They are different words")
+  for choice in ["Version A: kata", "Version B: qata"] {
+    choose_word(tab, choice)
+    expect asked(tab).size == 1
+  }
+}
+
+test "a word that's only at exempt places isn't asked about" {
+  tab = open_step("Shared text", a: cover_a, b: cover_b)
+  for choice in ["Version B: qata", "Version B: wawa"] { choose_word(tab, choice) }
+  go_to(tab, "Exempt words")
+  tab.type("Words to keep as written", each("kata", "qata"))
+  go_to(tab, "Shared text")
+  expect asked(tab) == [] and tab.is_visible(all_decided)
+}
+
+const silver_a = "Qucha quri qullqi mayu tuta runa. Qullqi wasipi kan."
+const silver_b = "Qocha qori qolqe mayu tuta runa. Qullqi wasipi kan."
+
+test "the question waits until the words' patterns are decided" {
+  tab = open_step("Shared text", a: silver_a, b: silver_b)
+  choose_word(tab, "Version B: qolqe")
+  expect asked(tab) == [] and tab.is_visible("Still open: 1 pattern and 0 word differences.")
+  go_to(tab, "Patterns")
+  tab.click("Version B: o")
+  expect copied_text(tab) == silver_b and asked(tab) == ["qolqe / Qullqi"]
 }

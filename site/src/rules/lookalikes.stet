@@ -1,0 +1,53 @@
+// Two words that differ in letters that no pattern explains may be one word, as "qullqi" and
+// "qolqe" are, or two, as "kata" and "qata" are. If the text has both, the teachers are asked.
+import ./choices { Answer, Choices, Ruling, side_chosen }
+import ./comparison { Comparison, Passage }
+import ./settling { Settled, has_exempt, source_of }
+import ./split_words { SplitWord, patterns_by_word, spellings_by_word }
+
+// The two words of a settled difference, which the text has both of and spells differently.
+pub data Lookalikes {
+  key choice: Ruling,
+  // The keys that `Comparison.word_of` gives for their places.
+  words: List<Text>,
+  // Their spellings and their patterns, taken together.
+  together: SplitWord,
+}
+
+// Returns those that the teachers haven't called different words.
+pub fn lookalikes(found: Comparison, choices: Choices, story: [List<Settled>]) -> List<Lookalikes> {
+  spellings = spellings_by_word(found, choices, story.flat_map(settled => settled))
+  patterns = patterns_by_word(found, choices, story)
+  found.differences.filter_map(difference => {
+    choice = try choice_at(found.passages[difference.passages[0]], choices)
+    if choices.answers.any(it => it.choice == choice and not it.is_one_word) { return none }
+    sides = choice.forms.map(key => words_for(key, found, spellings))
+    if sides.a.is_empty() or sides.b.is_empty() { return none }
+
+    var words = List<Text>(), together = SplitWord { spellings: Map(), patterns: Set() }
+    for word, ways in spellings {
+      if not sides.a.has(word) and not sides.b.has(word) { continue }
+      words.push(word)
+      for key, written in ways { _ = together.spellings.get_or_insert(key, written) }
+      for forms in patterns.get(word) else Set() { together.patterns.add(forms) }
+    }
+
+    // If other pairings have made them one word, `split_words` has it.
+    if words.size == 1 or together.spellings.size == 1 { return none }
+    some(Lookalikes { choice, words, together })
+  })
+}
+
+// Returns the word that a choice or an exemption has settled on, unless it's different wording.
+fn choice_at(passage: Passage, choices: Choices) -> Ruling? {
+  is_settled = side_chosen(choices.words, passage.forms) is not none
+    or has_exempt(passage, choices.base, choices)
+  if passage.columns.is_empty() or not is_settled { return none }
+  Ruling { forms: passage.forms, side: source_of(passage, choices) }
+}
+
+// Returns the word that was pasted with this key, and any that has come to be spelled like it.
+fn words_for(key: Text, found: Comparison, spellings: Map<Text, Map<Text, Text>>) -> List<Text> {
+  pasted = found.word_of(key)
+  spellings.filter((word, ways) => word == pasted or ways.has(key)).keys()
+}
