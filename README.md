@@ -129,6 +129,11 @@ The page can't tell *qullqi* and *qolqe*, which are one word, from *kata* and *q
   has been respelled into one of them counts as that one. It waits until their patterns are decided,
   and never asks about "Different wording".
 - Until it's answered, the text isn't decided. "They are different words" changes no text.
+- "Use … throughout" gives every place of both words the spelling that the text has at that
+  difference, and follows it if a later choice changes it. Each keeps its capitals, exempt places
+  stay, and it shows in the list of changes.
+- Where presses disagree about a word, the latest holds. If that leaves an earlier pair spelled
+  differently, it's asked about again.
 - An answer is saved, can be undone, and holds while the choice at that difference stands. Changing
   that choice drops it, so choosing the first word again asks again.
 

@@ -129,6 +129,42 @@ test "however the writers slip, a finished text doesn't show both words of a sma
   }
 }
 
+test "however the writers slip, a press gives a pair the spelling on its button, and no other word" (
+  slips: List<Slip>,
+  base: Side,
+  picks: u16,
+  exempt: Word?,
+  presses: (u8, u8, u8),
+) {
+  set_time_limit(120s)
+  found = story_with(slips)
+  var choices = decide_all(found, base, picks)
+  if exempt is some(word) { choices.add_exempt(word.spellings[0]) }
+  for pick in [presses.0, presses.1, presses.2] {
+    pairs = open_lookalikes(found, choices)
+    if pairs.is_empty() { return }
+    pair = pairs[Int(pick) % pairs.size]
+    before = settle_story(found, choices).flat_map(settled => settled)
+    choices.answers.push(Answer { choice: pair.choice, is_one_word: true })
+    expect not open_lookalikes(found, choices).any(it => it.choice == pair.choice)
+    for at, place in settle_story(found, choices).flat_map(settled => settled) {
+      is_of_pair = Side.all.any(side => {
+        key = pair.choice.forms.get(side)
+        found.word_of(place.token.key) == found.word_of(key) or key_of(before[at].text) == key
+      })
+
+      if choices.is_exempt(place.token) {
+        expect place.text == place.token.text
+      } else if is_of_pair or pair.words.has(found.word_of(place.token.key)) {
+        expect key_of(place.text) == key_of(pair.spelling)
+        expect is_capitalized(place.text) == is_capitalized(place.token.text)
+      } else {
+        expect place == before[at]
+      }
+    }
+  }
+}
+
 test "a word in single quotes is the same word, though it ends in the q of q'" {
   found = compare(
     Both {

@@ -3,6 +3,7 @@ import ./choices { Choices, Ruling }
 import ./comparison { Comparison, Passage, compare }
 import ./joining { joins_bytes, joins_groups }
 import ./letters { key_of, split_letters }
+import ./lookalikes { answered_spellings }
 import ./offers { Offer, are_exchanges_of, exchanges_for }
 import ./respelling { Exchange, exchanged, exchanges_between, is_respelling, respell }
 import ./sides { Both, Side }
@@ -18,6 +19,8 @@ pub data Settled {
   loose: List<Offer> = [],
   // What was done to the token in place of any offers, if it took another place's whole spelling.
   unified: List<Exchange>? = none,
+  // Whether that was because the teachers answered that two words are one.
+  is_answered: Bool = false,
 }
 
 // Whether the text has an offer's new form, by whichever choice.
@@ -43,6 +46,25 @@ pub fn has_exempt(passage: Passage, side: Side, choices: Choices) -> Bool {
 
 // Returns the shared text's tokens, with a list for each passage.
 pub fn settle_story(found: Comparison, choices: Choices) -> List<List<Settled>> {
+  story = settle_words(found, choices)
+  spellings = answered_spellings(found, choices, story)
+  if spellings.is_empty() { return story }
+  story.map(settled => settled.map(place => follow_answers(place, spellings, found, choices)))
+}
+
+// A place that has the spelling already is left as it is, with its offers.
+fn follow_answers(
+  place: Settled,
+  spellings: Map<Text, Text>,
+  found: Comparison,
+  choices: Choices,
+) -> Settled {
+  unified = unify(place, spellings, found, choices)
+  if unified.text == place.text { place } else { Settled { ..unified, is_answered: true } }
+}
+
+// Returns the shared text's tokens as they are before any answer makes two words one.
+pub fn settle_words(found: Comparison, choices: Choices) -> List<List<Settled>> {
   // Each place is as `settle` left it, unless a whole spelling was chosen for its word. An exempt
   // place is as it was left even then.
   claim result.size == found.passages.size

@@ -47,6 +47,9 @@ pub view Questions(pairs: List<Lookalikes>) {
         <li class="row">
           <span lang="qu">{spellings_of(pair.together)}</span>
           <div class="row" role="group" aria-label={spellings_of(pair.together)}>
+            <button on.click={workspace.answer(Answer { choice: pair.choice, is_one_word: true })}>
+              {say(:throughout(quoted(pair.spelling)))}
+            </button>
             <button on.click={workspace.answer(Answer { choice: pair.choice, is_one_word: false })}>
               {say(:different)}
             </button>

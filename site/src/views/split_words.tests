@@ -171,3 +171,28 @@ test "the question waits until the words' patterns are decided" {
   tab.click("Version B: o")
   expect copied_text(tab) == silver_b and asked(tab) == ["qolqe / Qullqi"]
 }
+
+test "one press gives both words the chosen spelling, for as long as that choice stands" {
+  (a, b) = ("Paypa qullqi kan. Qullqi wasipi tiyan.", "Paypa qolqe kan. Qullqi wasipi tiyan.")
+  tab = open_step("Shared text", a: a, b: b)
+  choose_word(tab, "Version B: qolqe")
+  expect copied_text(tab) == b and asked(tab) == ["qolqe / Qullqi"]
+  tab.click("Use «qolqe» throughout")
+  tab.reload()
+  expect copied_text(tab) == "Paypa qolqe kan. Qolqe wasipi tiyan." and tab.is_visible(all_decided)
+  expect tab.texts(css("tbody tr:last-child :is(td, th)"))
+    == ["Qullqi", "Qolqe", "One spelling throughout", "1"]
+  choose_word(tab, "Version A: qullqi")
+  expect copied_text(tab) == a and asked(tab) == [] and tab.is_visible(all_decided)
+}
+
+test "the spelling is the one at the difference, from either start and whichever form is chosen" {
+  tab = open_with_choice(silver_a, silver_b, "Version B: o")
+  choose_word(tab, "Version B: qolqe")
+  tab.click("Use «qolqe» throughout")
+  tab.click(each("Start from Version A", "Start from Version B"))
+  expect copied_text(tab) == "Qocha qori qolqe mayu tuta runa. Qolqe wasipi kan."
+  go_to(tab, "Patterns")
+  tab.click("Version A: u")
+  expect copied_text(tab) == "Qucha quri qulqe mayu tuta runa. Qulqe wasipi kan."
+}

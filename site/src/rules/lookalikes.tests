@@ -1,0 +1,76 @@
+import ./comparison { compare }
+import ./letters { usual_groups }
+import ./review { is_all_decided, loose_ends, open_lookalikes }
+import ./settling { shared_text }
+import ./sides { Both, Side }
+
+fn compared(a: Str, b: Str) -> Comparison { compare(Both { a, b }, usual_groups) }
+
+fn choosing(found: Comparison, side: Side) -> Choices {
+  Choices {
+    patterns: found.patterns.map(it => Ruling { forms: it.forms, side }),
+    words: found.differences.map(it => Ruling { forms: it.forms, side }),
+  }
+}
+
+fn asked(found: Comparison, choices: Choices) -> List<Text> {
+  open_lookalikes(found, choices).map(it => it.together.spellings.values().join(" "))
+}
+
+fn press(edit choices: Choices, found: Comparison, spelling: Str) {
+  pair = open_lookalikes(found, choices).first_where(it => it.spelling == spelling)
+    else panic("that isn't offered")
+  choices.answers.push(Answer { choice: pair.choice, is_one_word: true })
+}
+
+test "where two presses disagree about a word, the latest holds, and the other is asked again" {
+  found = compared("kata mayu kata tuta KATA", "qata mayu cata tuta KATA")
+  (first, last, ending) = each(("qata", "cata", "CATA"), ("cata", "qata", "QATA"))
+  var choices = choosing(found, :b)
+  for spelling in [first, last] { press(edit choices, found, spelling) }
+  expect shared_text(found, choices) == "qata mayu cata tuta {ending}"
+  expect asked(found, choices) == ["{first} {ending}"]
+
+  choice = open_lookalikes(found, choices)[0].choice
+  choices.answers.push(Answer { choice, is_one_word: false })
+  expect shared_text(found, choices) == "qata mayu cata tuta {ending}"
+  expect is_all_decided(found, choices)
+}
+
+test "presses that chain give all three words one spelling, in either order" {
+  found = compared("kata mayu cata tuta Cata", "qata mayu kata tuta Cata")
+  var choices = choosing(found, :b)
+  for spelling in [each("kata", "qata"), "qata"] { press(edit choices, found, spelling) }
+  expect shared_text(found, choices) == "qata mayu qata tuta Qata"
+  expect is_all_decided(found, choices)
+}
+
+test "a word that an offer has respelled into one of the pair counts as that one" {
+  found = compared("qucha quri qullqi mayu tuta runa. Qulqe.", "qocha qori qolqe mayu tuta runa.")
+  var choices = Choices { ..choosing(found, :a), patterns: choosing(found, :b).patterns }
+  expect is_all_decided(found, choices)
+  choices.extensions = loose_ends(found, choices).flat_map(it => it.extensions)
+  expect asked(found, choices) == ["qollqi Qolqe"]
+  press(edit choices, found, "qollqi")
+  expect shared_text(found, choices) == "qocha qori qollqi mayu tuta runa. Qollqi."
+}
+
+test "exempting the word that wasn't chosen doesn't turn a press around" {
+  found = compared("qullqi mayu Qullqi tuta Qolqe", "qolqe mayu Qullqi tuta Qolqe")
+  var choices = choosing(found, :b)
+  press(edit choices, found, "qolqe")
+  choices.add_exempt("qullqi")
+  expect shared_text(found, choices) == "qullqi mayu Qullqi tuta Qolqe"
+}
+
+test "a press leaves a place whose other spelling is exempt, and reaches the word's variants" {
+  found = compared(
+    "qucha quri qullqi mayu tuta runa qullqi misi Qullqi",
+    "qocha qori qolqe mayu tuta runa qollqi misi Qullqi",
+  )
+  var choices = choosing(found, :b)
+  press(edit choices, found, "qolqe")
+  expect shared_text(found, choices) == "qocha qori qolqe mayu tuta runa qolqe misi Qolqe"
+  choices.add_exempt("qollqi")
+  expect shared_text(found, choices) == "qocha qori qolqe mayu tuta runa qollqi misi Qolqe"
+}
