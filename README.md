@@ -128,7 +128,9 @@ The page can't tell *qullqi* and *qolqe*, which are one word, from *kata* and *q
   and the text still has both of its words, spelled differently, exempt places aside. A word that
   has been respelled into one of them counts as that one. It waits until their patterns are decided,
   and never asks about "Different wording".
-- Until it's answered, the text isn't decided. "They are different words" changes no text.
+- Until it's answered, the text isn't decided, and neither word is an exception on the style sheet.
+  While it's asked, the sheet has the pair under "Still to decide".
+- "They are different words" changes no text.
 - "Use … throughout" gives every place of both words the spelling that the text has at that
   difference, and follows it if a later choice changes it. Each keeps its capitals, exempt places
   stay, and it shows in the list of changes.

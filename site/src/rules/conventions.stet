@@ -4,6 +4,7 @@ import ./comparison { Comparison, Passage }
 import ./offers { Offer, offers_alone }
 import ./sides { Side }
 import ./letters { key_of }
+import ./lookalikes { lookalikes }
 import ./patterns { Pattern }
 import ./settling { settle_story, source_of }
 import ./sites { Neighbor }
@@ -49,7 +50,10 @@ pub fn list_conventions(found: Comparison, choices: Choices) -> List<Convention>
   }
 
   story = settle_story(found, choices)
-  split = split_words(found, choices, story)
+  open_words = Set.of(
+    split_words(found, choices, story).keys()
+      + lookalikes(found, choices, story).flat_map(it => it.words)
+  )
   var conventions = found.patterns.filter_map(pattern => {
     ruling = Ruling { forms: pattern.forms, side: try side_chosen(choices.patterns, pattern.forms) }
     if pattern.holds_word_by_word(ruling.side) {
@@ -70,6 +74,9 @@ pub fn list_conventions(found: Comparison, choices: Choices) -> List<Convention>
       edit convention = conventions[at]
       word = story[index][offer.token]
 
+      // Its offers are about the word that it was. The place that it now follows speaks for it.
+      if word.is_answered { continue }
+
       // An offer of the other form means that the word was pasted with the chosen one.
       has_chosen_form = (offer.ruling == convention.ruling) == word.follows(offer)
       is_exempt = choices.is_exempt(word.token)
@@ -78,7 +85,7 @@ pub fn list_conventions(found: Comparison, choices: Choices) -> List<Convention>
           _ = words.get_or_insert(key_of(word.text), word.text)
         }
       } else if not has_chosen_form {
-        is_open = split.has(found.word_of(word.token.key)) and not is_exempt
+        is_open = open_words.has(found.word_of(word.token.key)) and not is_exempt
         if not is_open { convention.exceptions.add(word.text) }
       } else if offer.basis is :beside_example | :stray {
         convention.also.add(word.text)

@@ -3,6 +3,7 @@ import ./letters { usual_groups }
 import ./review { is_all_decided, loose_ends, open_lookalikes }
 import ./settling { shared_text }
 import ./sides { Both, Side }
+import ./conventions
 
 fn compared(a: Str, b: Str) -> Comparison { compare(Both { a, b }, usual_groups) }
 
@@ -73,4 +74,12 @@ test "a press leaves a place whose other spelling is exempt, and reaches the wor
   expect shared_text(found, choices) == "qocha qori qolqe mayu tuta runa qolqe misi Qolqe"
   choices.add_exempt("qollqi")
   expect shared_text(found, choices) == "qocha qori qolqe mayu tuta runa qollqi misi Qolqe"
+}
+
+test "a word that has taken the other's spelling is no exception for a letter that it has lost" {
+  found = compared("kay kan kasa kapu kata mayu Kata", "cay can casa capu qata mayu Kata")
+  var choices = choosing(found, :b)
+  press(edit choices, found, "qata")
+  expect shared_text(found, choices) == "cay can casa capu qata mayu Qata"
+  expect conventions.list_conventions(found, choices).map(it => it.exceptions.size) == [0]
 }

@@ -5,7 +5,7 @@ import ../rules/changes { settled_phrase }
 import ../rules/choices { Choices, Ruling, side_chosen }
 import ../rules/comparison { Comparison }
 import ../rules/conventions { Convention, list_conventions }
-import ../rules/review { open_differences, open_patterns, open_spellings }
+import ../rules/review { open_differences, open_lookalikes, open_patterns, open_spellings }
 import ../rules/settling { settle_story, source_of }
 import ./wording {
   pattern_name, phrase_or_nothing, places_of, quoted, spellings_of, words_or_nothing,
@@ -116,5 +116,6 @@ fn open_questions(found: Comparison, choices: Choices) -> List<Text> {
     .map(it => "{pattern_name(it.forms)}: {places_of(it.neighbors).join("; ")}")
   words = open_differences(found, choices)
     .map(it => "{words_or_nothing(it.tokens.a)} / {words_or_nothing(it.tokens.b)}")
-  patterns + words + open_spellings(found, choices).map((_, word) => spellings_of(word))
+  split = open_spellings(found, choices).map((_, word) => spellings_of(word))
+  patterns + words + split + open_lookalikes(found, choices).map(it => spellings_of(it.together))
 }

@@ -196,3 +196,20 @@ test "the spelling is the one at the difference, from either start and whichever
   tab.click("Version A: u")
   expect copied_text(tab) == "Qucha quri qulqe mayu tuta runa. Qulqe wasipi kan."
 }
+
+test "the sheet has the pair as still to decide, and has an exception only if they're two words" {
+  (answer, labels) = each(
+    ("Use «qolqe» throughout", "Where, Examples"),
+    ("They are different words", "Where, Examples, Exceptions"),
+  )
+  tab = open_with_choice(silver_a, silver_b, "Version B: o")
+  choose_word(tab, "Version B: qolqe")
+  go_to(tab, "Style sheet")
+  expect tab.texts(css("dt")) == ["Where", "Examples"]
+  expect tab.texts(css("h4")).last() == "Still to decide"
+  expect tab.texts(css(".paper ul:last-of-type li")) == ["qolqe / Qullqi"]
+  go_to(tab, "Shared text")
+  tab.click(answer)
+  go_to(tab, "Style sheet")
+  expect tab.texts(css("dt")).join(", ") == labels and not tab.is_visible("Still to decide")
+}
