@@ -134,8 +134,8 @@ The page can't tell *qullqi* and *qolqe*, which are one word, from *kata* and *q
 - "Use … throughout" gives every place of both words the spelling that the text has at that
   difference, and follows it if a later choice changes it. Each keeps its capitals, exempt places
   stay, and it shows in the list of changes.
-- Where presses disagree about a word, the latest holds. If that leaves an earlier pair spelled
-  differently, it's asked about again.
+- Where presses disagree about a word, the latest holds, whether it's another answer, an offer or a
+  card's tick. If that leaves an earlier pair spelled differently, it's asked about again.
 - An answer is saved, can be undone, and holds while the choice at that difference stands. Changing
   that choice drops it, so choosing the first word again asks again.
 

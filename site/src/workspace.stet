@@ -82,10 +82,7 @@ pub fn choose_word(forms: Forms, side: Side?) {
 }
 
 pub fn set_extended(extensions: [Extension], is_extended: Bool) {
-  change(work => {
-    work.choices.extensions.retain(it => not extensions.has(it))
-    if is_extended { work.choices.extensions.extend(extensions) }
-  })
+  change(work => work.choices.set_extended(extensions, is_extended))
 }
 
 pub fn choose_spelling(spelling: WholeSpelling) {

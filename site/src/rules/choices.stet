@@ -33,7 +33,13 @@ pub data WholeSpelling { word: Text, spelling: Text }
 pub WholeSpelling is Json
 
 // Says whether the two words of a difference are one word. It holds while `choice` stands.
-pub data Answer { choice: Ruling, is_one_word: Bool }
+pub data Answer {
+  choice: Ruling,
+  is_one_word: Bool,
+  // The words that a pattern has been carried over to since, which is then the later press.
+  extended_since: Set<Text> = Set(),
+}
+
 pub Answer is Json
 
 pub data Choices {
@@ -73,6 +79,16 @@ pub fn choose(edit rulings: List<Ruling>, forms: Forms, side: Side?) {
 pub fn Choices.choose_word(edit self, forms: Forms, side: Side?) {
   choose(edit @words, forms, side)
   @answers.retain(it => it.choice.forms != forms)
+}
+
+pub fn Choices.set_extended(edit self, extensions: [Extension], is_extended: Bool) {
+  @extensions.retain(it => not extensions.has(it))
+  if not is_extended { return }
+  @extensions.extend(extensions)
+  for edit answer in @answers {
+    if not answer.is_one_word { continue }
+    for it in extensions { answer.extended_since.add(it.word) }
+  }
 }
 
 // Quechua adds suffixes to names, so an entry that ends in a hyphen covers every word that begins

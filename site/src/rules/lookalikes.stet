@@ -2,7 +2,8 @@
 // "qolqe" are, or two, as "kata" and "qata" are. If the text has both, the teachers are asked.
 import ./choices { Answer, Choices, Ruling, side_chosen }
 import ./comparison { Comparison, Passage }
-import ./letters { key_of }
+import ./letters { key_of, split_letters }
+import ./respelling { exchanges_between }
 import ./settling { Settled, has_exempt, source_of }
 import ./split_words { SplitWord, patterns_by_word, spellings_by_word }
 
@@ -51,7 +52,9 @@ pub fn answered_spellings(
 ) -> Map<Text, Text> {
   var given = Map<Text, Text>()
   if not choices.answers.any(it => it.is_one_word) { return given }
-  var spellings = spellings_by_word(found, choices, story.flat_map(settled => settled))
+  places = story.flat_map(settled => settled)
+  extended = places.filter(place => place.applied.any(offer => offer.needs_press()))
+  var spellings = spellings_by_word(found, choices, places)
   for answer in choices.answers {
     if not answer.is_one_word { continue }
     place = story[standing_at(answer, found, choices) else continue][0]
@@ -64,12 +67,26 @@ pub fn answered_spellings(
     spelling = Text(earlier else key_of(place.text))
     forms = answer.choice.forms
     for word in words_for(forms.a, found, spellings) + words_for(forms.b, found, spellings) {
+      is_overruled = extended.any(it => {
+        answer.extended_since.has(it.token.key)
+          and found.word_of(it.token.key) == word
+          and would_lose_press(it, spelling, found.groups)
+      })
+
+      if is_overruled { continue }
       given[word] = spelling
       spellings[word] = Map.of([spelling], it => (it, it))
     }
   }
 
   given
+}
+
+// Whether the spelling lacks a form that was carried over to this place.
+fn would_lose_press(place: Settled, spelling: Str, groups: [Text]) -> Bool {
+  made = exchanges_between(place.token.letters, split_letters(spelling, groups))
+  key_of(place.text) != spelling
+    and place.applied.any(offer => offer.needs_press() and not made.has(offer.exchange()))
 }
 
 // Returns the first passage of the answer's difference, if this story has it and its choice stands.

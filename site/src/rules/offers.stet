@@ -59,6 +59,9 @@ spec fn Offer.asks_for(self, it: Exchange) -> Bool {
 // Whether the other version has the new form here.
 pub fn Offer.is_attested(self) -> Bool { @basis is :example | :beside_example | :stray }
 
+// Whether choosing its form isn't enough, so that it takes a press of its own.
+pub fn Offer.needs_press(self) -> Bool { @basis is not (:example | :beside_example) }
+
 // Whether the letters that it would replace spell the form that wasn't chosen.
 pub spec fn Offer.fits(self, letters: [Letter]) -> Bool {
   @to <= letters.size

@@ -250,7 +250,7 @@ fn settle_token(
 
 // An offer beside an example goes with it, or "sunqu" would become "sunqo", which nobody writes.
 fn reaches(offer: Offer, token: Token, choices: Choices) -> Bool {
-  offer.basis is :example | :beside_example or choices.extensions.has(offer.extension(token))
+  not offer.needs_press() or choices.extensions.has(offer.extension(token))
 }
 
 // Returns the text that's copied and downloaded.

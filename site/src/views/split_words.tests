@@ -213,3 +213,35 @@ test "the sheet has the pair as still to decide, and has an exception only if th
   go_to(tab, "Style sheet")
   expect tab.texts(css("dt")).join(", ") == labels and not tab.is_visible("Still to decide")
 }
+
+test "a card's tick and an answer that disagree about a word go by which was pressed last" {
+  tab = open_with_choice(
+    "kay kan kasa kapu kata mayu Kata",
+    "cay can casa capu qata mayu Kata",
+    "Version B: c",
+  )
+  choose_word(tab, "Version B: qata")
+  tab.click("Use «qata» throughout")
+  go_to(tab, "Patterns")
+  tab.click(css(".counterexamples li:last-child input"))
+  expect copied_text(tab).ends_with("qata mayu Cata") and asked(tab) == ["qata / Cata"]
+  tab.reload()
+  go_to(tab, "Shared text")
+  if each(true, false) {
+    tab.click("Use «qata» throughout")
+  } else {
+    go_to(tab, "Patterns")
+    tab.click(css(".counterexamples li:last-child input"))
+  }
+
+  expect copied_text(tab).ends_with("qata mayu Qata") and tab.is_visible(all_decided)
+}
+
+test "a later tick that agrees with an answer leaves it in force" {
+  tab = open_with_choice(silver_a, silver_b, "Version B: o")
+  choose_word(tab, "Version B: qolqe")
+  tab.click("Use «qolqe» throughout")
+  go_to(tab, "Patterns")
+  tab.click(css(".counterexamples input"))
+  expect copied_text(tab).ends_with("Qolqe wasipi kan.") and tab.is_visible(all_decided)
+}
