@@ -139,6 +139,17 @@ The page can't tell *qullqi* and *qolqe*, which are one word, from *kata* and *q
 - An answer is saved, can be undone, and holds while the choice at that difference stands. Changing
   that choice drops it, so choosing the first word again asks again.
 
+## Taking a press back
+
+- Below the shared text is a list of the presses that are in force in this story: each word that an
+  offer or a card's tick has respelled, each whole spelling, and each answer. It isn't printed, and
+  isn't shown when it's empty.
+- Each has a button that takes back that one alone, after a reload too. The word is then as it would
+  be without the press, and is offered or asked about again. Taking back can be undone.
+- A word has one row, however many of its letters were ticked, and "Respell them all" makes a row
+  for each word. A respelling or a whole spelling that another press has overruled, so that it makes
+  no difference to the text, is listed again once that one is taken back.
+
 ## A rule, or word by word
 
 A short story can't tell what the real rule is, so there's one simple test. Count the
