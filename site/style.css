@@ -38,6 +38,11 @@ h2, [lang="qu"] { font-family: var(--font-story) }
 .card { background: var(--card) }
 .lead { max-width: 46rem; color: var(--muted-foreground) }
 
+/* Each row has a word, and the buttons that act on it. */
+.word-rows { margin: 0; padding: 0; list-style: none }
+.word-rows li { justify-content: space-between; margin: 0; padding-block: .45rem; border-top: 1px solid var(--border); overflow-wrap: anywhere }
+.word-rows button { height: auto; white-space: normal }
+
 /* The shared text and the style sheet are each a sheet of paper, and are all that's printed. */
 .paper { padding: clamp(1.2rem, 5vw, 3.5rem); font-size: 1.12rem }
 

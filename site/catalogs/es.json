@@ -50,6 +50,12 @@
   "site/src/views/pattern_cards.Say.here_too: Use {form} here too": "Aquí también {form}",
   "site/src/views/pattern_cards.Say.goes_along: Follows your choice": "Sigue su decisión",
   "site/src/views/pattern_cards.Say.word_by_word: This choice holds only for these words. Both versions have {other} in at least as many counterexamples as there are examples.": "Esta decisión vale solo para estas palabras. Hay al menos tantos contraejemplos con {other} en las dos versiones como ejemplos.",
+  "site/src/views/press_list.Say.heading: Presses that you can take back": "Decisiones que pueden retirar",
+  "site/src/views/press_list.Say.throughout: {spelling} throughout": "{spelling} en todo el texto",
+  "site/src/views/press_list.Say.one_word: {spelling} throughout, for {a} and {b}": "{spelling} en todo el texto, para {a} y {b}",
+  "site/src/views/press_list.Say.different: {a} and {b} are different words": "{a} y {b} son palabras distintas",
+  "site/src/views/press_list.Say.take_back: Take back": "Retirar",
+  "site/src/views/press_list.Say.take_back_press: Take back: {press}": "Retirar: {press}",
   "site/src/views/reading.Say.was: Was {word}": "Antes: {word}",
   "site/src/views/reading.Say.so_far: The text so far": "El texto hasta ahora",
   "site/src/views/reading.Say.start_from: Start from": "Partir de",

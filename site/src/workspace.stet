@@ -2,7 +2,7 @@
 import json { Json }
 import storage
 import extra/undo
-import ./rules/choices { Answer, Choices, Extension, WholeSpelling, choose }
+import ./rules/choices { Answer, Choices, Extension, Press, WholeSpelling, choose }
 import ./rules/comparison { compare }
 import ./rules/letters { usual_groups }
 import ./rules/sides { Both, Forms, Side }
@@ -90,6 +90,8 @@ pub fn choose_spelling(spelling: WholeSpelling) {
 }
 
 pub fn answer(given: Answer) { change(work => work.choices.answers.push(given)) }
+
+pub fn take_back(press: Press) { change(work => work.choices = work.choices.without(press)) }
 
 pub fn set_exempt(word: Token, is_exempt: Bool) {
   change(work => if is_exempt {

@@ -91,6 +91,23 @@ pub fn Choices.set_extended(edit self, extensions: [Extension], is_extended: Boo
   }
 }
 
+// What's saved for one press, or for all those that respelled one word.
+pub type Press =
+  | extensions(List<Extension>)
+  | spellings(List<WholeSpelling>)
+  | answer(choice: Ruling, is_one_word: Bool)
+
+pub fn Choices.without(self, press: Press) -> Choices {
+  match press {
+    :extensions(saved) => Choices { ..self, extensions: @extensions.filter(it => not saved.has(it)) }
+    :spellings(saved) => Choices { ..self, spellings: @spellings.filter(it => not saved.has(it)) }
+    :answer(choice, is_one_word) => Choices {
+      ..self,
+      answers: @answers.filter(it => it.choice != choice or it.is_one_word != is_one_word),
+    }
+  }
+}
+
 // Quechua adds suffixes to names, so an entry that ends in a hyphen covers every word that begins
 // with it. "Qosqo-" covers "Qosqo" and "Qosqopi". A last apostrophe doesn't count, since the group
 // q' takes a closing quotation mark if the opening one isn't found. Nor does a footnote's number.

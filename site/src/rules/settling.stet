@@ -107,11 +107,16 @@ pub fn settle_words(found: Comparison, choices: Choices) -> List<List<Settled>> 
     }
   }
 
-  apostrophe = found.apostrophes.get(choices.base)
-  story = found.passages.map(passage => settle(passage, choices, apostrophe))
+  story = settle_passages(found, choices)
   spellings = whole_spellings(found, choices, story)
   if spellings.is_empty() { return story }
   story.map(settled => settled.map(place => unify(place, spellings, found, choices)))
+}
+
+// Returns the shared text's tokens as they are before any place takes another's spelling.
+pub fn settle_passages(found: Comparison, choices: Choices) -> List<List<Settled>> {
+  apostrophe = found.apostrophes.get(choices.base)
+  found.passages.map(passage => settle(passage, choices, apostrophe))
 }
 
 // Whether the place has the exchanges of the offers that it took and no others, each of which was

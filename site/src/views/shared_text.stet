@@ -9,6 +9,7 @@ import ./change_list { ChangeList }
 import ./exporting { ExportButtons }
 import ./loose_ends { LooseEnds }
 import ./parts { Intro, version_name }
+import ./press_list { PressList }
 import ./reading { BasePicker, Reading }
 import ./split_words { Questions, SplitWords }
 
@@ -38,6 +39,7 @@ pub view SharedTextStep() {
       </div>
     </div>
     <div class="card paper"><Reading/></div>
+    <PressList/>
     <ChangeList/>
   </div>
 }

@@ -23,7 +23,7 @@ pub view SplitWords(words: Map<Text, SplitWord>) {
   <div class="card stack split-words" style.gap="0.6rem" tabindex="-1">
     <h3>{say(:heading(words.size))}</h3>
     <p class="muted">{say(:lead)}</p>
-    <ul>
+    <ul class="word-rows">
       for name, word in words key name {
         spelling = word.preferred(workspace.chosen, workspace.groups)
         <li class="row">
@@ -42,7 +42,7 @@ pub view Questions(pairs: List<Lookalikes>) {
   <div class="card stack lookalikes" style.gap="0.6rem" tabindex="-1">
     <h3>{say(:question)}</h3>
     <p class="muted">{say(:question_lead)}</p>
-    <ul>
+    <ul class="word-rows">
       for pair in pairs {
         <li class="row">
           <span lang="qu">{spellings_of(pair.together)}</span>

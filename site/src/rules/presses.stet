@@ -1,0 +1,93 @@
+// Lists the presses that are in force in this story, so that each can be taken back.
+import ./choices { Choices, Extension, Press, Ruling, side_chosen }
+import ./comparison { Comparison }
+import ./letters { key_of }
+import ./lookalikes { standing_at }
+import ./review { offer_at }
+import ./settling { Settled, settle_passages, settle_story, shared_text }
+import ./split_words { whole_spellings }
+
+// A press, with one place of its word as it was pasted and as the press has it.
+pub data InForce { key press: Press, was: Text, now: Text }
+
+pub fn presses_in_force(found: Comparison, choices: Choices) -> List<InForce> {
+  passages = settle_passages(found, choices)
+  story = settle_story(found, choices)
+  places = passages.flat_map(settled => settled)
+  finished = story.flat_map(settled => settled)
+  text = finished.map(place => place.text).join("")
+
+  // A press that another has overruled is left out, unless it still makes a difference.
+  (respelled_words(found, choices, places) + whole_words(found, choices, passages))
+    .filter(((at, it)) => {
+      finished[at].text == places[at].text or shared_text(found, choices.without(it.press)) != text
+    })
+    .map(((_, it)) => it)
+    + answers(found, choices, story)
+}
+
+// Returns each word that an offer or a tick respells, with the first place where it does.
+fn respelled_words(found: Comparison, choices: Choices, places: [Settled]) -> List<(Int, InForce)> {
+  var taken = Map<Text, Set<Extension>>(), first = Map<Text, Int>()
+  for at, place in places {
+    for offer in place.applied.filter(it => it.needs_press()) {
+      taken.get_or_insert(place.token.key, Set()).add(offer.extension(place.token))
+      if place.follows(offer) { _ = first.get_or_insert(place.token.key, at) }
+    }
+  }
+
+  // A tick is saved for the word's other spelling too, unless that has a row of its own.
+  for (own, other) in ticks_for_both_spellings(found, choices) {
+    if not first.has(other.word) and edit taken.get(own.word) is some(all) and all.has(own) {
+      all.add(other)
+    }
+  }
+
+  first.map((key, at) => {
+    press = Press.extensions(taken[key].keys())
+    (at, InForce { press, was: places[at].token.text, now: places[at].text })
+  })
+}
+
+fn ticks_for_both_spellings(found: Comparison, choices: Choices) -> List<(Extension, Extension)> {
+  var ticks = List<(Extension, Extension)>()
+  for pattern in found.patterns {
+    side = side_chosen(choices.patterns, pattern.forms) else continue
+    for evidence in pattern.counterexamples {
+      (_, saved) = offer_at(found, choices, evidence, Ruling { forms: pattern.forms, side }) else continue
+      if saved is [own, other] { ticks.push((own, other)) }
+    }
+  }
+
+  ticks
+}
+
+// Returns each whole spelling, with the first place that had it already.
+fn whole_words(
+  found: Comparison,
+  choices: Choices,
+  passages: [List<Settled>],
+) -> List<(Int, InForce)> {
+  places = passages.flat_map(settled => settled)
+  whole_spellings(found, choices, passages).map((word, spelling) => {
+    at = places.find_where(it => {
+      found.word_of(it.token.key) == word and not choices.is_exempt(it.token) and key_of(it.text) == spelling
+    }) else panic("a whole spelling is one that the text has")
+    saved = choices.spellings.filter(it => found.word_of(it.word) == word and it.spelling == spelling)
+    (Int(at), InForce { press: :spellings(saved), was: places[at].token.text, now: places[at].text })
+  })
+}
+
+// An answer that was given again, after another had overruled it, is listed once.
+fn answers(found: Comparison, choices: Choices, story: [List<Settled>]) -> List<InForce> {
+  var listed = List<InForce>()
+  for answer in choices.answers {
+    place = story[standing_at(answer, found, choices) else continue][0]
+    press = Press.answer(answer.choice, answer.is_one_word)
+    if not listed.any(it => it.press == press) {
+      listed.push(InForce { press, was: place.token.text, now: place.text })
+    }
+  }
+
+  listed
+}
