@@ -1,6 +1,8 @@
 import ./choices { Answer, WholeSpelling }
 import ./comparison { compare }
 import ./letters { is_capitalized, usual_groups }
+import ./presses { presses_in_force }
+import ./settling { shared_text }
 import ./sides { Side }
 
 table Word | spellings: List<Text> {
@@ -103,7 +105,7 @@ test "however the writers slip, one press for each named word finishes the text"
 
 // Reads the finished text afresh, as someone who's handed it would.
 fn words_shown(found: Comparison, choices: Choices) -> List<Text> {
-  tokens.split_tokens(settling.shared_text(found, choices), usual_groups)
+  tokens.split_tokens(shared_text(found, choices), usual_groups)
     .filter(it => it.is_word)
     .map(it => it.key)
 }
@@ -163,6 +165,80 @@ test "however the writers slip, a press gives a pair the spelling on its button,
       }
     }
   }
+}
+
+// Returns the choices that each button or box on the page would leave, if it were pressed.
+fn after_each_press(found: Comparison, choices: Choices) -> List<Choices> {
+  var ticks = loose_ends(found, choices).map(it => it.extensions)
+  for at, pattern in found.patterns {
+    ticks += pattern.counterexamples
+      .filter_map(it => offer_at(found, choices, it, choices.patterns[at]))
+      .filter(((offer, saved)) => offer.needs_press() and not choices.extensions.has(saved[0]))
+      .map(((_, saved)) => saved)
+  }
+
+  var all = ticks.map(saved => {
+    var ticked = copy choices
+    ticked.set_extended(saved, true)
+    ticked
+  })
+
+  for word, it in open_spellings(found, choices) {
+    pressed = WholeSpelling { word, spelling: it.preferred(choices, usual_groups) }
+    all.push(Choices { ..choices, spellings: choices.spellings + [pressed] })
+  }
+
+  for it in open_lookalikes(found, choices) {
+    for is_one_word in [true, false] {
+      answer = Answer { choice: it.choice, is_one_word }
+      all.push(Choices { ..choices, answers: choices.answers + [answer] })
+    }
+  }
+
+  all
+}
+
+fn outcome(found: Comparison, choices: Choices) -> (Text, Bool) {
+  (shared_text(found, choices), is_all_decided(found, choices))
+}
+
+test "whatever is pressed, each press that makes a difference is listed, until none is left" (
+  slips: List<Slip>,
+  base: Side,
+  picks: u16,
+  presses: [u8; 6],
+) {
+  set_time_limit(5m)
+  found = story_with(slips)
+  unpressed = decide_all(found, base, picks)
+  var choices = copy unpressed
+  for pick in presses {
+    next = after_each_press(found, choices)
+    if not next.is_empty() { choices = next[next.size - 1 - Int(pick) % next.size] }
+  }
+
+  without_each = presses_in_force(found, choices).map(it => choices.without(it.press))
+  now = outcome(found, choices)
+
+  // A word's ticks count as one press.
+  for it in choices.extensions {
+    of_word = choices.extensions.filter(other => other.word == it.word)
+    expect without_each.any(left => of_word.any(tick => not left.extensions.has(tick)))
+      or outcome(found, choices.without(:extensions(of_word))) == now
+  }
+
+  for it in choices.spellings {
+    expect without_each.any(left => not left.spellings.has(it))
+      or outcome(found, choices.without(:spellings([it]))) == now
+  }
+
+  for it in choices.answers { expect without_each.any(left => not left.answers.has(it)) }
+  while presses_in_force(found, choices).last() is some(it) {
+    expect choices.without(it.press) != choices
+    choices = choices.without(it.press)
+  }
+
+  expect outcome(found, choices) == outcome(found, unpressed)
 }
 
 test "a word in single quotes is the same word, though it ends in the q of q'" {
