@@ -1,4 +1,4 @@
-import test_tabs { css }
+import test_tabs { css, open_tab }
 import ./helpers { endings_a, endings_b, go_to, mother_a, mother_b, open_step, open_with_choice }
 
 with test_tabs
@@ -118,4 +118,37 @@ test "whatever the sheet says that we write, it says where, in this story and th
     expect next != b or rules.size == 1
     expect rules.filter(it => not it.contains("Where") and not it.contains("Holds only in")) == []
   }
+}
+
+const lake_a = "Qucha quri qusa mayu tuta runa."
+const lake_b = "Ccocha ccori ccosa mayu tuta runa."
+
+test "the sheet names a neighbor as the text spells it, and the card stays as it is" {
+  (choice, text, place) = each(
+    ("Version A: q", "Qocha qori qosa mayu tuta runa.", "after «q»"),
+    ("Version B: cc", lake_b, "after «cc»"),
+  )
+  tab = open_step("Patterns", a: lake_a, b: lake_b)
+  for form in [choice, "Version B: o"] { tab.click(form) }
+  expect tab.texts(css(".places li")) == ["anywhere in a word", "after «c»"]
+  expect helpers.copied_text(tab) == text
+  go_to(tab, "Style sheet")
+  expect tab.texts(css("dd:first-of-type")) == ["anywhere in a word", place]
+}
+
+test "so it does for a pattern that's still to decide" {
+  tab = open_with_choice(lake_a, lake_b, "Version A: q")
+  go_to(tab, "Style sheet")
+  expect tab.texts(css(".paper ul:last-of-type li")) == ["«u» or «o»: after «q»"]
+}
+
+test "the second sample has «o» before the form that was chosen for «q» or «cc»" {
+  set_time_limit(120s)
+  (choice, place) = each(("Version B: cc", "before «cc»"), ("Version A: q", "before «q»"))
+  tab = open_tab("/")
+  tab.click("Spanish-style letters")
+  go_to(tab, "Patterns")
+  for form in [choice, "Version B: o"] { tab.click(form) }
+  go_to(tab, "Style sheet")
+  expect tab.texts(css("dd:first-of-type")) == ["anywhere in a word", place]
 }
