@@ -3,6 +3,7 @@ import ./letters { usual_groups }
 import ./review { loose_ends }
 import ./settling { shared_text }
 import ./sides { Both, Side }
+import ./sites { Place }
 import ./tokens { split_tokens }
 
 table Word | one: Str  | other: Str {
@@ -150,4 +151,46 @@ test "words that have the chosen letter are never held against choosing it" (
   for it in pattern.counterexamples.filter(it => it.site.from == it.site.to) {
     expect it.site.from != if is_at_end { found.words[it.word].columns.size } else { 0 }
   }
+}
+
+table Consonant | one: Str | other: Str {
+  q             | "q"      | "cc"
+  k             | "k"      | "c"
+  h             | "h"      | "j"
+  sh            | "sh"     | "s"
+  x             | "x"      | "jj"
+}
+
+test "a neighbor is named by the whole form that the text has beside the rule's letter" (
+  consonant: Consonant,
+  is_before: Bool,
+  is_swapped: Bool,
+  base: Side,
+  sides: (Side?, Side),
+) {
+  set_time_limit(120s)
+  var forms = Both<Text> { a: consonant.one, b: consonant.other }
+  if is_swapped { forms = Both { a: forms.b, b: forms.a } }
+  vowels = Both<Text> { a: "u", b: "o" }
+  var texts = Both<Text> { a: "mayu tuta runa puma", b: "mayu tuta runa puma" }
+  for side in Side.all {
+    (form, vowel) = (forms.get(side), vowels.get(side))
+    for (start, end) in [("am", "ri"), ("in", "ta"), ("el", "ye")] {
+      texts.get(side).add(
+        if is_before {
+          " {start}{vowel}{form}{end[1..]}"
+        } else {
+          " {start[..1]}{form}{vowel}{end}"
+        }
+      )
+    }
+  }
+
+  found = compare(texts, usual_groups)
+  var choices = Choices { base, patterns: [Ruling { forms: vowels, side: sides.1 }] }
+  if sides.0 is some(side) { choices.patterns.push(Ruling { forms, side }) }
+  rule = list_conventions(found, choices).first_where(it => it.ruling.forms == vowels)
+    else panic("three words have it")
+  place = if is_before { Place.before } else { Place.after }
+  expect rule.neighbors == [Neighbor { place, letter: forms.get(sides.0 else base) }]
 }
