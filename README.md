@@ -166,6 +166,15 @@ included, and are made afresh for each story.
 
 **An offer is still a guess,** even from a choice that passes the test. Read it before you press it.
 
+## Neighbors on the style sheet
+
+A card's neighbors come from either version. The sheet names each as the shared text spells it in
+the pattern's examples, exempt ones aside, whether or not the pattern is decided.
+
+- If it's part of another pattern's form there, the sheet names that whole form, and counts it as
+  one letter. So a card's "two letters after «c»" can be the sheet's "after «cc»".
+- If the examples vary, each way is named once. If none has it any more, it keeps the card's name.
+
 ## Where the brief is silent
 
 - A pattern is an exchange of up to two letters a side, in at least two different words. Anything

@@ -5,6 +5,7 @@ import ./offers { Offer, offers_alone }
 import ./sides { Side }
 import ./letters { key_of }
 import ./lookalikes { lookalikes }
+import ./neighbor_names { neighbors_in_text }
 import ./patterns { Pattern }
 import ./settling { settle_story, source_of }
 import ./sites { Neighbor }
@@ -28,24 +29,27 @@ pub data Convention {
   exceptions: Set<Text> = Set(),
 }
 
-// A contradicted choice has only its list of words. Any other has its pattern's neighbors.
-spec fn Convention.is_fair_to(self, pattern: Pattern) -> Bool {
+// A contradicted choice has only its list of words. Any other has its pattern's neighbors, as the
+// text spells them.
+spec fn Convention.is_fair_to(self, pattern: Pattern, found: Comparison, choices: Choices) -> Bool {
   @ruling.forms == pattern.forms
     and if pattern.is_contradicted(@ruling.side) {
       @only_in is not none and @neighbors.is_empty() and @exceptions.is_empty()
     } else {
-      @only_in is none and @neighbors == pattern.neighbors
+      @only_in is none
+        and @neighbors == neighbors_in_text(pattern, found, choices, settle_story(found, choices))
     }
 }
 
 pub fn list_conventions(found: Comparison, choices: Choices) -> List<Convention> {
   claim every it in result {
-    choices.patterns.has(it.ruling) and any pattern in found.patterns { it.is_fair_to(pattern) }
+    choices.patterns.has(it.ruling)
+      and any pattern in found.patterns { it.is_fair_to(pattern, found, choices) }
   }
 
   claim every pattern in found.patterns {
     every ruling in choices.patterns {
-      ruling.forms != pattern.forms or any it in result { it.is_fair_to(pattern) }
+      ruling.forms != pattern.forms or any it in result { it.is_fair_to(pattern, found, choices) }
     }
   }
 
@@ -60,7 +64,7 @@ pub fn list_conventions(found: Comparison, choices: Choices) -> List<Convention>
       return some(Convention { ruling, only_in: Map<Text, Text>() })
     }
 
-    some(Convention { ruling, neighbors: pattern.neighbors })
+    some(Convention { ruling, neighbors: neighbors_in_text(pattern, found, choices, story) })
   })
 
   spec begun = conventions

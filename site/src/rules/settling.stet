@@ -23,10 +23,11 @@ pub data Settled {
   is_answered: Bool = false,
 }
 
-// Whether the text has an offer's new form, by whichever choice.
-pub fn Settled.follows(self, offer: Offer) -> Bool {
-  (@unified else exchanges_for(@applied)).has(offer.exchange())
-}
+// Returns what has been done to the token, by whichever choice.
+pub fn Settled.exchanges(self) -> List<Exchange> { @unified else exchanges_for(@applied) }
+
+// Whether the text has an offer's new form.
+pub fn Settled.follows(self, offer: Offer) -> Bool { @exchanges().has(offer.exchange()) }
 
 // Returns the version whose words the shared text has in this passage.
 pub fn source_of(passage: Passage, choices: Choices) -> Side {

@@ -5,6 +5,7 @@ import ../rules/changes { settled_phrase }
 import ../rules/choices { Choices, Ruling, side_chosen }
 import ../rules/comparison { Comparison }
 import ../rules/conventions { Convention, list_conventions }
+import ../rules/neighbor_names { neighbors_in_text }
 import ../rules/review { open_differences, open_lookalikes, open_patterns, open_spellings }
 import ../rules/settling { settle_story, source_of }
 import ./wording {
@@ -112,8 +113,12 @@ fn word_choices(found: Comparison, choices: Choices) -> List<Text> {
 }
 
 fn open_questions(found: Comparison, choices: Choices) -> List<Text> {
-  patterns = open_patterns(found, choices)
-    .map(it => "{pattern_name(it.forms)}: {places_of(it.neighbors).join("; ")}")
+  story = settle_story(found, choices)
+  patterns = open_patterns(found, choices).map(it => {
+    places = places_of(neighbors_in_text(it, found, choices, story))
+    "{pattern_name(it.forms)}: {places.join("; ")}"
+  })
+
   words = open_differences(found, choices)
     .map(it => "{words_or_nothing(it.tokens.a)} / {words_or_nothing(it.tokens.b)}")
   split = open_spellings(found, choices).map((_, word) => spellings_of(word))

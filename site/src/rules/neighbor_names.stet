@@ -1,0 +1,124 @@
+// A pattern's neighbors come from either version. The style sheet names them as the shared text
+// spells them, since that's all that its readers have.
+import ./choices { Choices }
+import ./columns { Column, spelling_of }
+import ./comparison { Comparison }
+import ./letters { key_text }
+import ./patterns { Evidence, Pattern }
+import ./respelling { Exchange }
+import ./settling { Settled, source_of }
+import ./sides { Side }
+import ./sites { Neighbor, Site, find_sites, site_around }
+
+// Some letters of a word as it was pasted.
+data Span { from: Int, to: Int }
+
+// What the text has for a span, which is one letter, or else a form that's named whole.
+data Piece { span: Span, key: Text }
+
+// One of a pattern's examples, as the text has it. `site` is among the columns.
+data Example { columns: List<Column>, site: Site, source: Side, made: List<Exchange> }
+
+// Returns each way that the examples spell a neighbor. One that none of them has keeps its name.
+pub fn neighbors_in_text(
+  pattern: Pattern,
+  found: Comparison,
+  choices: Choices,
+  story: [List<Settled>],
+) -> List<Neighbor> {
+  examples = pattern.examples.filter_map(it => example_of(it, found, choices, story))
+  named = pattern.neighbors.flat_map(neighbor => {
+    ways = examples.filter_map(it => it.name_for(neighbor, found.patterns))
+    if ways.is_empty() { List.filled(1, neighbor) } else { ways }
+  })
+
+  Set.of(named).keys().sorted_by(neighbor => (Int(neighbor.place), neighbor.letter[..]))
+}
+
+// Returns none for an exempt word.
+fn example_of(
+  evidence: Evidence,
+  found: Comparison,
+  choices: Choices,
+  story: [List<Settled>],
+) -> Example? {
+  word = found.words[evidence.word]
+  place = story[word.passage][0]
+  if choices.is_exempt(place.token) { return none }
+  source = source_of(found.passages[word.passage], choices)
+  Example { columns: word.columns, site: evidence.site, source, made: place.exchanges() }
+}
+
+// A form counts as one letter, so "two letters after «c»" is "after «cc»" if nothing is between.
+fn Example.name_for(self, neighbor: Neighbor, patterns: [Pattern]) -> Neighbor? {
+  span = @span_of(neighbor, @source) else @span_of(neighbor, @source.other()) else return none
+  own = @letters_of(@site)
+  pieces = @pieces(span, patterns).filter(it => it.span != own and not it.key.is_empty())
+  is_after = neighbor.place is :after | :two_after
+  outward = if is_after {
+    pieces.filter(it => it.span.to <= own.from).reversed()
+  } else {
+    pieces.filter(it => own.to <= it.span.from)
+  }
+
+  at = try outward.find_where(it => it.span == span or it.span.overlaps(span))
+  letter = outward[at].key
+  match (is_after, at) {
+    (true, 0) => Neighbor { place: :after, letter }
+    (true, _) => Neighbor { place: :two_after, letter }
+    (false, 0) => Neighbor { place: :before, letter }
+    (false, _) => Neighbor { place: :two_before, letter }
+  }
+}
+
+// If this version has the neighbor here, returns the letters that stand for it in the text's word.
+fn Example.span_of(self, neighbor: Neighbor, version: Side) -> Span? {
+  (from, to) = @site.letter_range(@columns, version)
+  at = match neighbor.place {
+    :two_after => from - 2
+    :after => from - 1
+    :before => to
+    :two_before => to + 1
+    :at_start | :at_end => return none
+  }
+
+  if @columns.flat_map(it => it.get(version)).get(at)?.key != neighbor.letter { return none }
+  if version == @source { return Span { from: at, to: at + 1 } }
+  @letters_of(site_around(@columns, version, at, at + 1))
+}
+
+// Cuts up the text's word. What has been respelled is kept whole first, then the example's own
+// letters, then the patterns' forms, and then what stands for the neighbor.
+fn Example.pieces(self, neighbor: Span, patterns: [Pattern]) -> List<Piece> {
+  letters = @columns.flat_map(it => it.get(@source))
+  singles = List.filled_by(letters.size, at => Span { from: at, to: at + 1 })
+  var pieces = @made.map(it => Piece { span: Span { from: it.from, to: it.to }, key: it.form })
+  for span in [@letters_of(@site)] + @form_spans(patterns) + [neighbor] + singles {
+    if pieces.any(it => it.span.overlaps(span)) { continue }
+    pieces.push(Piece { span, key: key_text(letters[span.from..span.to]) })
+  }
+
+  pieces.sorted_by(it => (it.span.from, it.span.to))
+}
+
+// Returns where the word has a form of a pattern: first where the versions exchange the two, and
+// then the longest.
+fn Example.form_spans(self, patterns: [Pattern]) -> List<Span> {
+  spelling = spelling_of(@columns)
+  patterns
+    .flat_map(pattern => {
+      find_sites(spelling, pattern.forms)
+        .filter(site => Side.all.any(side => site.found.get(@source) == pattern.forms.get(side)))
+        .map(site => (site.found != pattern.forms, @letters_of(site)))
+    })
+    .filter(((is_unexchanged, span)) => not is_unexchanged or span.to - span.from > 1)
+    .sorted_by(((is_unexchanged, span)) => (is_unexchanged, span.from - span.to))
+    .map(((_, span)) => span)
+}
+
+fn Example.letters_of(self, site: Site) -> Span {
+  (from, to) = site.letter_range(@columns, @source)
+  Span { from, to }
+}
+
+fn Span.overlaps(self, other: Span) -> Bool { @from < other.to and other.from < @to }
