@@ -44,9 +44,7 @@ pub live can_redo = @history.can_redo()
 
 // Cutting or typing over a selection begins a new burst, so that Undo can bring it back.
 pub fn type_text(side: Side, text: Str) {
-  if @typing_in != side or count_removed(@texts.get(side), text) > 1 {
-    @history.record(@current)
-  }
+  if @typing_in != side or count_removed(@texts.get(side), text) > 1 { @history.record(@current) }
 
   @typing_in = side
   if @is_unreadable {

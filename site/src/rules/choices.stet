@@ -97,9 +97,32 @@ pub type Press =
   | spellings(List<WholeSpelling>)
   | answer(choice: Ruling, is_one_word: Bool)
 
-pub fn Choices.without(self, press: Press) -> Choices {
+pub fn Choices.without(take self, press: Press) -> Choices {
+  // That press is gone, and every other choice is as it was.
+  claim result == Choices {
+    ..self,
+    extensions: result.extensions,
+    spellings: result.spellings,
+    answers: result.answers,
+  }
+
+  claim every it: Extension {
+    result.extensions.has(it)
+      == (@extensions.has(it) and not (press is :extensions(saved) and saved.has(it)))
+  }
+
+  claim every it: WholeSpelling {
+    result.spellings.has(it)
+      == (@spellings.has(it) and not (press is :spellings(saved) and saved.has(it)))
+  }
+
+  claim result.answers == @answers.filter(it => press != :answer(it.choice, it.is_one_word))
+
   match press {
-    :extensions(saved) => Choices { ..self, extensions: @extensions.filter(it => not saved.has(it)) }
+    :extensions(saved) => Choices {
+      ..self,
+      extensions: @extensions.filter(it => not saved.has(it)),
+    }
     :spellings(saved) => Choices { ..self, spellings: @spellings.filter(it => not saved.has(it)) }
     :answer(choice, is_one_word) => Choices {
       ..self,

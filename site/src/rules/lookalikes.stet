@@ -5,7 +5,10 @@ import ./comparison { Comparison, Passage }
 import ./letters { key_of, split_letters }
 import ./respelling { exchanges_between }
 import ./settling { Settled, has_exempt, source_of }
-import ./split_words { SplitWord, patterns_by_word, spellings_by_word }
+import ./sides { Forms }
+import ./split_words {
+  SplitWord, are_spellings_of, has_split_word, is_spelled_so, patterns_by_word, spellings_by_word,
+}
 
 // The two words of a settled difference, which the text has both of and spells differently.
 pub data Lookalikes {
@@ -18,29 +21,116 @@ pub data Lookalikes {
   together: SplitWord,
 }
 
+// Each word's spellings by their keys, as `spellings_by_word` gives them.
+type Spellings = Map<Text, Map<Text, Text>>
+
 // Returns those that the teachers haven't called different words.
 pub fn lookalikes(found: Comparison, choices: Choices, story: [List<Settled>]) -> List<Lookalikes> {
+  spec places = story.flat_map(settled => settled)
+  claim has_split_word(places, found, choices)
+    or result.is_empty() == not has_open_pair(places, found, choices)
+
   spellings = spellings_by_word(found, choices, story.flat_map(settled => settled))
   patterns = patterns_by_word(found, choices, story)
+  prove every forms: Forms {
+    has_split_word(places, found, choices)
+      or are_spelled_apart(forms, found, spellings) == has_both_words(forms, places, found, choices)
+  } by {
+    if not has_split_word(places, found, choices) {
+      words_stand_for_places(forms, spellings, places, found, choices)
+    }
+  }
+
   found.differences.filter_map(difference => {
     at = difference.passages[0]
     choice = try choice_at(found.passages[at], choices)
     if choices.answers.any(it => it.choice == choice and not it.is_one_word) { return none }
-    sides = choice.forms.map(key => words_for(key, found, spellings))
-    if sides.a.is_empty() or sides.b.is_empty() { return none }
-
-    var words = List<Text>(), together = SplitWord { spellings: Map(), patterns: Set() }
-    for word, ways in spellings {
-      if not sides.a.has(word) and not sides.b.has(word) { continue }
-      words.push(word)
-      for key, written in ways { _ = together.spellings.get_or_insert(key, written) }
-      for forms in patterns.get(word) else Set() { together.patterns.add(forms) }
-    }
-
-    // If other pairings have made them one word, `split_words` has it.
-    if words.size == 1 or together.spellings.size == 1 { return none }
-    some(Lookalikes { choice, spelling: story[at][0].text, words, together })
+    if not are_spelled_apart(choice.forms, found, spellings) { return none }
+    words = words_of(choice.forms, found, spellings)
+    together = taken_together(words, patterns)
+    some(Lookalikes { choice, spelling: story[at][0].text, words: words.keys(), together })
   })
+}
+
+// Whether the text has both words of a settled difference, which haven't been called different.
+pub spec fn has_open_pair(places: [Settled], found: Comparison, choices: Choices) -> Bool {
+  any difference in found.differences {
+    choice_at(found.passages[difference.passages[0]], choices) is some(choice)
+      and has_both_words(choice.forms, places, found, choices)
+      and every it in choices.answers { it.choice != choice or it.is_one_word }
+  }
+}
+
+// Whether the text has both of these words, and spells them differently.
+pub spec fn has_both_words(
+  forms: Forms,
+  places: [Settled],
+  found: Comparison,
+  choices: Choices,
+) -> Bool {
+  opaque
+
+  any one in places {
+    any other in places {
+      has_word(one, forms.a, found, choices)
+        and has_word(other, forms.b, found, choices)
+        and key_of(one.text) != key_of(other.text)
+    }
+  }
+}
+
+// Whether the place was pasted as that word, or has come to be spelled like it.
+spec fn has_word(place: Settled, key: Text, found: Comparison, choices: Choices) -> Bool {
+  place.token.is_word
+    and not choices.is_exempt(place.token)
+    and (found.word_of(place.token.key) == found.word_of(key) or key_of(place.text) == key)
+}
+
+// If other pairings have made the two one word, it's left to `split_words`.
+fn are_spelled_apart(forms: Forms, found: Comparison, spellings: Spellings) -> Bool {
+  pasted = forms.map(key => found.word_of(key))
+  spellings.any((one, ways) => {
+    (one == pasted.a or ways.has(forms.a)) and spellings.any((other, other_ways) => {
+      (other == pasted.b or other_ways.has(forms.b))
+        and one != other
+        and ways.any((way, _) => other_ways.any((other_way, _) => way != other_way))
+    })
+  })
+}
+
+// Where each word has one spelling, comparing the words is as good as comparing their places.
+proof fn words_stand_for_places(
+  forms: Forms,
+  spellings: Spellings,
+  places: [Settled],
+  found: Comparison,
+  choices: Choices,
+) {
+  require are_spellings_of(spellings, places, found, choices)
+  require not has_split_word(places, found, choices)
+  claim if are_spelled_apart(forms, found, spellings) {
+    has_both_words(forms, places, found, choices)
+  }
+
+  claim if has_both_words(forms, places, found, choices) {
+    are_spelled_apart(forms, found, spellings)
+  }
+
+  prove every _, ways in spellings {
+    every one, _ in ways {
+      every other, _ in ways { one == other }
+    }
+  }
+}
+
+fn taken_together(words: Spellings, patterns: Map<Text, Set<Forms>>) -> SplitWord {
+  var together = SplitWord { spellings: Map(), patterns: Set() }
+  for word, ways in words {
+    for key, written in ways { _ = together.spellings.get_or_insert(key, written) }
+    for forms in patterns.get(word) else Set() { together.patterns.add(forms) }
+  }
+
+  together
 }
 
 // Returns the key of the spelling that the answers give each word. Each goes by the text as the
@@ -50,12 +140,19 @@ pub fn answered_spellings(
   choices: Choices,
   story: [List<Settled>],
 ) -> Map<Text, Text> {
+  claim are_answered(result, found, choices, story)
+
   var given = Map<Text, Text>()
   if not choices.answers.any(it => it.is_one_word) { return given }
   places = story.flat_map(settled => settled)
   extended = places.filter(place => place.applied.any(offer => offer.needs_press()))
   var spellings = spellings_by_word(found, choices, places)
   for answer in choices.answers {
+    invariant are_answered(given, found, choices, story)
+    invariant every name, ways in spellings {
+      given.has(name) or every key, _ in ways { is_spelled_so(name, key, places, found, choices) }
+    }
+
     if not answer.is_one_word { continue }
     place = story[standing_at(answer, found, choices) else continue][0]
     earlier = if choices.is_exempt(place.token) {
@@ -65,8 +162,29 @@ pub fn answered_spellings(
     }
 
     spelling = Text(earlier else key_of(place.text))
-    forms = answer.choice.forms
-    for word in words_for(forms.a, found, spellings) + words_for(forms.b, found, spellings) {
+    words = words_of(answer.choice.forms, found, spellings)
+    prove is_at_difference(spelling, found, choices, story)
+    prove every word, _ in words {
+      given.has(word) or is_either(word, answer.choice.forms, places, found, choices)
+    }
+
+    prove every word: Text {
+      if is_either(word, answer.choice.forms, story.flat_map(settled => settled), found, choices) {
+        is_answered_for(word, found, choices, story)
+      }
+    }
+
+    prove every word, _ in words {
+      not given.has(word) or is_answered_for(word, found, choices, story)
+    }
+
+    prove every word, _ in words { is_answered_for(word, found, choices, story) }
+    for word, _ in words {
+      invariant are_answered(given, found, choices, story)
+      invariant every name, ways in spellings {
+        given.has(name) or every key, _ in ways { is_spelled_so(name, key, places, found, choices) }
+      }
+
       is_overruled = extended.any(it => {
         answer.extended_since.has(it.token.key)
           and found.word_of(it.token.key) == word
@@ -82,6 +200,68 @@ pub fn answered_spellings(
   given
 }
 
+spec fn are_answered(
+  given: Map<Text, Text>,
+  found: Comparison,
+  choices: Choices,
+  story: [List<Settled>],
+) -> Bool {
+  every word, spelling in given {
+    is_answered_for(word, found, choices, story)
+      and is_at_difference(spelling, found, choices, story)
+  }
+}
+
+// Whether an answer that holds says that this word, or one that it's spelled like, is one with
+// another.
+pub spec fn is_answered_for(
+  word: Text,
+  found: Comparison,
+  choices: Choices,
+  story: [List<Settled>],
+) -> Bool {
+  opaque
+
+  any answer in choices.answers {
+    answer.is_one_word
+      and standing_at(answer, found, choices) is not none
+      and is_either(word, answer.choice.forms, story.flat_map(settled => settled), found, choices)
+  }
+}
+
+spec fn is_either(
+  word: Text,
+  forms: Forms,
+  places: [Settled],
+  found: Comparison,
+  choices: Choices,
+) -> Bool {
+  opaque
+
+  word == found.word_of(forms.a)
+    or word == found.word_of(forms.b)
+    or is_spelled_so(word, forms.a, places, found, choices)
+    or is_spelled_so(word, forms.b, places, found, choices)
+}
+
+// Whether the text has this spelling at a difference whose words are one.
+pub spec fn is_at_difference(
+  spelling: Text,
+  found: Comparison,
+  choices: Choices,
+  story: [List<Settled>],
+) -> Bool {
+  opaque
+
+  any answer in choices.answers {
+    answer.is_one_word
+      and standing_at(answer, found, choices) is some(at)
+      and story.get(at) is some(settled)
+      and settled.first() is some(place)
+      and key_of(place.text) == spelling
+  }
+}
+
 // Whether the spelling lacks a form that was carried over to this place.
 fn would_lose_press(place: Settled, spelling: Str, groups: [Text]) -> Bool {
   made = exchanges_between(place.token.letters, split_letters(spelling, groups))
@@ -91,6 +271,15 @@ fn would_lose_press(place: Settled, spelling: Str, groups: [Text]) -> Bool {
 
 // Returns the first passage of the answer's difference, if this story has it and its choice stands.
 pub fn standing_at(answer: Answer, found: Comparison, choices: Choices) -> Int? {
+  claim if result is some(at) {
+    found.passages.get(at) is some(passage)
+      and passage.forms == answer.choice.forms
+      and passage.columns.size > 0
+      and source_of(passage, choices) == answer.choice.side
+      and ((any it in choices.words { it.forms == passage.forms })
+        or has_exempt(passage, choices.base, choices))
+  }
+
   at = (try found.differences.first_where(it => it.forms == answer.choice.forms)).passages[0]
   if choice_at(found.passages[at], choices) == answer.choice { at } else { none }
 }
@@ -103,8 +292,19 @@ fn choice_at(passage: Passage, choices: Choices) -> Ruling? {
   Ruling { forms: passage.forms, side: source_of(passage, choices) }
 }
 
-// Returns the word that was pasted with this key, and any that has come to be spelled like it.
-fn words_for(key: Text, found: Comparison, spellings: Map<Text, Map<Text, Text>>) -> List<Text> {
-  pasted = found.word_of(key)
-  spellings.filter((word, ways) => word == pasted or ways.has(key)).keys()
+// Returns the two words that were pasted with these keys, and any that has come to be spelled like
+// one of them.
+fn words_of(forms: Forms, found: Comparison, spellings: Spellings) -> Spellings {
+  claim every word, _ in result {
+    spellings.get(word) is some(ways)
+      and (word == found.word_of(forms.a)
+        or word == found.word_of(forms.b)
+        or ways.has(forms.a)
+        or ways.has(forms.b))
+  }
+
+  pasted = forms.map(key => found.word_of(key))
+  spellings.filter((word, ways) => {
+    word == pasted.a or word == pasted.b or ways.has(forms.a) or ways.has(forms.b)
+  })
 }

@@ -26,6 +26,9 @@ pub fn neighbors_in_text(
   choices: Choices,
   story: [List<Settled>],
 ) -> List<Neighbor> {
+  // A rule that has neighbors never becomes one that holds anywhere.
+  claim result.is_empty() == pattern.neighbors.is_empty()
+
   examples = pattern.examples.filter_map(it => example_of(it, found, choices, story))
   named = pattern.neighbors.flat_map(neighbor => {
     ways = examples.filter_map(it => it.name_for(neighbor, found.patterns))

@@ -11,6 +11,12 @@ import ./split_words { whole_spellings }
 pub data InForce { key press: Press, was: Text, now: Text }
 
 pub fn presses_in_force(found: Comparison, choices: Choices) -> List<InForce> {
+  // Each answer whose choice stands is listed.
+  claim every answer in choices.answers {
+    standing_at(answer, found, choices) is none
+      or any it in result { it.press == :answer(answer.choice, answer.is_one_word) }
+  }
+
   passages = settle_passages(found, choices)
   story = settle_story(found, choices)
   places = passages.flat_map(settled => settled)
@@ -19,10 +25,11 @@ pub fn presses_in_force(found: Comparison, choices: Choices) -> List<InForce> {
 
   // A press that another has overruled is left out, unless it still makes a difference.
   (respelled_words(found, choices, places) + whole_words(found, choices, passages))
-    .filter(((at, it)) => {
-      finished[at].text == places[at].text or shared_text(found, choices.without(it.press)) != text
-    })
-    .map(((_, it)) => it)
+      .filter(((at, it)) => {
+        finished[at].text == places[at].text
+          or shared_text(found, (copy choices).without(it.press)) != text
+      })
+      .map(((_, it)) => it)
     + answers(found, choices, story)
 }
 
@@ -54,7 +61,8 @@ fn ticks_for_both_spellings(found: Comparison, choices: Choices) -> List<(Extens
   for pattern in found.patterns {
     side = side_chosen(choices.patterns, pattern.forms) else continue
     for evidence in pattern.counterexamples {
-      (_, saved) = offer_at(found, choices, evidence, Ruling { forms: pattern.forms, side }) else continue
+      (_, saved) =
+        offer_at(found, choices, evidence, Ruling { forms: pattern.forms, side }) else continue
       if saved is [own, other] { ticks.push((own, other)) }
     }
   }
@@ -71,15 +79,27 @@ fn whole_words(
   places = passages.flat_map(settled => settled)
   whole_spellings(found, choices, passages).map((word, spelling) => {
     at = places.find_where(it => {
-      found.word_of(it.token.key) == word and not choices.is_exempt(it.token) and key_of(it.text) == spelling
+      found.word_of(it.token.key) == word
+        and not choices.is_exempt(it.token)
+        and key_of(it.text) == spelling
     }) else panic("a whole spelling is one that the text has")
-    saved = choices.spellings.filter(it => found.word_of(it.word) == word and it.spelling == spelling)
-    (Int(at), InForce { press: :spellings(saved), was: places[at].token.text, now: places[at].text })
+
+    saved =
+      choices.spellings.filter(it => found.word_of(it.word) == word and it.spelling == spelling)
+    (
+      Int(at),
+      InForce { press: :spellings(saved), was: places[at].token.text, now: places[at].text },
+    )
   })
 }
 
 // An answer that was given again, after another had overruled it, is listed once.
 fn answers(found: Comparison, choices: Choices, story: [List<Settled>]) -> List<InForce> {
+  claim every answer in choices.answers {
+    standing_at(answer, found, choices) is none
+      or any it in result { it.press == :answer(answer.choice, answer.is_one_word) }
+  }
+
   var listed = List<InForce>()
   for answer in choices.answers {
     place = story[standing_at(answer, found, choices) else continue][0]

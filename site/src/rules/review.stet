@@ -1,14 +1,14 @@
 // Tells the teachers what their choices have done, and what's left to decide.
 import ./choices { Choices, Extension, Ruling, side_chosen }
-import ./comparison { Comparison, Passage, WordDifference }
+import ./comparison { Comparison, Passage }
 import ./letters { key_of }
-import ./lookalikes { Lookalikes, lookalikes }
+import ./lookalikes { Lookalikes, has_both_words, has_open_pair, lookalikes }
 import ./offers { Offer, exchanges_for }
 import ./patterns { Evidence, Pattern }
 import ./respelling { respell }
 import ./settling { Settled, has_exempt, settle_story, source_of }
 import ./sides { Both, Side }
-import ./split_words { SplitWord, is_place_of, split_words }
+import ./split_words { SplitWord, has_split_word, split_words }
 import ./tokens { Token }
 
 // A word that's `now` one way in the shared text, and would be `respelled` with `extensions`.
@@ -50,28 +50,6 @@ spec fn is_settled(passage: Passage, choices: Choices) -> Bool {
     or any token in passage.tokens.get(choices.base) { choices.is_exempt(token) }
 }
 
-spec fn has_both_words(
-  difference: WordDifference,
-  places: [Settled],
-  found: Comparison,
-  choices: Choices,
-) -> Bool {
-  found.passages[difference.passages[0]].columns.size > 0 and any one in places {
-    any other in places {
-      has_word(one, difference.forms.a, found, choices)
-        and has_word(other, difference.forms.b, found, choices)
-        and key_of(one.text) != key_of(other.text)
-    }
-  }
-}
-
-// Whether the place was pasted as that word, or has come to be spelled like it.
-spec fn has_word(place: Settled, key: Text, found: Comparison, choices: Choices) -> Bool {
-  place.token.is_word
-    and not choices.is_exempt(place.token)
-    and (found.word_of(place.token.key) == found.word_of(key) or key_of(place.text) == key)
-}
-
 pub fn is_all_decided(found: Comparison, choices: Choices) -> Bool {
   // A finished text spells no word in two ways, exempt places aside.
   spec places = settle_story(found, choices).flat_map(settled => settled)
@@ -88,7 +66,9 @@ pub fn is_all_decided(found: Comparison, choices: Choices) -> Bool {
   // Nor does it have both words of a difference in a few letters, spelled differently, unless the
   // teachers have said that they're different words.
   claim every difference in found.differences {
-    if result and has_both_words(difference, places, found, choices) {
+    if result
+        and found.passages[difference.passages[0]].columns.size > 0
+        and has_both_words(difference.forms, places, found, choices) {
       any it in choices.answers { it.choice.forms == difference.forms and not it.is_one_word }
     }
   }
@@ -112,20 +92,8 @@ pub fn is_all_decided(found: Comparison, choices: Choices) -> Bool {
       every it in choices.patterns { it.forms != pattern.forms }
     })
     or (any it in found.passages { it.kind == :word_difference and not is_settled(it, choices) })
-    or (any difference in found.differences {
-      passage = found.passages[difference.passages[0]]
-      choice = Ruling { forms: difference.forms, side: source_of(passage, choices) }
-      has_both_words(difference, places, found, choices)
-        and every it in choices.answers { it.choice != choice or it.is_one_word }
-    })
-    or any one in places {
-      any other in places {
-        word = found.word_of(one.token.key)
-        is_place_of(word, one, found, choices)
-          and is_place_of(word, other, found, choices)
-          and key_of(one.text) != key_of(other.text)
-      }
-    }
+    or has_open_pair(places, found, choices)
+    or has_split_word(places, found, choices)
 
   story = settle_story(found, choices)
   open_patterns(found, choices).is_empty()

@@ -3,7 +3,7 @@ import ./choices { Choices, Ruling }
 import ./comparison { Comparison, Passage, compare }
 import ./joining { joins_bytes, joins_groups }
 import ./letters { key_of, split_letters }
-import ./lookalikes { answered_spellings }
+import ./lookalikes { answered_spellings, is_answered_for, is_at_difference }
 import ./offers { Offer, are_exchanges_of, exchanges_for }
 import ./respelling { Exchange, exchanged, exchanges_between, is_respelling, respell }
 import ./sides { Both, Side }
@@ -47,6 +47,35 @@ pub fn has_exempt(passage: Passage, side: Side, choices: Choices) -> Bool {
 
 // Returns the shared text's tokens, with a list for each passage.
 pub fn settle_story(found: Comparison, choices: Choices) -> List<List<Settled>> {
+  spec before = settle_words(found, choices)
+
+  // Each place is as `settle_words` left it, unless the teachers have answered that its word is one
+  // with another. It then has the spelling at such a difference. An exempt place stays even then.
+  claim result.size == found.passages.size
+  claim every at, places in before {
+    result[at].size == places.size and every index, place in places {
+      result[at][index] == place
+        or (result[at][index].token == place.token
+          and not choices.is_exempt(place.token)
+          and is_answered_for(found.word_of(place.token.key), found, choices, before)
+          and any spelling: Text {
+            is_at_difference(spelling, found, choices, before)
+              and is_spelled(result[at][index], spelling, found, choices.base)
+          })
+    }
+  }
+
+  // A chosen word is in the text, unless it would displace an exempt one.
+  claim every at, passage in found.passages {
+    other = choices.base.other()
+    if passage.kind == :word_difference {
+      takes_other = choices.words.has(Ruling { forms: passage.forms, side: other })
+        and every token in passage.tokens.get(choices.base) { not choices.is_exempt(token) }
+      result[at].map(it => it.token)
+        == passage.tokens.get(if takes_other { other } else { choices.base })
+    }
+  }
+
   story = settle_words(found, choices)
   spellings = answered_spellings(found, choices, story)
   if spellings.is_empty() { return story }
@@ -60,6 +89,12 @@ fn follow_answers(
   found: Comparison,
   choices: Choices,
 ) -> Settled {
+  claim result == place
+    or (result.token == place.token
+      and not choices.is_exempt(place.token)
+      and spellings.get(found.word_of(place.token.key)) is some(it)
+      and is_spelled(result, it, found, choices.base))
+
   unified = unify(place, spellings, found, choices)
   if unified.text == place.text { place } else { Settled { ..unified, is_answered: true } }
 }
@@ -80,15 +115,8 @@ pub fn settle_words(found: Comparison, choices: Choices) -> List<List<Settled>> 
     }
   }
 
-  // A chosen word is in the text, unless it would displace an exempt one.
   claim every at, passage in found.passages {
-    other = choices.base.other()
-    if passage.kind == :word_difference {
-      takes_other = choices.words.has(Ruling { forms: passage.forms, side: other })
-        and every token in passage.tokens.get(choices.base) { not choices.is_exempt(token) }
-      result[at].map(it => it.token)
-        == passage.tokens.get(if takes_other { other } else { choices.base })
-    }
+    result[at].map(it => it.token) == passage.tokens.get(source_of(passage, choices))
   }
 
   // Each place is written as a chosen whole spelling says, or else as the chosen offers for it do.

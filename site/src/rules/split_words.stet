@@ -30,6 +30,8 @@ pub fn split_words(
     }
   }
 
+  claim result.is_empty() == not has_split_word(places, found, choices)
+
   // A word is listed only if two of its places really differ.
   claim every name, _ in result {
     any one in places {
@@ -64,6 +66,18 @@ pub fn split_words(
     }
   }
 
+  prove every name, _ in words {
+    any one in places {
+      any other in places {
+        is_place_of(name, one, found, choices)
+          and is_place_of(name, other, found, choices)
+          and key_of(one.text) != key_of(other.text)
+      }
+    }
+  }
+
+  prove every _, _ in words { has_split_word(places, found, choices) }
+  prove words.is_empty() or words.has(words.key_at(0))
   words
 }
 
@@ -73,19 +87,7 @@ pub fn spellings_by_word(
   choices: Choices,
   places: [Settled],
 ) -> Map<Text, Map<Text, Text>> {
-  claim every it in places {
-    if counts(it, choices) {
-      result.get(found.word_of(it.token.key)) is some(ways) and ways.has(key_of(it.text))
-    }
-  }
-
-  claim every name, ways in result {
-    every spelling, _ in ways {
-      any it in places {
-        is_place_of(name, it, found, choices) and key_of(it.text) == spelling
-      }
-    }
-  }
+  claim are_spellings_of(result, places, found, choices)
 
   var words = Map<Text, Map<Text, Text>>()
   for place in places {
@@ -95,6 +97,36 @@ pub fn spellings_by_word(
   }
 
   words
+}
+
+// Whether these are just the ways that the places spell each word.
+pub spec fn are_spellings_of(
+  words: Map<Text, Map<Text, Text>>,
+  places: [Settled],
+  found: Comparison,
+  choices: Choices,
+) -> Bool {
+  (every it in places {
+    if counts(it, choices) {
+      words.get(found.word_of(it.token.key)) is some(ways) and ways.has(key_of(it.text))
+    }
+  })
+    and every name, ways in words {
+      every spelling, _ in ways { is_spelled_so(name, spelling, places, found, choices) }
+    }
+}
+
+// Whether some place of the word has this spelling.
+pub spec fn is_spelled_so(
+  word: Text,
+  spelling: Text,
+  places: [Settled],
+  found: Comparison,
+  choices: Choices,
+) -> Bool {
+  any it in places {
+    is_place_of(word, it, found, choices) and key_of(it.text) == spelling
+  }
 }
 
 pub fn patterns_by_word(
@@ -113,6 +145,20 @@ pub fn patterns_by_word(
   }
 
   words
+}
+
+// Whether two places of one word are spelled differently.
+pub spec fn has_split_word(places: [Settled], found: Comparison, choices: Choices) -> Bool {
+  opaque
+
+  any one in places {
+    any other in places {
+      word = found.word_of(one.token.key)
+      is_place_of(word, one, found, choices)
+        and is_place_of(word, other, found, choices)
+        and key_of(one.text) != key_of(other.text)
+    }
+  }
 }
 
 pub spec fn is_place_of(word: Text, place: Settled, found: Comparison, choices: Choices) -> Bool {
