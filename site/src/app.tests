@@ -186,3 +186,24 @@ test "work that another tab damages is left alone, and one fresh start serves bo
   first.click("Replace it")
   expect second.count(css(".unreadable")) == 0 and second.value("Version A") == "quri"
 }
+
+test "a fresh start that the browser can't save doesn't lose what's on the page" {
+  tab = open_with_saved("garbled")
+  tab.type("Version A", "qucha")
+  tab.set_storage_full(true)
+  tab.click("Start afresh")
+  tab.click("Replace it")
+  expect tab.value("Version A") == "qucha" and tab.has_text(css("body"), "couldn't be saved")
+}
+
+test "the notice about saving, and the question about two words, are in Spanish too" {
+  tab = open_step("Word differences", a: "kata mayu kata", b: "qata mayu kata")
+  tab.click("Version B: qata")
+  tab.click("Castellano")
+  helpers.go_to(tab, "Texto común")
+  expect tab.is_visible("¿Una palabra o dos?") and tab.is_visible("Usar «qata» en todo el texto")
+  tab.click("Son palabras distintas")
+  expect tab.is_visible("«kata» y «qata» son palabras distintas")
+  tab.store(:local, "work", "garbled")
+  expect tab.has_text(css(".unreadable"), "no está guardando")
+}
