@@ -25,7 +25,6 @@ test "each press is listed after a reload, and can be taken back alone" {
   tab.reload()
   expect copied_text(tab) == "Qocha qori qosa mayu tuta runa qocha. Qowi qoyllur."
   expect listed(tab) == ["Quwi → Qowi", "quyllur → qoyllur", "«Qocha» throughout"]
-  expect tab.count(css(".presses.screen-only")) == 1
 
   tab.click("Take back: Quwi → Qowi")
   expect copied_text(tab).ends_with("runa qocha. Quwi qoyllur.")
@@ -93,4 +92,13 @@ test "the list is in Spanish too, where Undo is empty" {
   go_to(tab, "Texto común")
   tab.click("Retirar: «Qocha» en todo el texto")
   expect listed(tab) == ["Quwi → Qowi", "quyllur → qoyllur"]
+}
+
+test "the list fits a phone, and isn't printed" {
+  set_time_limit(5m)
+  tab = open_with_three_presses()
+  tab.resize(360, 740)
+  expect tab.is_visible(css(".presses")) and not tab.overflows_horizontally(css("html"))
+  tab.set_printing(true)
+  expect tab.is_visible(css(".reading")) and not tab.is_visible(css(".presses"))
 }
