@@ -111,7 +111,9 @@ pub fn start_over() { change(work => work = Work {}) }
 // Saves what's on the page in place of the work that can't be read.
 pub fn start_afresh() {
   // Another tab may have saved since the question was asked.
-  if @is_unreadable { @saved.set(replace(edit @unsaved, Work {})) }
+  if not @is_unreadable { return }
+  @saved.set(@unsaved)
+  if not @saved.has_failed { @unsaved = Work {} }
 }
 
 pub fn undo_step() {
