@@ -20,7 +20,7 @@ It's written in Stet, whose pages are experimental. It has only been tried in Ch
 4. **Exempt words.** Tick or type the names and local words. `Qosqo-` covers its suffixes too.
 5. **Word differences.** See each in its sentence, and choose a word.
 6. **Shared text.** Settle any word that it spells two ways, and then copy, download or print it.
-   Every changed word is listed with its cause.
+   Every changed word is listed with its cause, and every press can be taken back.
 7. **Style sheet.** The agreements, with examples and exceptions from the text.
 
 ## The rules, and how each is checked
@@ -36,11 +36,14 @@ saving and Undo.
   A word is replaced only by a word choice or an exemption, and a chosen word is used unless it
   would displace an exempt one. A decided pattern changes only letters that spell the form that
   wasn't chosen, and writes the chosen form there. Unless it was carried over to that word, it does
-  so only where the other version has the chosen form. A word that a press changes gets the letters
-  of the spelling that was pressed. All of that is capitals aside.
-- *Only tested:* That a respelled word keeps its capitals, that each example is offered its change,
-  and which of two changes is made where they overlap. That a choice which was carried over stays on
-  its letter when the groups or the starting version change.
+  so only where the other version has the chosen form. A word that a whole spelling changes gets
+  the letters that were pressed. An answer changes only words that were pasted as one of its two, or
+  respelled into one, and only while its difference is settled the same way. They get the spelling
+  at a difference that was answered so. All of that is capitals aside.
+- *Only tested:* That an answer reaches every place of its words, and which press holds where they
+  disagree. That a respelled word keeps its capitals, that each example is offered its change, and
+  which of two changes is made where they overlap. That a choice which was carried over stays on its
+  letter when the groups or the starting version change.
 
 **Exempt words stay exactly as written.**
 
@@ -77,19 +80,28 @@ saving and Undo.
   exchange of some pattern. Spellings are one word just if such pairs link them. Everything counts
   as decided only if each pattern has a choice, each word difference has a choice or an exempt word,
   and any two of the text's words that were pasted alike, or are such a pair, are spelled alike,
-  exempt places aside. And once the patterns and word differences are settled, nothing but a word
-  with two spellings keeps it from counting as decided.
-- *Only tested:* When a word is named, which spelling a press offers, and that pressing each
-  finishes the text.
+  exempt places aside. Nor does it count as decided while it has both words of a difference under
+  "Letters that no pattern explains", spelled differently, exempt places aside, unless the teachers
+  have said that they're different words. And once the patterns and word differences are settled,
+  nothing but a word with two spellings, or such a pair, keeps it from counting as decided.
+- *Only tested:* When a word is named or a pair is asked about, which spelling a press offers, and
+  that pressing each whole spelling and calling each pair different finishes the text.
+
+**Every press that's in force can be taken back.**
+
+- *Proved:* Taking a press back removes what's listed for it, and leaves every other choice as it
+  was. Each answer that's found to hold is listed.
+- *Only tested:* Finding the answers that hold, that each respelled word and whole spelling is
+  listed with all that was saved for it, and that taking them all back restores the text.
 
 **A contradicted choice isn't given as a rule.**
 
 - *Proved:* The style sheet is handed an entry for each decided pattern. If the card's counts
   contradict the choice, the entry has a list of words, and no neighbors or exceptions. Otherwise it
-  has the pattern's neighbors. The Shared text step offers a contradicted choice only to a word
-  whose partner has the chosen form.
-- *Only tested:* Which words and exceptions are listed, the sheet's wording, that an earlier story's
-  choice isn't given as a rule, and that other choices are offered.
+  has neighbors just if the pattern does. The Shared text step offers a contradicted choice only to
+  a word whose partner has the chosen form.
+- *Only tested:* How the neighbors are named, which words and exceptions are listed, the sheet's
+  wording, that an earlier story's choice isn't given as a rule, and that other choices are offered.
 
 **Neither spelling is labeled wrong.**
 
@@ -134,8 +146,10 @@ The page can't tell *qullqi* and *qolqe*, which are one word, from *kata* and *q
 - "Use … throughout" gives every place of both words the spelling that the text has at that
   difference, and follows it if a later choice changes it. Each keeps its capitals, exempt places
   stay, and it shows in the list of changes.
-- Where presses disagree about a word, the latest holds, whether it's another answer, an offer or a
-  card's tick. If that leaves an earlier pair spelled differently, it's asked about again.
+- Where that press and another disagree about a word, the latest holds, whether the other is an
+  answer, an offer or a card's tick. If that leaves an earlier pair spelled differently, it's asked
+  about again. So if *kata* was chosen against twice, for *qata* and for *cata*, and is in the text
+  too, one of the two pairs has to be called different words, or chosen otherwise.
 - An answer is saved, can be undone, and holds while the choice at that difference stands. Changing
   that choice drops it, so choosing the first word again asks again.
 
@@ -165,6 +179,7 @@ included, and are made afresh for each story.
   made for earlier words, and sets no rule there.
 
 **An offer is still a guess,** even from a choice that passes the test. Read it before you press it.
+An untaken one doesn't keep the text from being decided.
 
 ## Neighbors on the style sheet
 
@@ -211,16 +226,18 @@ the pattern's examples, exempt ones aside, whether or not the pattern is decided
   confirmed. Meanwhile the page works, and says on every step that it isn't saving. Confirming saves
   what's on the page, and any other tab then shows that in place of its own unsaved work.
 
-Comparing 500 words took 0.3 seconds in Chromium, and 5,000 took 2. **No Quechua speaker has
-reviewed the sample stories, and no native speaker has reviewed the Spanish.**
+Comparing 500 words took 0.3 seconds in Chromium, and 5,000 took 2. With 5,000 words and 160
+presses, one more on the Shared text step took 0.4. **No Quechua speaker has reviewed the sample
+stories, and no native speaker has reviewed the Spanish.**
 
 ## The code
 
 - `site/src/rules/` has no vars or views. A text goes through `letters`, `tokens`, `pairs` (with
   `matching` and `columns`), `patterns` (with `sites` and `neighbors`) and `offers` to make a
-  `comparison`. `settling` applies the `choices` to that, first to each passage, and then to the
-  words that `split_words` finds spelled two ways. To see what's proved, start with the claims on
-  `compare`, `settle_story`, `shared_text` and `is_all_decided`.
+  `comparison`. `settling` applies the `choices` to that, first to each passage, then to the
+  words that `split_words` finds spelled two ways, and last to the `lookalikes` that are one word.
+  `presses` lists what can be taken back. To see what's proved, start with the claims on `compare`,
+  `settle_words`, `settle_story`, `shared_text` and `is_all_decided`.
 - `site/src/workspace.stet` has the state, and `site/src/views/` draws the steps.
 - `site/catalogs/es.json` has the Spanish. `stet build` lists what it lacks.
 

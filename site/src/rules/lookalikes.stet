@@ -163,6 +163,8 @@ pub fn answered_spellings(
 
     spelling = Text(earlier else key_of(place.text))
     words = words_of(answer.choice.forms, found, spellings)
+
+    // Each of these words is one of this answer's own, or else an earlier answer respelled it.
     prove is_at_difference(spelling, found, choices, story)
     prove every word, _ in words {
       given.has(word) or is_either(word, answer.choice.forms, places, found, choices)
