@@ -41,6 +41,9 @@ test "a choice is given as a rule just if its examples outnumber the places that
   )
   choices = Choices { patterns: found.patterns.map(it => Ruling { forms: it.forms, side }) }
   offered = loose_ends(found, choices).flat_map(end => end.extensions)
+
+  // A word that the text spells two ways is offered a whole spelling instead.
+  split = split_words(found, choices, settle_story(found, choices))
   for at, convention in list_conventions(found, choices) {
     (pattern, other) = (found.patterns[at], Text(convention.ruling.replaced()))
     kept = pattern.counterexamples.filter(it => it.site.found == Both { a: other, b: other })
@@ -54,7 +57,9 @@ test "a choice is given as a rule just if its examples outnumber the places that
 
     for passage in found.passages.filter(it => it.forms.b.is_empty()) {
       for offer in passage.offers.a.filter(it => it.ruling == convention.ruling) {
-        expect offered.has(offer.extension(passage.tokens.a[offer.token])) == is_rule
+        word = passage.tokens.a[offer.token]
+        expect offered.has(offer.extension(word))
+          == (is_rule and not split.has(found.word_of(word.key)))
       }
     }
   }
