@@ -21,7 +21,10 @@ It's written in Stet, whose pages are experimental. It has only been tried in Ch
 5. **Word differences.** See each in its sentence, and choose a word.
 6. **Shared text.** Settle any word that it spells two ways, and then copy, download or print it.
    Every changed word is listed with its cause, and every press can be taken back.
-7. **Style sheet.** The agreements, with examples and exceptions from the text.
+7. **Style sheet.** This story's conventions, with examples and exceptions from the text.
+8. **Agreements.** Keep the story's rules and words for later ones, edit them, or share them as a file.
+
+For a story that has one version, fill either box, and use steps 4, 6 and 8.
 
 ## The rules, and how each is checked
 
@@ -190,6 +193,60 @@ the pattern's examples, exempt ones aside, whether or not the pattern is decided
   one letter. So a card's "two letters after «c»" can be the sheet's "after «cc»".
 - If the examples vary, each way is named once. If none has it any more, it keeps the card's name.
 
+## Agreements
+
+Agreements are rules and words, which belong to neither side. They're saved, outlast "Next story",
+and go with "Start over". Every change to them can be undone. They change nothing in a story that
+has two versions.
+
+- A rule writes our form for another, at any of its places. Either form may be no letter. Two forms
+  have one rule at most, whichever way it goes. A word gives our spelling for one pasted spelling.
+- Both are kept in small letters. Adding a second rule for two forms, or a second word for a pasted
+  spelling, is refused, so that the first isn't lost unseen.
+- **Keeping a story's agreements** waits until everything is decided. It adds a rule for each
+  convention that doesn't hold word by word, with the sheet's places. A rule that's there already
+  keeps its own.
+- If the sheet has two conventions for the same two forms, and they go the same way, the rule gets
+  the places of both. If they go opposite ways, a rule that's there stays, or else the first is kept.
+- It then adds a word wherever the rules alone would spell one of the text's words otherwise,
+  starting from any spelling that counts as that word ("One word, one spelling", and any answer that
+  two words are one). An agreed word that disagrees follows the text. Exempt places, exempt
+  spellings and numbers are left out.
+- If a spelling is in the finished text, and was also pasted for another of its words, it's kept as
+  it is. Otherwise the finished text would get a proposal.
+- If keeping would reverse a rule or change an agreed word, the page lists those and asks.
+- **The file** has the agreements, the groups and the exempt entries. Opening one asks, and replaces
+  those three. One that's damaged anywhere, or is some other file, is refused whole.
+
+## A story with one version
+
+The text starts as pasted, and the choices from stories with two versions don't touch it. Each word
+that the agreements would spell otherwise gets one proposal. It's decided once none is open.
+
+- An agreed word outranks every rule. Exempt words, numbers and words of over 80 letters get none.
+- Otherwise all the rules apply together. Places are judged in the word as pasted, and then once
+  more in the word as respelled. No letter changes twice.
+- A rule leaves letters that are part of its own form already, so «cc» for «c» leaves *ccori*.
+- **Of two changes that overlap, the one that starts first is made,** or else the longer, or else
+  that of the rule that's listed first. One from the first look always comes before one from the
+  second.
+- Accepting, leaving a word and typing a spelling are presses. Each holds at every place of the word,
+  and each place keeps its own capitals, whatever was typed. A press is saved, can be taken back,
+  and stands if the agreements change. It's set aside while its word is exempt.
+- "Next story" forgets these presses. Editing the text or pasting over it doesn't.
+
+**A proposal is a guess.** Read it before you accept it.
+
+- Rules see letters, and not sounds, suffixes or names. «o» for «u» after «q» proposes *Qoispe* for
+  *Quispe*, and «s» for «k» two letters after «ch» proposes *Chasranchis* for *Chakranchik*.
+- A rule from a short story lacks places, so *urqu* becomes *urqo*. A place is matched by whole
+  letters, so "after «q»" isn't after «qh» or «q'».
+- An agreed word doesn't cover its suffixes: *orqo* for *urqu* does nothing for *urquman*.
+- One spelling is one word, so two words that are spelled alike get the same proposal.
+- There are two looks and no third, so a finished text may get proposals until it's been kept.
+- A rule that adds a letter never adds it beside the same one. To double «c», write «cc» for «c».
+- If the rules would leave nothing of a word, or something that isn't one word, it gets no proposal.
+
 ## Where the brief is silent
 
 - A pattern is an exchange of up to two letters a side, in at least two different words. Anything
@@ -221,7 +278,7 @@ the pattern's examples, exempt ones aside, whether or not the pattern is decided
   spaces, aren't differences. A word of over 80 letters isn't aligned.
 - Undo takes back a burst of typing at once. Entering a field, cutting and typing over a selection
   each begin a new one. A reload or a change of language forgets Undo, so "Start over" and "Next
-  story" ask first. Opening a file doesn't, and can be undone.
+  story" ask first. Opening a story's file doesn't, and can be undone.
 - Saved work that can't be read is left untouched, even by "Start over", until "Start afresh" is
   confirmed. Meanwhile the page works, and says on every step that it isn't saving. Confirming saves
   what's on the page, and any other tab then shows that in place of its own unsaved work.
