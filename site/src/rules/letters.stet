@@ -66,6 +66,12 @@ pub fn is_group(key: Str) -> Bool {
   parts.size >= 2 and is_alphabetic(parts[0]) and parts.all(it => it == "'" or is_alphabetic(it))
 }
 
+// Whether this could be a word, or a part of one, whichever groups are declared.
+pub fn is_spelling(key: Str) -> Bool {
+  parts = characters(key)
+  parts.size >= 1 and every at, part in parts { part == "'" or is_word_character(parts, at) }
+}
+
 pub fn is_alphabetic(key: Str) -> Bool {
   for char in key.chars { return unicode.is_letter(char) }
   false

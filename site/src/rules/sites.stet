@@ -1,4 +1,5 @@
 // Finds the places in a word that bear on a pattern, and the letters around them.
+import json { Json }
 import ./columns { Column, key_row, row_of, spelling_of }
 import ./joining { joins_bytes, joins_groups }
 import ./letters { Letter }
@@ -52,9 +53,13 @@ pub proof fn reads_its_letters(site: Site, columns: [Column], side: Side) {
 // Where a site stands: right after a letter, right before it, at an edge of the word, or with one
 // letter in between, as the first "u" of "sunqu" is `two_before` its "q".
 pub type Place = after | before | at_start | at_end | two_after | two_before
+pub Place is Json
+
+pub fn Place.has_letters(self) -> Bool { self is not (:at_start | :at_end) }
 
 // `letter` is a key, and is empty for the edges of a word.
 pub data Neighbor { place: Place, letter: Text = "" }
+pub Neighbor is Json
 
 // Whether the cells `from..to` spell the form, with no empty cell to spare. The form that has no
 // letter is an empty cell, or else the place between two cells that aren't empty.
@@ -193,6 +198,7 @@ pub fn find_runs(letters: [Letter], form: Str) -> List<(Size, Size)> {
   }
 
   claim every run in result { run.1 <= letters.size }
+  claim every run in result { spells(letters.map(it => it.key.bytes), run.0, run.1, form) }
 
   alone = letters.map(it => Forms { a: it.key, b: it.key })
   prove row_of(alone, :a) == letters.map(it => it.key.bytes)

@@ -80,6 +80,12 @@ fn group_letters(letters: [Letter]) -> List<Token> {
   tokens
 }
 
+// Returns the key of what was typed, if that's one word and nothing else.
+pub fn read_word(typed: Str, groups: [Text]) -> Text? {
+  [word] = split_tokens(unicode.trim(typed), groups) else return none
+  if word.is_word { word.key } else { none }
+}
+
 pub fn text_of(tokens: [Token]) -> Text { tokens.map(token => token.text).join("") }
 
 // Returns just the words, with a space between each two.

@@ -1,0 +1,142 @@
+// Works out how the agreements would spell a word. Words come and go here as keys.
+import ./agreements { Agreements, Rule }
+import ./letters { Letter, key_text, split_letters }
+import ./respelling { Exchange, without_overlaps }
+import ./sites { Neighbor, find_runs }
+import ./tokens { read_word }
+
+// `rules` are those that changed something. An agreed word has none.
+pub data Agreed { spelling: Text, rules: List<Rule> = [] }
+
+pub fn agreed_spelling(key: Text, agreements: Agreements, groups: [Text]) -> Agreed {
+  // An agreed word outranks every rule.
+  claim if agreements.words.get(key) is some(spelling) {
+    result == Agreed { spelling }
+  } else {
+    result == by_rules(key, agreements.rules, groups)
+  }
+
+  if agreements.words.get(key) is some(spelling) { return Agreed { spelling } }
+  by_rules(key, agreements.rules, groups)
+}
+
+pub fn by_rules(key: Text, rules: [Rule], groups: [Text]) -> Agreed {
+  // The word stays, or else some of its whole letters give way to our forms for them.
+  claim result.spelling == key or any made: List<Exchange> {
+    letters = split_letters(key, groups)
+    result.spelling == rewritten(letters, made) and are_ruled(made, letters, rules)
+  }
+
+  bearing = rules.filter(rule => key.contains(rule.other))
+  if bearing.is_empty() { return Agreed { spelling: key } }
+  letters = split_letters(key, groups)
+  made = exchanges_by(bearing, letters, groups)
+  spelling = rewritten(letters, made)
+  if made.is_empty() or read_word(spelling, groups) is none { return Agreed { spelling: key } }
+  Agreed { spelling, rules: bearing.filter(rule => made.any(it => follows(it, rule, letters))) }
+}
+
+// Whether each exchange is a rule's, and no letter is in two of them.
+spec fn are_ruled(made: [Exchange], letters: [Letter], rules: [Rule]) -> Bool {
+  (every it in made {
+    any rule in rules { follows(it, rule, letters) }
+  }) and every at in 1..made.size { made[at - 1].to <= made[at].from }
+}
+
+// Whether the exchange writes the rule's form for whole letters that spell its other one.
+fn follows(exchange: Exchange, rule: Rule, letters: [Letter]) -> Bool {
+  exchange.form == rule.ours
+    and exchange.to <= letters.size
+    and key_text(letters[exchange.from..exchange.to]) == rule.other
+}
+
+// Places are judged in the word as pasted, and then once more in the word as respelled.
+fn exchanges_by(rules: [Rule], letters: [Letter], groups: [Text]) -> List<Exchange> {
+  claim are_ruled(result, letters, rules)
+
+  first = one_at_a_place(rules.flat_map(rule => {
+    open_runs(rule, letters)
+      .filter(((from, to)) => is_called_for(rule, letters, from, to))
+      .map(((from, to)) => Exchange { from, to, form: rule.ours })
+  }))
+
+  if first.is_empty() { return first }
+
+  // It's read afresh, since a new letter may have made a group with an old one.
+  respelled = split_letters(rewritten(letters, first), groups)
+  second = rules.flat_map(rule => {
+    open_runs(rule, letters)
+      .map(((from, to)) => Exchange { from, to, form: rule.ours })
+      .filter(it => not first.any(made => clash(made, it)))
+      .filter(it => {
+        start = rewritten(letters[..it.from], first.filter(made => made.to <= it.from)).size
+        open_runs(rule, respelled).any(((from, to)) => {
+          key_text(respelled[..from]).size == start and is_called_for(rule, respelled, from, to)
+        })
+      })
+  })
+
+  one_at_a_place(first + second)
+}
+
+// Returns where the word has the rule's other form, unless that's a part of our form already.
+fn open_runs(rule: Rule, letters: [Letter]) -> List<(Size, Size)> {
+  claim every run in result {
+    run.0 <= run.1 <= letters.size and key_text(letters[run.0..run.1]) == rule.other
+  }
+
+  ours = runs_of(rule.ours, letters)
+  runs_of(rule.other, letters)
+    .filter(((from, to)) => not ours.any(it => it.0 <= from and to <= it.1))
+}
+
+// The form that has no letter is between any two, and at each end.
+fn runs_of(form: Str, letters: [Letter]) -> List<(Size, Size)> {
+  claim every run in result {
+    run.0 <= run.1 <= letters.size and key_text(letters[run.0..run.1]) == form
+  }
+
+  if form.is_empty() {
+    return List.filled_by(letters.size + 1, at => (Size(at), Size(at)))
+  }
+
+  find_runs(letters, form)
+}
+
+fn is_called_for(rule: Rule, letters: [Letter], from: Size, to: Size) -> Bool {
+  rule.places.is_empty() or rule.places.any(place => stands_at(place, letters, from, to))
+}
+
+fn stands_at(place: Neighbor, letters: [Letter], from: Size, to: Size) -> Bool {
+  match place.place {
+    :at_start => from == 0
+    :at_end => to == letters.size
+    :after => runs_of(place.letter, letters).any(run => run.1 == from)
+    :two_after => runs_of(place.letter, letters).any(run => run.1 + 1 == from)
+    :before => runs_of(place.letter, letters).any(run => run.0 == to)
+    :two_before => runs_of(place.letter, letters).any(run => run.0 == to + 1)
+  }
+}
+
+// Of two that overlap, the one that starts first is kept, or else the longer, or else the earlier.
+// Letters that are added in front of others don't overlap them.
+fn one_at_a_place(exchanges: [Exchange]) -> List<Exchange> {
+  without_overlaps(exchanges.sorted_by(it => (it.from, it.from < it.to, it.from - it.to)))
+}
+
+// Where letters were dropped, the places before and after them have become one.
+fn clash(made: Exchange, next: Exchange) -> Bool {
+  adds_at_end = next.from == next.to and next.to == made.to
+  (made.from < next.to and next.from < made.to)
+    or (adds_at_end and (made.from == made.to or made.form.is_empty()))
+}
+
+fn rewritten(letters: [Letter], exchanges: [Exchange]) -> Text {
+  var key = "", at: Size = 0
+  for it in exchanges {
+    key.add(key_text(letters[at..it.from]) + it.form)
+    at = it.to
+  }
+
+  key + key_text(letters[at..])
+}
