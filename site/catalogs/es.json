@@ -13,6 +13,31 @@
   "site/src/app.Say.next: Next: {step}": "Siguiente: {step}",
   "site/src/app.Say.needs_texts: There’s nothing to compare until both versions of the story are in.": "Para comparar hacen falta las dos versiones del cuento.",
   "site/src/app.Say.add_texts: Add the texts": "Agregar los textos",
+  "site/src/app.Say.agreements: Agreements": "Acuerdos",
+  "site/src/views/agreed_rules.Say.heading: Rules": "Reglas",
+  "site/src/views/agreed_rules.Say.no_rules: There are no rules yet.": "Todavía no hay reglas.",
+  "site/src/views/agreed_rules.Say.add_rule: Add a rule": "Agregar una regla",
+  "site/src/views/agreed_rules.Say.edit_rule: Edit the rule": "Editar la regla",
+  "site/src/views/agreed_rules.Say.ours: Our form": "Nuestra forma",
+  "site/src/views/agreed_rules.Say.other: The other form": "La otra forma",
+  "site/src/views/agreed_rules.Say.forms_hint: Leave one of them empty for no letter.": "Dejen una vacía para indicar ninguna letra.",
+  "site/src/views/agreed_rules.Say.places: At any of these places": "En cualquiera de estos lugares",
+  "site/src/views/agreed_rules.Say.place: Place {number}": "Lugar {number}",
+  "site/src/views/agreed_rules.Say.letters: Letters for place {number}": "Letras del lugar {number}",
+  "site/src/views/agreed_rules.Say.remove_place: Remove place {number}": "Quitar el lugar {number}",
+  "site/src/views/agreed_rules.Say.add_place: Add a place": "Agregar un lugar",
+  "site/src/views/agreed_rules.Say.anywhere: Anywhere": "En cualquier parte",
+  "site/src/views/agreed_rules.Say.at_start: At a word’s start": "Al inicio de la palabra",
+  "site/src/views/agreed_rules.Say.at_end: At a word’s end": "Al final de la palabra",
+  "site/src/views/agreed_rules.Say.after: After": "Después de",
+  "site/src/views/agreed_rules.Say.before: Before": "Antes de",
+  "site/src/views/agreed_rules.Say.two_after: Two letters after": "Dos letras después de",
+  "site/src/views/agreed_rules.Say.two_before: Two letters before": "Dos letras antes de",
+  "site/src/views/agreed_rules.Say.needs_forms: A rule needs two different forms, with no spaces or punctuation.": "Una regla necesita dos formas distintas, sin espacios ni puntuación.",
+  "site/src/views/agreed_rules.Say.needs_letters: Type the letters for each place, with no spaces or punctuation.": "Escriban las letras de cada lugar, sin espacios ni puntuación.",
+  "site/src/views/agreed_rules.Say.has_rule: These two forms have a rule already, which you can edit: {rule}.": "Estas dos formas ya tienen una regla, que pueden editar: {rule}.",
+  "site/src/views/agreements_step.Say.heading: Agreements for every story": "Acuerdos para todos los cuentos",
+  "site/src/views/agreements_step.Say.lead: When a story comes in just one version, these propose your spellings for it. They change nothing in a story that has two.": "Cuando un cuento llega en una sola versión, con ellos se propone cómo lo escribirían ustedes. No cambian nada en un cuento que tiene dos.",
   "site/src/views/change_list.Say.heading: Every change, and the choice behind it": "Cada cambio y la decisión que lo explica",
   "site/src/views/change_list.Say.was: Was": "Antes",
   "site/src/views/change_list.Say.now: Now": "Ahora",
@@ -37,6 +62,12 @@
   "site/src/views/loose_ends.Say.lead: These lack a pattern’s usual neighbors, or have no partner in the other version. Each stays as it is unless you press it.": "No tienen las letras vecinas habituales del patrón, o no tienen pareja en la otra versión. Cada una queda como está si no la presionan.",
   "site/src/views/loose_ends.Say.respell_all: Respell them all": "Cambiarlas todas",
   "site/src/views/parts.Say.version: Version {letter}": "Versión {letter}",
+  "site/src/views/parts.Say.edit_it: Edit": "Editar",
+  "site/src/views/parts.Say.edit_named: Edit: {name}": "Editar: {name}",
+  "site/src/views/parts.Say.remove: Remove": "Quitar",
+  "site/src/views/parts.Say.remove_named: Remove: {name}": "Quitar: {name}",
+  "site/src/views/parts.Say.save: Save": "Guardar",
+  "site/src/views/parts.Say.cancel: Cancel": "Cancelar",
   "site/src/views/pattern_cards.Say.exempt: Exempt": "Exenta",
   "site/src/views/pattern_cards.Say.heading: Settle each convention once": "Acuerden cada convención una sola vez",
   "site/src/views/pattern_cards.Say.lead: These substitutions turn up in two or more different words. A form that you choose is used in all of its examples. Press it again to take the choice back.": "Estas sustituciones aparecen en dos o más palabras diferentes. La forma que elijan se usa en todos sus ejemplos. Presiónenla otra vez para retirar la decisión.",
@@ -115,9 +146,9 @@
   "site/src/views/texts.Say.next_story: Next story, same choices": "Otro cuento, mismos acuerdos",
   "site/src/views/texts.Say.start_over: Start over": "Empezar de nuevo",
   "site/src/views/texts.Say.privacy: Your work is saved in this browser, and is sent nowhere.": "Su trabajo se guarda en este navegador y no se envía a ningún lugar.",
-  "site/src/views/texts.Say.erase_question: Erase the texts, the letter groups that you added and every choice?": "¿Borrar los textos, los grupos de letras que agregaron y todas las decisiones?",
   "site/src/views/texts.Say.erase_texts_question: Erase both versions of this story? Your choices and letter groups are kept.": "¿Borrar las dos versiones de este cuento? Se conservan sus decisiones y los grupos de letras.",
   "site/src/views/texts.Say.erase: Erase": "Borrar",
+  "site/src/views/texts.Say.erase_question: Erase the texts, the letter groups that you added, your agreements and every choice?": "¿Borrar los textos, los grupos de letras que agregaron, sus acuerdos y todas las decisiones?",
   "site/src/views/unreadable.Say.notice: The work saved in this browser can’t be read, and has been left untouched. You can use the page, but it isn’t saving: a reload or a change of language loses what you do.": "No se puede leer el trabajo guardado en este navegador, y se ha dejado tal como está. Pueden usar la página, pero no está guardando: al recargar o cambiar de idioma se pierde lo que hagan.",
   "site/src/views/unreadable.Say.start_afresh: Start afresh": "Empezar desde cero",
   "site/src/views/unreadable.Say.question: Replace the work that can’t be read with what’s on the page now?": "¿Reemplazar el trabajo que no se puede leer por lo que hay ahora en la página?",
@@ -143,6 +174,7 @@
   "site/src/views/wording.Say.both_write: Both versions have {form}": "En las dos versiones: {form}",
   "site/src/views/wording.Say.each_writes: Here A has {a} and B has {b}": "En A, {a}; en B, {b}",
   "site/src/views/wording.Say.no_word: (no word)": "(nada)",
+  "site/src/views/wording.Say.rule: {ours} for {other}, {places}": "{ours} en lugar de {other}, {places}",
   "deps/extra/data_table/data_table.Say.table_search: Search": "Buscar",
   "deps/extra/data_table/data_table.Say.table_filter: Filter by {column}": "Filtrar por {column}",
   "deps/extra/data_table/data_table.Say.table_filter_in_use: Filter by {column} ({count, number})": "Filtrar por {column} ({count, number})",

@@ -4,6 +4,7 @@ import messages
 import widgets/dialog
 import widgets/tabs
 import widgets/toasts
+import ./views/agreements_step { AgreementsStep }
 import ./views/exempt_words { ExemptStep }
 import ./views/pattern_cards { PatternsStep }
 import ./views/reading { WithPreview }
@@ -27,6 +28,7 @@ table Say          | text: Literal? {
   words            | `Word differences`
   shared_text      | `Shared text`
   style_sheet      | `Style sheet`
+  agreements       | `Agreements`
   next(step: Text) | `Next: {step}`
   needs_texts      | `There’s nothing to compare until both versions of the story are in.`
   add_texts        | `Add the texts`
@@ -42,7 +44,10 @@ table Step     | label: Say {
   words        | :words
   shared_text  | :shared_text
   style_sheet  | :style_sheet
+  agreements   | :agreements
 }
+
+fn Step.is_ready(self, versions: Int) -> Bool { self is :texts | :agreements or versions == 2 }
 
 var step = Step.texts
 
@@ -81,7 +86,11 @@ view Page() {
       <tabs.Panel id="steps"><div id="step" tabindex="-1"><CurrentStep/></div></tabs.Panel>
       if Step.all.get(Int(@step) + 1) is some(next) {
         <footer>
-          <button class="primary" disabled={not workspace.has_both_texts} on.click={go_to(next)}>
+          <button
+            class="primary"
+            disabled={not next.is_ready(workspace.versions.size)}
+            on.click={go_to(next)}
+          >
             {say(:next(say(next.label)))}<Icon name={icons.arrow_right}/>
           </button>
         </footer>
@@ -103,7 +112,7 @@ view OtherLanguage() {
 }
 
 view CurrentStep() {
-  if @step != :texts and not workspace.has_both_texts {
+  if not @step.is_ready(workspace.versions.size) {
     <div class="empty">
       <p>{say(:needs_texts)}</p>
       <button on.click={go_to(:texts)}>{say(:add_texts)}</button>
@@ -119,5 +128,6 @@ view CurrentStep() {
     :words => <WithPreview><WordsStep/></WithPreview>
     :shared_text => <SharedTextStep/>
     :style_sheet => <StyleSheetStep/>
+    :agreements => <AgreementsStep/>
   }
 }

@@ -6,7 +6,7 @@ with test_tabs
 
 const step_names: List<Text> = [
   "Texts", "Side by side", "Patterns", "Exempt words", "Word differences", "Shared text",
-  "Style sheet",
+  "Style sheet", "Agreements",
 ]
 
 test "no step calls a spelling wrong" {
@@ -84,7 +84,7 @@ test "the work goes on when the browser can't save it, and the page says so" {
 
 test "clicking and typing at random breaks nothing" {
   set_time_limit(10m)
-  tab = open_step(step_names[each(0..7)])
+  tab = open_step(step_names[each(0..8)])
   tab.run_random_steps(60)
 }
 

@@ -2,6 +2,7 @@
 import json { Json }
 import storage
 import extra/undo
+import ./rules/agreements { Agreements, Rule }
 import ./rules/choices { Answer, Choices, Extension, Press, WholeSpelling, choose }
 import ./rules/comparison { compare }
 import ./rules/letters { usual_groups }
@@ -12,6 +13,7 @@ data Work {
   texts: Both<Text> = Both { a: "", b: "" },
   groups: List<Text> = usual_groups,
   choices: Choices = Choices {},
+  agreements: Agreements = Agreements(),
 }
 
 Work is Json
@@ -36,8 +38,12 @@ live current = if @is_unreadable { @unsaved } else { @saved.value }
 pub live texts = @current.texts
 pub live groups = @current.groups
 pub live chosen = @current.choices
+pub live agreed = @current.agreements
 pub live found = compare(@texts, @groups)
-pub live has_both_texts = not @texts.a.is_blank() and not @texts.b.is_blank()
+
+// The boxes that have text.
+pub live versions = Side.all.filter(side => not @texts.get(side).is_blank())
+pub live has_both_texts = @versions.size == 2
 pub live is_fresh = @current == Work {}
 pub live can_undo = @history.can_undo()
 pub live can_redo = @history.can_redo()
@@ -105,6 +111,16 @@ pub fn set_exempt_list(entries: [Text]) {
     for entry in entries { work.choices.add_exempt(entry) }
   })
 }
+
+// A rule that keeps its two forms keeps its place in the list.
+pub fn put_rule(rule: Rule, edited: Rule?) {
+  change(work => {
+    if edited is some(was) and not was.shares_forms(rule) { work.agreements.remove_rule(was) }
+    work.agreements.put_rule(rule)
+  })
+}
+
+pub fn remove_rule(rule: Rule) { change(work => work.agreements.remove_rule(rule)) }
 
 pub fn start_over() { change(work => work = Work {}) }
 

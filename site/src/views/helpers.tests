@@ -30,6 +30,27 @@ pub fn open_with_choice(a: Str, b: Str, choice: Str) -> BrowserTab {
 
 pub fn go_to(tab: BrowserTab, step: Str) { tab.click(role(:tab, step)) }
 
+pub fn add_rule(
+  tab: BrowserTab,
+  ours: Str,
+  other: Str,
+  place: Str = "Anywhere",
+  letters: Str = "",
+) {
+  go_to(tab, "Agreements")
+  tab.click("Add a rule")
+  tab.type("Our form", ours)
+  tab.type("The other form", other)
+  tab.type("Place 1", place)
+  if not letters.is_empty() { tab.type("Letters for place 1", letters) }
+  tab.click("Save")
+}
+
+pub fn agreed_rules(tab: BrowserTab) -> List<Text> {
+  go_to(tab, "Agreements")
+  tab.texts(css(".agreed-rules li > span"))
+}
+
 // Returns the shared text as it's copied, having checked that the page shows the same words.
 pub fn copied_text(tab: BrowserTab) -> Text {
   go_to(tab, "Shared text")

@@ -6,8 +6,14 @@ import ../rules/letters { written_text }
 import ../rules/sides { Both, Side }
 import ../rules/sites { Site }
 
-table Say               | text: Literal? {
-  version(letter: Text) | `Version {letter}`
+table Say                  | text: Literal? {
+  version(letter: Text)    | `Version {letter}`
+  edit_it                  | `Edit`
+  edit_named(name: Text)   | `Edit: {name}`
+  remove                   | `Remove`
+  remove_named(name: Text) | `Remove: {name}`
+  save                     | `Save`
+  cancel                   | `Cancel`
 }
 
 Say is translated
@@ -20,6 +26,39 @@ pub view Intro(heading: Str, lead: Str) {
 
 pub view SideTag(side: Side) {
   <span class="side-tag side-{side.name}" aria-hidden="true">{side.letter}</span>
+}
+
+// A browser would underline one spelling in red, and a phone would change it.
+pub view SpellingField(edit text: Text, ...input) {
+  <input
+    lang="qu"
+    spellcheck="false"
+    autocapitalize="none"
+    autocomplete="off"
+    autocorrect="off"
+    value={edit @text}
+    ...
+  />
+}
+
+pub view EditOrRemove(name: Str, on.change, on.remove) {
+  <div class="row" style.gap="0.25rem">
+    <button class="ghost" aria-label={say(:edit_named(name))} on.click={on.change()}>
+      {say(:edit_it)}
+    </button>
+    <button class="ghost" aria-label={say(:remove_named(name))} on.click={on.remove()}>
+      {say(:remove)}
+    </button>
+  </div>
+}
+
+// Ends a form in a dialog, with the reason why it wasn't saved, if there's one.
+pub view FormEnd(refusal: Text?, on.cancel) {
+  if refusal is some(reason) { <p class="alert warning" role="alert">{reason}</p> }
+  <footer>
+    <button type="button" on.click={on.cancel()}>{say(:cancel)}</button>
+    <button class="primary">{say(:save)}</button>
+  </footer>
 }
 
 // Offers each version's form, with equal weight. Pressing the chosen one again takes the choice

@@ -27,7 +27,7 @@ table Say                      | text: Literal? {
   next_story                   | `Next story, same choices`
   start_over                   | `Start over`
   privacy                      | `Your work is saved in this browser, and is sent nowhere.`
-  erase_question               | `Erase the texts, the letter groups that you added and every choice?`
+  erase_question               | `Erase the texts, the letter groups that you added, your agreements and every choice?`
   erase_texts_question         | `Erase both versions of this story? Your choices and letter groups are kept.`
   erase                        | `Erase`
 }

@@ -1,25 +1,27 @@
 // Puts patterns into words, for the pattern cards and the style sheet.
 import locale
 import messages
+import ../rules/agreements { Rule }
 import ../rules/sides { Forms }
 import ../rules/sites { Neighbor, Place }
 import ../rules/split_words { SplitWord }
 import ../rules/tokens { Token, phrase_of }
 
-table Say                       | text: Literal? {
-  no_letter                     | `no letter`
-  either(a: Text, b: Text)      | `{a} or {b}`
-  anywhere                      | `anywhere in a word`
-  after(letters: Text)          | `after {letters}`
-  before(letters: Text)         | `before {letters}`
-  at_start                      | `at the start of a word`
-  at_end                        | `at the end of a word`
-  two_after(letters: Text)      | `two letters after {letters}`
-  two_before(letters: Text)     | `two letters before {letters}`
-  elsewhere                     | `The same exchange, without those neighbors`
-  both_write(form: Text)        | `Both versions have {form}`
-  each_writes(a: Text, b: Text) | `Here A has {a} and B has {b}`
-  no_word                       | `(no word)`
+table Say                                     | text: Literal? {
+  no_letter                                   | `no letter`
+  either(a: Text, b: Text)                    | `{a} or {b}`
+  anywhere                                    | `anywhere in a word`
+  after(letters: Text)                        | `after {letters}`
+  before(letters: Text)                       | `before {letters}`
+  at_start                                    | `at the start of a word`
+  at_end                                      | `at the end of a word`
+  two_after(letters: Text)                    | `two letters after {letters}`
+  two_before(letters: Text)                   | `two letters before {letters}`
+  elsewhere                                   | `The same exchange, without those neighbors`
+  both_write(form: Text)                      | `Both versions have {form}`
+  each_writes(a: Text, b: Text)               | `Here A has {a} and B has {b}`
+  no_word                                     | `(no word)`
+  rule(ours: Text, other: Text, places: Text) | `{ours} for {other}, {places}`
 }
 
 Say is translated
@@ -41,6 +43,11 @@ pub fn phrase_or_nothing(phrase: Str) -> Text {
 pub fn spellings_of(word: SplitWord) -> Text { word.spellings.values().join(" / ") }
 
 pub fn pattern_name(forms: Forms) -> Text { say(:either(quoted(forms.a), quoted(forms.b))) }
+
+pub fn rule_name(rule: Rule) -> Text {
+  places = locale.list(places_of(rule.places), :disjunction)
+  say(:rule(quoted(rule.ours), quoted(rule.other), places))
+}
 
 // Returns a phrase for each place where a pattern is found, such as "after q or qh".
 pub fn places_of(neighbors: [Neighbor]) -> List<Text> {

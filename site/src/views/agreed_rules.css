@@ -1,0 +1,3 @@
+h3 { margin: 0 }
+.place { display: flex; gap: .5rem; width: 100% }
+.place > :global(:is(select, input)) { flex: 1; min-width: 0 }
