@@ -36,6 +36,16 @@
   "site/src/views/agreed_rules.Say.needs_forms: A rule needs two different forms, with no spaces or punctuation.": "Una regla necesita dos formas distintas, sin espacios ni puntuación.",
   "site/src/views/agreed_rules.Say.needs_letters: Type the letters for each place, with no spaces or punctuation.": "Escriban las letras de cada lugar, sin espacios ni puntuación.",
   "site/src/views/agreed_rules.Say.has_rule: These two forms have a rule already, which you can edit: {rule}.": "Estas dos formas ya tienen una regla, que pueden editar: {rule}.",
+  "site/src/views/agreed_words.Say.heading: Words": "Palabras",
+  "site/src/views/agreed_words.Say.lead: A word outranks every rule. If its two spellings are the same, it stays as it is.": "Una palabra pesa más que cualquier regla. Si sus dos escrituras son iguales, queda como está.",
+  "site/src/views/agreed_words.Say.no_words: There are no words yet.": "Todavía no hay palabras.",
+  "site/src/views/agreed_words.Say.add_word: Add a word": "Agregar una palabra",
+  "site/src/views/agreed_words.Say.edit_word: Edit the word": "Editar la palabra",
+  "site/src/views/agreed_words.Say.pasted: Pasted spelling": "Escritura del texto pegado",
+  "site/src/views/agreed_words.Say.ours: Our spelling": "Nuestra escritura",
+  "site/src/views/agreed_words.Say.actions: Edit or remove": "Editar o quitar",
+  "site/src/views/agreed_words.Say.needs_words: Each spelling has to be one word.": "Cada escritura tiene que ser una sola palabra.",
+  "site/src/views/agreed_words.Say.has_word: {word} is in the list already, and you can edit it there.": "{word} ya está en la lista, y ahí la pueden editar.",
   "site/src/views/agreements_step.Say.heading: Agreements for every story": "Acuerdos para todos los cuentos",
   "site/src/views/agreements_step.Say.lead: When a story comes in just one version, these propose your spellings for it. They change nothing in a story that has two.": "Cuando un cuento llega en una sola versión, con ellos se propone cómo lo escribirían ustedes. No cambian nada en un cuento que tiene dos.",
   "site/src/views/change_list.Say.heading: Every change, and the choice behind it": "Cada cambio y la decisión que lo explica",
@@ -175,6 +185,8 @@
   "site/src/views/wording.Say.each_writes: Here A has {a} and B has {b}": "En A, {a}; en B, {b}",
   "site/src/views/wording.Say.no_word: (no word)": "(nada)",
   "site/src/views/wording.Say.rule: {ours} for {other}, {places}": "{ours} en lugar de {other}, {places}",
+  "site/src/views/wording.Say.word: {ours} for {pasted}": "{ours} en lugar de {pasted}",
+  "site/src/views/wording.Say.stays: {word} stays as it is": "{word} queda como está",
   "deps/extra/data_table/data_table.Say.table_search: Search": "Buscar",
   "deps/extra/data_table/data_table.Say.table_filter: Filter by {column}": "Filtrar por {column}",
   "deps/extra/data_table/data_table.Say.table_filter_in_use: Filter by {column} ({count, number})": "Filtrar por {column} ({count, number})",

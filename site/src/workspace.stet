@@ -122,6 +122,17 @@ pub fn put_rule(rule: Rule, edited: Rule?) {
 
 pub fn remove_rule(rule: Rule) { change(work => work.agreements.remove_rule(rule)) }
 
+pub fn put_word(pasted: Text, ours: Text, edited: Text?) {
+  change(work => {
+    if edited is some(was) { _ = work.agreements.words.swap_remove(was) }
+    work.agreements.words[pasted] = ours
+  })
+}
+
+pub fn remove_word(pasted: Text) {
+  change(work => _ = work.agreements.words.swap_remove(pasted))
+}
+
 pub fn start_over() { change(work => work = Work {}) }
 
 // Saves what's on the page in place of the work that can't be read.

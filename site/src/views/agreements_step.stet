@@ -1,6 +1,7 @@
 // The step that has what the teachers have agreed for every story. It needs no text.
 import messages
 import ./agreed_rules { AgreedRules }
+import ./agreed_words { AgreedWords }
 import ./parts { Intro }
 
 table Say | text: Literal? {
@@ -14,5 +15,6 @@ pub view AgreementsStep() {
   <div class="stack">
     <Intro heading={say(:heading)} lead={say(:lead)}/>
     <AgreedRules/>
+    <AgreedWords/>
   </div>
 }

@@ -51,6 +51,21 @@ pub fn agreed_rules(tab: BrowserTab) -> List<Text> {
   tab.texts(css(".agreed-rules li > span"))
 }
 
+pub fn add_word(tab: BrowserTab, pasted: Str, ours: Str) {
+  go_to(tab, "Agreements")
+  tab.click("Add a word")
+  tab.type(css("dialog label:nth-of-type(1) input"), pasted)
+  tab.type(css("dialog label:nth-of-type(2) input"), ours)
+  tab.click("Save")
+}
+
+// Returns each as "pasted: ours".
+pub fn agreed_words(tab: BrowserTab) -> List<Text> {
+  go_to(tab, "Agreements")
+  cells = tab.texts(css(".agreed-words tbody [lang]"))
+  List.filled_by(cells.size / 2, row => "{cells[2 * row]}: {cells[2 * row + 1]}")
+}
+
 // Returns the shared text as it's copied, having checked that the page shows the same words.
 pub fn copied_text(tab: BrowserTab) -> Text {
   go_to(tab, "Shared text")

@@ -22,6 +22,8 @@ table Say                                     | text: Literal? {
   each_writes(a: Text, b: Text)               | `Here A has {a} and B has {b}`
   no_word                                     | `(no word)`
   rule(ours: Text, other: Text, places: Text) | `{ours} for {other}, {places}`
+  word(ours: Text, pasted: Text)              | `{ours} for {pasted}`
+  stays(word: Text)                           | `{word} stays as it is`
 }
 
 Say is translated
@@ -47,6 +49,10 @@ pub fn pattern_name(forms: Forms) -> Text { say(:either(quoted(forms.a), quoted(
 pub fn rule_name(rule: Rule) -> Text {
   places = locale.list(places_of(rule.places), :disjunction)
   say(:rule(quoted(rule.ours), quoted(rule.other), places))
+}
+
+pub fn word_name(pasted: Str, ours: Str) -> Text {
+  say(if pasted == ours { :stays(quoted(ours)) } else { :word(quoted(ours), quoted(pasted)) })
 }
 
 // Returns a phrase for each place where a pattern is found, such as "after q or qh".
