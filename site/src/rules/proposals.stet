@@ -1,0 +1,188 @@
+// Proposes the agreed spellings for a story that has one version, and makes its shared text. Of the
+// choices, only the exempt entries bear on such a story.
+import json { Json }
+import ./agreed_spelling { agreed_spelling }
+import ./agreements { Agreements, Rule }
+import ./choices { Choices }
+import ./joining { joins_bytes }
+import ./letters { split_letters }
+import ./matching { has_spelling }
+import ./respelling { exchanged, exchanges_between, is_respelling, respell }
+import ./settling { Settled }
+import ./tokens { Token, apostrophe_in, split_tokens }
+
+// `apostrophe` is the shape to give a new letter.
+pub data LoneStory { tokens: List<Token>, groups: List<Text>, apostrophe: Text }
+
+// A press that gives a word a spelling, which is a key. It may be the one that the word has.
+pub data Decision { spelling: Text, is_typed: Bool = false }
+pub Decision is Json
+
+// Each is under the key that its word was pasted with.
+pub type Decisions = Map<Text, Decision>
+
+// `word` and `spelling` are keys, and `was` and `now` show them at the word's first place. `rules`
+// are those behind it, and an agreed word has none.
+pub data Proposal {
+  key word: Text,
+  spelling: Text,
+  was: Text,
+  now: Text,
+  places: Int,
+  rules: List<Rule>,
+}
+
+pub fn read_alone(text: Str, groups: [Text]) -> LoneStory {
+  claim result.tokens == split_tokens(text, groups) and result.groups == groups
+  claim result.tokens.flat_map(token => token.text.bytes) == text
+
+  tokens = split_tokens(text, groups)
+  apostrophe = apostrophe_in(tokens) else "'"
+  LoneStory { tokens, groups, apostrophe }
+}
+
+pub fn may_change(token: Token, choices: Choices) -> Bool {
+  has_spelling(token) and not choices.is_exempt(token)
+}
+
+// Returns a proposal for each word that the agreements would spell otherwise, pressed or not.
+pub fn list_proposals(
+  story: LoneStory,
+  choices: Choices,
+  agreements: Agreements,
+) -> List<Proposal> {
+  claim every token in story.tokens {
+    if may_change(token, choices)
+        and agreed_spelling(token.key, agreements, story.groups).spelling != token.key {
+      any it in result { it.word == token.key }
+    }
+  }
+
+  // Each is for a word that isn't exempt, and shows what accepting it would write there.
+  claim every it in result {
+    it.spelling == agreed_spelling(it.word, agreements, story.groups).spelling
+      and it.spelling != it.word
+      and any token in story.tokens {
+        token.key == it.word
+          and may_change(token, choices)
+          and it.was == token.text
+          and it.now == story.spell(token, it.spelling).text
+      }
+  }
+
+  var proposals = List<Proposal>()
+  for word, places in places_by_word(story, choices) {
+    agreed = agreed_spelling(word, agreements, story.groups)
+    if agreed.spelling == word { continue }
+    proposals.push(Proposal {
+      word,
+      spelling: agreed.spelling,
+      was: places[0].text,
+      now: story.spell(places[0], agreed.spelling).text,
+      places: places.size,
+      rules: agreed.rules,
+    })
+  }
+
+  proposals
+}
+
+pub fn still_open(proposals: [Proposal], decisions: Decisions) -> List<Proposal> {
+  claim every it: Proposal {
+    result.has(it) == (proposals.has(it) and not decisions.has(it.word))
+  }
+
+  proposals.filter(it => not decisions.has(it.word))
+}
+
+fn places_by_word(story: LoneStory, choices: Choices) -> Map<Text, List<Token>> {
+  claim every token in story.tokens { not may_change(token, choices) or result.has(token.key) }
+  claim every word, places in result {
+    places.first() is some(it)
+      and it.key == word
+      and story.tokens.has(it)
+      and may_change(it, choices)
+  }
+
+  var words = Map<Text, List<Token>>()
+  for token in story.tokens {
+    if may_change(token, choices) { words.get_or_insert(token.key, []).push(token) }
+  }
+
+  words
+}
+
+// Gives one place a spelling, and keeps its capitals.
+fn LoneStory.spell(self, token: Token, spelling: Text) -> Settled {
+  claim result.token == token and @has_spelled(result, spelling)
+
+  if spelling == token.key { return Settled { token, text: token.text } }
+  exchanges = exchanges_between(token.letters, split_letters(spelling, @groups))
+  Settled { token, text: respell(token, exchanges, @apostrophe), unified: exchanges }
+}
+
+// Whether the place has that spelling, capitals aside, by exchanging whole letters.
+spec fn LoneStory.has_spelled(self, place: Settled, spelling: Text) -> Bool {
+  opaque
+
+  if spelling == place.token.key { return place.text == place.token.text }
+  place.unified is some(made)
+    and is_respelling(place.text, place.token, made, @apostrophe)
+    and exchanged(place.token.letters, made, :keys)
+      == split_letters(spelling, @groups).flat_map(it => it.key.bytes)
+}
+
+// Returns the shared text's tokens. The agreements have no say in it.
+pub fn settle_alone(story: LoneStory, choices: Choices, decisions: Decisions) -> List<Settled> {
+  claim result.map(it => it.token) == story.tokens
+
+  // A word that has had no press stays exactly as written, and so does an exempt one.
+  claim every it in result {
+    if choices.is_exempt(it.token) or not decisions.has(it.token.key) { it.text == it.token.text }
+  }
+
+  // A press holds at every other place of its word, and gives it just the spelling that was
+  // pressed.
+  claim every it in result {
+    if may_change(it.token, choices) and decisions.get(it.token.key) is some(decision) {
+      story.has_spelled(it, decision.spelling)
+    } else {
+      it.text == it.token.text
+    }
+  }
+
+  story.tokens.map(token => {
+    if decisions.get(token.key) is some(decision) and may_change(token, choices) {
+      story.spell(token, decision.spelling)
+    } else {
+      Settled { token, text: token.text }
+    }
+  })
+}
+
+// Returns the text that's copied and downloaded.
+pub fn joined_text(places: [Settled]) -> Text {
+  claim result == places.flat_map(place => place.text.bytes)
+
+  proof joins_bytes(places.map(it => it.text), places, it => it.text.bytes)
+  places.map(it => it.text).join("")
+}
+
+pub proof fn nothing_changes_without_a_press(text: Text, groups: [Text], choices: Choices) {
+  claim if read_alone(text, groups) returns story
+      and settle_alone(story, choices, Map()) returns places {
+    joined_text(places) == text
+  }
+}
+
+// Returns the first place of each word that a press is in force for.
+pub fn pressed_places(places: [Settled], choices: Choices, decisions: Decisions) -> List<Settled> {
+  var first = Map<Text, Settled>()
+  for it in places {
+    if decisions.has(it.token.key) and may_change(it.token, choices) {
+      _ = first.get_or_insert(it.token.key, it)
+    }
+  }
+
+  first.values()
+}
