@@ -14,6 +14,8 @@
   "site/src/app.Say.needs_texts: There’s nothing to compare until both versions of the story are in.": "Para comparar hacen falta las dos versiones del cuento.",
   "site/src/app.Say.add_texts: Add the texts": "Agregar los textos",
   "site/src/app.Say.agreements: Agreements": "Acuerdos",
+  "site/src/app.Say.needs_story: This step needs a story, in one version or two.": "Para este paso hace falta un cuento, en una versión o en dos.",
+  "site/src/app.Say.go_on_alone: Go on with one version": "Seguir con una sola versión",
   "site/src/views/agreed_rules.Say.heading: Rules": "Reglas",
   "site/src/views/agreed_rules.Say.no_rules: There are no rules yet.": "Todavía no hay reglas.",
   "site/src/views/agreed_rules.Say.add_rule: Add a rule": "Agregar una regla",
@@ -97,6 +99,23 @@
   "site/src/views/press_list.Say.different: {a} and {b} are different words": "{a} y {b} son palabras distintas",
   "site/src/views/press_list.Say.take_back: Take back": "Retirar",
   "site/src/views/press_list.Say.take_back_press: Take back: {press}": "Retirar: {press}",
+  "site/src/views/proposal_list.Say.open: Still open: {count, plural, one {# proposal} other {# proposals}}.": "Falta decidir: {count, plural, one {# propuesta} other {# propuestas}}.",
+  "site/src/views/proposal_list.Say.all_decided: No proposal is open, so everything is decided.": "No queda ninguna propuesta abierta, así que todo está decidido.",
+  "site/src/views/proposal_list.Say.heading: What your agreements propose": "Lo que proponen sus acuerdos",
+  "site/src/views/proposal_list.Say.lead: A proposal is a guess, so read it first. Your press holds at every place of the word, and each keeps its capitals.": "Una propuesta es una suposición, así que léanla primero. Su decisión vale en todos los lugares de la palabra, y cada uno conserva sus mayúsculas.",
+  "site/src/views/proposal_list.Say.accept_all: Accept all": "Aceptar todas",
+  "site/src/views/proposal_list.Say.places: {count, plural, one {# place} other {# places}}": "{count, plural, one {# lugar} other {# lugares}}",
+  "site/src/views/proposal_list.Say.by_word: Agreed word: {word}": "Palabra acordada: {word}",
+  "site/src/views/proposal_list.Say.by_rule: Rule: {rule}": "Regla: {rule}",
+  "site/src/views/proposal_list.Say.accept: Accept": "Aceptar",
+  "site/src/views/proposal_list.Say.accept_it: Accept: {change}": "Aceptar: {change}",
+  "site/src/views/proposal_list.Say.leave: Leave as it is": "Dejar como está",
+  "site/src/views/proposal_list.Say.leave_it: Leave as it is: {word}": "Dejar como está: {word}",
+  "site/src/views/proposal_list.Say.own: Your own spelling": "Su propia escritura",
+  "site/src/views/proposal_list.Say.own_for: Your own spelling for {word}": "Su propia escritura para {word}",
+  "site/src/views/proposal_list.Say.use_own: Use": "Usar",
+  "site/src/views/proposal_list.Say.use_own_for: Use your spelling for {word}": "Usar su escritura para {word}",
+  "site/src/views/proposal_list.Say.needs_word: Your spelling has to be one word.": "Su escritura tiene que ser una sola palabra.",
   "site/src/views/reading.Say.was: Was {word}": "Antes: {word}",
   "site/src/views/reading.Say.so_far: The text so far": "El texto hasta ahora",
   "site/src/views/reading.Say.start_from: Start from": "Partir de",
@@ -107,6 +126,7 @@
   "site/src/views/shared_text.Say.open: Still open: {patterns, plural, one {# pattern} other {# patterns}} and {words, plural, one {# word difference} other {# word differences}}.": "Falta decidir: {patterns, plural, one {# patrón} other {# patrones}} y {words, plural, one {# palabra distinta} other {# palabras distintas}}.",
   "site/src/views/shared_text.Say.open_and_split: Still open: {patterns, plural, one {# pattern} other {# patterns}}, {words, plural, one {# word difference} other {# word differences}} and the spelling of {split, plural, one {# word} other {# words}}.": "Falta decidir: {patterns, plural, one {# patrón} other {# patrones}}, {words, plural, one {# palabra distinta} other {# palabras distintas}} y la escritura de {split, plural, one {# palabra} other {# palabras}}.",
   "site/src/views/shared_text.Say.all_decided: Every pattern and every word difference has been decided.": "Ya decidieron todos los patrones y todas las palabras distintas.",
+  "site/src/views/shared_text.Say.lone_lead: This story has one version. Wherever you haven’t chosen, it’s as it was pasted.": "Este cuento tiene una sola versión. Donde no han decidido nada, está tal como lo pegaron.",
   "site/src/views/sheet_sections.Say.exempt: Words kept as written": "Palabras que se conservan tal cual",
   "site/src/views/sheet_sections.Say.words: Word choices": "Palabras elegidas",
   "site/src/views/sheet_sections.Say.examples: Examples": "Ejemplos",
@@ -159,6 +179,7 @@
   "site/src/views/texts.Say.erase_texts_question: Erase both versions of this story? Your choices and letter groups are kept.": "¿Borrar las dos versiones de este cuento? Se conservan sus decisiones y los grupos de letras.",
   "site/src/views/texts.Say.erase: Erase": "Borrar",
   "site/src/views/texts.Say.erase_question: Erase the texts, the letter groups that you added, your agreements and every choice?": "¿Borrar los textos, los grupos de letras que agregaron, sus acuerdos y todas las decisiones?",
+  "site/src/views/texts.Say.one_version: If the story has just one version, paste it in either box. Your agreements will propose spellings for it.": "Si el cuento tiene una sola versión, péguenla en cualquiera de los dos cuadros. Recibirán propuestas según sus acuerdos.",
   "site/src/views/unreadable.Say.notice: The work saved in this browser can’t be read, and has been left untouched. You can use the page, but it isn’t saving: a reload or a change of language loses what you do.": "No se puede leer el trabajo guardado en este navegador, y se ha dejado tal como está. Pueden usar la página, pero no está guardando: al recargar o cambiar de idioma se pierde lo que hagan.",
   "site/src/views/unreadable.Say.start_afresh: Start afresh": "Empezar desde cero",
   "site/src/views/unreadable.Say.question: Replace the work that can’t be read with what’s on the page now?": "¿Reemplazar el trabajo que no se puede leer por lo que hay ahora en la página?",

@@ -25,7 +25,7 @@ h1 { display: flex; align-items: center; gap: .6rem; margin: 0; font-size: 1.2re
 }
 
 #step { padding-top: 1.6rem; outline: none }
-footer { display: flex; justify-content: end; margin-top: 1.25rem }
+footer { display: flex; flex-wrap: wrap; justify-content: end; gap: .5rem; margin-top: 1.25rem }
 
 @media print {
   .page::before, header, footer { display: none }

@@ -30,24 +30,32 @@ table Say          | text: Literal? {
   style_sheet      | `Style sheet`
   agreements       | `Agreements`
   next(step: Text) | `Next: {step}`
+  go_on_alone      | `Go on with one version`
   needs_texts      | `There’s nothing to compare until both versions of the story are in.`
+  needs_story      | `This step needs a story, in one version or two.`
   add_texts        | `Add the texts`
 }
 
 Say is translated
 
-table Step     | label: Say {
-  texts        | :texts
-  side_by_side | :side_by_side
-  patterns     | :patterns
-  exempt       | :exempt
-  words        | :words
-  shared_text  | :shared_text
-  style_sheet  | :style_sheet
-  agreements   | :agreements
+// `needs` is how many versions of the story have to be in.
+table Step     | label: Say    | needs: Int {
+  texts        | :texts        | 0
+  side_by_side | :side_by_side | 2
+  patterns     | :patterns     | 2
+  exempt       | :exempt       | 1
+  words        | :words        | 2
+  shared_text  | :shared_text  | 1
+  style_sheet  | :style_sheet  | 2
+  agreements   | :agreements   | 0
 }
 
-fn Step.is_ready(self, versions: Int) -> Bool { self is :texts | :agreements or versions == 2 }
+// A story that has one version passes over the steps that compare two. At the first step, its other
+// version may be yet to come.
+fn Step.next(self, has_one_text: Bool) -> Step? {
+  passes_over = has_one_text and self != :texts
+  Step.all.first_where(it => Int(it) > Int(self) and not (passes_over and it.needs == 2))
+}
 
 var step = Step.texts
 
@@ -84,11 +92,15 @@ view Page() {
         view label(tab) { {say(tab.label)} }
       </tabs.Tabs>
       <tabs.Panel id="steps"><div id="step" tabindex="-1"><CurrentStep/></div></tabs.Panel>
-      if Step.all.get(Int(@step) + 1) is some(next) {
+      if @step.next(workspace.has_one_text) is some(next) {
         <footer>
+          if @step == :texts and workspace.has_one_text {
+            <button on.click={go_to(:exempt)}>{say(:go_on_alone)}</button>
+          }
+
           <button
             class="primary"
-            disabled={not next.is_ready(workspace.versions.size)}
+            disabled={workspace.versions.size < next.needs}
             on.click={go_to(next)}
           >
             {say(:next(say(next.label)))}<Icon name={icons.arrow_right}/>
@@ -112,9 +124,11 @@ view OtherLanguage() {
 }
 
 view CurrentStep() {
-  if not @step.is_ready(workspace.versions.size) {
+  if workspace.versions.size < @step.needs {
     <div class="empty">
-      <p>{say(:needs_texts)}</p>
+      <p>
+        {say(if @step.needs == 2 { :needs_texts } else { :needs_story })}
+      </p>
       <button on.click={go_to(:texts)}>{say(:add_texts)}</button>
     </div>
     return

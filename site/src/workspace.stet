@@ -6,6 +6,9 @@ import ./rules/agreements { Agreements, Rule }
 import ./rules/choices { Answer, Choices, Extension, Press, WholeSpelling, choose }
 import ./rules/comparison { compare }
 import ./rules/letters { usual_groups }
+import ./rules/proposals {
+  Decision, Decisions, Proposal, list_proposals, read_alone, settle_alone, still_open,
+}
 import ./rules/sides { Both, Forms, Side }
 import ./rules/tokens { Token }
 
@@ -14,6 +17,8 @@ data Work {
   groups: List<Text> = usual_groups,
   choices: Choices = Choices {},
   agreements: Agreements = Agreements(),
+  // The presses for a story that has one version.
+  decisions: Decisions = Map(),
 }
 
 Work is Json
@@ -47,6 +52,14 @@ pub live has_both_texts = @versions.size == 2
 pub live is_fresh = @current == Work {}
 pub live can_undo = @history.can_undo()
 pub live can_redo = @history.can_redo()
+
+// These are for a story that has one version.
+pub live has_one_text = @versions.size == 1
+pub live decisions = @current.decisions
+live alone = read_alone(if @versions is [side] { @texts.get(side) } else { "" }, @groups)
+live proposed = list_proposals(@alone, @chosen, @agreed)
+pub live open_proposals = still_open(@proposed, @decisions)
+pub live lone_places = settle_alone(@alone, @chosen, @decisions)
 
 // Cutting or typing over a selection begins a new burst, so that Undo can bring it back.
 pub fn type_text(side: Side, text: Str) {
@@ -131,6 +144,20 @@ pub fn put_word(pasted: Text, ours: Text, edited: Text?) {
 
 pub fn remove_word(pasted: Text) {
   change(work => _ = work.agreements.words.swap_remove(pasted))
+}
+
+pub fn accept(accepted: [Proposal]) {
+  change(
+    work => for it in accepted { work.decisions[it.word] = Decision { spelling: it.spelling } }
+  )
+}
+
+pub fn leave(word: Text) {
+  change(work => work.decisions[word] = Decision { spelling: word })
+}
+
+pub fn use_typed(word: Text, spelling: Text) {
+  change(work => work.decisions[word] = Decision { spelling, is_typed: true })
 }
 
 pub fn start_over() { change(work => work = Work {}) }

@@ -66,6 +66,28 @@ pub fn agreed_words(tab: BrowserTab) -> List<Text> {
   List.filled_by(cells.size / 2, row => "{cells[2 * row]}: {cells[2 * row + 1]}")
 }
 
+// Goes on to the next story, if there's one now, and ends at the Shared text step.
+pub fn paste_alone(tab: BrowserTab, text: Str, box: Str = "Version A") {
+  go_to(tab, "Texts")
+  if not tab.is_disabled("Next story, same choices") {
+    tab.click("Next story, same choices")
+    tab.click("Erase")
+  }
+
+  tab.type(box, text)
+  go_to(tab, "Shared text")
+}
+
+pub fn proposals(tab: BrowserTab) -> List<Text> {
+  go_to(tab, "Shared text")
+  tab.texts(css(".proposals b"))
+}
+
+pub fn is_decided(tab: BrowserTab) -> Bool {
+  go_to(tab, "Shared text")
+  tab.count(css(".status.success")) == 1
+}
+
 // Returns the shared text as it's copied, having checked that the page shows the same words.
 pub fn copied_text(tab: BrowserTab) -> Text {
   go_to(tab, "Shared text")

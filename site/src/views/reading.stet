@@ -25,6 +25,7 @@ pub view WithPreview(children: view()) {
 }
 
 pub view BasePicker() {
+  if workspace.has_one_text { return }
   <div class="row">
     <small class="muted">{say(:start_from)}</small>
     <div class="segmented">
@@ -42,6 +43,13 @@ pub view BasePicker() {
 }
 
 pub view Reading() {
+  if workspace.has_one_text {
+    <p class="reading" lang="qu">
+      <SettledPassage settled={workspace.lone_places} source={workspace.chosen.base}/>
+    </p>
+    return
+  }
+
   <p class="reading" lang="qu">
     for at, settled in settle_story(workspace.found, workspace.chosen) key at {
       <SettledPassage

@@ -1,5 +1,6 @@
 // The step that has the finished text.
 import messages
+import ../rules/proposals { joined_text }
 import ../rules/review {
   is_all_decided, open_differences, open_lookalikes, open_patterns, open_spellings,
 }
@@ -10,12 +11,14 @@ import ./exporting { ExportButtons }
 import ./loose_ends { LooseEnds }
 import ./parts { Intro, version_name }
 import ./press_list { PressList }
+import ./proposal_list { ProposalList }
 import ./reading { BasePicker, Reading }
 import ./split_words { Questions, SplitWords }
 
 table Say                         | text: Literal? {
   heading                         | `One text for every reader`
   lead(version: Text)             | `Wherever you haven’t chosen, this is {version} as it was pasted.`
+  lone_lead                       | `This story has one version. Wherever you haven’t chosen, it’s as it was pasted.`
   file_name                       | `shared-text.txt`
   open(patterns: Int, words: Int) | `Still open: {patterns, plural, one {# pattern} other {# patterns}} and {words, plural, one {# word difference} other {# word differences}}.`
   open_and_split(patterns: Int, words: Int, split: Int) | `Still open: {patterns, plural, one {# pattern} other {# patterns}}, {words, plural, one {# word difference} other {# word differences}} and the spelling of {split, plural, one {# word} other {# words}}.`
@@ -25,6 +28,23 @@ table Say                         | text: Literal? {
 Say is translated
 
 pub view SharedTextStep() {
+  if workspace.has_one_text { <OneVersion/> } else { <TwoVersions/> }
+}
+
+view OneVersion() {
+  <div class="stack">
+    <div class="stack screen-only">
+      <Intro heading={say(:heading)} lead={say(:lone_lead)}/>
+      <ProposalList/>
+      <div class="row">
+        <ExportButtons text={joined_text(workspace.lone_places)} file_name={say(:file_name)}/>
+      </div>
+    </div>
+    <div class="card paper"><Reading/></div>
+  </div>
+}
+
+view TwoVersions() {
   <div class="stack">
     <div class="stack screen-only">
       <Intro heading={say(:heading)} lead={say(:lead(version_name(workspace.chosen.base)))}/>

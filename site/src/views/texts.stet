@@ -21,6 +21,7 @@ table Say                      | text: Literal? {
   open_file                    | `Open a file`
   open_file_for(version: Text) | `Open a file for {version}`
   unreadable                   | `That file isn’t plain UTF-8 text. Open it in its own program, and paste the story here.`
+  one_version                  | `If the story has just one version, paste it in either box. Your agreements will propose spellings for it.`
   groups                       | `Groups that count as one letter`
   groups_hint                  | `These are never split. To add one, such as «hu» or «cc», type it and press Enter.`
   not_a_group(entry: Text)     | `«{entry}» wasn’t added. A group is a letter followed by more letters or an apostrophe.`
@@ -62,6 +63,7 @@ pub view TextsStep(on.sample) {
     <div class="columns">
       for side in Side.all { <StoryField side={side}/> }
     </div>
+    <small class="muted">{say(:one_version)}</small>
     <GroupsField/>
     <div class="row">
       <button class="ghost" disabled={not workspace.has_both_texts} on.click={ask_for_next_story()}>

@@ -1,0 +1,101 @@
+import test_tabs { BrowserTab, css, open_tab }
+import ./helpers { add_rule, add_word, copied_text, go_to, is_decided, paste_alone, proposals }
+
+with test_tabs
+
+fn open_alone(text: Str, box: Str = "Version A") -> BrowserTab {
+  tab = open_tab("/")
+  add_rule(tab, "o", "u", place: "After", letters: "q")
+  add_word(tab, "sunqu", "sonqo")
+  paste_alone(tab, text, box: box)
+  tab
+}
+
+test "a story in either box starts as pasted, and each proposal has its count and its reasons" {
+  text = "Quwi muqupi SUNQU mayu. Quwi puñun."
+  tab = open_alone(text, box: each("Version A", "Version B"))
+  expect copied_text(tab) == text and tab.is_visible("Still open: 3 proposals.")
+  expect proposals(tab) == ["Quwi → Qowi", "muqupi → muqopi", "SUNQU → SONQO"]
+  expect tab.texts(css(".proposals .about span")) == ["2 places", "1 place", "1 place"]
+  rule = "Rule: «o» for «u», after «q»"
+  expect tab.texts(css(".proposals small")) == [rule, rule, "Agreed word: «sonqo» for «sunqu»"]
+  expect not tab.is_visible("Start from")
+}
+
+test "a word can be accepted, left or typed, and accepting all takes just the rest" {
+  tab = open_alone("Quwi quwi Quispe urqu URQU quri sunqu.")
+  tab.click("Accept: Quwi → Qowi")
+  tab.click("Leave as it is: Quispe")
+  tab.type("Your own spelling for urqu", " Orqo ")
+  tab.press("enter")
+  expect copied_text(tab) == "Qowi qowi Quispe orqo ORQO quri sunqu." and not is_decided(tab)
+  tab.click("Accept all")
+  expect copied_text(tab) == "Qowi qowi Quispe orqo ORQO qori sonqo." and is_decided(tab)
+  tab.click("Undo")
+  expect proposals(tab) == ["quri → qori", "sunqu → sonqo"]
+}
+
+test "a typed spelling that isn't one word is refused" {
+  tab = open_alone("urqu")
+  tab.type("Your own spelling for urqu", each("or qo", "", "orqo.", "or-qo", "’"))
+  tab.click("Use your spelling for urqu")
+  expect tab.is_visible("Your spelling has to be one word.")
+  expect copied_text(tab) == "urqu" and proposals(tab) == ["urqu → urqo"]
+}
+
+test "a name that's exempted stays as written, even after a press" {
+  tab = open_alone("Rosa Quispe quri.", box: "Version B")
+  tab.click("Accept all")
+  go_to(tab, "Exempt words")
+  expect tab.texts(css(".reading")) == ["Rosa Qoispe qori."]
+  tab.click("Quispe")
+  expect tab.texts(css(".reading")) == ["Rosa Quispe qori."] and is_decided(tab)
+}
+
+test "the Next button passes over the steps that need two versions" {
+  tab = open_tab("/")
+  tab.type("Version B", "quri")
+  tab.click("Go on with one version")
+  expect tab.is_visible("Words to keep as written")
+  for step in ["Shared text", "Agreements"] { tab.click("Next: {step}") }
+  go_to(tab, "Patterns")
+  expect tab.is_visible("Add the texts")
+}
+
+test "one version and two don't touch each other's text" {
+  tab = open_alone("qucha quri mayu tuta")
+  tab.click("Accept: quri → qori")
+  go_to(tab, "Texts")
+  tab.type("Version B", "qocha qori mayu tuta")
+  expect copied_text(tab) == "qucha quri mayu tuta" and proposals(tab) == []
+  tab.click("Start from Version B")
+  go_to(tab, "Patterns")
+  tab.click("Version B: o")
+  go_to(tab, "Texts")
+  tab.type("Version B", " ")
+  expect copied_text(tab) == "qucha qori mayu tuta"
+}
+
+// The ticket's case 5.
+test "a proposal follows its rule when the place is changed" {
+  tab = open_tab("/")
+  add_rule(tab, "s", "k", place: "Two letters after", letters: "ch")
+  paste_alone(tab, "Chakranchik")
+  expect proposals(tab) == ["Chakranchik → Chasranchis"]
+  go_to(tab, "Agreements")
+  tab.click("Edit: «s» for «k», two letters after «ch»")
+  tab.type("Place 1", "After")
+  tab.type("Letters for place 1", "nchi")
+  tab.click("Save")
+  expect proposals(tab) == ["Chakranchik → Chakranchis"]
+}
+
+// The ticket's case 6.
+test "rules apply together, and split no group" {
+  tab = open_tab("/")
+  add_rule(tab, "cc", "q")
+  add_rule(tab, "o", "u", place: "After", letters: "cc")
+  add_rule(tab, "j", "h")
+  paste_alone(tab, "Qucha hatun qhipa ccori.")
+  expect proposals(tab) == ["Qucha → Ccocha", "hatun → jatun"]
+}
