@@ -58,6 +58,8 @@
   "site/src/views/change_list.Say.word_choice: Word difference": "Palabra distinta",
   "site/src/views/change_list.Say.exemption: Exempt word": "Palabra exenta",
   "site/src/views/change_list.Say.whole_spelling: One spelling throughout": "Una sola escritura en todo el texto",
+  "site/src/views/change_list.Say.proposal: Accepted proposal": "Propuesta aceptada",
+  "site/src/views/change_list.Say.own_spelling: Your own spelling": "Su propia escritura",
   "site/src/views/exempt_words.Say.exempt: Words to keep as written": "Palabras que se conservan tal cual",
   "site/src/views/exempt_words.Say.heading: Leave names and local words as they are": "Dejen como están los nombres y las palabras locales",
   "site/src/views/exempt_words.Say.lead: An exempt word stays exactly as written, whatever else you choose. If the versions differ only in how they spell it, the text gets the spelling that you exempt.": "Una palabra exenta queda tal como está escrita, decidan lo que decidan. Si las versiones solo difieren en su escritura, el texto lleva la que ustedes marquen.",
@@ -180,6 +182,7 @@
   "site/src/views/texts.Say.erase: Erase": "Borrar",
   "site/src/views/texts.Say.erase_question: Erase the texts, the letter groups that you added, your agreements and every choice?": "¿Borrar los textos, los grupos de letras que agregaron, sus acuerdos y todas las decisiones?",
   "site/src/views/texts.Say.one_version: If the story has just one version, paste it in either box. Your agreements will propose spellings for it.": "Si el cuento tiene una sola versión, péguenla en cualquiera de los dos cuadros. Recibirán propuestas según sus acuerdos.",
+  "site/src/views/texts.Say.erase_story_question: Erase this story, and what you decided about its proposals? Your agreements, exempt words and letter groups are kept.": "¿Borrar este cuento y lo que decidieron sobre sus propuestas? Se conservan sus acuerdos, las palabras exentas y los grupos de letras.",
   "site/src/views/unreadable.Say.notice: The work saved in this browser can’t be read, and has been left untouched. You can use the page, but it isn’t saving: a reload or a change of language loses what you do.": "No se puede leer el trabajo guardado en este navegador, y se ha dejado tal como está. Pueden usar la página, pero no está guardando: al recargar o cambiar de idioma se pierde lo que hagan.",
   "site/src/views/unreadable.Say.start_afresh: Start afresh": "Empezar desde cero",
   "site/src/views/unreadable.Say.question: Replace the work that can’t be read with what’s on the page now?": "¿Reemplazar el trabajo que no se puede leer por lo que hay ahora en la página?",

@@ -48,7 +48,6 @@ pub live found = compare(@texts, @groups)
 
 // The boxes that have text.
 pub live versions = Side.all.filter(side => not @texts.get(side).is_blank())
-pub live has_both_texts = @versions.size == 2
 pub live is_fresh = @current == Work {}
 pub live can_undo = @history.can_undo()
 pub live can_redo = @history.can_redo()
@@ -81,8 +80,13 @@ fn count_removed(was: Str, now: Str) -> Int {
   was[start..].char_count() - was[start..].common_suffix(now[start..]).char_count()
 }
 
-// The letter groups and the choices are kept, so that conventions carry over to the next story.
-pub fn set_texts(texts: Both<Text>) { change(work => work.texts = texts) }
+// The letter groups, the choices and the agreements carry over to the next story.
+pub fn set_texts(texts: Both<Text>) {
+  change(work => {
+    work.texts = texts
+    work.decisions.clear()
+  })
+}
 
 pub fn set_text(side: Side, text: Str) { change(work => work.texts.get(side) = text) }
 
@@ -159,6 +163,8 @@ pub fn leave(word: Text) {
 pub fn use_typed(word: Text, spelling: Text) {
   change(work => work.decisions[word] = Decision { spelling, is_typed: true })
 }
+
+pub fn take_back_decision(word: Text) { change(work => _ = work.decisions.swap_remove(word)) }
 
 pub fn start_over() { change(work => work = Work {}) }
 

@@ -1,11 +1,12 @@
 // Lists every way in which the shared text's words differ from its starting version's.
 import ./choices { Choices }
 import ./comparison { Comparison }
+import ./proposals { Decisions }
 import ./settling { Settled, settle_story, source_of }
 import ./sides { Forms }
 import ./tokens { phrase_of }
 
-pub type Cause = word_choice | exemption | whole_spelling | pattern(Forms)
+pub type Cause = word_choice | exemption | whole_spelling | pattern(Forms) | proposal | own_spelling
 
 pub data Change { was: Text, now: Text, causes: Set<Cause> = Set(), times: Int = 0 }
 
@@ -28,6 +29,20 @@ pub fn list_changes(found: Comparison, choices: Choices) -> List<Change> {
     }
 
     if settled.any(it => it.unified is not none) { change.causes.add(:whole_spelling) }
+  }
+
+  changes.values()
+}
+
+// Does the same for a story that has one version.
+pub fn list_lone_changes(places: [Settled], decisions: Decisions) -> List<Change> {
+  var changes = Map<(Text, Text), Change>()
+  for place in places {
+    (was, now) = (place.token.text, place.text)
+    if was == now { continue }
+    edit change = changes.get_or_insert((was, now), Change { was, now })
+    change.times += 1
+    change.causes.add(if decisions[place.token.key].is_typed { :own_spelling } else { :proposal })
   }
 
   changes.values()

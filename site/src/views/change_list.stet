@@ -2,7 +2,7 @@
 import fields
 import messages
 import extra/data_table { DataTable, column }
-import ../rules/changes { Cause, list_changes }
+import ../rules/changes { Cause, list_changes, list_lone_changes }
 import ../workspace
 import ./wording { pattern_name, phrase_or_nothing }
 
@@ -15,6 +15,8 @@ table Say        | text: Literal? {
   word_choice    | `Word difference`
   exemption      | `Exempt word`
   whole_spelling | `One spelling throughout`
+  proposal       | `Accepted proposal`
+  own_spelling   | `Your own spelling`
 }
 
 Say is translated
@@ -23,7 +25,13 @@ data Row { was: Text, now: Text, cause: Text, times: Int }
 Row is fields.Fields
 
 pub view ChangeList() {
-  live rows = list_changes(workspace.found, workspace.chosen).map(change => Row {
+  live changes = if workspace.has_one_text {
+    list_lone_changes(workspace.lone_places, workspace.decisions)
+  } else {
+    list_changes(workspace.found, workspace.chosen)
+  }
+
+  live rows = @changes.map(change => Row {
     was: phrase_or_nothing(change.was),
     now: phrase_or_nothing(change.now),
     cause: change.causes.keys().map(cause => cause_name(cause)).join("; "),
@@ -51,5 +59,7 @@ fn cause_name(cause: Cause) -> Text {
     :exemption => say(:exemption)
     :whole_spelling => say(:whole_spelling)
     :pattern(forms) => pattern_name(forms)
+    :proposal => say(:proposal)
+    :own_spelling => say(:own_spelling)
   }
 }

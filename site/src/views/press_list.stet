@@ -1,8 +1,9 @@
 // Every press that's in force, each with a button that takes it back.
 import messages
 import ../rules/presses { InForce, presses_in_force }
+import ../rules/proposals { pressed_places }
 import ../workspace
-import ./wording { quoted }
+import ./wording { quoted, word_name }
 
 table Say                                    | text: Literal? {
   heading                                    | `Presses that you can take back`
@@ -19,22 +20,43 @@ pub view PressList() {
   live presses = presses_in_force(workspace.found, workspace.chosen)
 
   if @presses.is_empty() { return }
+  <PressCard>
+    for it in @presses {
+      <PressRow name={name_of(it)} on.take_back={workspace.take_back(it.press)}/>
+    }
+  </PressCard>
+}
+
+// The same, for a story that has one version.
+pub view LonePressList() {
+  live places = pressed_places(workspace.lone_places, workspace.chosen, workspace.decisions)
+
+  if @places.is_empty() { return }
+  <PressCard>
+    for it in @places key it.token.key {
+      (was, now) = (it.token.text, it.text)
+      <PressRow
+        name={if was == now { word_name(was, now) } else { "{was} → {now}" }}
+        on.take_back={workspace.take_back_decision(it.token.key)}
+      />
+    }
+  </PressCard>
+}
+
+view PressCard(children: view()) {
   <div class="card stack screen-only presses" style.gap="0.6rem" tabindex="-1">
     <h3>{say(:heading)}</h3>
-    <ul class="word-rows">
-      for it in @presses {
-        <li class="row">
-          <span>{name_of(it)}</span>
-          <button
-            aria-label={say(:take_back_press(name_of(it)))}
-            on.click={workspace.take_back(it.press)}
-          >
-            {say(:take_back)}
-          </button>
-        </li>
-      }
-    </ul>
+    <ul class="word-rows">children()</ul>
   </div>
+}
+
+view PressRow(name: Str, on.take_back) {
+  <li class="row">
+    <span>{name}</span>
+    <button aria-label={say(:take_back_press(name))} on.click={on.take_back()}>
+      {say(:take_back)}
+    </button>
+  </li>
 }
 
 fn name_of(it: InForce) -> Text {

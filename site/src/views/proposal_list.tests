@@ -99,3 +99,61 @@ test "rules apply together, and split no group" {
   paste_alone(tab, "Qucha hatun qhipa ccori.")
   expect proposals(tab) == ["Qucha → Ccocha", "hatun → jatun"]
 }
+
+fn pressed(tab: BrowserTab) -> List<Text> { tab.texts(css(".presses li span")) }
+
+fn open_with_each_press() -> BrowserTab {
+  tab = open_alone("Quwi quwi Quispe urqu Quwi.")
+  tab.click("Leave as it is: Quispe")
+  tab.type("Your own spelling for urqu", "orqo")
+  tab.press("enter")
+  tab.click("Accept all")
+  tab
+}
+
+test "each kind of press is listed after a reload, and can be taken back alone" {
+  (press, text, proposal) = each(
+    ("Quwi → Qowi", "Quwi quwi Quispe orqo Quwi.", "Quwi → Qowi"),
+    ("«Quispe» stays as it is", "Qowi qowi Quispe orqo Qowi.", "Quispe → Qoispe"),
+    ("urqu → orqo", "Qowi qowi Quispe urqu Qowi.", "urqu → urqo"),
+  )
+  tab = open_with_each_press()
+  tab.reload()
+  go_to(tab, "Shared text")
+  expect pressed(tab) == ["Quwi → Qowi", "«Quispe» stays as it is", "urqu → orqo"]
+  tab.click("Take back: {press}")
+  expect copied_text(tab) == text and proposals(tab) == [proposal] and pressed(tab).size == 2
+}
+
+test "the changed words are in the list of changes" {
+  expect open_with_each_press().texts(css("tbody :is(td, th)")) == [
+    "Quwi", "Qowi", "Accepted proposal", "2",
+    "quwi", "qowi", "Accepted proposal", "1",
+    "urqu", "orqo", "Your own spelling", "1",
+  ]
+}
+
+test "a press stands when the agreements change" {
+  tab = open_with_each_press()
+  for word in ["quwi", "quispe", "urqu"] { add_word(tab, word, "mayu") }
+  expect copied_text(tab) == "Qowi qowi Quispe orqo Qowi." and is_decided(tab)
+}
+
+test "the next story forgets the presses, and Undo brings them back" {
+  tab = open_with_each_press()
+  paste_alone(tab, "Quispe urqu.")
+  expect copied_text(tab) == "Quispe urqu." and pressed(tab) == []
+  expect proposals(tab) == ["Quispe → Qoispe", "urqu → urqo"]
+  for _ in 0..2 { tab.click("Undo") }
+  expect copied_text(tab) == "Qowi qowi Quispe orqo Qowi."
+}
+
+test "two tabs that press at once keep both presses" {
+  first = open_alone("quri urqu")
+  second = open_tab("/")
+  go_to(second, "Shared text")
+  second.type("Your own spelling for urqu", "orqo")
+  first.click("Accept: quri → qori")
+  second.click("Use your spelling for urqu")
+  expect copied_text(first) == "qori orqo"
+}

@@ -10,7 +10,7 @@ import ./change_list { ChangeList }
 import ./exporting { ExportButtons }
 import ./loose_ends { LooseEnds }
 import ./parts { Intro, version_name }
-import ./press_list { PressList }
+import ./press_list { LonePressList, PressList }
 import ./proposal_list { ProposalList }
 import ./reading { BasePicker, Reading }
 import ./split_words { Questions, SplitWords }
@@ -41,6 +41,8 @@ view OneVersion() {
       </div>
     </div>
     <div class="card paper"><Reading/></div>
+    <LonePressList/>
+    <ChangeList/>
   </div>
 }
 

@@ -30,6 +30,7 @@ table Say                      | text: Literal? {
   privacy                      | `Your work is saved in this browser, and is sent nowhere.`
   erase_question               | `Erase the texts, the letter groups that you added, your agreements and every choice?`
   erase_texts_question         | `Erase both versions of this story? Your choices and letter groups are kept.`
+  erase_story_question         | `Erase this story, and what you decided about its proposals? Your agreements, exempt words and letter groups are kept.`
   erase                        | `Erase`
 }
 
@@ -47,7 +48,8 @@ action ask_to_start_over() {
 action ask_for_next_story() {
   skip if running
 
-  if await dialog.confirm(say(:erase_texts_question), accept: say(:erase), is_destructive: true) {
+  question = say(if workspace.has_one_text { :erase_story_question } else { :erase_texts_question })
+  if await dialog.confirm(question, accept: say(:erase), is_destructive: true) {
     workspace.set_texts(Both { a: "", b: "" })
   }
 }
@@ -66,7 +68,11 @@ pub view TextsStep(on.sample) {
     <small class="muted">{say(:one_version)}</small>
     <GroupsField/>
     <div class="row">
-      <button class="ghost" disabled={not workspace.has_both_texts} on.click={ask_for_next_story()}>
+      <button
+        class="ghost"
+        disabled={workspace.versions.is_empty()}
+        on.click={ask_for_next_story()}
+      >
         {say(:next_story)}
       </button>
       <button class="ghost" disabled={workspace.is_fresh} on.click={ask_to_start_over()}>
