@@ -10,8 +10,10 @@ pub Rule is Json
 
 // Whether the rules are about the same two forms, whichever way each goes.
 pub fn Rule.shares_forms(self, rule: Rule) -> Bool {
-  (@ours == rule.ours and @other == rule.other) or @reverses(rule)
+  @goes_like(rule) or @reverses(rule)
 }
+
+pub fn Rule.goes_like(self, rule: Rule) -> Bool { @ours == rule.ours and @other == rule.other }
 
 pub fn Rule.reverses(self, rule: Rule) -> Bool { @ours == rule.other and @other == rule.ours }
 
