@@ -72,6 +72,14 @@
   "site/src/views/exporting.Say.print: Print": "Imprimir",
   "site/src/views/exporting.Say.copied: Copied.": "Copiado.",
   "site/src/views/exporting.Say.not_copied: This browser wouldn’t copy it. Try Download.": "Este navegador no permitió copiarlo. Prueben con Descargar.",
+  "site/src/views/keep_button.Say.keep: Keep this story’s agreements": "Guardar los acuerdos de este cuento",
+  "site/src/views/keep_button.Say.waits: This is available once a story is in, and everything in it is decided.": "Estará disponible cuando haya un cuento y todo en él esté decidido.",
+  "site/src/views/keep_button.Say.kept: This story’s agreements are kept.": "Se guardaron los acuerdos de este cuento.",
+  "site/src/views/keep_button.Say.question: Keeping this story would change these agreements": "Al guardar este cuento cambiarían estos acuerdos",
+  "site/src/views/keep_button.Say.rule: The rule {was}, would become {now}.": "La regla {was}, pasaría a ser {now}.",
+  "site/src/views/keep_button.Say.word: The word {word} would be written {now}, and no longer {was}.": "La palabra {word} se escribiría {now}, y ya no {was}.",
+  "site/src/views/keep_button.Say.accept: Change them": "Cambiarlos",
+  "site/src/views/keep_button.Say.decline: Cancel": "Cancelar",
   "site/src/views/loose_ends.Say.heading: {count, plural, one {# more word could follow your choices} other {# more words could follow your choices}}": "{count, plural, one {# palabra más podría seguir sus decisiones} other {# palabras más podrían seguir sus decisiones}}",
   "site/src/views/loose_ends.Say.lead: These lack a pattern’s usual neighbors, or have no partner in the other version. Each stays as it is unless you press it.": "No tienen las letras vecinas habituales del patrón, o no tienen pareja en la otra versión. Cada una queda como está si no la presionan.",
   "site/src/views/loose_ends.Say.respell_all: Respell them all": "Cambiarlas todas",

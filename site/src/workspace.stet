@@ -5,10 +5,12 @@ import extra/undo
 import ./rules/agreements { Agreements, Rule }
 import ./rules/choices { Answer, Choices, Extension, Press, WholeSpelling, choose }
 import ./rules/comparison { compare }
+import ./rules/keeping { finished_from_one, finished_from_two, keep }
 import ./rules/letters { usual_groups }
 import ./rules/proposals {
   Decision, Decisions, Proposal, list_proposals, read_alone, settle_alone, still_open,
 }
+import ./rules/review { is_all_decided }
 import ./rules/sides { Both, Forms, Side }
 import ./rules/tokens { Token }
 
@@ -59,6 +61,24 @@ live alone = read_alone(if @versions is [side] { @texts.get(side) } else { "" },
 live proposed = list_proposals(@alone, @chosen, @agreed)
 pub live open_proposals = still_open(@proposed, @decisions)
 pub live lone_places = settle_alone(@alone, @chosen, @decisions)
+
+pub live is_decided = match @versions.size {
+  0 => false
+  1 => @open_proposals.is_empty()
+  else => is_all_decided(@found, @chosen)
+}
+
+// Returns none until everything is decided.
+pub fn agreements_if_kept() -> Agreements? {
+  if not @is_decided { return none }
+  story = if @has_one_text {
+    finished_from_one(@lone_places, @chosen)
+  } else {
+    finished_from_two(@found, @chosen)
+  }
+
+  keep(@agreed, story, @chosen, @groups)
+}
 
 // Cutting or typing over a selection begins a new burst, so that Undo can bring it back.
 pub fn type_text(side: Side, text: Str) {
@@ -128,6 +148,8 @@ pub fn set_exempt_list(entries: [Text]) {
     for entry in entries { work.choices.add_exempt(entry) }
   })
 }
+
+pub fn set_agreements(agreements: Agreements) { change(work => work.agreements = agreements) }
 
 // A rule that keeps its two forms keeps its place in the list.
 pub fn put_rule(rule: Rule, edited: Rule?) {

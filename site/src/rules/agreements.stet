@@ -9,9 +9,7 @@ pub data Rule { ours: Text, other: Text, places: List<Neighbor> = [] }
 pub Rule is Json
 
 // Whether the rules are about the same two forms, whichever way each goes.
-pub fn Rule.shares_forms(self, rule: Rule) -> Bool {
-  @goes_like(rule) or @reverses(rule)
-}
+pub fn Rule.shares_forms(self, rule: Rule) -> Bool { @goes_like(rule) or @reverses(rule) }
 
 pub fn Rule.goes_like(self, rule: Rule) -> Bool { @ours == rule.ours and @other == rule.other }
 

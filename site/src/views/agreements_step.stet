@@ -2,6 +2,7 @@
 import messages
 import ./agreed_rules { AgreedRules }
 import ./agreed_words { AgreedWords }
+import ./keep_button { KeepButton }
 import ./parts { Intro }
 
 table Say | text: Literal? {
@@ -14,6 +15,7 @@ Say is translated
 pub view AgreementsStep() {
   <div class="stack">
     <Intro heading={say(:heading)} lead={say(:lead)}/>
+    <KeepButton/>
     <AgreedRules/>
     <AgreedWords/>
   </div>

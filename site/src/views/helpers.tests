@@ -13,6 +13,12 @@ pub const mother_b = "Mamaq wasinpi mana kaqtinpas sapa tuta qaparin llapan."
 pub const endings_a = "Mamap, ayllup, wasip: munaq, rimaq, yachaq, hamuq, papa, pampa. Takiq."
 pub const endings_b = "Mamaq, aylluq, wasiq: munaq, rimaq, yachaq, hamuq, papa, pampa."
 
+// With «o» chosen, these give a rule for beside «q», and the word "sonqo".
+pub const three_vowels = "Qucha quri qusa atuq sutiyuq sunqu mayu tuta runa."
+pub const five_vowels = "Qocha qori qosa atoq sutiyoq sonqo mayu tuta runa."
+
+pub const keep_button = "Keep this story’s agreements"
+
 pub fn open_step(step: Str, a: Str = story_a, b: Str = story_b) -> BrowserTab {
   tab = open_tab("/")
   tab.type("Version A", a)
@@ -64,6 +70,36 @@ pub fn agreed_words(tab: BrowserTab) -> List<Text> {
   go_to(tab, "Agreements")
   cells = tab.texts(css(".agreed-words tbody [lang]"))
   List.filled_by(cells.size / 2, row => "{cells[2 * row]}: {cells[2 * row + 1]}")
+}
+
+pub fn keep_story(tab: BrowserTab) {
+  go_to(tab, "Agreements")
+  tab.click(keep_button)
+}
+
+pub fn open_with_agreements() -> BrowserTab {
+  tab = open_with_choice(three_vowels, five_vowels, "Version B: o")
+  keep_story(tab)
+  tab
+}
+
+// Goes through the ticket's case 3, as far as keeping its agreements.
+pub fn open_with_words_kept() -> BrowserTab {
+  tab = open_with_agreements()
+  go_to(tab, "Exempt words")
+  tab.type("Words to keep as written", "Qusqu-")
+  tab.press("enter")
+  paste_alone(tab, "Qusqupi urqu Quispe.")
+  expect proposals(tab) == ["urqu → urqo", "Quispe → Qoispe"]
+  tab.type("Your own spelling for urqu", "or qo")
+  tab.press("enter")
+  expect tab.is_visible("Your spelling has to be one word.")
+  tab.type("Your own spelling for urqu", "orqo")
+  tab.press("enter")
+  tab.click("Leave as it is: Quispe")
+  expect copied_text(tab) == "Qusqupi orqo Quispe."
+  keep_story(tab)
+  tab
 }
 
 // Goes on to the next story, if there's one now, and ends at the Shared text step.
