@@ -50,6 +50,12 @@
   "site/src/views/agreed_words.Say.has_word: {word} is in the list already, and you can edit it there.": "{word} ya está en la lista, y ahí la pueden editar.",
   "site/src/views/agreements_step.Say.heading: Agreements for every story": "Acuerdos para todos los cuentos",
   "site/src/views/agreements_step.Say.lead: When a story comes in just one version, these propose your spellings for it. They change nothing in a story that has two.": "Cuando un cuento llega en una sola versión, con ellos se propone cómo lo escribirían ustedes. No cambian nada en un cuento que tiene dos.",
+  "site/src/views/agreements_step.Say.download: Download agreements": "Descargar los acuerdos",
+  "site/src/views/agreements_step.Say.file_name: agreements.json": "acuerdos.json",
+  "site/src/views/agreements_step.Say.open_file: Open agreements": "Abrir acuerdos",
+  "site/src/views/agreements_step.Say.question: Replace your agreements, letter groups and exempt words with those in this file?": "¿Reemplazar sus acuerdos, grupos de letras y palabras exentas por los de este archivo?",
+  "site/src/views/agreements_step.Say.accept: Replace them": "Reemplazarlos",
+  "site/src/views/agreements_step.Say.unreadable: That file can’t be read as agreements, so nothing has changed.": "Ese archivo no se puede leer como acuerdos, así que nada cambió.",
   "site/src/views/change_list.Say.heading: Every change, and the choice behind it": "Cada cambio y la decisión que lo explica",
   "site/src/views/change_list.Say.was: Was": "Antes",
   "site/src/views/change_list.Say.now: Now": "Ahora",

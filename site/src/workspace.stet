@@ -3,6 +3,7 @@ import json { Json }
 import storage
 import extra/undo
 import ./rules/agreements { Agreements, Rule }
+import ./rules/agreements_file { AgreementsFile }
 import ./rules/choices { Answer, Choices, Extension, Press, WholeSpelling, choose }
 import ./rules/comparison { compare }
 import ./rules/keeping { finished_from_one, finished_from_two, keep }
@@ -28,6 +29,11 @@ Work is Json
 fn Work.declare(edit self, groups: [Text]) {
   @choices.extensions = @choices.extensions.filter_map(it => it.regrouped(@groups, groups))
   @groups = groups
+}
+
+fn Work.exempt_only(edit self, entries: [Text]) {
+  @choices.exempt.clear()
+  for entry in entries { @choices.add_exempt(entry) }
 }
 
 var history = undo.History<Work>.new(max_steps: 200)
@@ -142,10 +148,17 @@ pub fn set_exempt(word: Token, is_exempt: Bool) {
   })
 }
 
-pub fn set_exempt_list(entries: [Text]) {
+pub fn set_exempt_list(entries: [Text]) { change(work => work.exempt_only(entries)) }
+
+pub fn file() -> AgreementsFile {
+  AgreementsFile { agreements: @agreed, groups: @groups, exempt: @chosen.exempt.values() }
+}
+
+pub fn use_file(opened: AgreementsFile) {
   change(work => {
-    work.choices.exempt.clear()
-    for entry in entries { work.choices.add_exempt(entry) }
+    work.agreements = opened.agreements
+    work.declare(opened.groups)
+    work.exempt_only(opened.exempt)
   })
 }
 

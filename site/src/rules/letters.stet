@@ -66,10 +66,10 @@ pub fn is_group(key: Str) -> Bool {
   parts.size >= 2 and is_alphabetic(parts[0]) and parts.all(it => it == "'" or is_alphabetic(it))
 }
 
-// Whether this could be a word, or a part of one, whichever groups are declared.
+// Whether this could be the key of a word, or of a part of one, whichever groups are declared.
 pub fn is_spelling(key: Str) -> Bool {
   parts = characters(key)
-  parts.size >= 1 and every at, part in parts { part == "'" or is_word_character(parts, at) }
+  parts.size >= 1 and key == unicode.lower(key) and every at, part in parts { part == "'" or is_word_character(parts, at) }
 }
 
 pub fn is_alphabetic(key: Str) -> Bool {
