@@ -24,7 +24,9 @@ pub fn finished_from_two(found: Comparison, choices: Choices) -> Finished {
   var spellings = Map<Text, Text>()
   for token in found.passages.flat_map(it => it.tokens.a + it.tokens.b) {
     spelling = words.get(found.word_of(token.key)) else continue
-    if may_change(token, choices) { spellings[token.key] = spelling }
+
+    // A dropped letter may have been the whole word.
+    if may_change(token, choices) and not spelling.is_empty() { spellings[token.key] = spelling }
   }
 
   Finished { text: shared_text(found, choices), rules: rules_on_sheet(found, choices), spellings }

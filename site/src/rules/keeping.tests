@@ -98,6 +98,17 @@ test "the word that wasn't chosen is kept only if the two were called one" {
   expect kept.words.get("kata") == if is_one_word { some("qata") } else { none }
 }
 
+test "a word that a press has left no letter of isn't kept" {
+  found = compare(Both { a: "hatun hina mayu tuta. H", b: "atun ina mayu tuta." }, usual_groups)
+  var choices =
+    decide(found, forms => if found.patterns.any(it => it.forms == forms) { :b } else { :a })
+  choices.words = choices.words.map(it => Ruling { ..it, side: :a })
+  choices.extensions = review.loose_ends(found, choices).flat_map(it => it.extensions)
+  finished = finished_from_two(found, choices)
+  expect finished.text == "atun ina mayu tuta. "
+  expect words_of(keep(Agreements(), finished, choices, usual_groups)) == []
+}
+
 const mirrored = Both<Text> {
   a: "quri qusa qucha tanta pampa atoq takoq yachoq mayu tuta runa",
   b: "qori qosa qocha tanta pampa atuq takuq yachuq mayu tuta runa",
