@@ -260,6 +260,7 @@
   "document: Two Spellings, One Reader": "Dos escrituras, una lectura",
   "text: Your changes couldn't be saved on this device.": "No se pudieron guardar los cambios en este dispositivo.",
   "text: This page changed before you could answer “{text}”": "La página cambió antes de que respondieran «{text}»",
+  "text: A change wasn't kept, because its item has been closed, replaced or removed.": "Un cambio no se guardó, porque su elemento se cerró, se reemplazó o se quitó.",
   "text: Dismiss": "Cerrar",
   "text: This isn't valid.": "Esto no es válido.",
   "text: This page has changed, and your text may not have been saved. You had typed: “{text}”": "Esta página cambió y quizá no se guardó su texto. Habían escrito: «{text}»",

@@ -116,6 +116,61 @@ test "a word with two spellings, and a choice that holds word by word, are in Sp
   expect tab.is_visible("Vale solo en estas palabras")
 }
 
+fn open_alone() -> BrowserTab {
+  tab = helpers.open_with_words_kept()
+  helpers.paste_alone(tab, "Quwi muqupi SUNQU mayu. Urqu llaqtayuqkunamantapachallaraqmi.")
+  tab.click("Accept: Quwi → Qowi")
+  tab.click("Leave as it is: muqupi")
+  tab
+}
+
+test "a story with one version is in Spanish too, and no step judges it" {
+  set_time_limit(120s)
+  tab = open_alone()
+  expect_no_judgment(tab)
+  tab.click("Castellano")
+  expect_no_judgment(tab)
+  expect tab.is_visible("«o» en lugar de «u», después de «q» o antes de «q»")
+  expect tab.is_disabled("Guardar los acuerdos de este cuento")
+  helpers.go_to(tab, "Texto común")
+  expect tab.is_visible("Falta decidir: 3 propuestas.")
+  expect tab.is_visible("Palabra acordada: «orqo» en lugar de «urqu»")
+  expect tab.is_visible("Retirar: «muqupi» queda como está")
+    and tab.is_visible("Propuesta aceptada")
+  tab.click("Aceptar todas")
+  expect tab.is_visible("No queda ninguna propuesta abierta, así que todo está decidido.")
+}
+
+test "proposals and agreements fit a phone, and only the text is printed" {
+  set_time_limit(5m)
+  tab = open_alone()
+  tab.resize(360, 740)
+  for name in ["Texts", "Exempt words", "Agreements", "Shared text"] {
+    helpers.go_to(tab, name)
+    expect not tab.overflows_horizontally(css("html"))
+  }
+
+  expect tab.is_visible(css(".proposals")) and tab.is_visible(css(".presses"))
+  tab.set_printing(true)
+  expect tab.is_visible(css(".reading"))
+  expect not tab.is_visible(css(".proposals")) and not tab.is_visible(css(".presses"))
+}
+
+test "clicking and typing at random breaks nothing in a story with one version" {
+  set_time_limit(10m)
+  tab = open_alone()
+  helpers.go_to(tab, each("Shared text", "Agreements"))
+  tab.run_random_steps(60)
+}
+
+test "work that was saved before there were agreements still opens" {
+  tab = open_with_saved(
+    `{"texts":{"a":"qucha quri","b":"qocha qori"},"groups":["ch"],"choices":{"base":"a","patterns":[{"forms":{"a":"u","b":"o"},"side":"b"}],"words":[],"extensions":[],"spellings":[],"answers":[],"exempt":{}}}`
+  )
+  expect copied_text(tab) == "qocha qori" and tab.count(css(".unreadable")) == 0
+  expect helpers.agreed_rules(tab) == []
+}
+
 fn open_with_saved(text: Str) -> BrowserTab {
   tab = open_tab("/")
   tab.store(:local, "work", text)
