@@ -1,7 +1,7 @@
 // Works out how the agreements would spell a word. Words come and go here as keys.
 import ./agreements { Agreements, Rule }
 import ./letters { Letter, key_text, split_letters }
-import ./respelling { Exchange, without_overlaps }
+import ./respelling { Exchange, exchanged, keeps_the_rest, without_overlaps }
 import ./sites { Neighbor, find_runs }
 import ./tokens { read_word }
 
@@ -24,7 +24,7 @@ pub fn by_rules(key: Text, rules: [Rule], groups: [Text]) -> Agreed {
   // The word stays, or else some of its whole letters give way to our forms for them.
   claim result.spelling == key or any made: List<Exchange> {
     letters = split_letters(key, groups)
-    result.spelling == rewritten(letters, made) and are_ruled(made, letters, rules)
+    result.spelling == exchanged(letters, made, :keys) and are_ruled(made, letters, rules)
   }
 
   bearing = rules.filter(rule => key.contains(rule.other))
@@ -33,7 +33,8 @@ pub fn by_rules(key: Text, rules: [Rule], groups: [Text]) -> Agreed {
   made = exchanges_by(bearing, letters, groups)
   spelling = rewritten(letters, made)
   if made.is_empty() or read_word(spelling, groups) is none { return Agreed { spelling: key } }
-  Agreed { spelling, rules: bearing.filter(rule => made.any(it => follows(it, rule, letters))) }
+  used = made.map(it => Rule { ours: it.form, other: key_text(letters[it.from..it.to]) })
+  Agreed { spelling, rules: bearing.filter(rule => used.any(it => it.goes_like(rule))) }
 }
 
 // Whether each exchange is a rule's, and no letter is in two of them.
@@ -44,45 +45,60 @@ spec fn are_ruled(made: [Exchange], letters: [Letter], rules: [Rule]) -> Bool {
 }
 
 // Whether the exchange writes the rule's form for whole letters that spell its other one.
-fn follows(exchange: Exchange, rule: Rule, letters: [Letter]) -> Bool {
+spec fn follows(exchange: Exchange, rule: Rule, letters: [Letter]) -> Bool {
   exchange.form == rule.ours
     and exchange.to <= letters.size
-    and key_text(letters[exchange.from..exchange.to]) == rule.other
+    and letters[exchange.from..exchange.to].flat_map(it => it.key.bytes) == rule.other
 }
 
 // Places are judged in the word as pasted, and then once more in the word as respelled.
 fn exchanges_by(rules: [Rule], letters: [Letter], groups: [Text]) -> List<Exchange> {
   claim are_ruled(result, letters, rules)
 
-  first = one_at_a_place(rules.flat_map(rule => {
-    open_runs(rule, letters)
-      .filter(((from, to)) => is_called_for(rule, letters, from, to))
-      .map(((from, to)) => Exchange { from, to, form: rule.ours })
+  first = one_at_a_place(wanted_exchanges(rules, letters, (rule, it) => {
+    is_called_for(rule, letters, it.from, it.to)
   }))
 
   if first.is_empty() { return first }
 
   // It's read afresh, since a new letter may have made a group with an old one.
   respelled = split_letters(rewritten(letters, first), groups)
-  second = rules.flat_map(rule => {
-    open_runs(rule, letters)
-      .map(((from, to)) => Exchange { from, to, form: rule.ours })
-      .filter(it => not first.any(made => clash(made, it)))
-      .filter(it => {
-        start = rewritten(letters[..it.from], first.filter(made => made.to <= it.from)).size
-        open_runs(rule, respelled).any(((from, to)) => {
-          key_text(respelled[..from]).size == start and is_called_for(rule, respelled, from, to)
-        })
-      })
+  second = wanted_exchanges(rules, letters, (rule, it) => {
+    if first.any(made => clash(made, it)) { return false }
+    start = rewritten(letters[..it.from], first.filter(made => made.to <= it.from)).size
+    open_runs(rule, respelled).any(((from, to)) => {
+      key_text(respelled[..from]).size == start and is_called_for(rule, respelled, from, to)
+    })
   })
 
   one_at_a_place(first + second)
 }
 
+fn wanted_exchanges(
+  rules: [Rule],
+  letters: [Letter],
+  is_wanted: fn(Rule, Exchange) -> Bool,
+) -> List<Exchange> {
+  claim every it in result {
+    any rule in rules { follows(it, rule, letters) }
+  }
+
+  var wanted = List<Exchange>()
+  for rule in rules {
+    for (from, to) in open_runs(rule, letters) {
+      exchange = Exchange { from, to, form: rule.ours }
+      if is_wanted(rule, exchange) { wanted.push(exchange) }
+    }
+  }
+
+  wanted
+}
+
 // Returns where the word has the rule's other form, unless that's a part of our form already.
 fn open_runs(rule: Rule, letters: [Letter]) -> List<(Size, Size)> {
   claim every run in result {
-    run.0 <= run.1 <= letters.size and key_text(letters[run.0..run.1]) == rule.other
+    run.0 <= run.1 <= letters.size
+      and letters[run.0..run.1].flat_map(it => it.key.bytes) == rule.other
   }
 
   ours = runs_of(rule.ours, letters)
@@ -93,14 +109,24 @@ fn open_runs(rule: Rule, letters: [Letter]) -> List<(Size, Size)> {
 // The form that has no letter is between any two, and at each end.
 fn runs_of(form: Str, letters: [Letter]) -> List<(Size, Size)> {
   claim every run in result {
-    run.0 <= run.1 <= letters.size and key_text(letters[run.0..run.1]) == form
+    run.0 <= run.1 <= letters.size and letters[run.0..run.1].flat_map(it => it.key.bytes) == form
   }
 
   if form.is_empty() {
     return List.filled_by(letters.size + 1, at => (Size(at), Size(at)))
   }
 
-  find_runs(letters, form)
+  runs = find_runs(letters, form)
+  prove every run in runs { letters[run.0..run.1].flat_map(it => it.key.bytes) == form } by {
+    flat_map_same(
+      letters[run.0..run.1],
+      it => it.key.bytes,
+      letters.map(it => it.key.bytes)[run.0..run.1],
+      cell => cell,
+    )
+  }
+
+  runs
 }
 
 fn is_called_for(rule: Rule, letters: [Letter], from: Size, to: Size) -> Bool {
@@ -121,6 +147,9 @@ fn stands_at(place: Neighbor, letters: [Letter], from: Size, to: Size) -> Bool {
 // Of two that overlap, the one that starts first is kept, or else the longer, or else the earlier.
 // Letters that are added in front of others don't overlap them.
 fn one_at_a_place(exchanges: [Exchange]) -> List<Exchange> {
+  claim every it in result { exchanges.has(it) }
+  claim every at in 1..result.size { result[at - 1].to <= result[at].from }
+
   without_overlaps(exchanges.sorted_by(it => (it.from, it.from < it.to, it.from - it.to)))
 }
 
@@ -132,11 +161,20 @@ fn clash(made: Exchange, next: Exchange) -> Bool {
 }
 
 fn rewritten(letters: [Letter], exchanges: [Exchange]) -> Text {
+  require every it in exchanges { it.to <= letters.size }
+  claim result == exchanged(letters, exchanges, :keys)
+
   var key = "", at: Size = 0
-  for it in exchanges {
-    key.add(key_text(letters[at..it.from]) + it.form)
+  for done, it in exchanges {
+    invariant at <= letters.size and at == if done == 0 { 0 } else { exchanges[done - 1].to }
+    invariant key == exchanged(letters[..at], exchanges[..done], :keys)
+
+    between = letters[at..it.from]
+    proof keeps_the_rest(letters[..at], between, exchanges[..done], :keys)
+    key.add(key_text(between) + it.form)
     at = it.to
   }
 
+  proof keeps_the_rest(letters[..at], letters[at..], exchanges, :keys)
   key + key_text(letters[at..])
 }

@@ -90,14 +90,17 @@ pub fn keep(
 
   // Each word of the finished text is spelled as the agreements would spell it.
   claim every token in split_tokens(story.text, groups) {
-    not may_change(token, choices)
-      or agreed_spelling(token.key, result, groups).spelling == token.key
+    if may_change(token, choices) and agreed_spelling(token.key, result, groups) returns agreed {
+      agreed.spelling == token.key
+    }
   }
 
   // Each pasted spelling leads to the text's, unless the text has that very spelling too.
   claim every pasted, ours in story.spellings {
-    agreed_spelling(pasted, result, groups).spelling == ours
-      or any token in split_tokens(story.text, groups) { token.key == pasted }
+    if agreed_spelling(pasted, result, groups) returns agreed {
+      agreed.spelling == ours
+        or any token in split_tokens(story.text, groups) { token.key == pasted }
+    }
   }
 
   // No agreed word is lost, and one is added only where the rules alone would go another way.
@@ -112,7 +115,14 @@ pub fn keep(
   claim result.rules == with_rules(agreements, story.rules).rules
 
   var kept = with_rules(agreements, story.rules)
-  for pasted, ours in wanted_spellings(story, choices, groups) {
+  spec ruled = kept.rules
+  spellings = wanted_spellings(story, choices, groups)
+  for pasted, ours in spellings {
+    invariant kept.rules == ruled
+    invariant every key, spelling in spellings {
+      _rest.has(key) or (kept.words.get(key) else by_rules(key, ruled, groups).spelling) == spelling
+    }
+
     if agreed_spelling(pasted, kept, groups).spelling != ours { kept.words[pasted] = ours }
   }
 
@@ -129,6 +139,20 @@ pub proof fn a_kept_text_gets_no_proposal(
       and read_alone(story.text, groups) returns alone
       and list_proposals(alone, choices, kept) returns proposals {
     proposals.is_empty()
+  }
+
+  if keep(agreements, story, choices, groups) returns kept
+      and read_alone(story.text, groups) returns alone
+      and list_proposals(alone, choices, kept) returns proposals {
+    prove every token in alone.tokens {
+      if may_change(token, choices)
+          and agreed_spelling(token.key, kept, alone.groups) returns agreed {
+        agreed.spelling == token.key
+      }
+    }
+
+    prove every _ in proposals { false }
+    prove proposals.is_empty() or proposals.has(proposals[0])
   }
 }
 

@@ -69,7 +69,9 @@ pub fn is_group(key: Str) -> Bool {
 // Whether this could be the key of a word, or of a part of one, whichever groups are declared.
 pub fn is_spelling(key: Str) -> Bool {
   parts = characters(key)
-  parts.size >= 1 and key == unicode.lower(key) and every at, part in parts { part == "'" or is_word_character(parts, at) }
+  parts.size >= 1
+    and key == unicode.lower(key)
+    and every at, part in parts { part == "'" or is_word_character(parts, at) }
 }
 
 pub fn is_alphabetic(key: Str) -> Bool {

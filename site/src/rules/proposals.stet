@@ -42,6 +42,8 @@ pub fn read_alone(text: Str, groups: [Text]) -> LoneStory {
 }
 
 pub fn may_change(token: Token, choices: Choices) -> Bool {
+  claim if result { token.is_word and not choices.is_exempt(token) }
+
   has_spelling(token) and not choices.is_exempt(token)
 }
 
@@ -60,7 +62,8 @@ pub fn list_proposals(
 
   // Each is for a word that isn't exempt, and shows what accepting it would write there.
   claim every it in result {
-    it.spelling == agreed_spelling(it.word, agreements, story.groups).spelling
+    agreed_spelling(it.word, agreements, story.groups) returns _
+      and it.spelling == agreed_spelling(it.word, agreements, story.groups).spelling
       and it.spelling != it.word
       and any token in story.tokens {
         token.key == it.word
@@ -135,6 +138,9 @@ spec fn LoneStory.has_spelled(self, place: Settled, spelling: Text) -> Bool {
 // Returns the shared text's tokens. The agreements have no say in it.
 pub fn settle_alone(story: LoneStory, choices: Choices, decisions: Decisions) -> List<Settled> {
   claim result.map(it => it.token) == story.tokens
+  claim if decisions.is_empty() {
+    result.flat_map(it => it.text.bytes) == story.tokens.flat_map(it => it.text.bytes)
+  }
 
   // A word that has had no press stays exactly as written, and so does an exempt one.
   claim every it in result {
@@ -151,13 +157,19 @@ pub fn settle_alone(story: LoneStory, choices: Choices, decisions: Decisions) ->
     }
   }
 
-  story.tokens.map(token => {
+  places = story.tokens.map(token => {
     if decisions.get(token.key) is some(decision) and may_change(token, choices) {
       story.spell(token, decision.spelling)
     } else {
       Settled { token, text: token.text }
     }
   })
+
+  proof if decisions.is_empty() {
+    flat_map_same(places, it => it.text.bytes, story.tokens, it => it.text.bytes)
+  }
+
+  places
 }
 
 // Returns the text that's copied and downloaded.

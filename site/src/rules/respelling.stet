@@ -223,7 +223,12 @@ spec fn is_recased(text: [u8], original: [u8]) -> Bool {
   }
 }
 
-proof fn keeps_the_rest(letters: [Letter], rest: [Letter], exchanges: [Exchange], script: Script) {
+pub proof fn keeps_the_rest(
+  letters: [Letter],
+  rest: [Letter],
+  exchanges: [Exchange],
+  script: Script,
+) {
   require if exchanges.last() is some(last) { last.to <= letters.size }
   claim exchanged(letters + rest, exchanges, script)
     == exchanged(letters, exchanges, script) + spelled(rest, script)
