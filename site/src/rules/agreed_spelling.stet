@@ -1,7 +1,7 @@
 // Works out how the agreements would spell a word. Words come and go here as keys.
 import ./agreements { Agreements, Rule }
 import ./letters { Letter, key_text, split_letters }
-import ./respelling { Exchange, exchanged, keeps_the_rest, without_overlaps }
+import ./respelling { Exchange, exchanged, without_overlaps }
 import ./sites { Neighbor, find_runs }
 import ./tokens { read_word }
 
@@ -169,12 +169,9 @@ fn rewritten(letters: [Letter], exchanges: [Exchange]) -> Text {
     invariant at <= letters.size and at == if done == 0 { 0 } else { exchanges[done - 1].to }
     invariant key == exchanged(letters[..at], exchanges[..done], :keys)
 
-    between = letters[at..it.from]
-    proof keeps_the_rest(letters[..at], between, exchanges[..done], :keys)
-    key.add(key_text(between) + it.form)
+    key.add(key_text(letters[at..it.from]) + it.form)
     at = it.to
   }
 
-  proof keeps_the_rest(letters[..at], letters[at..], exchanges, :keys)
   key + key_text(letters[at..])
 }

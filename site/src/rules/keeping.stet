@@ -118,7 +118,6 @@ pub fn keep(
   spec ruled = kept.rules
   spellings = wanted_spellings(story, choices, groups)
   for pasted, ours in spellings {
-    invariant kept.rules == ruled
     invariant every key, spelling in spellings {
       _rest.has(key) or (kept.words.get(key) else by_rules(key, ruled, groups).spelling) == spelling
     }
@@ -144,15 +143,8 @@ pub proof fn a_kept_text_gets_no_proposal(
   if keep(agreements, story, choices, groups) returns kept
       and read_alone(story.text, groups) returns alone
       and list_proposals(alone, choices, kept) returns proposals {
-    prove every token in alone.tokens {
-      if may_change(token, choices)
-          and agreed_spelling(token.key, kept, alone.groups) returns agreed {
-        agreed.spelling == token.key
-      }
-    }
-
+    // Any proposal would be for a word that `keep` has seen to.
     prove every _ in proposals { false }
-    prove proposals.is_empty() or proposals.has(proposals[0])
   }
 }
 

@@ -223,12 +223,7 @@ spec fn is_recased(text: [u8], original: [u8]) -> Bool {
   }
 }
 
-pub proof fn keeps_the_rest(
-  letters: [Letter],
-  rest: [Letter],
-  exchanges: [Exchange],
-  script: Script,
-) {
+proof fn keeps_the_rest(letters: [Letter], rest: [Letter], exchanges: [Exchange], script: Script) {
   require if exchanges.last() is some(last) { last.to <= letters.size }
   claim exchanged(letters + rest, exchanges, script)
     == exchanged(letters, exchanges, script) + spelled(rest, script)
