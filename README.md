@@ -2,8 +2,9 @@
 
 A page for teachers who write Quechua by different conventions, such as three vowels or five. It
 lines up two versions of a story letter by letter, so that they can settle each recurring
-convention once, and discuss the true word differences separately. It's in English and Spanish, has
-no server, and keeps its work in the browser.
+convention once, and discuss the true word differences separately. What they agree can be kept, and
+proposed for later stories that have one version. It's in English and Spanish, has no server, and
+keeps its work in the browser.
 
 It's written in Stet, whose pages are experimental. It has only been tried in Chromium.
 
@@ -31,7 +32,8 @@ For a story that has one version, fill either box, and use steps 4, 6 and 8.
 The proofs are about calls that return, and not about what's drawn. Indexes and ranges are checked
 at run time. Which words are paired, which patterns and neighbors are proposed, and which
 characters count as alike (capitals, apostrophes and accents typed apart) are only tested. So are
-saving and Undo.
+saving and Undo. The last three rules are about agreements and stories with one version. The others
+are about stories with two, apart from how words and letters are read, and the page's wording.
 
 **Nothing changes without a choice.**
 
@@ -114,6 +116,35 @@ saving and Undo.
   is struck out or spell-checked. Swapping the versions of a generated story mirrors its patterns
   and gives the same text. A fully decided story has the same words from either start, once the
   Shared text step's offers are taken. Until then *tumita* beside *tomita* follows the start.
+
+**A story with one version changes only by a press.**
+
+- *Proved:* With no presses, its text is as it was pasted, to the byte. A word that has had no press
+  stays exactly as written, and so does an exempt one. A press gives every other place of its word
+  just the spelling that was saved for it, capitals aside, by exchanging whole letters. A proposal
+  shows what its spelling would write at one of the word's places.
+- *Only tested:* That each button saves the spelling that was shown or typed, that each place keeps
+  its capitals, the lists of presses and changes, and taking a press back. That agreements and these
+  presses leave a story with two versions alone.
+
+**A proposal follows the agreements, and splits no group.**
+
+- *Proved:* A word gets a proposal just if the agreements would spell it otherwise, exempt words,
+  numbers and overlong words aside. An agreed word outranks every rule. Rules only put their own form
+  in place of whole letters that spell their other one, and change no letter twice. Two forms never
+  have two rules.
+- *Only tested:* Where a rule applies: its places, the second look, letters that spell our form
+  already, and overlaps. That a word gets just one proposal, its count, and the agreements behind it.
+
+**Just after a story's agreements are kept, its finished text gets no proposal.**
+
+- *Proved:* That, for any text and any earlier agreements, with the same groups and exempt entries.
+  Each spelling that was found for one of its words leads to the text's, unless the text has that
+  very spelling too. No agreed word is lost, and a new one is added only where the rules alone would
+  go another way. A rule that's there keeps its places, unless it's reversed. A choice that holds
+  word by word makes no rule. Each reversed rule and changed word is in the list to ask about.
+- *Only tested:* Finding the spellings that count as a word, that each other convention makes a rule
+  with the sheet's places, that keeping waits until everything is decided, and asking. The file.
 
 ## One word, one spelling
 
@@ -216,7 +247,8 @@ has two versions.
   it is. Otherwise the finished text would get a proposal.
 - If keeping would reverse a rule or change an agreed word, the page lists those and asks.
 - **The file** has the agreements, the groups and the exempt entries. Opening one asks, and replaces
-  those three. One that's damaged anywhere, or is some other file, is refused whole.
+  those three. One that's damaged anywhere, or is some other file, is refused whole. If you edit it
+  by hand, write its forms, words and groups in small letters, with a straight apostrophe.
 
 ## A story with one version
 
@@ -284,8 +316,9 @@ that the agreements would spell otherwise gets one proposal. It's decided once n
   what's on the page, and any other tab then shows that in place of its own unsaved work.
 
 Comparing 500 words took 0.3 seconds in Chromium, and 5,000 took 2. With 5,000 words and 160
-presses, one more on the Shared text step took 0.4. **No Quechua speaker has reviewed the sample
-stories, and no native speaker has reviewed the Spanish.**
+presses, one more on the Shared text step took 0.4. One version of 5,000 words took 1.2 to show its
+1,500 proposals, up to 0.2 for a press, 0.7 to accept them all and 0.3 to keep. **No Quechua speaker
+has reviewed the sample stories, and no native speaker has reviewed the Spanish.**
 
 ## The code
 
@@ -295,9 +328,14 @@ stories, and no native speaker has reviewed the Spanish.**
   words that `split_words` finds spelled two ways, and last to the `lookalikes` that are one word.
   `presses` lists what can be taken back. To see what's proved, start with the claims on `compare`,
   `settle_words`, `settle_story`, `shared_text` and `is_all_decided`.
+- `agreed_spelling` applies the `agreements` to a word, `proposals` makes the text of a story with
+  one version, and `keeping` turns a finished story into agreements. Start with the claims on
+  `by_rules`, `settle_alone` and `keep`.
 - `site/src/workspace.stet` has the state, and `site/src/views/` draws the steps.
 - `site/catalogs/es.json` has the Spanish. `stet build` lists what it lacks.
 
 The page uses Stet's look, tabs, dialog, toasts, MultiSelect, uploads, icons, data_table and undo.
 It leaves out diff_view, which shows one text as removed and the other as added, and marks whole
-words. Here the versions are equals, and are compared by the teachers' own letters.
+words. Here the versions are equals, and are compared by the teachers' own letters. Agreed words are
+in a data_table. Rules and proposals are plain lists, as the other offers are, so that "Accept all"
+takes nothing that's on another page or hidden by a search.
