@@ -20,8 +20,9 @@ It's written in Stet, whose pages are experimental. It has only been tried in Ch
 3. **Patterns.** Each shows its neighboring letters, examples and counterexamples. Choose a form.
 4. **Exempt words.** Tick or type the names and local words. `Qosqo-` covers its suffixes too.
 5. **Word differences.** See each in its sentence, and choose a word.
-6. **Shared text.** Settle any word that it spells two ways, and then copy, download or print it.
-   Every changed word is listed with its cause, and every press can be taken back.
+6. **Shared text.** Settle any word that it spells two ways, choose a shape for its apostrophes, and
+   then copy, download or print it. Every changed word is listed with its cause, and every press can
+   be taken back.
 7. **Style sheet.** This story's conventions, with examples and exceptions from the text.
 8. **Agreements.** Keep the story's rules and words for later ones, edit them, or share them as a file.
 
@@ -223,6 +224,25 @@ the pattern's examples, exempt ones aside, whether or not the pattern is decided
 - If it's part of another pattern's form there, the sheet names that whole form, and counts it as
   one letter. So a card's "two letters after «c»" can be the sheet's "after «cc»".
 - If the examples vary, each way is named once. If none has it any more, it keeps the card's name.
+
+## One shape for the apostrophe
+
+"Apostrophes" is "As pasted" at first, or else "Straight" (') or "Curly" (’). The choice is saved,
+can be undone, outlasts "Next story", and goes with "Start over". It isn't in the agreements file.
+
+- A shape is put on last, in a story with one version or two, whether a word was pasted, respelled,
+  typed or taken from the other version. It makes no pattern, word difference or proposal, and has
+  no bearing on whether everything is decided.
+- **An exempt word keeps its own apostrophes,** since it stays exactly as written.
+- Quotation marks and other punctuation stay. Any mark that's read as part of a word takes the
+  shape. That includes those in *1´000* and *‘atuq’ta*, and the last in *‘q’* (see "Where the brief
+  is silent"). Exempt the word to keep one.
+- A word that the shape changes is marked in the text, and is in the list of changes with
+  "Apostrophes" among its causes. Proposals, offers, questions and presses show the text's words in
+  the shape too, and what was pasted as it was.
+- The style sheet names the shape in one line, ahead of the conventions. It uses it for the text's
+  words, the chosen forms and the neighbors. The other spelling, the exempt entries and the declared
+  groups are listed as they are with "As pasted".
 
 ## Agreements
 
