@@ -234,9 +234,10 @@ can be undone, outlasts "Next story", and goes with "Start over". It isn't in th
   typed or taken from the other version. It makes no pattern, word difference or proposal, and has
   no bearing on whether everything is decided.
 - **An exempt word keeps its own apostrophes,** since it stays exactly as written.
-- Quotation marks and other punctuation stay. Any mark that's read as part of a word takes the
-  shape. That includes those in *1´000* and *‘atuq’ta*, and the last in *‘q’* (see "Where the brief
-  is silent"). Exempt the word to keep one.
+- Quotation marks and other punctuation stay. Once the text has had a single quotation mark, so does
+  a mark that ends a word of several letters, which may close one, as in *‘—Hamuy, atuq’*.
+- Any other mark that's read as part of a word takes the shape. That includes those in *1´000* and
+  *‘atuq’ta*, and the last in *‘q’* (see "Where the brief is silent"). Exempt the word to keep one.
 - A word that the shape changes is marked in the text, and is in the list of changes with
   "Apostrophes" among its causes. Proposals, offers, questions and presses show the text's words in
   the shape too, and what was pasted as it was.

@@ -136,6 +136,11 @@
   "site/src/views/reading.Say.so_far: The text so far": "El texto hasta ahora",
   "site/src/views/reading.Say.start_from: Start from": "Partir de",
   "site/src/views/reading.Say.start_from_version: Start from {version}": "Partir de la {version}",
+  "site/src/views/shape_picker.Say.apostrophes: Apostrophes": "Apóstrofos",
+  "site/src/views/shape_picker.Say.as_pasted: As pasted": "Tal cual",
+  "site/src/views/shape_picker.Say.straight: Straight": "Rectos",
+  "site/src/views/shape_picker.Say.curly: Curly": "Curvos",
+  "site/src/views/shape_picker.Say.exempt_stay: Exempt words keep their own.": "Las palabras exentas conservan los suyos.",
   "site/src/views/shared_text.Say.heading: One text for every reader": "Un solo texto para todos los lectores",
   "site/src/views/shared_text.Say.lead: Wherever you haven’t chosen, this is {version} as it was pasted.": "Donde no han decidido nada, es la {version} tal como la pegaron.",
   "site/src/views/shared_text.Say.file_name: shared-text.txt": "texto-comun.txt",

@@ -171,6 +171,14 @@ test "work that was saved before there were agreements still opens" {
   expect helpers.agreed_rules(tab) == []
 }
 
+test "work that was saved before apostrophes had a shape opens as it was pasted" {
+  tab = open_with_saved(
+    `{"texts":{"a":"t’ika t´ika misky","b":""},"groups":["t'"],"choices":{"base":"a","patterns":[],"words":[],"extensions":[],"spellings":[],"answers":[],"exempt":{}},"agreements":{"rules":[],"words":{"misky":"miski"}},"decisions":{"misky":{"spelling":"misk'i","is_typed":true}}}`
+  )
+  expect copied_text(tab) == "t’ika t´ika misk’i" and tab.count(css(".unreadable")) == 0
+  expect tab.attribute("As pasted", "aria-pressed") == "true"
+}
+
 fn open_with_saved(text: Str) -> BrowserTab {
   tab = open_tab("/")
   tab.store(:local, "work", text)

@@ -12,6 +12,7 @@ import ./rules/proposals {
   Decision, Decisions, Proposal, list_proposals, read_alone, settle_alone, still_open,
 }
 import ./rules/review { is_all_decided }
+import ./rules/shapes { Shape }
 import ./rules/sides { Both, Forms, Side }
 import ./rules/tokens { Token }
 
@@ -22,6 +23,8 @@ data Work {
   agreements: Agreements = Agreements(),
   // The presses for a story that has one version.
   decisions: Decisions = Map(),
+  // The shape that the finished text gives its apostrophes.
+  shape: Shape = :as_pasted,
 }
 
 Work is Json
@@ -52,6 +55,7 @@ pub live texts = @current.texts
 pub live groups = @current.groups
 pub live chosen = @current.choices
 pub live agreed = @current.agreements
+pub live shape = @current.shape
 pub live found = compare(@texts, @groups)
 
 // The boxes that have text.
@@ -78,9 +82,9 @@ pub live is_decided = match @versions.size {
 pub fn agreements_if_kept() -> Agreements? {
   if not @is_decided { return none }
   story = if @has_one_text {
-    finished_from_one(@lone_places, @chosen)
+    finished_from_one(@lone_places, @chosen, @shape)
   } else {
-    finished_from_two(@found, @chosen)
+    finished_from_two(@found, @chosen, @shape)
   }
 
   keep(@agreed, story, @chosen, @groups)
@@ -106,7 +110,7 @@ fn count_removed(was: Str, now: Str) -> Int {
   was[start..].char_count() - was[start..].common_suffix(now[start..]).char_count()
 }
 
-// The letter groups, the choices and the agreements carry over to the next story.
+// The letter groups, the choices, the shape and the agreements carry over to the next story.
 pub fn set_texts(texts: Both<Text>) {
   change(work => {
     work.texts = texts
@@ -119,6 +123,8 @@ pub fn set_text(side: Side, text: Str) { change(work => work.texts.get(side) = t
 pub fn set_groups(groups: [Text]) { change(work => work.declare(groups)) }
 
 pub fn set_base(side: Side) { change(work => work.choices.base = side) }
+
+pub fn set_shape(shape: Shape) { change(work => work.shape = shape) }
 
 pub fn choose_pattern(forms: Forms, side: Side?) {
   change(work => choose(edit work.choices.patterns, forms, side))

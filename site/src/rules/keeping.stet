@@ -6,8 +6,9 @@ import ./comparison { Comparison }
 import ./conventions { list_conventions }
 import ./letters { key_of }
 import ./lookalikes { standing_at }
-import ./proposals { joined_text, list_proposals, may_change, read_alone }
-import ./settling { Settled, settle_story, shared_text }
+import ./proposals { list_proposals, may_change, read_alone }
+import ./settling { Settled, joined_text, settle_story, shared_text }
+import ./shapes { Shape }
 import ./tokens { split_tokens }
 
 pub data Finished {
@@ -17,8 +18,8 @@ pub data Finished {
   spellings: Map<Text, Text>,
 }
 
-pub fn finished_from_two(found: Comparison, choices: Choices) -> Finished {
-  claim result.text == shared_text(found, choices)
+pub fn finished_from_two(found: Comparison, choices: Choices, shape: Shape) -> Finished {
+  claim result.text == shared_text(found, choices, shape: shape)
 
   words = spelling_by_word(found, choices)
   var spellings = Map<Text, Text>()
@@ -29,15 +30,16 @@ pub fn finished_from_two(found: Comparison, choices: Choices) -> Finished {
     if may_change(token, choices) and not spelling.is_empty() { spellings[token.key] = spelling }
   }
 
-  Finished { text: shared_text(found, choices), rules: rules_on_sheet(found, choices), spellings }
+  text = shared_text(found, choices, shape: shape)
+  Finished { text, rules: rules_on_sheet(found, choices), spellings }
 }
 
-pub fn finished_from_one(places: [Settled], choices: Choices) -> Finished {
-  claim result.text == joined_text(places) and result.rules.is_empty()
+pub fn finished_from_one(places: [Settled], choices: Choices, shape: Shape) -> Finished {
+  claim result.text == joined_text(places, choices, shape) and result.rules.is_empty()
 
   words = places.filter(it => may_change(it.token, choices))
   Finished {
-    text: joined_text(places),
+    text: joined_text(places, choices, shape),
     spellings: Map.of(words, it => (it.token.key, key_of(it.text))),
   }
 }

@@ -31,7 +31,7 @@ fn kept_from(
 ) -> Agreements {
   found = compare(Both { a, b }, usual_groups)
   choices = decide(found, _ => side, exempt: exempt)
-  keep(before, finished_from_two(found, choices), choices, usual_groups)
+  keep(before, finished_from_two(found, choices, :as_pasted), choices, usual_groups)
 }
 
 fn words_of(agreements: Agreements) -> List<Text> {
@@ -94,7 +94,7 @@ test "the word that wasn't chosen is kept only if the two were called one" {
   is_one_word = each(true, false)
   var choices = decide(found, forms => if forms == choice.forms { :b } else { :a })
   choices.answers = [Answer { choice, is_one_word }]
-  kept = keep(Agreements(), finished_from_two(found, choices), choices, usual_groups)
+  kept = keep(Agreements(), finished_from_two(found, choices, :as_pasted), choices, usual_groups)
   expect kept.words.get("kata") == if is_one_word { some("qata") } else { none }
 }
 
@@ -104,7 +104,7 @@ test "a word that a press has left no letter of isn't kept" {
     decide(found, forms => if found.patterns.any(it => it.forms == forms) { :b } else { :a })
   choices.words = choices.words.map(it => Ruling { ..it, side: :a })
   choices.extensions = review.loose_ends(found, choices).flat_map(it => it.extensions)
-  finished = finished_from_two(found, choices)
+  finished = finished_from_two(found, choices, :as_pasted)
   expect finished.text == "atun ina mayu tuta. "
   expect words_of(keep(Agreements(), finished, choices, usual_groups)) == []
 }
@@ -118,7 +118,7 @@ test "two conventions that write the same form make one rule, with the places of
   found = compare(mirrored, usual_groups)
   choices = decide(found, forms => if forms.a == "o" { :a } else { :b })
   sheet = list_conventions(found, choices)
-  kept = keep(Agreements(), finished_from_two(found, choices), choices, usual_groups)
+  kept = keep(Agreements(), finished_from_two(found, choices, :as_pasted), choices, usual_groups)
   expect sheet.size == 2 and kept.rules.size == 1
   expect kept.rules[0].places == Set.of(sheet.flat_map(it => it.neighbors)).keys()
 }
@@ -134,7 +134,8 @@ test "a spelling that the text has stays, though it was also pasted for another 
     ((word, spelling)) => (Text(word), Decision { spelling }),
   )
   places = settle_alone(read_alone("kata qata", usual_groups), Choices {}, decisions)
-  kept = keep(Agreements(), finished_from_one(places, Choices {}), Choices {}, usual_groups)
+  kept =
+    keep(Agreements(), finished_from_one(places, Choices {}, :as_pasted), Choices {}, usual_groups)
   expect words_of(kept) == ["kata: qata"]
 }
 
@@ -173,8 +174,9 @@ test "however a story was decided, its kept text gets no proposal, and keeping a
     forms => if picks.any(it => it.a.contains(forms.a)) { :a } else { :b },
     exempt: if exempt is some(it) { ["{it.a}-"] } else { [] },
   )
-  finished = finished_from_two(found, choices)
+  finished = finished_from_two(found, choices, :as_pasted)
   kept = keep(before, finished, choices, usual_groups)
+  expect keep(before, finished_from_two(found, choices, :curly), choices, usual_groups) == kept
   expect list_proposals(read_alone(finished.text, usual_groups), choices, kept) == []
   expect keep(kept, finished, choices, usual_groups) == kept
 

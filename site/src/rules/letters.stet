@@ -26,6 +26,12 @@ pub const apostrophes: List<Text> = [
   "＇",
 ]
 
+// `key_of` turns these four into one of those: a capital saltillo, and three Greek marks.
+const apostrophe_chars: List<Char> =
+  (apostrophes.join("") + "\u{a78b}\u{374}\u{1fef}\u{1ffd}").char_list()
+
+pub fn is_apostrophe(char: Char) -> Bool { apostrophe_chars.has(char) }
+
 pub const usual_groups: List<Text> = [
   "ch", "chh", "ch'", "kh", "k'", "ll", "ph", "p'", "qh", "q'", "sh", "th", "t'",
 ]

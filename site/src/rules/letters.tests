@@ -24,6 +24,14 @@ test "an accent stays with its letter, however it was typed" {
   expect key_of("N\u{303}an") == "ñan"
 }
 
+test "the marks that take a shape are just the characters that are read as an apostrophe" {
+  set_time_limit(120s)
+  for point in 0..0x20000 {
+    char = Char.of(point) else continue
+    expect is_apostrophe(char) == (key_of("{char}") == "'")
+  }
+}
+
 test "a group has two or more letters, and nothing else" {
   expect is_group("hu") and is_group("ch'")
   expect not ["", "ñ", "c h", "'a", "a1"].any(key => is_group(key))

@@ -4,11 +4,10 @@ import json { Json }
 import ./agreed_spelling { agreed_spelling }
 import ./agreements { Agreements, Rule }
 import ./choices { Choices }
-import ./joining { joins_bytes }
 import ./letters { split_letters }
 import ./matching { has_spelling }
 import ./respelling { exchanged, exchanges_between, is_respelling, respell }
-import ./settling { Settled }
+import ./settling { Settled, joined_text }
 import ./tokens { Token, apostrophe_in, split_tokens }
 
 // `apostrophe` is the shape to give a new letter.
@@ -172,18 +171,10 @@ pub fn settle_alone(story: LoneStory, choices: Choices, decisions: Decisions) ->
   places
 }
 
-// Returns the text that's copied and downloaded.
-pub fn joined_text(places: [Settled]) -> Text {
-  claim result == places.flat_map(place => place.text.bytes)
-
-  proof joins_bytes(places.map(it => it.text), places, it => it.text.bytes)
-  places.map(it => it.text).join("")
-}
-
 pub proof fn nothing_changes_without_a_press(text: Text, groups: [Text], choices: Choices) {
   claim if read_alone(text, groups) returns story
       and settle_alone(story, choices, Map()) returns places {
-    joined_text(places) == text
+    joined_text(places, choices, :as_pasted) == text
   }
 }
 

@@ -42,12 +42,13 @@ test "a press holds at every place, with its capitals and the text's apostrophe"
   story = read_alone("Qillu, QILLU ‘qillu’ t’ika qillupi.", usual_groups)
   decisions = Map.of(["qillu"], word => (Text(word), Decision { spelling: "q'ello" }))
   places = settle_alone(story, Choices {}, decisions)
-  expect joined_text(places) == "Q’ello, Q’ELLO ‘q’ello’ t’ika qillupi."
+  expect joined_text(places, Choices {}, :as_pasted) == "Q’ello, Q’ELLO ‘q’ello’ t’ika qillupi."
   expect pressed_places(places, Choices {}, decisions).map(it => it.text) == ["Q’ello"]
 }
 
 test "with no press, any text is exactly as it was pasted" (text: Text) {
-  expect joined_text(settle_alone(read_alone(text, usual_groups), Choices {}, Map())) == text
+  places = settle_alone(read_alone(text, usual_groups), Choices {}, Map())
+  expect joined_text(places, Choices {}, :as_pasted) == text
 }
 
 table Word | written: Str {
@@ -73,7 +74,8 @@ test "accepting gives each place what was shown, and changes no other" (
     Text(accepted.first_where(it => it.was == word.written)?.now else word.written)
   })
 
-  expect joined_text(settle_alone(story, choices, decisions)) == expected.join(", ")
+  expect joined_text(settle_alone(story, choices, decisions), choices, :as_pasted)
+    == expected.join(", ")
   expect accepted.all(it => it.was != exempt.written and key_of(it.now) == it.spelling)
   expect accepted.all(it => is_capitalized(it.now) == is_capitalized(it.was))
 }

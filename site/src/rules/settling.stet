@@ -1,11 +1,12 @@
 // Makes one text from a comparison and the teachers' choices.
 import ./choices { Choices, Ruling }
 import ./comparison { Comparison, Passage, compare }
-import ./joining { joins_bytes, joins_groups }
+import ./joining { joins_groups }
 import ./letters { key_of, split_letters }
 import ./lookalikes { answered_spellings, is_answered_for, is_at_difference }
 import ./offers { Offer, are_exchanges_of, exchanges_for }
 import ./respelling { Exchange, exchanged, exchanges_between, is_respelling, respell }
+import ./shapes { Shape, differs_only_in_shape }
 import ./sides { Both, Side }
 import ./split_words { whole_spellings }
 import ./tokens { Token }
@@ -28,6 +29,22 @@ pub fn Settled.exchanges(self) -> List<Exchange> { @unified else exchanges_for(@
 
 // Whether the text has an offer's new form.
 pub fn Settled.follows(self, offer: Offer) -> Bool { @exchanges().has(offer.exchange()) }
+
+// Returns the place as the finished text has it.
+pub fn Settled.written(self, choices: Choices, shape: Shape) -> Text {
+  claim differs_only_in_shape(result, @text)
+
+  // Punctuation and exempt words keep their marks, and every other word takes the shape.
+  claim if shape == :as_pasted or not @token.is_word or choices.is_exempt(@token) {
+    result == @text
+  } else {
+    result == shape.write(@text, keeps_last: @token.may_end_quote)
+  }
+
+  if shape == :as_pasted or not @token.is_word { return @text }
+  shaped = shape.write(@text, keeps_last: @token.may_end_quote)
+  if shaped != @text and choices.is_exempt(@token) { @text } else { shaped }
+}
 
 // Returns the version whose words the shared text has in this passage.
 pub fn source_of(passage: Passage, choices: Choices) -> Side {
@@ -287,19 +304,34 @@ fn reaches(offer: Offer, token: Token, choices: Choices) -> Bool {
   not offer.needs_press() or choices.extensions.has(offer.extension(token))
 }
 
-// Returns the text that's copied and downloaded.
-pub fn shared_text(comparison: Comparison, choices: Choices) -> Text {
+// Returns the text that's copied and downloaded, for a story with one version or two.
+pub fn joined_text(places: [Settled], choices: Choices, shape: Shape) -> Text {
+  claim result == places.flat_map(place => place.written(choices, shape).bytes)
+  claim if shape == :as_pasted { result == bytes_of(places) }
+
+  // Choosing a shape changes nothing in the text but the shape of apostrophes.
+  claim differs_only_in_shape(result, bytes_of(places))
+
+  var text = ""
+  for place in places { text.add(place.written(choices, shape)) }
+  text
+}
+
+pub fn shared_text(comparison: Comparison, choices: Choices, shape: Shape = :as_pasted) -> Text {
   // With no choices, it's the starting version, to the letter.
-  claim if has_no_choices(choices) { result == comparison.pasted(choices.base) }
+  claim if has_no_choices(choices) and shape == :as_pasted {
+    result == comparison.pasted(choices.base)
+  }
 
   // It's made of the very places that the other claims are about.
-  claim result == bytes_of(settle_story(comparison, choices).flat_map(settled => settled))
+  spec places = settle_story(comparison, choices).flat_map(settled => settled)
+  claim result == places.flat_map(place => place.written(choices, shape).bytes)
+  claim if shape == :as_pasted { result == bytes_of(places) }
+  claim differs_only_in_shape(result, bytes_of(places))
 
   story = settle_story(comparison, choices)
-  places = story.flat_map(settled => settled)
-  proof joins_bytes(places.map(it => it.text), places, it => it.text.bytes)
   proof if has_no_choices(choices) { reads_as_pasted(story, comparison, choices.base) }
-  places.map(it => it.text).join("")
+  joined_text(story.flat_map(settled => settled), choices, shape)
 }
 
 pub proof fn nothing_changes_without_a_choice(texts: Both<Text>, groups: [Text], choices: Choices) {

@@ -8,6 +8,9 @@ pub type Token {
   pub readonly is_word: Bool,
   pub readonly text: Text,
   pub readonly key: Text,
+  // Whether it ends in a group's apostrophe that may really close a quotation. The group takes that
+  // mark if the quotation is nested, opens with a dash, or has a stray mark after it.
+  pub readonly may_end_quote: Bool,
 }
   claim @text == @letters.flat_map(letter => letter.written.bytes)
   claim @key == @letters.flat_map(letter => letter.key.bytes)
@@ -49,6 +52,7 @@ fn group_letters(letters: [Letter]) -> List<Token> {
   claim are_whole_words(result)
 
   in_word = List.filled_by(letters.size, at => is_in_word(letters, at))
+  first_quote = first_quote_mark(letters)
   var tokens = List<Token>(), from = 0
   for last in 0..letters.size {
     invariant 0 <= from <= last and tokens.flat_map(token => token.letters) == letters[..from]
@@ -72,12 +76,22 @@ fn group_letters(letters: [Letter]) -> List<Token> {
       is_word: in_word[from],
       text: written_text(run),
       key: key_text(run),
+      may_end_quote: first_quote < from and run.size > 1 and letters[last].key.ends_with("'"),
     })
 
     from = to
   }
 
   tokens
+}
+
+// Returns where the first apostrophe that's in no word is, or else the end.
+fn first_quote_mark(letters: [Letter]) -> Int {
+  for at, letter in letters {
+    if letter.key == "'" and not is_in_word(letters, at) { return at }
+  }
+
+  letters.size
 }
 
 // Returns the key of what was typed, if that's one word and nothing else.

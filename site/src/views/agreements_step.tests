@@ -36,6 +36,17 @@ test "a colleague's browser gets the agreements and no story, and refuses a garb
   expect proposals(tab) == ["urqu → orqo", "muqupi → moqopi"]
 }
 
+test "the file has no shape for the apostrophe, and opening one leaves the chosen shape" {
+  tab = helpers.open_step("Shared text", a: "t´ika", b: "")
+  file = downloaded(tab)
+  go_to(tab, "Shared text")
+  tab.click("Curly")
+  expect downloaded(tab) == file
+  open_file(tab, file.bytes)
+  tab.click("Replace them")
+  expect helpers.copied_text(tab) == "t’ika"
+}
+
 test "opening a file asks, replaces just those three, and is undone in one step" {
   file = downloaded(open_with_words_kept())
   tab = open_tab("/", browser: "colleague")

@@ -17,6 +17,11 @@ pub const endings_b = "Mamaq, aylluq, wasiq: munaq, rimaq, yachaq, hamuq, papa, 
 pub const three_vowels = "Qucha quri qusa atuq sutiyuq sunqu mayu tuta runa."
 pub const five_vowels = "Qocha qori qosa atoq sutiyoq sonqo mayu tuta runa."
 
+// A story with one version, and one with two, that have three shapes of apostrophe each.
+pub const flowers = "T'ika t’ika t´ika s´aqa mayu."
+const warm_a = "Q'uñi qucha quri t'ika mayu wasi."
+const warm_b = "Q’oñi qocha qori t´ika mayu ch´aska."
+
 pub const keep_button = "Keep this story’s agreements"
 
 pub fn open_step(step: Str, a: Str = story_a, b: Str = story_b) -> BrowserTab {
@@ -30,6 +35,14 @@ pub fn open_step(step: Str, a: Str = story_a, b: Str = story_b) -> BrowserTab {
 pub fn open_with_choice(a: Str, b: Str, choice: Str) -> BrowserTab {
   tab = open_step("Patterns", a: a, b: b)
   tab.click(choice)
+  go_to(tab, "Shared text")
+  tab
+}
+
+pub fn open_warm_lake() -> BrowserTab {
+  tab = open_with_choice(warm_a, warm_b, "Version B: o")
+  go_to(tab, "Word differences")
+  tab.click("Version B: ch´aska")
   go_to(tab, "Shared text")
   tab
 }

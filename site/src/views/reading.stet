@@ -61,17 +61,20 @@ pub view Reading() {
 }
 
 // A changed word has the color of the version whose form it took. A whole spelling may mix the
-// versions' forms, so it has a color of its own.
+// versions' forms, and an apostrophe's shape is neither's, so those have a color of their own.
 view SettledPassage(settled: List<Settled>, source: Side) {
   for at, it in settled key at {
+    text = it.written(workspace.chosen, workspace.shape)
     if it.applied.first() is some(offer) {
-      <mark class="side-{offer.ruling.side.name}" title={say(:was(it.token.text))}>{it.text}</mark>
+      <mark class="side-{offer.ruling.side.name}" title={say(:was(it.token.text))}>{text}</mark>
     } else if it.unified is not none {
-      <mark class="unified" title={say(:was(it.token.text))}>{it.text}</mark>
+      <mark class="unified" title={say(:was(it.token.text))}>{text}</mark>
     } else if source != workspace.chosen.base and it.token.is_word {
-      <mark class="side-{source.name}">{it.text}</mark>
+      <mark class="side-{source.name}">{text}</mark>
+    } else if text != it.text {
+      <mark class="unified" title={say(:was(it.token.text))}>{text}</mark>
     } else {
-      {it.text}
+      {text}
     }
   }
 }

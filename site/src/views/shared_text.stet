@@ -1,10 +1,9 @@
 // The step that has the finished text.
 import messages
-import ../rules/proposals { joined_text }
 import ../rules/review {
   is_all_decided, open_differences, open_lookalikes, open_patterns, open_spellings,
 }
-import ../rules/settling { shared_text }
+import ../rules/settling { joined_text, shared_text }
 import ../workspace
 import ./change_list { ChangeList }
 import ./exporting { ExportButtons }
@@ -13,6 +12,7 @@ import ./parts { Intro, version_name }
 import ./press_list { LonePressList, PressList }
 import ./proposal_list { ProposalList }
 import ./reading { BasePicker, Reading }
+import ./shape_picker { ShapePicker }
 import ./split_words { Questions, SplitWords }
 
 table Say                         | text: Literal? {
@@ -37,7 +37,11 @@ view OneVersion() {
       <Intro heading={say(:heading)} lead={say(:lone_lead)}/>
       <ProposalList/>
       <div class="row">
-        <ExportButtons text={joined_text(workspace.lone_places)} file_name={say(:file_name)}/>
+        <ShapePicker/>
+        <ExportButtons
+          text={joined_text(workspace.lone_places, workspace.chosen, workspace.shape)}
+          file_name={say(:file_name)}
+        />
       </div>
     </div>
     <div class="card paper"><Reading/></div>
@@ -52,10 +56,11 @@ view TwoVersions() {
       <Intro heading={say(:heading)} lead={say(:lead(version_name(workspace.chosen.base)))}/>
       <Progress/>
       <LooseEnds/>
-      <div class="row">
+      <div class="row" style.column-gap="1.5rem">
         <BasePicker/>
+        <ShapePicker/>
         <ExportButtons
-          text={shared_text(workspace.found, workspace.chosen)}
+          text={shared_text(workspace.found, workspace.chosen, shape: workspace.shape)}
           file_name={say(:file_name)}
         />
       </div>
