@@ -66,6 +66,7 @@
   "site/src/views/change_list.Say.whole_spelling: One spelling throughout": "Una sola escritura en todo el texto",
   "site/src/views/change_list.Say.proposal: Accepted proposal": "Propuesta aceptada",
   "site/src/views/change_list.Say.own_spelling: Your own spelling": "Su propia escritura",
+  "site/src/views/change_list.Say.apostrophes: Apostrophes": "Apóstrofos",
   "site/src/views/exempt_words.Say.exempt: Words to keep as written": "Palabras que se conservan tal cual",
   "site/src/views/exempt_words.Say.heading: Leave names and local words as they are": "Dejen como están los nombres y las palabras locales",
   "site/src/views/exempt_words.Say.lead: An exempt word stays exactly as written, whatever else you choose. If the versions differ only in how they spell it, the text gets the spelling that you exempt.": "Una palabra exenta queda tal como está escrita, decidan lo que decidan. Si las versiones solo difieren en su escritura, el texto lleva la que ustedes marquen.",

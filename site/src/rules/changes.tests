@@ -12,7 +12,7 @@ fn change_to(word: Str) -> Change? {
   )
   var choices = Choices { patterns: found.patterns.map(it => Ruling { forms: it.forms, side: :b }) }
   choices.extensions = loose_ends(found, choices).flat_map(end => end.extensions)
-  list_changes(found, choices).first_where(change => change.was == word)
+  list_changes(found, choices, :as_pasted).first_where(change => change.was == word)
 }
 
 test "of two patterns that ask for one letter, only the one that changed it is listed" {

@@ -17,6 +17,7 @@ table Say        | text: Literal? {
   whole_spelling | `One spelling throughout`
   proposal       | `Accepted proposal`
   own_spelling   | `Your own spelling`
+  apostrophes    | `Apostrophes`
 }
 
 Say is translated
@@ -26,9 +27,9 @@ Row is fields.Fields
 
 pub view ChangeList() {
   live changes = if workspace.has_one_text {
-    list_lone_changes(workspace.lone_places, workspace.decisions)
+    list_lone_changes(workspace.lone_places, workspace.chosen, workspace.decisions, workspace.shape)
   } else {
-    list_changes(workspace.found, workspace.chosen)
+    list_changes(workspace.found, workspace.chosen, workspace.shape)
   }
 
   live rows = @changes.map(change => Row {
@@ -61,5 +62,6 @@ fn cause_name(cause: Cause) -> Text {
     :pattern(forms) => pattern_name(forms)
     :proposal => say(:proposal)
     :own_spelling => say(:own_spelling)
+    :apostrophes => say(:apostrophes)
   }
 }

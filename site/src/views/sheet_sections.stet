@@ -106,7 +106,7 @@ fn word_choices(found: Comparison, choices: Choices) -> List<Text> {
     .filter(it => side_chosen(choices.words, it.forms) is not none)
     .map(difference => {
       passage = found.passages[difference.passages[0]]
-      chosen = settled_phrase(story[difference.passages[0]])
+      chosen = settled_phrase(story[difference.passages[0]], choices, :as_pasted)
       other = passage.tokens.get(source_of(passage, choices).other())
       say(:word(phrase_or_nothing(chosen), words_or_nothing(other)))
     })
