@@ -157,6 +157,7 @@
   "site/src/views/sheet_sections.Say.we_write: We write {form} where others write {other}": "Escribimos {form} donde otros escriben {other}",
   "site/src/views/sheet_sections.Say.we_add: We write {form} where others leave it out": "Escribimos {form} donde otros la omiten",
   "site/src/views/sheet_sections.Say.we_omit: We leave out {other} where others write it": "Omitimos {other} donde otros la escriben",
+  "site/src/views/sheet_sections.Say.apostrophe: We write the apostrophe as {mark}": "Escribimos el apóstrofo así: {mark}",
   "site/src/views/sheet_sections.Say.places: Where": "Dónde",
   "site/src/views/sheet_sections.Say.example: {word} (also {other})": "{word} (también {other})",
   "site/src/views/sheet_sections.Say.also: Likewise in": "Igualmente en",

@@ -8,6 +8,7 @@ import ./lookalikes { lookalikes }
 import ./neighbor_names { neighbors_in_text }
 import ./patterns { Pattern }
 import ./settling { settle_story, source_of }
+import ./shapes { Shape }
 import ./sites { Neighbor }
 import ./split_words { split_words }
 import ./tokens { phrase_of }
@@ -41,7 +42,12 @@ spec fn Convention.is_fair_to(self, pattern: Pattern, found: Comparison, choices
     }
 }
 
-pub fn list_conventions(found: Comparison, choices: Choices) -> List<Convention> {
+// The text's words are given in `shape`. Forms and neighbors are keys.
+pub fn list_conventions(
+  found: Comparison,
+  choices: Choices,
+  shape: Shape = :as_pasted,
+) -> List<Convention> {
   claim every it in result {
     choices.patterns.has(it.ruling)
       and any pattern in found.patterns { it.is_fair_to(pattern, found, choices) }
@@ -84,18 +90,19 @@ pub fn list_conventions(found: Comparison, choices: Choices) -> List<Convention>
       // An offer of the other form means that the word was pasted with the chosen one.
       has_chosen_form = (offer.ruling == convention.ruling) == word.follows(offer)
       is_exempt = choices.is_exempt(word.token)
+      written = word.written(choices, shape)
       if edit convention.only_in is some(words) {
         if has_chosen_form and not is_exempt and (offer.is_attested() or word.follows(offer)) {
-          _ = words.get_or_insert(key_of(word.text), word.text)
+          _ = words.get_or_insert(key_of(word.text), written)
         }
       } else if not has_chosen_form {
         is_open = open_words.has(found.word_of(word.token.key)) and not is_exempt
-        if not is_open { convention.exceptions.add(word.text) }
+        if not is_open { convention.exceptions.add(written) }
       } else if offer.basis is :beside_example | :stray {
-        convention.also.add(word.text)
+        convention.also.add(written)
       } else if offer.basis == :example and not is_exempt {
         other = phrase_of(passage.tokens.get(convention.ruling.side.other()))
-        convention.add_example(Example { word: word.text, other })
+        convention.add_example(Example { word: written, other })
       }
     }
   }

@@ -8,6 +8,8 @@ import ../rules/conventions { Convention, list_conventions }
 import ../rules/neighbor_names { neighbors_in_text }
 import ../rules/review { open_differences, open_lookalikes, open_patterns, open_spellings }
 import ../rules/settling { settle_story, source_of }
+import ../rules/shapes { Shape }
+import ../rules/sites { Neighbor }
 import ./wording {
   pattern_name, phrase_or_nothing, places_of, quoted, spellings_of, words_or_nothing,
 }
@@ -17,6 +19,7 @@ table Say                           | text: Literal? {
   we_write(form: Text, other: Text) | `We write {form} where others write {other}`
   we_add(form: Text)                | `We write {form} where others leave it out`
   we_omit(other: Text)              | `We leave out {other} where others write it`
+  apostrophe(mark: Text)            | `We write the apostrophe as {mark}`
   only_in                           | `Holds only in these words`
   places                            | `Where`
   examples                          | `Examples`
@@ -38,21 +41,24 @@ pub data Detail { key label: Text, text: Text }
 pub data Entry { title: Text, details: List<Detail> = [] }
 pub data Section { key heading: Text, entries: List<Entry> }
 
-pub fn sections_of(found: Comparison, choices: Choices, groups: [Text]) -> List<Section> {
+pub fn sections_of(found: Comparison, choices: Choices, groups: [Text], shape: Shape) -> List<Section> {
   // Where such a choice held was a fact about its own story, and isn't saved.
   earlier = choices.patterns
     .filter(ruling => not found.patterns.any(it => it.forms == ruling.forms))
-    .map(ruling => say(:we_chose(quoted(ruling.chosen()), quoted(ruling.replaced()))))
+    .map(ruling => say(:we_chose(quoted(shape.write(ruling.chosen())), quoted(ruling.replaced()))))
+  var conventions =
+    list_conventions(found, choices, shape: shape).map(it => convention_entry(it, shape))
+  if shape.mark is some(mark) {
+    conventions.insert(0, Entry { title: say(:apostrophe(quoted("{mark}"))) })
+  }
+
   [
-    Section {
-      heading: say(:conventions),
-      entries: list_conventions(found, choices).map(it => convention_entry(it)),
-    },
-    plain_section(:words, word_choices(found, choices)),
+    Section { heading: say(:conventions), entries: conventions },
+    plain_section(:words, word_choices(found, choices, shape)),
     plain_section(:exempt, [choices.exempt.values().join(", ")]),
     plain_section(:groups, [groups.join(", ")]),
     plain_section(:earlier, earlier),
-    plain_section(:open, open_questions(found, choices)),
+    plain_section(:open, open_questions(found, choices, shape)),
   ].filter(section => not section.entries.is_empty())
 }
 
@@ -76,14 +82,18 @@ fn plain_section(heading: Say, lines: [Text]) -> Section {
   }
 }
 
-fn rule_of(ruling: Ruling) -> Text {
-  (form, other) = (quoted(ruling.chosen()), quoted(ruling.replaced()))
+fn rule_of(ruling: Ruling, shape: Shape) -> Text {
+  (form, other) = (quoted(shape.write(ruling.chosen())), quoted(ruling.replaced()))
   if ruling.chosen().is_empty() { return say(:we_omit(other)) }
   say(if ruling.replaced().is_empty() { :we_add(form) } else { :we_write(form, other) })
 }
 
-fn convention_entry(convention: Convention) -> Entry {
-  title = rule_of(convention.ruling)
+fn places_in_shape(neighbors: [Neighbor], shape: Shape) -> Text {
+  places_of(neighbors.map(it => Neighbor { ..it, letter: shape.write(it.letter) })).join("; ")
+}
+
+fn convention_entry(convention: Convention, shape: Shape) -> Entry {
+  title = rule_of(convention.ruling, shape)
   if convention.only_in is some(words) {
     text = phrase_or_nothing(words.values().join(", "))
     return Entry { title, details: [Detail { label: say(:only_in), text }] }
@@ -91,7 +101,7 @@ fn convention_entry(convention: Convention) -> Entry {
 
   examples = convention.examples.map(it => say(:example(it.word, it.other)))
   details = [
-    Detail { label: say(:places), text: places_of(convention.neighbors).join("; ") },
+    Detail { label: say(:places), text: places_in_shape(convention.neighbors, shape) },
     Detail { label: say(:examples), text: examples.join(", ") },
     Detail { label: say(:also), text: convention.also.keys().join(", ") },
     Detail { label: say(:exceptions), text: convention.exceptions.keys().join(", ") },
@@ -100,23 +110,23 @@ fn convention_entry(convention: Convention) -> Entry {
   Entry { title, details: details.filter(it => not it.text.is_empty()) }
 }
 
-fn word_choices(found: Comparison, choices: Choices) -> List<Text> {
+fn word_choices(found: Comparison, choices: Choices, shape: Shape) -> List<Text> {
   story = settle_story(found, choices)
   found.differences
     .filter(it => side_chosen(choices.words, it.forms) is not none)
     .map(difference => {
       passage = found.passages[difference.passages[0]]
-      chosen = settled_phrase(story[difference.passages[0]], choices, :as_pasted)
+      chosen = settled_phrase(story[difference.passages[0]], choices, shape)
       other = passage.tokens.get(source_of(passage, choices).other())
       say(:word(phrase_or_nothing(chosen), words_or_nothing(other)))
     })
 }
 
-fn open_questions(found: Comparison, choices: Choices) -> List<Text> {
+fn open_questions(found: Comparison, choices: Choices, shape: Shape) -> List<Text> {
   story = settle_story(found, choices)
   patterns = open_patterns(found, choices).map(it => {
-    places = places_of(neighbors_in_text(it, found, choices, story))
-    "{pattern_name(it.forms)}: {places.join("; ")}"
+    places = places_in_shape(neighbors_in_text(it, found, choices, story), shape)
+    "{pattern_name(it.forms)}: {places}"
   })
 
   words = open_differences(found, choices)

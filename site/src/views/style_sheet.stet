@@ -15,7 +15,7 @@ table Say   | text: Literal? {
 Say is translated
 
 pub view StyleSheetStep() {
-  live sections = sections_of(workspace.found, workspace.chosen, workspace.groups)
+  live sections = sections_of(workspace.found, workspace.chosen, workspace.groups, workspace.shape)
 
   <div class="stack">
     <div class="row screen-only">

@@ -1,4 +1,4 @@
-import test_tabs { css, open_tab }
+import test_tabs { BrowserTab, css, open_tab }
 import ./helpers { endings_a, endings_b, go_to, mother_a, mother_b, open_step, open_with_choice }
 
 with test_tabs
@@ -151,4 +151,68 @@ test "the second sample has «o» before the form that was chosen for «q» or �
   for form in [choice, "Version B: o"] { tab.click(form) }
   go_to(tab, "Style sheet")
   expect tab.texts(css("dd:first-of-type")) == ["anywhere in a word", place]
+}
+
+fn sheet_in_shape(tab: BrowserTab, shape: Str) -> Text {
+  go_to(tab, "Shared text")
+  tab.click(shape)
+  go_to(tab, "Style sheet")
+  tab.click("Download")
+  Text((tab.downloads().last() else panic("nothing was downloaded")).text().trim())
+}
+
+test "the sheet names a chosen shape in one line, and has our spelling in it" {
+  tab = helpers.open_warm_lake()
+  pasted = sheet_in_shape(tab, "As pasted")
+  expect sheet_in_shape(tab, "Curly") == """
+    Our style sheet
+
+    Spelling conventions
+    - We write the apostrophe as «’»
+    - We write «o» where others write «u»
+        Where: after «q» or «q’»
+        Examples: Q’oñi (also Q'uñi), qocha (also qucha), qori (also quri)
+
+    Word choices
+    - ch’aska, where the other version has wasi
+
+    Groups that count as one letter
+    - ch, chh, ch', kh, k', ll, ph, p', qh, q', sh, th, t'
+    """
+
+  line = "We write the apostrophe as «'»"
+  straight = sheet_in_shape(tab, "Straight")
+  expect tab.is_visible(line) and straight.contains("Examples: Q'oñi (also Q'uñi),")
+  expect pasted == straight.replace("- {line}\n", "").replace("ch'aska", "ch´aska")
+  tab.click("Castellano")
+  go_to(tab, "Hoja de estilo")
+  expect tab.is_visible("Escribimos el apóstrofo así: «'»")
+}
+
+test "neighbors, exceptions and other words take the shape, but an exempt word doesn't" {
+  tab = open_with_choice(
+    "q´uñi q´upa q´umir q´uchu t´unq´u Q´uya q´ura mayu tuta runa",
+    "q´oñi q´opa q´omir q´ochu t´onq´o Q´uya q´ura mayu tuta runa",
+    "Version B: o",
+  )
+  go_to(tab, "Exempt words")
+  tab.type("Words to keep as written", "Q´uya")
+  _ = sheet_in_shape(tab, "Curly")
+  expect tab.texts(css("dd")) == [
+    "after «q’»",
+    "q’oñi (also q´uñi), q’opa (also q´upa), q’omir (also q´umir), q’ochu (also q´uchu), t’onq’o (also t´unq´u)",
+    "t’onq’o",
+    "Q´uya, q’ura",
+  ]
+}
+
+test "a chosen form takes the shape, and so do the words that it holds for" {
+  tab = open_with_choice(
+    "tika tanta tuta mayu tayta",
+    "t´ika t´anta tuta mayu tayta",
+    "Version B: t'",
+  )
+  sheet = sheet_in_shape(tab, "Curly")
+  expect sheet.contains("- We write «t’» where others write «t»\n")
+  expect tab.texts(css("dt, dd")) == ["Holds only in these words", "t’ika, t’anta"]
 }
