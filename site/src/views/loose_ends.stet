@@ -21,7 +21,7 @@ pub view LooseEnds() {
     <div class="row">
       for end in @ends {
         <button lang="qu" on.click={workspace.set_extended(end.extensions, true)}>
-          "{end.now} → {end.respelled}"
+          "{workspace.shape.write(end.now)} → {workspace.shape.write(end.respelled)}"
         </button>
       }
       if @ends.size > 1 {

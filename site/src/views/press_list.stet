@@ -34,9 +34,9 @@ pub view LonePressList() {
   if @places.is_empty() { return }
   <PressCard>
     for it in @places key it.token.key {
-      (was, now) = (it.token.text, it.text)
+      (was, now) = (it.token.text, it.written(workspace.chosen, workspace.shape))
       <PressRow
-        name={if was == now { word_name(was, now) } else { "{was} → {now}" }}
+        name={if was == it.text { word_name(now, now) } else { "{was} → {now}" }}
         on.take_back={workspace.take_back_decision(it.token.key)}
       />
     }
@@ -60,12 +60,13 @@ view PressRow(name: Str, on.take_back) {
 }
 
 fn name_of(it: InForce) -> Text {
+  now = workspace.shape.write(it.now)
   match it.press {
-    :extensions(_) => "{it.was} → {it.now}"
-    :spellings(_) => say(:throughout(quoted(it.now)))
+    :extensions(_) => "{it.was} → {now}"
+    :spellings(_) => say(:throughout(quoted(now)))
     :answer(choice, is_one_word) => {
       (a, b) = (quoted(choice.forms.a), quoted(choice.forms.b))
-      say(if is_one_word { :one_word(quoted(it.now), a, b) } else { :different(a, b) })
+      say(if is_one_word { :one_word(quoted(now), a, b) } else { :different(a, b) })
     }
   }
 }

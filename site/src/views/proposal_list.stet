@@ -53,7 +53,7 @@ pub view ProposalList() {
 view ProposalRow(proposal: Proposal) {
   var typed = ""
   var is_refused = false
-  live change = "{proposal.was} → {proposal.now}"
+  live change = "{proposal.was} → {workspace.shape.write(proposal.now)}"
 
   fn use_typed() {
     spelling = read_word(@typed, workspace.groups)

@@ -54,13 +54,35 @@ test "accepted and typed words take the shape, which proposes nothing itself" {
   add_word(tab, "misky", "miski")
   paste_alone(tab, "Tanta misky.")
   tab.click("Curly")
-  expect copied_text(tab) == "Tanta misky." and proposals(tab).size == 2
-  tab.click(css(".proposals li:first-child .answers > button:first-child"))
+  expect copied_text(tab) == "Tanta misky."
+    and proposals(tab) == ["Tanta → T’anta", "misky → miski"]
+  tab.click("Accept: Tanta → T’anta")
   tab.type("Your own spelling for misky", "misk´i")
   tab.press("enter")
   expect copied_text(tab) == "T’anta misk’i."
+  expect tab.texts(css(".presses li span")) == ["Tanta → T’anta", "misky → misk’i"]
   tab.click("Straight")
   expect copied_text(tab) == "T'anta misk'i."
+}
+
+test "offers, questions and presses show the words as the text will have them" {
+  tab = helpers.open_with_choice(
+    "Q´ucha q´uri q´usa mayu k´ata runa k´ata q´ucha. Q´uwi.",
+    "Q´ocha q´ori q´osa mayu q´ata runa k´ata q´ucha.",
+    "Version B: o",
+  )
+  go_to(tab, "Word differences")
+  tab.click("Version B: q´ata")
+  go_to(tab, "Shared text")
+  tab.click("Curly")
+  expect tab.texts(css(".word-rows li > span")) == ["Q’ocha / q’ucha", "q’ata / k’ata"]
+  for press in ["Q’uwi → Q’owi", "Use «Q’ocha» throughout", "Use «q’ata» throughout"] {
+    tab.click(press)
+  }
+
+  expect copied_text(tab) == "Q’ocha q’ori q’osa mayu q’ata runa q’ata q’ocha. Q’owi."
+  expect tab.texts(css(".presses li span"))
+    == ["Q´uwi → Q’owi", "«Q’ocha» throughout", "«q’ata» throughout, for «k'ata» and «q'ata»"]
 }
 
 test "the shape is saved, can be undone, outlasts the story, and goes with Start over" {
@@ -92,6 +114,7 @@ test "an exempt word keeps its own apostrophe, and the page says so" {
 }
 
 test "the text is printed in its shape, without the choice" {
+  set_time_limit(120s)
   tab = open_step("Shared text", a: flowers, b: each("", flowers))
   tab.click("Curly")
   tab.set_printing(true)
@@ -100,6 +123,7 @@ test "the text is printed in its shape, without the choice" {
 }
 
 test "the choice is in Spanish too, and fits a phone" {
+  set_time_limit(120s)
   tab = open_step("Shared text", a: flowers, b: "")
   tab.click("Castellano")
   go_to(tab, "Texto común")

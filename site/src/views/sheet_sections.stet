@@ -131,6 +131,7 @@ fn open_questions(found: Comparison, choices: Choices, shape: Shape) -> List<Tex
 
   words = open_differences(found, choices)
     .map(it => "{words_or_nothing(it.tokens.a)} / {words_or_nothing(it.tokens.b)}")
-  split = open_spellings(found, choices).map((_, word) => spellings_of(word))
-  patterns + words + split + open_lookalikes(found, choices).map(it => spellings_of(it.together))
+  split = open_spellings(found, choices).map((_, word) => spellings_of(word, shape))
+  pairs = open_lookalikes(found, choices).map(it => spellings_of(it.together, shape))
+  patterns + words + split + pairs
 }

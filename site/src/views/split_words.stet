@@ -27,9 +27,9 @@ pub view SplitWords(words: Map<Text, SplitWord>) {
       for name, word in words key name {
         spelling = word.preferred(workspace.chosen, workspace.groups)
         <li class="row">
-          <span lang="qu">{spellings_of(word)}</span>
+          <span lang="qu">{spellings_of(word, workspace.shape)}</span>
           <button on.click={workspace.choose_spelling(WholeSpelling { word: name, spelling })}>
-            {say(:throughout(quoted(word.spellings[spelling])))}
+            {say(:throughout(quoted(workspace.shape.write(word.spellings[spelling]))))}
           </button>
         </li>
       }
@@ -44,11 +44,12 @@ pub view Questions(pairs: List<Lookalikes>) {
     <p class="muted">{say(:question_lead)}</p>
     <ul class="word-rows">
       for pair in pairs {
+        spellings = spellings_of(pair.together, workspace.shape)
         <li class="row">
-          <span lang="qu">{spellings_of(pair.together)}</span>
-          <div class="row" role="group" aria-label={spellings_of(pair.together)}>
+          <span lang="qu">{spellings}</span>
+          <div class="row" role="group" aria-label={spellings}>
             <button on.click={workspace.answer(Answer { choice: pair.choice, is_one_word: true })}>
-              {say(:throughout(quoted(pair.spelling)))}
+              {say(:throughout(quoted(workspace.shape.write(pair.spelling))))}
             </button>
             <button on.click={workspace.answer(Answer { choice: pair.choice, is_one_word: false })}>
               {say(:different)}

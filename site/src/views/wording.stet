@@ -2,6 +2,7 @@
 import locale
 import messages
 import ../rules/agreements { Rule }
+import ../rules/shapes { Shape }
 import ../rules/sides { Forms }
 import ../rules/sites { Neighbor, Place }
 import ../rules/split_words { SplitWord }
@@ -42,7 +43,9 @@ pub fn phrase_or_nothing(phrase: Str) -> Text {
   if phrase.is_empty() { say(:no_word) } else { phrase }
 }
 
-pub fn spellings_of(word: SplitWord) -> Text { word.spellings.values().join(" / ") }
+pub fn spellings_of(word: SplitWord, shape: Shape) -> Text {
+  word.spellings.values().map(it => shape.write(it)).join(" / ")
+}
 
 pub fn pattern_name(forms: Forms) -> Text { say(:either(quoted(forms.a), quoted(forms.b))) }
 
