@@ -25,6 +25,10 @@ pub fn Shape.write(self, spelling: Str, keeps_last: Bool = false) -> Text {
   kept = chars.find_last_where(char => keeps_last and not unicode.is_default_ignorable(char))
   var written = ""
   for at, char in chars {
+    invariant utf8_chars(written).size == at and every done, point in utf8_chars(written) {
+      point == Int(if is_apostrophe(chars[done]) and kept != done { mark } else { chars[done] })
+    }
+
     written.push_char(if is_apostrophe(char) and kept != at { mark } else { char })
   }
 
@@ -37,6 +41,15 @@ pub spec fn differs_only_in_shape(text: [u8], original: [u8]) -> Bool {
   now.size == was.size and every at, point in was {
     now[at] == point or (is_apostrophe_point(point) and is_apostrophe_point(now[at]))
   }
+}
+
+pub proof fn joins_shapes(text: [u8], original: [u8], more: [u8], more_original: [u8]) {
+  require is_utf8(text) and is_utf8(original) and is_utf8(more) and is_utf8(more_original)
+  require differs_only_in_shape(text, original) and differs_only_in_shape(more, more_original)
+  claim differs_only_in_shape(text + more, original + more_original)
+
+  utf8_chars_join(text, more)
+  utf8_chars_join(original, more_original)
 }
 
 spec fn has_only_mark(text: [u8], mark: Char) -> Bool {
