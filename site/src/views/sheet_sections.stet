@@ -41,7 +41,12 @@ pub data Detail { key label: Text, text: Text }
 pub data Entry { title: Text, details: List<Detail> = [] }
 pub data Section { key heading: Text, entries: List<Entry> }
 
-pub fn sections_of(found: Comparison, choices: Choices, groups: [Text], shape: Shape) -> List<Section> {
+pub fn sections_of(
+  found: Comparison,
+  choices: Choices,
+  groups: [Text],
+  shape: Shape,
+) -> List<Section> {
   // Where such a choice held was a fact about its own story, and isn't saved.
   earlier = choices.patterns
     .filter(ruling => not found.patterns.any(it => it.forms == ruling.forms))

@@ -12,6 +12,7 @@ h4 {
 
 ul { margin: 0; padding: 0; list-style: none }
 .convention { margin-bottom: 1.1rem; break-inside: avoid }
+li + .convention { margin-top: 1.1rem }
 dl { display: grid; grid-template-columns: 6.5rem minmax(0, 1fr); align-items: baseline; gap: .15rem .75rem; margin: .3rem 0 0 }
 dt { color: var(--muted-foreground); font: .85rem var(--font-sans) }
 dd { margin: 0 }
