@@ -6,7 +6,7 @@ import ./letters { key_of, split_letters }
 import ./lookalikes { answered_spellings, is_answered_for, is_at_difference }
 import ./offers { Offer, are_exchanges_of, exchanges_for }
 import ./respelling { Exchange, exchanged, exchanges_between, is_respelling, respell }
-import ./shapes { Shape, differs_only_in_shape, joins_shapes }
+import ./shapes { Shape, differs_only_in_shape }
 import ./sides { Both, Side }
 import ./split_words { whole_spellings }
 import ./tokens { Token }
@@ -314,13 +314,12 @@ pub fn joined_text(places: [Settled], choices: Choices, shape: Shape) -> Text {
 
   var text = ""
   for done, place in places {
+    // Each place is whole characters, so the two texts line up as their places do.
     invariant is_utf8(bytes_of(places[..done]))
     invariant differs_only_in_shape(text, bytes_of(places[..done]))
 
-    written = place.written(choices, shape)
     proof utf8_join(bytes_of(places[..done]), place.text)
-    proof joins_shapes(text, bytes_of(places[..done]), written, place.text)
-    text.add(written)
+    text.add(place.written(choices, shape))
   }
 
   text

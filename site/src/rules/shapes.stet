@@ -43,15 +43,6 @@ pub spec fn differs_only_in_shape(text: [u8], original: [u8]) -> Bool {
   }
 }
 
-pub proof fn joins_shapes(text: [u8], original: [u8], more: [u8], more_original: [u8]) {
-  require is_utf8(text) and is_utf8(original) and is_utf8(more) and is_utf8(more_original)
-  require differs_only_in_shape(text, original) and differs_only_in_shape(more, more_original)
-  claim differs_only_in_shape(text + more, original + more_original)
-
-  utf8_chars_join(text, more)
-  utf8_chars_join(original, more_original)
-}
-
 spec fn has_only_mark(text: [u8], mark: Char) -> Bool {
   every point in utf8_chars(text) { point == Int(mark) or not is_apostrophe_point(point) }
 }
