@@ -33,8 +33,20 @@ For a story that has one version, fill either box, and use steps 4, 6 and 8.
 The proofs are about calls that return, and not about what's drawn. Indexes and ranges are checked
 at run time. Which words are paired, which patterns and neighbors are proposed, and which
 characters count as alike (capitals, apostrophes and accents typed apart) are only tested. So are
-saving and Undo. The last three rules are about agreements and stories with one version. The others
-are about stories with two, apart from how words and letters are read, and the page's wording.
+saving and Undo. The first rule is about every story, and the rest about its spelling, before any
+shape is put on. The last three are about agreements and stories with one version. The others are
+about stories with two, apart from how words and letters are read, and the page's wording.
+
+**Choosing a shape changes nothing but the shape of apostrophes.**
+
+- *Proved:* With "As pasted", the finished text is just its words and punctuation as they were
+  settled, to the byte. With a shape, each character is the same as that, or is one of 20 listed
+  marks in place of another. What's read as punctuation stays exactly as it is, and so does an exempt
+  word. Every other word has only the chosen mark, unless it may end a quotation.
+- *Only tested:* That those 20 are the marks that are read as an apostrophe. Which words may end a
+  quotation, and that just their last mark stays. The shape in the list of changes, on the style
+  sheet and in proposals, offers and presses. That it leaves the text decided, and keeps the same
+  agreements. The code that finds patterns, differences and proposals isn't handed it.
 
 **Nothing changes without a choice.**
 
@@ -118,7 +130,7 @@ are about stories with two, apart from how words and letters are read, and the p
   and gives the same text. A fully decided story has the same words from either start, once the
   Shared text step's offers are taken. Until then *tumita* beside *tomita* follows the start.
 
-**A story with one version changes only by a press.**
+**A story with one version is respelled only by a press.**
 
 - *Proved:* With no presses, its text is as it was pasted, to the byte. A word that has had no press
   stays exactly as written, and so does an exempt one. A press gives every other place of its word
@@ -240,7 +252,7 @@ can be undone, outlasts "Next story", and goes with "Start over". It isn't in th
   *‘atuq’ta*, and the last in *‘q’* (see "Where the brief is silent"). Exempt the word to keep one.
 - A word that the shape changes is marked in the text, and is in the list of changes with
   "Apostrophes" among its causes. Proposals, offers, questions and presses show the text's words in
-  the shape too, and what was pasted as it was.
+  the shape too.
 - The style sheet names the shape in one line, ahead of the conventions. It uses it for the text's
   words, the chosen forms and the neighbors. The other spelling, the exempt entries and the declared
   groups are listed as they are with "As pasted".
@@ -338,8 +350,9 @@ that the agreements would spell otherwise gets one proposal. It's decided once n
 
 Comparing 500 words took 0.3 seconds in Chromium, and 5,000 took 2. With 5,000 words and 160
 presses, one more on the Shared text step took 0.4. One version of 5,000 words took 1.2 to show its
-1,500 proposals, up to 0.2 for a press, 0.7 to accept them all and 0.3 to keep. **No Quechua speaker
-has reviewed the sample stories, and no native speaker has reviewed the Spanish.**
+1,500 proposals, up to 0.2 for a press, 0.7 to accept them all and 0.3 to keep. Choosing a shape for
+5,000 words took 0.4, with one version or two. **No Quechua speaker has reviewed the sample stories,
+and no native speaker has reviewed the Spanish.**
 
 ## The code
 
@@ -349,6 +362,8 @@ has reviewed the sample stories, and no native speaker has reviewed the Spanish.
   words that `split_words` finds spelled two ways, and last to the `lookalikes` that are one word.
   `presses` lists what can be taken back. To see what's proved, start with the claims on `compare`,
   `settle_words`, `settle_story`, `shared_text` and `is_all_decided`.
+- `shapes` gives a word's apostrophes one shape, and `joined_text` writes out a story of either kind.
+  Start with the claims on that, and on `Settled.written`.
 - `agreed_spelling` applies the `agreements` to a word, `proposals` makes the text of a story with
   one version, and `keeping` turns a finished story into agreements. Start with the claims on
   `by_rules`, `settle_alone` and `keep`.
