@@ -30,78 +30,98 @@ For a story that has one version, fill either box, and use steps 4, 6 and 8.
 
 ## The rules, and how each is checked
 
-The proofs are about calls that return, and not about what's drawn. Indexes and ranges are checked
-at run time. Which words are paired, which patterns and neighbors are proposed, and which
-characters count as alike (capitals, apostrophes and accents typed apart) are only tested. So are
-saving and Undo. The first rule is about every story, and the rest about its spelling, before any
-shape is put on. The last three are about agreements and stories with one version. The others are
-about stories with two, apart from how words and letters are read, and the page's wording.
+The proofs are about what the page works out. They don't cover what it draws, or rule out its
+stopping with an error. These gaps are shared by all the rules:
+
+- **Telling a closing quotation mark from an apostrophe is only tested, and sometimes goes wrong.**
+  A closing mark that's read as part of a word can be changed or lost with that word. An apostrophe
+  that's read as a closing mark is cut off from its group. REVIEWS.md has cases of both.
+- Which words are paired, and which patterns and neighbors are proposed, are only tested.
+- So is which characters count as alike: capitals, apostrophes, and accents typed apart.
+- So are saving and Undo.
+
+### Every story
+
+A shape is put on last, so the rules after this first one are about the text before it has a shape.
 
 **Choosing a shape changes nothing but the shape of apostrophes.**
 
-- *Proved:* With "As pasted", the finished text is just its words and punctuation as they were
-  settled, to the byte. With a shape, each character is the same as that, or is one of 20 listed
-  marks in place of another. What's read as punctuation stays exactly as it is, and so does an exempt
-  word. Every other word has only the chosen mark, unless it may end a quotation.
+- *Proved:* "As pasted" leaves the text exactly as it was settled. A shape only puts one of 20
+  apostrophe-like marks in place of another. It leaves exempt words, and what's read as punctuation.
+  Every other word has only the chosen mark, unless it may end a quotation.
 - *Only tested:* That those 20 are the marks that are read as an apostrophe. Which words may end a
   quotation, and that just their last mark stays. The shape in the list of changes, on the style
-  sheet and in proposals, offers and presses. That it leaves the text decided, and keeps the same
-  agreements. The code that finds patterns, differences and proposals isn't handed it.
+  sheet and in proposals, offers and presses. That a shape leaves the text decided, and makes no
+  difference to the agreements that are kept.
+
+**Exempt words stay exactly as written.**
+
+- *Proved:* An exempt word is never respelled, and one in the starting version is never replaced or
+  dropped. An entry covers just its own word, with or without a last apostrophe or a footnote's
+  digits, as in *Qusqu1*. One that ends in a hyphen covers every word that begins with it. A word is
+  a whole run of letters and digits, with single apostrophes between them. Ticking a word loses no
+  other entry, and unticking it removes just those that cover it.
+- *Only tested:* Turning what's typed or ticked into entries, that typing one keeps the others, and
+  that no added or dropped word runs into an exempt one.
+
+**Declared groups are never split.**
+
+- *Proved:* The texts are read from the left by the declared groups, and each is taken whole,
+  unless its apostrophe is read as a closing quotation mark. An apostrophe with a letter after it is
+  never read so. Words are lined up and respelled only by whole letters.
+- *Only tested:* Cutting a group into characters, recognizing it in capitals or with another
+  apostrophe, and joining its characters into the letter.
+
+**Neither spelling is labeled wrong.**
+
+- *Proved:* Nothing.
+- *Only tested:* No phrase in English or Spanish has a word from a list of those that judge, such as
+  "correct" or «mal». Nor does any step, on three stories with either side chosen, and nothing there
+  is struck out or spell-checked. Swapping the versions of a generated story mirrors its patterns
+  and gives the same text. A fully decided story has the same words from either start, once the
+  Shared text step's offers are taken. Until then *tumita* beside *tomita* follows the start.
+
+### A story with two versions
 
 **Nothing changes without a choice.**
 
-- *Proved:* With no choices, the shared text is the starting version as it was pasted, to the byte.
-  A word is replaced only by a word choice or an exemption, and a chosen word is used unless it
-  would displace an exempt one. A decided pattern changes only letters that spell the form that
-  wasn't chosen, and writes the chosen form there. Unless it was carried over to that word, it does
-  so only where the other version has the chosen form. A word that a whole spelling changes gets
-  the letters that were pressed. An answer changes only words that were pasted as one of its two, or
-  respelled into one, and only while its difference is settled the same way. They get the spelling
-  at a difference that was answered so. All of that is capitals aside.
+- *Proved:* With no choices, the shared text is exactly the starting version. Each kind of choice is
+  limited as follows, capitals aside. Choices from earlier stories count too.
+  - A word is replaced only by a word choice or an exemption. A chosen word is used unless it would
+    displace an exempt one. It can bring its version's punctuation with it.
+  - A pattern only writes the chosen form for letters that spell the other one. It does so only where
+    the other version has the chosen form, unless it was carried over to that word.
+  - A whole spelling, for a word that's spelled two ways, writes just the spelling that was pressed.
+  - An answer that two words are one changes only those two, and any word that was respelled into
+    one of them. It does so only while the choice at their difference stands, and gives them the
+    spelling at a difference that was answered so.
 - *Only tested:* That an answer reaches every place of its words, and which press holds where they
   disagree. That a respelled word keeps its capitals, that each example is offered its change, and
   which of two changes is made where they overlap. That a choice which was carried over stays on its
   letter when the groups or the starting version change.
 
-**Exempt words stay exactly as written.**
-
-- *Proved:* A word is a whole run of letters and digits, with single apostrophes between them. It's
-  exempt just if it's an entry's word, give or take a last apostrophe, with nothing after that but
-  the digits 0 to 9, as in *Qusqu1*, or if an entry is its beginning and a hyphen. Adding an entry
-  loses no other, and unticking a word removes just those that cover it. An exempt word is never
-  respelled, and one in the starting version is never replaced or dropped.
-- *Only tested:* Turning what's typed or ticked into entries, and that no added or dropped word runs
-  into an exempt one.
-
-**Declared groups are never split.**
-
-- *Proved:* The texts are read by the declared groups. No letter stops partway through a group that
-  begins where it does. Words, columns and respellings are cut only between letters. An apostrophe
-  that has a letter after it is never taken for a closing quotation mark.
-- *Only tested:* Cutting a group into characters, recognizing it in capitals or with another
-  apostrophe, and joining its characters into the letter. Which other apostrophes close a quotation.
-
 **Every pattern shows its counterexamples.**
 
-- *Proved:* Each pair of spellings that's lined up is searched, with all of its letters, at one
-  place where it occurs. Any run of its columns that has a version's form is a counterexample if it
-  has the neighbors without the exchange, or the exchange without the neighbors. A form that has the
-  neighbors but shares a column with other letters is inside a counterexample too, or else inside
-  the exchange of some pattern. The gap beside a letter that the pattern would add, as before the h
-  of *hampiq*, is left out, unless the pattern doubles that letter.
+- *Proved:* Every pair of spellings that's lined up is searched, but a word with no partner isn't.
+  A place where a version has its form is a counterexample if it has the neighbors without the
+  exchange, or the exchange without the neighbors. Two kinds of place may be left out:
+  - A form inside the exchange of some pattern, as the h of *huasi* is if «hu» or «w» is a pattern.
+  - The gap beside a letter that the pattern would add, as before the h of *hampiq*, unless the
+    pattern doubles that letter.
 - *Only tested:* Whether a pattern doubles a letter, that no counterexample is made up or listed
   twice, and drawing them. A card shows the count and the first six, with a button for the rest.
 
 **A finished text spells no word two ways.**
 
-- *Proved:* Two paired words differ only in spelling just if every column that differs is in the
-  exchange of some pattern. Spellings are one word just if such pairs link them. Everything counts
-  as decided only if each pattern has a choice, each word difference has a choice or an exempt word,
-  and any two of the text's words that were pasted alike, or are such a pair, are spelled alike,
-  exempt places aside. Nor does it count as decided while it has both words of a difference under
-  "Letters that no pattern explains", spelled differently, exempt places aside, unless the teachers
-  have said that they're different words. And once the patterns and word differences are settled,
-  nothing but a word with two spellings, or such a pair, keeps it from counting as decided.
+- *Proved:* Two spellings count as one word just if the story pairs them, directly or through others,
+  and patterns account for all that differs. So *qocha* and *quchapi* are two words. The text counts
+  as decided only if all of these hold, exempt places aside:
+  - Each pattern has a choice, and each word difference has a choice or an exempt word.
+  - Words that were pasted alike, or are paired as one word, are spelled alike.
+  - It doesn't have both words of a difference under "Letters that no pattern explains", spelled
+    differently, unless the teachers have said that they're different words.
+- *Also proved:* Once the patterns and word differences are settled, nothing but a word with two
+  spellings, or such a pair of words, keeps the text from being decided.
 - *Only tested:* When a word is named or a pair is asked about, which spelling a press offers, and
   that pressing each whole spelling and calling each pair different finishes the text.
 
@@ -116,26 +136,21 @@ about stories with two, apart from how words and letters are read, and the page'
 
 - *Proved:* The style sheet is handed an entry for each decided pattern. If the card's counts
   contradict the choice, the entry has a list of words, and no neighbors or exceptions. Otherwise it
-  has neighbors just if the pattern does. The Shared text step offers a contradicted choice only to
-  a word whose partner has the chosen form.
+  has neighbors just if the pattern does. Whole spellings aside, the Shared text step offers a
+  contradicted choice only to a word whose partner has the chosen form.
 - *Only tested:* How the neighbors are named, which words and exceptions are listed, the sheet's
   wording, that an earlier story's choice isn't given as a rule, and that other choices are offered.
 
-**Neither spelling is labeled wrong.**
+### Agreements, and a story with one version
 
-- *Proved:* Nothing.
-- *Only tested:* No phrase in English or Spanish has a word from a list of those that judge, such as
-  "correct" or «mal». Nor does any step, on three stories with either side chosen, and nothing there
-  is struck out or spell-checked. Swapping the versions of a generated story mirrors its patterns
-  and gives the same text. A fully decided story has the same words from either start, once the
-  Shared text step's offers are taken. Until then *tumita* beside *tomita* follows the start.
+Such a story is decided once no proposal is open, so it can still spell a word two ways.
 
 **A story with one version is respelled only by a press.**
 
-- *Proved:* With no presses, its text is as it was pasted, to the byte. A word that has had no press
-  stays exactly as written, and so does an exempt one. A press gives every other place of its word
-  just the spelling that was saved for it, capitals aside, by exchanging whole letters. A proposal
-  shows what its spelling would write at one of the word's places.
+- *Proved:* With no presses, its text is exactly as it was pasted. A word that has had no press stays
+  as written, and so does an exempt one. Any other word gets the spelling that was saved for it, at
+  every place, capitals aside. Presses from a story that was pasted over count too. A proposal shows
+  what it would write at one of the word's places.
 - *Only tested:* That each button saves the spelling that was shown or typed, that each place keeps
   its capitals, the lists of presses and changes, and taking a press back. That agreements and these
   presses leave a story with two versions alone.
@@ -143,21 +158,28 @@ about stories with two, apart from how words and letters are read, and the page'
 **A proposal follows the agreements, and splits no group.**
 
 - *Proved:* A word gets a proposal just if the agreements would spell it otherwise, exempt words,
-  numbers and overlong words aside. An agreed word outranks every rule. Rules only put their own form
-  in place of whole letters that spell their other one, and change no letter twice. Two forms never
+  numbers and overlong words aside. An agreed word outranks every rule. A rule only puts its own form
+  in place of whole letters that spell its other one, and no letter changes twice. Two forms never
   have two rules.
-- *Only tested:* Where a rule applies: its places, the second look, letters that spell our form
-  already, and overlaps. That a word gets just one proposal, its count, and the agreements behind it.
+- *Only tested:* Whether a rule applies, and where: its places, the second look, overlaps, and
+  leaving letters that spell its own form already. That a word gets just one proposal, its count,
+  and the agreements behind it.
+- *Not checked:* That one rule leaves what another would write. With «hu» for «w» and «j» for «h»,
+  *huasi* is proposed as *juasi*.
 
 **Just after a story's agreements are kept, its finished text gets no proposal.**
 
-- *Proved:* That, for any text and any earlier agreements, with the same groups and exempt entries.
-  Each spelling that was found for one of its words leads to the text's, unless the text has that
-  very spelling too. No agreed word is lost, and a new one is added only where the rules alone would
-  go another way. A rule that's there keeps its places, unless it's reversed. A choice that holds
-  word by word makes no rule. Each reversed rule and changed word is in the list to ask about.
-- *Only tested:* Finding the spellings that count as a word, that each other convention makes a rule
-  with the sheet's places, that keeping waits until everything is decided, and asking. The file.
+- *Proved:* This holds for any text and any earlier agreements, with the same groups and exempt
+  entries. Keeping adds an agreed word wherever the rules would go another way, and only there, so
+  this doesn't show that the rules suit any other story. These are proved too:
+  - Each spelling that was found for one of the text's words leads to the text's spelling, unless the
+    text has that very spelling too.
+  - A rule that's there keeps its places, unless it's reversed. No agreed word is removed.
+  - Each rule that would be reversed, and each word that would be changed, is listed to ask about.
+  - A choice that holds word by word makes no rule.
+- *Only tested:* Finding the spellings that count as a word, and that each other convention makes a
+  rule with the sheet's places. That keeping waits until everything is decided, and asks. Writing and
+  opening the agreements file.
 
 ## One word, one spelling
 
