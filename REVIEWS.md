@@ -80,3 +80,89 @@ README.md allows each of these. I tried them, and each could hurt.
    `sunqu sonqo` alone then gets both *sunqu → sonqo* and *sonqo → sonqu*.
 6. **Should an exempt name be spelled one way?** Exempt B's *Qosqo*, and start from A, which has
    *Qusqu* once with that partner and once without. The finished text has *Qosqo* and *Qusqu*.
+
+## 2027-01-08, at 6341d4e
+
+A second look at the same code, away from what the review above covered. Its bugs and questions are
+still open. Four more bugs, all seen in the built page in Chromium. Each case starts with nothing
+saved, and has the usual groups. "The Spanish sample" is "Spanish-style letters".
+
+### What I tried
+
+- About 230 generated stories by writers who mix several conventions, with ticks, answers and a group
+  declared midway. I checked the sheet's words against its rules, and opened each story's agreements
+  file after "Start over". That found bug 3. Every file came back as it was written.
+- 96 stories with odd characters, such as ligatures, emoji, NUL and direction marks. With no choices
+  the text was the starting version's, the download was the text, and a kept text got no proposal.
+- Sentences that only one version has, moved sentences, refrains, word lists and two unrelated texts.
+- Dead keys and composed typing, pasting text that comes with a picture, double clicks, and typing
+  the same exempt word or group twice. Agreements files with a misspelled field were refused.
+- Spanish on a narrow phone, printing in dark mode, full storage, and Back after a change of language
+  with choices made in between. Nothing was lost without a notice.
+- 5,000 words with 35 patterns and 531 word differences. Comparing took 10 seconds, and with 202
+  presses in force, taking one back took 5.
+
+### Bugs
+
+**1. Words that already have the chosen spelling are offered one that nobody writes.**
+
+- *Input:* Take the Spanish sample, and add the line `Huk hukucha puñun.` to A alone. Choose A for
+  every pattern and word.
+- *Right:* No offer, and no exception to «w». The text is A's, and the story itself pairs these very
+  words with *Juc* and *jucucha*, so their «hu» isn't B's way of writing «w».
+- *Seen:* The Shared text step offers *Huk → Wk* and *hukucha → wkucha*. With nothing pressed, the
+  sheet has both words as exceptions to "We write «w» where others write «hu»". After "Respell them
+  all", the only whole spellings on offer are «Wk» and «wkucha». Pressing them gives
+  `Wk tutas wkucha wasinmanta lluqsisqa.`, and everything is decided.
+- README.md calls an offer a guess, but *huk* ("one", "a") is in most stories. Unlike bug 2 above,
+  this needs no agreements. With `hu` and `cc` declared, there's no such offer.
+
+**2. A short word that differs only by the story's patterns is called "Different wording", and the
+finished text can spell it two ways.**
+
+- *Input:* Take the Spanish sample. Add `Huk qawaq hamun. Chay qawaq puñun.` to A, and
+  `Juc ccahuacc jamun. Chay qawaq puñun.` to B. Choose B for every pattern and word.
+- *Right:* *qawaq* and *ccahuacc* differ only by «q» or «cc» and «w» or «hu», which are the story's
+  two commonest patterns. SPEC.md has those settled once, apart from true word differences. The word
+  should be named as spelled two ways, as it is with *qawan* and *ccahuan* in their places.
+- *Seen:* The pair is under "No pattern accounts for these", as "Different wording". The text ends
+  `Juc ccahuacc jamun. Chay qawaq puñun.`, nothing is offered or asked, and everything is decided.
+- *waqaq* and *huaccacc*, *wiqi* and *huecce*, and *quq* and *ccocc* are "Different wording" too.
+  *Atuqqa* and *Atocccca* are "Letters that no pattern explains". Declaring `cc` and `hu` pairs them,
+  but then *Huk* and *Juc* are "Different wording".
+
+**3. The style sheet gives, as an example of a form, a word that doesn't have it.**
+
+- *Input:* A is `Hanak ccara ccata ccasa kallu kaspi hanacc.` and B is
+  `Hanaq qara qata qasa qallu qaspi hanaq.` Choose «cc» and «k», and press "Use «Hanak» throughout".
+- *Right:* The examples of «cc» are *ccara*, *ccata* and *ccasa*, as they are when starting from B.
+- *Seen:* "We write «cc» where others write «q»" also has the example "hanak (also hanaq)", on screen
+  and in the download. It takes a word with three spellings, and ten of the generated stories had it.
+
+**4. In a long list of words with «q», words that both versions have aren't lined up.**
+
+- *Input:* A has 60 lines: each of *qucha quri qusa qaqa qara qallu quncha qulla qata qasa qincha
+  qiru* bare, and then with *-ta*, *-pi*, *-man* and *-manta*. B is the same without the first ten
+  lines, and with «cc» for every «q».
+- *Right:* One word difference, for the ten lines. That's so with 55 lines, or with `cc` declared.
+- *Seen:* The five lines of *quncha* and *ccuncha* are a second one, as "Different wording". In a
+  list of 200 where B lacked the first 40, stretches of 30, 20 and 10 shared words weren't lined up.
+  Prose that lacked as much had no such stretch, so this should be rare.
+
+### For the owner to decide
+
+README.md allows each of these, or doesn't say. I tried them, and each could hurt.
+
+1. **Should a chosen word be kept with the agreements?** In "Three or five vowels", choose B
+   throughout, which takes *qelqasqa* over *qillqasqa*, and keep it. The page never asks whether those
+   are one word, so the choice isn't kept. `qillqasqa qelqasqa` alone is then finished as
+   `qellqasqa qelqasqa`, with a spelling that neither version had.
+2. **Should a rule stay after its choice is reversed?** Keep that same story, choose «p» in place of
+   «q», and keep it again. The page asks about two words. Since «p» holds word by word, the rule «q»
+   for «p» stays unasked, and a later story gets *Wasip → Wasiq*.
+3. **Should exempting a name exempt the ordinary word too?** Names such as *Quri*, *Sisa* and
+   *Quyllur* are ordinary words. Tick *Quri* under "These look like names", and choose «o». *quri*
+   ("gold") stays beside *qocha* and *qollqita*, though B has *qori*, and everything is decided.
+4. **Should "Add a place" replace "Anywhere"?** In a new rule, press it, type `q` beside "After", and
+   save. The first row still says "Anywhere", so the typed place is dropped without a word, and the
+   rule is «o» for «u» anywhere.
