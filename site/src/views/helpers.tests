@@ -1,5 +1,6 @@
 import test_tabs { BrowserTab, css, open_tab, role }
 import unicode
+import ../rules/samples { mouse_and_moon }
 
 // A story that's small enough to work out by hand. Its one pattern is u or o, after q.
 pub const story_a = "Qusqupi qucha, quri, mayu. Rosa Quispe irqi tumita munan.\nQucha puñun."
@@ -45,6 +46,31 @@ pub fn open_warm_lake() -> BrowserTab {
   tab.click("Version B: ch´aska")
   go_to(tab, "Shared text")
   tab
+}
+
+// Opens the sample "Spanish-style letters", with more groups, or a line added to either version.
+pub fn open_spanish_sample(a: Str = "", b: Str = "", groups: Str = "") -> BrowserTab {
+  tab = open_step("Texts", a: "{mouse_and_moon.a}\n{a}", b: "{mouse_and_moon.b}\n{b}")
+  declare(tab, groups)
+  tab
+}
+
+pub fn declare(tab: BrowserTab, groups: Str) {
+  go_to(tab, "Texts")
+  for group in groups.words() {
+    tab.type("Groups that count as one letter", group)
+    tab.press("enter")
+  }
+}
+
+// `side` is "a" or "b".
+pub fn choose_all(tab: BrowserTab, side: Str, steps: [Str] = ["Patterns", "Word differences"]) {
+  for step in steps {
+    go_to(tab, step)
+    for card in 1..=tab.count(css("article")) {
+      tab.click(css("article:nth-of-type({card}) button.side-{side}"))
+    }
+  }
 }
 
 pub fn go_to(tab: BrowserTab, step: Str) { tab.click(role(:tab, step)) }

@@ -125,3 +125,22 @@ test "there's nothing to keep with no story" {
   go_to(tab, "Agreements")
   expect tab.is_disabled(keep_button)
 }
+
+test "the sample's agreements leave the spelling that they agreed, whichever groups are declared" {
+  set_time_limit(120s)
+  tab = helpers.open_spanish_sample(groups: each("", "hu qu cc"))
+  helpers.choose_all(tab, "b")
+  keep_story(tab)
+  paste_alone(tab, "Huarmi huasipi quiru. Huahua.")
+  expect proposals(tab) == [] and is_decided(tab)
+}
+
+test "the sample's agreements still respell the other convention" {
+  set_time_limit(120s)
+  tab = helpers.open_spanish_sample()
+  helpers.choose_all(tab, "b")
+  keep_story(tab)
+  paste_alone(tab, "Warmi wasipi kiru hucha quri.")
+  tab.click("Accept all")
+  expect copied_text(tab) == "Huarmi huasipi quiru jucha ccuri."
+}

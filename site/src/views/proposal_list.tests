@@ -157,3 +157,12 @@ test "two tabs that press at once keep both presses" {
   second.click("Use your spelling for urqu")
   expect copied_text(first) == "qori orqo"
 }
+
+test "a rule for «c» leaves the «cc» that another rule writes" {
+  tab = open_tab("/")
+  helpers.add_rule(tab, "cc", "q")
+  helpers.add_rule(tab, "k", "c")
+  helpers.paste_alone(tab, "Ccori cusi qara.")
+  tab.click("Accept all")
+  expect copied_text(tab) == "Ccori kusi ccara."
+}
