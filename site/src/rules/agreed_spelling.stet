@@ -2,8 +2,9 @@
 import ./agreements { Agreements, Rule }
 import ./letters { Letter, key_text, split_letters }
 import ./respelling { Exchange, exchanged, without_overlaps }
-import ./sites { Neighbor, find_runs }
+import ./sites { Neighbor, find_runs, spells }
 import ./tokens { read_word }
+import ./u_forms { has_vowel_at, is_u_form }
 
 // `rules` are those that changed something. An agreed word has none.
 pub data Agreed { spelling: Text, rules: List<Rule> = [] }
@@ -24,7 +25,7 @@ pub fn by_rules(key: Text, rules: [Rule], groups: [Text]) -> Agreed {
   // The word stays, or else some of its whole letters give way to our forms for them.
   claim result.spelling == key or any made: List<Exchange> {
     letters = split_letters(key, groups)
-    result.spelling == exchanged(letters, made, :keys) and are_ruled(made, letters, rules)
+    result.spelling == exchanged(letters, made, :keys) and are_ruled(made, letters, rules, groups)
   }
 
   bearing = rules.filter(rule => key.contains(rule.other))
@@ -38,10 +39,39 @@ pub fn by_rules(key: Text, rules: [Rule], groups: [Text]) -> Agreed {
 }
 
 // Whether each exchange is a rule's, and no letter is in two of them.
-spec fn are_ruled(made: [Exchange], letters: [Letter], rules: [Rule]) -> Bool {
-  (every it in made {
-    any rule in rules { follows(it, rule, letters) }
-  }) and every at in 1..made.size { made[at - 1].to <= made[at].from }
+spec fn are_ruled(made: [Exchange], letters: [Letter], rules: [Rule], groups: [Text]) -> Bool {
+  (every it in made { is_ruled(it, letters, rules, groups) })
+    and every at in 1..made.size { made[at - 1].to <= made[at].from }
+}
+
+spec fn is_ruled(exchange: Exchange, letters: [Letter], rules: [Rule], groups: [Text]) -> Bool {
+  any rule in rules {
+    follows(exchange, rule, letters) and every other in rules {
+      other == rule or spares_own_form(exchange.from, exchange.to, other, letters, groups)
+    }
+  }
+}
+
+// Whether changing the letters `from..to` takes all or none of each place that's read as the rule's
+// own form. Of a consonant and u before a vowel, it may take none.
+spec fn spares_own_form(
+  from: Size,
+  to: Size,
+  rule: Rule,
+  letters: [Letter],
+  groups: [Text],
+) -> Bool {
+  every start in 0..min(to, letters.size) {
+    every end in max(start, from) + 1..=letters.size {
+      if rule.ours.size > 0 and spells(letters.map(it => it.key.bytes), start, end, rule.ours) {
+        if is_u_form(rule.ours, rule.other, groups) {
+          not has_vowel_at(letters, end)
+        } else {
+          from <= start and end <= to
+        }
+      }
+    }
+  }
 }
 
 // Whether the exchange writes the rule's form for whole letters that spell its other one.
@@ -53,7 +83,7 @@ spec fn follows(exchange: Exchange, rule: Rule, letters: [Letter]) -> Bool {
 
 // Places are judged in the word as pasted, and then once more in the word as respelled.
 fn exchanges_by(rules: [Rule], letters: [Letter], groups: [Text]) -> List<Exchange> {
-  claim are_ruled(result, letters, rules)
+  claim are_ruled(result, letters, rules, groups)
 
   first = one_at_a_place(wanted_exchanges(rules, letters, (rule, it) => {
     is_called_for(rule, letters, it.from, it.to)

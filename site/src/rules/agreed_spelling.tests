@@ -111,3 +111,44 @@ test "rules of one letter a side match a plain model" (word: List<Sound>, all: L
   expect by_rules(word.map(it => it.name).join(""), rules, usual_groups).spelling
     == twice.map(it => it.name).join("")
 }
+
+// Each is one syllable in two conventions, where the first has forms of two letters.
+table Syllable | ours: Str | other: Str {
+  wa           | "hua"     | "wa"
+  stressed     | "huá"     | "wá"
+  ki           | "qui"     | "ki"
+  qa           | "cca"     | "qa"
+  sha          | "tsa"     | "xa"
+  ha           | "ja"      | "ha"
+  sa           | "za"      | "sa"
+  ma           | "ma"      | "ma"
+}
+
+type Group = hu | qu | cc | ts
+
+const agreed_rules: List<Rule> = [
+  rule("hu", "w"), rule("qu", "k"), rule("cc", "q"), rule("ts", "x"), rule("j", "h"),
+  rule("z", "s"),
+]
+
+// None of these has a letter to change, but in the forms of those.
+const idle_rules: List<Rule> = [
+  rule("k", "c"), rule("o", "u"), rule("", "t"), rule("y", "", :after, "t"), rule("wi", "ui"),
+  rule("ju", "hu"),
+]
+
+test "whichever way each syllable was pasted, the rules give our spelling of it" (
+  word: List<(Syllable, Bool)>,
+  groups: Set<Group>,
+  is_reversed: Bool,
+) {
+  rules = if is_reversed {
+    (agreed_rules + idle_rules).reversed()
+  } else {
+    agreed_rules + idle_rules
+  }
+
+  pasted = word.map(((it, is_ours)) => Text(if is_ours { it.ours } else { it.other })).join("")
+  expect by_rules(pasted, rules, groups.keys().map(it => Text(it.name))).spelling
+    == word.map(((it, _)) => Text(it.ours)).join("")
+}
