@@ -160,12 +160,11 @@ Such a story is decided once no proposal is open, so it can still spell a word t
 - *Proved:* A word gets a proposal just if the agreements would spell it otherwise, exempt words,
   numbers and overlong words aside. An agreed word outranks every rule. A rule only puts its own form
   in place of whole letters that spell its other one, and no letter changes twice. Two forms never
-  have two rules.
+  have two rules. No rule changes only a part of what's read as another's own form in the word as
+  pasted, or any of a consonant and u that's read so.
 - *Only tested:* Whether a rule applies, and where: its places, the second look, overlaps, and
-  leaving letters that spell its own form already. That a word gets just one proposal, its count,
+  leaving letters that spell its own form already. What counts as a consonant or a vowel. That a word gets just one proposal, its count,
   and the agreements behind it.
-- *Not checked:* That one rule leaves what another would write. With «hu» for «w» and «j» for «h»,
-  *huasi* is proposed as *juasi*.
 
 **Just after a story's agreements are kept, its finished text gets no proposal.**
 
@@ -314,6 +313,8 @@ that the agreements would spell otherwise gets one proposal. It's decided once n
 - Otherwise all the rules apply together. Places are judged in the word as pasted, and then once
   more in the word as respelled. No letter changes twice.
 - A rule leaves letters that are part of its own form already, so «cc» for «c» leaves *ccori*.
+- **No rule changes only a part of another's own form,** wherever that one's places are. With «cc»
+  for «q», «k» for «c» leaves *ccori*, and all of a *ccc*. See also "A consonant and u".
 - **Of two changes that overlap, the one that starts first is made,** or else the longer, or else
   that of the rule that's listed first. One from the first look always comes before one from the
   second.
@@ -333,6 +334,21 @@ that the agreements would spell otherwise gets one proposal. It's decided once n
 - There are two looks and no third, so a finished text may get proposals until it's been kept.
 - A rule that adds a letter never adds it beside the same one. To double «c», write «cc» for «c».
 - If the rules would leave nothing of a word, or something that isn't one word, it gets no proposal.
+
+## A consonant and u
+
+Where a rule sets a consonant and u against one consonant, as «hu» against «w» or «qu» against «k»,
+**the two are read as that form only before a vowel,** whether or not they're a declared group. A
+vowel is a, e, i, o or u, accented or not. A consonant is any other letter, or a group with no vowel.
+
+- Before a vowel, if they're our form, no other rule changes them. So «j» for «h» leaves *huasi*,
+  and still proposes *jucha* for *hucha*.
+
+The rule goes by letters, and so has these limits:
+
+- A true h or q before u and a vowel is taken for a part of the form. Then «j» for «h» passes it by.
+- Our form isn't recognized before a consonant. «hu» for «w» writes *huahuqui* for *wawki*, and if
+  that's pasted, «j» for «h» proposes *huajuqui*. An agreed word settles either.
 
 ## Where the brief is silent
 

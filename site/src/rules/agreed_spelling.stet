@@ -28,14 +28,13 @@ pub fn by_rules(key: Text, rules: [Rule], groups: [Text]) -> Agreed {
     result.spelling == exchanged(letters, made, :keys) and are_ruled(made, letters, rules, groups)
   }
 
-  bearing = rules.filter(rule => key.contains(rule.other))
-  if bearing.is_empty() { return Agreed { spelling: key } }
+  if not rules.any(rule => key.contains(rule.other)) { return Agreed { spelling: key } }
   letters = split_letters(key, groups)
-  made = exchanges_by(bearing, letters, groups)
+  made = exchanges_by(rules, letters, groups)
   spelling = rewritten(letters, made)
   if made.is_empty() or read_word(spelling, groups) is none { return Agreed { spelling: key } }
   used = made.map(it => Rule { ours: it.form, other: key_text(letters[it.from..it.to]) })
-  Agreed { spelling, rules: bearing.filter(rule => used.any(it => it.goes_like(rule))) }
+  Agreed { spelling, rules: rules.filter(rule => used.any(it => it.goes_like(rule))) }
 }
 
 // Whether each exchange is a rule's, and no letter is in two of them.
@@ -85,7 +84,7 @@ spec fn follows(exchange: Exchange, rule: Rule, letters: [Letter]) -> Bool {
 fn exchanges_by(rules: [Rule], letters: [Letter], groups: [Text]) -> List<Exchange> {
   claim are_ruled(result, letters, rules, groups)
 
-  first = one_at_a_place(wanted_exchanges(rules, letters, (rule, it) => {
+  first = one_at_a_place(wanted_exchanges(rules, letters, groups, (rule, it) => {
     is_called_for(rule, letters, it.from, it.to)
   }))
 
@@ -93,11 +92,15 @@ fn exchanges_by(rules: [Rule], letters: [Letter], groups: [Text]) -> List<Exchan
 
   // It's read afresh, since a new letter may have made a group with an old one.
   respelled = split_letters(rewritten(letters, first), groups)
-  second = wanted_exchanges(rules, letters, (rule, it) => {
+  second = wanted_exchanges(rules, letters, groups, (rule, it) => {
     if first.any(made => clash(made, it)) { return false }
     start = rewritten(letters[..it.from], first.filter(made => made.to <= it.from)).size
     open_runs(rule, respelled).any(((from, to)) => {
-      key_text(respelled[..from]).size == start and is_called_for(rule, respelled, from, to)
+      key_text(respelled[..from]).size == start
+        and is_called_for(rule, respelled, from, to)
+        and not rules.any(
+          other => other != rule and breaks_into(other, respelled, from, to, groups)
+        )
     })
   })
 
@@ -107,21 +110,40 @@ fn exchanges_by(rules: [Rule], letters: [Letter], groups: [Text]) -> List<Exchan
 fn wanted_exchanges(
   rules: [Rule],
   letters: [Letter],
+  groups: [Text],
   is_wanted: fn(Rule, Exchange) -> Bool,
 ) -> List<Exchange> {
-  claim every it in result {
-    any rule in rules { follows(it, rule, letters) }
-  }
+  claim every it in result { is_ruled(it, letters, rules, groups) }
 
+  key = key_text(letters)
   var wanted = List<Exchange>()
   for rule in rules {
+    if not key.contains(rule.other) { continue }
     for (from, to) in open_runs(rule, letters) {
       exchange = Exchange { from, to, form: rule.ours }
-      if is_wanted(rule, exchange) { wanted.push(exchange) }
+      if not is_wanted(rule, exchange) { continue }
+      if rules.any(other => other != rule and breaks_into(other, letters, from, to, groups)) {
+        continue
+      }
+
+      wanted.push(exchange)
     }
   }
 
   wanted
+}
+
+// Whether another rule would spoil this one's own form, by changing the letters `from..to`.
+fn breaks_into(rule: Rule, letters: [Letter], from: Size, to: Size, groups: [Text]) -> Bool {
+  claim result or spares_own_form(from, to, rule, letters, groups)
+
+  // A form of one character has no parts.
+  if rule.ours.size <= 1 { return false }
+  find_runs(letters, rule.ours).any(((start, end)) => {
+    if to <= start or end <= from { return false }
+    if is_u_form(rule.ours, rule.other, groups) { return has_vowel_at(letters, end) }
+    start < from or to < end
+  })
 }
 
 // Returns where the word has the rule's other form, unless that's a part of our form already.

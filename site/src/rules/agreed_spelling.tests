@@ -124,6 +124,8 @@ table Syllable | ours: Str | other: Str {
   ma           | "ma"      | "ma"
 }
 
+// A word of over 80 letters gets no proposal.
+type Mixed = List<(Syllable, Bool)> where it.size <= 26
 type Group = hu | qu | cc | ts
 
 const agreed_rules: List<Rule> = [
@@ -138,7 +140,7 @@ const idle_rules: List<Rule> = [
 ]
 
 test "whichever way each syllable was pasted, the rules give our spelling of it" (
-  word: List<(Syllable, Bool)>,
+  word: Mixed,
   groups: Set<Group>,
   is_reversed: Bool,
 ) {

@@ -6,7 +6,8 @@ import ./letters { Letter, is_alphabetic }
 
 // Whether `form` is a consonant and u, and `against` is one consonant. Both are keys.
 pub fn is_u_form(form: Str, against: Str, groups: [Text]) -> Bool {
-  form.strip_suffix("u") is some(start)
+  form.size > 1
+    and form.strip_suffix("u") is some(start)
     and is_consonant(start, groups)
     and is_consonant(against, groups)
 }
