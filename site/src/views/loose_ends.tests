@@ -82,3 +82,25 @@ test "a word with «cc» is offered that pattern's form, and not the form for «
   tab.click("Start from Version B")
   expect tab.texts(css(".loose-ends button")) == ["Ccatay → Qatay"]
 }
+
+test "«hu» before a consonant is offered no «w», and is no exception to it" {
+  set_time_limit(120s)
+  tab = helpers.open_spanish_sample(a: "Huk hukucha huñunakun.")
+  helpers.choose_all(tab, "a")
+  go_to(tab, "Shared text")
+  expect tab.texts(css(".loose-ends button")) == []
+  go_to(tab, "Style sheet")
+  expect tab.is_visible("We write «w» where others write «hu»")
+  expect tab.texts(css("dd")).filter(it => it.contains("huñunakun")) == []
+  expect not tab.texts(css("dt")).has("Exceptions")
+}
+
+test "«hu» before a vowel is offered «w»" {
+  set_time_limit(120s)
+  tab = helpers.open_spanish_sample(b: "Huarmi huasipi.")
+  helpers.choose_all(tab, "a", steps: ["Patterns"])
+  go_to(tab, "Word differences")
+  tab.click("Version B: Huarmi huasipi")
+  go_to(tab, "Shared text")
+  expect tab.texts(css(".loose-ends button[lang]")) == ["Huarmi → Warmi", "huasipi → wasipi"]
+}

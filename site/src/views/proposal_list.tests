@@ -160,9 +160,25 @@ test "two tabs that press at once keep both presses" {
 
 test "a rule for «c» leaves the «cc» that another rule writes" {
   tab = open_tab("/")
-  helpers.add_rule(tab, "cc", "q")
-  helpers.add_rule(tab, "k", "c")
-  helpers.paste_alone(tab, "Ccori cusi qara.")
+  add_rule(tab, "cc", "q")
+  add_rule(tab, "k", "c")
+  paste_alone(tab, "Ccori cusi qara.")
   tab.click("Accept all")
   expect copied_text(tab) == "Ccori kusi ccara."
+}
+
+test "«hu» gives way to «w» only before a vowel, whether or not it's a group" {
+  tab = open_tab("/")
+  helpers.declare(tab, each("", "hu"))
+  add_rule(tab, "w", "hu")
+  paste_alone(tab, "Hucha huasipi Huáscar.")
+  tab.click("Accept all")
+  expect copied_text(tab) == "Hucha wasipi Wáscar."
+}
+
+test "«qu» gives way anywhere to a form that isn't one consonant" {
+  tab = open_tab("/")
+  add_rule(tab, "qo", "qu")
+  paste_alone(tab, "Quri")
+  expect proposals(tab) == ["Quri → Qori"]
 }
