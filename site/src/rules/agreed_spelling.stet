@@ -45,7 +45,7 @@ spec fn are_ruled(made: [Exchange], letters: [Letter], rules: [Rule], groups: [T
 
 spec fn is_ruled(exchange: Exchange, letters: [Letter], rules: [Rule], groups: [Text]) -> Bool {
   any rule in rules {
-    follows(exchange, rule, letters) and every other in rules {
+    follows(exchange, rule, letters, groups) and every other in rules {
       other == rule or spares_own_form(exchange.from, exchange.to, other, letters, groups)
     }
   }
@@ -73,11 +73,12 @@ spec fn spares_own_form(
   }
 }
 
-// Whether the exchange writes the rule's form for whole letters that spell its other one.
-spec fn follows(exchange: Exchange, rule: Rule, letters: [Letter]) -> Bool {
+// Whether the exchange writes the rule's form for whole letters that are read as its other one.
+spec fn follows(exchange: Exchange, rule: Rule, letters: [Letter], groups: [Text]) -> Bool {
   exchange.form == rule.ours
     and exchange.to <= letters.size
     and letters[exchange.from..exchange.to].flat_map(it => it.key.bytes) == rule.other
+    and (not is_u_form(rule.other, rule.ours, groups) or has_vowel_at(letters, exchange.to))
 }
 
 // Places are judged in the word as pasted, and then once more in the word as respelled.
