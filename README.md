@@ -161,7 +161,8 @@ Such a story is decided once no proposal is open, so it can still spell a word t
   numbers and overlong words aside. An agreed word outranks every rule. A rule only puts its own form
   in place of whole letters that spell its other one, and no letter changes twice. Two forms never
   have two rules. No rule changes only a part of what's read as another's own form in the word as
-  pasted, or any of a consonant and u that's read so.
+  pasted, or any of a consonant and u that's read so. Those two give way to one consonant only
+  before a vowel.
 - *Only tested:* Whether a rule applies, and where: its places, the second look, overlaps, and
   leaving letters that spell its own form already. What counts as a consonant or a vowel. That a word gets just one proposal, its count,
   and the agreements behind it.
@@ -337,18 +338,26 @@ that the agreements would spell otherwise gets one proposal. It's decided once n
 
 ## A consonant and u
 
-Where a rule sets a consonant and u against one consonant, as «hu» against «w» or «qu» against «k»,
-**the two are read as that form only before a vowel,** whether or not they're a declared group. A
-vowel is a, e, i, o or u, accented or not. A consonant is any other letter, or a group with no vowel.
+Where a pattern or rule sets a consonant and u against one consonant, as «hu» against «w» or «qu»
+against «k», **the two are read as that form only before a vowel,** whether or not they're a declared
+group. A vowel is a, e, i, o or u, accented or not. A consonant is any other letter, or a declared
+group that has no vowel.
 
-- Before a vowel, if they're our form, no other rule changes them. So «j» for «h» leaves *huasi*,
-  and still proposes *jucha* for *hucha*.
+- Before a vowel, if they're our form, no other rule changes them. So «j» for «h» leaves *huasi*.
+  Nor is another pattern offered for them in a word that has no partner.
+- Elsewhere that pattern or rule makes no offer, proposal or exception of them, and the others apply.
+  So *hucha* never becomes *wcha*, and may become *jucha*.
+- Where the versions themselves exchange the two, as in *wawqi* and *huahuqi*, the pattern applies as
+  any does. An agreed word outranks all of this.
 
-The rule goes by letters, and so has these limits:
+This goes by letters, and so has these limits:
 
-- A true h or q before u and a vowel is taken for a part of the form. Then «j» for «h» passes it by.
-- Our form isn't recognized before a consonant. «hu» for «w» writes *huahuqui* for *wawki*, and if
-  that's pasted, «j» for «h» proposes *huajuqui*. An agreed word settles either.
+- A true h or q before u and a vowel is taken for a part of the form. Then «j» for «h» passes it by,
+  and «w» for «hu» doesn't.
+- A true form before a consonant isn't recognized. «hu» for «w» writes *huahuqi* for *wawqi*. If
+  that's pasted, «j» for «h» proposes *huajuqi*, and «w» for «hu» proposes *wahuqi*.
+- A pattern's card counts letters as they stand. If both versions have *huk*, that's a counterexample
+  to «w» or «hu», with no tick. If both have *huasi*, it's one to «h» or «j», and an exception to «j».
 
 ## Where the brief is silent
 

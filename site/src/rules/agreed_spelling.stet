@@ -96,7 +96,7 @@ fn exchanges_by(rules: [Rule], letters: [Letter], groups: [Text]) -> List<Exchan
   second = wanted_exchanges(rules, letters, groups, (rule, it) => {
     if first.any(made => clash(made, it)) { return false }
     start = rewritten(letters[..it.from], first.filter(made => made.to <= it.from)).size
-    open_runs(rule, respelled).any(((from, to)) => {
+    open_runs(rule, respelled, groups).any(((from, to)) => {
       key_text(respelled[..from]).size == start
         and is_called_for(rule, respelled, from, to)
         and not rules.any(
@@ -120,7 +120,7 @@ fn wanted_exchanges(
   var wanted = List<Exchange>()
   for rule in rules {
     if not key.contains(rule.other) { continue }
-    for (from, to) in open_runs(rule, letters) {
+    for (from, to) in open_runs(rule, letters, groups) {
       exchange = Exchange { from, to, form: rule.ours }
       if not is_wanted(rule, exchange) { continue }
       if rules.any(other => other != rule and breaks_into(other, letters, from, to, groups)) {
@@ -147,15 +147,19 @@ fn breaks_into(rule: Rule, letters: [Letter], from: Size, to: Size, groups: [Tex
   })
 }
 
-// Returns where the word has the rule's other form, unless that's a part of our form already.
-fn open_runs(rule: Rule, letters: [Letter]) -> List<(Size, Size)> {
+// Returns where the word is read as the rule's other form, unless that's a part of our form
+// already.
+fn open_runs(rule: Rule, letters: [Letter], groups: [Text]) -> List<(Size, Size)> {
   claim every run in result {
     run.0 <= run.1 <= letters.size
       and letters[run.0..run.1].flat_map(it => it.key.bytes) == rule.other
+      and (not is_u_form(rule.other, rule.ours, groups) or has_vowel_at(letters, run.1))
   }
 
+  needs_vowel = is_u_form(rule.other, rule.ours, groups)
   ours = runs_of(rule.ours, letters)
   runs_of(rule.other, letters)
+    .filter(((_, to)) => not needs_vowel or has_vowel_at(letters, to))
     .filter(((from, to)) => not ours.any(it => it.0 <= from and to <= it.1))
 }
 

@@ -142,9 +142,9 @@ pub fn compare(texts: Both<Text>, groups: [Text]) -> Comparison {
   patterns = find_patterns(words)
   passages = pairs.map(pair => {
     if pair.columns.is_empty() {
-      unaligned_passage(pair, patterns)
+      unaligned_passage(pair, patterns, groups)
     } else {
-      aligned_passage(pair, patterns)
+      aligned_passage(pair, patterns, groups)
     }
   })
 
@@ -212,7 +212,7 @@ spec fn is_from(word: AlignedWord, pairs: [Pair]) -> Bool {
     and not pair.columns.is_empty()
 }
 
-fn aligned_passage(pair: Pair, patterns: [Pattern]) -> Passage {
+fn aligned_passage(pair: Pair, patterns: [Pattern], groups: [Text]) -> Passage {
   claim result.tokens == pair.tokens and result.forms == keys_of(pair)
   claim result.columns == pair.columns
   claim if not pair.columns.is_empty() { result.is_of_its_kind(patterns) }
@@ -231,11 +231,11 @@ fn aligned_passage(pair: Pair, patterns: [Pattern]) -> Passage {
     :word_difference
   }
 
-  offers = Both { a: offers_in(columns, occurrences, :a), b: offers_in(columns, occurrences, :b) }
+  offers = Both { a: offers_in(columns, occurrences, :a, groups), b: offers_in(columns, occurrences, :b, groups) }
   Passage { tokens: pair.tokens, forms, kind, columns, offers }
 }
 
-fn unaligned_passage(pair: Pair, patterns: [Pattern]) -> Passage {
+fn unaligned_passage(pair: Pair, patterns: [Pattern], groups: [Text]) -> Passage {
   claim result.tokens == pair.tokens and result.forms == keys_of(pair)
   claim result.columns.is_empty()
   claim result.is_of_its_kind(patterns)
@@ -244,8 +244,8 @@ fn unaligned_passage(pair: Pair, patterns: [Pattern]) -> Passage {
   forms = keys_of(pair)
   kind: Kind = if forms.a == forms.b { :same } else { :word_difference }
   offers = Both {
-    a: offers_alone(pair.tokens.a, patterns, :a),
-    b: offers_alone(pair.tokens.b, patterns, :b),
+    a: offers_alone(pair.tokens.a, patterns, :a, groups),
+    b: offers_alone(pair.tokens.b, patterns, :b, groups),
   }
 
   Passage { tokens: pair.tokens, forms, kind, columns: [], offers }

@@ -77,7 +77,7 @@ pub fn list_conventions(
   for index, passage in found.passages {
     invariant keeps_their_kinds(conventions, begun)
 
-    for offer in bearings(passage, source_of(passage, choices), found.patterns) {
+    for offer in bearings(passage, source_of(passage, choices), found) {
       invariant keeps_their_kinds(conventions, begun)
 
       at = conventions.find_where(it => it.ruling.forms == offer.ruling.forms) else continue
@@ -112,13 +112,14 @@ pub fn list_conventions(
 
 // Returns an offer for each place where one version's words have a form of a pattern. Letters that
 // no pattern explains can hide a form, so a word that has some is read by itself as well.
-fn bearings(passage: Passage, side: Side, patterns: [Pattern]) -> List<Offer> {
+fn bearings(passage: Passage, side: Side, found: Comparison) -> List<Offer> {
   offers = passage.offers.get(side)
   if passage.kind != :word_difference or passage.columns.is_empty() { return offers }
-  hidden = offers_alone(passage.tokens.get(side), patterns, side).filter(alone => {
-    not offers.any(it => it.is_attested() and it.overlaps(alone))
-      and not offers.any(it => it.ruling == alone.ruling and it.from == alone.from)
-  })
+  hidden = offers_alone(passage.tokens.get(side), found.patterns, side, found.groups)
+    .filter(alone => {
+      not offers.any(it => it.is_attested() and it.overlaps(alone))
+        and not offers.any(it => it.ruling == alone.ruling and it.from == alone.from)
+    })
 
   offers + hidden
 }

@@ -6,8 +6,9 @@ import ./matching { has_spelling }
 import ./patterns { Pattern }
 import ./respelling { Exchange, without_overlaps }
 import ./sides { Both, Forms, Side }
-import ./sites { Site, bears_on, find_sites, letters_before, reads_its_letters }
+import ./sites { Site, bears_on, find_runs, find_sites, letters_before, reads_its_letters }
 import ./tokens { Token }
+import ./u_forms { has_vowel_at, is_u_form }
 
 pub type Basis =
   // The other version has the new form here, with the pattern's neighbors.
@@ -119,7 +120,7 @@ pub fn is_explained(occurrences: [Occurrence], column: Int) -> Bool {
   occurrences.any(it => it.site.found == it.forms and it.site.from <= column < it.site.to)
 }
 
-pub fn offers_in(columns: [Column], occurrences: [Occurrence], version: Side) -> List<Offer> {
+pub fn offers_in(columns: [Column], occurrences: [Occurrence], version: Side, groups: [Text]) -> List<Offer> {
   proved require every it in occurrences {
     it.site.is_in(key_row(columns, :a), key_row(columns, :b))
   }
@@ -143,7 +144,16 @@ pub fn offers_in(columns: [Column], occurrences: [Occurrence], version: Side) ->
       Side.all.first_where(it => forms.get(it.other()) == site.found.get(version)) else continue
     (from, to) = site.letter_range(columns, version)
     proof reads_its_letters(site, columns, version)
-    offers.push(Offer { token: 0, from, to, ruling: Ruling { forms, side }, basis })
+    offer = Offer { token: 0, from, to, ruling: Ruling { forms, side }, basis }
+
+    // Unless the other version has a "w" for it, the "hu" of "huk" isn't that pattern's form.
+    if basis == :exception
+        and offer.replaces_u_form(groups)
+        and not has_vowel_at(columns.flat_map(it => it.get(version)), to) {
+      continue
+    }
+
+    offers.push(offer)
   }
 
   offers.sorted_by(offer => (offer.from, offer.to))
@@ -156,7 +166,7 @@ fn basis_of(occurrence: Occurrence, in_word: [Occurrence]) -> Basis {
 }
 
 // A word that has no partner is lined up with itself, so it's never one of a pattern's examples.
-pub fn offers_alone(tokens: [Token], patterns: [Pattern], version: Side) -> List<Offer> {
+pub fn offers_alone(tokens: [Token], patterns: [Pattern], version: Side, groups: [Text]) -> List<Offer> {
   claim every it in result {
     it.basis == :unpaired and tokens.get(it.token) is some(word) and it.fits(word.letters)
   }
@@ -166,9 +176,10 @@ pub fn offers_alone(tokens: [Token], patterns: [Pattern], version: Side) -> List
     if not has_spelling(token) { continue }
     columns: List<Column> = token.letters.map(letter => Column { a: [letter], b: [letter] })
     prove columns.flat_map(it => it.get(:a)) == token.letters
-    in_word = offers_in(columns, find_occurrences(columns, patterns), :a)
+    in_word = offers_in(columns, find_occurrences(columns, patterns), :a, groups)
     offers += in_word
       .filter(offer => not in_word.any(longer => offer.is_inside(longer, version)))
+      .filter(offer => not offer.breaks_into_u_form(token.letters, patterns, groups))
       .map(offer => Offer { ..offer, token: at, basis: :unpaired })
   }
 
@@ -182,6 +193,21 @@ fn Offer.is_inside(self, longer: Offer, version: Side) -> Bool {
     and longer.from <= @from
     and @to <= longer.to
     and @to - @from < longer.to - longer.from
+}
+
+fn Offer.replaces_u_form(self, groups: [Text]) -> Bool {
+  is_u_form(@ruling.replaced(), @ruling.chosen(), groups)
+}
+
+// Whether this would change the "hu" of "huasi", where that's another pattern's way to write "w".
+fn Offer.breaks_into_u_form(self, letters: [Letter], patterns: [Pattern], groups: [Text]) -> Bool {
+  not @replaces_u_form(groups) and patterns.any(pattern => Side.all.any(side => {
+    form = pattern.forms.get(side)
+    is_u_form(form, pattern.forms.get(side.other()), groups)
+      and find_runs(letters, form).any(((from, to)) => {
+        @from < to and from < @to and has_vowel_at(letters, to)
+      })
+  }))
 }
 
 pub fn Offer.overlaps(self, other: Offer) -> Bool { @from < other.to and other.from < @to }
