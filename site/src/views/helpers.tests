@@ -141,14 +141,16 @@ pub fn open_with_words_kept() -> BrowserTab {
   tab
 }
 
+pub fn next_story(tab: BrowserTab) {
+  go_to(tab, "Texts")
+  tab.click("Next story, same choices")
+  tab.click("Erase")
+}
+
 // Goes on to the next story, if there's one now, and ends at the Shared text step.
 pub fn paste_alone(tab: BrowserTab, text: Str, box: Str = "Version A") {
   go_to(tab, "Texts")
-  if not tab.is_disabled("Next story, same choices") {
-    tab.click("Next story, same choices")
-    tab.click("Erase")
-  }
-
+  if not tab.is_disabled("Next story, same choices") { next_story(tab) }
   tab.type(box, text)
   go_to(tab, "Shared text")
 }

@@ -1,4 +1,4 @@
-import test_tabs { css, open_tab, role }
+import test_tabs { BrowserTab, css, open_tab, role }
 import ./helpers
 
 with test_tabs
@@ -127,4 +127,62 @@ test "no one press on this step loses the story, even once Undo is forgotten" {
     expect (button, tab.value("Version A"), tab.value("Version B"))
       == (button, helpers.story_a, helpers.story_b)
   }
+}
+
+const with_mana = "Runa mana hamun wasiman. Chay wawa mana mikhun sarata. Huk warma puñun."
+
+fn open_with_mana_chosen() -> BrowserTab {
+  tab = helpers.open_step(
+    "Word differences",
+    a: "Runa hamun wasiman. Chay wawa mikhun sarata. Huk irqi puñun.",
+    b: with_mana,
+  )
+  tab.click("Version B: mana")
+  tab.click("Version B: warma")
+  tab
+}
+
+fn paste_next_pair(tab: BrowserTab) {
+  helpers.go_to(tab, "Texts")
+  tab.type("Version A", "Wawa mikhun. Chay irqi hamun.")
+  tab.type("Version B", "Wawa mana mikhun. Chay warma hamun.")
+}
+
+test "a word that was added to one story isn't added to the next" {
+  tab = open_with_mana_chosen()
+  expect helpers.copied_text(tab) == with_mana
+  tab.reload()
+  expect helpers.copied_text(tab) == with_mana
+  helpers.next_story(tab)
+  tab.click("Undo")
+  expect helpers.copied_text(tab) == with_mana
+
+  helpers.next_story(tab)
+  paste_next_pair(tab)
+  expect helpers.copied_text(tab) == "Wawa mikhun. Chay warma hamun."
+  expect not helpers.is_decided(tab)
+  helpers.go_to(tab, "Word differences")
+  tab.click("Version A: (no word)")
+  expect helpers.is_decided(tab)
+}
+
+test "erasing a story by hand, taking a sample and pasting over it forget no choice" {
+  tab = open_with_mana_chosen()
+  helpers.go_to(tab, "Texts")
+  for box in ["Version A", "Version B"] { tab.type(box, "") }
+  tab.click("Three or five vowels")
+  paste_next_pair(tab)
+  expect helpers.copied_text(tab) == "Wawa mana mikhun. Chay warma hamun."
+}
+
+test "the question before the next story says what's forgotten, in either language" {
+  tab = open_with_mana_chosen()
+  helpers.go_to(tab, "Texts")
+  tab.type("Version B", each(with_mana, ""))
+  tab.click("Next story, same choices")
+  expect tab.has_text(css("dialog"), "words that only one version has will be forgotten")
+  tab.click("Cancel")
+  tab.click("Castellano")
+  tab.click("Otro cuento, mismos acuerdos")
+  expect tab.has_text(css("dialog"), "palabras que solo tiene una versión")
 }
