@@ -186,3 +186,32 @@ test "the question before the next story says what's forgotten, in either langua
   tab.click("Otro cuento, mismos acuerdos")
   expect tab.has_text(css("dialog"), "palabras que solo tiene una versión")
 }
+
+// Each is a way for one version to have words that the other lacks.
+table Extra | plain: Str       | longer: Str {
+  inside    | "Runa hamun."    | "Runa mana hamun."
+  last      | "Runa hamun."    | "Runa hamun manachu."
+  sentence  | "Runa hamun."    | "Ama riychu. Runa hamun."
+  capital   | "Hamun runa."    | "Mana hamun runa."
+  respelled | "Quchapi puñun." | "Ama ñataq qochapi puñun."
+}
+
+test "however one version has more words, the next story asks again, and about nothing else" {
+  set_time_limit(120s)
+  (extra, side) = (each(Extra.all), each("a", "b"))
+  (a, b) = if side == "a" { (extra.longer, extra.plain) } else { (extra.plain, extra.longer) }
+  (start_a, start_b) =
+    ("Huk irqi wasi manta rin, tuta yaykun.", "Huk warma wasimanta rin, tuta ancha sumaq.")
+  tab = helpers.open_step("Texts", a: "{start_a} Tanta. {a}", b: "{start_b} Tanta. {b}")
+  helpers.choose_all(tab, "b")
+  expect helpers.is_decided(tab)
+
+  // The story that had the choice needn't be the one that's erased.
+  helpers.go_to(tab, "Texts")
+  if side == "a" { tab.type("Version B", "") }
+  helpers.next_story(tab)
+  tab.type("Version A", "{start_a} Tanta. {a}")
+  tab.type("Version B", "{start_b} Tanta. {b}")
+  expect helpers.copied_text(tab) == "{start_b} Tanta. {a}"
+  expect tab.is_visible("Still open: 0 patterns and 1 word difference.")
+}
