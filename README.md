@@ -100,6 +100,13 @@ A shape is put on last, so the rules after this first one are about the text bef
   which of two changes is made where they overlap. That a choice which was carried over stays on its
   letter when the groups or the starting version change.
 
+**A choice about words that only one version has never outlasts "Next story".**
+
+- *Proved:* The choices that are carried over have none with no words on one side. Nothing but word
+  choices is left out of them.
+- *Only tested:* That the button carries over just those, that words which take a sentence's capital
+  are forgotten too, and that the other word choices stay.
+
 **Every pattern shows its counterexamples.**
 
 - *Proved:* Every pair of spellings that's lined up is searched, but a word with no partner isn't.
@@ -386,6 +393,10 @@ This goes by letters, and so has these limits:
 - An exemption doesn't find a name that's broken over two lines.
 - Choices carry over to the next story, wherever A and B have the same two forms again, even if the
   neighbors are different there. So keep each convention on the same side.
+- **"Next story" forgets each choice about words that only one version has,** whether it added them,
+  dropped them or left them. That includes *Mana hamun* against *Hamun*, which is one difference
+  because the capital moves. Other "Different wording" carries over, even if one side is longer.
+  Editing, pasting over, opening a story's file and taking a sample forget no choice.
 - Capitals, the shape of an apostrophe and unseen characters, such as soft hyphens and zero-width
   spaces, aren't differences. A word of over 80 letters isn't aligned.
 - Undo takes back a burst of typing at once. Entering a field, cutting and typing over a selection

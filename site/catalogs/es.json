@@ -199,7 +199,8 @@
   "site/src/views/texts.Say.next_story: Next story, same choices": "Otro cuento, mismos acuerdos",
   "site/src/views/texts.Say.start_over: Start over": "Empezar de nuevo",
   "site/src/views/texts.Say.privacy: Your work is saved in this browser, and is sent nowhere.": "Su trabajo se guarda en este navegador y no se envía a ningún lugar.",
-  "site/src/views/texts.Say.erase_texts_question: Erase both versions of this story? Your choices and letter groups are kept.": "¿Borrar las dos versiones de este cuento? Se conservan sus decisiones y los grupos de letras.",
+  "site/src/views/texts.Say.erase_texts_question: Erase both versions of this story? Each choice about words that only one version has will be forgotten. Your other choices and letter groups are kept.": "¿Borrar las dos versiones de este cuento? Se olvidará cada decisión sobre palabras que solo tiene una versión. Se conservan sus demás decisiones y los grupos de letras.",
+  "site/src/views/texts.Say.earlier_words_go: An earlier story’s choices about words that only one version has will be forgotten too.": "También se olvidarán las decisiones de un cuento anterior sobre palabras que solo tiene una versión.",
   "site/src/views/texts.Say.erase: Erase": "Borrar",
   "site/src/views/texts.Say.erase_question: Erase the texts, the letter groups that you added, your agreements and every choice?": "¿Borrar los textos, los grupos de letras que agregaron, sus acuerdos y todas las decisiones?",
   "site/src/views/texts.Say.one_version: If the story has just one version, paste it in either box. Your agreements will propose spellings for it.": "Si el cuento tiene una sola versión, péguenla en cualquiera de los dos cuadros. Recibirán propuestas según sus acuerdos.",

@@ -110,11 +110,19 @@ fn count_removed(was: Str, now: Str) -> Int {
   was[start..].char_count() - was[start..].common_suffix(now[start..]).char_count()
 }
 
-// The letter groups, the choices, the shape and the agreements carry over to the next story.
 pub fn set_texts(texts: Both<Text>) {
   change(work => {
     work.texts = texts
     work.decisions.clear()
+  })
+}
+
+// The letter groups, the shape, the agreements and most choices carry over.
+pub fn next_story() {
+  change(work => {
+    work.texts = Both { a: "", b: "" }
+    work.decisions.clear()
+    work.choices = work.choices.for_next_story(work.groups)
   })
 }
 

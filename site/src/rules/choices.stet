@@ -1,6 +1,7 @@
 // What the teachers have decided. Nothing else can make the text differ from its starting version.
 import json { Json }
 import ./letters { key_of, split_letters }
+import ./pairs { has_extra_words }
 import ./sides { Forms, Side }
 import ./tokens { Token }
 
@@ -79,6 +80,16 @@ pub fn choose(edit rulings: List<Ruling>, forms: Forms, side: Side?) {
 pub fn Choices.choose_word(edit self, forms: Forms, side: Side?) {
   choose(edit @words, forms, side)
   @answers.retain(it => it.choice.forms != forms)
+}
+
+// Whether a word belongs in a sentence says nothing about another story's.
+pub fn Choices.for_next_story(self, groups: [Text]) -> Choices {
+  claim result == Choices { ..self, words: result.words }
+  claim every it in result.words {
+    @words.has(it) and not it.forms.a.is_empty() and not it.forms.b.is_empty()
+  }
+
+  Choices { ..self, words: @words.filter(it => not has_extra_words(it.forms, groups)) }
 }
 
 pub fn Choices.set_extended(edit self, extensions: [Extension], is_extended: Bool) {

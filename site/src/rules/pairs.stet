@@ -3,8 +3,8 @@ import ./alignment { cut_both }
 import ./columns { Column, align_letters, differs, distance, sounds_of }
 import ./letters { Letter, is_capitalized }
 import ./matching { has_spelling, longest_word, match_words }
-import ./sides { Both, Side }
-import ./tokens { Token }
+import ./sides { Both, Forms, Side }
+import ./tokens { Token, split_tokens }
 
 // A pair is a word in its two spellings, or a number, or the punctuation between words, or a
 // stretch where the versions have different words. Only the first kind has columns.
@@ -34,6 +34,14 @@ pub fn pair_up(tokens: Both<List<Token>>) -> List<Pair> {
   }
 
   pairs
+}
+
+// Whether a word difference has words that one version lacks. Those that take a sentence's capital
+// come with the next word, as in "Mana hamun" for "Hamun", and keys have no capital to join them.
+pub fn has_extra_words(forms: Forms, groups: [Text]) -> Bool {
+  forms.a.is_empty() or forms.b.is_empty() or pair_up(forms.map(it => split_tokens(it, groups))).any(pair => {
+    pair.tokens.a.any(it => it.is_word) != pair.tokens.b.any(it => it.is_word)
+  })
 }
 
 // If there are columns, they have all the letters of the word that each side begins with.

@@ -29,8 +29,9 @@ table Say                      | text: Literal? {
   start_over                   | `Start over`
   privacy                      | `Your work is saved in this browser, and is sent nowhere.`
   erase_question               | `Erase the texts, the letter groups that you added, your agreements and every choice?`
-  erase_texts_question         | `Erase both versions of this story? Your choices and letter groups are kept.`
+  erase_texts_question         | `Erase both versions of this story? Each choice about words that only one version has will be forgotten. Your other choices and letter groups are kept.`
   erase_story_question         | `Erase this story, and what you decided about its proposals? Your agreements, exempt words and letter groups are kept.`
+  earlier_words_go             | `An earlier story’s choices about words that only one version has will be forgotten too.`
   erase                        | `Erase`
 }
 
@@ -48,10 +49,16 @@ action ask_to_start_over() {
 action ask_for_next_story() {
   skip if running
 
-  question = say(if workspace.has_one_text { :erase_story_question } else { :erase_texts_question })
-  if await dialog.confirm(question, accept: say(:erase), is_destructive: true) {
-    workspace.set_texts(Both { a: "", b: "" })
+  if await dialog.confirm(next_story_question(), accept: say(:erase), is_destructive: true) {
+    workspace.next_story()
   }
+}
+
+fn next_story_question() -> Text {
+  if not workspace.has_one_text { return say(:erase_texts_question) }
+  question = say(:erase_story_question)
+  forgets_choices = workspace.chosen.for_next_story(workspace.groups) != workspace.chosen
+  if forgets_choices { "{question} {say(:earlier_words_go)}" } else { question }
 }
 
 pub view TextsStep(on.sample) {
