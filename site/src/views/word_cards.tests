@@ -39,3 +39,17 @@ test "versions that differ only in spelling have no word differences" {
   tab = open_step("Word differences", a: "qucha quri", b: "qocha qori")
   expect tab.has_text(css(".empty"), "no word differences")
 }
+
+test "a word that one press adds to two sentences is shown in both" {
+  tab = open_step(
+    "Word differences",
+    a: "Runa hamun wasiman. Chay wawa mikhun sarata. Huk irqi puñun.",
+    b: "Runa mana hamun wasiman. Chay wawa mana mikhun sarata. Huk warma puñun.",
+  )
+  expect tab.texts(css("article:nth-of-type(1) .context [lang]")) == [
+    "Runa hamun wasiman. Chay",
+    "Runa mana hamun wasiman. Chay",
+    "wasiman. Chay wawa mikhun sarata. Huk",
+    "wasiman. Chay wawa mana mikhun sarata. Huk",
+  ]
+}
