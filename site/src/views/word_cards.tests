@@ -53,3 +53,22 @@ test "a word that one press adds to two sentences is shown in both" {
     "wasiman. Chay wawa mana mikhun sarata. Huk",
   ]
 }
+
+test "a card shows every place that its press changes: the first six, and the rest on request" {
+  set_time_limit(120s)
+  (count, word) = (each(1, 6, 7, 9), each("", "irqi "))
+  tab = open_step(
+    "Word differences",
+    a: List.filled_by(count, at => "Chay runa {at} {word}hamun wasinman tutapi.").join(" "),
+    b: List.filled_by(count, at => "Chay runa {at} mana hamun wasinman tutapi.").join(" "),
+  )
+  expect tab.count(css(".context")) == 2 * min(count, 6)
+  expect tab.is_visible("Show all {count}") == (count > 6)
+  if count > 6 { tab.click("Show all {count}") }
+  tab.click("Version B: mana")
+  shown = tab.texts(css(".context.side-b [lang]"))
+  expect shown.size == count and every at, it in shown { it.contains("{at} mana hamun") }
+  if count > 6 { tab.click("Show fewer") }
+  expect tab.count(css(".context")) == 2 * min(count, 6)
+  expect copied_text(tab).words().list().count(it => it == "mana") == count
+}
