@@ -19,7 +19,7 @@ It's written in Stet, whose pages are experimental. It has only been tried in Ch
 2. **Side by side.** Read the alignment. Press a word to see its letters, or to exempt it.
 3. **Patterns.** Each shows its neighboring letters, examples and counterexamples. Choose a form.
 4. **Exempt words.** Tick or type the names and local words. `Qosqo-` covers its suffixes too.
-5. **Word differences.** See each in its sentence, and choose a word.
+5. **Word differences.** See each at every place that has it, and choose a word for them all.
 6. **Shared text.** Settle any word that it spells two ways, choose a shape for its apostrophes, and
    then copy, download or print it. Every changed word is listed with its cause, and every press can
    be taken back.
@@ -390,6 +390,8 @@ This goes by letters, and so has these limits:
   a letter inside it.
 - The mark that closes *‘atuq’* is punctuation, and no part of `q'`. A group that stands alone, or
   with no quotation open, keeps its apostrophe. So does *‘atuq’ta*.
+- A word difference's card shows each of its places with about three words on either side: the first
+  six, with a button for the rest.
 - An exemption doesn't find a name that's broken over two lines.
 - Choices carry over to the next story, wherever A and B have the same two forms again, even if the
   neighbors are different there. So keep each convention on the same side.

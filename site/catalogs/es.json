@@ -97,6 +97,8 @@
   "site/src/views/parts.Say.remove_named: Remove: {name}": "Quitar: {name}",
   "site/src/views/parts.Say.save: Save": "Guardar",
   "site/src/views/parts.Say.cancel: Cancel": "Cancelar",
+  "site/src/views/parts.Say.show_all: Show all {count}": "Ver los {count}",
+  "site/src/views/parts.Say.show_fewer: Show fewer": "Ver menos",
   "site/src/views/pattern_cards.Say.exempt: Exempt": "Exenta",
   "site/src/views/pattern_cards.Say.heading: Settle each convention once": "Acuerden cada convención una sola vez",
   "site/src/views/pattern_cards.Say.lead: These substitutions turn up in two or more different words. A form that you choose is used in all of its examples. Press it again to take the choice back.": "Estas sustituciones aparecen en dos o más palabras diferentes. La forma que elijan se usa en todos sus ejemplos. Presiónenla otra vez para retirar la decisión.",
@@ -105,8 +107,6 @@
   "site/src/views/pattern_cards.Say.decided: Decided": "Decidido",
   "site/src/views/pattern_cards.Say.examples: {count, plural, one {# example} other {# examples}}": "{count, plural, one {# ejemplo} other {# ejemplos}}",
   "site/src/views/pattern_cards.Say.counterexamples: {count, plural, =0 {No counterexamples among the paired words} one {# counterexample} other {# counterexamples}}": "{count, plural, =0 {No hay contraejemplos entre las palabras emparejadas} one {# contraejemplo} other {# contraejemplos}}",
-  "site/src/views/pattern_cards.Say.show_all: Show all {count}": "Ver los {count}",
-  "site/src/views/pattern_cards.Say.show_fewer: Show fewer": "Ver menos",
   "site/src/views/pattern_cards.Say.here_too: Use {form} here too": "Aquí también {form}",
   "site/src/views/pattern_cards.Say.goes_along: Follows your choice": "Sigue su decisión",
   "site/src/views/pattern_cards.Say.word_by_word: This choice holds only for these words. Both versions have {other} in at least as many counterexamples as there are examples.": "Esta decisión vale solo para estas palabras. Hay al menos tantos contraejemplos con {other} en las dos versiones como ejemplos.",

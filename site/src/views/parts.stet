@@ -6,6 +6,8 @@ import ../rules/letters { written_text }
 import ../rules/sides { Both, Side }
 import ../rules/sites { Site }
 
+pub const first_few = 6
+
 table Say                  | text: Literal? {
   version(letter: Text)    | `Version {letter}`
   edit_it                  | `Edit`
@@ -14,6 +16,8 @@ table Say                  | text: Literal? {
   remove_named(name: Text) | `Remove: {name}`
   save                     | `Save`
   cancel                   | `Cancel`
+  show_all(count: Int) | `Show all {count}`
+  show_fewer | `Show fewer`
 }
 
 Say is translated
@@ -39,6 +43,14 @@ pub view SpellingField(edit text: Text, ...input) {
     value={edit @text}
     ...
   />
+}
+
+// For a list that shows only its `first_few` until it's asked.
+pub view ShowAll(count: Int, edit shows_all: Bool) {
+  if count <= first_few { return }
+  <button class="link small" aria-expanded={@shows_all} on.click={@shows_all = not @shows_all}>
+    {say(if @shows_all { :show_fewer } else { :show_all(count) })}
+  </button>
 }
 
 pub view EditOrRemove(name: Str, on.change, on.remove) {

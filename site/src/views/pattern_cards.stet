@@ -4,10 +4,8 @@ import ../rules/choices { Ruling, side_chosen }
 import ../rules/patterns { Evidence, Pattern }
 import ../rules/review { is_held, offer_at }
 import ../workspace
-import ./parts { Chooser, Intro, Tiles }
+import ./parts { Chooser, Intro, ShowAll, Tiles, first_few }
 import ./wording { form_name, objection, pattern_name, places_of, quoted }
-
-const first_few = 6
 
 table Say                     | text: Literal? {
   heading                     | `Settle each convention once`
@@ -18,8 +16,6 @@ table Say                     | text: Literal? {
   word_by_word(other: Text)   | `This choice holds only for these words. Both versions have {other} in at least as many counterexamples as there are examples.`
   examples(count: Int)        | `{count, plural, one {# example} other {# examples}}`
   counterexamples(count: Int) | `{count, plural, =0 {No counterexamples among the paired words} one {# counterexample} other {# counterexamples}}`
-  show_all(count: Int)        | `Show all {count}`
-  show_fewer                  | `Show fewer`
   here_too(form: Text)        | `Use {form} here too`
   exempt                      | `Exempt`
   goes_along                  | `Follows your choice`
@@ -104,15 +100,7 @@ view EvidenceList(heading: Str, all: List<Evidence>, note: view(Evidence), ...di
   <div ...>
     <div class="row">
       <h4>{heading}</h4>
-      if all.size > first_few {
-        <button
-          class="link small"
-          aria-expanded={@shows_all}
-          on.click={@shows_all = not @shows_all}
-        >
-          {say(if @shows_all { :show_fewer } else { :show_all(all.size) })}
-        </button>
-      }
+      <ShowAll count={all.size} shows_all={edit @shows_all}/>
     </div>
     <ul class="evidence">
       for at, evidence in all[..@shown] key at {

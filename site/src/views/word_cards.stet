@@ -6,7 +6,7 @@ import ../rules/settling { has_exempt }
 import ../rules/sides { Side }
 import ../rules/tokens { text_of }
 import ../workspace
-import ./parts { Chooser, Intro, SideTag, version_name }
+import ./parts { Chooser, Intro, ShowAll, SideTag, first_few, version_name }
 import ./wording { words_or_nothing }
 
 // Words and gaps alternate, so this is about three words.
@@ -34,20 +34,24 @@ pub view WordsStep() {
 }
 
 view WordCard(difference: WordDifference) {
-  live passage = workspace.found.passages[difference.passages[0]]
+  var shows_all = false
+  live places = difference.passages
+  live shown = if @shows_all { @places.size } else { min(@places.size, first_few) }
+  live passage = workspace.found.passages[@places[0]]
   live words = @passage.tokens.map(tokens => words_or_nothing(tokens))
   live base = workspace.chosen.base
 
   <article class="card stack difference">
     <div class="row">
       <h3>{say(title_of(@passage))}</h3>
-      if difference.passages.size > 1 {
-        <span class="badge">{say(:times(difference.passages.size))}</span>
-      }
+      if @places.size > 1 { <span class="badge">{say(:times(@places.size))}</span> }
+      <ShowAll count={@places.size} shows_all={edit @shows_all}/>
     </div>
-    <div>
-      for side in Side.all { <InContext at={difference.passages[0]} side={side}/> }
-    </div>
+    for at in @places[..@shown] {
+      <div>
+        for side in Side.all { <InContext at={at} side={side}/> }
+      </div>
+    }
     if has_exempt(@passage, @base, workspace.chosen) {
       <p class="alert">{say(:held(version_name(@base)))}</p>
     } else {
