@@ -72,3 +72,35 @@ test "a card shows every place that its press changes: the first six, and the re
   expect tab.count(css(".context")) == 2 * min(count, 6)
   expect copied_text(tab).words().list().count(it => it == "mana") == count
 }
+
+const own_differences: List<Text> = ["ukhupi", "ucupi", "kisum", "quesom", "Wayra", "Huaira"]
+
+test "a short word that differs only by patterns is one word, and is named if it has two spellings" {
+  set_time_limit(120s)
+  tab = helpers.open_spanish_sample(
+    a: "Huk qawaq hamun. Chay qawaq puñun.",
+    b: "Juc ccahuacc jamun. Chay qawaq puñun.",
+    groups: each("", "hu cc"),
+  )
+  helpers.choose_all(tab, "b")
+  expect tab.texts(css(".chooser [lang]")) == own_differences
+  expect not helpers.is_decided(tab)
+  expect tab.texts(css(".split-words li > span")) == ["ccahuacc / qawaq"]
+  tab.click("Use «ccahuacc» throughout")
+  expect copied_text(tab).ends_with("Juc ccahuacc jamun. Chay ccahuacc puñun.")
+  expect helpers.is_decided(tab)
+}
+
+test "short words, and a doubled letter, follow the patterns" {
+  set_time_limit(120s)
+  line = "Chay huaccacc, chay ccocc, chay Atocccca."
+  tab = helpers.open_spanish_sample(
+    a: "Chay waqaq, chay quq, chay Atuqqa.",
+    b: line,
+    groups: each("", "hu cc"),
+  )
+  go_to(tab, "Word differences")
+  expect tab.texts(css(".chooser [lang]")) == own_differences
+  helpers.choose_all(tab, "b", steps: ["Patterns"])
+  expect copied_text(tab).ends_with(line)
+}
