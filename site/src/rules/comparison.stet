@@ -231,7 +231,11 @@ fn aligned_passage(pair: Pair, patterns: [Pattern], groups: [Text]) -> Passage {
     :word_difference
   }
 
-  offers = Both { a: offers_in(columns, occurrences, :a, groups), b: offers_in(columns, occurrences, :b, groups) }
+  offers = Both {
+    a: offers_in(columns, occurrences, :a, groups),
+    b: offers_in(columns, occurrences, :b, groups),
+  }
+
   Passage { tokens: pair.tokens, forms, kind, columns, offers }
 }
 

@@ -71,3 +71,68 @@ test "numbers make no pattern, bear on none and are offered none" (
     }
   }
 }
+
+// However these are joined, no declared group reaches from one into the next.
+table Syllable | a: Str | b: Str {
+  qa           | "qa"   | "cca"
+  qu           | "qu"   | "cco"
+  qi           | "qi"   | "cce"
+  aq           | "aq"   | "acc"
+  uq           | "uq"   | "occ"
+  iwi          | "iwi"  | "ehue"
+  awa          | "awa"  | "ahua"
+  ka           | "ka"   | "ca"
+  odd          | "asa"  | "ssa"
+}
+
+// A word of one to three syllables. The second writer may slip, and spell it as the first does.
+data Short { first: Syllable, second: Syllable?, third: Syllable?, slips: Bool }
+type Line = List<Short> where it.size <= 12
+type Group = hu | cc
+
+fn Short.forms(self) -> Forms {
+  syllables = [some(@first), @second, @third].filter_map(it => it)
+  Both {
+    a: syllables.map(it => it.a).join(""),
+    b: syllables.map(it => if @slips { it.a } else { it.b }).join(""),
+  }
+}
+
+test "words that differ only by the story's patterns are one word, however short or close together" (
+  line: Line,
+  declared: Set<Group>,
+  is_swapped: Bool,
+) {
+  set_time_limit(120s)
+  words = line.map(it => it.forms())
+  a = "quripi qusapi qinapi qirapi wasipi wirapi kanpi kaypi mayupi runapi. {words.map(it => it.a).join(" ")}"
+  b = "ccoripi ccosapi ccenapi ccerapi huasipi huirapi canpi caypi msyupi runspi. {words.map(it => it.b).join(" ")}"
+  found = compare(
+    if is_swapped { Both { a: b, b: a } } else { Both { a, b } },
+    usual_groups + declared.keys().map(it => Text(it.name)),
+  )
+  expect listed(found.differences.map(it => it.forms)) == []
+  expect found.passages.count(it => not it.columns.is_empty()) == 10 + words.size
+}
+
+test "a short word is found beside different wording, and beside a word that one version lacks" {
+  (a, b, expected) = each(
+    ("qawaq irqi", "ccahuacc warma", "irqi/warma"),
+    ("qawaq", "mana ccahuacc", "/mana"),
+    ("qaqaq qaq", "ccacc", "qaqaq/"),
+  )
+  found = compared("qala qata wasi wira mayu {a} mayu", "ccala ccata huasi huira mayu {b} mayu")
+  expect listed(found.differences.map(it => it.forms)) == [expected]
+}
+
+test "a pattern that only a poor alignment suggested is dropped" {
+  found = compared("qala qata mayu atuqqa mayu yuqqa", "ccala ccata mayu atucccca mayu yucccca")
+  expect listed(found.patterns.map(it => it.forms)) == ["q/cc"] and found.differences.is_empty()
+  expect found.patterns[0].examples.size == 6
+}
+
+test "no pattern reaches into a declared group, to account for a word" {
+  texts = Both<Text> { a: "hatun hina kan kay mayu huk", b: "jatun jina can cay mayu juc" }
+  expect compare(texts, usual_groups).differences.is_empty()
+  expect listed(compare(texts, ["hu"]).differences.map(it => it.forms)) == ["huk/juc"]
+}
