@@ -118,6 +118,12 @@ A shape is put on last, so the rules after this first one are about the text bef
 - *Only tested:* Whether a pattern doubles a letter, that no counterexample is made up or listed
   twice, and drawing them. A card shows the count and the first six, with a button for the rest.
 
+**Two words that differ only by the story's patterns are one word, however short.**
+
+- *Proved:* Two words that are lined up differ only in spelling just if each difference between them,
+  as they're lined up, is a pattern's.
+- *Only tested:* That such words are paired, and lined up by the patterns.
+
 **A finished text spells no word two ways.**
 
 - *Proved:* Two spellings count as one word just if the story pairs them, directly or through others,
@@ -370,6 +376,10 @@ This goes by letters, and so has these limits:
 
 - A pattern is an exchange of up to two letters a side, in at least two different words. Anything
   else is a word difference, including a word that one version writes as two.
+- Words are paired by their letters, and then again wherever the patterns account for all that
+  differs, as with *qawaq* and *ccahuacc*. That takes whole letters: with `qu` declared, «q» or «cc»
+  doesn't account for *quq* and *ccocc*, or for *qucha* and *ccocha*. An exchange that only such short
+  words have makes no pattern.
 - A word that begins with a digit is a number. It's no evidence, and no pattern respells it.
 - Neighbors describe this story, and aren't phonology. A short story can suggest a coincidence.
 - A counterexample has the neighbors without the exchange, or the exchange without the neighbors.
@@ -418,7 +428,8 @@ and no native speaker has reviewed the Spanish.**
 
 - `site/src/rules/` has no vars or views. A text goes through `letters`, `tokens`, `pairs` (with
   `matching` and `columns`), `patterns` (with `sites` and `neighbors`) and `offers` to make a
-  `comparison`. `settling` applies the `choices` to that, first to each passage, then to the
+  `comparison`, which pairs the words again once it has their patterns. `u_forms` says what a
+  consonant and u is. `settling` applies the `choices` to that, first to each passage, then to the
   words that `split_words` finds spelled two ways, and last to the `lookalikes` that are one word.
   `presses` lists what can be taken back. To see what's proved, start with the claims on `compare`,
   `settle_words`, `settle_story`, `shared_text` and `is_all_decided`.

@@ -83,13 +83,14 @@ pub fn Choices.choose_word(edit self, forms: Forms, side: Side?) {
 }
 
 // Whether a word belongs in a sentence says nothing about another story's.
-pub fn Choices.for_next_story(self, groups: [Text]) -> Choices {
+pub fn Choices.for_next_story(take self, groups: [Text]) -> Choices {
   claim result == Choices { ..self, words: result.words }
   claim every it in result.words {
     @words.has(it) and not it.forms.a.is_empty() and not it.forms.b.is_empty()
   }
 
-  Choices { ..self, words: @words.filter(it => not has_extra_words(it.forms, groups)) }
+  known = @patterns.map(it => it.forms)
+  Choices { ..self, words: @words.filter(it => not has_extra_words(it.forms, groups, known)) }
 }
 
 pub fn Choices.set_extended(edit self, extensions: [Extension], is_extended: Bool) {

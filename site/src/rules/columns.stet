@@ -44,6 +44,73 @@ pub fn align_letters(a: [Letter], b: [Letter]) -> List<Column> {
   cut_both(a, b, cuts)
 }
 
+// Aligns two spellings so that they differ only by `known` exchanges, if that can be done. The
+// cheapest alignment may not show it, as with "qq" and "cccc".
+pub fn align_by_patterns(a: [Letter], b: [Letter], known: [Forms]) -> List<Column> {
+  claim result.flat_map(column => column.a) == a
+  claim result.flat_map(column => column.b) == b
+
+  cheapest = align_letters(a, b)
+  if known.is_empty() or differ_only_by(cheapest, known) { return cheapest }
+  cut_both(a, b, cuts_by_patterns(sounds_of(a), sounds_of(b), known) else return cheapest)
+}
+
+pub fn differ_only_by(columns: [Column], known: [Forms]) -> Bool {
+  columns.map(forms_of).all(it => it.a == it.b or known.has(it))
+}
+
+// Whether some way of aligning two words has them differ only by `known` exchanges.
+pub fn is_accounted_for(a: [Sound], b: [Sound], known: [Forms]) -> Bool {
+  cuts_by_patterns(a, b, known) is not none
+}
+
+// Reads both words from the left, a shared letter or an exchange at a time, and goes back from each
+// dead end.
+fn cuts_by_patterns(a: [Sound], b: [Sound], known: [Forms]) -> List<Both<Int>>? {
+  if known.is_empty() { return none }
+  var cuts: List<Both<Int>> = [Both { a: 0, b: 0 }], dead_ends = Set<Both<Int>>()
+  while cuts.last() is some(at) {
+    if at.a == a.size and at.b == b.size { return cuts }
+    if next_cuts(a, b, at, known).first_where(it => not dead_ends.has(it)) is some(next) {
+      cuts.push(next)
+    } else if cuts.size == 1 {
+      break
+    } else {
+      dead_ends.add(at)
+      cuts.truncate(cuts.size - 1)
+    }
+  }
+
+  none
+}
+
+fn next_cuts(a: [Sound], b: [Sound], at: Both<Int>, known: [Forms]) -> List<Both<Int>> {
+  var next = List<Both<Int>>()
+  if at.a < a.size and at.b < b.size and a[at.a].key == b[at.b].key {
+    next.push(advance(at, :both))
+  }
+
+  for forms in known {
+    next.push(Both {
+      a: end_of(forms.a, a, at.a) else continue,
+      b: end_of(forms.b, b, at.b) else continue,
+    })
+  }
+
+  next
+}
+
+// Returns where the form ends, if whole letters spell it, starting at `from`.
+fn end_of(form: Str, sounds: [Sound], from: Int) -> Int? {
+  var rest = form, at = from
+  while not rest.is_empty() {
+    rest = try rest.strip_prefix((try sounds.get(at)).key)
+    at += 1
+  }
+
+  at
+}
+
 // Letters of one family often stand for each other, in one way of writing Quechua or another. This
 // only guides the alignment. Patterns come from the texts alone.
 type Family =

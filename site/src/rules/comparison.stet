@@ -2,8 +2,8 @@
 // teachers make them.
 import ./columns { Column, differs, key_row }
 import ./offers { Offer, find_occurrences, is_exchanged, is_explained, offers_alone, offers_in }
-import ./pairs { Pair, lines_up, pair_up }
-import ./patterns { AlignedWord, Pattern, are_distinct, find_patterns }
+import ./pairs { Pair, lines_up, pair_again, pair_up }
+import ./patterns { AlignedWord, Pattern, are_distinct, find_patterns, pattern_forms }
 import ./sides { Both, Forms, Side }
 import ./tokens { Token, apostrophe_in, split_tokens }
 
@@ -137,7 +137,7 @@ pub fn compare(texts: Both<Text>, groups: [Text]) -> Comparison {
   }
 
   tokens = texts.map(text => split_tokens(text, groups))
-  pairs = pair_up(tokens)
+  pairs = pair_by_patterns(tokens)
   words = aligned_words(pairs)
   patterns = find_patterns(words)
   passages = pairs.map(pair => {
@@ -172,6 +172,22 @@ pub fn Passage.has_words(self) -> Bool { not (@forms.a.is_empty() and @forms.b.i
 
 pub fn Comparison.count(self, kind: Kind) -> Int {
   @passages.count(passage => passage.kind == kind and passage.has_words())
+}
+
+// Patterns come from the paired words, and then show words that letters alone don't pair. That can
+// change the evidence, so it's repeated until the same patterns come up again.
+fn pair_by_patterns(tokens: Both<List<Token>>) -> List<Pair> {
+  claim result.flat_map(pair => pair.tokens.a) == tokens.a
+  claim result.flat_map(pair => pair.tokens.b) == tokens.b
+  claim every pair in result { lines_up(pair.columns, pair.tokens) }
+
+  var pairs = pair_up(tokens), tried = List<Set<Forms>>()
+  loop {
+    known = pattern_forms(aligned_words(pairs))
+    if known.is_empty() or tried.has(Set.of(known)) { return pairs }
+    tried.push(Set.of(known))
+    pairs = pair_again(pairs, known)
+  }
 }
 
 fn keys_of(pair: Pair) -> Forms {

@@ -1,9 +1,9 @@
 // Finds which word of one version is which word of the other.
 import diff
 import ./alignment { advance, cheapest_steps }
-import ./columns { Sound, distance, outline, skip_cost, sounds_of }
+import ./columns { Sound, distance, is_accounted_for, outline, skip_cost, sounds_of }
 import ./letters { is_alphabetic }
-import ./sides { Both }
+import ./sides { Both, Forms }
 import ./tokens { Token }
 
 // The search compares every word with every other, so a longer stretch is cut in two first.
@@ -15,11 +15,14 @@ pub const longest_word = 80
 // Pairing two words costs from 0 to 100, which is always less than skipping both.
 const word_skip_cost = 60
 
+// It costs no more than this if the story's patterns account for all that differs.
+const accounted_cost = 50
+
 data Word { token: Int, key: Text, sounds: List<Sound> }
 
 // Returns the positions, among the tokens, of the words that match. They're in order on both sides.
-pub fn match_words(tokens: Both<List<Token>>) -> List<Both<Int>> {
-  match_stretch(words_of(tokens.a), words_of(tokens.b))
+pub fn match_words(tokens: Both<List<Token>>, known: [Forms]) -> List<Both<Int>> {
+  match_stretch(words_of(tokens.a), words_of(tokens.b), known)
 }
 
 // A number or a blob is neither evidence for a pattern nor respelled by one.
@@ -38,14 +41,15 @@ fn words_of(tokens: [Token]) -> List<Word> {
   words
 }
 
-fn match_stretch(a: [Word], b: [Word]) -> List<Both<Int>> {
+fn match_stretch(a: [Word], b: [Word], known: [Forms]) -> List<Both<Int>> {
   if a.size * b.size > most_comparisons {
     cut = landmark(a, b) else Both<Int> { a: a.size / 2, b: b.size / 2 }
-    return match_stretch(a[..cut.a], b[..cut.b]) + match_stretch(a[cut.a..], b[cut.b..])
+    return match_stretch(a[..cut.a], b[..cut.b], known)
+      + match_stretch(a[cut.a..], b[cut.b..], known)
   }
 
   var matches = List<Both<Int>>(), at = Both<Int> { a: 0, b: 0 }
-  for step in cheapest_steps(a, b, word_skip_cost, pair_cost) {
+  for step in cheapest_steps(a, b, word_skip_cost, (x, y) => pair_cost(x, y, known)) {
     if step == :both { matches.push(Both { a: a[at.a].token, b: b[at.b].token }) }
     at = advance(at, step)
   }
@@ -68,8 +72,14 @@ fn landmark(a: [Word], b: [Word]) -> Both<Int>? {
   (try places.min_by(((is_alone, at)) => (is_alone, (at.a + at.b - (a.size + b.size) / 2).abs()))).1
 }
 
+fn pair_cost(a: Word, b: Word, known: [Forms]) -> Int? {
+  cost = cost_by_letters(a, b)
+  if cost is some(it) and it <= accounted_cost { return it }
+  if is_accounted_for(a.sounds, b.sounds, known) { accounted_cost } else { cost }
+}
+
 // Two words are too far apart to pair if much more than half of their letters differ.
-fn pair_cost(a: Word, b: Word) -> Int? {
+fn cost_by_letters(a: Word, b: Word) -> Int? {
   if a.key == b.key { return 0 }
   limit = 3 * (a.sounds.size + b.sounds.size)
   if (a.sounds.size - b.sounds.size).abs() * skip_cost > limit { return none }

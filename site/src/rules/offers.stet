@@ -120,7 +120,12 @@ pub fn is_explained(occurrences: [Occurrence], column: Int) -> Bool {
   occurrences.any(it => it.site.found == it.forms and it.site.from <= column < it.site.to)
 }
 
-pub fn offers_in(columns: [Column], occurrences: [Occurrence], version: Side, groups: [Text]) -> List<Offer> {
+pub fn offers_in(
+  columns: [Column],
+  occurrences: [Occurrence],
+  version: Side,
+  groups: [Text],
+) -> List<Offer> {
   proved require every it in occurrences {
     it.site.is_in(key_row(columns, :a), key_row(columns, :b))
   }
@@ -166,7 +171,12 @@ fn basis_of(occurrence: Occurrence, in_word: [Occurrence]) -> Basis {
 }
 
 // A word that has no partner is lined up with itself, so it's never one of a pattern's examples.
-pub fn offers_alone(tokens: [Token], patterns: [Pattern], version: Side, groups: [Text]) -> List<Offer> {
+pub fn offers_alone(
+  tokens: [Token],
+  patterns: [Pattern],
+  version: Side,
+  groups: [Text],
+) -> List<Offer> {
   claim every it in result {
     it.basis == :unpaired and tokens.get(it.token) is some(word) and it.fits(word.letters)
   }
@@ -204,9 +214,8 @@ fn Offer.breaks_into_u_form(self, letters: [Letter], patterns: [Pattern], groups
   not @replaces_u_form(groups) and patterns.any(pattern => Side.all.any(side => {
     form = pattern.forms.get(side)
     is_u_form(form, pattern.forms.get(side.other()), groups)
-      and find_runs(letters, form).any(((from, to)) => {
-        @from < to and from < @to and has_vowel_at(letters, to)
-      })
+      and find_runs(letters, form)
+        .any(((from, to)) => { @from < to and from < @to and has_vowel_at(letters, to) })
   }))
 }
 

@@ -1,6 +1,9 @@
 // Cuts two versions of a story into pairs of stretches that correspond.
 import ./alignment { cut_both }
-import ./columns { Column, align_letters, differs, distance, sounds_of }
+import ./columns {
+  Column, align_by_patterns, align_letters, differ_only_by, differs, distance, is_accounted_for,
+  sounds_of,
+}
 import ./letters { Letter, is_capitalized }
 import ./matching { has_spelling, longest_word, match_words }
 import ./sides { Both, Forms, Side }
@@ -14,12 +17,13 @@ pub data Pair { tokens: Both<List<Token>>, columns: List<Column> }
 // is over it, however many suffixes the two share.
 const costliest_run = 40
 
-pub fn pair_up(tokens: Both<List<Token>>) -> List<Pair> {
+// `known` has the forms of the story's patterns, once there are any.
+pub fn pair_up(tokens: Both<List<Token>>, known: [Forms] = []) -> List<Pair> {
   claim result.flat_map(pair => pair.tokens.a) == tokens.a
   claim result.flat_map(pair => pair.tokens.b) == tokens.b
   claim every pair in result { lines_up(pair.columns, pair.tokens) }
 
-  matches = sure_matches(tokens)
+  matches = sure_matches(tokens, known)
   starts = Set.of(matches)
   parts = cut_both(tokens.a, tokens.b, cuts_around(tokens, matches))
   var pairs = List<Pair>(), at = Both<Int> { a: 0, b: 0 }
@@ -27,8 +31,18 @@ pub fn pair_up(tokens: Both<List<Token>>) -> List<Pair> {
     invariant pairs.flat_map(pair => pair.tokens.a) == parts[..done].flat_map(it => it.a)
     invariant pairs.flat_map(pair => pair.tokens.b) == parts[..done].flat_map(it => it.b)
 
-    is_one_word = starts.has(at) and has_spelling(part.a[0]) and has_spelling(part.b[0])
-    columns = if is_one_word { align_letters(part.a[0].letters, part.b[0].letters) } else { [] }
+    // A long stretch is searched in parts, which can leave a word and its partner unmatched.
+    is_one_word = part.a is [a]
+      and part.b is [b]
+      and has_spelling(a)
+      and has_spelling(b)
+      and (starts.has(at) or is_same_by(a, b, known))
+    columns = if is_one_word {
+      align_by_patterns(part.a[0].letters, part.b[0].letters, known)
+    } else {
+      []
+    }
+
     at = Both { a: at.a + part.a.size, b: at.b + part.b.size }
     pairs.push(Pair { tokens: part, columns })
   }
@@ -36,12 +50,49 @@ pub fn pair_up(tokens: Both<List<Token>>) -> List<Pair> {
   pairs
 }
 
+// Pairs the words afresh wherever the `known` patterns don't account for them as they're paired.
+pub fn pair_again(pairs: [Pair], known: [Forms]) -> List<Pair> {
+  proved require every pair in pairs { lines_up(pair.columns, pair.tokens) }
+  claim result.flat_map(pair => pair.tokens.a) == pairs.flat_map(pair => pair.tokens.a)
+  claim result.flat_map(pair => pair.tokens.b) == pairs.flat_map(pair => pair.tokens.b)
+  claim every pair in result { lines_up(pair.columns, pair.tokens) }
+
+  in_doubt = pairs.map(pair => {
+    if pair.columns.is_empty() {
+      has_words(pair.tokens.a) or has_words(pair.tokens.b)
+    } else {
+      not differ_only_by(pair.columns, known)
+    }
+  })
+
+  var paired = List<Pair>(), stretch = Both<List<Token>> { a: [], b: [] }
+  for at, pair in pairs {
+    // The word on each side goes along, since it may have taken a short word's partner.
+    if in_doubt[max(at - 3, 0)..min(at + 4, pairs.size)].has(true) {
+      stretch.a += pair.tokens.a
+      stretch.b += pair.tokens.b
+    } else {
+      if not stretch.a.is_empty() or not stretch.b.is_empty() {
+        paired += pair_up(stretch, known: known)
+      }
+
+      stretch = Both { a: [], b: [] }
+      paired.push(pair)
+    }
+  }
+
+  paired + pair_up(stretch, known: known)
+}
+
+fn has_words(tokens: [Token]) -> Bool { tokens.any(it => it.is_word) }
+
 // Whether a word difference has words that one version lacks. Those that take a sentence's capital
 // come with the next word, as in "Mana hamun" for "Hamun", and keys have no capital to join them.
-pub fn has_extra_words(forms: Forms, groups: [Text]) -> Bool {
-  forms.a.is_empty() or forms.b.is_empty() or pair_up(forms.map(it => split_tokens(it, groups))).any(pair => {
-    pair.tokens.a.any(it => it.is_word) != pair.tokens.b.any(it => it.is_word)
-  })
+pub fn has_extra_words(forms: Forms, groups: [Text], known: [Forms]) -> Bool {
+  forms.a.is_empty()
+    or forms.b.is_empty()
+    or pair_up(forms.map(it => split_tokens(it, groups)), known: known)
+      .any(pair => { has_words(pair.tokens.a) != has_words(pair.tokens.b) })
 }
 
 // If there are columns, they have all the letters of the word that each side begins with.
@@ -77,19 +128,24 @@ fn word_bounds(tokens: [Token]) -> (Int, Int)? {
 }
 
 // Leaves out the matches that are better discussed as different words.
-fn sure_matches(tokens: Both<List<Token>>) -> List<Both<Int>> {
-  matches = match_words(tokens)
+fn sure_matches(tokens: Both<List<Token>>, known: [Forms]) -> List<Both<Int>> {
+  matches = match_words(tokens, known)
   matched = Both { a: Set.of(matches.map(at => at.a)), b: Set.of(matches.map(at => at.b)) }
   matches.filter(at => {
-    not has_another_root(tokens.a[at.a], tokens.b[at.b]) and not Side.all.any(side => {
+    not has_another_root(tokens.a[at.a], tokens.b[at.b], known) and not Side.all.any(side => {
       partner = tokens.get(side.other())[at.get(side.other())]
       goes_with_neighbor(tokens.get(side), at.get(side), partner, matched.get(side))
     })
   })
 }
 
-fn has_another_root(a: Token, b: Token) -> Bool {
-  if a.key == b.key { return false }
+fn is_same_by(a: Token, b: Token, known: [Forms]) -> Bool {
+  a.key == b.key or is_accounted_for(sounds_of(a.letters), sounds_of(b.letters), known)
+}
+
+fn has_another_root(a: Token, b: Token, known: [Forms]) -> Bool {
+  if a.key == b.key or letters_apart(a.letters, b.letters) <= costliest_run { return false }
+  if is_same_by(a, b, known) { return false }
   var run = 0
   for column in align_letters(a.letters, b.letters) {
     run = if differs(column) { run + letters_apart(column.a, column.b) } else { 0 }

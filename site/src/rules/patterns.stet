@@ -135,6 +135,17 @@ pub fn find_patterns(words: [AlignedWord]) -> List<Pattern> {
   patterns.map(pattern => with_hidden_counterexamples(pattern, words, known))
 }
 
+// Returns just the patterns' forms, which is much less work. Only a letter that's added or dropped
+// has to be studied to know whether it's a pattern.
+pub fn pattern_forms(words: [AlignedWord]) -> List<Forms> {
+  candidates = recurring(words)
+  if not candidates.any(adds_letter) { return candidates }
+  spellings = words.map(word => spelling_of(word.columns))
+  candidates.filter(forms => not adds_letter(forms) or study(forms, words, spellings) is not none)
+}
+
+fn adds_letter(forms: Forms) -> Bool { forms.a.is_empty() or forms.b.is_empty() }
+
 pub spec fn are_distinct(patterns: [Pattern]) -> Bool {
   every one in patterns {
     every other in patterns { one.forms != other.forms or one == other }
@@ -286,7 +297,7 @@ fn study(forms: Forms, words: [AlignedWord], spellings: [List<Forms>]) -> Patter
   }))
 
   // "Add an h anywhere" isn't a convention that anyone could follow.
-  if neighbors.is_empty() and (forms.a.is_empty() or forms.b.is_empty()) { return none }
+  if neighbors.is_empty() and adds_letter(forms) { return none }
 
   doubles = sites.any(
     ((word, site)) => site.found == forms and adjoins_added(forms, words[word].columns, site)

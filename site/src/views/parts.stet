@@ -16,8 +16,8 @@ table Say                  | text: Literal? {
   remove_named(name: Text) | `Remove: {name}`
   save                     | `Save`
   cancel                   | `Cancel`
-  show_all(count: Int) | `Show all {count}`
-  show_fewer | `Show fewer`
+  show_all(count: Int)     | `Show all {count}`
+  show_fewer               | `Show fewer`
 }
 
 Say is translated

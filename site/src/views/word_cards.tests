@@ -73,17 +73,22 @@ test "a card shows every place that its press changes: the first six, and the re
   expect copied_text(tab).words().list().count(it => it == "mana") == count
 }
 
-const own_differences: List<Text> = ["ukhupi", "ucupi", "kisum", "quesom", "Wayra", "Huaira"]
+// A declared "cc" takes the c of "chu" in the last of these.
+fn own_differences(groups: Str) -> List<Text> {
+  usual: List<Text> = ["ukhupi", "ucupi", "kisum", "quesom", "Wayra", "Huaira"]
+  if groups.contains("cc") { usual + ["waqaychikchu", "huaccaychicchu"] } else { usual }
+}
 
 test "a short word that differs only by patterns is one word, and is named if it has two spellings" {
   set_time_limit(120s)
+  groups = each("", "hu cc")
   tab = helpers.open_spanish_sample(
     a: "Huk qawaq hamun. Chay qawaq puñun.",
     b: "Juc ccahuacc jamun. Chay qawaq puñun.",
-    groups: each("", "hu cc"),
+    groups: groups,
   )
   helpers.choose_all(tab, "b")
-  expect tab.texts(css(".chooser [lang]")) == own_differences
+  expect tab.texts(css(".chooser [lang]")) == own_differences(groups)
   expect not helpers.is_decided(tab)
   expect tab.texts(css(".split-words li > span")) == ["ccahuacc / qawaq"]
   tab.click("Use «ccahuacc» throughout")
@@ -94,13 +99,14 @@ test "a short word that differs only by patterns is one word, and is named if it
 test "short words, and a doubled letter, follow the patterns" {
   set_time_limit(120s)
   line = "Chay huaccacc, chay ccocc, chay Atocccca."
+  groups = each("", "hu cc")
   tab = helpers.open_spanish_sample(
     a: "Chay waqaq, chay quq, chay Atuqqa.",
     b: line,
-    groups: each("", "hu cc"),
+    groups: groups,
   )
   go_to(tab, "Word differences")
-  expect tab.texts(css(".chooser [lang]")) == own_differences
+  expect tab.texts(css(".chooser [lang]")) == own_differences(groups)
   helpers.choose_all(tab, "b", steps: ["Patterns"])
   expect copied_text(tab).ends_with(line)
 }
