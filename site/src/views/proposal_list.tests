@@ -182,3 +182,21 @@ test "«qu» gives way anywhere to a form that isn't one consonant" {
   paste_alone(tab, "Quri")
   expect proposals(tab) == ["Quri → Qori"]
 }
+
+test "the last word of a quotation gets its proposal, whatever the quotation opens with" {
+  text = "‘—Hamuy, atuq’ nin. ‘“Hamuy” nin atuq’ nin. ‘…Manam’ nin. Atuq hamun."
+  tab = open_tab("/")
+  add_rule(tab, "o", "u", place: "Before", letters: "q")
+  paste_alone(tab, text)
+  expect proposals(tab) == ["atuq → atoq"]
+  expect tab.texts(css(".proposals .about span"))[0] == "3 places"
+  tab.click("Accept all")
+  expect copied_text(tab) == text.replace("tuq", "toq")
+}
+
+test "a group keeps its apostrophe once the quotation before it is closed" {
+  tab = open_tab("/")
+  add_rule(tab, "cc", "q")
+  paste_alone(tab, "‘Hamuy’ nin. Rumi t’uq’ nin. Qara.")
+  expect proposals(tab) == ["Qara → Ccara"]
+}

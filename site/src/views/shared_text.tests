@@ -60,3 +60,14 @@ test "a choice that leaves one word spelled two ways isn't all decided" {
   expect tab.texts(css("p.status"))
     == ["Still open: 0 patterns, 0 word differences and the spelling of 1 word."]
 }
+
+test "a closing quotation mark stays, though the next quotation opens with an ellipsis" {
+  tab = helpers.open_with_choice(
+    "‘Hamuy, atuq’ nispa. ‘…Manam’ nin. Atuq sutiyuq munaq.",
+    "“Hamuy, atoq” nispa. “…Manam” nin. Atoq sutiyoq munaq.",
+    "Version B: o",
+  )
+  expect copied_text(tab) == "‘Hamuy, atoq’ nispa. ‘…Manam’ nin. Atoq sutiyoq munaq."
+  go_to(tab, "Word differences")
+  expect tab.count(css(".difference")) == 0
+}
