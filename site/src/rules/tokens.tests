@@ -58,3 +58,51 @@ test "every mark that passes for an apostrophe makes the same letters" {
     expect tokens.size == 1 and tokens[0].letters.map(it => it.key) == ["a", group, "i"]
   }
 }
+
+// These have < and > for the single marks that open and close a quotation.
+table Lead | text: Str {
+  bare     | ""
+  dash     | "—"
+  colon    | "nin:"
+  aside    | "nin—"
+  double   | "“"
+}
+
+table Opening | text: Str {
+  word        | ""
+  dash        | "—"
+  dots        | "…"
+  spaced_dots | "... "
+  question    | "¿"
+  double      | "“Hamuy” "
+  single      | "<Hamuy> "
+  single_fox  | "<—atuq> "
+}
+
+table Ending | text: Str {
+  fox        | "atuq>"
+  fox_dash   | "atuq>—nin"
+  other      | "nin>"
+  comma      | "atuq,>—nin"
+  dots       | "atuq …>"
+  group      | "t’uq’>"
+  group_in   | "t’uq’ nin.>"
+}
+
+type Sentence = quoted(Lead, Opening, Ending) | with_group
+
+test "a quotation is read alike whatever it opens with, and a group outside it stays whole" (
+  sentences: List<Sentence>,
+  is_straight: Bool,
+) {
+  set_time_limit(120s)
+  text = sentences
+    .map(sentence => match sentence {
+      :quoted(lead, opening, ending) => "{lead.text}<{opening.text}Hamuy, {ending.text}"
+      :with_group => "Rumi t’uq’ nin."
+    })
+    .join(" ")
+  (open, close) = if is_straight { ("'", "'") } else { ("‘", "’") }
+  expect letters_of_words(text.replace("<", open).replace(">", close))
+    == letters_of_words(text.replace("<", "«").replace(">", "»"))
+}
