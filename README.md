@@ -33,9 +33,9 @@ For a story that has one version, fill either box, and use steps 4, 6 and 8.
 The proofs are about what the page works out. They don't cover what it draws, or rule out its
 stopping with an error. These gaps are shared by all the rules:
 
-- **Telling a closing quotation mark from an apostrophe is only tested, and sometimes goes wrong.**
+- **Telling a closing quotation mark from an apostrophe is only tested, and can go wrong.**
   A closing mark that's read as part of a word can be changed or lost with that word. An apostrophe
-  that's read as a closing mark is cut off from its group. REVIEWS.md has cases of both.
+  that's read as a closing mark is cut off from its group. See "Single quotation marks".
 - Which words are paired, and which patterns and neighbors are proposed, are only tested.
 - So is which characters count as alike: capitals, apostrophes, and accents typed apart.
 - So are saving and Undo.
@@ -282,9 +282,9 @@ can be undone, outlasts "Next story", and goes with "Start over". It isn't in th
   no bearing on whether everything is decided.
 - **An exempt word keeps its own apostrophes,** since it stays exactly as written.
 - Quotation marks and other punctuation stay. Once the text has had a single quotation mark, so does
-  a mark that ends a word of several letters, which may close one, as in *‘—Hamuy, atuq’*.
+  a mark that ends a word of several letters, which may close one, even if it's read as a group's.
 - Any other mark that's read as part of a word takes the shape. That includes those in *1´000* and
-  *‘atuq’ta*, and the last in *‘q’* (see "Where the brief is silent"). Exempt the word to keep one.
+  *‘atuq’ta*, and the last in *‘q’* (see "Single quotation marks"). Exempt the word to keep one.
 - A word that the shape changes is marked in the text, and is in the list of changes with
   "Apostrophes" among its causes. Proposals, offers, questions and presses show the text's words in
   the shape too.
@@ -372,6 +372,20 @@ This goes by letters, and so has these limits:
 - A pattern's card counts letters as they stand. If both versions have *huk*, that's a counterexample
   to «w» or «hu», with no tick. If both have *huasi*, it's one to «h» or «j», and an exception to «j».
 
+## Single quotation marks
+
+The mark that closes *‘atuq’* is punctuation, and no part of `q'`, whatever the quotation opens with.
+Quotations may be nested. A group that stands alone, or with no quotation open, keeps its apostrophe.
+
+- A mark with no letter just before it opens a quotation if it's ‘, or has a word, ¿ or ¡ straight
+  after it. Any other closes one if it comes before a space, or after the end of a phrase, such as a
+  comma or an ellipsis. Otherwise it opens one.
+- **Where a mark could close a quotation or end a group, the first such mark closes it.** But it's
+  the group's if a mark that no group could take is left over before the next quotation opens. So
+  *‘Rumi t’uq’ nin’* keeps its group, and *‘Rumi t’uq’ nin atuq’* is misread, as is *‘atuq’ nin pa’*.
+- The last mark of *‘q’* and the one in *‘atuq’ta* are read as apostrophes. Such a quotation stays
+  open, as one that's never closed does, and takes the mark of the next word that ends in a group.
+
 ## Where the brief is silent
 
 - A pattern is an exchange of up to two letters a side, in at least two different words. Anything
@@ -398,8 +412,6 @@ This goes by letters, and so has these limits:
 - Groups are read from the left, longest first. With `ch` and `hu` declared, *chu* is `ch` and `u`.
   The groups of Southern Quechua are declared at first. Declaring one drops any "Use … here too" for
   a letter inside it.
-- The mark that closes *‘atuq’* is punctuation, and no part of `q'`. A group that stands alone, or
-  with no quotation open, keeps its apostrophe. So does *‘atuq’ta*.
 - A word difference's card shows each of its places with about three words on either side: the first
   six, with a button for the rest.
 - An exemption doesn't find a name that's broken over two lines.

@@ -94,7 +94,7 @@ pub fn split_letters(text: Str, groups: [Text]) -> List<Letter> {
   claim result.flat_map(letter => letter.written.bytes) == text
 
   written = characters(text)
-  keys = with_quotes_closed(written.map(character => key_of(character)), groups)
+  keys = with_quotes_closed(written, written.map(character => key_of(character)), groups)
   spans = letter_spans(keys, groups.map(group => characters(key_of(group))))
   var letters = List<Letter>()
   for done, span in spans {
@@ -130,48 +130,69 @@ fn characters(text: Str) -> List<Text> {
 }
 
 // The mark that closes ‘atuq’ is punctuation, so it gets a key that no group has.
-fn with_quotes_closed(keys: [Text], groups: [Text]) -> List<Text> {
+fn with_quotes_closed(written: [Text], keys: [Text], groups: [Text]) -> List<Text> {
   claim result.size == keys.size
   claim every at, key in keys { result[at] == key or may_close_quote(keys, at) }
 
-  closing = closing_quotes(keys, groups)
+  closing = closing_quotes(written, keys, groups)
   List.filled_by(keys.size, at => if closing.has(at) { Text("\"") } else { keys[at] })
 }
 
-// Of the apostrophes that might close a quotation, the last one before the next quotation does.
-fn closing_quotes(keys: [Text], groups: [Text]) -> Set<Int> {
+// Returns the closing marks that a group would otherwise take. Each open quotation is closed by the
+// first mark that could, unless one that's no group's is left over before the next quotation.
+fn closing_quotes(written: [Text], keys: [Text], groups: [Text]) -> Set<Int> {
   claim every at in result { may_close_quote(keys, at) }
 
-  var closing = Set<Int>(), last: Int? = none
-  for at in reverse 0..keys.size {
-    invariant if last is some(it) { may_close_quote(keys, it) }
+  var closing = List<Int>(), open = 0, settled = 0
+  for at, key in keys {
+    if key != "'" { continue }
+    if opens_quote(written[at], keys, at) {
+      (open, settled) = (open + 1, closing.size)
+      continue
+    }
 
-    if opens_quote(keys, at) {
-      if last is some(it) { closing.add(it) }
-      last = none
-    } else if last is none and may_close_quote(keys, at) and not ends_lone_group(keys, at, groups) {
-      last = at
+    if not may_close_quote(keys, at) { continue }
+    word = word_up_to(keys, at)
+
+    // A lesson may name the letter q' by itself.
+    if groups.has(word) { continue }
+    ends_group = groups.any(group => word.ends_with(group))
+    if open > 0 {
+      open -= 1
+      if ends_group { closing.push(at) }
+    } else if not ends_group and closing.size > settled {
+      closing.truncate(closing.size - 1)
     }
   }
 
-  closing
+  Set.of(closing)
 }
 
-fn opens_quote(keys: [Text], at: Int) -> Bool {
-  keys[at] == "'"
-    and not is_word_character(keys, at - 1)
-    and (is_word_character(keys, at + 1) or keys.get(at + 1) is some("¿" | "¡"))
+fn opens_quote(mark: Str, keys: [Text], at: Int) -> Bool {
+  if is_word_character(keys, at - 1) { return false }
+  next = keys.get(at + 1) else return false
+  mark.starts_with("‘")
+    or is_word_character(keys, at + 1)
+    or next is "¿" | "¡"
+    or not (unicode.trim(next).is_empty() or follows_phrase(keys, at))
+}
+
+// Straight marks don't show which way they face, so this looks at what comes before them all.
+fn follows_phrase(keys: [Text], at: Int) -> Bool {
+  before = keys[..at].find_last_where(key => key is not ("'" | "\"")) else return false
+  is_word_character(keys, before)
+    or keys[before] is "," | "." | ";" | "!" | "?" | "…" | ")" | "]" | "”" | "»"
 }
 
 fn may_close_quote(keys: [Text], at: Int) -> Bool {
   0 <= at < keys.size and keys[at] == "'" and not is_word_character(keys, at + 1)
 }
 
-// A lesson may name the letter q' by itself.
-fn ends_lone_group(keys: [Text], at: Int, groups: [Text]) -> Bool {
-  var from = at
+// Returns the mark, with the letters that come straight before it.
+fn word_up_to(keys: [Text], mark: Int) -> Text {
+  var from = mark
   while is_word_character(keys, from - 1) { from -= 1 }
-  groups.has(keys[from..at + 1].join(""))
+  keys[from..mark + 1].join("")
 }
 
 fn is_word_character(keys: [Text], at: Int) -> Bool {

@@ -9,7 +9,7 @@ pub type Token {
   pub readonly text: Text,
   pub readonly key: Text,
   // Whether it ends in a group's apostrophe that may really close a quotation. The group takes that
-  // mark if the quotation is nested, opens with a dash, or has a stray mark after it.
+  // mark if the quotation has another word that ends so, or a stray mark after it.
   pub readonly may_end_quote: Bool,
 }
   claim @text == @letters.flat_map(letter => letter.written.bytes)

@@ -106,3 +106,13 @@ test "a quotation is read alike whatever it opens with, and a group outside it s
   expect letters_of_words(text.replace("<", open).replace(">", close))
     == letters_of_words(text.replace("<", "«").replace(">", "»"))
 }
+
+test "where either of two marks could close a quotation, the first does, unless one is no group's" {
+  (text, expected) = each(
+    ("‘Hamuy, atuq’ nin. Rumi t’uq’ nin.", "Hamuy atuq nin Rumi t’uq’ nin"),
+    ("‘Rumi t’uq’ nin atuq’ nin.", "Rumi t’uq nin atuq’ nin"),
+    ("‘Hamuy, atuq’ nin pa’ wasi.", "Hamuy atuq’ nin pa wasi"),
+    ("‘Hamuy, atuq’ nin ‘pa’ wasi’.", "Hamuy atuq nin pa wasi"),
+  )
+  expect phrase_of(split_tokens(text, usual_groups)) == expected
+}
