@@ -110,3 +110,23 @@ test "short words, and a doubled letter, follow the patterns" {
   helpers.choose_all(tab, "b", steps: ["Patterns"])
   expect copied_text(tab).ends_with(line)
 }
+
+test "adding or dropping a word at the end of a paragraph keeps the break" {
+  (a, b, choice, expected) = each(
+    (
+      "Atuq risqa.\n\nWasi hatun.",
+      "Atuq risqa chayman. Wasi hatun.",
+      "chayman",
+      "Atuq risqa chayman.\n\nWasi hatun.",
+    ),
+    (
+      "Atuq risqa chayman.\n\nWasi hatun.",
+      "Atuq risqa. Wasi hatun.",
+      "(no word)",
+      "Atuq risqa.\n\nWasi hatun.",
+    ),
+  )
+  tab = open_step("Word differences", a: a, b: b)
+  tab.click("Version B: {choice}")
+  expect copied_text(tab) == expected
+}
