@@ -192,3 +192,63 @@ test "neither version is favored: swapping them and the choices gives the same t
 }
 
 fn picked(picks: u32, at: Int) -> Side { Side.all[(Int(picks) >> (at % 32)) & 1] }
+
+// What each version has between two words that both have. Only the first has a break, written ¶.
+table Between | broken: Str      | joined: Str {
+  alike       | ".¶"             | ". "
+  added       | ".¶"             | " chayman. "
+  added_after | ".¶"             | ". Ama riychu, "
+  dropped     | " chayman.¶"     | ". "
+  paragraph   | ".¶Ama riychu.¶" | ". "
+  no_space    | " chayman.¶"     | "—"
+  replaced    | " irqi.¶irqi, "  | " warma, "
+  by_several  | " irqi.¶irqi "   | " sipas. sipas sipas "
+  before_line | " irqi.¶irqi\n"  | " warma "
+}
+
+table Break | text: Str {
+  line      | "\n"
+  blank     | "\n\n"
+  indented  | "\r\n\r\n\t"
+}
+
+type Paragraphs = List<(Between, Break)> where it.size <= 8
+
+test "whichever words are chosen, no two paragraphs are joined" (
+  paragraphs: Paragraphs,
+  base: Side,
+) {
+  set_time_limit(120s)
+  var texts = Both<Text> { a: "tanta", b: "tanta" }
+  for (between, line_break) in paragraphs {
+    texts.get(base).add("{between.broken.replace("¶", line_break.text)}kuntur tanta")
+    texts.get(base.other()).add("{between.joined}kuntur tanta")
+  }
+
+  found = compare(texts, usual_groups)
+  words = found.differences.map(it => Ruling { forms: it.forms, side: base.other() })
+  text = shared_text(found, Choices { base, words })
+  expect words_in(text) == words_in(texts.get(base.other()))
+  parts = text.split_text("kuntur").list()
+  for at, (_, line_break) in paragraphs { expect parts[at].contains(line_break.text) }
+}
+
+test "a break goes at the chosen words' first full stop, or else after them, but never at an end" {
+  (a, b, expected) = each(
+    ("Rin.¶Wasi hatun.", "Rin. Ama, Wasi hatun.", "Rin.¶Ama, Wasi hatun."),
+    ("Rin irqi.¶Irqi.", "Rin sipas? Sipas.", "Rin sipas?¶Sipas."),
+    ("Rin.¶Wasi hatun.", "Rin. —Ama Wasi hatun.", "Rin.¶—Ama Wasi hatun."),
+    ("rin¶wasi hatun", "rin ama ima wasi hatun", "rin ama ima¶wasi hatun"),
+    ("Rin irqi.¶Irqi hamun.", "Rin warma hamun.", "Rin warma¶hamun."),
+    ("Rin irqi\nirqi.¶Hamun.", "Rin warma. Hamun.", "Rin warma.¶Hamun."),
+    ("Rin.¶Wasi hatun.", "Rin\nchayman. Wasi hatun.", "Rin\nchayman. Wasi hatun."),
+    ("Sutin¶Wasi hatun.", "—Wasi hatun.", "—Wasi hatun."),
+    ("Wasi hatun.¶Tukukun.", "Wasi hatun.", "Wasi hatun."),
+    ("¶Wasi hatun.¶", "Ama, Wasi hatun, chayman.", "Ama, Wasi hatun, chayman."),
+    ("Rin irqi.¶Irqi.", "Rin warma.", "Rin warma."),
+  )
+  texts = Both { a, b }.map(it => it.replace("¶", "\n\n"))
+  found = compare(texts, usual_groups)
+  words = found.differences.map(it => Ruling { forms: it.forms, side: :b })
+  expect shared_text(found, Choices { words }) == expected.replace("¶", "\n\n")
+}
