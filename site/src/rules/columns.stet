@@ -64,24 +64,26 @@ pub fn is_accounted_for(a: [Sound], b: [Sound], known: [Forms]) -> Bool {
   cuts_by_patterns(a, b, known) is not none
 }
 
-// Reads both words from the left, a shared letter or an exchange at a time, and goes back from each
-// dead end.
+// Reads both words from the left, a shared letter or an exchange at a time. It finds the fewest
+// columns, so that no run of them is one exchange too, which would have two choices settle it.
 fn cuts_by_patterns(a: [Sound], b: [Sound], known: [Forms]) -> List<Both<Int>>? {
   if known.is_empty() { return none }
-  var cuts: List<Both<Int>> = [Both { a: 0, b: 0 }], dead_ends = Set<Both<Int>>()
-  while cuts.last() is some(at) {
-    if at.a == a.size and at.b == b.size { return cuts }
-    if next_cuts(a, b, at, known).first_where(it => not dead_ends.has(it)) is some(next) {
-      cuts.push(next)
-    } else if cuts.size == 1 {
-      break
-    } else {
-      dead_ends.add(at)
-      cuts.truncate(cuts.size - 1)
-    }
+  (start, end) = (Both<Int> { a: 0, b: 0 }, Both<Int> { a: a.size, b: b.size })
+  var reached_from = Map<Both<Int>, Both<Int>>(), at = start, done = 0
+  while at != end {
+    for next in next_cuts(a, b, at, known) { _ = reached_from.get_or_insert(next, at) }
+    if done == reached_from.size { return none }
+    at = reached_from.key_at(done)
+    done += 1
   }
 
-  none
+  var cuts = List<Both<Int>>()
+  while at != start {
+    cuts.push(at)
+    at = reached_from[at]
+  }
+
+  cuts.reversed()
 }
 
 fn next_cuts(a: [Sound], b: [Sound], at: Both<Int>, known: [Forms]) -> List<Both<Int>> {

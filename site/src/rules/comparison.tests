@@ -136,3 +136,12 @@ test "no pattern reaches into a declared group, to account for a word" {
   expect compare(texts, usual_groups).differences.is_empty()
   expect listed(compare(texts, ["hu"]).differences.map(it => it.forms)) == ["huk/juc"]
 }
+
+test "a word that two patterns account for, or else one longer one, is lined up by that one" {
+  found = compared(
+    "nahallu hutana sotallu lluhuta hanallu tahallu talluhu",
+    "naalu hutaana sutaalu luhutaa analu taaalu taaluhu",
+  )
+  expect listed(found.words[5].columns.map(columns.forms_of))
+    == ["t/t", "a/a", "h/", "a/a", "ll/al", "u/u"]
+}
