@@ -88,7 +88,8 @@ A shape is put on last, so the rules after this first one are about the text bef
 - *Proved:* With no choices, the shared text is exactly the starting version. Each kind of choice is
   limited as follows, capitals aside. Choices from earlier stories count too.
   - A word is replaced only by a word choice or an exemption. A chosen word is used unless it would
-    displace an exempt one. It can bring its version's punctuation with it.
+    displace an exempt one. It can bring its version's punctuation with it. The gaps in and just
+    after it may have their white space changed, and nothing else of them.
   - A pattern only writes the chosen form for letters that spell the other one. It does so only where
     the other version has the chosen form, unless it was carried over to that word.
   - A whole spelling, for a word that's spelled two ways, writes just the spelling that was pressed.
@@ -98,7 +99,7 @@ A shape is put on last, so the rules after this first one are about the text bef
 - *Only tested:* That an answer reaches every place of its words, and which press holds where they
   disagree. That a respelled word keeps its capitals, that each example is offered its change, and
   which of two changes is made where they overlap. That a choice which was carried over stays on its
-  letter when the groups or the starting version change.
+  letter when the groups or the starting version change. That a chosen word keeps a line break.
 
 **A choice about words that only one version has never outlasts "Next story".**
 
@@ -407,6 +408,9 @@ Quotations may be nested. A group that stands alone, or with no quotation open, 
 - The text starts from version A, unless B is chosen, and has that version's punctuation. Words
   that are taken from the other version bring their own capitals, and words that are added or
   dropped bring that version's punctuation.
+- **Where the chosen words bring no line break, the starting version's stays,** or its longest if it
+  has several at that difference. It goes at the first end of a sentence in the chosen words, or else
+  straight after them, which may be in mid-sentence. It's never put at the start or end of the text.
 - If the versions only spell a word differently, the text gets the spelling that's exempt. If both
   are, it gets the starting version's. A stretch of words that has an exempt one can't be replaced.
 - Groups are read from the left, longest first. With `ch` and `hu` declared, *chu* is `ch` and `u`.
@@ -443,7 +447,7 @@ and no native speaker has reviewed the Spanish.**
   `comparison`, which pairs the words again once it has their patterns. `u_forms` says what a
   consonant and u is. `settling` applies the `choices` to that, first to each passage, then to the
   words that `split_words` finds spelled two ways, and last to the `lookalikes` that are one word.
-  `presses` lists what can be taken back. To see what's proved, start with the claims on `compare`,
+  It has `breaks` put back the line breaks. `presses` lists what can be taken back. To see what's proved, start with the claims on `compare`,
   `settle_words`, `settle_story`, `shared_text` and `is_all_decided`.
 - `shapes` gives a word's apostrophes one shape, and `joined_text` writes out a story of either kind.
   Start with the claims on that, and on `Settled.written`.

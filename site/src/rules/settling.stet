@@ -1,4 +1,5 @@
 // Makes one text from a comparison and the teachers' choices.
+import ./breaks { is_by_chosen_words, is_respaced, with_breaks_kept }
 import ./choices { Choices, Ruling }
 import ./comparison { Comparison, Passage, compare }
 import ./joining { joins_groups }
@@ -68,10 +69,12 @@ pub fn settle_story(found: Comparison, choices: Choices) -> List<List<Settled>> 
 
   // Each place is as `settle_words` left it, unless the teachers have answered that its word is one
   // with another. It then has the spelling at such a difference. An exempt place stays even then.
+  // Besides that, a gap by a chosen word may have other white space.
   claim result.size == found.passages.size
   claim every at, places in before {
     result[at].size == places.size and every index, place in places {
       result[at][index] == place
+        or (is_respaced(result[at][index], place) and is_by_chosen_words(at, found, choices))
         or (result[at][index].token == place.token
           and not choices.is_exempt(place.token)
           and is_answered_for(found.word_of(place.token.key), found, choices, before)
@@ -93,8 +96,9 @@ pub fn settle_story(found: Comparison, choices: Choices) -> List<List<Settled>> 
     }
   }
 
-  story = settle_words(found, choices)
-  spellings = answered_spellings(found, choices, story)
+  worded = settle_words(found, choices)
+  spellings = answered_spellings(found, choices, worded)
+  story = with_breaks_kept(found, choices, worded)
   if spellings.is_empty() { return story }
   story.map(settled => settled.map(place => follow_answers(place, spellings, found, choices)))
 }

@@ -194,16 +194,16 @@ test "neither version is favored: swapping them and the choices gives the same t
 fn picked(picks: u32, at: Int) -> Side { Side.all[(Int(picks) >> (at % 32)) & 1] }
 
 // What each version has between two words that both have. Only the first has a break, written ¶.
-table Between | broken: Str      | joined: Str {
-  alike       | ".¶"             | ". "
-  added       | ".¶"             | " chayman. "
-  added_after | ".¶"             | ". Ama riychu, "
-  dropped     | " chayman.¶"     | ". "
-  paragraph   | ".¶Ama riychu.¶" | ". "
-  no_space    | " chayman.¶"     | "—"
-  replaced    | " irqi.¶irqi, "  | " warma, "
-  by_several  | " irqi.¶irqi "   | " sipas. sipas sipas "
-  before_line | " irqi.¶irqi\n"  | " warma "
+table Between | broken: Str         | joined: Str {
+  alike       | ".¶"                | ". "
+  added       | ".¶"                | " sinchita. "
+  added_after | ".¶"                | ". Ama riychu, "
+  dropped     | " chayman.¶"        | ". "
+  paragraph   | ".¶Hinaspa puñun.¶" | ". "
+  no_space    | " chayman.¶"        | "—"
+  replaced    | " irqi.¶irqi, "     | " warma, "
+  by_several  | " irqi.¶irqi "      | " sipas. sipas sipas "
+  before_line | " irqi.¶irqi\n"     | " warma "
 }
 
 table Break | text: Str {

@@ -1,0 +1,105 @@
+// Keeps the starting version's line breaks where the other version's words are taken.
+import ./choices { Choices, Ruling }
+import ./comparison { Comparison }
+import ./settling { Settled, source_of }
+import ./sides { Side }
+
+// A token of the shared text, or of one version.
+data Spot { passage: Int, index: Int }
+
+pub fn with_breaks_kept(found: Comparison, choices: Choices, take story: List<List<Settled>>) -> List<List<Settled>> {
+  claim result.size == story.size
+  claim every at, places in story {
+    result[at].size == places.size and every index, place in places {
+      result[at][index] == place or (is_respaced(result[at][index], place) and is_by_chosen_words(at, found, choices))
+    }
+  }
+
+  breaks = breaks_to_keep(found, choices, story)
+  if breaks.is_empty() { return story }
+  List.filled_by(story.size, passage => List.filled_by(story[passage].size, index => {
+    place = story[passage][index]
+    if breaks.get(Spot { passage, index }) is some(it) and not place.token.is_word { with_break(place, it) } else { place }
+  }))
+}
+
+// Whether a gap between words has had its white space changed, and nothing else.
+pub spec fn is_respaced(now: Settled, was: Settled) -> Bool {
+  not was.token.is_word
+    and now == Settled { ..was, text: now.text }
+    and now.text.bytes.filter(it => not it.is_space()) == was.text.bytes.filter(it => not it.is_space())
+}
+
+// Whether the other version's words were chosen in this passage, or in the one before.
+pub spec fn is_by_chosen_words(at: Int, found: Comparison, choices: Choices) -> Bool {
+  any near in at - 1..=at {
+    found.passages.get(near) is some(it)
+      and choices.words.has(Ruling { forms: it.forms, side: choices.base.other() })
+  }
+}
+
+fn breaks_to_keep(found: Comparison, choices: Choices, story: [List<Settled>]) -> Map<Spot, Text> {
+  claim every spot, line_break in result {
+    is_by_chosen_words(spot.passage, found, choices) and line_break.bytes.all(byte => byte.is_space())
+  }
+
+  var breaks = Map<Spot, Text>()
+  for at, passage in found.passages {
+    if passage.kind != :word_difference or source_of(passage, choices) == choices.base { continue }
+    if story[at].any(place => count_lines(place.text) > 0) { continue }
+    line_break = longest_break(found, at, choices.base) else continue
+    spot = spot_for_break(story, at) else continue
+    if count_lines(story[spot.passage][spot.index].text) < count_lines(line_break) { breaks[spot] = line_break }
+  }
+
+  breaks
+}
+
+// Returns the white space with most lines that one version has in a passage, between two words.
+fn longest_break(found: Comparison, passage: Int, side: Side) -> Text? {
+  claim if result is some(it) { it.bytes.all(byte => byte.is_space()) }
+
+  tokens = found.passages[passage].tokens.get(side)
+  var longest = ""
+  for index, token in tokens {
+    if is_at_an_end(Spot { passage, index }, found.passages.size, tokens.size) { continue }
+    var run = ""
+    for byte in token.text.bytes {
+      if byte is ' ' | '\t' | '\r' | '\n' { run.push(byte) } else { run.clear() }
+      if count_lines(run) >= max(count_lines(longest), 1) { longest = run }
+    }
+  }
+
+  if longest.is_empty() { none } else { longest }
+}
+
+// Returns the first end of a sentence in a passage's words, or else the gap that follows them.
+fn spot_for_break(story: [List<Settled>], passage: Int) -> Spot? {
+  claim if result is some(it) { passage <= it.passage <= passage + 1 }
+
+  places = story[passage]
+  var spots = List.filled_by(places.size, index => Spot { passage, index })
+  if places.last()?.token.is_word == true and story.get(passage + 1)?.is_empty() == false {
+    spots.push(Spot { passage: passage + 1, index: 0 })
+  }
+
+  gaps = spots.filter(it => not story[it.passage][it.index].token.is_word and not is_at_an_end(it, story.size, story[it.passage].size))
+  gaps.first_where(it => ends_sentence(story[it.passage][it.index].text)) else gaps.last()
+}
+
+// Words and gaps alternate, so any other gap has words on both sides.
+fn is_at_an_end(spot: Spot, passages: Int, tokens: Int) -> Bool {
+  (spot.passage == 0 and spot.index == 0) or (spot.passage == passages - 1 and spot.index == tokens - 1)
+}
+
+fn ends_sentence(gap: Str) -> Bool { gap.chars.any(char => char is '.' | '!' | '?' | '…') }
+
+fn count_lines(gap: Str) -> Int { max(gap.bytes.count(it => it == '\n'), gap.bytes.count(it => it == '\r')) }
+
+// The break takes the place of the gap's first white space, or else goes at its end.
+fn with_break(gap: Settled, line_break: Str) -> Settled {
+  claim if not gap.token.is_word and line_break.bytes.all(byte => byte.is_space()) { is_respaced(result, gap) }
+
+  at = gap.text.bytes.find_where(byte => byte.is_space()) else gap.text.size
+  Settled { ..gap, text: gap.text[..at] + line_break + gap.text[at..].trim_start() }
+}
