@@ -245,3 +245,17 @@ test "a later tick that agrees with an answer leaves it in force" {
   tab.click(css(".counterexamples input"))
   expect copied_text(tab).ends_with("Qolqe wasipi kan.") and tab.is_visible(all_decided)
 }
+
+test "the whole spelling on offer is the one with more of the chosen forms" {
+  tab = open_with_choice(
+    "Oqasqa oqssqa wsyra qocha mayu tuta runa.",
+    "Uqasqa uqasqa wayra qucha mayu tuta runa.",
+    "Version A: o",
+  )
+  go_to(tab, "Patterns")
+  tab.click("Version A: s")
+  go_to(tab, "Shared text")
+  expect tab.texts(css(".split-words button")) == ["Use «oqssqa» throughout"]
+  tab.click("Use «oqssqa» throughout")
+  expect copied_text(tab) == "Oqssqa oqssqa wsyra qocha mayu tuta runa."
+}
