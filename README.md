@@ -394,7 +394,7 @@ Quotations may be nested. A group that stands alone, or with no quotation open, 
 - Words are paired by their letters, and then again wherever the patterns account for all that
   differs, as with *qawaq* and *ccahuacc*. That takes whole letters: with `qu` declared, «q» or «cc»
   doesn't account for *quq* and *ccocc*, or for *qucha* and *ccocha*. An exchange that only such short
-  words have makes no pattern.
+  words have makes no pattern, and a pattern that adds a letter accounts for one at a place.
 - A word that begins with a digit is a number. It's no evidence, and no pattern respells it.
 - Neighbors describe this story, and aren't phonology. A short story can suggest a coincidence.
 - A counterexample has the neighbors without the exchange, or the exchange without the neighbors.

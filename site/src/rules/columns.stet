@@ -64,39 +64,44 @@ pub fn is_accounted_for(a: [Sound], b: [Sound], known: [Forms]) -> Bool {
   cuts_by_patterns(a, b, known) is not none
 }
 
+// The end of a column, and the version that has no letter in it, if there's one.
+data Cut { at: Both<Int>, lacking: Side? = none }
+
 // Reads both words from the left, a shared letter or an exchange at a time. It finds the fewest
 // columns, so that no run of them is one exchange too, which would have two choices settle it.
 fn cuts_by_patterns(a: [Sound], b: [Sound], known: [Forms]) -> List<Both<Int>>? {
   if known.is_empty() { return none }
-  (start, end) = (Both<Int> { a: 0, b: 0 }, Both<Int> { a: a.size, b: b.size })
-  var reached_from = Map<Both<Int>, Both<Int>>(), at = start, done = 0
-  while at != end {
-    for next in next_cuts(a, b, at, known) { _ = reached_from.get_or_insert(next, at) }
+  start = Cut { at: Both { a: 0, b: 0 } }
+  var reached_from = Map<Cut, Cut>(), cut = start, done = 0
+  while cut.at.a < a.size or cut.at.b < b.size {
+    for next in next_cuts(a, b, cut, known) { _ = reached_from.get_or_insert(next, cut) }
     if done == reached_from.size { return none }
-    at = reached_from.key_at(done)
+    cut = reached_from.key_at(done)
     done += 1
   }
 
   var cuts = List<Both<Int>>()
-  while at != start {
-    cuts.push(at)
-    at = reached_from[at]
+  while cut != start {
+    cuts.push(cut.at)
+    cut = reached_from[cut]
   }
 
   cuts.reversed()
 }
 
-fn next_cuts(a: [Sound], b: [Sound], at: Both<Int>, known: [Forms]) -> List<Both<Int>> {
-  var next = List<Both<Int>>()
+fn next_cuts(a: [Sound], b: [Sound], cut: Cut, known: [Forms]) -> List<Cut> {
+  at = cut.at
+  var next = List<Cut>()
   if at.a < a.size and at.b < b.size and a[at.a].key == b[at.b].key {
-    next.push(advance(at, :both))
+    next.push(Cut { at: advance(at, :both) })
   }
 
   for forms in known {
-    next.push(Both {
-      a: end_of(forms.a, a, at.a) else continue,
-      b: end_of(forms.b, b, at.b) else continue,
-    })
+    end = Both { a: end_of(forms.a, a, at.a) else continue, b: end_of(forms.b, b, at.b) else continue }
+    lacking = Side.all.first_where(side => forms.get(side).is_empty())
+
+    // Respelling adds letters at a place only once.
+    if lacking is none or lacking != cut.lacking { next.push(Cut { at: end, lacking }) }
   }
 
   next

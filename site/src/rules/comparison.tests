@@ -145,3 +145,9 @@ test "a word that two patterns account for, or else one longer one, is lined up 
   expect listed(found.words[5].columns.map(columns.forms_of))
     == ["t/t", "a/a", "h/", "a/a", "ll/al", "u/u"]
 }
+
+test "patterns don't account for adding two things at one place, which no choice would write" {
+  found = compared("tana tama mayu hata", "taana taama mayu haaaata")
+  expect listed(found.patterns.map(it => it.forms)) == ["/a"]
+  expect listed(found.differences.map(it => it.forms)) == ["hata/haaaata"]
+}
