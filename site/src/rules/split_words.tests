@@ -4,6 +4,7 @@ import ./letters { usual_groups }
 import ./review { open_spellings }
 import ./settling { shared_text }
 import ./sides { Both, Side }
+import ./conventions
 
 // The opening gives every story the patterns u/o, i/e and h/nothing.
 fn story(a: Str, b: Str) -> Comparison {
@@ -104,4 +105,44 @@ test "a word that's waiting for one of its patterns isn't offered a third spelli
   found = story("suqiqu tuta. Suqiqu", "soqeqo tuta.")
   choices = Choices { patterns: [e] }
   expect named(found, choices).is_empty() and review.loose_ends(found, choices).is_empty()
+}
+
+// Each is a part of a word, without and with a chosen form.
+table Part | other: Str | chosen: Str {
+  vowel    | "u"        | "o"
+  odd      | "a"        | "s"
+  doubled  | "q"        | "cc"
+  dropped  | "hi"       | "i"
+  alike    | "s"        | "s"
+}
+
+type Parts = List<(Part, [Bool; 3])> where 1 <= it.size <= 8
+
+test "of any spellings of a word, the one on offer has most of the chosen forms, or is the first" (
+  parts: Parts,
+) {
+  patterns: List<Ruling> = [o, ruling("s", "a", :a), ruling("q", "cc", :b), ruling("h", "", :b)]
+  var counts = Map<Text, Int>()
+  for way in 0..3 {
+    spelling = parts.map(((part, has)) => if has[way] { part.chosen } else { part.other }).join("")
+    counts[spelling] = parts.count(((part, has)) => has[way] and part != :alike)
+  }
+
+  word = SplitWord {
+    spellings: Map.of(counts.keys(), it => (it, it)),
+    patterns: Set.of(patterns.map(it => it.forms)),
+  }
+
+  expect word.preferred(Choices { patterns }, []) == counts.keys().min_by(it => -counts[it])
+}
+
+test "a word that a whole spelling gave the chosen form is no exception to it" {
+  found = compare(
+    Both { a: "qala qata qasa atuqqa mayu atuqqa", b: "ccala ccata ccasa atucccca mayu atuqqa" },
+    usual_groups,
+  )
+  choices = press_all(found, Choices { patterns: [ruling("q", "cc", :b)] })
+  expect shared_text(found, choices).ends_with("atucccca mayu atucccca")
+  rule = conventions.list_conventions(found, choices)[0]
+  expect rule.only_in is none and rule.exceptions.keys() == []
 }
