@@ -211,6 +211,7 @@ Such a story is decided once no proposal is open, so it can still spell a word t
   sheet, and that step offers it no pattern.
 - One press gives all its places one whole spelling: of those in the text, the one with most of the
   chosen forms, or on a tie the first. So a place can lose a chosen form that the spelling lacks.
+  Two spellings are compared by the word's patterns, or by their letters alone if those fall short.
   Each keeps its capitals. The press is saved, can be undone, and shows in the list of changes.
 - A press holds for as long as its spelling is the one that would be offered. If a later choice, an
   exemption or an edit changes that, the word is as it would be without the press.

@@ -2,8 +2,7 @@
 // "qolqe" are, or two, as "kata" and "qata" are. If the text has both, the teachers are asked.
 import ./choices { Answer, Choices, Ruling, side_chosen }
 import ./comparison { Comparison, Passage }
-import ./letters { key_of, split_letters }
-import ./respelling { exchanges_between }
+import ./letters { key_of }
 import ./settling { Settled, has_exempt, source_of }
 import ./sides { Forms }
 import ./split_words {
@@ -190,7 +189,7 @@ pub fn answered_spellings(
       is_overruled = extended.any(it => {
         answer.extended_since.has(it.token.key)
           and found.word_of(it.token.key) == word
-          and would_lose_press(it, spelling, found.groups)
+          and would_lose_press(it, spelling, found)
       })
 
       if is_overruled { continue }
@@ -265,8 +264,8 @@ pub spec fn is_at_difference(
 }
 
 // Whether the spelling lacks a form that was carried over to this place.
-fn would_lose_press(place: Settled, spelling: Str, groups: [Text]) -> Bool {
-  made = exchanges_between(place.token.letters, split_letters(spelling, groups))
+fn would_lose_press(place: Settled, spelling: Str, found: Comparison) -> Bool {
+  made = found.exchanges_for(place.token, spelling)
   key_of(place.text) != spelling
     and place.applied.any(offer => offer.needs_press() and not made.has(offer.exchange()))
 }

@@ -1,7 +1,8 @@
 // Exchanges some letters of one word, and keeps its capitals.
 import unicode
-import ./columns { align_letters, differs }
+import ./columns { align_by_patterns, differs }
 import ./letters { Letter, is_capitalized, key_text, written_text }
+import ./sides { Forms, either_way }
 import ./tokens { Token }
 
 // Puts `form`, which is a key, in place of a word's letters `from..to`.
@@ -61,11 +62,12 @@ fn write_pieces(pieces: [Piece], apostrophe: Str, capitals: Int) -> Text {
   text
 }
 
-// Returns the exchanges that turn one spelling into another.
-pub fn exchanges_between(was: [Letter], now: [Letter]) -> List<Exchange> {
+// Returns the exchanges that turn one spelling into another. They're those of the `patterns`, if
+// that can be.
+pub fn exchanges_between(was: [Letter], now: [Letter], patterns: [Forms] = []) -> List<Exchange> {
   claim exchanged(was, result, :keys) == now.flat_map(it => it.key.bytes)
 
-  columns = align_letters(was, now)
+  columns = align_by_patterns(was, now, either_way(patterns))
   var exchanges = List<Exchange>(), from: Size = 0
   for done, column in columns {
     invariant from == columns[..done].flat_map(it => it.a).size

@@ -6,7 +6,7 @@ import ./joining { joins_groups }
 import ./letters { key_of, split_letters }
 import ./lookalikes { answered_spellings, is_answered_for, is_at_difference }
 import ./offers { Offer, are_exchanges_of, exchanges_for }
-import ./respelling { Exchange, exchanged, exchanges_between, is_respelling, respell }
+import ./respelling { Exchange, exchanged, is_respelling, respell }
 import ./shapes { Shape, differs_only_in_shape }
 import ./sides { Both, Side }
 import ./split_words { whole_spellings }
@@ -224,7 +224,7 @@ fn unify(
   spelling = spellings.get(found.word_of(token.key)) else return place
   if choices.is_exempt(token) { return place }
   if key_of(place.text) == spelling { return Settled { ..place, loose: [] } }
-  exchanges = exchanges_between(token.letters, split_letters(spelling, found.groups))
+  exchanges = found.exchanges_for(token, spelling)
   text = respell(token, exchanges, found.apostrophes.get(choices.base))
   Settled { token, text, unified: exchanges }
 }

@@ -26,3 +26,8 @@ pub fn Both.map<T, U>(self, convert: fn(T) -> U) -> Both<U> {
 // How each version spells something, as keys: "u" and "o" for a pattern, or "irqi" and "wawa" for a
 // word difference. Choices are saved under these, so they outlast an edit to the texts.
 pub type Forms = Both<Text>
+
+// Two spellings in the shared text belong to no version, so either may have either form.
+pub fn either_way(exchanges: [Forms]) -> List<Forms> {
+  exchanges + exchanges.map(it => Forms { a: it.b, b: it.a })
+}

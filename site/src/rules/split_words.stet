@@ -1,10 +1,10 @@
 // Finds the words that the shared text spells in more than one way, and picks one for each.
 import ./choices { Choices, Ruling, side_chosen }
-import ./columns { align_letters, forms_of }
+import ./columns { align_by_patterns, forms_of }
 import ./comparison { Comparison }
 import ./letters { key_of, split_letters }
 import ./settling { Settled, source_of }
-import ./sides { Forms }
+import ./sides { Forms, either_way }
 
 pub data SplitWord {
   // Each spelling's key, with the way that it's first written, in the order of the text.
@@ -181,11 +181,12 @@ pub fn SplitWord.preferred(self, choices: Choices, groups: [Text]) -> Text {
   claim @spellings.has(result)
 
   rulings = choices.patterns.filter(ruling => @patterns.has(ruling.forms))
+  known = either_way(@patterns.keys())
   var best: Text = @spellings.key_at(0)
   for spelling, _ in @spellings {
     // A chosen form may be no letter at all, so it's counted where two spellings differ.
-    columns =
-      align_letters(split_letters(best, groups), split_letters(spelling, groups)).map(forms_of)
+    columns = align_by_patterns(split_letters(best, groups), split_letters(spelling, groups), known)
+      .map(forms_of)
     gained = columns.count(it => is_chosen_over(it.b, it.a, rulings))
     lost = columns.count(it => is_chosen_over(it.a, it.b, rulings))
     if gained > lost { best = spelling }
