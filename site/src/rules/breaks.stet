@@ -7,11 +7,16 @@ import ./sides { Side }
 // A token of the shared text, or of one version.
 data Spot { passage: Int, index: Int }
 
-pub fn with_breaks_kept(found: Comparison, choices: Choices, take story: List<List<Settled>>) -> List<List<Settled>> {
+pub fn with_breaks_kept(
+  found: Comparison,
+  choices: Choices,
+  take story: List<List<Settled>>,
+) -> List<List<Settled>> {
   claim result.size == story.size
   claim every at, places in story {
     result[at].size == places.size and every index, place in places {
-      result[at][index] == place or (is_respaced(result[at][index], place) and is_by_chosen_words(at, found, choices))
+      result[at][index] == place
+        or (is_respaced(result[at][index], place) and is_by_chosen_words(at, found, choices))
     }
   }
 
@@ -19,7 +24,11 @@ pub fn with_breaks_kept(found: Comparison, choices: Choices, take story: List<Li
   if breaks.is_empty() { return story }
   List.filled_by(story.size, passage => List.filled_by(story[passage].size, index => {
     place = story[passage][index]
-    if breaks.get(Spot { passage, index }) is some(it) and not place.token.is_word { with_break(place, it) } else { place }
+    if breaks.get(Spot { passage, index }) is some(it) and not place.token.is_word {
+      with_break(place, it)
+    } else {
+      place
+    }
   }))
 }
 
@@ -27,7 +36,8 @@ pub fn with_breaks_kept(found: Comparison, choices: Choices, take story: List<Li
 pub spec fn is_respaced(now: Settled, was: Settled) -> Bool {
   not was.token.is_word
     and now == Settled { ..was, text: now.text }
-    and now.text.bytes.filter(it => not it.is_space()) == was.text.bytes.filter(it => not it.is_space())
+    and now.text.bytes.filter(it => not it.is_space())
+      == was.text.bytes.filter(it => not it.is_space())
 }
 
 // Whether the other version's words were chosen in this passage, or in the one before.
@@ -40,7 +50,8 @@ pub spec fn is_by_chosen_words(at: Int, found: Comparison, choices: Choices) -> 
 
 fn breaks_to_keep(found: Comparison, choices: Choices, story: [List<Settled>]) -> Map<Spot, Text> {
   claim every spot, line_break in result {
-    is_by_chosen_words(spot.passage, found, choices) and line_break.bytes.all(byte => byte.is_space())
+    is_by_chosen_words(spot.passage, found, choices)
+      and line_break.bytes.all(byte => byte.is_space())
   }
 
   var breaks = Map<Spot, Text>()
@@ -49,13 +60,15 @@ fn breaks_to_keep(found: Comparison, choices: Choices, story: [List<Settled>]) -
     if story[at].any(place => count_lines(place.text) > 0) { continue }
     line_break = longest_break(found, at, choices.base) else continue
     spot = spot_for_break(story, at) else continue
-    if count_lines(story[spot.passage][spot.index].text) < count_lines(line_break) { breaks[spot] = line_break }
+    if count_lines(story[spot.passage][spot.index].text) < count_lines(line_break) {
+      breaks[spot] = line_break
+    }
   }
 
   breaks
 }
 
-// Returns the white space with most lines that one version has in a passage, between two words.
+// Returns one version's break with most lines in a passage, with the white space that follows it.
 fn longest_break(found: Comparison, passage: Int, side: Side) -> Text? {
   claim if result is some(it) { it.bytes.all(byte => byte.is_space()) }
 
@@ -63,11 +76,9 @@ fn longest_break(found: Comparison, passage: Int, side: Side) -> Text? {
   var longest = ""
   for index, token in tokens {
     if is_at_an_end(Spot { passage, index }, found.passages.size, tokens.size) { continue }
-    var run = ""
-    for byte in token.text.bytes {
-      if byte is ' ' | '\t' | '\r' | '\n' { run.push(byte) } else { run.clear() }
-      if count_lines(run) >= max(count_lines(longest), 1) { longest = run }
-    }
+    rest = token.text[(token.text.bytes.find_where(it => it is '\r' | '\n') else continue)..]
+    line_break = rest[..rest.size - rest.trim_start().size]
+    if count_lines(line_break) > count_lines(longest) { longest = line_break }
   }
 
   if longest.is_empty() { none } else { longest }
@@ -83,23 +94,35 @@ fn spot_for_break(story: [List<Settled>], passage: Int) -> Spot? {
     spots.push(Spot { passage: passage + 1, index: 0 })
   }
 
-  gaps = spots.filter(it => not story[it.passage][it.index].token.is_word and not is_at_an_end(it, story.size, story[it.passage].size))
+  gaps = spots.filter(
+    it => not story[it.passage][it.index].token.is_word
+      and not is_at_an_end(it, story.size, story[it.passage].size)
+  )
   gaps.first_where(it => ends_sentence(story[it.passage][it.index].text)) else gaps.last()
 }
 
 // Words and gaps alternate, so any other gap has words on both sides.
 fn is_at_an_end(spot: Spot, passages: Int, tokens: Int) -> Bool {
-  (spot.passage == 0 and spot.index == 0) or (spot.passage == passages - 1 and spot.index == tokens - 1)
+  (spot.passage == 0 and spot.index == 0)
+    or (spot.passage == passages - 1 and spot.index == tokens - 1)
 }
 
 fn ends_sentence(gap: Str) -> Bool { gap.chars.any(char => char is '.' | '!' | '?' | '…') }
 
-fn count_lines(gap: Str) -> Int { max(gap.bytes.count(it => it == '\n'), gap.bytes.count(it => it == '\r')) }
+fn count_lines(gap: Str) -> Int {
+  max(gap.bytes.count(it => it == '\n'), gap.bytes.count(it => it == '\r'))
+}
 
 // The break takes the place of the gap's first white space, or else goes at its end.
 fn with_break(gap: Settled, line_break: Str) -> Settled {
-  claim if not gap.token.is_word and line_break.bytes.all(byte => byte.is_space()) { is_respaced(result, gap) }
+  proved require not gap.token.is_word and line_break.bytes.all(byte => byte.is_space())
+  claim is_respaced(result, gap)
 
   at = gap.text.bytes.find_where(byte => byte.is_space()) else gap.text.size
-  Settled { ..gap, text: gap.text[..at] + line_break + gap.text[at..].trim_start() }
+  rest = gap.text[at..].trim_start()
+  spec end = gap.text.size - rest.size
+  prove gap.text.bytes == gap.text.bytes[..at] + gap.text.bytes[at..end] + rest.bytes
+  prove gap.text.bytes[at..end].filter(it => not it.is_space()).is_empty()
+  prove line_break.bytes.filter(it => not it.is_space()).is_empty()
+  Settled { ..gap, text: gap.text[..at] + line_break + rest }
 }

@@ -97,7 +97,11 @@ fn next_cuts(a: [Sound], b: [Sound], cut: Cut, known: [Forms]) -> List<Cut> {
   }
 
   for forms in known {
-    end = Both { a: end_of(forms.a, a, at.a) else continue, b: end_of(forms.b, b, at.b) else continue }
+    end = Both {
+      a: end_of(forms.a, a, at.a) else continue,
+      b: end_of(forms.b, b, at.b) else continue,
+    }
+
     lacking = Side.all.first_where(side => forms.get(side).is_empty())
 
     // Respelling adds letters at a place only once.

@@ -172,7 +172,11 @@ pub fn Comparison.word_of(self, key: Text) -> Text {
 
 // Returns the exchanges that give one of the story's words another spelling, which is a key.
 pub fn Comparison.exchanges_for(self, word: Token, spelling: Str) -> List<Exchange> {
-  exchanges_between(word.letters, split_letters(spelling, @groups), patterns: @patterns.map(it => it.forms))
+  exchanges_between(
+    word.letters,
+    split_letters(spelling, @groups),
+    patterns: @patterns.map(it => it.forms),
+  )
 }
 
 pub fn Passage.has_words(self) -> Bool { not (@forms.a.is_empty() and @forms.b.is_empty()) }

@@ -67,6 +67,11 @@ pub fn pair_again(pairs: [Pair], known: [Forms]) -> List<Pair> {
 
   var paired = List<Pair>(), stretch = Both<List<Token>> { a: [], b: [] }
   for at, pair in pairs {
+    invariant paired.flat_map(it => it.tokens.a) + stretch.a
+      == pairs[..at].flat_map(it => it.tokens.a)
+    invariant paired.flat_map(it => it.tokens.b) + stretch.b
+      == pairs[..at].flat_map(it => it.tokens.b)
+
     // The word on each side goes along, since it may have taken a short word's partner.
     if in_doubt[max(at - 3, 0)..min(at + 4, pairs.size)].has(true) {
       stretch.a += pair.tokens.a
@@ -92,7 +97,7 @@ pub fn has_extra_words(forms: Forms, groups: [Text], known: [Forms]) -> Bool {
   forms.a.is_empty()
     or forms.b.is_empty()
     or pair_up(forms.map(it => split_tokens(it, groups)), known: known)
-      .any(pair => { has_words(pair.tokens.a) != has_words(pair.tokens.b) })
+      .any(pair => has_words(pair.tokens.a) != has_words(pair.tokens.b))
 }
 
 // If there are columns, they have all the letters of the word that each side begins with.
