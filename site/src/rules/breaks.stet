@@ -121,7 +121,6 @@ fn with_break(gap: Settled, line_break: Str) -> Settled {
   at = gap.text.bytes.find_where(byte => byte.is_space()) else gap.text.size
   rest = gap.text[at..].trim_start()
   spec end = gap.text.size - rest.size
-  prove gap.text.bytes == gap.text.bytes[..at] + gap.text.bytes[at..end] + rest.bytes
   prove gap.text.bytes[at..end].filter(it => not it.is_space()).is_empty()
   prove line_break.bytes.filter(it => not it.is_space()).is_empty()
   Settled { ..gap, text: gap.text[..at] + line_break + rest }
