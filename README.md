@@ -19,7 +19,7 @@ It's written in Stet, whose pages are experimental. It has only been tried in Ch
 2. **Side by side.** Read the alignment. Press a word to see its letters, or to exempt it.
 3. **Patterns.** Each shows its neighboring letters, examples and counterexamples. Choose a form.
 4. **Exempt words.** Tick or type the names and local words. `Qosqo-` covers its suffixes too.
-5. **Word differences.** See each at every place that has it, and choose a word for them all.
+5. **Word differences.** See each in every sentence that has it, and choose a word for them all.
 6. **Shared text.** Settle any word that it spells two ways, choose a shape for its apostrophes, and
    then copy, download or print it. Every changed word is listed with its cause, and every press can
    be taken back.
@@ -38,7 +38,7 @@ stopping with an error. These gaps are shared by all the rules:
   that's read as a closing mark is cut off from its group. See "Single quotation marks".
 - Which words are paired, and which patterns and neighbors are proposed, are only tested.
 - So is which characters count as alike: capitals, apostrophes, and accents typed apart.
-- So are saving and Undo.
+- So are saving and Undo, and the offers and exceptions that a pattern makes of a consonant and u.
 
 ### Every story
 
@@ -103,8 +103,8 @@ A shape is put on last, so the rules after this first one are about the text bef
 
 **A choice about words that only one version has never outlasts "Next story".**
 
-- *Proved:* The choices that are carried over have none with no words on one side. Nothing but word
-  choices is left out of them.
+- *Proved:* No choice is carried over if one of its sides has no word. Only word choices are left
+  behind.
 - *Only tested:* That the button carries over just those, that words which take a sentence's capital
   are forgotten too, and that the other word choices stay.
 
@@ -178,8 +178,8 @@ Such a story is decided once no proposal is open, so it can still spell a word t
   pasted, or any of a consonant and u that's read so. Those two give way to one consonant only
   before a vowel.
 - *Only tested:* Whether a rule applies, and where: its places, the second look, overlaps, and
-  leaving letters that spell its own form already. What counts as a consonant or a vowel. That a word gets just one proposal, its count,
-  and the agreements behind it.
+  leaving letters that spell its own form already. What counts as a consonant or a vowel. That a
+  word gets just one proposal, its count, and the agreements behind it.
 
 **Just after a story's agreements are kept, its finished text gets no proposal.**
 
@@ -435,10 +435,48 @@ Quotations may be nested. A group that stands alone, or with no quotation open, 
   confirmed. Meanwhile the page works, and says on every step that it isn't saving. Confirming saves
   what's on the page, and any other tab then shows that in place of its own unsaved work.
 
+## Known limits
+
+These stay as they're built. REVIEWS.md has an input for most of them.
+
+**Lining up**
+
+- In a long list of words that look alike, such as 200 with «q» for «cc» where one version lacks the
+  start, stretches that both versions have may not be lined up. Words can then get the wrong partner,
+  which makes false patterns, and a decided text that depends on the start. Prose hasn't shown it.
+
+**The shared text**
+
+- Words that are added or dropped bring their version's punctuation, so choosing one can remove a
+  dash, a «¿» or one of two quotation marks. The list of changes has only the words.
+- A shape changes the marks in *‘k’* and *‘atuq’ta*, and the one in *1´000*.
+- An exempt name can be spelled two ways. With *Qosqo* exempt, a *Qusqu* that has no partner stays.
+- Exempting a name exempts the ordinary word too. With *Quri* exempt, *quri* ("gold") isn't respelled.
+- After a whole spelling of a word that had three, the style sheet can give an example that lacks the
+  form, such as *hanak* for «cc».
+
+**Agreements**
+
+- Keeping a story that still has an offer, such as *Quwi → Qowi*, adds "«quwi» stays as it is"
+  without asking.
+- A chosen word isn't kept unless the teachers were asked, and said that the two are one word. So
+  after *qelqasqa* was chosen over *qillqasqa*, a later story can be proposed *qellqasqa*.
+- Reversing a rule doesn't ask about the words that were kept with it. *sunqu* and *sonqo* can then
+  each be proposed for the other.
+- A rule stays, unasked, when its choice is reversed to one that holds word by word.
+- In a rule's form, "Add a place" leaves the first row at "Anywhere". Unless that row is changed or
+  removed, the rule holds anywhere, and the place that was typed is dropped without a word.
+
+## Speed, and what nobody has reviewed
+
 Comparing 500 words took 0.3 seconds in Chromium, and 5,000 took 2. With 5,000 words and 160
 presses, one more on the Shared text step took 0.4. One version of 5,000 words took 1.2 to show its
 1,500 proposals, up to 0.2 for a press, 0.7 to accept them all and 0.3 to keep. Choosing a shape for
-5,000 words took 0.4, with one version or two. **No Quechua speaker has reviewed the sample stories,
+5,000 words took 0.4, with one version or two. It's slower where the versions differ more: 5,000 words
+with 35 patterns and 531 word differences took 10 seconds to compare, and 5 to take back one of 202
+presses. Two unrelated texts of that size took 10 to compare.
+
+**No Quechua speaker has reviewed the sample stories,
 and no native speaker has reviewed the Spanish.**
 
 ## The code
@@ -448,8 +486,9 @@ and no native speaker has reviewed the Spanish.**
   `comparison`, which pairs the words again once it has their patterns. `u_forms` says what a
   consonant and u is. `settling` applies the `choices` to that, first to each passage, then to the
   words that `split_words` finds spelled two ways, and last to the `lookalikes` that are one word.
-  It has `breaks` put back the line breaks. `presses` lists what can be taken back. To see what's proved, start with the claims on `compare`,
-  `settle_words`, `settle_story`, `shared_text` and `is_all_decided`.
+  It has `breaks` put back the line breaks. `presses` lists what can be taken back. To see what's
+  proved, start with the claims on `compare`, `settle_words`, `settle_story`, `shared_text` and
+  `is_all_decided`.
 - `shapes` gives a word's apostrophes one shape, and `joined_text` writes out a story of either kind.
   Start with the claims on that, and on `Settled.written`.
 - `agreed_spelling` applies the `agreements` to a word, `proposals` makes the text of a story with

@@ -1,5 +1,8 @@
 # Reviews
 
+These describe the page as it was at each commit. The owner has since settled all that they raise:
+each thing is either mended, or is under "Known limits" in README.md.
+
 ## 2027-01-08, at 69737c0
 
 Three bugs, all seen in the built page in Chromium. Each case starts with nothing saved, and has the
