@@ -476,8 +476,8 @@ presses, one more on the Shared text step took 0.4. One version of 5,000 words t
 with 35 patterns and 531 word differences took 10 seconds to compare, and 5 to take back one of 202
 presses. Two unrelated texts of that size took 10 to compare.
 
-**No Quechua speaker has reviewed the sample stories,
-and no native speaker has reviewed the Spanish.**
+**No Quechua speaker has reviewed the sample stories, and no native speaker has reviewed the
+Spanish.**
 
 ## The code
 
