@@ -1,6 +1,6 @@
 import test_tabs { BrowserTab, css, open_tab }
 import ./rules/samples { fox_and_condor }
-import ./views/helpers { copied_text, open_step }
+import ./views/helpers { copied_text, exempt, open_step }
 
 with test_tabs
 
@@ -28,8 +28,7 @@ test "no step judges a spelling, whichever story, choices and language it has" {
     ("Hatun wasi hina wawa, Wanka ama.", "Atun huasi ina huahua, Huanca ama. Allin huira."),
   )
   tab = open_step("Exempt words", a: a, b: b)
-  tab.type("Words to keep as written", "irqi Lima-")
-  tab.press("enter")
+  exempt(tab, "irqi Lima-")
   side = each("a", "b")
   for name in ["Patterns", "Word differences"] {
     helpers.go_to(tab, name)
@@ -116,7 +115,7 @@ test "a word with two spellings, and a choice that holds word by word, are in Sp
   expect tab.is_visible("Vale solo en estas palabras")
 }
 
-fn open_alone() -> BrowserTab {
+fn open_with_some_proposals_left() -> BrowserTab {
   tab = helpers.open_with_words_kept()
   helpers.paste_alone(tab, "Quwi muqupi SUNQU mayu. Urqu llaqtayuqkunamantapachallaraqmi.")
   tab.click("Accept: Quwi → Qowi")
@@ -126,7 +125,7 @@ fn open_alone() -> BrowserTab {
 
 test "a story with one version is in Spanish too, and no step judges it" {
   set_time_limit(120s)
-  tab = open_alone()
+  tab = open_with_some_proposals_left()
   expect_no_judgment(tab)
   tab.click("Castellano")
   expect_no_judgment(tab)
@@ -143,7 +142,7 @@ test "a story with one version is in Spanish too, and no step judges it" {
 
 test "proposals and agreements fit a phone, and only the text is printed" {
   set_time_limit(5m)
-  tab = open_alone()
+  tab = open_with_some_proposals_left()
   tab.resize(360, 740)
   for name in ["Texts", "Exempt words", "Agreements", "Shared text"] {
     helpers.go_to(tab, name)
@@ -158,7 +157,7 @@ test "proposals and agreements fit a phone, and only the text is printed" {
 
 test "clicking and typing at random breaks nothing in a story with one version" {
   set_time_limit(10m)
-  tab = open_alone()
+  tab = open_with_some_proposals_left()
   helpers.go_to(tab, each("Shared text", "Agreements"))
   tab.run_random_steps(60)
 }

@@ -17,7 +17,6 @@ fn open_file(tab: BrowserTab, bytes: [u8]) {
   tab.type(css("input[type=file]"), "agreements.json")
 }
 
-// The ticket's case 8.
 test "a colleague's browser gets the agreements and no story, and refuses a garbled file" {
   file = downloaded(open_with_words_kept())
   expect not file.contains("Qusqupi")

@@ -1,5 +1,5 @@
 import test_tabs { css, role }
-import ./helpers { copied_text, go_to, open_step }
+import ./helpers { copied_text, exempt, go_to, open_step }
 
 with test_tabs
 
@@ -13,8 +13,7 @@ test "names are suggested in both spellings, and none is exempt until it's ticke
 
 test "an exempt word stays as written when its pattern is chosen" {
   tab = open_step("Exempt words")
-  tab.type("Words to keep as written", "quri Qusqu-")
-  tab.press("enter")
+  exempt(tab, "quri Qusqu-")
   go_to(tab, "Patterns")
   tab.click("Version B: o")
   expect copied_text(tab).starts_with("Qusqupi qocha, quri, mayu.")
@@ -33,8 +32,7 @@ test "a word can be exempted from its close-up, and released again" {
 
 test "an entry that covers no word is pointed out" {
   tab = open_step("Exempt words")
-  tab.type("Words to keep as written", "rosa Qusqu")
-  tab.press("enter")
+  exempt(tab, "rosa Qusqu")
   expect tab.is_visible("Not in this story: Qusqu")
 }
 

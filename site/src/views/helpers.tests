@@ -42,9 +42,7 @@ pub fn open_with_choice(a: Str, b: Str, choice: Str) -> BrowserTab {
 
 pub fn open_warm_lake() -> BrowserTab {
   tab = open_with_choice(warm_a, warm_b, "Version B: o")
-  go_to(tab, "Word differences")
-  tab.click("Version B: ch´aska")
-  go_to(tab, "Shared text")
+  choose_word(tab, "Version B: ch´aska")
   tab
 }
 
@@ -71,6 +69,19 @@ pub fn choose_all(tab: BrowserTab, side: Str, steps: [Str] = ["Patterns", "Word 
       tab.click(css("article:nth-of-type({card}) button.side-{side}"))
     }
   }
+}
+
+// Ends at the Shared text step.
+pub fn choose_word(tab: BrowserTab, choice: Str) {
+  go_to(tab, "Word differences")
+  tab.click(choice)
+  go_to(tab, "Shared text")
+}
+
+pub fn exempt(tab: BrowserTab, entries: Str) {
+  go_to(tab, "Exempt words")
+  tab.type("Words to keep as written", entries)
+  tab.press("enter")
 }
 
 pub fn go_to(tab: BrowserTab, step: Str) { tab.click(role(:tab, step)) }
@@ -122,21 +133,13 @@ pub fn open_with_agreements() -> BrowserTab {
   tab
 }
 
-// Goes through the ticket's case 3, as far as keeping its agreements.
+// Has the rule «o» for «u», the words "sonqo", "orqo" and "quispe", and "Qusqu-" exempt.
 pub fn open_with_words_kept() -> BrowserTab {
   tab = open_with_agreements()
-  go_to(tab, "Exempt words")
-  tab.type("Words to keep as written", "Qusqu-")
-  tab.press("enter")
+  exempt(tab, "Qusqu-")
   paste_alone(tab, "Qusqupi urqu Quispe.")
-  expect proposals(tab) == ["urqu → urqo", "Quispe → Qoispe"]
-  tab.type("Your own spelling for urqu", "or qo")
-  tab.press("enter")
-  expect tab.is_visible("Your spelling has to be one word.")
-  tab.type("Your own spelling for urqu", "orqo")
-  tab.press("enter")
+  type_spelling(tab, "urqu", "orqo")
   tab.click("Leave as it is: Quispe")
-  expect copied_text(tab) == "Qusqupi orqo Quispe."
   keep_story(tab)
   tab
 }
@@ -159,6 +162,17 @@ pub fn proposals(tab: BrowserTab) -> List<Text> {
   go_to(tab, "Shared text")
   tab.texts(css(".proposals b"))
 }
+
+pub fn type_spelling(tab: BrowserTab, word: Str, spelling: Str) {
+  tab.type("Your own spelling for {word}", spelling)
+  tab.press("enter")
+}
+
+// Returns the presses that can be taken back. The tab has to be at the Shared text step.
+pub fn presses(tab: BrowserTab) -> List<Text> { tab.texts(css(".presses li span")) }
+
+// Returns the list of changes, with four cells to a row. The tab has to be at that step too.
+pub fn change_cells(tab: BrowserTab) -> List<Text> { tab.texts(css("tbody :is(td, th)")) }
 
 pub fn is_decided(tab: BrowserTab) -> Bool {
   go_to(tab, "Shared text")

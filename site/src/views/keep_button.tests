@@ -1,14 +1,14 @@
 import test_tabs { BrowserTab, css, open_tab }
 import ./helpers {
-  add_word, agreed_rules, agreed_words, copied_text, five_vowels, go_to, is_decided, keep_button,
-  keep_story, open_with_agreements, open_step, paste_alone, proposals, three_vowels,
+  add_word, agreed_rules, agreed_words, copied_text, exempt, five_vowels, go_to, is_decided,
+  keep_button, keep_story, open_step, open_with_agreements, paste_alone, proposals, three_vowels,
+  type_spelling,
 }
 
 with test_tabs
 
 const o_rule = "«o» for «u», after «q» or before «q»"
 
-// The ticket's case 1.
 test "a decided story gives one rule and one word, which turn one version into the other" {
   (a, b, choice) =
     each((three_vowels, five_vowels, "Version B: o"), (five_vowels, three_vowels, "Version A: o"))
@@ -25,7 +25,6 @@ test "a decided story gives one rule and one word, which turn one version into t
   expect copied_text(tab) == five_vowels
 }
 
-// The ticket's case 2.
 test "presses outlast a reload and the rule that they came from" {
   text = "Quwi muqupi SUNQU mayu. Quwi puñun."
   tab = open_with_agreements()
@@ -47,7 +46,18 @@ test "presses outlast a reload and the rule that they came from" {
   expect copied_text(tab) == "Quwi moqopi SONQO mayu. Quwi puñun." and is_decided(tab)
 }
 
-// The ticket's case 3.
+test "kept agreements pass over an exempt word, and their proposals can be overruled" {
+  tab = open_with_agreements()
+  exempt(tab, "Qusqu-")
+  paste_alone(tab, "Qusqupi urqu Quispe.")
+  expect proposals(tab) == ["urqu → urqo", "Quispe → Qoispe"]
+  type_spelling(tab, "urqu", "or qo")
+  expect tab.is_visible("Your spelling has to be one word.")
+  type_spelling(tab, "urqu", "orqo")
+  tab.click("Leave as it is: Quispe")
+  expect copied_text(tab) == "Qusqupi orqo Quispe."
+}
+
 test "a story with one version adds words, and no rules" {
   tab = helpers.open_with_words_kept()
   expect agreed_rules(tab) == [o_rule]
@@ -57,7 +67,6 @@ test "a story with one version adds words, and no rules" {
   expect proposals(tab) == ["Urqu → Orqo", "urquman → urqoman"]
 }
 
-// The ticket's case 4.
 test "a choice that holds word by word gives words, and a word difference gives nothing" {
   tab = helpers.open_with_choice(
     "Mamap wasinpi mana kaptinpas sapa tuta qaparin llapan kata.",
@@ -82,7 +91,6 @@ fn open_with_question() -> BrowserTab {
   tab
 }
 
-// The ticket's case 7.
 test "reversing a rule or changing a word is listed and asked about" {
   tab = open_with_question()
   u_rule = "«u» for «o», after «q» or before «q»"

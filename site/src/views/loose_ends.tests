@@ -1,7 +1,8 @@
 import test_tabs { css }
 import ../rules/samples { fox_and_condor }
 import ./helpers {
-  copied_text, endings_a, endings_b, go_to, mother_a, mother_b, open_step, open_with_choice,
+  choose_word, copied_text, endings_a, endings_b, exempt, go_to, mother_a, mother_b, open_step,
+  open_with_choice,
 }
 
 with test_tabs
@@ -22,8 +23,7 @@ test "words that only one version has can all be respelled at once, but for exem
     b: "qocha qori mayu.",
   )
   tab.click("Version B: o")
-  go_to(tab, "Exempt words")
-  tab.type("Words to keep as written", "quwikuna")
+  exempt(tab, "quwikuna")
   go_to(tab, "Shared text")
   expect tab.is_visible("2 more words could follow your choices")
   tab.click("Respell them all")
@@ -99,8 +99,6 @@ test "«hu» before a vowel is offered «w»" {
   set_time_limit(120s)
   tab = helpers.open_spanish_sample(b: "Huarmi huasipi.")
   helpers.choose_all(tab, "a", steps: ["Patterns"])
-  go_to(tab, "Word differences")
-  tab.click("Version B: Huarmi huasipi")
-  go_to(tab, "Shared text")
+  choose_word(tab, "Version B: Huarmi huasipi")
   expect tab.texts(css(".loose-ends button[lang]")) == ["Huarmi → Warmi", "huasipi → wasipi"]
 }

@@ -1,9 +1,7 @@
 import test_tabs { BrowserTab, css }
-import ./helpers { copied_text, go_to, open_step, open_with_choice }
+import ./helpers { choose_word, copied_text, exempt, go_to, open_step, open_with_choice, presses }
 
 with test_tabs
-
-fn listed(tab: BrowserTab) -> List<Text> { tab.texts(css(".presses li span")) }
 
 fn open_with_three_presses() -> BrowserTab {
   tab = open_with_choice(
@@ -11,9 +9,7 @@ fn open_with_three_presses() -> BrowserTab {
     "Qocha qori qosa mayu tuta runa qucha.",
     "Version B: o",
   )
-  go_to(tab, "Word differences")
-  tab.click("Version A: Quwi quyllur")
-  go_to(tab, "Shared text")
+  choose_word(tab, "Version A: Quwi quyllur")
   expect tab.count(css(".presses")) == 0
   tab.click("Respell them all")
   tab.click("Use «Qocha» throughout")
@@ -24,7 +20,7 @@ test "each press is listed after a reload, and can be taken back alone" {
   tab = open_with_three_presses()
   tab.reload()
   expect copied_text(tab) == "Qocha qori qosa mayu tuta runa qocha. Qowi qoyllur."
-  expect listed(tab) == ["Quwi → Qowi", "quyllur → qoyllur", "«Qocha» throughout"]
+  expect presses(tab) == ["Quwi → Qowi", "quyllur → qoyllur", "«Qocha» throughout"]
 
   tab.click("Take back: Quwi → Qowi")
   expect copied_text(tab).ends_with("runa qocha. Quwi qoyllur.")
@@ -32,18 +28,17 @@ test "each press is listed after a reload, and can be taken back alone" {
   tab.click("Take back: «Qocha» throughout")
   expect copied_text(tab).ends_with("runa qucha. Quwi qoyllur.")
   expect tab.texts(css(".split-words li span")) == ["Qocha / qucha"]
-  expect listed(tab) == ["quyllur → qoyllur"]
+  expect presses(tab) == ["quyllur → qoyllur"]
 
   tab.click("Undo")
-  expect copied_text(tab).ends_with("runa qocha. Quwi qoyllur.") and listed(tab).size == 2
+  expect copied_text(tab).ends_with("runa qocha. Quwi qoyllur.") and presses(tab).size == 2
 }
 
 test "a press isn't listed while it isn't in force" {
   tab = open_with_three_presses()
-  go_to(tab, "Exempt words")
-  tab.type("Words to keep as written", "quwi")
+  exempt(tab, "quwi")
   go_to(tab, "Shared text")
-  expect listed(tab) == ["quyllur → qoyllur", "«Qocha» throughout"]
+  expect presses(tab) == ["quyllur → qoyllur", "«Qocha» throughout"]
   go_to(tab, "Texts")
   for version in ["Version A", "Version B"] { tab.type(version, "papa") }
   go_to(tab, "Shared text")
@@ -66,7 +61,7 @@ test "either answer can be taken back after a reload, and is then asked for agai
   tab.click(button)
   tab.reload()
   go_to(tab, "Shared text")
-  expect listed(tab) == [name]
+  expect presses(tab) == [name]
   tab.click("Take back: {name}")
   expect copied_text(tab) == b and tab.count(css(".presses")) == 0
   expect tab.texts(css(".lookalikes li span")) == ["qata / kata"]
@@ -91,7 +86,7 @@ test "the list is in Spanish too, where Undo is empty" {
   tab.click("Castellano")
   go_to(tab, "Texto común")
   tab.click("Retirar: «Qocha» en todo el texto")
-  expect listed(tab) == ["Quwi → Qowi", "quyllur → qoyllur"]
+  expect presses(tab) == ["Quwi → Qowi", "quyllur → qoyllur"]
 }
 
 test "the list fits a phone, and isn't printed" {

@@ -1,9 +1,13 @@
 import test_tabs { BrowserTab, css, open_tab }
-import ./helpers { add_rule, add_word, copied_text, go_to, is_decided, paste_alone, proposals }
+import ./helpers {
+  add_rule, add_word, change_cells, copied_text, go_to, is_decided, paste_alone, presses, proposals,
+  type_spelling,
+}
 
 with test_tabs
 
-fn open_alone(text: Str, box: Str = "Version A") -> BrowserTab {
+// Has the rule «o» for «u» after «q», and the word "sonqo".
+fn open_with_proposals(text: Str, box: Str = "Version A") -> BrowserTab {
   tab = open_tab("/")
   add_rule(tab, "o", "u", place: "After", letters: "q")
   add_word(tab, "sunqu", "sonqo")
@@ -13,7 +17,7 @@ fn open_alone(text: Str, box: Str = "Version A") -> BrowserTab {
 
 test "a story in either box starts as pasted, and each proposal has its count and its reasons" {
   text = "Quwi muqupi SUNQU mayu. Quwi puñun."
-  tab = open_alone(text, box: each("Version A", "Version B"))
+  tab = open_with_proposals(text, box: each("Version A", "Version B"))
   expect copied_text(tab) == text and tab.is_visible("Still open: 3 proposals.")
   expect proposals(tab) == ["Quwi → Qowi", "muqupi → muqopi", "SUNQU → SONQO"]
   expect tab.texts(css(".proposals .about span")) == ["2 places", "1 place", "1 place"]
@@ -23,11 +27,10 @@ test "a story in either box starts as pasted, and each proposal has its count an
 }
 
 test "a word can be accepted, left or typed, and accepting all takes just the rest" {
-  tab = open_alone("Quwi quwi Quispe urqu URQU quri sunqu.")
+  tab = open_with_proposals("Quwi quwi Quispe urqu URQU quri sunqu.")
   tab.click("Accept: Quwi → Qowi")
   tab.click("Leave as it is: Quispe")
-  tab.type("Your own spelling for urqu", " Orqo ")
-  tab.press("enter")
+  type_spelling(tab, "urqu", " Orqo ")
   expect copied_text(tab) == "Qowi qowi Quispe orqo ORQO quri sunqu." and not is_decided(tab)
   tab.click("Accept all")
   expect copied_text(tab) == "Qowi qowi Quispe orqo ORQO qori sonqo." and is_decided(tab)
@@ -36,7 +39,7 @@ test "a word can be accepted, left or typed, and accepting all takes just the re
 }
 
 test "a typed spelling that isn't one word is refused" {
-  tab = open_alone("urqu")
+  tab = open_with_proposals("urqu")
   tab.type("Your own spelling for urqu", each("or qo", "", "orqo.", "or-qo", "’"))
   tab.click("Use your spelling for urqu")
   expect tab.is_visible("Your spelling has to be one word.")
@@ -44,7 +47,7 @@ test "a typed spelling that isn't one word is refused" {
 }
 
 test "a name that's exempted stays as written, even after a press" {
-  tab = open_alone("Rosa Quispe quri.", box: "Version B")
+  tab = open_with_proposals("Rosa Quispe quri.", box: "Version B")
   tab.click("Accept all")
   go_to(tab, "Exempt words")
   expect tab.texts(css(".reading")) == ["Rosa Qoispe qori."]
@@ -63,7 +66,7 @@ test "the Next button passes over the steps that need two versions" {
 }
 
 test "one version and two don't touch each other's text" {
-  tab = open_alone("qucha quri mayu tuta")
+  tab = open_with_proposals("qucha quri mayu tuta")
   tab.click("Accept: quri → qori")
   go_to(tab, "Texts")
   tab.type("Version B", "qocha qori mayu tuta")
@@ -76,7 +79,6 @@ test "one version and two don't touch each other's text" {
   expect copied_text(tab) == "qucha qori mayu tuta"
 }
 
-// The ticket's case 5.
 test "a proposal follows its rule when the place is changed" {
   tab = open_tab("/")
   add_rule(tab, "s", "k", place: "Two letters after", letters: "ch")
@@ -90,7 +92,6 @@ test "a proposal follows its rule when the place is changed" {
   expect proposals(tab) == ["Chakranchik → Chakranchis"]
 }
 
-// The ticket's case 6.
 test "rules apply together, and split no group" {
   tab = open_tab("/")
   add_rule(tab, "cc", "q")
@@ -100,13 +101,10 @@ test "rules apply together, and split no group" {
   expect proposals(tab) == ["Qucha → Ccocha", "hatun → jatun"]
 }
 
-fn pressed(tab: BrowserTab) -> List<Text> { tab.texts(css(".presses li span")) }
-
 fn open_with_each_press() -> BrowserTab {
-  tab = open_alone("Quwi quwi Quispe urqu Quwi.")
+  tab = open_with_proposals("Quwi quwi Quispe urqu Quwi.")
   tab.click("Leave as it is: Quispe")
-  tab.type("Your own spelling for urqu", "orqo")
-  tab.press("enter")
+  type_spelling(tab, "urqu", "orqo")
   tab.click("Accept all")
   tab
 }
@@ -120,13 +118,13 @@ test "each kind of press is listed after a reload, and can be taken back alone" 
   tab = open_with_each_press()
   tab.reload()
   go_to(tab, "Shared text")
-  expect pressed(tab) == ["Quwi → Qowi", "«Quispe» stays as it is", "urqu → orqo"]
+  expect presses(tab) == ["Quwi → Qowi", "«Quispe» stays as it is", "urqu → orqo"]
   tab.click("Take back: {press}")
-  expect copied_text(tab) == text and proposals(tab) == [proposal] and pressed(tab).size == 2
+  expect copied_text(tab) == text and proposals(tab) == [proposal] and presses(tab).size == 2
 }
 
 test "the changed words are in the list of changes" {
-  expect open_with_each_press().texts(css("tbody :is(td, th)")) == [
+  expect change_cells(open_with_each_press()) == [
     "Quwi", "Qowi", "Accepted proposal", "2",
     "quwi", "qowi", "Accepted proposal", "1",
     "urqu", "orqo", "Your own spelling", "1",
@@ -142,14 +140,14 @@ test "a press stands when the agreements change" {
 test "the next story forgets the presses, and Undo brings them back" {
   tab = open_with_each_press()
   paste_alone(tab, "Quispe urqu.")
-  expect copied_text(tab) == "Quispe urqu." and pressed(tab) == []
+  expect copied_text(tab) == "Quispe urqu." and presses(tab) == []
   expect proposals(tab) == ["Quispe → Qoispe", "urqu → urqo"]
   for _ in 0..2 { tab.click("Undo") }
   expect copied_text(tab) == "Qowi qowi Quispe orqo Qowi."
 }
 
 test "two tabs that press at once keep both presses" {
-  first = open_alone("quri urqu")
+  first = open_with_proposals("quri urqu")
   second = open_tab("/")
   go_to(second, "Shared text")
   second.type("Your own spelling for urqu", "orqo")

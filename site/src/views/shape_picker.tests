@@ -1,7 +1,7 @@
 import test_tabs { BrowserTab, css, open_tab }
 import ./helpers {
-  add_word, copied_text, flowers, go_to, is_decided, open_step, open_warm_lake, paste_alone,
-  proposals,
+  add_word, choose_word, copied_text, exempt, flowers, go_to, is_decided, open_step, open_warm_lake,
+  paste_alone, presses, proposals, type_spelling,
 }
 
 with test_tabs
@@ -57,10 +57,9 @@ test "accepted and typed words take the shape, which proposes nothing itself" {
   expect copied_text(tab) == "Tanta misky."
     and proposals(tab) == ["Tanta → T’anta", "misky → miski"]
   tab.click("Accept: Tanta → T’anta")
-  tab.type("Your own spelling for misky", "misk´i")
-  tab.press("enter")
+  type_spelling(tab, "misky", "misk´i")
   expect copied_text(tab) == "T’anta misk’i."
-  expect tab.texts(css(".presses li span")) == ["Tanta → T’anta", "misky → misk’i"]
+  expect presses(tab) == ["Tanta → T’anta", "misky → misk’i"]
   tab.click("Straight")
   expect copied_text(tab) == "T'anta misk'i."
 }
@@ -71,9 +70,7 @@ test "offers, questions and presses show the words as the text will have them" {
     "Q´ocha q´ori q´osa mayu q´ata runa k´ata q´ucha.",
     "Version B: o",
   )
-  go_to(tab, "Word differences")
-  tab.click("Version B: q´ata")
-  go_to(tab, "Shared text")
+  choose_word(tab, "Version B: q´ata")
   tab.click("Curly")
   expect tab.texts(css(".word-rows li > span")) == ["Q’ocha / q’ucha", "q’ata / k’ata"]
   for press in ["Q’uwi → Q’owi", "Use «Q’ocha» throughout", "Use «q’ata» throughout"] {
@@ -81,7 +78,7 @@ test "offers, questions and presses show the words as the text will have them" {
   }
 
   expect copied_text(tab) == "Q’ocha q’ori q’osa mayu q’ata runa q’ata q’ocha. Q’owi."
-  expect tab.texts(css(".presses li span"))
+  expect presses(tab)
     == ["Q´uwi → Q’owi", "«Q’ocha» throughout", "«q’ata» throughout, for «k'ata» and «q'ata»"]
 }
 
@@ -106,7 +103,7 @@ test "the shape is saved, can be undone, outlasts the story, and goes with Start
 
 test "an exempt word keeps its own apostrophe, and the page says so" {
   tab = open_step("Exempt words", a: "Q´umirpi t´ika.", b: each("", "Q'umirpi t'ika."))
-  tab.type("Words to keep as written", "Q'umir-")
+  exempt(tab, "Q'umir-")
   go_to(tab, "Shared text")
   expect not tab.is_visible("Exempt words keep their own.")
   tab.click("Curly")

@@ -1,5 +1,5 @@
 import test_tabs { css }
-import ./helpers { copied_text, go_to, open_step, story_a, story_b }
+import ./helpers { copied_text, exempt, go_to, open_step, story_a, story_b }
 
 with test_tabs
 
@@ -42,7 +42,7 @@ test "what's still open is counted" {
 
 test "a word difference that an exemption holds is no longer open" {
   tab = open_step("Exempt words")
-  tab.type("Words to keep as written", "irqi")
+  exempt(tab, "irqi")
   go_to(tab, "Shared text")
   expect tab.is_visible("Still open: 1 pattern and 1 word difference.")
   tab.click("Start from Version B")

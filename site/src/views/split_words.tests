@@ -1,5 +1,5 @@
 import test_tabs { BrowserTab, css }
-import ./helpers { copied_text, go_to, open_step, open_with_choice }
+import ./helpers { choose_word, copied_text, exempt, go_to, open_step, open_with_choice }
 
 with test_tabs
 
@@ -36,8 +36,7 @@ test "a word that's spelled two ways isn't offered a third" {
 
 test "exempt places are left out" {
   tab = open_with_choice(lake_a, lake_b, "Version B: o")
-  go_to(tab, "Exempt words")
-  tab.type("Words to keep as written", "qucha")
+  exempt(tab, "qucha")
   expect copied_text(tab) == "Qucha patapi qori kan. Qosa qucha ukhupi. Mayu tuta runa."
   expect tab.count(css(".split-words")) == 0 and tab.is_visible(all_decided)
 }
@@ -119,12 +118,6 @@ test "the notice fits a phone" {
 const cover_a = "Wasi kata hatun. Musuq kata kan. Huk irqi hamun. Chay irqi puñun."
 const cover_b = "Wasi qata hatun. Musuq kata kan. Huk wawa hamun. Chay irqi puñun."
 
-fn choose_word(tab: BrowserTab, choice: Str) {
-  go_to(tab, "Word differences")
-  tab.click(choice)
-  go_to(tab, "Shared text")
-}
-
 fn asked(tab: BrowserTab) -> List<Text> { tab.texts(css(".lookalikes li span")) }
 
 test "a small difference is asked about, different wording isn't, and the answer is kept" {
@@ -154,8 +147,7 @@ test "an answer goes with the choice that it was given for" {
 test "a word that's only at exempt places isn't asked about" {
   tab = open_step("Shared text", a: cover_a, b: cover_b)
   for choice in ["Version B: qata", "Version B: wawa"] { choose_word(tab, choice) }
-  go_to(tab, "Exempt words")
-  tab.type("Words to keep as written", each("kata", "qata"))
+  exempt(tab, each("kata", "qata"))
   go_to(tab, "Shared text")
   expect asked(tab) == [] and tab.is_visible(all_decided)
 }

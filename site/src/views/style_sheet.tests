@@ -1,5 +1,7 @@
 import test_tabs { BrowserTab, css, open_tab }
-import ./helpers { endings_a, endings_b, go_to, mother_a, mother_b, open_step, open_with_choice }
+import ./helpers {
+  endings_a, endings_b, exempt, go_to, mother_a, mother_b, open_step, open_with_choice,
+}
 
 with test_tabs
 
@@ -7,8 +9,7 @@ test "the style sheet has each decision, with examples from the shared text" {
   tab = open_step("Patterns")
   tab.click("Version B: o")
   tab.click(css(".counterexamples li:last-child input"))
-  go_to(tab, "Exempt words")
-  tab.type("Words to keep as written", "Qusqu-")
+  exempt(tab, "Qusqu-")
   go_to(tab, "Word differences")
   tab.click("Version B: wawa")
   go_to(tab, "Style sheet")
@@ -195,8 +196,7 @@ test "neighbors, exceptions and other words take the shape, but an exempt word d
     "q´oñi q´opa q´omir q´ochu t´onq´o Q´uya q´ura mayu tuta runa",
     "Version B: o",
   )
-  go_to(tab, "Exempt words")
-  tab.type("Words to keep as written", "Q´uya")
+  exempt(tab, "Q´uya")
   _ = sheet_in_shape(tab, "Curly")
   expect tab.texts(css("dd")) == [
     "after «q’»",

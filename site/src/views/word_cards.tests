@@ -1,5 +1,5 @@
 import test_tabs { css }
-import ./helpers { copied_text, go_to, open_step }
+import ./helpers { copied_text, exempt, go_to, open_step }
 
 with test_tabs
 
@@ -28,8 +28,7 @@ test "a difference that's repeated is decided once" {
 test "exempting a word overrides an earlier choice to replace it, and the card says so" {
   tab = open_step("Word differences")
   tab.click("Version B: wawa")
-  go_to(tab, "Exempt words")
-  tab.type("Words to keep as written", "irqi")
+  exempt(tab, "irqi")
   go_to(tab, "Word differences")
   expect tab.is_visible("This stays as in Version A, which has an exempt word here.")
   expect copied_text(tab).contains("Quispe irqi tumita")
