@@ -9,32 +9,22 @@ const step_names: List<Text> = [
   "Style sheet", "Agreements",
 ]
 
-test "no step calls a spelling wrong" {
-  set_time_limit(120s)
-  tab = open_step("Patterns", a: fox_and_condor.a, b: fox_and_condor.b)
-  tab.click("Version B: o")
-  for name in step_names {
-    helpers.go_to(tab, name)
-    shown = tab.screen().replace("Neither spelling is wrong", "").lower_ascii()
-    expect not ["wrong", "correct", "error", "mistake", "misspel"].any(word => shown.contains(word))
-  }
-}
-
 test "no step judges a spelling, whichever story, choices and language it has" {
   set_time_limit(5m)
   (a, b) = each(
     (helpers.story_a[..], helpers.story_b[..]),
     ("Mamap wasinpi kaptinpas sapa qaparin. Mamap.", "Mamaq wasinpi kaqtinpas sapa qaparin."),
     ("Hatun wasi hina wawa, Wanka ama.", "Atun huasi ina huahua, Huanca ama. Allin huira."),
+    (fox_and_condor.a[..], fox_and_condor.b[..]),
   )
-  tab = open_step("Exempt words", a: a, b: b)
-  exempt(tab, "irqi Lima-")
-  side = each("a", "b")
-  for name in ["Patterns", "Word differences"] {
-    helpers.go_to(tab, name)
-    for form in tab.texts(css(".chooser .side-{side} [lang]")) {
-      tab.click("Version {side.upper_ascii()}: {form}")
-    }
+  tab = open_step("Patterns", a: a, b: b)
+
+  // One side is chosen throughout, or else just the first pattern is decided.
+  if each(some("a"), some("b"), none) is some(side) {
+    exempt(tab, "irqi Lima-")
+    helpers.choose_all(tab, side)
+  } else {
+    tab.click(css("article:nth-of-type(1) button.side-b"))
   }
 
   expect_no_judgment(tab)

@@ -61,11 +61,12 @@ pub fn declare(tab: BrowserTab, groups: Str) {
   }
 }
 
-// `side` is "a" or "b".
+// `side` is "a" or "b". A word difference that an exempt word holds has no choice to make.
 pub fn choose_all(tab: BrowserTab, side: Str, steps: [Str] = ["Patterns", "Word differences"]) {
   for step in steps {
     go_to(tab, step)
     for card in 1..=tab.count(css("article")) {
+      if tab.count(css(".difference:nth-of-type({card}) .alert")) == 1 { continue }
       tab.click(css("article:nth-of-type({card}) button.side-{side}"))
     }
   }
@@ -188,12 +189,14 @@ pub fn copied_text(tab: BrowserTab) -> Text {
   text
 }
 
-// The starts of the words that would put one spelling above the other, in English and in Spanish.
+// These would put one spelling above the other, wherever they are in a word.
+const judging_parts: List<Text> = ["wrong", "correct", "error", "mistak", "misspel"]
+
+// So would the words that start with these, in English or in Spanish.
 const judging_stems: List<Text> = [
-  "wrong", "correct", "incorrect", "error", "erroneous", "mistak", "misspel", "typo", "fault",
-  "fix", "invalid", "proper", "improper", "standard", "nonstandard", "official", "bad", "better",
-  "worse", "corre", "corrig", "incorrec", "erróne", "errat", "errad", "equivoc", "inválid",
-  "estándar", "oficial", "normativ", "mejor", "peor", "arregl",
+  "erroneous", "typo", "fault", "fix", "invalid", "proper", "improper", "standard", "nonstandard",
+  "official", "bad", "better", "worse", "corre", "corrig", "incorrec", "erróne", "errat", "errad",
+  "equivoc", "inválid", "estándar", "oficial", "normativ", "mejor", "peor", "arregl",
 ]
 
 // These count only as whole words.
@@ -207,6 +210,10 @@ pub fn judgments_in(text: Str) -> List<Text> {
   )
   unicode
     .split_where(said, char => not unicode.is_letter(char))
-    .filter(word => judging_words.has(word) or judging_stems.any(stem => word.starts_with(stem)))
+    .filter(word => {
+      judging_parts.any(part => word.contains(part))
+        or judging_stems.any(stem => word.starts_with(stem))
+        or judging_words.has(word)
+    })
     .map(word => Text(word))
 }

@@ -28,5 +28,6 @@ test "the catalog has every phrase, so none escapes that test" {
 
 test "a judgment is noticed in either language" {
   expect judgments_in("Neither spelling is wrong. Misspelled: «qocha»") == ["misspelled"]
+  expect judgments_in("It's uncorrected.") == ["uncorrected"]
   expect judgments_in("Falta decidir. Está MAL escrita, es errónea.") == ["mal", "errónea"]
 }
