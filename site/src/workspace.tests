@@ -1,4 +1,5 @@
 import ./rules/choices { Ruling }
+import ./rules/helpers { ruling }
 import ./rules/settling { shared_text }
 
 type Syllable = qu | hua | cca | chha | lla | ta
@@ -19,7 +20,7 @@ test "groups that take in no chosen letter can come and go, and the text stays a
     groups: was.map(it => Text(it.name)),
   }
 
-  o = Ruling { forms: Both { a: "u", b: "o" }, side: :b }
+  o = ruling("u", "o", :b)
   passage = compare(work.texts, work.groups).passages.last() else panic("there's a story")
   offers = passage.offers.a.filter(it => it.ruling == o)
   offer = offers[Int(pick) % offers.size]

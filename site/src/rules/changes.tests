@@ -1,17 +1,15 @@
 import ./choices { Ruling }
 import ./comparison { compare }
+import ./helpers { choosing, compared, take_offers }
 import ./letters { usual_groups }
 import ./review { loose_ends }
 import ./sides { Both }
 
 // Here k is «c» before a, and «g» after n. Every offer is taken for a word that only A has.
 fn change_to(word: Str) -> Change? {
-  found = compare(
-    Both { a: "kay kasa ukat tanki sunku mayu. {word}", b: "cay casa ucat tangi sungu mayu." },
-    usual_groups,
-  )
-  var choices = Choices { patterns: found.patterns.map(it => Ruling { forms: it.forms, side: :b }) }
-  choices.extensions = loose_ends(found, choices).flat_map(end => end.extensions)
+  found = compared("kay kasa ukat tanki sunku mayu. {word}", "cay casa ucat tangi sungu mayu.")
+  var choices = choosing(found, patterns: :b)
+  take_offers(edit choices, found)
   list_changes(found, choices, :as_pasted).first_where(change => change.was == word)
 }
 

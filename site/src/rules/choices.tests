@@ -1,15 +1,10 @@
 import ./comparison { compare }
+import ./helpers { choosing, compared, exempting }
 import ./letters { usual_groups }
 import ./names { read_entries }
 import ./settling { shared_text }
 import ./sides { Both }
 import ./tokens { split_tokens }
-
-fn exempting(typed: Str) -> Choices {
-  var choices = Choices {}
-  for entry in read_entries(typed, usual_groups) { choices.add_exempt(entry) }
-  choices
-}
 
 fn exempt_in(text: Str, choices: Choices) -> Text {
   split_tokens(text, usual_groups).filter(it => choices.is_exempt(it)).map(it => it.text).join(" ")
@@ -31,12 +26,9 @@ test "each of several entries keeps its hyphen, but one that joins two words is 
 
 test "an exempt word stays as written, whatever stands around it" {
   (open, close) = each(("", ""), ("«", "»"), ("—¿", "?"), ("‘", "’"), ("'", "',"), ("\"", "\""))
-  found = compare(
-    Both {
-      a: "yuq suq mayu tuta runa {open}Atuq{close} nin, Atuq.",
-      b: "yoq soq mayu tuta runa {open}Atoq{close} nin, Atoq.",
-    },
-    usual_groups,
+  found = compared(
+    "yuq suq mayu tuta runa {open}Atuq{close} nin, Atuq.",
+    "yoq soq mayu tuta runa {open}Atoq{close} nin, Atoq.",
   )
   var choices = exempting(each("Atuq", "{open}Atuq{close}"))
   choose(edit choices.patterns, Both { a: "u", b: "o" }, :b)
@@ -44,10 +36,7 @@ test "an exempt word stays as written, whatever stands around it" {
 }
 
 test "a soft hyphen, which can't be seen, doesn't cut an exempt word in two" {
-  found = compare(
-    Both { a: "qucha quri mayu Qus\u{ad}qu", b: "qocha qo\u{ad}ri mayu Qos\u{ad}qo" },
-    usual_groups,
-  )
+  found = compared("qucha quri mayu Qus\u{ad}qu", "qocha qo\u{ad}ri mayu Qos\u{ad}qo")
   var choices = exempting("Qusqu")
   choose(edit choices.patterns, Both { a: "u", b: "o" }, :b)
   expect shared_text(found, choices) == "qocha qori mayu Qus\u{ad}qu"
@@ -97,18 +86,14 @@ test "with all of B's forms and words chosen, A's exempt words are still whole w
   }
 
   found = compare(texts, usual_groups)
-  var choices = exempting("Qusqu-")
-  for it in found.patterns { choose(edit choices.patterns, it.forms, :b) }
-  for it in found.differences { choose(edit choices.words, it.forms, :b) }
+  var choices = choosing(found, patterns: :b, words: :b)
+  choices.add_exempt("Qusqu-")
   expect exempt_in(shared_text(found, choices), choices) == exempt_in(texts.a, choices)
 }
 
 test "no other character that can't be seen hides an exempt word" {
   unseen = each("\u{200b}", "\u{200c}", "\u{200d}", "\u{200e}", "\u{2060}", "\u{feff}")
-  found = compare(
-    Both { a: "qucha quri mayu Qus{unseen}qu", b: "qocha qo{unseen}ri mayu Qos{unseen}qo" },
-    usual_groups,
-  )
+  found = compared("qucha quri mayu Qus{unseen}qu", "qocha qo{unseen}ri mayu Qos{unseen}qo")
   var choices = exempting("Qusqu")
   choose(edit choices.patterns, Both { a: "u", b: "o" }, :b)
   expect shared_text(found, choices) == "qocha qori mayu Qus{unseen}qu"
@@ -116,19 +101,16 @@ test "no other character that can't be seen hides an exempt word" {
 }
 
 test "an exempt word stays as written with a prime for its apostrophe" {
-  found = compare(Both { a: "qucha quri Q′umir", b: "qocha qori Q′omir" }, usual_groups)
+  found = compared("qucha quri Q′umir", "qocha qori Q′omir")
   var choices = exempting("Q'umir")
   choose(edit choices.patterns, Both { a: "u", b: "o" }, :b)
   expect shared_text(found, choices) == "qocha qori Q′umir"
 }
 
 test "an exempt name stays as written with a footnote's digit, but not with a suffix" {
-  found = compare(
-    Both {
-      a: "Qusqu1 qucha quri mayu tuta. Qusqupi tiyan.",
-      b: "Qosqo1 qocha qori mayu tuta. Qosqopi tiyan.",
-    },
-    usual_groups,
+  found = compared(
+    "Qusqu1 qucha quri mayu tuta. Qusqupi tiyan.",
+    "Qosqo1 qocha qori mayu tuta. Qosqopi tiyan.",
   )
   var choices = exempting("Qusqu")
   choose(edit choices.patterns, Both { a: "u", b: "o" }, :b)

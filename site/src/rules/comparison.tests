@@ -1,7 +1,6 @@
+import ./helpers { compared }
 import ./letters { usual_groups }
 import ./samples
-
-fn compared(a: Str, b: Str) -> Comparison { compare(Both { a, b }, usual_groups) }
 
 fn listed(forms: [Forms]) -> List<Text> { forms.map(it => "{it.a}/{it.b}") }
 

@@ -1,4 +1,5 @@
 import ./comparison { compare }
+import ./helpers { choosing, compared, ruling }
 import ./letters { usual_groups }
 import ./review { loose_ends }
 import ./settling { shared_text }
@@ -35,11 +36,8 @@ test "a choice is given as a rule just if its examples outnumber the places that
 ) {
   words = [Word.mother, :being].map(word => written(word, :differently))
     + story.map(((word, writing)) => written(word, writing))
-  found = compare(
-    Both { a: words.map(it => it.a).join(" pampi "), b: words.map(it => it.b).join(" pampi ") },
-    usual_groups,
-  )
-  choices = Choices { patterns: found.patterns.map(it => Ruling { forms: it.forms, side }) }
+  found = compared(words.map(it => it.a).join(" pampi "), words.map(it => it.b).join(" pampi "))
+  choices = choosing(found, patterns: side)
   offered = loose_ends(found, choices).flat_map(end => end.extensions)
 
   // A word that the text spells two ways is offered a whole spelling instead.
@@ -67,12 +65,9 @@ test "a choice is given as a rule just if its examples outnumber the places that
 
 test "a choice that holds word by word lists all of its words once, but for exempt ones" {
   kept = "pakay yakay wakay hakay chakay llakay ñakay imakay utakay"
-  found = compare(
-    Both {
-      a: "Akaka akaka makay takay sakay lakay nakay rakay {kept}",
-      b: "Acaca acaca macay tacay sacay lacay nacay racay {kept}",
-    },
-    usual_groups,
+  found = compared(
+    "Akaka akaka makay takay sakay lakay nakay rakay {kept}",
+    "Acaca acaca macay tacay sacay lacay nacay racay {kept}",
   )
   var choices = Choices {
     base: each(Side.a, Side.b),
@@ -89,7 +84,7 @@ test "a word that keeps the other form is an exception, whatever it's paired wit
     ("hatun hina huasi", "jatun jina wasi", Side.b, "huasi"),
     ("qucha quri mayu tuta qolata", "qocha qori mayu tuta qalata", Side.a, "qolata"),
   )
-  found = compare(Both { a, b }, usual_groups)
+  found = compared(a, b)
   choices = Choices { patterns: [Ruling { forms: found.patterns[0].forms, side }] }
   expect list_conventions(found, choices)[0].exceptions.keys() == [expected]
 }
@@ -110,17 +105,13 @@ test "a rule's exceptions are just the words of the text that break it" (
   sides: (Side, Side, Side),
 ) {
   set_time_limit(120s)
-  found = compare(
-    Both {
-      a: "hatun hina hamuy hawa hucha hiru" + drawn.keys().map(it => " mayu {it.a}").join(""),
-      b: "jatun jina jamuy jawa jucha jiru" + drawn.keys().map(it => " mayu {it.b}").join(""),
-    },
-    usual_groups,
+  found = compared(
+    "hatun hina hamuy hawa hucha hiru" + drawn.keys().map(it => " mayu {it.a}").join(""),
+    "jatun jina jamuy jawa jucha jiru" + drawn.keys().map(it => " mayu {it.b}").join(""),
   )
   choices = Choices {
-    base: sides.0,
-    patterns: [Ruling { forms: Both { a: "h", b: "j" }, side: sides.1 }],
-    words: found.differences.map(it => Ruling { forms: it.forms, side: sides.2 }),
+    ..choosing(found, words: sides.2, base: sides.0),
+    patterns: [ruling("h", "j", sides.1)],
   }
 
   rule = list_conventions(found, choices)[0]

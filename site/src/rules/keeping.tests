@@ -1,5 +1,8 @@
 import ./choices { Answer, Ruling, WholeSpelling }
 import ./comparison { compare }
+import ./helpers {
+  call_pairs_different, choosing_each, compared, press_whole_spellings, ruling, take_offers,
+}
 import ./letters { usual_groups }
 import ./proposals { Decision, settle_alone }
 import ./review { is_all_decided, open_lookalikes, open_spellings }
@@ -7,17 +10,15 @@ import ./sides { Both, Side }
 import ./sites { Neighbor }
 
 // Decides each pattern and word difference by `pick`, and then settles whatever is left.
-fn decide(found: Comparison, pick: fn(Both<Text>) -> Side, exempt: [Text] = []) -> Choices {
-  var choices = Choices {
-    patterns: found.patterns.map(it => Ruling { forms: it.forms, side: pick(it.forms) }),
-    words: found.differences.map(it => Ruling { forms: it.forms, side: pick(it.forms) }),
-  }
-
+fn finishing(
+  found: Comparison,
+  pick: readonly fn(Both<Text>) -> Side,
+  exempt: [Text] = [],
+) -> Choices {
+  var choices = choosing_each(found, (_, forms) => pick(forms), (_, forms) => pick(forms))
   for entry in exempt { choices.add_exempt(entry) }
-  choices.spellings = open_spellings(found, choices)
-    .map((word, it) => WholeSpelling { word, spelling: it.preferred(choices, usual_groups) })
-  choices.answers =
-    open_lookalikes(found, choices).map(it => Answer { choice: it.choice, is_one_word: false })
+  press_whole_spellings(edit choices, found)
+  call_pairs_different(edit choices, found)
   expect is_all_decided(found, choices)
   choices
 }
@@ -29,8 +30,8 @@ fn kept_from(
   before: Agreements = Agreements(),
   exempt: [Text] = [],
 ) -> Agreements {
-  found = compare(Both { a, b }, usual_groups)
-  choices = decide(found, _ => side, exempt: exempt)
+  found = compared(a, b)
+  choices = finishing(found, _ => side, exempt: exempt)
   keep(before, finished_from_two(found, choices, :as_pasted), choices, usual_groups)
 }
 
@@ -90,20 +91,20 @@ test "every spelling that the story links to a word leads to the text's" {
 test "the word that wasn't chosen is kept only if the two were called one" {
   found =
     compare(Both { a: each("kata mayu kata", "kata mayu tuta"), b: "qata mayu tuta" }, usual_groups)
-  choice = Ruling { forms: Both { a: "kata", b: "qata" }, side: :b }
+  choice = ruling("kata", "qata", :b)
   is_one_word = each(true, false)
-  var choices = decide(found, forms => if forms == choice.forms { :b } else { :a })
+  var choices = finishing(found, forms => if forms == choice.forms { :b } else { :a })
   choices.answers = [Answer { choice, is_one_word }]
   kept = keep(Agreements(), finished_from_two(found, choices, :as_pasted), choices, usual_groups)
   expect kept.words.get("kata") == if is_one_word { some("qata") } else { none }
 }
 
 test "a word that a press has left no letter of isn't kept" {
-  found = compare(Both { a: "hatun hina mayu tuta. H", b: "atun ina mayu tuta." }, usual_groups)
+  found = compared("hatun hina mayu tuta. H", "atun ina mayu tuta.")
   var choices =
-    decide(found, forms => if found.patterns.any(it => it.forms == forms) { :b } else { :a })
+    finishing(found, forms => if found.patterns.any(it => it.forms == forms) { :b } else { :a })
   choices.words = choices.words.map(it => Ruling { ..it, side: :a })
-  choices.extensions = review.loose_ends(found, choices).flat_map(it => it.extensions)
+  take_offers(edit choices, found)
   finished = finished_from_two(found, choices, :as_pasted)
   expect finished.text == "atun ina mayu tuta. "
   expect words_of(keep(Agreements(), finished, choices, usual_groups)) == []
@@ -116,7 +117,7 @@ const mirrored = Both<Text> {
 
 test "two conventions that write the same form make one rule, with the places of both" {
   found = compare(mirrored, usual_groups)
-  choices = decide(found, forms => if forms.a == "o" { :a } else { :b })
+  choices = finishing(found, forms => if forms.a == "o" { :a } else { :b })
   sheet = list_conventions(found, choices)
   kept = keep(Agreements(), finished_from_two(found, choices, :as_pasted), choices, usual_groups)
   expect sheet.size == 2 and kept.rules.size == 1
@@ -169,7 +170,7 @@ test "however a story was decided, its kept text gets no proposal, and keeping a
   }
 
   found = compare(texts, usual_groups)
-  choices = decide(
+  choices = finishing(
     found,
     forms => if picks.any(it => it.a.contains(forms.a)) { :a } else { :b },
     exempt: if exempt is some(it) { ["{it.a}-"] } else { [] },

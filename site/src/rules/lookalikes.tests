@@ -1,18 +1,10 @@
 import ./comparison { compare }
+import ./helpers { choosing, compared, take_offers }
 import ./letters { usual_groups }
 import ./review { is_all_decided, loose_ends, open_lookalikes }
 import ./settling { shared_text }
 import ./sides { Both, Side }
 import ./conventions
-
-fn compared(a: Str, b: Str) -> Comparison { compare(Both { a, b }, usual_groups) }
-
-fn choosing(found: Comparison, side: Side) -> Choices {
-  Choices {
-    patterns: found.patterns.map(it => Ruling { forms: it.forms, side }),
-    words: found.differences.map(it => Ruling { forms: it.forms, side }),
-  }
-}
 
 fn asked(found: Comparison, choices: Choices) -> List<Text> {
   open_lookalikes(found, choices).map(it => it.together.spellings.values().join(" "))
@@ -27,7 +19,7 @@ fn press(edit choices: Choices, found: Comparison, spelling: Str) {
 test "where two presses disagree about a word, the latest holds, and the other is asked again" {
   found = compared("kata mayu kata tuta KATA", "qata mayu cata tuta KATA")
   (first, last, ending) = each(("qata", "cata", "CATA"), ("cata", "qata", "QATA"))
-  var choices = choosing(found, :b)
+  var choices = choosing(found, patterns: :b, words: :b)
   for spelling in [first, last] { press(edit choices, found, spelling) }
   expect shared_text(found, choices) == "qata mayu cata tuta {ending}"
   expect asked(found, choices) == ["{first} {ending}"]
@@ -40,7 +32,7 @@ test "where two presses disagree about a word, the latest holds, and the other i
 
 test "presses that chain give all three words one spelling, in either order" {
   found = compared("kata mayu cata tuta Cata", "qata mayu kata tuta Cata")
-  var choices = choosing(found, :b)
+  var choices = choosing(found, patterns: :b, words: :b)
   for spelling in [each("kata", "qata"), "qata"] { press(edit choices, found, spelling) }
   expect shared_text(found, choices) == "qata mayu qata tuta Qata"
   expect is_all_decided(found, choices)
@@ -48,9 +40,9 @@ test "presses that chain give all three words one spelling, in either order" {
 
 test "a word that an offer has respelled into one of the pair counts as that one" {
   found = compared("qucha quri qullqi mayu tuta runa. Qulqe.", "qocha qori qolqe mayu tuta runa.")
-  var choices = Choices { ..choosing(found, :a), patterns: choosing(found, :b).patterns }
+  var choices = choosing(found, patterns: :b, words: :a)
   expect is_all_decided(found, choices)
-  choices.extensions = loose_ends(found, choices).flat_map(it => it.extensions)
+  take_offers(edit choices, found)
   expect asked(found, choices) == ["qollqi Qolqe"]
   press(edit choices, found, "qollqi")
   expect shared_text(found, choices) == "qocha qori qollqi mayu tuta runa. Qollqi."
@@ -58,7 +50,7 @@ test "a word that an offer has respelled into one of the pair counts as that one
 
 test "exempting the word that wasn't chosen doesn't turn a press around" {
   found = compared("qullqi mayu Qullqi tuta Qolqe", "qolqe mayu Qullqi tuta Qolqe")
-  var choices = choosing(found, :b)
+  var choices = choosing(found, patterns: :b, words: :b)
   press(edit choices, found, "qolqe")
   choices.add_exempt("qullqi")
   expect shared_text(found, choices) == "qullqi mayu Qullqi tuta Qolqe"
@@ -69,7 +61,7 @@ test "a press leaves a place whose other spelling is exempt, and reaches the wor
     "qucha quri qullqi mayu tuta runa qullqi misi Qullqi",
     "qocha qori qolqe mayu tuta runa qollqi misi Qullqi",
   )
-  var choices = choosing(found, :b)
+  var choices = choosing(found, patterns: :b, words: :b)
   press(edit choices, found, "qolqe")
   expect shared_text(found, choices) == "qocha qori qolqe mayu tuta runa qolqe misi Qolqe"
   choices.add_exempt("qollqi")
@@ -78,7 +70,7 @@ test "a press leaves a place whose other spelling is exempt, and reaches the wor
 
 test "a word that has taken the other's spelling is no exception for a letter that it has lost" {
   found = compared("kay kan kasa kapu kata mayu Kata", "cay can casa capu qata mayu Kata")
-  var choices = choosing(found, :b)
+  var choices = choosing(found, patterns: :b, words: :b)
   press(edit choices, found, "qata")
   expect shared_text(found, choices) == "cay can casa capu qata mayu Qata"
   expect conventions.list_conventions(found, choices).map(it => it.exceptions.size) == [0]

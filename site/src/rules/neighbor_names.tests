@@ -1,12 +1,11 @@
 import ./choices { Ruling }
 import ./comparison { compare }
+import ./helpers { compared, ruling }
 import ./letters { usual_groups }
 import ./settling { settle_story }
 import ./sides { Both }
 
-const o = Ruling { forms: Both { a: "u", b: "o" }, side: :b }
-
-fn ruling(a: Str, b: Str, side: Side) -> Ruling { Ruling { forms: Both { a, b }, side } }
+const o = ruling("u", "o", :b)
 
 fn listed(neighbors: [Neighbor]) -> Text {
   neighbors.map(it => "{it.place.name} {it.letter}").join(", ")
@@ -14,7 +13,7 @@ fn listed(neighbors: [Neighbor]) -> Text {
 
 // Returns the neighbors of «u» or «o» as the card has them, and as the sheet does.
 fn named(a: Str, b: Str, choices: Choices) -> (Text, Text) {
-  found = compare(Both { a: "{a} mayu tuta runa", b: "{b} mayu tuta runa" }, usual_groups)
+  found = compared("{a} mayu tuta runa", "{b} mayu tuta runa")
   pattern = found.patterns.first_where(it => it.forms == o.forms) else panic("it has «u» or «o»")
   in_text = neighbors_in_text(pattern, found, choices, settle_story(found, choices))
   (listed(pattern.neighbors), listed(in_text))

@@ -1,3 +1,4 @@
+import ./helpers { exempting }
 import ./letters { is_capitalized, key_of, usual_groups }
 import ./sites { Neighbor }
 
@@ -10,12 +11,6 @@ fn o_beside_q() -> Agreements {
   agreements.put_rule(Rule { ours: "o", other: "u", places })
   agreements.words["sunqu"] = "sonqo"
   agreements
-}
-
-fn exempting(entry: Str) -> Choices {
-  var choices = Choices {}
-  choices.add_exempt(entry)
-  choices
 }
 
 fn proposed(text: Str, agreements: Agreements, choices: Choices = Choices {}) -> List<Text> {

@@ -1,15 +1,16 @@
 import ./choices { Choices, Extension, Ruling }
 import ./comparison { compare }
+import ./helpers { choosing, compared, ruling }
 import ./letters { split_letters, usual_groups }
 import ./settling { shared_text }
 import ./sides { Both }
 import ./tokens { split_tokens }
 
 test "a letter that two mirrored patterns both add is added once" {
-  found = compare(Both { a: "hatun hina amuy uk. Allpa", b: "atun ina hamuy huk." }, usual_groups)
+  found = compared("hatun hina amuy uk. Allpa", "atun ina hamuy huk.")
   patterns: List<Ruling> = [
-    Ruling { forms: Both { a: "h", b: "" }, side: :a },
-    Ruling { forms: Both { a: "", b: "h" }, side: :b },
+    ruling("h", "", :a),
+    ruling("", "h", :b),
   ]
   extensions = patterns.map(ruling => Extension { ruling, word: "allpa", letter: 0 })
   expect shared_text(found, Choices { patterns, extensions }) == "hatun hina hamuy huk. Hallpa"
@@ -18,8 +19,7 @@ test "a letter that two mirrored patterns both add is added once" {
 test "a letter that's added in front takes the capital of a first letter that's exchanged" {
   texts = Both<Text> { a: "Urqu atun ina quri", b: "Horqo hatun hina qori" }
   found = compare(texts, usual_groups)
-  patterns = found.patterns.map(it => Ruling { forms: it.forms, side: :b })
-  expect shared_text(found, Choices { patterns }) == texts.b
+  expect shared_text(found, choosing(found, patterns: :b)) == texts.b
 }
 
 test "of two exchanges that overlap the first is kept, and two that only touch are both kept" {
@@ -81,6 +81,5 @@ test "a respelled word has its capitals as before, by exchanges or as a whole" (
 test "a name in capitals keeps them before a suffix" {
   texts = Both<Text> { a: "ATUNpi ina uk WASIpi wawa", b: "HATUNpi hina huk HUASIpi huahua" }
   found = compare(texts, usual_groups)
-  patterns = found.patterns.map(it => Ruling { forms: it.forms, side: :b })
-  expect shared_text(found, Choices { patterns }) == texts.b
+  expect shared_text(found, choosing(found, patterns: :b)) == texts.b
 }

@@ -1,5 +1,8 @@
 import ./choices { Answer, WholeSpelling }
 import ./comparison { compare }
+import ./helpers {
+  call_pairs_different, choosing, choosing_by_bits, compared, press_whole_spellings, take_offers,
+}
 import ./letters { is_capitalized, usual_groups }
 import ./presses { presses_in_force }
 import ./settling { shared_text }
@@ -33,18 +36,6 @@ fn story_with(slips: [Slip]) -> Comparison {
   compare(texts, usual_groups)
 }
 
-// Decides every pattern and word difference, each by one bit of `picks`.
-fn decide_all(found: Comparison, base: Side, picks: u16) -> Choices {
-  var choices = Choices { base }
-  for at, it in found.patterns { choices.patterns.push(picked(it.forms, picks, at)) }
-  for at, it in found.differences { choices.words.push(picked(it.forms, picks, at + 8)) }
-  choices
-}
-
-fn picked(forms: Both<Text>, picks: u16, at: Int) -> Ruling {
-  Ruling { forms, side: Side.all[(Int(picks) >> (at % 16)) & 1] }
-}
-
 // Compares every place with every other, straight from the definition.
 fn has_two_spellings(found: Comparison, choices: Choices) -> Bool {
   paired = Set.of(found.passages.filter(it => it.kind == :spelling).map(it => it.forms))
@@ -60,11 +51,11 @@ fn has_two_spellings(found: Comparison, choices: Choices) -> Bool {
 test "however the writers slip, a text that spells a word two ways isn't all decided" (
   slips: List<Slip>,
   base: Side,
-  picks: u16,
+  picks: (u32, u32),
   exempt: Word?,
 ) {
   found = story_with(slips)
-  var choices = decide_all(found, base, picks)
+  var choices = choosing_by_bits(found, picks.0, picks.1, base: base)
   if exempt is some(word) { choices.add_exempt(word.spellings[0]) }
   expect not (is_all_decided(found, choices) and has_two_spellings(found, choices))
 }
@@ -72,25 +63,20 @@ test "however the writers slip, a text that spells a word two ways isn't all dec
 test "however the writers slip, one press for each named word finishes the text" (
   slips: List<Slip>,
   base: Side,
-  picks: u16,
+  picks: (u32, u32),
   exempt: Word?,
   takes_offers: Bool,
 ) {
   found = story_with(slips)
-  var choices = decide_all(found, base, picks)
+  var choices = choosing_by_bits(found, picks.0, picks.1, base: base)
   if exempt is some(word) { choices.add_exempt(word.spellings[0]) }
-  if takes_offers {
-    choices.extensions = loose_ends(found, choices).flat_map(it => it.extensions)
-  }
-
+  if takes_offers { take_offers(edit choices, found) }
   before = settle_story(found, choices).flat_map(settled => settled)
   named = open_spellings(found, choices)
   expect not loose_ends(found, choices).any(end => named.has(found.word_of(end.word)))
 
-  choices.spellings =
-    named.map((word, it) => WholeSpelling { word, spelling: it.preferred(choices, usual_groups) })
-  choices.answers =
-    open_lookalikes(found, choices).map(it => Answer { choice: it.choice, is_one_word: false })
+  press_whole_spellings(edit choices, found)
+  call_pairs_different(edit choices, found)
   expect is_all_decided(found, choices) and not has_two_spellings(found, choices)
   expect not loose_ends(found, choices).any(end => named.has(found.word_of(end.word)))
   for at, place in settle_story(found, choices).flat_map(settled => settled) {
@@ -113,18 +99,14 @@ fn words_shown(found: Comparison, choices: Choices) -> List<Text> {
 test "however the writers slip, a finished text doesn't show both words of a small difference" (
   slips: List<Slip>,
   base: Side,
-  picks: u16,
+  picks: (u32, u32),
   takes_offers: Bool,
 ) {
   set_time_limit(120s)
   found = story_with(slips)
-  var choices = decide_all(found, base, picks)
-  if takes_offers {
-    choices.extensions = loose_ends(found, choices).flat_map(it => it.extensions)
-  }
-
-  choices.spellings = open_spellings(found, choices)
-    .map((word, it) => WholeSpelling { word, spelling: it.preferred(choices, usual_groups) })
+  var choices = choosing_by_bits(found, picks.0, picks.1, base: base)
+  if takes_offers { take_offers(edit choices, found) }
+  press_whole_spellings(edit choices, found)
   shown = words_shown(found, choices)
   for it in found.differences.filter(it => not found.passages[it.passages[0]].columns.is_empty()) {
     expect not (is_all_decided(found, choices) and shown.has(it.forms.a) and shown.has(it.forms.b))
@@ -134,13 +116,13 @@ test "however the writers slip, a finished text doesn't show both words of a sma
 test "however the writers slip, a press gives a pair the spelling on its button, and no other word" (
   slips: List<Slip>,
   base: Side,
-  picks: u16,
+  picks: (u32, u32),
   exempt: Word?,
   presses: (u8, u8, u8),
 ) {
   set_time_limit(120s)
   found = story_with(slips)
-  var choices = decide_all(found, base, picks)
+  var choices = choosing_by_bits(found, picks.0, picks.1, base: base)
   if exempt is some(word) { choices.add_exempt(word.spellings[0]) }
   for pick in [presses.0, presses.1, presses.2] {
     pairs = open_lookalikes(found, choices)
@@ -205,12 +187,12 @@ fn outcome(found: Comparison, choices: Choices) -> (Text, Bool) {
 test "whatever is pressed, each press that makes a difference is listed, until none is left" (
   slips: List<Slip>,
   base: Side,
-  picks: u16,
+  picks: (u32, u32),
   presses: [u8; 6],
 ) {
   set_time_limit(5m)
   found = story_with(slips)
-  unpressed = decide_all(found, base, picks)
+  unpressed = choosing_by_bits(found, picks.0, picks.1, base: base)
   var choices = copy unpressed
   for pick in presses {
     next = after_each_press(found, choices)
@@ -242,14 +224,9 @@ test "whatever is pressed, each press that makes a difference is listed, until n
 }
 
 test "a word in single quotes is the same word, though it ends in the q of q'" {
-  found = compare(
-    Both {
-      a: "yuq suq mayu tuta runa atuq nin, ‘atuq’.",
-      b: "yoq soq mayu tuta runa atoq nin, ‘atuq’.",
-    },
-    usual_groups,
-  )
-  expect not is_all_decided(found, decide_all(found, :a, 1))
+  found =
+    compared("yuq suq mayu tuta runa atuq nin, ‘atuq’.", "yoq soq mayu tuta runa atoq nin, ‘atuq’.")
+  expect not is_all_decided(found, choosing(found, patterns: :b, words: :a))
 }
 
 table Syllable | one: Str | other: Str {
@@ -280,7 +257,7 @@ test "a word with no partner is offered just what the other convention would wri
 
   texts.get(base).add(" {word.get(base)}")
   found = compare(texts, usual_groups)
-  patterns = found.patterns.map(it => Ruling { forms: it.forms, side: base.other() })
-  expect loose_ends(found, Choices { base, patterns }).map(it => it.respelled)
+  expect loose_ends(found, choosing(found, patterns: base.other(), base: base))
+      .map(it => it.respelled)
     == [word.get(base.other())]
 }

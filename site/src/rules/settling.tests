@@ -1,15 +1,14 @@
 import ./choices { Extension }
 import ./comparison { compare }
+import ./helpers { choosing, choosing_by_bits, compared, ruling }
 import ./letters { key_of, usual_groups }
 import ./sides { Both }
 import ./tokens { phrase_of, split_tokens }
 
-fn ruling(a: Str, b: Str, side: Side) -> Ruling { Ruling { forms: Both { a, b }, side } }
-
 fn shared(a: Str, b: Str, take choices: Choices, exempt: [Text] = []) -> Text {
   var all = choices
   for word in exempt { all.add_exempt(word) }
-  shared_text(compare(Both { a, b }, usual_groups), all)
+  shared_text(compared(a, b), all)
 }
 
 const three = "Qusqu: qucha, QURI, qiru, qiwa, mayu, rumi."
@@ -107,12 +106,7 @@ test "choosing one version throughout gives its words, from either start" (
 ) {
   texts = Both { a: story.map(it => Text(it.a)).join(""), b: story.map(it => Text(it.b)).join("") }
   found = compare(texts, usual_groups)
-  var choices = Choices {
-    base,
-    words: found.differences.map(it => Ruling { forms: it.forms, side }),
-  }
-
-  choices.patterns = found.patterns.map(it => Ruling { forms: it.forms, side })
+  var choices = choosing(found, patterns: side, words: side, base: base)
   for passage in found.passages {
     for offer in passage.offers.get(side.other()).filter(it => it.basis == :stray) {
       choices.extensions.push(offer.extension(passage.tokens.get(side.other())[0]))
@@ -137,6 +131,9 @@ table Syllable | a: Str | b: Str {
   na           | "na"   | "na"
 }
 
+// A long search, as by `stet test --for`, can fail this on a list of 60 or more look-alike words,
+// where the versions lose their place. README.md gives that as a limit. The test is left as strong
+// as it is, so a failure on any shorter story is a new bug.
 test "with everything decided, the words don't depend on the starting version" (
   story: List<(Syllable, Syllable, Syllable)>,
   picks: u32,
@@ -147,15 +144,7 @@ test "with everything decided, the words don't depend on the starting version" (
   }
 
   found = compare(texts, usual_groups)
-  var choices = Choices {}
-  for at, pattern in found.patterns {
-    choices.patterns.push(Ruling { forms: pattern.forms, side: picked(picks, at) })
-  }
-
-  for at, word in found.differences {
-    choices.words.push(Ruling { forms: word.forms, side: picked(picks, at) })
-  }
-
+  var choices = choosing_by_bits(found, picks, picks)
   for passage in found.passages {
     for side in Side.all {
       strays = passage.offers.get(side).filter(it => it.basis == :stray)
@@ -181,17 +170,11 @@ test "neither version is favored: swapping them and the choices gives the same t
   expect found.patterns.map(it => (it.forms.a, it.forms.b, it.neighbors, it.counterexamples.size))
     == swapped.patterns.map(it => (it.forms.b, it.forms.a, it.neighbors, it.counterexamples.size))
 
-  patterns = List.filled_by(found.patterns.size, at => Ruling {
-    forms: found.patterns[at].forms,
-    side: picked(picks, at),
-  })
-
+  patterns = choosing_by_bits(found, picks, 0).patterns
   mirrored = patterns.map(it => ruling(it.forms.b, it.forms.a, it.side.other()))
   expect shared_text(found, Choices { base, patterns })
     == shared_text(swapped, Choices { base: base.other(), patterns: mirrored })
 }
-
-fn picked(picks: u32, at: Int) -> Side { Side.all[(Int(picks) >> (at % 32)) & 1] }
 
 // What each version has between two words that both have. Only the first has a break, written ¶.
 table Between | broken: Str         | joined: Str {
@@ -226,8 +209,7 @@ test "whichever words are chosen, no two paragraphs are joined" (
   }
 
   found = compare(texts, usual_groups)
-  words = found.differences.map(it => Ruling { forms: it.forms, side: base.other() })
-  text = shared_text(found, Choices { base, words })
+  text = shared_text(found, choosing(found, words: base.other(), base: base))
   expect words_in(text) == words_in(texts.get(base.other()))
   parts = text.split_text("kuntur").list()
   for at, (_, line_break) in paragraphs { expect parts[at].contains(line_break.text) }
@@ -249,6 +231,5 @@ test "a break goes at the chosen words' first full stop, or else after them, but
   )
   texts = Both { a, b }.map(it => it.replace("¶", "\n\n"))
   found = compare(texts, usual_groups)
-  words = found.differences.map(it => Ruling { forms: it.forms, side: :b })
-  expect shared_text(found, Choices { words }) == expected.replace("¶", "\n\n")
+  expect shared_text(found, choosing(found, words: :b)) == expected.replace("¶", "\n\n")
 }

@@ -1,5 +1,6 @@
 import ./choices { WholeSpelling }
 import ./comparison { compare }
+import ./helpers { compared, press_whole_spellings, ruling }
 import ./letters { usual_groups }
 import ./review { open_spellings }
 import ./settling { shared_text }
@@ -8,16 +9,11 @@ import ./conventions
 
 // The opening gives every story the patterns u/o, i/e and h/nothing.
 fn story(a: Str, b: Str) -> Comparison {
-  compare(
-    Both {
-      a: "quri qusa qiwa qina hamuy hina mayu tuta misi. {a}",
-      b: "qori qosa qewa qena amuy ina mayu tuta misi. {b}",
-    },
-    usual_groups,
+  compared(
+    "quri qusa qiwa qina hamuy hina mayu tuta misi. {a}",
+    "qori qosa qewa qena amuy ina mayu tuta misi. {b}",
   )
 }
-
-fn ruling(a: Str, b: Str, side: Side) -> Ruling { Ruling { forms: Both { a, b }, side } }
 
 const o = ruling("u", "o", :b)
 const e = ruling("i", "e", :b)
@@ -55,12 +51,6 @@ test "an exempt spelling is left out, and the word's others still count" {
   expect named(found, choices) == ["quqo ququ"]
 }
 
-fn press_all(found: Comparison, choices: Choices) -> Choices {
-  spellings = open_spellings(found, choices)
-    .map((word, it) => WholeSpelling { word, spelling: it.preferred(choices, usual_groups) })
-  Choices { ..choices, spellings }
-}
-
 fn ending(found: Comparison, choices: Choices) -> Text {
   shared_text(found, choices).cut_text(". ").1 else panic("every story has the opening")
 }
@@ -75,13 +65,15 @@ test "the spelling with most of the chosen forms is used, or on a tie the first"
     ("Q’umu q'umu q'uMu", "Q’umu q'omu q'uMu", "Q’omu q'omu q'oMu"),
   )
   found = story(a, b)
-  expect ending(found, press_all(found, Choices { patterns: [o, e, ruling("h", "", :b)] }))
-    == expected
+  var choices = Choices { patterns: [o, e, ruling("h", "", :b)] }
+  press_whole_spellings(edit choices, found)
+  expect ending(found, choices) == expected
 }
 
 test "a press doesn't outlast the choice that it came from, but holds from either start" {
   found = story("qucha qucha qocha", "qocha qucha qocha")
-  pressed = press_all(found, Choices { patterns: [ruling("u", "o", :a)] })
+  var pressed = Choices { patterns: [ruling("u", "o", :a)] }
+  press_whole_spellings(edit pressed, found)
   expect ending(found, Choices { ..pressed, base: each(Side.a, Side.b) }) == "qucha qucha qucha"
   expect ending(found, Choices { ..pressed, patterns: [] }) == "qucha qucha qocha"
   expect ending(found, Choices { ..pressed, patterns: [o] }) == "qocha qucha qocha"
@@ -90,14 +82,16 @@ test "a press doesn't outlast the choice that it came from, but holds from eithe
 
 test "a place that's exempted after the press is as it was written" {
   found = story("ququ Quqo quqo ququ", "qoqo Quqo qoqo ququ")
-  var choices = press_all(found, Choices { patterns: [o] })
+  var choices = Choices { patterns: [o] }
+  press_whole_spellings(edit choices, found)
   choices.add_exempt("quqo")
   expect ending(found, choices) == "qoqo Quqo quqo qoqo"
 }
 
 test "a form that two patterns chose counts once" {
   found = story("qiqu qiqo qiqu qoya", "qequ qiqu qiqo quya")
-  choices = press_all(found, Choices { patterns: [o, e, ruling("o", "u", :a)] })
+  var choices = Choices { patterns: [o, e, ruling("o", "u", :a)] }
+  press_whole_spellings(edit choices, found)
   expect ending(found, choices) == "qequ qequ qequ qoya"
 }
 
@@ -137,11 +131,9 @@ test "of any spellings of a word, the one on offer has most of the chosen forms,
 }
 
 test "a word that a whole spelling gave the chosen form is no exception to it" {
-  found = compare(
-    Both { a: "qala qata qasa atuqqa mayu atuqqa", b: "ccala ccata ccasa atucccca mayu atuqqa" },
-    usual_groups,
-  )
-  choices = press_all(found, Choices { patterns: [ruling("q", "cc", :b)] })
+  found = compared("qala qata qasa atuqqa mayu atuqqa", "ccala ccata ccasa atucccca mayu atuqqa")
+  var choices = Choices { patterns: [ruling("q", "cc", :b)] }
+  press_whole_spellings(edit choices, found)
   expect shared_text(found, choices).ends_with("atucccca mayu atucccca")
   rule = conventions.list_conventions(found, choices)[0]
   expect rule.only_in is none and rule.exceptions.keys() == []

@@ -3,6 +3,7 @@ import ./agreements { Rule }
 import ./choices { Choices, Ruling }
 import ./comparison { compare }
 import ./conventions { list_conventions }
+import ./helpers { choosing, compared, ruling }
 import ./letters { split_letters, usual_groups }
 import ./review { loose_ends }
 import ./sides { Both, Side }
@@ -64,8 +65,7 @@ test "a word with no partner is offered the chosen convention's spelling, if it 
   var texts = story
   texts.get(version).add(" {word.get(pasted_as)}")
   found = compare(texts, usual_groups + declared.groups)
-  patterns = found.patterns.map(it => Ruling { forms: it.forms, side: chosen })
-  choices = Choices { base: version, patterns }
+  choices = choosing(found, patterns: chosen, base: version)
   offered = loose_ends(found, choices).map(it => it.respelled)
   if word.get(pasted_as) == word.get(chosen) {
     expect offered == []
@@ -88,7 +88,7 @@ test "a word alone is proposed the agreed convention's spelling, whichever it wa
 }
 
 test "where the versions themselves have «hu» and «w» before a consonant, the choice holds" {
-  found = compare(Both { a: "wasi wira wawqi", b: "huasi huira huahuqi" }, usual_groups)
-  choices = Choices { base: :b, patterns: [Ruling { forms: Both { a: "w", b: "hu" }, side: :a }] }
+  found = compared("wasi wira wawqi", "huasi huira huahuqi")
+  choices = Choices { base: :b, patterns: [ruling("w", "hu", :a)] }
   expect settling.shared_text(found, choices) == "wasi wira wawqi"
 }
