@@ -1,4 +1,3 @@
-import ./rules/choices { Ruling }
 import ./rules/helpers { ruling }
 import ./rules/settling { shared_text }
 

@@ -1,8 +1,4 @@
-import ./choices { Ruling }
-import ./comparison { compare }
 import ./helpers { choosing, compared, take_offers }
-import ./letters { usual_groups }
-import ./review { loose_ends }
 import ./sides { Both }
 
 // Here k is «c» before a, and «g» after n. Every offer is taken for a word that only A has.

@@ -1,11 +1,11 @@
-import ./choices { Answer, Ruling, WholeSpelling }
+import ./choices { Answer, Ruling }
 import ./comparison { compare }
 import ./helpers {
   call_pairs_different, choosing_each, compared, press_whole_spellings, ruling, take_offers,
 }
 import ./letters { usual_groups }
 import ./proposals { Decision, settle_alone }
-import ./review { is_all_decided, open_lookalikes, open_spellings }
+import ./review { is_all_decided }
 import ./sides { Both, Side }
 import ./sites { Neighbor }
 

@@ -1,9 +1,6 @@
-import ./comparison { compare }
 import ./helpers { choosing, compared, take_offers }
-import ./letters { usual_groups }
-import ./review { is_all_decided, loose_ends, open_lookalikes }
+import ./review { is_all_decided, open_lookalikes }
 import ./settling { shared_text }
-import ./sides { Both, Side }
 import ./conventions
 
 fn asked(found: Comparison, choices: Choices) -> List<Text> {

@@ -1,16 +1,13 @@
 // Finds which word of one version is which word of the other.
 import diff
 import ./alignment { advance, cheapest_steps }
-import ./columns { Sound, distance, is_accounted_for, outline, skip_cost, sounds_of }
-import ./letters { is_alphabetic }
+import ./pattern_alignment { is_accounted_for }
 import ./sides { Both, Forms }
-import ./tokens { Token }
+import ./sounds { Sound, distance, outline, skip_cost, sounds_of }
+import ./tokens { Token, longest_word }
 
 // The search compares every word with every other, so a longer stretch is cut in two first.
 const most_comparisons = 2500
-
-// This is far longer than any real word, and keeps a pasted blob from stalling the page.
-pub const longest_word = 80
 
 // Pairing two words costs from 0 to 100, which is always less than skipping both.
 const word_skip_cost = 60
@@ -23,11 +20,6 @@ data Word { token: Int, key: Text, sounds: List<Sound> }
 // Returns the positions, among the tokens, of the words that match. They're in order on both sides.
 pub fn match_words(tokens: Both<List<Token>>, known: [Forms]) -> List<Both<Int>> {
   match_stretch(words_of(tokens.a), words_of(tokens.b), known)
-}
-
-// A number or a blob is neither evidence for a pattern nor respelled by one.
-pub fn has_spelling(token: Token) -> Bool {
-  token.is_word and is_alphabetic(token.key) and token.letters.size <= longest_word
 }
 
 fn words_of(tokens: [Token]) -> List<Word> {

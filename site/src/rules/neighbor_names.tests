@@ -1,9 +1,5 @@
-import ./choices { Ruling }
-import ./comparison { compare }
 import ./helpers { compared, ruling }
-import ./letters { usual_groups }
 import ./settling { settle_story }
-import ./sides { Both }
 
 const o = ruling("u", "o", :b)
 

@@ -2,12 +2,11 @@
 import ./choices { Extension, Ruling }
 import ./columns { Column, key_row, spelling_of }
 import ./letters { Letter }
-import ./matching { has_spelling }
 import ./patterns { Pattern }
 import ./respelling { Exchange, without_overlaps }
-import ./sides { Both, Forms, Side }
+import ./sides { Forms, Side }
 import ./sites { Site, bears_on, find_runs, find_sites, letters_before, reads_its_letters }
-import ./tokens { Token }
+import ./tokens { Token, has_spelling }
 import ./u_forms { has_vowel_at, is_u_form }
 
 pub type Basis =

@@ -1,13 +1,13 @@
 // Cuts two versions of a story into pairs of stretches that correspond.
 import ./alignment { cut_both }
-import ./columns {
-  Column, align_by_patterns, align_letters, differ_only_by, differs, distance, is_accounted_for,
-  sounds_of,
-}
+import ./columns { Column, differs }
+import ./letter_alignment { align_letters }
 import ./letters { Letter, is_capitalized }
-import ./matching { has_spelling, longest_word, match_words }
+import ./matching { match_words }
+import ./pattern_alignment { align_by_patterns, differ_only_by, is_accounted_for }
 import ./sides { Both, Forms, Side }
-import ./tokens { Token, split_tokens }
+import ./sounds { distance, sounds_of }
+import ./tokens { Token, has_spelling, longest_word, split_tokens }
 
 // A pair is a word in its two spellings, or a number, or the punctuation between words, or a
 // stretch where the versions have different words. Only the first kind has columns.

@@ -1,4 +1,4 @@
-import ./columns { align_letters }
+import ./letter_alignment { align_letters }
 import ./letters { split_letters, usual_groups }
 import ./sides { Both, Side }
 

@@ -5,10 +5,9 @@ import ./agreed_spelling { agreed_spelling }
 import ./agreements { Agreements, Rule }
 import ./choices { Choices }
 import ./letters { split_letters }
-import ./matching { has_spelling }
 import ./respelling { exchanged, exchanges_between, is_respelling, respell }
 import ./settling { Settled, joined_text }
-import ./tokens { Token, apostrophe_in, split_tokens }
+import ./tokens { Token, apostrophe_in, has_spelling, split_tokens }
 
 // `apostrophe` is the shape to give a new letter.
 pub data LoneStory { tokens: List<Token>, groups: List<Text>, apostrophe: Text }

@@ -1,7 +1,8 @@
 // Exchanges some letters of one word, and keeps its capitals.
 import unicode
-import ./columns { align_by_patterns, differs }
+import ./columns { differs }
 import ./letters { Letter, is_capitalized, key_text, written_text }
+import ./pattern_alignment { align_by_patterns }
 import ./sides { Forms, either_way }
 import ./tokens { Token }
 

@@ -1,8 +1,9 @@
 // Finds the words that the shared text spells in more than one way, and picks one for each.
 import ./choices { Choices, Ruling, side_chosen }
-import ./columns { align_by_patterns, forms_of }
+import ./columns { forms_of }
 import ./comparison { Comparison }
 import ./letters { key_of, split_letters }
+import ./pattern_alignment { align_by_patterns }
 import ./settling { Settled, source_of }
 import ./sides { Forms, either_way }
 

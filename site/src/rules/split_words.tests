@@ -1,10 +1,7 @@
-import ./choices { WholeSpelling }
-import ./comparison { compare }
 import ./helpers { compared, press_whole_spellings, ruling }
-import ./letters { usual_groups }
 import ./review { open_spellings }
 import ./settling { shared_text }
-import ./sides { Both, Side }
+import ./sides { Side }
 import ./conventions
 
 // The opening gives every story the patterns u/o, i/e and h/nothing.

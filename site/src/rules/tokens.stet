@@ -1,7 +1,10 @@
 // Splits a text into words and the gaps between them.
 import unicode
 import ./joining { joins_groups }
-import ./letters { Letter, apostrophes, key_text, split_letters, written_text }
+import ./letters { Letter, apostrophes, is_alphabetic, key_text, split_letters, written_text }
+
+// This is far longer than any real word, and keeps a pasted blob from stalling the page.
+pub const longest_word = 80
 
 pub type Token {
   pub readonly letters: List<Letter>,
@@ -92,6 +95,11 @@ fn first_quote_mark(letters: [Letter]) -> Int {
   }
 
   letters.size
+}
+
+// A number or a blob is neither evidence for a pattern nor respelled by one.
+pub fn has_spelling(token: Token) -> Bool {
+  token.is_word and is_alphabetic(token.key) and token.letters.size <= longest_word
 }
 
 // Returns the key of what was typed, if that's one word and nothing else.

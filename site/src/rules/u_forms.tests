@@ -1,6 +1,6 @@
 import ./agreed_spelling { by_rules }
 import ./agreements { Rule }
-import ./choices { Choices, Ruling }
+import ./choices { Choices }
 import ./comparison { compare }
 import ./conventions { list_conventions }
 import ./helpers { choosing, compared, ruling }

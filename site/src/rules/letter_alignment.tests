@@ -1,11 +1,12 @@
+import ./columns { differs }
 import ./letters { split_letters, usual_groups, written_text }
 
-fn columns(a: Str, b: Str) -> List<Column> {
+fn columns_of(a: Str, b: Str) -> List<Column> {
   align_letters(split_letters(a, usual_groups), split_letters(b, usual_groups))
 }
 
 fn aligned(a: Str, b: Str) -> Text {
-  columns(a, b)
+  columns_of(a, b)
     .map(column => {
       if differs(column) {
         "{written_text(column.a)}/{written_text(column.b)}"
@@ -42,17 +43,5 @@ type Sample = a | i | e | u | o | q | c | h | l | w
 
 test "swapping the versions mirrors the columns" (first: List<Sample>, second: List<Sample>) {
   (a, b) = (first.map(it => it.name).join(""), second.map(it => it.name).join(""))
-  expect columns(a, b) == columns(b, a).map(column => Both { a: column.b, b: column.a })
-}
-
-test "the distance is what the cheapest steps cost" (first: List<Sample>, second: List<Sample>) {
-  a = sounds_of(split_letters(first.map(it => it.name).join(""), usual_groups))
-  b = sounds_of(split_letters(second.map(it => it.name).join(""), usual_groups))
-  var at = Both<Int> { a: 0, b: 0 }, total = 0
-  for step in cheapest_steps(a, b, skip_cost, (x, y) => exchange_cost(x, y)) {
-    total += if step == :both { exchange_cost(a[at.a], b[at.b]) } else { skip_cost }
-    at = advance(at, step)
-  }
-
-  expect total == distance(a, b)
+  expect columns_of(a, b) == columns_of(b, a).map(column => Both { a: column.b, b: column.a })
 }
