@@ -8,10 +8,10 @@ import ./rules/choices { Answer, Choices, Extension, Press, WholeSpelling, choos
 import ./rules/comparison { compare }
 import ./rules/keeping { finished_from_one, finished_from_two, keep }
 import ./rules/letters { usual_groups }
+import ./rules/progress { is_all_decided }
 import ./rules/proposals {
   Decision, Decisions, Proposal, list_proposals, read_alone, settle_alone, still_open,
 }
-import ./rules/review { is_all_decided }
 import ./rules/shapes { Shape }
 import ./rules/sides { Both, Forms, Side }
 import ./rules/tokens { Token }

@@ -1,7 +1,7 @@
 import ./comparison { compare }
 import ./helpers { choosing, compared, ruling }
 import ./letters { usual_groups }
-import ./review { loose_ends }
+import ./loose_ends { loose_ends }
 import ./settling { shared_text }
 import ./sides { Both, Side }
 import ./sites { Place }

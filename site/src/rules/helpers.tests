@@ -2,8 +2,9 @@
 import ./choices { Answer, Choices, Ruling, WholeSpelling }
 import ./comparison { Comparison, compare }
 import ./letters { usual_groups }
+import ./loose_ends { loose_ends }
 import ./names { read_entries }
-import ./review { loose_ends, open_lookalikes, open_spellings }
+import ./progress { open_lookalikes, open_spellings }
 import ./sides { Both, Forms, Side }
 
 pub fn compared(a: Str, b: Str) -> Comparison { compare(Both { a, b }, usual_groups) }

@@ -5,7 +5,7 @@ import ./helpers {
 }
 import ./letters { usual_groups }
 import ./proposals { Decision, settle_alone }
-import ./review { is_all_decided }
+import ./progress { is_all_decided }
 import ./sides { Both, Side }
 import ./sites { Neighbor }
 

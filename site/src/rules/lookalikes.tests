@@ -1,5 +1,5 @@
 import ./helpers { choosing, compared, take_offers }
-import ./review { is_all_decided, open_lookalikes }
+import ./progress { is_all_decided, open_lookalikes }
 import ./settling { shared_text }
 import ./conventions
 

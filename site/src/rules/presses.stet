@@ -3,9 +3,9 @@ import ./choices { Choices, Extension, Press, Ruling, side_chosen }
 import ./comparison { Comparison }
 import ./letters { key_of }
 import ./lookalikes { standing_at }
-import ./review { offer_at }
 import ./settling { Settled, settle_passages, settle_story, shared_text }
 import ./split_words { whole_spellings }
+import ./ticks { offer_at }
 
 // A press, with one place of its word as it was pasted and as the press has it.
 pub data InForce { key press: Press, was: Text, now: Text }

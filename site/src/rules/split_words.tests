@@ -1,5 +1,6 @@
 import ./helpers { compared, press_whole_spellings, ruling }
-import ./review { open_spellings }
+import ./loose_ends { loose_ends }
+import ./progress { open_spellings }
 import ./settling { shared_text }
 import ./sides { Side }
 import ./conventions
@@ -95,7 +96,7 @@ test "a form that two patterns chose counts once" {
 test "a word that's waiting for one of its patterns isn't offered a third spelling" {
   found = story("suqiqu tuta. Suqiqu", "soqeqo tuta.")
   choices = Choices { patterns: [e] }
-  expect named(found, choices).is_empty() and review.loose_ends(found, choices).is_empty()
+  expect named(found, choices).is_empty() and loose_ends(found, choices).is_empty()
 }
 
 // Each is a part of a word, without and with a chosen form.

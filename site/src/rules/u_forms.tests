@@ -5,7 +5,7 @@ import ./comparison { compare }
 import ./conventions { list_conventions }
 import ./helpers { choosing, compared, ruling }
 import ./letters { split_letters, usual_groups }
-import ./review { loose_ends }
+import ./loose_ends { loose_ends }
 import ./sides { Both, Side }
 import ./settling
 

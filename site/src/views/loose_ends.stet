@@ -1,6 +1,6 @@
 // Offers to carry the chosen forms over to the words that they don't reach by themselves.
 import messages
-import ../rules/review { loose_ends }
+import ../rules/loose_ends { loose_ends }
 import ../workspace
 
 table Say             | text: Literal? {

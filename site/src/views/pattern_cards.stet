@@ -2,7 +2,7 @@
 import messages
 import ../rules/choices { Ruling, side_chosen }
 import ../rules/patterns { Evidence, Pattern }
-import ../rules/review { is_held, offer_at }
+import ../rules/ticks { is_held, offer_at }
 import ../workspace
 import ./parts { Chooser, Intro, ShowAll, Tiles, first_few }
 import ./wording { form_name, objection, pattern_name, places_of, quoted }

@@ -1,6 +1,6 @@
 // The step that has the finished text.
 import messages
-import ../rules/review {
+import ../rules/progress {
   is_all_decided, open_differences, open_lookalikes, open_patterns, open_spellings,
 }
 import ../rules/settling { joined_text, shared_text }

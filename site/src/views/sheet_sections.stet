@@ -6,7 +6,7 @@ import ../rules/choices { Choices, Ruling, side_chosen }
 import ../rules/comparison { Comparison }
 import ../rules/conventions { Convention, list_conventions }
 import ../rules/neighbor_names { neighbors_in_text }
-import ../rules/review { open_differences, open_lookalikes, open_patterns, open_spellings }
+import ../rules/progress { open_differences, open_lookalikes, open_patterns, open_spellings }
 import ../rules/settling { settle_story, source_of }
 import ../rules/shapes { Shape }
 import ../rules/sites { Neighbor }

@@ -4,9 +4,11 @@ import ./helpers {
   call_pairs_different, choosing, choosing_by_bits, compared, press_whole_spellings, take_offers,
 }
 import ./letters { is_capitalized, usual_groups }
+import ./loose_ends { loose_ends }
 import ./presses { presses_in_force }
 import ./settling { shared_text }
 import ./sides { Side }
+import ./ticks { offer_at }
 
 table Word | spellings: List<Text> {
   lake     | ["qucha", "qocha", "Ccocha", "QUCHA"]
@@ -227,37 +229,4 @@ test "a word in single quotes is the same word, though it ends in the q of q'" {
   found =
     compared("yuq suq mayu tuta runa atuq nin, ‘atuq’.", "yoq soq mayu tuta runa atoq nin, ‘atuq’.")
   expect not is_all_decided(found, choosing(found, patterns: :b, words: :a))
-}
-
-table Syllable | one: Str | other: Str {
-  ka           | "ka"     | "ca"
-  qa           | "qa"     | "cca"
-  wa           | "wa"     | "hua"
-  hu           | "hu"     | "ju"
-  ma           | "ma"     | "ma"
-}
-
-test "a word with no partner is offered just what the other convention would write" (
-  drawn: (Syllable, Syllable, Syllable),
-  base: Side,
-  is_swapped: Bool,
-) {
-  set_time_limit(120s)
-  (x, y, z) = drawn
-  var texts = Both<Text> {
-    a: "kay kan qala qata wasi wira hatun hina mayu.",
-    b: "cay can ccala ccata huasi huira jatun jina mayu.",
-  }
-
-  var word = Both<Text> { a: "qa{x.one}{y.one}{z.one}", b: "cca{x.other}{y.other}{z.other}" }
-  if is_swapped {
-    texts = Both { a: texts.b, b: texts.a }
-    word = Both { a: word.b, b: word.a }
-  }
-
-  texts.get(base).add(" {word.get(base)}")
-  found = compare(texts, usual_groups)
-  expect loose_ends(found, choosing(found, patterns: base.other(), base: base))
-      .map(it => it.respelled)
-    == [word.get(base.other())]
 }
