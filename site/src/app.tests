@@ -168,6 +168,15 @@ test "work that was saved before apostrophes had a shape opens as it was pasted"
   expect tab.attribute("As pasted", "aria-pressed") == "true"
 }
 
+test "a saved rule opens with its neighbors, and is saved again under the same names" {
+  rule = `{"ours":"o","other":"u","places":[{"place":"two_before","letter":"q"}]}`
+  tab = open_with_saved(`{"agreements":{"rules":[` + rule + `]}}`)
+  expect helpers.agreed_rules(tab) == ["«o» for «u», two letters before «q»"]
+  helpers.add_word(tab, "urqu", "orqo")
+  saved = tab.stored(:local, "work") else panic("nothing was saved")
+  expect saved.contains("orqo") and saved.contains(rule)
+}
+
 fn open_with_saved(text: Str) -> BrowserTab {
   tab = open_tab("/")
   tab.store(:local, "work", text)

@@ -51,7 +51,7 @@ spec fn is_ruled(exchange: Exchange, letters: [Letter], rules: [Rule], groups: [
   }
 }
 
-// Whether changing the letters `from..to` takes all or none of each place that's read as the rule's
+// Whether changing the letters `from..to` takes all or none of each run that's read as the rule's
 // own form. Of a consonant and u before a vowel, it may take none.
 spec fn spares_own_form(
   from: Size,
@@ -81,11 +81,11 @@ spec fn follows(exchange: Exchange, rule: Rule, letters: [Letter], groups: [Text
     and (not is_u_form(rule.other, rule.ours, groups) or has_vowel_at(letters, exchange.to))
 }
 
-// Places are judged in the word as pasted, and then once more in the word as respelled.
+// Neighbors are judged in the word as pasted, and then once more in the word as respelled.
 fn exchanges_by(rules: [Rule], letters: [Letter], groups: [Text]) -> List<Exchange> {
   claim are_ruled(result, letters, rules, groups)
 
-  first = one_at_a_place(wanted_exchanges(rules, letters, groups, (rule, it) => {
+  first = first_of_overlapping(wanted_exchanges(rules, letters, groups, (rule, it) => {
     is_called_for(rule, letters, it.from, it.to)
   }))
 
@@ -105,7 +105,7 @@ fn exchanges_by(rules: [Rule], letters: [Letter], groups: [Text]) -> List<Exchan
     })
   })
 
-  one_at_a_place(first + second)
+  first_of_overlapping(first + second)
 }
 
 fn wanted_exchanges(
@@ -187,30 +187,30 @@ fn runs_of(form: Str, letters: [Letter]) -> List<(Size, Size)> {
 }
 
 fn is_called_for(rule: Rule, letters: [Letter], from: Size, to: Size) -> Bool {
-  rule.places.is_empty() or rule.places.any(place => stands_at(place, letters, from, to))
+  rule.neighbors.is_empty() or rule.neighbors.any(it => stands_at(it, letters, from, to))
 }
 
-fn stands_at(place: Neighbor, letters: [Letter], from: Size, to: Size) -> Bool {
-  match place.place {
+fn stands_at(neighbor: Neighbor, letters: [Letter], from: Size, to: Size) -> Bool {
+  match neighbor.position {
     :at_start => from == 0
     :at_end => to == letters.size
-    :after => runs_of(place.letter, letters).any(run => run.1 == from)
-    :two_after => runs_of(place.letter, letters).any(run => run.1 + 1 == from)
-    :before => runs_of(place.letter, letters).any(run => run.0 == to)
-    :two_before => runs_of(place.letter, letters).any(run => run.0 == to + 1)
+    :after => runs_of(neighbor.letter, letters).any(run => run.1 == from)
+    :two_after => runs_of(neighbor.letter, letters).any(run => run.1 + 1 == from)
+    :before => runs_of(neighbor.letter, letters).any(run => run.0 == to)
+    :two_before => runs_of(neighbor.letter, letters).any(run => run.0 == to + 1)
   }
 }
 
 // Of two that overlap, the one that starts first is kept, or else the longer, or else the earlier.
 // Letters that are added in front of others don't overlap them.
-fn one_at_a_place(exchanges: [Exchange]) -> List<Exchange> {
+fn first_of_overlapping(exchanges: [Exchange]) -> List<Exchange> {
   claim every it in result { exchanges.has(it) }
   claim every at in 1..result.size { result[at - 1].to <= result[at].from }
 
   without_overlaps(exchanges.sorted_by(it => (it.from, it.from < it.to, it.from - it.to)))
 }
 
-// Where letters were dropped, the places before and after them have become one.
+// Where letters were dropped, the points before and after them have become one.
 fn clash(made: Exchange, next: Exchange) -> Bool {
   adds_at_end = next.from == next.to and next.to == made.to
   (made.from < next.to and next.from < made.to)

@@ -1,11 +1,11 @@
 import ./letters { usual_groups }
-import ./sites { Place }
+import ./sites { Position }
 
-fn rule(ours: Str, other: Str, place: Place? = none, letter: Str = "") -> Rule {
+fn rule(ours: Str, other: Str, position: Position? = none, letter: Str = "") -> Rule {
   Rule {
     ours,
     other,
-    places: if place is some(it) { [Neighbor { place: it, letter }] } else { [] },
+    neighbors: if position is some(it) { [Neighbor { position: it, letter }] } else { [] },
   }
 }
 
@@ -13,7 +13,7 @@ fn spelled(words: Str, rules: [Rule]) -> Text {
   words.words().list().map(word => by_rules(word, rules, usual_groups).spelling).join(" ")
 }
 
-test "each kind of place is judged by whole letters" {
+test "each kind of position is judged by whole letters" {
   expect spelled("ukuku", [rule("o", "u")]) == "okoko"
   expect spelled("ukuku", [rule("o", "u", :at_start)]) == "okuku"
   expect spelled("ukuku", [rule("o", "u", :at_end)]) == "ukuko"
@@ -23,20 +23,20 @@ test "each kind of place is judged by whole letters" {
   expect spelled("ullqi uq sunqu", [rule("o", "u", :two_before, "q")]) == "ollqi uq sonqu"
 }
 
-test "a place may be several letters" {
+test "a neighbor may be several letters" {
   expect spelled("chakranchik", [rule("s", "k", :two_after, "ch")]) == "chasranchis"
   expect spelled("chakranchik", [rule("s", "k", :after, "nchi")]) == "chakranchis"
   expect spelled("chakranchik", [rule("s", "k", :after, "hi")]) == "chakranchik"
 }
 
-test "places are judged once more in the word as respelled, and no third time" {
+test "neighbors are judged once more in the word as respelled, and no third time" {
   rules = [rule("cc", "q"), rule("o", "u", :after, "cc"), rule("j", "h")]
   expect spelled("qucha hatun qhipa ccori", rules) == "ccocha jatun qhipa ccori"
   expect spelled("quy", rules + [rule("i", "y", :after, "o")]) == "ccoy"
   expect by_rules("qucha", rules, usual_groups).rules == rules[..2]
 }
 
-test "a place that the word had as pasted counts, though another rule takes it away" {
+test "a neighbor that the word had as pasted counts, though another rule takes it away" {
   expect spelled("qu", [rule("cc", "q"), rule("o", "u", :after, "q")]) == "cco"
 }
 
@@ -85,10 +85,10 @@ test "an agreed word outranks every rule" {
 
 // No two of these make a group, so a word's letters are the ones that were drawn.
 type Sound = a | u | q | ch | qh
-data Drawn { ours: Sound, other: Sound, place: Place?, letter: Sound }
+data Drawn { ours: Sound, other: Sound, position: Position?, letter: Sound }
 
 fn Drawn.fits(self, word: [Sound], at: Int) -> Bool {
-  word[at] == @other and match @place {
+  word[at] == @other and match @position {
     none => true
     some(:at_start) => at == 0
     some(:at_end) => at == word.size - 1
@@ -107,7 +107,7 @@ test "rules of one letter a side match a plain model" (word: List<Sound>, all: L
     word.size,
     at => look[at] else drawn.first_where(it => it.fits(once, at))?.ours else word[at],
   )
-  rules = drawn.map(it => rule(it.ours.name, it.other.name, it.place, it.letter.name))
+  rules = drawn.map(it => rule(it.ours.name, it.other.name, it.position, it.letter.name))
   expect by_rules(word.map(it => it.name).join(""), rules, usual_groups).spelling
     == twice.map(it => it.name).join("")
 }

@@ -3,10 +3,12 @@ import json { Json }
 import ./letters { is_spelling }
 import ./sites { Neighbor }
 
-// Writes `ours` for `other` at any of its places, or anywhere if it has none. The forms are keys,
-// and one may be empty. A place's `letter` may be several letters.
-pub data Rule { ours: Text, other: Text, places: List<Neighbor> = [] }
-pub Rule is Json
+// Writes `ours` for `other` beside any of its neighbors, or anywhere if it has none. The forms are
+// keys, and one may be empty. A neighbor's `letter` may be several letters.
+pub data Rule { ours: Text, other: Text, neighbors: List<Neighbor> = [] }
+
+// Saved work and agreements files call them "places", as the form for a rule does.
+pub Rule is Json { neighbors as "places" }
 
 // Whether the rules are about the same two forms, whichever way each goes.
 pub fn Rule.shares_forms(self, rule: Rule) -> Bool { @goes_like(rule) or @reverses(rule) }
@@ -19,8 +21,12 @@ pub fn Rule.has_two_forms(self) -> Bool {
   @ours != @other and [@ours, @other].all(form => form.is_empty() or is_spelling(form))
 }
 
-pub fn Rule.has_clear_places(self) -> Bool {
-  @places.all(it => if it.place.has_letters() { is_spelling(it.letter) } else { it.letter == "" })
+pub fn Rule.has_clear_neighbors(self) -> Bool {
+  @neighbors.all(it => if it.position.has_letters() {
+    is_spelling(it.letter)
+  } else {
+    it.letter == ""
+  })
 }
 
 pub type Agreements {

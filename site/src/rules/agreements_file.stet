@@ -13,7 +13,7 @@ pub fn AgreementsFile.text(self) -> Text { json.pretty(json.encode(self)) + "\n"
 // Returns none if any of it can't be read.
 pub fn read_agreements_file(text: Str) -> AgreementsFile? {
   file = json.decode_strict<AgreementsFile>(text) catch _ { return none }
-  is_sound = file.agreements.rules.all(rule => rule.has_two_forms() and rule.has_clear_places())
+  is_sound = file.agreements.rules.all(rule => rule.has_two_forms() and rule.has_clear_neighbors())
     and file.agreements.words.all((pasted, ours) => is_spelling(pasted) and is_spelling(ours))
     and file.groups.all(group => is_group(group) and is_spelling(group))
   if not is_sound { return none }

@@ -1,21 +1,21 @@
 import ./agreements { Rule }
 import ./letters { usual_groups }
-import ./sites { Neighbor, Place }
+import ./sites { Neighbor, Position }
 import ./tokens { split_tokens }
 
 const written = `{"agreements":{"rules":[{"ours":"o","other":"u","places":[{"place":"after","letter":"q"}]}],"words":{"urqu":"orqo"}},"groups":["ch"],"exempt":["Qusqu-"]}`
 
-test "a file is read" {
+test "a file is read, and is written with the same names" {
   var agreements = Agreements()
   agreements.put_rule(Rule {
     ours: "o",
     other: "u",
-    places: [Neighbor { place: :after, letter: "q" }],
+    neighbors: [Neighbor { position: :after, letter: "q" }],
   })
 
   agreements.words["urqu"] = "orqo"
-  expect read_agreements_file(written)
-    == AgreementsFile { agreements, groups: ["ch"], exempt: ["Qusqu-"] }
+  file = AgreementsFile { agreements, groups: ["ch"], exempt: ["Qusqu-"] }
+  expect read_agreements_file(written) == file and json.encode(file) == written
 }
 
 test "what isn't such a file is refused" {
@@ -44,15 +44,20 @@ test "a file that's damaged in one place is refused whole" {
 
 test "any words that a story could have are read back, whichever groups are declared by then" (
   text: Text,
-  place: Place,
+  position: Position,
   has_groups: Bool,
 ) {
   words = split_tokens("{text} atuq’ Ñawi2 a\u{feff}\u{301}", usual_groups)
     .filter(it => it.is_word)
     .map(it => it.key)
   var agreements = Agreements()
-  letter = if place.has_letters() { words[0] } else { Text("") }
-  agreements.put_rule(Rule { ours: words[0], other: "", places: [Neighbor { place, letter }] })
+  letter = if position.has_letters() { words[0] } else { Text("") }
+  agreements.put_rule(Rule {
+    ours: words[0],
+    other: "",
+    neighbors: [Neighbor { position, letter }],
+  })
+
   agreements.words = Map.of(words, word => (word, words[0]))
   groups: List<Text> = if has_groups { usual_groups } else { [] }
   file = AgreementsFile { agreements, groups, exempt: ["Qusqu-", "Rosa"] }

@@ -17,7 +17,7 @@ pub fn Ruling.replaced(self) -> Str { @forms.get(@side.other()) }
 pub data Extension { ruling: Ruling, word: Text, letter: Int }
 pub Extension is Json
 
-// Counts the same place by other groups. Returns none if it has come to be inside one.
+// Counts the same letter by other groups. Returns none if it has come to be inside one.
 pub fn Extension.regrouped(self, was: [Text], now: [Text]) -> Extension? {
   start = try letter_starts(@word, was).get(@letter)
   Extension { ..self, letter: try letter_starts(@word, now).find(start) }

@@ -110,7 +110,7 @@ pub fn list_conventions(
   conventions
 }
 
-// Returns an offer for each place where one version's words have a form of a pattern. Letters that
+// Returns an offer for each site where one version's words have a form of a pattern. Letters that
 // no pattern explains can hide a form, so a word that has some is read by itself as well.
 fn bearings(passage: Passage, side: Side, found: Comparison) -> List<Offer> {
   offers = passage.offers.get(side)

@@ -4,7 +4,7 @@ import ./letters { usual_groups }
 import ./loose_ends { loose_ends }
 import ./settling { shared_text }
 import ./sides { Both, Side }
-import ./sites { Place }
+import ./sites { Position }
 import ./tokens { split_tokens }
 
 table Word | one: Str  | other: Str {
@@ -187,6 +187,6 @@ test "a neighbor is named by the whole form that the text has beside the rule's 
   if sides.0 is some(side) { choices.patterns.push(Ruling { forms, side }) }
   rule = list_conventions(found, choices).first_where(it => it.ruling.forms == vowels)
     else panic("three words have it")
-  place = if is_before { Place.before } else { Place.after }
-  expect rule.neighbors == [Neighbor { place, letter: forms.get(sides.0 else base) }]
+  position = if is_before { Position.before } else { Position.after }
+  expect rule.neighbors == [Neighbor { position, letter: forms.get(sides.0 else base) }]
 }

@@ -63,7 +63,7 @@ fn spelling_by_word(found: Comparison, choices: Choices) -> Map<Text, Text> {
   words
 }
 
-// If each version has both forms, the sheet can give one rule twice, with different places.
+// If each version has both forms, the sheet can give one rule twice, with different neighbors.
 fn rules_on_sheet(found: Comparison, choices: Choices) -> List<Rule> {
   // A choice that holds word by word makes no rule.
   claim every rule in result {
@@ -72,13 +72,16 @@ fn rules_on_sheet(found: Comparison, choices: Choices) -> List<Rule> {
     }
   }
 
-  rules = list_conventions(found, choices)
-    .filter(it => it.only_in is none)
-    .map(it => Rule { ours: it.ruling.chosen(), other: it.ruling.replaced(), places: it.neighbors })
+  rules = list_conventions(found, choices).filter(it => it.only_in is none).map(it => Rule {
+    ours: it.ruling.chosen(),
+    other: it.ruling.replaced(),
+    neighbors: it.neighbors,
+  })
+
   rules.map(rule => {
     alike = rules.filter(it => it.goes_like(rule))
-    if alike.any(it => it.places.is_empty()) { return Rule { ..rule, places: [] } }
-    Rule { ..rule, places: Set.of(alike.flat_map(it => it.places)).keys() }
+    if alike.any(it => it.neighbors.is_empty()) { return Rule { ..rule, neighbors: [] } }
+    Rule { ..rule, neighbors: Set.of(alike.flat_map(it => it.neighbors)).keys() }
   })
 }
 
@@ -180,7 +183,7 @@ fn with_rules(agreements: Agreements, rules: [Rule]) -> Agreements {
     }
   }
 
-  // A rule that's there keeps its own places, and is lost only to its reverse.
+  // A rule that's there keeps its own neighbors, and is lost only to its reverse.
   claim every it in agreements.rules {
     result.rules.has(it)
       or (not rules.any(rule => rule.goes_like(it))

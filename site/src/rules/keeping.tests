@@ -44,17 +44,17 @@ const five = "Qocha qori qosa atoq sutiyoq sonqo mayu tuta runa."
 
 test "a story gives its rules, and the words that those would miss, from either side" {
   kept = kept_from(three, five, :b)
-  places: List<Neighbor> = [
-    Neighbor { place: :after, letter: "q" },
-    Neighbor { place: :before, letter: "q" },
+  neighbors: List<Neighbor> = [
+    Neighbor { position: :after, letter: "q" },
+    Neighbor { position: :before, letter: "q" },
   ]
-  expect kept.rules == [Rule { ours: "o", other: "u", places }]
+  expect kept.rules == [Rule { ours: "o", other: "u", neighbors }]
   expect words_of(kept) == ["sunqu: sonqo"] and kept_from(five, three, :a) == kept
 }
 
-test "a rule that's there keeps its places, and the words make up for them" {
+test "a rule that's there keeps its neighbors, and the words make up for them" {
   var before = Agreements()
-  before.put_rule(Rule { ours: "o", other: "u", places: [Neighbor { place: :at_end }] })
+  before.put_rule(Rule { ours: "o", other: "u", neighbors: [Neighbor { position: :at_end }] })
   kept = kept_from(three, five, :b, before: before)
   expect kept.rules == before.rules and list_overruled(before, kept) == []
   expect words_of(kept) == [
@@ -115,13 +115,13 @@ const mirrored = Both<Text> {
   b: "qori qosa qocha tanta pampa atuq takuq yachuq mayu tuta runa",
 }
 
-test "two conventions that write the same form make one rule, with the places of both" {
+test "two conventions that write the same form make one rule, with the neighbors of both" {
   found = compare(mirrored, usual_groups)
   choices = finishing(found, forms => if forms.a == "o" { :a } else { :b })
   sheet = list_conventions(found, choices)
   kept = keep(Agreements(), finished_from_two(found, choices, :as_pasted), choices, usual_groups)
   expect sheet.size == 2 and kept.rules.size == 1
-  expect kept.rules[0].places == Set.of(sheet.flat_map(it => it.neighbors)).keys()
+  expect kept.rules[0].neighbors == Set.of(sheet.flat_map(it => it.neighbors)).keys()
 }
 
 test "two conventions that go opposite ways make one rule, which keeping again leaves" {

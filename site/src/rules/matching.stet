@@ -49,19 +49,19 @@ fn match_stretch(a: [Word], b: [Word], known: [Forms]) -> List<Both<Int>> {
   matches
 }
 
-// Returns the place nearest the middle where a plain diff finds the same word in both versions. It
+// Returns the cut nearest the middle where a plain diff finds the same word in both versions. It
 // goes by the words' outlines, since two spellings may have few words exactly in common, and it
-// prefers a place where the word before agrees too, since one word alone may be a coincidence.
+// prefers a cut where the word before agrees too, since one word alone may be a coincidence.
 fn landmark(a: [Word], b: [Word]) -> Both<Int>? {
   changes = diff.items(a.map(word => outline(word.sounds)), b.map(word => outline(word.sounds)))
-  var places = List<(Bool, Both<Int>)>()
+  var cuts = List<(Bool, Both<Int>)>()
   for i in 1..changes.size {
     if changes[i] is :same(in_a, in_b) {
-      places.push((changes[i - 1] is not :same(_, _), Both { a: in_a, b: in_b }))
+      cuts.push((changes[i - 1] is not :same(_, _), Both { a: in_a, b: in_b }))
     }
   }
 
-  (try places.min_by(((is_alone, at)) => (is_alone, (at.a + at.b - (a.size + b.size) / 2).abs()))).1
+  (try cuts.min_by(((is_alone, at)) => (is_alone, (at.a + at.b - (a.size + b.size) / 2).abs()))).1
 }
 
 fn pair_cost(a: Word, b: Word, known: [Forms]) -> Int? {

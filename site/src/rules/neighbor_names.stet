@@ -35,7 +35,7 @@ pub fn neighbors_in_text(
     if ways.is_empty() { List.filled(1, neighbor) } else { ways }
   })
 
-  Set.of(named).keys().sorted_by(neighbor => (Int(neighbor.place), neighbor.letter[..]))
+  Set.of(named).keys().sorted_by(neighbor => (Int(neighbor.position), neighbor.letter[..]))
 }
 
 // Returns none for an exempt word.
@@ -57,7 +57,7 @@ fn Example.name_for(self, neighbor: Neighbor, patterns: [Pattern]) -> Neighbor? 
   span = @span_of(neighbor, @source) else @span_of(neighbor, @source.other()) else return none
   own = @letters_of(@site)
   pieces = @pieces(span, patterns).filter(it => it.span != own and not it.key.is_empty())
-  is_after = neighbor.place is :after | :two_after
+  is_after = neighbor.position is :after | :two_after
   outward = if is_after {
     pieces.filter(it => it.span.to <= own.from).reversed()
   } else {
@@ -67,17 +67,17 @@ fn Example.name_for(self, neighbor: Neighbor, patterns: [Pattern]) -> Neighbor? 
   at = try outward.find_where(it => it.span == span or it.span.overlaps(span))
   letter = outward[at].key
   match (is_after, at) {
-    (true, 0) => Neighbor { place: :after, letter }
-    (true, _) => Neighbor { place: :two_after, letter }
-    (false, 0) => Neighbor { place: :before, letter }
-    (false, _) => Neighbor { place: :two_before, letter }
+    (true, 0) => Neighbor { position: :after, letter }
+    (true, _) => Neighbor { position: :two_after, letter }
+    (false, 0) => Neighbor { position: :before, letter }
+    (false, _) => Neighbor { position: :two_before, letter }
   }
 }
 
 // If this version has the neighbor here, returns the letters that stand for it in the text's word.
 fn Example.span_of(self, neighbor: Neighbor, version: Side) -> Span? {
   (from, to) = @site.letter_range(@columns, version)
-  at = match neighbor.place {
+  at = match neighbor.position {
     :two_after => from - 2
     :after => from - 1
     :before => to

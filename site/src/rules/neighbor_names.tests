@@ -4,7 +4,7 @@ import ./settling { settle_story }
 const o = ruling("u", "o", :b)
 
 fn listed(neighbors: [Neighbor]) -> Text {
-  neighbors.map(it => "{it.place.name} {it.letter}").join(", ")
+  neighbors.map(it => "{it.position.name} {it.letter}").join(", ")
 }
 
 // Returns the neighbors of «u» or «o» as the card has them, and as the sheet does.

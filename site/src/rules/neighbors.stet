@@ -1,7 +1,7 @@
 // Works out which neighboring letters go with a substitution.
 import ./sites { Neighbor }
 
-// A place where the substitution could have happened, and whether it did.
+// A site where the substitution could have happened, and whether it did.
 pub data Observation { word: Int, neighbors: List<Neighbor>, is_substituted: Bool }
 
 // It takes this many different words to make a pattern, or to add a neighbor to one.
@@ -33,7 +33,7 @@ pub fn telling_neighbors(observations: [Observation]) -> List<Neighbor> {
 
   distinct(observations.flat_map(it => it.neighbors))
     .filter(neighbor => chosen.has(plain(neighbor)))
-    .sorted_by(neighbor => (Int(neighbor.place), neighbor.letter[..]))
+    .sorted_by(neighbor => (Int(neighbor.position), neighbor.letter[..]))
 }
 
 // Returns the neighbor that would raise the score most, and what would then be covered.
@@ -53,7 +53,7 @@ fn best_addition(left: [Observation], covered: Tally, total: Int) -> (Neighbor, 
   tallies.retain((neighbor, _) => (words.get(neighbor)?.size else 0) >= fewest_words)
   tallies
     .map((neighbor, tally) => (neighbor, tally))
-    .sorted_by(((neighbor, _)) => (Int(neighbor.place), neighbor.letter[..]))
+    .sorted_by(((neighbor, _)) => (Int(neighbor.position), neighbor.letter[..]))
     .min_by(((_, tally)) => -score(tally, total))
 }
 
@@ -74,7 +74,7 @@ fn plain(neighbor: Neighbor) -> Neighbor {
     else => return neighbor
   }
 
-  Neighbor { place: neighbor.place, letter: stop }
+  Neighbor { position: neighbor.position, letter: stop }
 }
 
 fn distinct(neighbors: [Neighbor]) -> List<Neighbor> { Set.of(neighbors).keys() }

@@ -33,7 +33,7 @@ pub fn Offer.exchange(self) -> Exchange {
   Exchange { from: @from, to: @to, form: @ruling.chosen() }
 }
 
-// Returns what taking these offers does to their word. They're sorted by their place in it.
+// Returns what taking these offers does to their word. They're sorted by where they start.
 pub fn exchanges_for(offers: [Offer]) -> List<Exchange> {
   claim are_exchanges_of(result, offers)
 

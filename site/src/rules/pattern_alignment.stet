@@ -66,7 +66,7 @@ fn next_cuts(a: [Sound], b: [Sound], cut: Cut, known: [Forms]) -> List<Cut> {
 
     lacking = Side.all.first_where(side => forms.get(side).is_empty())
 
-    // Respelling adds letters at a place only once.
+    // Respelling adds letters at a point only once.
     if lacking is none or lacking != cut.lacking { next.push(Cut { at: end, lacking }) }
   }
 

@@ -61,7 +61,7 @@ pub spec fn Pattern.lists_every_site(self, words: [AlignedWord]) -> Bool {
 }
 
 // That covers every run of letters, unless a version has several in one column. In such a word,
-// each place where it has its form and the neighbors is in a counterexample, or else in one of the
+// each run where it has its form and the neighbors is in a counterexample, or else in one of the
 // exchanges that are `known`.
 pub spec fn Pattern.accounts_for_every_letter(self, words: [AlignedWord], known: [Forms]) -> Bool {
   every word, it in words {
@@ -201,7 +201,7 @@ fn with_unknown(listed: [Evidence], sites: [List<Site>], known: [Forms]) -> List
   all.sorted_by(it => it.word)
 }
 
-// Returns a site around each place where one version has its form, with the neighbors. If each of
+// Returns a site around each run where one version has its form, with the neighbors. If each of
 // its letters has a column to itself, they've all been found already.
 fn predicted_sites(pattern: Pattern, columns: [Column], side: Side) -> List<Site> {
   claim every from: Size {

@@ -16,7 +16,8 @@ fn aligned(list: Str) -> List<AlignedWord> {
 fn patterns_in(list: Str) -> List<Text> {
   words = aligned(list)
   find_patterns(words).map(pattern => {
-    neighbors = pattern.neighbors.map(it => Text("{it.place.name} {it.letter}".trim())).join(", ")
+    neighbors =
+      pattern.neighbors.map(it => Text("{it.position.name} {it.letter}".trim())).join(", ")
     against = pattern.counterexamples.map(it => " {words[it.word].forms.a}").join("")
     "{pattern.forms.a}/{pattern.forms.b} ({neighbors}){against}"
   })

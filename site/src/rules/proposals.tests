@@ -4,11 +4,11 @@ import ./sites { Neighbor }
 
 fn o_beside_q() -> Agreements {
   var agreements = Agreements()
-  places: List<Neighbor> = [
-    Neighbor { place: :after, letter: "q" },
-    Neighbor { place: :before, letter: "q" },
+  neighbors: List<Neighbor> = [
+    Neighbor { position: :after, letter: "q" },
+    Neighbor { position: :before, letter: "q" },
   ]
-  agreements.put_rule(Rule { ours: "o", other: "u", places })
+  agreements.put_rule(Rule { ours: "o", other: "u", neighbors })
   agreements.words["sunqu"] = "sonqo"
   agreements
 }

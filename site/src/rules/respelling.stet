@@ -87,7 +87,7 @@ pub fn exchanges_between(was: [Letter], now: [Letter], patterns: [Forms] = []) -
   exchanges
 }
 
-// `exchanges` are sorted. Of two that overlap, or add letters at the same place, the first is kept.
+// `exchanges` are sorted. Of two that overlap, or add letters at the same point, the first is kept.
 pub fn without_overlaps(exchanges: [Exchange]) -> List<Exchange> {
   claim every it in result { exchanges.has(it) }
   claim are_apart(result)

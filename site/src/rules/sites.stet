@@ -1,11 +1,11 @@
-// Finds the places in a word that bear on a pattern, and the letters around them.
+// Finds the sites in a word that bear on a pattern, and the letters around them.
 import json { Json }
 import ./columns { Column, key_row, row_of, spelling_of }
 import ./joining { joins_bytes, joins_groups }
 import ./letters { Letter }
 import ./sides { Both, Forms, Side }
 
-// A run of a word's columns, with what each version has there. An empty run is the place between
+// A run of a word's columns, with what each version has there. An empty run is the point between
 // two columns, where a letter might have been added.
 pub data Site { from: Size, to: Size, found: Forms } where from <= to
 
@@ -52,17 +52,19 @@ pub proof fn reads_its_letters(site: Site, columns: [Column], side: Side) {
 
 // Where a site stands: right after a letter, right before it, at an edge of the word, or with one
 // letter in between, as the first "u" of "sunqu" is `two_before` its "q".
-pub type Place = after | before | at_start | at_end | two_after | two_before
-pub Place is Json
+pub type Position = after | before | at_start | at_end | two_after | two_before
+pub Position is Json
 
-pub fn Place.has_letters(self) -> Bool { self is not (:at_start | :at_end) }
+pub fn Position.has_letters(self) -> Bool { self is not (:at_start | :at_end) }
 
 // `letter` is a key, and is empty for the edges of a word.
-pub data Neighbor { place: Place, letter: Text = "" }
-pub Neighbor is Json
+pub data Neighbor { position: Position, letter: Text = "" }
+
+// Saved work and agreements files call it "place", as the form for a rule does.
+pub Neighbor is Json { position as "place" }
 
 // Whether the cells `from..to` spell the form, with no empty cell to spare. The form that has no
-// letter is an empty cell, or else the place between two cells that aren't empty.
+// letter is an empty cell, or else the point between two cells that aren't empty.
 pub spec fn spells(row: [[u8]], from: Int, to: Int, form: [u8]) -> Bool {
   0 <= from <= to <= row.size
     and row[from..to].flat_map(cell => cell) == form
@@ -150,7 +152,7 @@ fn end_of_form(columns: [Forms], from: Size, side: Side, form: Str) -> Size? {
   if form.is_empty() {
     if from < columns.size and columns[from].get(side).is_empty() { return from + 1 }
 
-    // The place just after an empty column is the same place, for this version.
+    // The point just after an empty column is the same point, for this version.
     return if from > 0 and columns[from - 1].get(side).is_empty() { none } else { from }
   }
 
@@ -254,29 +256,32 @@ pub fn neighbors_between(before: [Letter], after: [Letter]) -> List<Neighbor> {
   var found = List<Neighbor>()
   found.push(
     if before.last() is some(it) {
-      Neighbor { place: :after, letter: it.key }
+      Neighbor { position: :after, letter: it.key }
     } else {
-      Neighbor { place: :at_start }
+      Neighbor { position: :at_start }
     }
   )
   if before.get(before.size - 2) is some(it) {
-    found.push(Neighbor { place: :two_after, letter: it.key })
+    found.push(Neighbor { position: :two_after, letter: it.key })
   }
 
   found.push(
     if after.first() is some(it) {
-      Neighbor { place: :before, letter: it.key }
+      Neighbor { position: :before, letter: it.key }
     } else {
-      Neighbor { place: :at_end }
+      Neighbor { position: :at_end }
     }
   )
-  if after.get(1) is some(it) { found.push(Neighbor { place: :two_before, letter: it.key }) }
+  if after.get(1) is some(it) {
+    found.push(Neighbor { position: :two_before, letter: it.key })
+  }
+
   found
 }
 
-// Whether this is a neighbor of the place that has these letters before it and after it.
+// Whether this is a neighbor of the site that has these letters before it and after it.
 pub spec fn Neighbor.stands_between(self, before: [Letter], after: [Letter]) -> Bool {
-  match @place {
+  match @position {
     :after => before.size >= 1 and before[before.size - 1].key == @letter
     :two_after => before.size >= 2 and before[before.size - 2].key == @letter
     :at_start => before.size == 0 and @letter == ""

@@ -5,7 +5,7 @@ import unicode
 import widgets/dialog
 import ../rules/agreements { Rule }
 import ../rules/letters { key_of }
-import ../rules/sites { Neighbor, Place }
+import ../rules/sites { Neighbor, Position }
 import ../workspace
 import ./parts { EditOrRemove, FormEnd, SpellingField }
 import ./wording { rule_name }
@@ -37,17 +37,17 @@ table Say                   | text: Literal? {
 
 Say is translated
 
-table Spot   | place: Place?    | label: Say {
-  anywhere   | none             | :anywhere
-  at_start   | Place.at_start   | :at_start
-  at_end     | Place.at_end     | :at_end
-  after      | Place.after      | :after
-  before     | Place.before     | :before
-  two_after  | Place.two_after  | :two_after
-  two_before | Place.two_before | :two_before
+table Spot   | position: Position? | label: Say {
+  anywhere   | none                | :anywhere
+  at_start   | Position.at_start   | :at_start
+  at_end     | Position.at_end     | :at_end
+  after      | Position.after      | :after
+  before     | Position.before     | :before
+  two_after  | Position.two_after  | :two_after
+  two_before | Position.two_before | :two_before
 }
 
-// A place as it's being typed.
+// A neighbor as it's being typed. The form calls it a place.
 data Draft { spot: Spot, letters: Text = "" }
 
 pub view AgreedRules() {
@@ -91,7 +91,12 @@ view RuleDialog(edited: Rule?, on.close) {
   live title = say(if edited is none { :add_rule } else { :edit_rule })
 
   fn save() {
-    rule = Rule { ours: typed_key(@ours), other: typed_key(@other), places: places_in(@drafts) }
+    rule = Rule {
+      ours: typed_key(@ours),
+      other: typed_key(@other),
+      neighbors: neighbors_in(@drafts),
+    }
+
     @refusal = refusal_of(rule, edited, workspace.agreed.rule_like(rule))
     if @refusal is not none { return }
     workspace.put_rule(rule, edited)
@@ -104,13 +109,13 @@ view RuleDialog(edited: Rule?, on.close) {
       <label>{say(:ours)}<SpellingField text={edit @ours}/></label>
       <label>{say(:other)}<SpellingField text={edit @other}/></label>
       <small class="muted">{say(:forms_hint)}</small>
-      <Places drafts={edit @drafts}/>
+      <NeighborFields drafts={edit @drafts}/>
       <FormEnd refusal={@refusal} on.cancel={on.close()}/>
     </form>
   </dialog.Dialog>
 }
 
-view Places(edit drafts: List<Draft>) {
+view NeighborFields(edit drafts: List<Draft>) {
   <fieldset tabindex="-1">
     <legend>{say(:places)}</legend>
     for at, draft in @drafts key at {
@@ -118,7 +123,7 @@ view Places(edit drafts: List<Draft>) {
         <select aria-label={say(:place(at + 1))} value={edit @drafts[at].spot}>
           for spot in Spot.all { <option value={spot.name}>{say(spot.label)}</option> }
         </select>
-        if draft.spot.place is some(place) and place.has_letters() {
+        if draft.spot.position is some(it) and it.has_letters() {
           <SpellingField aria-label={say(:letters(at + 1))} text={edit @drafts[at].letters}/>
         }
 
@@ -145,29 +150,29 @@ view Places(edit drafts: List<Draft>) {
 fn typed_key(typed: Str) -> Text { key_of(unicode.trim(typed)) }
 
 fn drafts_of(rule: Rule?) -> List<Draft> {
-  if rule is not some(it) or it.places.is_empty() { return [Draft { spot: :anywhere }] }
-  it.places.flat_map(place => {
+  if rule is not some(it) or it.neighbors.is_empty() { return [Draft { spot: :anywhere }] }
+  it.neighbors.flat_map(neighbor => {
     Spot.all
-      .filter(spot => spot.place == place.place)
-      .map(spot => Draft { spot, letters: place.letter })
+      .filter(spot => spot.position == neighbor.position)
+      .map(spot => Draft { spot, letters: neighbor.letter })
   })
 }
 
-// "Anywhere" takes in every other place.
-fn places_in(drafts: [Draft]) -> List<Neighbor> {
-  var places = Set<Neighbor>()
+// "Anywhere" takes in every other position.
+fn neighbors_in(drafts: [Draft]) -> List<Neighbor> {
+  var neighbors = Set<Neighbor>()
   for draft in drafts {
-    place = draft.spot.place else return []
-    letter = if place.has_letters() { typed_key(draft.letters) } else { Text("") }
-    places.add(Neighbor { place, letter })
+    position = draft.spot.position else return []
+    letter = if position.has_letters() { typed_key(draft.letters) } else { Text("") }
+    neighbors.add(Neighbor { position, letter })
   }
 
-  places.keys()
+  neighbors.keys()
 }
 
 fn refusal_of(rule: Rule, edited: Rule?, existing: Rule?) -> Text? {
   if not rule.has_two_forms() { return say(:needs_forms) }
-  if not rule.has_clear_places() { return say(:needs_letters) }
+  if not rule.has_clear_neighbors() { return say(:needs_letters) }
   taken = try existing
   if edited is some(it) and it.shares_forms(taken) {
     none

@@ -5,7 +5,7 @@ import ../rules/patterns { Evidence, Pattern }
 import ../rules/ticks { is_held, offer_at }
 import ../workspace
 import ./parts { Chooser, Intro, ShowAll, Tiles, first_few }
-import ./wording { form_name, objection, pattern_name, places_of, quoted }
+import ./wording { form_name, objection, pattern_name, neighbor_phrases, quoted }
 
 table Say                     | text: Literal? {
   heading                     | `Settle each convention once`
@@ -41,7 +41,7 @@ view PatternCard(pattern: Pattern) {
         {say(if @chosen is none { :undecided } else { :decided })}
       </span>
       <ul class="places">
-        for place in places_of(pattern.neighbors) { <li>{place}</li> }
+        for phrase in neighbor_phrases(pattern.neighbors) { <li>{phrase}</li> }
       </ul>
     </header>
     <Chooser

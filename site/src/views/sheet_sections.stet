@@ -11,7 +11,7 @@ import ../rules/settling { settle_story, source_of }
 import ../rules/shapes { Shape }
 import ../rules/sites { Neighbor }
 import ./wording {
-  pattern_name, phrase_or_nothing, places_of, quoted, spellings_of, words_or_nothing,
+  pattern_name, phrase_or_nothing, neighbor_phrases, quoted, spellings_of, words_or_nothing,
 }
 
 table Say                           | text: Literal? {
@@ -93,8 +93,9 @@ fn rule_of(ruling: Ruling, shape: Shape) -> Text {
   say(if ruling.replaced().is_empty() { :we_add(form) } else { :we_write(form, other) })
 }
 
-fn places_in_shape(neighbors: [Neighbor], shape: Shape) -> Text {
-  places_of(neighbors.map(it => Neighbor { ..it, letter: shape.write(it.letter) })).join("; ")
+fn neighbors_in_shape(neighbors: [Neighbor], shape: Shape) -> Text {
+  neighbor_phrases(neighbors.map(it => Neighbor { ..it, letter: shape.write(it.letter) }))
+    .join("; ")
 }
 
 fn convention_entry(convention: Convention, shape: Shape) -> Entry {
@@ -106,7 +107,7 @@ fn convention_entry(convention: Convention, shape: Shape) -> Entry {
 
   examples = convention.examples.map(it => say(:example(it.word, it.other)))
   details = [
-    Detail { label: say(:places), text: places_in_shape(convention.neighbors, shape) },
+    Detail { label: say(:places), text: neighbors_in_shape(convention.neighbors, shape) },
     Detail { label: say(:examples), text: examples.join(", ") },
     Detail { label: say(:also), text: convention.also.keys().join(", ") },
     Detail { label: say(:exceptions), text: convention.exceptions.keys().join(", ") },
@@ -130,8 +131,8 @@ fn word_choices(found: Comparison, choices: Choices, shape: Shape) -> List<Text>
 fn open_questions(found: Comparison, choices: Choices, shape: Shape) -> List<Text> {
   story = settle_story(found, choices)
   patterns = open_patterns(found, choices).map(it => {
-    places = places_in_shape(neighbors_in_text(it, found, choices, story), shape)
-    "{pattern_name(it.forms)}: {places}"
+    neighbors = neighbors_in_shape(neighbors_in_text(it, found, choices, story), shape)
+    "{pattern_name(it.forms)}: {neighbors}"
   })
 
   words = open_differences(found, choices)

@@ -4,7 +4,7 @@ import messages
 import ../rules/agreements { Rule }
 import ../rules/shapes { Shape }
 import ../rules/sides { Forms }
-import ../rules/sites { Neighbor, Place }
+import ../rules/sites { Neighbor, Position }
 import ../rules/split_words { SplitWord }
 import ../rules/tokens { Token, phrase_of }
 
@@ -50,25 +50,25 @@ pub fn spellings_of(word: SplitWord, shape: Shape) -> Text {
 pub fn pattern_name(forms: Forms) -> Text { say(:either(quoted(forms.a), quoted(forms.b))) }
 
 pub fn rule_name(rule: Rule) -> Text {
-  places = locale.list(places_of(rule.places), :disjunction)
-  say(:rule(quoted(rule.ours), quoted(rule.other), places))
+  neighbors = locale.list(neighbor_phrases(rule.neighbors), :disjunction)
+  say(:rule(quoted(rule.ours), quoted(rule.other), neighbors))
 }
 
 pub fn word_name(pasted: Str, ours: Str) -> Text {
   say(if pasted == ours { :stays(quoted(ours)) } else { :word(quoted(ours), quoted(pasted)) })
 }
 
-// Returns a phrase for each place where a pattern is found, such as "after q or qh".
-pub fn places_of(neighbors: [Neighbor]) -> List<Text> {
+// Returns a phrase for each position that the neighbors have, such as "after q or qh".
+pub fn neighbor_phrases(neighbors: [Neighbor]) -> List<Text> {
   if neighbors.is_empty() { return [say(:anywhere)] }
-  Place.all.filter(place => neighbors.any(it => it.place == place)).map(place => {
-    letters = neighbors.filter(it => it.place == place).map(it => quoted(it.letter))
-    say(phrase_for(place, locale.list(letters, :disjunction)))
+  Position.all.filter(position => neighbors.any(it => it.position == position)).map(position => {
+    letters = neighbors.filter(it => it.position == position).map(it => quoted(it.letter))
+    say(phrase_for(position, locale.list(letters, :disjunction)))
   })
 }
 
-fn phrase_for(place: Place, letters: Str) -> Say {
-  match place {
+fn phrase_for(position: Position, letters: Str) -> Say {
+  match position {
     :after => :after(letters)
     :before => :before(letters)
     :at_start => :at_start
