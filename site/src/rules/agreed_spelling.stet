@@ -3,6 +3,7 @@ import ./agreements { Agreements, Rule }
 import ./letters { Letter, key_text, split_letters }
 import ./respelling { Exchange, exchanged, without_overlaps }
 import ./sites { Neighbor, find_runs, spells }
+import ./spans { Span }
 import ./tokens { read_word }
 import ./u_forms { has_vowel_at, is_u_form }
 
@@ -33,33 +34,28 @@ pub fn by_rules(key: Text, rules: [Rule], groups: [Text]) -> Agreed {
   made = exchanges_by(rules, letters, groups)
   spelling = rewritten(letters, made)
   if made.is_empty() or read_word(spelling, groups) is none { return Agreed { spelling: key } }
-  used = made.map(it => Rule { ours: it.form, other: key_text(letters[it.from..it.to]) })
+  used = made.map(it => Rule { ours: it.form, other: key_text(letters[it.span.from..it.span.to]) })
   Agreed { spelling, rules: rules.filter(rule => used.any(it => it.goes_like(rule))) }
 }
 
 // Whether each exchange is a rule's, and no letter is in two of them.
 spec fn are_ruled(made: [Exchange], letters: [Letter], rules: [Rule], groups: [Text]) -> Bool {
   (every it in made { is_ruled(it, letters, rules, groups) })
-    and every at in 1..made.size { made[at - 1].to <= made[at].from }
+    and every at in 1..made.size { made[at - 1].span.to <= made[at].span.from }
 }
 
 spec fn is_ruled(exchange: Exchange, letters: [Letter], rules: [Rule], groups: [Text]) -> Bool {
   any rule in rules {
     follows(exchange, rule, letters, groups) and every other in rules {
-      other == rule or spares_own_form(exchange.from, exchange.to, other, letters, groups)
+      other == rule or spares_own_form(exchange.span, other, letters, groups)
     }
   }
 }
 
-// Whether changing the letters `from..to` takes all or none of each run that's read as the rule's
-// own form. Of a consonant and u before a vowel, it may take none.
-spec fn spares_own_form(
-  from: Size,
-  to: Size,
-  rule: Rule,
-  letters: [Letter],
-  groups: [Text],
-) -> Bool {
+// Whether changing these letters takes all or none of each run that's read as the rule's own form.
+// Of a consonant and u before a vowel, it may take none.
+spec fn spares_own_form(changed: Span, rule: Rule, letters: [Letter], groups: [Text]) -> Bool {
+  (from, to) = (changed.from, changed.to)
   every start in 0..min(to, letters.size) {
     every end in max(start, from) + 1..=letters.size {
       if rule.ours.size > 0 and spells(letters.map(it => it.key.bytes), start, end, rule.ours) {
@@ -76,9 +72,9 @@ spec fn spares_own_form(
 // Whether the exchange writes the rule's form for whole letters that are read as its other one.
 spec fn follows(exchange: Exchange, rule: Rule, letters: [Letter], groups: [Text]) -> Bool {
   exchange.form == rule.ours
-    and exchange.to <= letters.size
-    and letters[exchange.from..exchange.to].flat_map(it => it.key.bytes) == rule.other
-    and (not is_u_form(rule.other, rule.ours, groups) or has_vowel_at(letters, exchange.to))
+    and exchange.span.to <= letters.size
+    and letters[exchange.span.from..exchange.span.to].flat_map(it => it.key.bytes) == rule.other
+    and (not is_u_form(rule.other, rule.ours, groups) or has_vowel_at(letters, exchange.span.to))
 }
 
 // Neighbors are judged in the word as pasted, and then once more in the word as respelled.
@@ -86,7 +82,7 @@ fn exchanges_by(rules: [Rule], letters: [Letter], groups: [Text]) -> List<Exchan
   claim are_ruled(result, letters, rules, groups)
 
   first = first_of_overlapping(wanted_exchanges(rules, letters, groups, (rule, it) => {
-    is_called_for(rule, letters, it.from, it.to)
+    is_called_for(rule, letters, it.span)
   }))
 
   if first.is_empty() { return first }
@@ -95,13 +91,12 @@ fn exchanges_by(rules: [Rule], letters: [Letter], groups: [Text]) -> List<Exchan
   respelled = split_letters(rewritten(letters, first), groups)
   second = wanted_exchanges(rules, letters, groups, (rule, it) => {
     if first.any(made => clash(made, it)) { return false }
-    start = rewritten(letters[..it.from], first.filter(made => made.to <= it.from)).size
-    open_runs(rule, respelled, groups).any(((from, to)) => {
-      key_text(respelled[..from]).size == start
-        and is_called_for(rule, respelled, from, to)
-        and not rules.any(
-          other => other != rule and breaks_into(other, respelled, from, to, groups)
-        )
+    start =
+      rewritten(letters[..it.span.from], first.filter(made => made.span.to <= it.span.from)).size
+    open_runs(rule, respelled, groups).any(run => {
+      key_text(respelled[..run.from]).size == start
+        and is_called_for(rule, respelled, run)
+        and not rules.any(other => other != rule and breaks_into(other, respelled, run, groups))
     })
   })
 
@@ -120,10 +115,10 @@ fn wanted_exchanges(
   var wanted = List<Exchange>()
   for rule in rules {
     if not key.contains(rule.other) { continue }
-    for (from, to) in open_runs(rule, letters, groups) {
-      exchange = Exchange { from, to, form: rule.ours }
+    for span in open_runs(rule, letters, groups) {
+      exchange = Exchange { span, form: rule.ours }
       if not is_wanted(rule, exchange) { continue }
-      if rules.any(other => other != rule and breaks_into(other, letters, from, to, groups)) {
+      if rules.any(other => other != rule and breaks_into(other, letters, span, groups)) {
         continue
       }
 
@@ -134,51 +129,53 @@ fn wanted_exchanges(
   wanted
 }
 
-// Whether another rule would spoil this one's own form, by changing the letters `from..to`.
-fn breaks_into(rule: Rule, letters: [Letter], from: Size, to: Size, groups: [Text]) -> Bool {
-  claim result or spares_own_form(from, to, rule, letters, groups)
+// Whether another rule would spoil this one's own form, by changing these letters.
+fn breaks_into(rule: Rule, letters: [Letter], span: Span, groups: [Text]) -> Bool {
+  claim result or spares_own_form(span, rule, letters, groups)
 
   // A form of one character has no parts.
   if rule.ours.size <= 1 { return false }
-  find_runs(letters, rule.ours).any(((start, end)) => {
-    if to <= start or end <= from { return false }
-    if is_u_form(rule.ours, rule.other, groups) { return has_vowel_at(letters, end) }
-    start < from or to < end
+  find_runs(letters, rule.ours).any(run => {
+    if not run.overlaps(span) { return false }
+    if is_u_form(rule.ours, rule.other, groups) { return has_vowel_at(letters, run.to) }
+    not span.contains(run)
   })
 }
 
 // Returns where the word is read as the rule's other form, unless that's a part of our form
 // already.
-fn open_runs(rule: Rule, letters: [Letter], groups: [Text]) -> List<(Size, Size)> {
+fn open_runs(rule: Rule, letters: [Letter], groups: [Text]) -> List<Span> {
   claim every run in result {
-    run.0 <= run.1 <= letters.size
-      and letters[run.0..run.1].flat_map(it => it.key.bytes) == rule.other
-      and (not is_u_form(rule.other, rule.ours, groups) or has_vowel_at(letters, run.1))
+    run.to <= letters.size
+      and letters[run.from..run.to].flat_map(it => it.key.bytes) == rule.other
+      and (not is_u_form(rule.other, rule.ours, groups) or has_vowel_at(letters, run.to))
   }
 
   needs_vowel = is_u_form(rule.other, rule.ours, groups)
   ours = runs_of(rule.ours, letters)
   runs_of(rule.other, letters)
-    .filter(((_, to)) => not needs_vowel or has_vowel_at(letters, to))
-    .filter(((from, to)) => not ours.any(it => it.0 <= from and to <= it.1))
+    .filter(run => not needs_vowel or has_vowel_at(letters, run.to))
+    .filter(run => not ours.any(it => it.contains(run)))
 }
 
 // The form that has no letter is between any two, and at each end.
-fn runs_of(form: Str, letters: [Letter]) -> List<(Size, Size)> {
+fn runs_of(form: Str, letters: [Letter]) -> List<Span> {
   claim every run in result {
-    run.0 <= run.1 <= letters.size and letters[run.0..run.1].flat_map(it => it.key.bytes) == form
+    run.to <= letters.size and letters[run.from..run.to].flat_map(it => it.key.bytes) == form
   }
 
   if form.is_empty() {
-    return List.filled_by(letters.size + 1, at => (Size(at), Size(at)))
+    return List.filled_by(letters.size + 1, at => Span { from: at, to: at })
   }
 
   runs = find_runs(letters, form)
-  prove every run in runs { letters[run.0..run.1].flat_map(it => it.key.bytes) == form } by {
+  prove every run in runs {
+    letters[run.from..run.to].flat_map(it => it.key.bytes) == form
+  } by {
     flat_map_same(
-      letters[run.0..run.1],
+      letters[run.from..run.to],
       it => it.key.bytes,
-      letters.map(it => it.key.bytes)[run.0..run.1],
+      letters.map(it => it.key.bytes)[run.from..run.to],
       cell => cell,
     )
   }
@@ -186,18 +183,18 @@ fn runs_of(form: Str, letters: [Letter]) -> List<(Size, Size)> {
   runs
 }
 
-fn is_called_for(rule: Rule, letters: [Letter], from: Size, to: Size) -> Bool {
-  rule.neighbors.is_empty() or rule.neighbors.any(it => stands_at(it, letters, from, to))
+fn is_called_for(rule: Rule, letters: [Letter], span: Span) -> Bool {
+  rule.neighbors.is_empty() or rule.neighbors.any(it => stands_at(it, letters, span))
 }
 
-fn stands_at(neighbor: Neighbor, letters: [Letter], from: Size, to: Size) -> Bool {
+fn stands_at(neighbor: Neighbor, letters: [Letter], span: Span) -> Bool {
   match neighbor.position {
-    :at_start => from == 0
-    :at_end => to == letters.size
-    :after => runs_of(neighbor.letter, letters).any(run => run.1 == from)
-    :two_after => runs_of(neighbor.letter, letters).any(run => run.1 + 1 == from)
-    :before => runs_of(neighbor.letter, letters).any(run => run.0 == to)
-    :two_before => runs_of(neighbor.letter, letters).any(run => run.0 == to + 1)
+    :at_start => span.from == 0
+    :at_end => span.to == letters.size
+    :after => runs_of(neighbor.letter, letters).any(run => run.to == span.from)
+    :two_after => runs_of(neighbor.letter, letters).any(run => run.to + 1 == span.from)
+    :before => runs_of(neighbor.letter, letters).any(run => run.from == span.to)
+    :two_before => runs_of(neighbor.letter, letters).any(run => run.from == span.to + 1)
   }
 }
 
@@ -205,29 +202,30 @@ fn stands_at(neighbor: Neighbor, letters: [Letter], from: Size, to: Size) -> Boo
 // Letters that are added in front of others don't overlap them.
 fn first_of_overlapping(exchanges: [Exchange]) -> List<Exchange> {
   claim every it in result { exchanges.has(it) }
-  claim every at in 1..result.size { result[at - 1].to <= result[at].from }
+  claim every at in 1..result.size { result[at - 1].span.to <= result[at].span.from }
 
-  without_overlaps(exchanges.sorted_by(it => (it.from, it.from < it.to, it.from - it.to)))
+  without_overlaps(
+    exchanges.sorted_by(it => (it.span.from, not it.span.is_empty(), -it.span.size()))
+  )
 }
 
 // Where letters were dropped, the points before and after them have become one.
 fn clash(made: Exchange, next: Exchange) -> Bool {
-  adds_at_end = next.from == next.to and next.to == made.to
-  (made.from < next.to and next.from < made.to)
-    or (adds_at_end and (made.from == made.to or made.form.is_empty()))
+  adds_at_end = next.span.is_empty() and next.span.to == made.span.to
+  made.span.overlaps(next.span) or (adds_at_end and (made.span.is_empty() or made.form.is_empty()))
 }
 
 fn rewritten(letters: [Letter], exchanges: [Exchange]) -> Text {
-  require every it in exchanges { it.to <= letters.size }
+  require every it in exchanges { it.span.to <= letters.size }
   claim result == exchanged(letters, exchanges, :keys)
 
   var key = "", at: Size = 0
   for done, it in exchanges {
-    invariant at <= letters.size and at == if done == 0 { 0 } else { exchanges[done - 1].to }
+    invariant at <= letters.size and at == if done == 0 { 0 } else { exchanges[done - 1].span.to }
     invariant key == exchanged(letters[..at], exchanges[..done], :keys)
 
-    key.add(key_text(letters[at..it.from]) + it.form)
-    at = it.to
+    key.add(key_text(letters[at..it.span.from]) + it.form)
+    at = it.span.to
   }
 
   key + key_text(letters[at..])

@@ -117,8 +117,8 @@ fn bearings(passage: Passage, side: Side, found: Comparison) -> List<Offer> {
   if passage.kind != :word_difference or passage.columns.is_empty() { return offers }
   hidden = offers_alone(passage.tokens.get(side), found.patterns, side, found.groups)
     .filter(alone => {
-      not offers.any(it => it.is_attested() and it.overlaps(alone))
-        and not offers.any(it => it.ruling == alone.ruling and it.from == alone.from)
+      not offers.any(it => it.is_attested() and it.span.overlaps(alone.span))
+        and not offers.any(it => it.ruling == alone.ruling and it.span.from == alone.span.from)
     })
 
   offers + hidden

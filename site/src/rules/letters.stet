@@ -1,11 +1,10 @@
 // Splits a text into letters, where a group that the teachers have declared counts as one.
 import unicode
 import ./joining { joins_bytes }
+import ./spans { Span }
 
 // `key` is what letters are compared by. It ignores capitals and the shape of an apostrophe.
 pub data Letter { written: Text, key: Text }
-
-data Span { from: Size, to: Size } where from < to
 
 pub const apostrophes: List<Text> = [
   "'",
@@ -212,6 +211,7 @@ fn letter_spans(keys: [Text], groups: [List<Text>]) -> List<Span> {
     result[0].from == 0 and result[result.size - 1].to == keys.size
   }
 
+  claim every span in result { span.from < span.to }
   claim every i in 1..result.size { result[i - 1].to == result[i].from }
 
   // No letter stops partway through a group that begins where it does.

@@ -38,7 +38,7 @@ pub fn loose_ends(found: Comparison, choices: Choices) -> List<LooseEnd> {
 
       if loose.is_empty() or ends.has(it.token.key) { continue }
       if split.has(found.word_of(it.token.key)) { continue }
-      offers = (it.applied + loose).sorted_by(offer => (offer.from, offer.to))
+      offers = (it.applied + loose).sorted_by(offer => (offer.span.from, offer.span.to))
       ends[it.token.key] = LooseEnd {
         word: it.token.key,
         now: it.text,
@@ -60,7 +60,7 @@ spec fn may_be_offered(extension: Extension, found: Comparison, story: [List<Set
     or any settled in story {
       any place in settled {
         place.token.key == extension.word and any it in place.loose {
-          it.basis == :stray and it.ruling == ruling and it.from == extension.letter
+          it.basis == :stray and it.ruling == ruling and it.span.from == extension.letter
         }
       }
     }

@@ -9,11 +9,9 @@ import ./respelling { Exchange }
 import ./settling { Settled, source_of }
 import ./sides { Side }
 import ./sites { Neighbor, Site, find_sites, site_around }
+import ./spans { Span }
 
-// Some letters of a word as it was pasted.
-data Span { from: Int, to: Int }
-
-// What the text has for a span, which is one letter, or else a form that's named whole.
+// What the text has for some pasted letters: one letter, or else a form that's named whole.
 data Piece { span: Span, key: Text }
 
 // One of a pattern's examples, as the text has it. `site` is among the columns.
@@ -74,20 +72,22 @@ fn Example.name_for(self, neighbor: Neighbor, patterns: [Pattern]) -> Neighbor? 
   }
 }
 
+fn Example.letters_of(self, site: Site) -> Span { site.span_in(@columns, @source) }
+
 // If this version has the neighbor here, returns the letters that stand for it in the text's word.
 fn Example.span_of(self, neighbor: Neighbor, version: Side) -> Span? {
-  (from, to) = @site.letter_range(@columns, version)
+  own = @site.span_in(@columns, version)
   at = match neighbor.position {
-    :two_after => from - 2
-    :after => from - 1
-    :before => to
-    :two_before => to + 1
+    :two_after => own.from - 2
+    :after => own.from - 1
+    :before => own.to
+    :two_before => own.to + 1
     :at_start | :at_end => return none
   }
 
   if @columns.flat_map(it => it.get(version)).get(at)?.key != neighbor.letter { return none }
-  if version == @source { return Span { from: at, to: at + 1 } }
-  @letters_of(site_around(@columns, version, at, at + 1))
+  letter = Span { from: at, to: at + 1 }
+  if version == @source { letter } else { @letters_of(site_around(@columns, version, letter)) }
 }
 
 // Cuts up the text's word. What has been respelled is kept whole first, then the example's own
@@ -95,7 +95,7 @@ fn Example.span_of(self, neighbor: Neighbor, version: Side) -> Span? {
 fn Example.pieces(self, neighbor: Span, patterns: [Pattern]) -> List<Piece> {
   letters = @columns.flat_map(it => it.get(@source))
   singles = List.filled_by(letters.size, at => Span { from: at, to: at + 1 })
-  var pieces = @made.map(it => Piece { span: Span { from: it.from, to: it.to }, key: it.form })
+  var pieces = @made.map(it => Piece { span: it.span, key: it.form })
   for span in [@letters_of(@site)] + @form_spans(patterns) + [neighbor] + singles {
     if pieces.any(it => it.span.overlaps(span)) { continue }
     pieces.push(Piece { span, key: key_text(letters[span.from..span.to]) })
@@ -114,14 +114,7 @@ fn Example.form_spans(self, patterns: [Pattern]) -> List<Span> {
         .filter(site => Side.all.any(side => site.found.get(@source) == pattern.forms.get(side)))
         .map(site => (site.found != pattern.forms, @letters_of(site)))
     })
-    .filter(((is_unexchanged, span)) => not is_unexchanged or span.to - span.from > 1)
-    .sorted_by(((is_unexchanged, span)) => (is_unexchanged, span.from - span.to))
+    .filter(((is_unexchanged, span)) => not is_unexchanged or span.size() > 1)
+    .sorted_by(((is_unexchanged, span)) => (is_unexchanged, -span.size()))
     .map(((_, span)) => span)
 }
-
-fn Example.letters_of(self, site: Site) -> Span {
-  (from, to) = site.letter_range(@columns, @source)
-  Span { from, to }
-}
-
-fn Span.overlaps(self, other: Span) -> Bool { @from < other.to and other.from < @to }

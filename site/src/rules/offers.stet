@@ -6,6 +6,7 @@ import ./patterns { Pattern }
 import ./respelling { Exchange, without_overlaps }
 import ./sides { Forms, Side }
 import ./sites { Site, bears_on, find_runs, find_sites, letters_before, reads_its_letters }
+import ./spans { Span }
 import ./tokens { Token, has_spelling }
 import ./u_forms { has_vowel_at, is_u_form }
 
@@ -22,16 +23,14 @@ pub type Basis =
   | unpaired
 
 // An offer to replace some whole letters of a passage's token by the form that `ruling` chooses.
-pub data Offer { token: Int, from: Size, to: Size, ruling: Ruling, basis: Basis } where from <= to
+pub data Offer { token: Int, span: Span, ruling: Ruling, basis: Basis }
 
 // Returns what the teachers have to choose, besides the ruling, for an offer that's no example.
 pub fn Offer.extension(self, word: Token) -> Extension {
-  Extension { ruling: @ruling, word: word.key, letter: @from }
+  Extension { ruling: @ruling, word: word.key, letter: @span.from }
 }
 
-pub fn Offer.exchange(self) -> Exchange {
-  Exchange { from: @from, to: @to, form: @ruling.chosen() }
-}
+pub fn Offer.exchange(self) -> Exchange { Exchange { span: @span, form: @ruling.chosen() } }
 
 // Returns what taking these offers does to their word. They're sorted by where they start.
 pub fn exchanges_for(offers: [Offer]) -> List<Exchange> {
@@ -46,14 +45,15 @@ pub spec fn are_exchanges_of(made: [Exchange], offers: [Offer]) -> Bool {
     any offer in offers { offer.asks_for(it) }
   })
     and if every at in 1..offers.size {
-      offers[at - 1].to <= offers[at].from and offers[at - 1].from < offers[at].to
+      offers[at - 1].span.to <= offers[at].span.from
+        and offers[at - 1].span.from < offers[at].span.to
     } {
       made.size == offers.size and every at, offer in offers { offer.asks_for(made[at]) }
     }
 }
 
 spec fn Offer.asks_for(self, it: Exchange) -> Bool {
-  it.from == @from and it.to == @to and it.form == @ruling.forms.get(@ruling.side)
+  it.span == @span and it.form == @ruling.forms.get(@ruling.side)
 }
 
 // Whether the other version has the new form here.
@@ -64,8 +64,9 @@ pub fn Offer.needs_press(self) -> Bool { @basis is not (:example | :beside_examp
 
 // Whether the letters that it would replace spell the form that wasn't chosen.
 pub spec fn Offer.fits(self, letters: [Letter]) -> Bool {
-  @to <= letters.size
-    and letters[@from..@to].flat_map(it => it.key.bytes) == @ruling.forms.get(@ruling.side.other())
+  @span.to <= letters.size
+    and letters[@span.from..@span.to].flat_map(it => it.key.bytes)
+      == @ruling.forms.get(@ruling.side.other())
 }
 
 // An offer that says the other version has the new form is made just where it does.
@@ -73,8 +74,8 @@ pub spec fn Offer.is_truthful(self, columns: [Column], version: Side) -> Bool {
   @basis is :exception | :unpaired or any site: Site {
     site.is_in(key_row(columns, :a), key_row(columns, :b))
       and site.found == @ruling.forms
-      and letters_before(columns, site.from, version) == @from
-      and letters_before(columns, site.to, version) == @to
+      and letters_before(columns, site.from, version) == @span.from
+      and letters_before(columns, site.to, version) == @span.to
   }
 }
 
@@ -146,21 +147,21 @@ pub fn offers_in(
 
     side =
       Side.all.first_where(it => forms.get(it.other()) == site.found.get(version)) else continue
-    (from, to) = site.letter_range(columns, version)
+    span = site.span_in(columns, version)
     proof reads_its_letters(site, columns, version)
-    offer = Offer { token: 0, from, to, ruling: Ruling { forms, side }, basis }
+    offer = Offer { token: 0, span, ruling: Ruling { forms, side }, basis }
 
     // Unless the other version has a "w" for it, the "hu" of "huk" isn't that pattern's form.
     if basis == :exception
         and offer.replaces_u_form(groups)
-        and not has_vowel_at(columns.flat_map(it => it.get(version)), to) {
+        and not has_vowel_at(columns.flat_map(it => it.get(version)), span.to) {
       continue
     }
 
     offers.push(offer)
   }
 
-  offers.sorted_by(offer => (offer.from, offer.to))
+  offers.sorted_by(offer => (offer.span.from, offer.span.to))
 }
 
 fn basis_of(occurrence: Occurrence, in_word: [Occurrence]) -> Basis {
@@ -198,10 +199,9 @@ pub fn offers_alone(
 // Whether this is for just a part of one of the version's own forms, such as one "c" of its "cc".
 fn Offer.is_inside(self, longer: Offer, version: Side) -> Bool {
   longer.ruling.side != version
-    and @overlaps(longer)
-    and longer.from <= @from
-    and @to <= longer.to
-    and @to - @from < longer.to - longer.from
+    and longer.span.overlaps(@span)
+    and longer.span.contains(@span)
+    and @span.size() < longer.span.size()
 }
 
 fn Offer.replaces_u_form(self, groups: [Text]) -> Bool {
@@ -213,9 +213,6 @@ fn Offer.breaks_into_u_form(self, letters: [Letter], patterns: [Pattern], groups
   not @replaces_u_form(groups) and patterns.any(pattern => Side.all.any(side => {
     form = pattern.forms.get(side)
     is_u_form(form, pattern.forms.get(side.other()), groups)
-      and find_runs(letters, form)
-        .any(((from, to)) => { @from < to and from < @to and has_vowel_at(letters, to) })
+      and find_runs(letters, form).any(run => run.overlaps(@span) and has_vowel_at(letters, run.to))
   }))
 }
-
-pub fn Offer.overlaps(self, other: Offer) -> Bool { @from < other.to and other.from < @to }

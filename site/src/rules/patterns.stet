@@ -217,16 +217,16 @@ fn predicted_sites(pattern: Pattern, columns: [Column], side: Side) -> List<Site
   letters = columns.flat_map(column => column.get(side))
   runs = find_runs(letters, form)
   var sites = List<Site>()
-  for done, (from, to) in runs {
+  for done, span in runs {
     invariant every run in runs[..done] {
-      if is_predicted(pattern.forms, neighbors, columns, side, run.0, run.1) {
-        any site in sites { site.has_letters(columns, side, run.0, run.1) }
+      if is_predicted(pattern.forms, neighbors, columns, side, run.from, run.to) {
+        any site in sites { site.has_letters(columns, side, run.from, run.to) }
       }
     }
 
-    around = neighbors_between(letters[..from], letters[to..])
+    around = neighbors_between(letters[..span.from], letters[span.to..])
     if neighbors.is_empty() or around.any(it => neighbors.has(it)) {
-      sites.push(site_around(columns, side, from, to))
+      sites.push(site_around(columns, side, span))
     }
   }
 

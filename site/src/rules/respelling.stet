@@ -4,10 +4,11 @@ import ./columns { differs }
 import ./letters { Letter, is_capitalized, key_text, written_text }
 import ./pattern_alignment { align_by_patterns }
 import ./sides { Forms, either_way }
+import ./spans { Span }
 import ./tokens { Token }
 
-// Puts `form`, which is a key, in place of a word's letters `from..to`.
-pub data Exchange { from: Size, to: Size, form: Text } where from <= to
+// Puts `form`, which is a key, in place of some of a word's letters.
+pub data Exchange { span: Span, form: Text }
 
 // Some whole letters of a word, and the exchange that replaces them, if there's one.
 data Piece { letters: List<Letter>, exchange: Exchange? = none }
@@ -78,7 +79,7 @@ pub fn exchanges_between(was: [Letter], now: [Letter], patterns: [Forms] = []) -
     to = from + column.a.size
     proof keeps_the_rest(columns[..done].flat_map(it => it.a), column.a, exchanges, :keys)
     if differs(column) {
-      exchanges.push(Exchange { from, to, form: key_text(column.b) })
+      exchanges.push(Exchange { span: Span { from, to }, form: key_text(column.b) })
     }
 
     from = to
@@ -95,7 +96,8 @@ pub fn without_overlaps(exchanges: [Exchange]) -> List<Exchange> {
 
   var kept = List<Exchange>()
   for exchange in exchanges {
-    if kept.last() is some(last) and (exchange.from < last.to or exchange.to == last.from) {
+    if kept.last() is some(last)
+        and (exchange.span.from < last.span.to or exchange.span.to == last.span.from) {
       continue
     }
 
@@ -107,7 +109,8 @@ pub fn without_overlaps(exchanges: [Exchange]) -> List<Exchange> {
 
 spec fn are_apart(exchanges: [Exchange]) -> Bool {
   every at in 1..exchanges.size {
-    exchanges[at - 1].to <= exchanges[at].from and exchanges[at - 1].from < exchanges[at].to
+    exchanges[at - 1].span.to <= exchanges[at].span.from
+      and exchanges[at - 1].span.from < exchanges[at].span.to
   }
 }
 
@@ -117,8 +120,8 @@ fn cut_pieces(letters: [Letter], exchanges: [Exchange]) -> List<Piece> {
   claim every piece in result {
     if piece.exchange is some(exchange) {
       exchanges.has(exchange)
-        and exchange.to <= letters.size
-        and piece.letters == letters[exchange.from..exchange.to]
+        and exchange.span.to <= letters.size
+        and piece.letters == letters[exchange.span.from..exchange.span.to]
     }
   }
 
@@ -128,21 +131,21 @@ fn cut_pieces(letters: [Letter], exchanges: [Exchange]) -> List<Piece> {
 
   var pieces = List<Piece>(), at: Size = 0
   for done, exchange in exchanges {
-    invariant at <= letters.size and at == if done == 0 { 0 } else { exchanges[done - 1].to }
+    invariant at <= letters.size and at == if done == 0 { 0 } else { exchanges[done - 1].span.to }
     invariant every script: Script {
       pieces.flat_map(it => it.spelled(script))
         == exchanged(letters[..at], exchanges[..done], script)
     }
 
-    pieces.push(Piece { letters: letters[at..exchange.from] })
-    pieces.push(Piece { letters: letters[exchange.from..exchange.to], exchange })
+    pieces.push(Piece { letters: letters[at..exchange.span.from] })
+    pieces.push(Piece { letters: letters[exchange.span.from..exchange.span.to], exchange })
     prove every script: Script {
-      exchanged(letters[..exchange.from], exchanges[..done], script)
+      exchanged(letters[..exchange.span.from], exchanges[..done], script)
         == exchanged(letters[..at], exchanges[..done], script)
-          + spelled(letters[at..exchange.from], script)
+          + spelled(letters[at..exchange.span.from], script)
     }
 
-    at = exchange.to
+    at = exchange.span.to
   }
 
   pieces.push(Piece { letters: letters[at..] })
@@ -194,9 +197,9 @@ pub spec fn exchanged(letters: [Letter], exchanges: [Exchange], script: Script) 
   decreases exchanges.size
 
   last = exchanges.last() else return spelled(letters, script)
-  exchanged(letters[..min(last.from, letters.size)], exchanges[..exchanges.size - 1], script)
+  exchanged(letters[..min(last.span.from, letters.size)], exchanges[..exchanges.size - 1], script)
     + last.spelled(script)
-    + spelled(letters[min(last.to, letters.size)..], script)
+    + spelled(letters[min(last.span.to, letters.size)..], script)
 }
 
 spec fn spelled(letters: [Letter], script: Script) -> [u8] {
@@ -227,11 +230,11 @@ spec fn is_recased(text: [u8], original: [u8]) -> Bool {
 }
 
 proof fn keeps_the_rest(letters: [Letter], rest: [Letter], exchanges: [Exchange], script: Script) {
-  require if exchanges.last() is some(last) { last.to <= letters.size }
+  require if exchanges.last() is some(last) { last.span.to <= letters.size }
   claim exchanged(letters + rest, exchanges, script)
     == exchanged(letters, exchanges, script) + spelled(rest, script)
 
   if exchanges.last() is some(last) {
-    prove (letters + rest)[last.to..] == letters[last.to..] + rest
+    prove (letters + rest)[last.span.to..] == letters[last.span.to..] + rest
   }
 }

@@ -24,8 +24,9 @@ test "a letter that's added in front takes the capital of a first letter that's 
 
 test "of two exchanges that overlap the first is kept, and two that only touch are both kept" {
   spans: List<(Size, Size)> = [(0, 0), (0, 0), (0, 2), (1, 1), (1, 3), (2, 2), (2, 3), (2, 3)]
-  kept = without_overlaps(spans.map(((from, to)) => Exchange { from, to, form: "h" }))
-  expect kept.map(it => "{it.from}-{it.to}") == ["0-0", "0-2", "2-2", "2-3"]
+  kept =
+    without_overlaps(spans.map(((from, to)) => Exchange { span: Span { from, to }, form: "h" }))
+  expect kept.map(it => "{it.span.from}-{it.span.to}") == ["0-0", "0-2", "2-2", "2-3"]
 }
 
 table Sample | key: Str {
@@ -65,7 +66,7 @@ test "a respelled word has its capitals as before, by exchanges or as a whole" (
     }
 
     to = if replaced.is_empty() { from } else { from + 1 }
-    if change is not :keep(_) { exchanges.push(Exchange { from, to, form }) }
+    if change is not :keep(_) { exchanges.push(Exchange { span: Span { from, to }, form }) }
     was.add(replaced)
     now.add(form)
     from = to

@@ -4,14 +4,15 @@ import ./columns { Column, key_row, row_of, spelling_of }
 import ./joining { joins_bytes, joins_groups }
 import ./letters { Letter }
 import ./sides { Both, Forms, Side }
+import ./spans { Span }
 
 // A run of a word's columns, with what each version has there. An empty run is the point between
 // two columns, where a letter might have been added.
 pub data Site { from: Size, to: Size, found: Forms } where from <= to
 
 // Returns where the site starts and ends among one version's letters.
-pub fn Site.letter_range(self, columns: [Column], side: Side) -> (Int, Int) {
-  (count_letters(columns, @from, side), count_letters(columns, @to, side))
+pub fn Site.span_in(self, columns: [Column], side: Side) -> Span {
+  Span { from: count_letters(columns, @from, side), to: count_letters(columns, @to, side) }
 }
 
 fn count_letters(columns: [Column], before: Size, side: Side) -> Int {
@@ -191,41 +192,43 @@ proof fn passes_through(row: [[u8]], from: Int, at: Int, to: Int, form: [u8]) {
   claim form.starts_with(start) and (at == to or start.size < form.size)
 }
 
-// Returns where each run of one version's letters that spells the form starts and ends.
-pub fn find_runs(letters: [Letter], form: Str) -> List<(Size, Size)> {
+// Returns each run of one version's letters that spells the form.
+pub fn find_runs(letters: [Letter], form: Str) -> List<Span> {
   claim every from in 0..letters.size {
     every to in from..=letters.size {
-      if spells(letters.map(it => it.key.bytes), from, to, form) { result.has((from, to)) }
+      if spells(letters.map(it => it.key.bytes), from, to, form) { result.has(Span { from, to }) }
     }
   }
 
-  claim every run in result { run.1 <= letters.size }
-  claim every run in result { spells(letters.map(it => it.key.bytes), run.0, run.1, form) }
+  claim every run in result { run.to <= letters.size }
+  claim every run in result {
+    spells(letters.map(it => it.key.bytes), run.from, run.to, form)
+  }
 
   alone = letters.map(it => Forms { a: it.key, b: it.key })
   prove row_of(alone, :a) == letters.map(it => it.key.bytes)
-  var runs = List<(Size, Size)>()
+  var runs = List<Span>()
   for from in 0..letters.size {
-    if end_of_form(alone, from, :a, form) is some(to) { runs.push((from, to)) }
+    if end_of_form(alone, from, :a, form) is some(to) { runs.push(Span { from, to }) }
   }
 
   runs
 }
 
-// Returns the fewest columns that have all of one version's letters `from..to`.
-pub fn site_around(columns: [Column], side: Side, from: Size, to: Size) -> Site {
-  proved require to <= columns.flat_map(it => it.get(side)).size
+// Returns the fewest columns that have all of one version's letters in `span`.
+pub fn site_around(columns: [Column], side: Side, span: Span) -> Site {
+  proved require span.to <= columns.flat_map(it => it.get(side)).size
 
-  claim result.has_letters(columns, side, from, to)
+  claim result.has_letters(columns, side, span.from, span.to)
 
   var first: Size = 0, end = columns.size
-  while count_letters(columns, first + 1, side) <= from {
-    invariant letters_before(columns, first, side) <= from
+  while count_letters(columns, first + 1, side) <= span.from {
+    invariant letters_before(columns, first, side) <= span.from
 
     first += 1
   }
 
-  while count_letters(columns, end - 1, side) >= to { end -= 1 }
+  while count_letters(columns, end - 1, side) >= span.to { end -= 1 }
 
   site_of(spelling_of(columns), first, end)
 }

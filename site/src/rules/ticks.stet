@@ -34,7 +34,6 @@ pub fn offer_at(
 }
 
 fn offer_in(passage: Passage, side: Side, evidence: Evidence, ruling: Ruling) -> Offer? {
-  (from, to) = evidence.site.letter_range(passage.columns, side)
-  passage.offers.get(side)
-    .first_where(it => it.ruling == ruling and it.from == from and it.to == to)
+  span = evidence.site.span_in(passage.columns, side)
+  passage.offers.get(side).first_where(it => it.ruling == ruling and it.span == span)
 }
