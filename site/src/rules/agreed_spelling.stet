@@ -1,11 +1,11 @@
 // Works out how the agreements would spell a word. Words come and go here as keys.
 import ./agreements { Agreements, Rule }
+import ./form_reading { breaks_into, has_vowel_at, is_read_as, is_u_form }
 import ./letters { Letter, key_text, split_letters }
 import ./respelling { Exchange, exchanged, without_overlaps }
 import ./sites { Neighbor, find_runs, spells }
 import ./spans { Span }
 import ./tokens { read_word }
-import ./u_forms { has_vowel_at, is_u_form }
 
 // `rules` are those that changed something. An agreed word has none.
 pub data Agreed { spelling: Text, rules: List<Rule> = [] }
@@ -81,23 +81,22 @@ spec fn follows(exchange: Exchange, rule: Rule, letters: [Letter], groups: [Text
 fn exchanges_by(rules: [Rule], letters: [Letter], groups: [Text]) -> List<Exchange> {
   claim are_ruled(result, letters, rules, groups)
 
-  first = first_of_overlapping(wanted_exchanges(rules, letters, groups, (rule, it) => {
-    is_called_for(rule, letters, it.span)
+  first = first_of_overlapping(wanted_exchanges(rules, letters, groups, (rule, run) => {
+    is_called_for(rule, letters, run)
   }))
 
   if first.is_empty() { return first }
 
-  // It's read afresh, since a new letter may have made a group with an old one.
+  // It's read afresh, since a new letter may have made a group with an old one. The second look
+  // changes only letters that the rule may change in both readings.
   respelled = split_letters(rewritten(letters, first), groups)
-  second = wanted_exchanges(rules, letters, groups, (rule, it) => {
-    if first.any(made => clash(made, it)) { return false }
-    start =
-      rewritten(letters[..it.span.from], first.filter(made => made.span.to <= it.span.from)).size
-    open_runs(rule, respelled, groups).any(run => {
-      key_text(respelled[..run.from]).size == start
-        and is_called_for(rule, respelled, run)
-        and not rules.any(other => other != rule and breaks_into(other, respelled, run, groups))
-    })
+  second = wanted_exchanges(rules, letters, groups, (rule, pasted) => {
+    if first.any(made => clashes(made, pasted)) { return false }
+    earlier = first.filter(made => made.span.to <= pasted.from)
+    start = rewritten(letters[..pasted.from], earlier).size
+    not changeable_runs(rule, rules, respelled, groups, run => {
+      key_text(respelled[..run.from]).size == start and is_called_for(rule, respelled, run)
+    }).is_empty()
   })
 
   first_of_overlapping(first + second)
@@ -107,7 +106,7 @@ fn wanted_exchanges(
   rules: [Rule],
   letters: [Letter],
   groups: [Text],
-  is_wanted: fn(Rule, Exchange) -> Bool,
+  is_wanted: fn(Rule, Span) -> Bool,
 ) -> List<Exchange> {
   claim every it in result { is_ruled(it, letters, rules, groups) }
 
@@ -115,47 +114,44 @@ fn wanted_exchanges(
   var wanted = List<Exchange>()
   for rule in rules {
     if not key.contains(rule.other) { continue }
-    for span in open_runs(rule, letters, groups) {
-      exchange = Exchange { span, form: rule.ours }
-      if not is_wanted(rule, exchange) { continue }
-      if rules.any(other => other != rule and breaks_into(other, letters, span, groups)) {
-        continue
-      }
-
-      wanted.push(exchange)
+    for span in changeable_runs(rule, rules, letters, groups, run => is_wanted(rule, run)) {
+      wanted.push(Exchange { span, form: rule.ours })
     }
   }
 
   wanted
 }
 
-// Whether another rule would spoil this one's own form, by changing these letters.
-fn breaks_into(rule: Rule, letters: [Letter], span: Span, groups: [Text]) -> Bool {
-  claim result or spares_own_form(span, rule, letters, groups)
+// Returns the wanted runs that are read as the rule's other form. It leaves out any that's a part
+// of its own form already, and any whose change would break into another rule's.
+fn changeable_runs(
+  rule: Rule,
+  rules: [Rule],
+  letters: [Letter],
+  groups: [Text],
+  is_wanted: fn(Span) -> Bool,
+) -> List<Span> {
+  claim every run in result {
+    follows(Exchange { span: run, form: rule.ours }, rule, letters, groups)
+      and every other in rules {
+        other == rule or spares_own_form(run, other, letters, groups)
+      }
+  }
 
-  // A form of one character has no parts.
-  if rule.ours.size <= 1 { return false }
-  find_runs(letters, rule.ours).any(run => {
-    if not run.overlaps(span) { return false }
-    if is_u_form(rule.ours, rule.other, groups) { return has_vowel_at(letters, run.to) }
-    not span.contains(run)
+  ours = runs_of(rule.ours, letters)
+  runs_of(rule.other, letters).filter(run => {
+    is_read_as(run, letters, rule.other, rule.ours, groups)
+      and not ours.any(it => it.contains(run))
+      and is_wanted(run)
+      and not rules.any(other => other != rule and spoils(run, other, letters, groups))
   })
 }
 
-// Returns where the word is read as the rule's other form, unless that's a part of our form
-// already.
-fn open_runs(rule: Rule, letters: [Letter], groups: [Text]) -> List<Span> {
-  claim every run in result {
-    run.to <= letters.size
-      and letters[run.from..run.to].flat_map(it => it.key.bytes) == rule.other
-      and (not is_u_form(rule.other, rule.ours, groups) or has_vowel_at(letters, run.to))
-  }
+// Whether changing these letters would spoil the rule's own form.
+fn spoils(change: Span, rule: Rule, letters: [Letter], groups: [Text]) -> Bool {
+  claim result or spares_own_form(change, rule, letters, groups)
 
-  needs_vowel = is_u_form(rule.other, rule.ours, groups)
-  ours = runs_of(rule.ours, letters)
-  runs_of(rule.other, letters)
-    .filter(run => not needs_vowel or has_vowel_at(letters, run.to))
-    .filter(run => not ours.any(it => it.contains(run)))
+  breaks_into(change, letters, rule.ours, rule.other, groups)
 }
 
 // The form that has no letter is between any two, and at each end.
@@ -210,9 +206,9 @@ fn first_of_overlapping(exchanges: [Exchange]) -> List<Exchange> {
 }
 
 // Where letters were dropped, the points before and after them have become one.
-fn clash(made: Exchange, next: Exchange) -> Bool {
-  adds_at_end = next.span.is_empty() and next.span.to == made.span.to
-  made.span.overlaps(next.span) or (adds_at_end and (made.span.is_empty() or made.form.is_empty()))
+fn clashes(made: Exchange, next: Span) -> Bool {
+  adds_at_end = next.is_empty() and next.to == made.span.to
+  made.span.overlaps(next) or (adds_at_end and (made.span.is_empty() or made.form.is_empty()))
 }
 
 fn rewritten(letters: [Letter], exchanges: [Exchange]) -> Text {

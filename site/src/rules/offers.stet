@@ -1,14 +1,14 @@
 // Works out how each word could be respelled. An offer does nothing until a choice approves it.
 import ./choices { Extension, Ruling }
 import ./columns { Column, key_row, spelling_of }
+import ./form_reading { breaks_into, is_read_as, is_u_form }
 import ./letters { Letter }
 import ./patterns { Pattern }
 import ./respelling { Exchange, without_overlaps }
 import ./sides { Forms, Side }
-import ./sites { Site, bears_on, find_runs, find_sites, letters_before, reads_its_letters }
+import ./sites { Site, bears_on, find_sites, letters_before, reads_its_letters }
 import ./spans { Span }
 import ./tokens { Token, has_spelling }
-import ./u_forms { has_vowel_at, is_u_form }
 
 pub type Basis =
   // The other version has the new form here, with the pattern's neighbors.
@@ -153,8 +153,7 @@ pub fn offers_in(
 
     // Unless the other version has a "w" for it, the "hu" of "huk" isn't that pattern's form.
     if basis == :exception
-        and offer.replaces_u_form(groups)
-        and not has_vowel_at(columns.flat_map(it => it.get(version)), span.to) {
+        and not offer.is_read_in(columns.flat_map(it => it.get(version)), groups) {
       continue
     }
 
@@ -204,15 +203,16 @@ fn Offer.is_inside(self, longer: Offer, version: Side) -> Bool {
     and @span.size() < longer.span.size()
 }
 
-fn Offer.replaces_u_form(self, groups: [Text]) -> Bool {
-  is_u_form(@ruling.replaced(), @ruling.chosen(), groups)
+// Whether the letters that it would replace are read as the form that wasn't chosen.
+fn Offer.is_read_in(self, letters: [Letter], groups: [Text]) -> Bool {
+  is_read_as(@span, letters, @ruling.replaced(), @ruling.chosen(), groups)
 }
 
 // Whether this would change the "hu" of "huasi", where that's another pattern's way to write "w".
 fn Offer.breaks_into_u_form(self, letters: [Letter], patterns: [Pattern], groups: [Text]) -> Bool {
-  not @replaces_u_form(groups) and patterns.any(pattern => Side.all.any(side => {
-    form = pattern.forms.get(side)
-    is_u_form(form, pattern.forms.get(side.other()), groups)
-      and find_runs(letters, form).any(run => run.overlaps(@span) and has_vowel_at(letters, run.to))
+  if is_u_form(@ruling.replaced(), @ruling.chosen(), groups) { return false }
+  patterns.any(pattern => Side.all.any(side => {
+    (form, against) = (pattern.forms.get(side), pattern.forms.get(side.other()))
+    is_u_form(form, against, groups) and breaks_into(@span, letters, form, against, groups)
   }))
 }
