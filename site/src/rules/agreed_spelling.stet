@@ -1,7 +1,8 @@
 // Works out how the agreements would spell a word. Words come and go here as keys.
 import ./agreements { Agreements, Rule }
 import ./form_reading { breaks_into, has_vowel_at, is_read_as, is_u_form }
-import ./letters { Letter, key_text, split_letters }
+import ./groups { split_letters }
+import ./letters { Letter, key_text }
 import ./respelling { Exchange, exchanged, without_overlaps }
 import ./sites { Neighbor, find_runs, spells }
 import ./spans { Span }

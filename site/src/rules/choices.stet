@@ -1,6 +1,7 @@
 // What the teachers have decided. Nothing else can make the text differ from its starting version.
 import json { Json }
-import ./letters { key_of, split_letters }
+import ./groups { split_letters }
+import ./letters { key_of }
 import ./pairs { has_extra_words }
 import ./sides { Forms, Side }
 import ./tokens { Token }

@@ -1,7 +1,8 @@
 // Compares two versions of a story. The result depends on no choice, so it holds still while the
 // teachers make them.
 import ./columns { Column, differs, key_row }
-import ./letters { is_spelling, split_letters }
+import ./groups { split_letters }
+import ./letters { is_spelling }
 import ./offers { Offer, find_occurrences, is_exchanged, is_explained, offers_alone, offers_in }
 import ./pairs { Pair, lines_up, pair_again, pair_up }
 import ./patterns { AlignedWord, Pattern, are_distinct, find_patterns, pattern_forms }

@@ -3,8 +3,9 @@ import ./agreements { Rule }
 import ./choices { Choices }
 import ./comparison { compare }
 import ./conventions { list_conventions }
+import ./groups { split_letters }
 import ./helpers { choosing, compared, ruling }
-import ./letters { split_letters, usual_groups }
+import ./letters { usual_groups }
 import ./loose_ends { loose_ends }
 import ./sides { Both, Side }
 import ./settling

@@ -1,5 +1,6 @@
 import ./columns { differs }
-import ./letters { split_letters, usual_groups, written_text }
+import ./groups { split_letters }
+import ./letters { usual_groups, written_text }
 
 fn columns_of(a: Str, b: Str) -> List<Column> {
   align_letters(split_letters(a, usual_groups), split_letters(b, usual_groups))

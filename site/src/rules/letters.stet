@@ -1,10 +1,14 @@
-// Splits a text into letters, where a group that the teachers have declared counts as one.
+// What a letter is, and which characters count as alike.
 import unicode
 import ./joining { joins_bytes }
-import ./spans { Span }
 
 // `key` is what letters are compared by. It ignores capitals and the shape of an apostrophe.
-pub data Letter { written: Text, key: Text }
+pub data Letter {
+  written: Text,
+  key: Text,
+  // Whether it's a mark that a group would have taken, but that's read as closing a quotation.
+  closes_quote: Bool = false,
+}
 
 pub const apostrophes: List<Text> = [
   "'",
@@ -89,27 +93,8 @@ pub fn is_capitalized(written: Str) -> Bool {
   false
 }
 
-pub fn split_letters(text: Str, groups: [Text]) -> List<Letter> {
-  claim result.flat_map(letter => letter.written.bytes) == text
-
-  written = characters(text)
-  keys = with_quotes_closed(written, written.map(character => key_of(character)), groups)
-  spans = letter_spans(keys, groups.map(group => characters(key_of(group))))
-  var letters = List<Letter>()
-  for done, span in spans {
-    invariant letters.flat_map(letter => letter.written.bytes)
-      == written[..if done == 0 { 0 } else { spans[done - 1].to }].flat_map(it => it.bytes)
-
-    parts = written[span.from..span.to]
-    proof joins_bytes(parts, parts, it => it.bytes)
-    letters.push(Letter { written: parts.join(""), key: keys[span.from..span.to].join("") })
-  }
-
-  letters
-}
-
 // A character that can't be seen, such as a soft hyphen, goes with the one before it.
-fn characters(text: Str) -> List<Text> {
+pub fn characters(text: Str) -> List<Text> {
   claim result.flat_map(character => character.bytes) == text
 
   var found = List<Text>(), rest = text
@@ -128,123 +113,6 @@ fn characters(text: Str) -> List<Text> {
   found
 }
 
-// The mark that closes ‘atuq’ is punctuation, so it gets a key that no group has.
-fn with_quotes_closed(written: [Text], keys: [Text], groups: [Text]) -> List<Text> {
-  claim result.size == keys.size
-  claim every at, key in keys { result[at] == key or may_close_quote(keys, at) }
-
-  closing = closing_quotes(written, keys, groups)
-  List.filled_by(keys.size, at => if closing.has(at) { Text("\"") } else { keys[at] })
-}
-
-// Returns the closing marks that a group would otherwise take. Each open quotation is closed by the
-// first mark that could, unless one that's no group's is left over before the next quotation.
-fn closing_quotes(written: [Text], keys: [Text], groups: [Text]) -> Set<Int> {
-  claim every at in result { may_close_quote(keys, at) }
-
-  var closing = List<Int>(), open = 0, settled = 0
-  for at, key in keys {
-    if key != "'" { continue }
-    if opens_quote(written[at], keys, at) {
-      (open, settled) = (open + 1, closing.size)
-      continue
-    }
-
-    if not may_close_quote(keys, at) { continue }
-    word = word_up_to(keys, at)
-
-    // A lesson may name the letter q' by itself.
-    if groups.has(word) { continue }
-    ends_group = groups.any(group => word.ends_with(group))
-    if open > 0 {
-      open -= 1
-      if ends_group { closing.push(at) }
-    } else if not ends_group and closing.size > settled {
-      closing.truncate(closing.size - 1)
-    }
-  }
-
-  Set.of(closing)
-}
-
-fn opens_quote(mark: Str, keys: [Text], at: Int) -> Bool {
-  if is_word_character(keys, at - 1) { return false }
-  next = keys.get(at + 1) else return false
-  mark.starts_with("‘")
-    or is_word_character(keys, at + 1)
-    or next is "¿" | "¡"
-    or not (unicode.trim(next).is_empty() or follows_phrase(keys, at))
-}
-
-// Straight marks don't show which way they face, so this looks at what comes before them all.
-fn follows_phrase(keys: [Text], at: Int) -> Bool {
-  before = keys[..at].find_last_where(key => key is not ("'" | "\"")) else return false
-  is_word_character(keys, before)
-    or keys[before] is "," | "." | ";" | "!" | "?" | "…" | ")" | "]" | "”" | "»"
-}
-
-fn may_close_quote(keys: [Text], at: Int) -> Bool {
-  0 <= at < keys.size and keys[at] == "'" and not is_word_character(keys, at + 1)
-}
-
-// Returns the mark, with the letters that come straight before it.
-fn word_up_to(keys: [Text], mark: Int) -> Text {
-  var from = mark
-  while is_word_character(keys, from - 1) { from -= 1 }
-  keys[from..mark + 1].join("")
-}
-
-fn is_word_character(keys: [Text], at: Int) -> Bool {
+pub fn is_word_character(keys: [Text], at: Int) -> Bool {
   keys.get(at) is some(key) and key.chars.first() is some(char) and unicode.is_word_char(char)
-}
-
-spec fn stands_at(keys: [Text], at: Int, group: [Text]) -> Bool {
-  0 <= at and at + group.size <= keys.size and keys[at..at + group.size] == group
-}
-
-// Reads from the left, so with both "ch" and "hu" declared, "chu" is "ch" and then "u".
-fn letter_spans(keys: [Text], groups: [List<Text>]) -> List<Span> {
-  // The letters cover the text, in order, with no hole and no overlap.
-  claim if result.is_empty() {
-    keys.is_empty()
-  } else {
-    result[0].from == 0 and result[result.size - 1].to == keys.size
-  }
-
-  claim every span in result { span.from < span.to }
-  claim every i in 1..result.size { result[i - 1].to == result[i].from }
-
-  // No letter stops partway through a group that begins where it does.
-  claim every span in result {
-    every group in groups {
-      if stands_at(keys, span.from, group) { span.from + group.size <= span.to }
-    }
-  }
-
-  // Characters are joined only where they spell a group.
-  claim every span in result {
-    span.to == span.from + 1 or any group in groups {
-      stands_at(keys, span.from, group) and span.to == span.from + group.size
-    }
-  }
-
-  var spans = List<Span>(), from: Size = 0
-  while from < keys.size {
-    to = from + letter_size(keys, from, groups)
-    spans.push(Span { from, to })
-    from = to
-  }
-
-  spans
-}
-
-fn letter_size(keys: [Text], at: Size, groups: [List<Text>]) -> Size {
-  var size: Size = 1
-  for group in groups {
-    if size < group.size <= keys.size - at and keys[at..at + group.size] == group {
-      size = group.size
-    }
-  }
-
-  size
 }

@@ -1,5 +1,6 @@
+import ./groups { split_letters }
 import ./letter_alignment { align_letters }
-import ./letters { split_letters, usual_groups }
+import ./letters { usual_groups }
 import ./sides { Both, Side }
 
 // Reads words such as "atuq/atoq", or just "mayu" for one that both versions spell alike.

@@ -4,7 +4,7 @@ import json { Json }
 import ./agreed_spelling { agreed_spelling }
 import ./agreements { Agreements, Rule }
 import ./choices { Choices }
-import ./letters { split_letters }
+import ./groups { split_letters }
 import ./respelling { exchanged, exchanges_between, is_respelling, respell }
 import ./settling { Settled, joined_text }
 import ./tokens { Token, apostrophe_in, has_spelling, split_tokens }

@@ -1,7 +1,8 @@
 import ./choices { Choices, Extension, Ruling }
 import ./comparison { compare }
+import ./groups { split_letters }
 import ./helpers { choosing, compared, ruling }
-import ./letters { split_letters, usual_groups }
+import ./letters { usual_groups }
 import ./settling { shared_text }
 import ./sides { Both }
 import ./tokens { split_tokens }

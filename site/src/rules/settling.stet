@@ -2,8 +2,9 @@
 import ./breaks { is_by_chosen_words, is_respaced, with_breaks_kept }
 import ./choices { Choices, Ruling }
 import ./comparison { Comparison, Passage, compare }
+import ./groups { split_letters }
 import ./joining { joins_groups }
-import ./letters { key_of, split_letters }
+import ./letters { key_of }
 import ./lookalikes { answered_spellings, is_answered_for, is_at_difference }
 import ./offers { Offer, are_exchanges_of, exchanges_for }
 import ./respelling { Exchange, exchanged, is_respelling, respell }

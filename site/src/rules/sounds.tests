@@ -1,5 +1,6 @@
 import ./alignment { advance, cheapest_steps }
-import ./letters { split_letters, usual_groups }
+import ./groups { split_letters }
+import ./letters { usual_groups }
 import ./sides { Both }
 
 type Sample = a | i | e | u | o | q | c | h | l | w

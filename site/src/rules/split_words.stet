@@ -2,7 +2,8 @@
 import ./choices { Choices, Ruling, side_chosen }
 import ./columns { forms_of }
 import ./comparison { Comparison }
-import ./letters { key_of, split_letters }
+import ./groups { split_letters }
+import ./letters { key_of }
 import ./pattern_alignment { align_by_patterns }
 import ./settling { Settled, source_of }
 import ./sides { Forms, either_way }

@@ -1,7 +1,10 @@
 // Splits a text into words and the gaps between them.
 import unicode
+import ./groups { split_letters }
 import ./joining { joins_groups }
-import ./letters { Letter, apostrophes, is_alphabetic, key_text, split_letters, written_text }
+import ./letters { Letter, apostrophes, is_alphabetic, key_text, written_text }
+import ./quotes { first_quote_mark, may_end_quote }
+import ./spans { Span }
 
 // This is far longer than any real word, and keeps a pasted blob from stalling the page.
 pub const longest_word = 80
@@ -11,8 +14,7 @@ pub type Token {
   pub readonly is_word: Bool,
   pub readonly text: Text,
   pub readonly key: Text,
-  // Whether it ends in a group's apostrophe that may really close a quotation. The group takes that
-  // mark if the quotation has another word that ends so, or a stray mark after it.
+  // Whether it ends in a group's apostrophe that may really close a quotation.
   pub readonly may_end_quote: Bool,
 }
   claim @text == @letters.flat_map(letter => letter.written.bytes)
@@ -55,7 +57,7 @@ fn group_letters(letters: [Letter]) -> List<Token> {
   claim are_whole_words(result)
 
   in_word = List.filled_by(letters.size, at => is_in_word(letters, at))
-  first_quote = first_quote_mark(letters)
+  first_quote = first_quote_mark(letters, in_word)
   var tokens = List<Token>(), from = 0
   for last in 0..letters.size {
     invariant 0 <= from <= last and tokens.flat_map(token => token.letters) == letters[..from]
@@ -79,22 +81,13 @@ fn group_letters(letters: [Letter]) -> List<Token> {
       is_word: in_word[from],
       text: written_text(run),
       key: key_text(run),
-      may_end_quote: first_quote < from and run.size > 1 and letters[last].key.ends_with("'"),
+      may_end_quote: may_end_quote(Span { from, to }, letters, first_quote),
     })
 
     from = to
   }
 
   tokens
-}
-
-// Returns where the first apostrophe that's in no word is, or else the end.
-fn first_quote_mark(letters: [Letter]) -> Int {
-  for at, letter in letters {
-    if letter.key == "'" and not is_in_word(letters, at) { return at }
-  }
-
-  letters.size
 }
 
 // A number or a blob is neither evidence for a pattern nor respelled by one.

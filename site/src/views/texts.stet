@@ -4,8 +4,9 @@ import messages
 import uploads
 import widgets/combobox { MultiSelect, Option }
 import widgets/dialog
+import ../rules/groups { split_letters }
 import ../rules/letter_alignment { align_letters }
-import ../rules/letters { is_group, key_of, split_letters }
+import ../rules/letters { is_group, key_of }
 import ../rules/samples
 import ../rules/sides { Both, Side }
 import ../workspace
