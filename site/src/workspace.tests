@@ -1,5 +1,5 @@
 import ./rules/helpers { ruling }
-import ./rules/settling { shared_text }
+import ./rules/writing { shared_text }
 
 type Syllable = qu | hua | cca | chha | lla | ta
 type Group = hu | cc | ch | chh | ll

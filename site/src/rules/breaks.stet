@@ -1,8 +1,9 @@
 // Keeps the starting version's line breaks where the other version's words are taken.
 import ./choices { Choices, Ruling }
 import ./comparison { Comparison }
-import ./settling { Settled, source_of }
+import ./places { Place }
 import ./sides { Side }
+import ./sources { source_of }
 
 // A token of the shared text, or of one version.
 data Spot { passage: Int, index: Int }
@@ -10,8 +11,8 @@ data Spot { passage: Int, index: Int }
 pub fn with_breaks_kept(
   found: Comparison,
   choices: Choices,
-  take story: List<List<Settled>>,
-) -> List<List<Settled>> {
+  take story: List<List<Place>>,
+) -> List<List<Place>> {
   claim result.size == story.size
   claim every at, places in story {
     result[at].size == places.size and every index, place in places {
@@ -33,9 +34,9 @@ pub fn with_breaks_kept(
 }
 
 // Whether a gap between words has had its white space changed, and nothing else.
-pub spec fn is_respaced(now: Settled, was: Settled) -> Bool {
+pub spec fn is_respaced(now: Place, was: Place) -> Bool {
   not was.token.is_word
-    and now == Settled { ..was, text: now.text }
+    and now == Place { ..was, text: now.text }
     and now.text.bytes.filter(it => not it.is_space())
       == was.text.bytes.filter(it => not it.is_space())
 }
@@ -48,7 +49,7 @@ pub spec fn is_by_chosen_words(at: Int, found: Comparison, choices: Choices) -> 
   }
 }
 
-fn breaks_to_keep(found: Comparison, choices: Choices, story: [List<Settled>]) -> Map<Spot, Text> {
+fn breaks_to_keep(found: Comparison, choices: Choices, story: [List<Place>]) -> Map<Spot, Text> {
   claim every spot, line_break in result {
     is_by_chosen_words(spot.passage, found, choices)
       and line_break.bytes.all(byte => byte.is_space())
@@ -85,7 +86,7 @@ fn longest_break(found: Comparison, passage: Int, side: Side) -> Text? {
 }
 
 // Returns the first end of a sentence in a passage's words, or else the gap that follows them.
-fn spot_for_break(story: [List<Settled>], passage: Int) -> Spot? {
+fn spot_for_break(story: [List<Place>], passage: Int) -> Spot? {
   claim if result is some(it) { passage <= it.passage <= passage + 1 }
 
   places = story[passage]
@@ -114,7 +115,7 @@ fn count_lines(gap: Str) -> Int {
 }
 
 // The break takes the place of the gap's first white space, or else goes at its end.
-fn with_break(gap: Settled, line_break: Str) -> Settled {
+fn with_break(gap: Place, line_break: Str) -> Place {
   proved require not gap.token.is_word and line_break.bytes.all(byte => byte.is_space())
   claim is_respaced(result, gap)
 
@@ -123,5 +124,5 @@ fn with_break(gap: Settled, line_break: Str) -> Settled {
   spec end = gap.text.size - rest.size
   prove gap.text.bytes[at..end].filter(it => not it.is_space()).is_empty()
   prove line_break.bytes.filter(it => not it.is_space()).is_empty()
-  Settled { ..gap, text: gap.text[..at] + line_break + rest }
+  Place { ..gap, text: gap.text[..at] + line_break + rest }
 }

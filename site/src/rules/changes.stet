@@ -1,10 +1,12 @@
 // Lists every way in which the shared text's words differ from its starting version's.
 import ./choices { Choices }
 import ./comparison { Comparison, Passage }
+import ./places { Place }
 import ./proposals { Decisions }
-import ./settling { Settled, settle_story, source_of }
+import ./settling { settle_story }
 import ./shapes { Shape }
 import ./sides { Forms }
+import ./sources { source_of }
 import ./tokens { phrase_of }
 
 pub type Cause =
@@ -40,7 +42,7 @@ pub fn list_changes(found: Comparison, choices: Choices, shape: Shape) -> List<C
   changes.values()
 }
 
-fn spelling_causes(passage: Passage, settled: [Settled], choices: Choices) -> List<Cause> {
+fn spelling_causes(passage: Passage, settled: [Place], choices: Choices) -> List<Cause> {
   var causes = List<Cause>()
   if source_of(passage, choices) != choices.base {
     causes.push(if passage.kind == :word_difference { :word_choice } else { :exemption })
@@ -56,7 +58,7 @@ fn spelling_causes(passage: Passage, settled: [Settled], choices: Choices) -> Li
 
 // Lists the changes to a story that has one version.
 pub fn list_lone_changes(
-  places: [Settled],
+  places: [Place],
   choices: Choices,
   decisions: Decisions,
   shape: Shape,
@@ -77,6 +79,6 @@ pub fn list_lone_changes(
   changes.values()
 }
 
-pub fn settled_phrase(settled: [Settled], choices: Choices, shape: Shape) -> Text {
+pub fn settled_phrase(settled: [Place], choices: Choices, shape: Shape) -> Text {
   settled.filter(it => it.token.is_word).map(it => it.written(choices, shape)).join(" ")
 }

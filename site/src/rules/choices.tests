@@ -2,9 +2,9 @@ import ./comparison { compare }
 import ./helpers { choosing, compared, exempting }
 import ./letters { usual_groups }
 import ./names { read_entries }
-import ./settling { shared_text }
 import ./sides { Both }
 import ./tokens { split_tokens }
+import ./writing { shared_text }
 
 fn exempt_in(text: Str, choices: Choices) -> Text {
   split_tokens(text, usual_groups).filter(it => choices.is_exempt(it)).map(it => it.text).join(" ")

@@ -7,9 +7,10 @@ import ./letters { key_of }
 import ./lookalikes { lookalikes }
 import ./neighbor_names { neighbors_in_text }
 import ./patterns { Pattern }
-import ./settling { settle_story, source_of }
+import ./settling { settle_story }
 import ./shapes { Shape }
 import ./sites { Neighbor }
+import ./sources { source_of }
 import ./split_words { split_words }
 import ./tokens { phrase_of }
 

@@ -2,10 +2,10 @@ import ./comparison { compare }
 import ./helpers { choosing, compared, ruling }
 import ./letters { usual_groups }
 import ./loose_ends { loose_ends }
-import ./settling { shared_text }
 import ./sides { Both, Side }
 import ./sites { Position }
 import ./tokens { split_tokens }
+import ./writing { shared_text }
 
 table Word | one: Str  | other: Str {
   mother   | "mamap"   | "mamaq"

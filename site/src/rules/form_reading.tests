@@ -8,7 +8,7 @@ import ./helpers { choosing, compared, ruling }
 import ./letters { usual_groups }
 import ./loose_ends { loose_ends }
 import ./sides { Both, Side }
-import ./settling
+import ./writing { shared_text }
 
 test "a consonant is one letter with no vowel in it" {
   for (form, against) in [("hu", "w"), ("qu", "k"), ("qu", "k'"), ("chu", "ñ")] {
@@ -91,5 +91,5 @@ test "a word alone is proposed the agreed convention's spelling, whichever it wa
 test "where the versions themselves have «hu» and «w» before a consonant, the choice holds" {
   found = compared("wasi wira wawqi", "huasi huira huahuqi")
   choices = Choices { base: :b, patterns: [ruling("w", "hu", :a)] }
-  expect settling.shared_text(found, choices) == "wasi wira wawqi"
+  expect shared_text(found, choices) == "wasi wira wawqi"
 }

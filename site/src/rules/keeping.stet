@@ -6,10 +6,12 @@ import ./comparison { Comparison }
 import ./conventions { list_conventions }
 import ./letters { key_of }
 import ./lookalikes { standing_at }
+import ./places { Place }
 import ./proposals { list_proposals, may_change, read_alone }
-import ./settling { Settled, joined_text, settle_story, shared_text }
+import ./settling { settle_story }
 import ./shapes { Shape }
 import ./tokens { split_tokens }
+import ./writing { joined_text, shared_text }
 
 pub data Finished {
   text: Text,
@@ -34,7 +36,7 @@ pub fn finished_from_two(found: Comparison, choices: Choices, shape: Shape) -> F
   Finished { text, rules: rules_on_sheet(found, choices), spellings }
 }
 
-pub fn finished_from_one(places: [Settled], choices: Choices, shape: Shape) -> Finished {
+pub fn finished_from_one(places: [Place], choices: Choices, shape: Shape) -> Finished {
   claim result.text == joined_text(places, choices, shape) and result.rules.is_empty()
 
   words = places.filter(it => may_change(it.token, choices))

@@ -3,8 +3,9 @@
 import ./choices { Answer, Choices, Ruling, side_chosen }
 import ./comparison { Comparison, Passage }
 import ./letters { key_of }
-import ./settling { Settled, has_exempt, source_of }
+import ./places { Place }
 import ./sides { Forms }
+import ./sources { has_exempt, source_of }
 import ./split_words {
   SplitWord, are_spellings_of, has_split_word, is_spelled_so, patterns_by_word, spellings_by_word,
 }
@@ -24,7 +25,7 @@ pub data Lookalikes {
 type Spellings = Map<Text, Map<Text, Text>>
 
 // Returns those that the teachers haven't called different words.
-pub fn lookalikes(found: Comparison, choices: Choices, story: [List<Settled>]) -> List<Lookalikes> {
+pub fn lookalikes(found: Comparison, choices: Choices, story: [List<Place>]) -> List<Lookalikes> {
   spec places = story.flat_map(settled => settled)
   claim has_split_word(places, found, choices)
     or result.is_empty() == not has_open_pair(places, found, choices)
@@ -52,7 +53,7 @@ pub fn lookalikes(found: Comparison, choices: Choices, story: [List<Settled>]) -
 }
 
 // Whether the text has both words of a settled difference, which haven't been called different.
-pub spec fn has_open_pair(places: [Settled], found: Comparison, choices: Choices) -> Bool {
+pub spec fn has_open_pair(places: [Place], found: Comparison, choices: Choices) -> Bool {
   any difference in found.differences {
     choice_at(found.passages[difference.passages[0]], choices) is some(choice)
       and has_both_words(choice.forms, places, found, choices)
@@ -63,7 +64,7 @@ pub spec fn has_open_pair(places: [Settled], found: Comparison, choices: Choices
 // Whether the text has both of these words, and spells them differently.
 pub spec fn has_both_words(
   forms: Forms,
-  places: [Settled],
+  places: [Place],
   found: Comparison,
   choices: Choices,
 ) -> Bool {
@@ -79,7 +80,7 @@ pub spec fn has_both_words(
 }
 
 // Whether the place was pasted as that word, or has come to be spelled like it.
-spec fn has_word(place: Settled, key: Text, found: Comparison, choices: Choices) -> Bool {
+spec fn has_word(place: Place, key: Text, found: Comparison, choices: Choices) -> Bool {
   place.token.is_word
     and not choices.is_exempt(place.token)
     and (found.word_of(place.token.key) == found.word_of(key) or key_of(place.text) == key)
@@ -101,7 +102,7 @@ fn are_spelled_apart(forms: Forms, found: Comparison, spellings: Spellings) -> B
 proof fn words_stand_for_places(
   forms: Forms,
   spellings: Spellings,
-  places: [Settled],
+  places: [Place],
   found: Comparison,
   choices: Choices,
 ) {
@@ -137,7 +138,7 @@ fn taken_together(words: Spellings, patterns: Map<Text, Set<Forms>>) -> SplitWor
 pub fn answered_spellings(
   found: Comparison,
   choices: Choices,
-  story: [List<Settled>],
+  story: [List<Place>],
 ) -> Map<Text, Text> {
   claim are_answered(result, found, choices, story)
 
@@ -205,7 +206,7 @@ spec fn are_answered(
   given: Map<Text, Text>,
   found: Comparison,
   choices: Choices,
-  story: [List<Settled>],
+  story: [List<Place>],
 ) -> Bool {
   every word, spelling in given {
     is_answered_for(word, found, choices, story)
@@ -219,7 +220,7 @@ pub spec fn is_answered_for(
   word: Text,
   found: Comparison,
   choices: Choices,
-  story: [List<Settled>],
+  story: [List<Place>],
 ) -> Bool {
   opaque
 
@@ -233,7 +234,7 @@ pub spec fn is_answered_for(
 spec fn is_either(
   word: Text,
   forms: Forms,
-  places: [Settled],
+  places: [Place],
   found: Comparison,
   choices: Choices,
 ) -> Bool {
@@ -250,7 +251,7 @@ pub spec fn is_at_difference(
   spelling: Text,
   found: Comparison,
   choices: Choices,
-  story: [List<Settled>],
+  story: [List<Place>],
 ) -> Bool {
   opaque
 
@@ -264,7 +265,7 @@ pub spec fn is_at_difference(
 }
 
 // Whether the spelling lacks a form that was carried over to this place.
-fn would_lose_press(place: Settled, spelling: Str, found: Comparison) -> Bool {
+fn would_lose_press(place: Place, spelling: Str, found: Comparison) -> Bool {
   made = found.exchanges_for(place.token, spelling)
   key_of(place.text) != spelling
     and place.applied.any(offer => offer.needs_press() and not made.has(offer.exchange()))

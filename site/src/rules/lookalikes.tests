@@ -1,7 +1,7 @@
 import ./helpers { choosing, compared, take_offers }
 import ./progress { is_all_decided, open_lookalikes }
-import ./settling { shared_text }
 import ./conventions
+import ./writing { shared_text }
 
 fn asked(found: Comparison, choices: Choices) -> List<Text> {
   open_lookalikes(found, choices).map(it => it.together.spellings.values().join(" "))

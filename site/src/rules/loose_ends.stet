@@ -2,8 +2,9 @@
 import ./choices { Choices, Extension }
 import ./comparison { Comparison }
 import ./offers { exchanges_for }
+import ./places { Place }
 import ./respelling { respell }
-import ./settling { Settled, settle_story }
+import ./settling { settle_story }
 import ./split_words { split_words }
 
 // A word that's `now` one way in the shared text, and would be `respelled` with `extensions`.
@@ -52,7 +53,7 @@ pub fn loose_ends(found: Comparison, choices: Choices) -> List<LooseEnd> {
 }
 
 // A contradicted choice is offered only to a word whose partner has the chosen form.
-spec fn may_be_offered(extension: Extension, found: Comparison, story: [List<Settled>]) -> Bool {
+spec fn may_be_offered(extension: Extension, found: Comparison, story: [List<Place>]) -> Bool {
   ruling = extension.ruling
   (any it in found.patterns {
     it.forms == ruling.forms and not it.is_contradicted(ruling.side)

@@ -5,10 +5,11 @@ import ./columns { Column, spelling_of }
 import ./comparison { Comparison }
 import ./letters { key_text }
 import ./patterns { Evidence, Pattern }
+import ./places { Place }
 import ./respelling { Exchange }
-import ./settling { Settled, source_of }
 import ./sides { Side }
 import ./sites { Neighbor, Site, find_sites, site_around }
+import ./sources { source_of }
 import ./spans { Span }
 
 // What the text has for some pasted letters: one letter, or else a form that's named whole.
@@ -22,7 +23,7 @@ pub fn neighbors_in_text(
   pattern: Pattern,
   found: Comparison,
   choices: Choices,
-  story: [List<Settled>],
+  story: [List<Place>],
 ) -> List<Neighbor> {
   // A rule that has neighbors never becomes one that holds anywhere.
   claim result.is_empty() == pattern.neighbors.is_empty()
@@ -41,7 +42,7 @@ fn example_of(
   evidence: Evidence,
   found: Comparison,
   choices: Choices,
-  story: [List<Settled>],
+  story: [List<Place>],
 ) -> Example? {
   word = found.words[evidence.word]
   place = story[word.passage][0]

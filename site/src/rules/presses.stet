@@ -3,9 +3,11 @@ import ./choices { Choices, Extension, Press, Ruling, side_chosen }
 import ./comparison { Comparison }
 import ./letters { key_of }
 import ./lookalikes { standing_at }
-import ./settling { Settled, settle_passages, settle_story, shared_text }
+import ./places { Place }
+import ./settling { settle_passages, settle_story }
 import ./split_words { whole_spellings }
 import ./ticks { offer_at }
+import ./writing { shared_text }
 
 // A press, with one place of its word as it was pasted and as the press has it.
 pub data InForce { key press: Press, was: Text, now: Text }
@@ -34,7 +36,7 @@ pub fn presses_in_force(found: Comparison, choices: Choices) -> List<InForce> {
 }
 
 // Returns each word that an offer or a tick respells, with the first place where it does.
-fn respelled_words(found: Comparison, choices: Choices, places: [Settled]) -> List<(Int, InForce)> {
+fn respelled_words(found: Comparison, choices: Choices, places: [Place]) -> List<(Int, InForce)> {
   var taken = Map<Text, Set<Extension>>(), first = Map<Text, Int>()
   for at, place in places {
     for offer in place.applied.filter(it => it.needs_press()) {
@@ -74,7 +76,7 @@ fn ticks_for_both_spellings(found: Comparison, choices: Choices) -> List<(Extens
 fn whole_words(
   found: Comparison,
   choices: Choices,
-  passages: [List<Settled>],
+  passages: [List<Place>],
 ) -> List<(Int, InForce)> {
   places = passages.flat_map(settled => settled)
   whole_spellings(found, choices, passages).map((word, spelling) => {
@@ -94,7 +96,7 @@ fn whole_words(
 }
 
 // An answer that was given again, after another had overruled it, is listed once.
-fn answers(found: Comparison, choices: Choices, story: [List<Settled>]) -> List<InForce> {
+fn answers(found: Comparison, choices: Choices, story: [List<Place>]) -> List<InForce> {
   claim every answer in choices.answers {
     standing_at(answer, found, choices) is none
       or any it in result { it.press == :answer(answer.choice, answer.is_one_word) }

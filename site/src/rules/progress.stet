@@ -4,8 +4,9 @@ import ./comparison { Comparison, Passage }
 import ./letters { key_of }
 import ./lookalikes { Lookalikes, has_both_words, has_open_pair, lookalikes }
 import ./patterns { Pattern }
-import ./settling { has_exempt, settle_story }
+import ./settling { settle_story }
 import ./sides { Both }
+import ./sources { has_exempt }
 import ./split_words { SplitWord, has_split_word, split_words }
 import ./tokens { Token }
 

@@ -6,9 +6,9 @@ import ./helpers {
 import ./letters { is_capitalized, usual_groups }
 import ./loose_ends { loose_ends }
 import ./presses { presses_in_force }
-import ./settling { shared_text }
 import ./sides { Side }
 import ./ticks { offer_at }
+import ./writing { shared_text }
 
 table Word | spellings: List<Text> {
   lake     | ["qucha", "qocha", "Ccocha", "QUCHA"]

@@ -5,9 +5,10 @@ import ./agreed_spelling { agreed_spelling }
 import ./agreements { Agreements, Rule }
 import ./choices { Choices }
 import ./groups { split_letters }
+import ./places { Place }
 import ./respelling { exchanged, exchanges_between, is_respelling, respell }
-import ./settling { Settled, joined_text }
 import ./tokens { Token, apostrophe_in, has_spelling, split_tokens }
+import ./writing { joined_text }
 
 // `apostrophe` is the shape to give a new letter.
 pub data LoneStory { tokens: List<Token>, groups: List<Text>, apostrophe: Text }
@@ -114,16 +115,16 @@ fn places_by_word(story: LoneStory, choices: Choices) -> Map<Text, List<Token>> 
 }
 
 // Gives one place a spelling, and keeps its capitals.
-fn LoneStory.spell(self, token: Token, spelling: Text) -> Settled {
+fn LoneStory.spell(self, token: Token, spelling: Text) -> Place {
   claim result.token == token and @has_spelled(result, spelling)
 
-  if spelling == token.key { return Settled { token, text: token.text } }
+  if spelling == token.key { return Place { token, text: token.text } }
   exchanges = exchanges_between(token.letters, split_letters(spelling, @groups))
-  Settled { token, text: respell(token, exchanges, @apostrophe), unified: exchanges }
+  Place { token, text: respell(token, exchanges, @apostrophe), unified: exchanges }
 }
 
 // Whether the place has that spelling, capitals aside, by exchanging whole letters.
-spec fn LoneStory.has_spelled(self, place: Settled, spelling: Text) -> Bool {
+spec fn LoneStory.has_spelled(self, place: Place, spelling: Text) -> Bool {
   opaque
 
   if spelling == place.token.key { return place.text == place.token.text }
@@ -134,7 +135,7 @@ spec fn LoneStory.has_spelled(self, place: Settled, spelling: Text) -> Bool {
 }
 
 // Returns the shared text's tokens. The agreements have no say in it.
-pub fn settle_alone(story: LoneStory, choices: Choices, decisions: Decisions) -> List<Settled> {
+pub fn settle_alone(story: LoneStory, choices: Choices, decisions: Decisions) -> List<Place> {
   claim result.map(it => it.token) == story.tokens
   claim if decisions.is_empty() {
     result.flat_map(it => it.text.bytes) == story.tokens.flat_map(it => it.text.bytes)
@@ -159,7 +160,7 @@ pub fn settle_alone(story: LoneStory, choices: Choices, decisions: Decisions) ->
     if decisions.get(token.key) is some(decision) and may_change(token, choices) {
       story.spell(token, decision.spelling)
     } else {
-      Settled { token, text: token.text }
+      Place { token, text: token.text }
     }
   })
 
@@ -178,8 +179,8 @@ pub proof fn nothing_changes_without_a_press(text: Text, groups: [Text], choices
 }
 
 // Returns the first place of each word that a press is in force for.
-pub fn pressed_places(places: [Settled], choices: Choices, decisions: Decisions) -> List<Settled> {
-  var first = Map<Text, Settled>()
+pub fn pressed_places(places: [Place], choices: Choices, decisions: Decisions) -> List<Place> {
+  var first = Map<Text, Place>()
   for it in places {
     if decisions.has(it.token.key) and may_change(it.token, choices) {
       _ = first.get_or_insert(it.token.key, it)

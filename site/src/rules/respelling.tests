@@ -3,9 +3,9 @@ import ./comparison { compare }
 import ./groups { split_letters }
 import ./helpers { choosing, compared, ruling }
 import ./letters { usual_groups }
-import ./settling { shared_text }
 import ./sides { Both }
 import ./tokens { split_tokens }
+import ./writing { shared_text }
 
 test "a letter that two mirrored patterns both add is added once" {
   found = compared("hatun hina amuy uk. Allpa", "atun ina hamuy huk.")

@@ -1,71 +1,20 @@
 // Makes one text from a comparison and the teachers' choices.
 import ./breaks { is_by_chosen_words, is_respaced, with_breaks_kept }
 import ./choices { Choices, Ruling }
-import ./comparison { Comparison, Passage, compare }
+import ./comparison { Comparison, Passage }
 import ./groups { split_letters }
-import ./joining { joins_groups }
 import ./letters { key_of }
 import ./lookalikes { answered_spellings, is_answered_for, is_at_difference }
 import ./offers { Offer, are_exchanges_of, exchanges_for }
+import ./places { Place }
 import ./respelling { Exchange, exchanged, is_respelling, respell }
-import ./shapes { Shape, differs_only_in_shape }
-import ./sides { Both, Side }
+import ./sides { Side }
+import ./sources { source_of }
 import ./split_words { whole_spellings }
 import ./tokens { Token }
 
-// A token of the shared text. `loose` has the offers that a chosen pattern would make here, if the
-// teachers carried it over to this word.
-pub data Settled {
-  token: Token,
-  text: Text,
-  applied: List<Offer> = [],
-  loose: List<Offer> = [],
-  // What was done to the token in place of any offers, if it took another place's whole spelling.
-  unified: List<Exchange>? = none,
-  // Whether that was because the teachers answered that two words are one.
-  is_answered: Bool = false,
-}
-
-// Returns what has been done to the token, by whichever choice.
-pub fn Settled.exchanges(self) -> List<Exchange> { @unified else exchanges_for(@applied) }
-
-// Whether the text has an offer's new form.
-pub fn Settled.follows(self, offer: Offer) -> Bool { @exchanges().has(offer.exchange()) }
-
-// Returns the place as the finished text has it.
-pub fn Settled.written(self, choices: Choices, shape: Shape) -> Text {
-  claim differs_only_in_shape(result, @text)
-
-  // Punctuation and exempt words keep their marks, and every other word takes the shape.
-  claim if shape == :as_pasted or not @token.is_word or choices.is_exempt(@token) {
-    result == @text
-  } else {
-    result == shape.write(@text, keeps_last: @token.may_end_quote)
-  }
-
-  if shape == :as_pasted or not @token.is_word { return @text }
-  shaped = shape.write(@text, keeps_last: @token.may_end_quote)
-  if shaped != @text and choices.is_exempt(@token) { @text } else { shaped }
-}
-
-// Returns the version whose words the shared text has in this passage.
-pub fn source_of(passage: Passage, choices: Choices) -> Side {
-  other = choices.base.other()
-  takes_other = not has_exempt(passage, choices.base, choices) and match passage.kind {
-    :same => false
-    :spelling => has_exempt(passage, other, choices)
-    :word_difference => choices.words.has(Ruling { forms: passage.forms, side: other })
-  }
-
-  if takes_other { other } else { choices.base }
-}
-
-pub fn has_exempt(passage: Passage, side: Side, choices: Choices) -> Bool {
-  passage.tokens.get(side).any(token => choices.is_exempt(token))
-}
-
 // Returns the shared text's tokens, with a list for each passage.
-pub fn settle_story(found: Comparison, choices: Choices) -> List<List<Settled>> {
+pub fn settle_story(found: Comparison, choices: Choices) -> List<List<Place>> {
   spec before = settle_words(found, choices)
 
   // Each place is as `settle_words` left it, unless the teachers have answered that its word is one
@@ -106,11 +55,11 @@ pub fn settle_story(found: Comparison, choices: Choices) -> List<List<Settled>> 
 
 // A place that has the spelling already is left as it is, with its offers.
 fn follow_answers(
-  place: Settled,
+  place: Place,
   spellings: Map<Text, Text>,
   found: Comparison,
   choices: Choices,
-) -> Settled {
+) -> Place {
   claim result == place
     or (result.token == place.token
       and not choices.is_exempt(place.token)
@@ -118,11 +67,11 @@ fn follow_answers(
       and is_spelled(result, it, found, choices.base))
 
   unified = unify(place, spellings, found, choices)
-  if unified.text == place.text { place } else { Settled { ..unified, is_answered: true } }
+  if unified.text == place.text { place } else { Place { ..unified, is_answered: true } }
 }
 
 // Returns the shared text's tokens as they are before any answer makes two words one.
-pub fn settle_words(found: Comparison, choices: Choices) -> List<List<Settled>> {
+pub fn settle_words(found: Comparison, choices: Choices) -> List<List<Place>> {
   // Each place is as `settle` left it, unless a whole spelling was chosen for its word. An exempt
   // place is as it was left even then.
   claim result.size == found.passages.size
@@ -165,7 +114,7 @@ pub fn settle_words(found: Comparison, choices: Choices) -> List<List<Settled>> 
 }
 
 // Returns the shared text's tokens as they are before any place takes another's spelling.
-pub fn settle_passages(found: Comparison, choices: Choices) -> List<List<Settled>> {
+pub fn settle_passages(found: Comparison, choices: Choices) -> List<List<Place>> {
   apostrophe = found.apostrophes.get(choices.base)
   found.passages.map(passage => settle(passage, choices, apostrophe))
 }
@@ -173,7 +122,7 @@ pub fn settle_passages(found: Comparison, choices: Choices) -> List<List<Settled
 // Whether the place has the exchanges of the offers that it took and no others, each of which was
 // made for this token and approved, and for this word if it has no example.
 spec fn follows_offers(
-  place: Settled,
+  place: Place,
   at: Int,
   offers: [Offer],
   choices: Choices,
@@ -195,7 +144,7 @@ spec fn follows_offers(
 }
 
 // Whether the place has just the exchanges that turn its letters into those of `spelling`.
-spec fn is_spelled(place: Settled, spelling: Str, found: Comparison, base: Side) -> Bool {
+spec fn is_spelled(place: Place, spelling: Str, found: Comparison, base: Side) -> Bool {
   opaque
 
   place.unified is some(made)
@@ -205,32 +154,27 @@ spec fn is_spelled(place: Settled, spelling: Str, found: Comparison, base: Side)
       == split_letters(spelling, found.groups).flat_map(it => it.key.bytes)
 }
 
-fn unify(
-  place: Settled,
-  spellings: Map<Text, Text>,
-  found: Comparison,
-  choices: Choices,
-) -> Settled {
+fn unify(place: Place, spellings: Map<Text, Text>, found: Comparison, choices: Choices) -> Place {
   claim result.token == place.token
   claim if choices.is_exempt(place.token) or not spellings.has(found.word_of(place.token.key)) {
     result == place
   }
 
   claim result == place
-    or result == Settled { ..place, loose: [] }
+    or result == Place { ..place, loose: [] }
     or (spellings.get(found.word_of(place.token.key)) is some(it)
       and is_spelled(result, it, found, choices.base))
 
   token = place.token
   spelling = spellings.get(found.word_of(token.key)) else return place
   if choices.is_exempt(token) { return place }
-  if key_of(place.text) == spelling { return Settled { ..place, loose: [] } }
+  if key_of(place.text) == spelling { return Place { ..place, loose: [] } }
   exchanges = found.exchanges_for(token, spelling)
   text = respell(token, exchanges, found.apostrophes.get(choices.base))
-  Settled { token, text, unified: exchanges }
+  Place { token, text, unified: exchanges }
 }
 
-fn settle(passage: Passage, choices: Choices, apostrophe: Str) -> List<Settled> {
+fn settle(passage: Passage, choices: Choices, apostrophe: Str) -> List<Place> {
   spec start = passage.tokens.get(choices.base)
   spec other = passage.tokens.get(choices.base.other())
 
@@ -275,7 +219,7 @@ fn settle_token(
   offers: [Offer],
   choices: Choices,
   apostrophe: Str,
-) -> Settled {
+) -> Place {
   claim result.token == token
   claim if choices.is_exempt(token) or result.applied.is_empty() { result.text == token.text }
 
@@ -296,96 +240,15 @@ fn settle_token(
   }
 
   prove is_respelling(token.text, token, [], apostrophe)
-  if choices.is_exempt(token) { return Settled { token, text: token.text } }
+  if choices.is_exempt(token) { return Place { token, text: token.text } }
   wanted = offers.filter(offer => offer.token == at and choices.patterns.has(offer.ruling))
   applied = wanted.filter(offer => reaches(offer, token, choices))
   loose = wanted.filter(offer => not reaches(offer, token, choices))
   text = respell(token, exchanges_for(applied), apostrophe)
-  Settled { token, text, applied, loose }
+  Place { token, text, applied, loose }
 }
 
 // An offer beside an example goes with it, or "sunqu" would become "sunqo", which nobody writes.
 fn reaches(offer: Offer, token: Token, choices: Choices) -> Bool {
   not offer.needs_press() or choices.extensions.has(offer.extension(token))
-}
-
-// Returns the text that's copied and downloaded, for a story with one version or two.
-pub fn joined_text(places: [Settled], choices: Choices, shape: Shape) -> Text {
-  claim result == places.flat_map(place => place.written(choices, shape).bytes)
-  claim if shape == :as_pasted { result == bytes_of(places) }
-
-  // Choosing a shape changes nothing in the text but the shape of apostrophes.
-  claim differs_only_in_shape(result, bytes_of(places))
-
-  var text = ""
-  for done, place in places {
-    // Each place is whole characters, so the two texts line up as their places do.
-    invariant is_utf8(bytes_of(places[..done]))
-    invariant differs_only_in_shape(text, bytes_of(places[..done]))
-
-    proof utf8_join(bytes_of(places[..done]), place.text)
-    text.add(place.written(choices, shape))
-  }
-
-  text
-}
-
-pub fn shared_text(comparison: Comparison, choices: Choices, shape: Shape = :as_pasted) -> Text {
-  // With no choices, it's the starting version, to the letter.
-  claim if has_no_choices(choices) and shape == :as_pasted {
-    result == comparison.pasted(choices.base)
-  }
-
-  // It's made of the very places that the other claims are about.
-  spec places = settle_story(comparison, choices).flat_map(settled => settled)
-  claim result == places.flat_map(place => place.written(choices, shape).bytes)
-  claim if shape == :as_pasted { result == bytes_of(places) }
-  claim differs_only_in_shape(result, bytes_of(places))
-
-  story = settle_story(comparison, choices)
-  proof if has_no_choices(choices) { reads_as_pasted(story, comparison, choices.base) }
-  joined_text(story.flat_map(settled => settled), choices, shape)
-}
-
-pub proof fn nothing_changes_without_a_choice(texts: Both<Text>, groups: [Text], choices: Choices) {
-  require has_no_choices(choices)
-
-  claim if compare(texts, groups) returns found and shared_text(found, choices) returns text {
-    text == texts.get(choices.base)
-  }
-}
-
-spec fn has_no_choices(choices: Choices) -> Bool {
-  choices.patterns.is_empty()
-    and choices.words.is_empty()
-    and choices.exempt.is_empty()
-    and choices.spellings.is_empty()
-}
-
-spec fn bytes_of(places: [Settled]) -> [u8] { places.flat_map(place => place.text.bytes) }
-
-proof fn reads_as_pasted(story: [List<Settled>], found: Comparison, side: Side) {
-  require story.size == found.passages.size
-  require every at, passage in found.passages {
-    story[at].map(it => it.text) == passage.tokens.get(side).map(it => it.text)
-  }
-
-  claim bytes_of(story.flat_map(settled => settled)) == found.pasted(side)
-
-  spec pasted = found.passages.map(passage => passage.tokens.get(side))
-  prove every at, tokens in pasted {
-    bytes_of(story[at]) == tokens.flat_map(it => it.text.bytes)
-  } by {
-    flat_map_same(story[at], it => it.text.bytes, tokens, it => it.text.bytes)
-  }
-
-  joins_groups(story, it => bytes_of(it), it => it, it => it.text.bytes)
-  flat_map_same(story, it => bytes_of(it), pasted, tokens => tokens.flat_map(it => it.text.bytes))
-  joins_groups(
-    pasted,
-    tokens => tokens.flat_map(it => it.text.bytes),
-    it => it,
-    it => it.text.bytes,
-  )
-  flat_map_same(pasted, it => it, found.passages, it => it.tokens.get(side))
 }

@@ -4,6 +4,7 @@ import ./helpers { choosing, choosing_by_bits, compared, ruling }
 import ./letters { key_of, usual_groups }
 import ./sides { Both }
 import ./tokens { phrase_of, split_tokens }
+import ./writing { shared_text }
 
 fn shared(a: Str, b: Str, take choices: Choices, exempt: [Text] = []) -> Text {
   var all = choices

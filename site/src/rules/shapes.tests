@@ -2,7 +2,7 @@ import ./choices { Choices }
 import ./comparison { compare }
 import ./letters { key_of, usual_groups }
 import ./proposals { Decision, read_alone, settle_alone }
-import ./settling { joined_text, shared_text }
+import ./writing { joined_text, shared_text }
 import ./sides { Both, Side }
 
 fn alone(text: Str, shape: Shape, choices: Choices = Choices {}) -> Text {

@@ -5,8 +5,9 @@ import ./comparison { Comparison }
 import ./groups { split_letters }
 import ./letters { key_of }
 import ./pattern_alignment { align_by_patterns }
-import ./settling { Settled, source_of }
+import ./places { Place }
 import ./sides { Forms, either_way }
+import ./sources { source_of }
 
 pub data SplitWord {
   // Each spelling's key, with the way that it's first written, in the order of the text.
@@ -19,7 +20,7 @@ pub data SplitWord {
 pub fn split_words(
   found: Comparison,
   choices: Choices,
-  story: [List<Settled>],
+  story: [List<Place>],
 ) -> Map<Text, SplitWord> {
   spec places = story.flat_map(settled => settled)
   claim every one in places {
@@ -87,7 +88,7 @@ pub fn split_words(
 pub fn spellings_by_word(
   found: Comparison,
   choices: Choices,
-  places: [Settled],
+  places: [Place],
 ) -> Map<Text, Map<Text, Text>> {
   claim are_spellings_of(result, places, found, choices)
 
@@ -104,7 +105,7 @@ pub fn spellings_by_word(
 // Whether these are just the ways that the places spell each word.
 pub spec fn are_spellings_of(
   words: Map<Text, Map<Text, Text>>,
-  places: [Settled],
+  places: [Place],
   found: Comparison,
   choices: Choices,
 ) -> Bool {
@@ -122,7 +123,7 @@ pub spec fn are_spellings_of(
 pub spec fn is_spelled_so(
   word: Text,
   spelling: Text,
-  places: [Settled],
+  places: [Place],
   found: Comparison,
   choices: Choices,
 ) -> Bool {
@@ -134,7 +135,7 @@ pub spec fn is_spelled_so(
 pub fn patterns_by_word(
   found: Comparison,
   choices: Choices,
-  story: [List<Settled>],
+  story: [List<Place>],
 ) -> Map<Text, Set<Forms>> {
   var words = Map<Text, Set<Forms>>()
   for at, passage in found.passages {
@@ -150,7 +151,7 @@ pub fn patterns_by_word(
 }
 
 // Whether two places of one word are spelled differently.
-pub spec fn has_split_word(places: [Settled], found: Comparison, choices: Choices) -> Bool {
+pub spec fn has_split_word(places: [Place], found: Comparison, choices: Choices) -> Bool {
   opaque
 
   any one in places {
@@ -163,13 +164,13 @@ pub spec fn has_split_word(places: [Settled], found: Comparison, choices: Choice
   }
 }
 
-pub spec fn is_place_of(word: Text, place: Settled, found: Comparison, choices: Choices) -> Bool {
+pub spec fn is_place_of(word: Text, place: Place, found: Comparison, choices: Choices) -> Bool {
   place.token.is_word
     and not choices.is_exempt(place.token)
     and found.word_of(place.token.key) == word
 }
 
-fn counts(place: Settled, choices: Choices) -> Bool {
+fn counts(place: Place, choices: Choices) -> Bool {
   place.token.is_word and not choices.is_exempt(place.token)
 }
 
@@ -206,7 +207,7 @@ fn is_chosen_over(form: Str, other: Str, rulings: [Ruling]) -> Bool {
 pub fn whole_spellings(
   found: Comparison,
   choices: Choices,
-  story: [List<Settled>],
+  story: [List<Place>],
 ) -> Map<Text, Text> {
   claim every name, spelling in result {
     any it in choices.spellings { found.word_of(it.word) == name and it.spelling == spelling }

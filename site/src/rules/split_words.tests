@@ -1,9 +1,9 @@
 import ./helpers { compared, press_whole_spellings, ruling }
 import ./loose_ends { loose_ends }
 import ./progress { open_spellings }
-import ./settling { shared_text }
 import ./sides { Side }
 import ./conventions
+import ./writing { shared_text }
 
 // The opening gives every story the patterns u/o, i/e and h/nothing.
 fn story(a: Str, b: Str) -> Comparison {

@@ -3,8 +3,8 @@ import ./choices { Choices, Extension, Ruling }
 import ./comparison { Comparison, Passage }
 import ./offers { Offer }
 import ./patterns { Evidence }
-import ./settling { has_exempt, source_of }
 import ./sides { Side }
+import ./sources { has_exempt, source_of }
 
 // Whether an exemption keeps this evidence's word out of every pattern's reach.
 pub fn is_held(found: Comparison, choices: Choices, evidence: Evidence) -> Bool {

@@ -1,7 +1,9 @@
 // The shared text as it stands, with the words that have changed marked.
 import messages
-import ../rules/settling { Settled, settle_story, source_of }
+import ../rules/places { Place }
+import ../rules/settling { settle_story }
 import ../rules/sides { Side }
+import ../rules/sources { source_of }
 import ../workspace
 import ./parts { version_name }
 
@@ -62,7 +64,7 @@ pub view Reading() {
 
 // A changed word has the color of the version whose form it took. A whole spelling may mix the
 // versions' forms, and an apostrophe's shape is neither's, so those have a color of their own.
-view SettledPassage(settled: List<Settled>, source: Side) {
+view SettledPassage(settled: List<Place>, source: Side) {
   for at, it in settled key at {
     text = it.written(workspace.chosen, workspace.shape)
     if it.applied.first() is some(offer) {

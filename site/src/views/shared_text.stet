@@ -3,7 +3,7 @@ import messages
 import ../rules/progress {
   is_all_decided, open_differences, open_lookalikes, open_patterns, open_spellings,
 }
-import ../rules/settling { joined_text, shared_text }
+import ../rules/writing { joined_text, shared_text }
 import ../workspace
 import ./change_list { ChangeList }
 import ./exporting { ExportButtons }

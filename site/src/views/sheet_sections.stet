@@ -7,9 +7,10 @@ import ../rules/comparison { Comparison }
 import ../rules/conventions { Convention, list_conventions }
 import ../rules/neighbor_names { neighbors_in_text }
 import ../rules/progress { open_differences, open_lookalikes, open_patterns, open_spellings }
-import ../rules/settling { settle_story, source_of }
+import ../rules/settling { settle_story }
 import ../rules/shapes { Shape }
 import ../rules/sites { Neighbor }
+import ../rules/sources { source_of }
 import ./wording {
   pattern_name, phrase_or_nothing, neighbor_phrases, quoted, spellings_of, words_or_nothing,
 }

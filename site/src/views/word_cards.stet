@@ -2,8 +2,8 @@
 import messages
 import ../rules/choices { side_chosen }
 import ../rules/comparison { Passage, WordDifference }
-import ../rules/settling { has_exempt }
 import ../rules/sides { Side }
+import ../rules/sources { has_exempt }
 import ../rules/tokens { text_of }
 import ../workspace
 import ./parts { Chooser, Intro, ShowAll, SideTag, first_few, version_name }
