@@ -1,12 +1,10 @@
 // Compares two versions of a story. The result depends on no choice, so it holds still while the
 // teachers make them.
 import ./columns { Column, differs, key_row }
-import ./groups { split_letters }
 import ./letters { is_spelling }
 import ./offers { Offer, find_occurrences, is_exchanged, is_explained, offers_alone, offers_in }
 import ./pairs { Pair, lines_up, pair_again, pair_up }
 import ./patterns { AlignedWord, Pattern, are_distinct, find_patterns, pattern_forms }
-import ./respelling { Exchange, exchanges_between }
 import ./sides { Both, Forms, Side }
 import ./tokens { Token, apostrophe_in, split_tokens }
 
@@ -171,14 +169,7 @@ pub fn Comparison.word_of(self, key: Text) -> Text {
   @same_words.get(key) else key
 }
 
-// Returns the exchanges that give one of the story's words another spelling, which is a key.
-pub fn Comparison.exchanges_for(self, word: Token, spelling: Str) -> List<Exchange> {
-  exchanges_between(
-    word.letters,
-    split_letters(spelling, @groups),
-    patterns: @patterns.map(it => it.forms),
-  )
-}
+pub fn Comparison.pattern_forms(self) -> List<Forms> { @patterns.map(it => it.forms) }
 
 pub fn Passage.has_words(self) -> Bool { not (@forms.a.is_empty() and @forms.b.is_empty()) }
 

@@ -86,7 +86,7 @@ pub fn list_conventions(
       word = story[index][offer.token]
 
       // Its offers are about the word that it was. The place that it now follows speaks for it.
-      if word.is_answered { continue }
+      if word.reason is :spelled(:answer, _) { continue }
 
       // An offer of the other form means that the word was pasted with the chosen one.
       has_chosen_form = (offer.ruling == convention.ruling) == word.follows(offer)

@@ -2,8 +2,10 @@
 // "qolqe" are, or two, as "kata" and "qata" are. If the text has both, the teachers are asked.
 import ./choices { Answer, Choices, Ruling, side_chosen }
 import ./comparison { Comparison, Passage }
+import ./groups { split_letters }
 import ./letters { key_of }
 import ./places { Place }
+import ./respelling { exchanges_between }
 import ./sides { Forms }
 import ./sources { has_exempt, source_of }
 import ./split_words {
@@ -145,7 +147,7 @@ pub fn answered_spellings(
   var given = Map<Text, Text>()
   if not choices.answers.any(it => it.is_one_word) { return given }
   places = story.flat_map(settled => settled)
-  extended = places.filter(place => place.applied.any(offer => offer.needs_press()))
+  extended = places.filter(place => place.applied().any(offer => offer.needs_press()))
   var spellings = spellings_by_word(found, choices, places)
   for answer in choices.answers {
     invariant are_answered(given, found, choices, story)
@@ -266,9 +268,10 @@ pub spec fn is_at_difference(
 
 // Whether the spelling lacks a form that was carried over to this place.
 fn would_lose_press(place: Place, spelling: Str, found: Comparison) -> Bool {
-  made = found.exchanges_for(place.token, spelling)
+  letters = split_letters(spelling, found.groups)
+  made = exchanges_between(place.token.letters, letters, found.pattern_forms())
   key_of(place.text) != spelling
-    and place.applied.any(offer => offer.needs_press() and not made.has(offer.exchange()))
+    and place.applied().any(offer => offer.needs_press() and not made.has(offer.exchange()))
 }
 
 // Returns the first passage of the answer's difference, if this story has it and its choice stands.

@@ -1,7 +1,7 @@
 // The offers on the Shared text step, which carry a chosen form over to more words.
 import ./choices { Choices, Extension }
 import ./comparison { Comparison }
-import ./offers { exchanges_for }
+import ./offers { exchanges_of }
 import ./places { Place }
 import ./respelling { respell }
 import ./settling { settle_story }
@@ -39,11 +39,11 @@ pub fn loose_ends(found: Comparison, choices: Choices) -> List<LooseEnd> {
 
       if loose.is_empty() or ends.has(it.token.key) { continue }
       if split.has(found.word_of(it.token.key)) { continue }
-      offers = (it.applied + loose).sorted_by(offer => (offer.span.from, offer.span.to))
+      offers = (it.applied() + loose).sorted_by(offer => (offer.span.from, offer.span.to))
       ends[it.token.key] = LooseEnd {
         word: it.token.key,
         now: it.text,
-        respelled: respell(it.token, exchanges_for(offers), apostrophe),
+        respelled: respell(it.token, exchanges_of(offers), apostrophe),
         extensions: loose.map(offer => offer.extension(it.token)),
       }
     }

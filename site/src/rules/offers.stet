@@ -33,7 +33,7 @@ pub fn Offer.extension(self, word: Token) -> Extension {
 pub fn Offer.exchange(self) -> Exchange { Exchange { span: @span, form: @ruling.chosen() } }
 
 // Returns what taking these offers does to their word. They're sorted by where they start.
-pub fn exchanges_for(offers: [Offer]) -> List<Exchange> {
+pub fn exchanges_of(offers: [Offer]) -> List<Exchange> {
   claim are_exchanges_of(result, offers)
 
   without_overlaps(offers.map(offer => offer.exchange()))

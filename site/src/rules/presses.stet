@@ -39,7 +39,7 @@ pub fn presses_in_force(found: Comparison, choices: Choices) -> List<InForce> {
 fn respelled_words(found: Comparison, choices: Choices, places: [Place]) -> List<(Int, InForce)> {
   var taken = Map<Text, Set<Extension>>(), first = Map<Text, Int>()
   for at, place in places {
-    for offer in place.applied.filter(it => it.needs_press()) {
+    for offer in place.applied().filter(it => it.needs_press()) {
       taken.get_or_insert(place.token.key, Set()).add(offer.extension(place.token))
       if place.follows(offer) { _ = first.get_or_insert(place.token.key, at) }
     }

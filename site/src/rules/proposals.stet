@@ -4,9 +4,7 @@ import json { Json }
 import ./agreed_spelling { agreed_spelling }
 import ./agreements { Agreements, Rule }
 import ./choices { Choices }
-import ./groups { split_letters }
-import ./places { Place }
-import ./respelling { exchanged, exchanges_between, is_respelling, respell }
+import ./places { Place, SpellingPress, is_spelled, spell_outright }
 import ./tokens { Token, apostrophe_in, has_spelling, split_tokens }
 import ./writing { joined_text }
 
@@ -68,7 +66,7 @@ pub fn list_proposals(
         token.key == it.word
           and may_change(token, choices)
           and it.was == token.text
-          and it.now == story.spell(token, it.spelling).text
+          and it.now == story.spell(token, Decision { spelling: it.spelling }).text
       }
   }
 
@@ -80,7 +78,7 @@ pub fn list_proposals(
       word,
       spelling: agreed.spelling,
       was: places[0].text,
-      now: story.spell(places[0], agreed.spelling).text,
+      now: story.spell(places[0], Decision { spelling: agreed.spelling }).text,
       places: places.size,
       rules: agreed.rules,
     })
@@ -114,24 +112,21 @@ fn places_by_word(story: LoneStory, choices: Choices) -> Map<Text, List<Token>> 
   words
 }
 
-// Gives one place a spelling, and keeps its capitals.
-fn LoneStory.spell(self, token: Token, spelling: Text) -> Place {
-  claim result.token == token and @has_spelled(result, spelling)
+// Gives one place the spelling that was pressed, and keeps its capitals.
+fn LoneStory.spell(self, token: Token, decision: Decision) -> Place {
+  claim result.token == token and @has_spelled(result, decision.spelling)
 
-  if spelling == token.key { return Place { token, text: token.text } }
-  exchanges = exchanges_between(token.letters, split_letters(spelling, @groups))
-  Place { token, text: respell(token, exchanges, @apostrophe), unified: exchanges }
+  if decision.spelling == token.key { return Place { token, text: token.text } }
+  by: SpellingPress = if decision.is_typed { :own_spelling } else { :accepted_proposal }
+
+  // With one version there are no patterns, so the spellings are lined up by their letters alone.
+  spell_outright(token, decision.spelling, by, [], @groups, @apostrophe)
 }
 
 // Whether the place has that spelling, capitals aside, by exchanging whole letters.
 spec fn LoneStory.has_spelled(self, place: Place, spelling: Text) -> Bool {
-  opaque
-
   if spelling == place.token.key { return place.text == place.token.text }
-  place.unified is some(made)
-    and is_respelling(place.text, place.token, made, @apostrophe)
-    and exchanged(place.token.letters, made, :keys)
-      == split_letters(spelling, @groups).flat_map(it => it.key.bytes)
+  is_spelled(place, spelling, @groups, @apostrophe)
 }
 
 // Returns the shared text's tokens. The agreements have no say in it.
@@ -158,7 +153,7 @@ pub fn settle_alone(story: LoneStory, choices: Choices, decisions: Decisions) ->
 
   places = story.tokens.map(token => {
     if decisions.get(token.key) is some(decision) and may_change(token, choices) {
-      story.spell(token, decision.spelling)
+      story.spell(token, decision)
     } else {
       Place { token, text: token.text }
     }

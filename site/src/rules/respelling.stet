@@ -66,7 +66,7 @@ fn write_pieces(pieces: [Piece], apostrophe: Str, capitals: Int) -> Text {
 
 // Returns the exchanges that turn one spelling into another. They're those of the `patterns`, if
 // that can be.
-pub fn exchanges_between(was: [Letter], now: [Letter], patterns: [Forms] = []) -> List<Exchange> {
+pub fn exchanges_between(was: [Letter], now: [Letter], patterns: [Forms]) -> List<Exchange> {
   claim exchanged(was, result, :keys) == now.flat_map(it => it.key.bytes)
 
   columns = align_by_patterns(was, now, either_way(patterns))

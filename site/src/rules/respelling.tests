@@ -76,7 +76,8 @@ test "a respelled word has its capitals as before, by exchanges or as a whole" (
   // With the suffix, a word is long enough to tell a first capital from all capitals.
   word = split_tokens(typed("{was}ta", capitals), usual_groups)[0]
   expect respell(word, exchanges, "’") == typed("{now}ta", capitals)
-  whole = exchanges_between(word.letters, split_letters(typed("{now}ta", capitals), usual_groups))
+  whole =
+    exchanges_between(word.letters, split_letters(typed("{now}ta", capitals), usual_groups), [])
   expect respell(word, whole, "’") == typed("{now}ta", capitals)
 }
 

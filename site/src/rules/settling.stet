@@ -2,13 +2,11 @@
 import ./breaks { is_by_chosen_words, is_respaced, with_breaks_kept }
 import ./choices { Choices, Ruling }
 import ./comparison { Comparison, Passage }
-import ./groups { split_letters }
 import ./letters { key_of }
 import ./lookalikes { answered_spellings, is_answered_for, is_at_difference }
-import ./offers { Offer, are_exchanges_of, exchanges_for }
-import ./places { Place }
-import ./respelling { Exchange, exchanged, is_respelling, respell }
-import ./sides { Side }
+import ./offers { Offer, are_exchanges_of, exchanges_of }
+import ./places { Place, SpellingPress, is_spelled, spell_outright }
+import ./respelling { Exchange, is_respelling, respell }
 import ./sources { source_of }
 import ./split_words { whole_spellings }
 import ./tokens { Token }
@@ -30,7 +28,12 @@ pub fn settle_story(found: Comparison, choices: Choices) -> List<List<Place>> {
           and is_answered_for(found.word_of(place.token.key), found, choices, before)
           and any spelling: Text {
             is_at_difference(spelling, found, choices, before)
-              and is_spelled(result[at][index], spelling, found, choices.base)
+              and is_spelled(
+                result[at][index],
+                spelling,
+                found.groups,
+                found.apostrophes.get(choices.base),
+              )
           })
     }
   }
@@ -64,10 +67,10 @@ fn follow_answers(
     or (result.token == place.token
       and not choices.is_exempt(place.token)
       and spellings.get(found.word_of(place.token.key)) is some(it)
-      and is_spelled(result, it, found, choices.base))
+      and is_spelled(result, it, found.groups, found.apostrophes.get(choices.base)))
 
-  unified = unify(place, spellings, found, choices)
-  if unified.text == place.text { place } else { Place { ..unified, is_answered: true } }
+  unified = unify(place, spellings, :answer, found, choices)
+  if unified.text == place.text { place } else { unified }
 }
 
 // Returns the shared text's tokens as they are before any answer makes two words one.
@@ -102,7 +105,7 @@ pub fn settle_words(found: Comparison, choices: Choices) -> List<List<Place>> {
       )
         or any it in choices.spellings {
           found.word_of(it.word) == found.word_of(place.token.key)
-            and is_spelled(place, it.spelling, found, choices.base)
+            and is_spelled(place, it.spelling, found.groups, found.apostrophes.get(choices.base))
         }
     }
   }
@@ -110,7 +113,9 @@ pub fn settle_words(found: Comparison, choices: Choices) -> List<List<Place>> {
   story = settle_passages(found, choices)
   spellings = whole_spellings(found, choices, story)
   if spellings.is_empty() { return story }
-  story.map(settled => settled.map(place => unify(place, spellings, found, choices)))
+  story.map(
+    settled => settled.map(place => unify(place, spellings, :whole_spelling, found, choices))
+  )
 }
 
 // Returns the shared text's tokens as they are before any place takes another's spelling.
@@ -132,29 +137,24 @@ spec fn follows_offers(
 
   any made: List<Exchange> {
     is_respelling(place.text, place.token, made, apostrophe)
-      and are_exchanges_of(made, place.applied)
+      and are_exchanges_of(made, place.applied())
   }
-    and every offer in place.applied + place.loose {
+    and every offer in place.applied() + place.loose {
       offers.has(offer) and offer.token == at and choices.patterns.has(offer.ruling)
     }
-    and every offer in place.applied {
+    and every offer in place.applied() {
       offer.basis is :example | :beside_example
         or choices.extensions.has(offer.extension(place.token))
     }
 }
 
-// Whether the place has just the exchanges that turn its letters into those of `spelling`.
-spec fn is_spelled(place: Place, spelling: Str, found: Comparison, base: Side) -> Bool {
-  opaque
-
-  place.unified is some(made)
-    and place.loose.is_empty()
-    and is_respelling(place.text, place.token, made, found.apostrophes.get(base))
-    and exchanged(place.token.letters, made, :keys)
-      == split_letters(spelling, found.groups).flat_map(it => it.key.bytes)
-}
-
-fn unify(place: Place, spellings: Map<Text, Text>, found: Comparison, choices: Choices) -> Place {
+fn unify(
+  place: Place,
+  spellings: Map<Text, Text>,
+  by: SpellingPress,
+  found: Comparison,
+  choices: Choices,
+) -> Place {
   claim result.token == place.token
   claim if choices.is_exempt(place.token) or not spellings.has(found.word_of(place.token.key)) {
     result == place
@@ -163,15 +163,14 @@ fn unify(place: Place, spellings: Map<Text, Text>, found: Comparison, choices: C
   claim result == place
     or result == Place { ..place, loose: [] }
     or (spellings.get(found.word_of(place.token.key)) is some(it)
-      and is_spelled(result, it, found, choices.base))
+      and is_spelled(result, it, found.groups, found.apostrophes.get(choices.base)))
 
   token = place.token
   spelling = spellings.get(found.word_of(token.key)) else return place
   if choices.is_exempt(token) { return place }
   if key_of(place.text) == spelling { return Place { ..place, loose: [] } }
-  exchanges = found.exchanges_for(token, spelling)
-  text = respell(token, exchanges, found.apostrophes.get(choices.base))
-  Place { token, text, unified: exchanges }
+  apostrophe = found.apostrophes.get(choices.base)
+  spell_outright(token, spelling, by, found.pattern_forms(), found.groups, apostrophe)
 }
 
 fn settle(passage: Passage, choices: Choices, apostrophe: Str) -> List<Place> {
@@ -188,7 +187,7 @@ fn settle(passage: Passage, choices: Choices, apostrophe: Str) -> List<Place> {
 
   // A word is respelled only if one of its patterns has been decided against the way it's written.
   claim every it in result {
-    it.text == it.token.text or any offer in it.applied { choices.patterns.has(offer.ruling) }
+    it.text == it.token.text or any offer in it.applied() { choices.patterns.has(offer.ruling) }
   }
 
   // An exempt word is never respelled, and one in the starting version is never replaced or
@@ -221,12 +220,12 @@ fn settle_token(
   apostrophe: Str,
 ) -> Place {
   claim result.token == token
-  claim if choices.is_exempt(token) or result.applied.is_empty() { result.text == token.text }
+  claim if choices.is_exempt(token) or result.applied().is_empty() { result.text == token.text }
 
   claim follows_offers(result, at, offers, choices, apostrophe)
 
   // Choosing a form respells the words that have examples. Any other takes a choice of its own.
-  claim every offer in result.applied {
+  claim every offer in result.applied() {
     choices.patterns.has(offer.ruling)
       and (offer.basis is :example | :beside_example
         or choices.extensions.has(offer.extension(token)))
@@ -235,7 +234,7 @@ fn settle_token(
   // A chosen form is passed over for none of its examples, unless the word is exempt.
   claim every offer in offers {
     if offer.token == at and offer.basis == :example and choices.patterns.has(offer.ruling) {
-      choices.is_exempt(token) or result.applied.has(offer)
+      choices.is_exempt(token) or result.applied().has(offer)
     }
   }
 
@@ -244,8 +243,13 @@ fn settle_token(
   wanted = offers.filter(offer => offer.token == at and choices.patterns.has(offer.ruling))
   applied = wanted.filter(offer => reaches(offer, token, choices))
   loose = wanted.filter(offer => not reaches(offer, token, choices))
-  text = respell(token, exchanges_for(applied), apostrophe)
-  Place { token, text, applied, loose }
+  text = respell(token, exchanges_of(applied), apostrophe)
+  Place {
+    token,
+    text,
+    reason: if applied.is_empty() { :unchanged } else { :patterns(applied) },
+    loose,
+  }
 }
 
 // An offer beside an example goes with it, or "sunqu" would become "sunqo", which nobody writes.

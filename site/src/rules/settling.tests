@@ -2,7 +2,7 @@ import ./choices { Extension }
 import ./comparison { compare }
 import ./helpers { choosing, choosing_by_bits, compared, ruling }
 import ./letters { key_of, usual_groups }
-import ./sides { Both }
+import ./sides { Both, Side }
 import ./tokens { phrase_of, split_tokens }
 import ./writing { shared_text }
 

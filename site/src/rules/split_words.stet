@@ -141,7 +141,7 @@ pub fn patterns_by_word(
   for at, passage in found.passages {
     for offer in passage.offers.get(source_of(passage, choices)) {
       place = story[at][offer.token]
-      if offer.is_attested() or place.applied.has(offer) {
+      if offer.is_attested() or place.applied().has(offer) {
         words.get_or_insert(found.word_of(place.token.key), Set()).add(offer.ruling.forms)
       }
     }

@@ -27,7 +27,7 @@ Row is fields.Fields
 
 pub view ChangeList() {
   live changes = if workspace.has_one_text {
-    list_lone_changes(workspace.lone_places, workspace.chosen, workspace.decisions, workspace.shape)
+    list_lone_changes(workspace.lone_places, workspace.chosen, workspace.shape)
   } else {
     list_changes(workspace.found, workspace.chosen, workspace.shape)
   }

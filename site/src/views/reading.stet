@@ -47,29 +47,29 @@ pub view BasePicker() {
 pub view Reading() {
   if workspace.has_one_text {
     <p class="reading" lang="qu">
-      <SettledPassage settled={workspace.lone_places} source={workspace.chosen.base}/>
+      <MarkedPlaces places={workspace.lone_places} source={workspace.chosen.base}/>
     </p>
     return
   }
 
   <p class="reading" lang="qu">
-    for at, settled in settle_story(workspace.found, workspace.chosen) key at {
-      <SettledPassage
-        settled={settled}
+    for at, places in settle_story(workspace.found, workspace.chosen) key at {
+      <MarkedPlaces
+        places={places}
         source={source_of(workspace.found.passages[at], workspace.chosen)}
       />
     }
   </p>
 }
 
-// A changed word has the color of the version whose form it took. A whole spelling may mix the
-// versions' forms, and an apostrophe's shape is neither's, so those have a color of their own.
-view SettledPassage(settled: List<Place>, source: Side) {
-  for at, it in settled key at {
+// A changed word has the color of the version whose form it took. A spelling that's given outright
+// may mix the versions' forms, and an apostrophe's shape is neither's, so those have their own.
+view MarkedPlaces(places: List<Place>, source: Side) {
+  for at, it in places key at {
     text = it.written(workspace.chosen, workspace.shape)
-    if it.applied.first() is some(offer) {
+    if it.reason is :patterns([offer, ..]) {
       <mark class="side-{offer.ruling.side.name}" title={say(:was(it.token.text))}>{text}</mark>
-    } else if it.unified is not none {
+    } else if it.reason is :spelled(_, _) {
       <mark class="unified" title={say(:was(it.token.text))}>{text}</mark>
     } else if source != workspace.chosen.base and it.token.is_word {
       <mark class="side-{source.name}">{text}</mark>

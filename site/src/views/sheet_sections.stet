@@ -1,7 +1,7 @@
 // Puts the style sheet into words. The page and the downloaded file are both made from these
 // sections, so they can't disagree.
 import messages
-import ../rules/changes { settled_phrase }
+import ../rules/changes { written_phrase }
 import ../rules/choices { Choices, Ruling, side_chosen }
 import ../rules/comparison { Comparison }
 import ../rules/conventions { Convention, list_conventions }
@@ -123,7 +123,7 @@ fn word_choices(found: Comparison, choices: Choices, shape: Shape) -> List<Text>
     .filter(it => side_chosen(choices.words, it.forms) is not none)
     .map(difference => {
       passage = found.passages[difference.passages[0]]
-      chosen = settled_phrase(story[difference.passages[0]], choices, shape)
+      chosen = written_phrase(story[difference.passages[0]], choices, shape)
       other = passage.tokens.get(source_of(passage, choices).other())
       say(:word(phrase_or_nothing(chosen), words_or_nothing(other)))
     })
