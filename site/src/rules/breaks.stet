@@ -1,36 +1,40 @@
-// Keeps the starting version's line breaks where the other version's words are taken.
+// The last stage of the shared text, which keeps the starting version's line breaks where the other
+// version's words are taken.
 import ./choices { Choices, Ruling }
 import ./comparison { Comparison }
 import ./places { Place }
 import ./sides { Side }
 import ./sources { source_of }
+import ./stages { AfterAnswers, SettledText }
 
 // A token of the shared text, or of one version.
 data Spot { passage: Int, index: Int }
 
-pub fn with_breaks_kept(
-  found: Comparison,
-  choices: Choices,
-  take story: List<List<Place>>,
-) -> List<List<Place>> {
-  claim result.size == story.size
-  claim every at, places in story {
-    result[at].size == places.size and every index, place in places {
-      result[at][index] == place
-        or (is_respaced(result[at][index], place) and is_by_chosen_words(at, found, choices))
+pub fn keep_breaks(found: Comparison, choices: Choices, take before: AfterAnswers) -> SettledText {
+  claim result.passages.size == before.passages.size
+  claim every at, places in before.passages {
+    result.passages[at].size == places.size and every index, place in places {
+      result.passages[at][index] == place
+        or (is_respaced(result.passages[at][index], place)
+          and is_by_chosen_words(at, found, choices))
     }
   }
 
-  breaks = breaks_to_keep(found, choices, story)
-  if breaks.is_empty() { return story }
-  List.filled_by(story.size, passage => List.filled_by(story[passage].size, index => {
-    place = story[passage][index]
-    if breaks.get(Spot { passage, index }) is some(it) and not place.token.is_word {
-      with_break(place, it)
-    } else {
-      place
-    }
-  }))
+  breaks = breaks_to_keep(found, choices, before.passages)
+  if breaks.is_empty() { return SettledText { passages: take before.passages } }
+  passages = List.filled_by(before.passages.size, passage => {
+    places = before.passages[passage]
+    List.filled_by(places.size, index => {
+      place = places[index]
+      if breaks.get(Spot { passage, index }) is some(it) and not place.token.is_word {
+        with_break(place, it)
+      } else {
+        place
+      }
+    })
+  })
+
+  SettledText { passages }
 }
 
 // Whether a gap between words has had its white space changed, and nothing else.
@@ -49,7 +53,7 @@ pub spec fn is_by_chosen_words(at: Int, found: Comparison, choices: Choices) -> 
   }
 }
 
-fn breaks_to_keep(found: Comparison, choices: Choices, story: [List<Place>]) -> Map<Spot, Text> {
+fn breaks_to_keep(found: Comparison, choices: Choices, passages: [List<Place>]) -> Map<Spot, Text> {
   claim every spot, line_break in result {
     is_by_chosen_words(spot.passage, found, choices)
       and line_break.bytes.all(byte => byte.is_space())
@@ -58,10 +62,10 @@ fn breaks_to_keep(found: Comparison, choices: Choices, story: [List<Place>]) -> 
   var breaks = Map<Spot, Text>()
   for at, passage in found.passages {
     if passage.kind != :word_difference or source_of(passage, choices) == choices.base { continue }
-    if story[at].any(place => count_lines(place.text) > 0) { continue }
+    if passages[at].any(place => count_lines(place.text) > 0) { continue }
     line_break = longest_break(found, at, choices.base) else continue
-    spot = spot_for_break(story, at) else continue
-    if count_lines(story[spot.passage][spot.index].text) < count_lines(line_break) {
+    spot = spot_for_break(passages, at) else continue
+    if count_lines(passages[spot.passage][spot.index].text) < count_lines(line_break) {
       breaks[spot] = line_break
     }
   }
@@ -86,20 +90,20 @@ fn longest_break(found: Comparison, passage: Int, side: Side) -> Text? {
 }
 
 // Returns the first end of a sentence in a passage's words, or else the gap that follows them.
-fn spot_for_break(story: [List<Place>], passage: Int) -> Spot? {
+fn spot_for_break(passages: [List<Place>], passage: Int) -> Spot? {
   claim if result is some(it) { passage <= it.passage <= passage + 1 }
 
-  places = story[passage]
+  places = passages[passage]
   var spots = List.filled_by(places.size, index => Spot { passage, index })
-  if places.last()?.token.is_word == true and story.get(passage + 1)?.is_empty() == false {
+  if places.last()?.token.is_word == true and passages.get(passage + 1)?.is_empty() == false {
     spots.push(Spot { passage: passage + 1, index: 0 })
   }
 
   gaps = spots.filter(
-    it => not story[it.passage][it.index].token.is_word
-      and not is_at_an_end(it, story.size, story[it.passage].size)
+    it => not passages[it.passage][it.index].token.is_word
+      and not is_at_an_end(it, passages.size, passages[it.passage].size)
   )
-  gaps.first_where(it => ends_sentence(story[it.passage][it.index].text)) else gaps.last()
+  gaps.first_where(it => ends_sentence(passages[it.passage][it.index].text)) else gaps.last()
 }
 
 // Words and gaps alternate, so any other gap has words on both sides.

@@ -24,7 +24,7 @@ type Changes = Map<(Text, Text), Change>
 
 pub fn list_changes(found: Comparison, choices: Choices, shape: Shape) -> List<Change> {
   var changes = Changes()
-  for at, places in settle_story(found, choices) {
+  for at, places in settle_story(found, choices).passages {
     passage = found.passages[at]
     was = phrase_of(passage.tokens.get(choices.base))
     now = written_phrase(places, choices, shape)

@@ -60,10 +60,10 @@ pub fn list_conventions(
     }
   }
 
-  story = settle_story(found, choices)
+  settled = settle_story(found, choices)
   open_words = Set.of(
-    split_words(found, choices, story).keys()
-      + lookalikes(found, choices, story).flat_map(it => it.words)
+    split_words(found, choices, settled.passages).keys()
+      + lookalikes(found, choices, settled).flat_map(it => it.words)
   )
   var conventions = found.patterns.filter_map(pattern => {
     ruling = Ruling { forms: pattern.forms, side: try side_chosen(choices.patterns, pattern.forms) }
@@ -71,7 +71,7 @@ pub fn list_conventions(
       return some(Convention { ruling, only_in: Map<Text, Text>() })
     }
 
-    some(Convention { ruling, neighbors: neighbors_in_text(pattern, found, choices, story) })
+    some(Convention { ruling, neighbors: neighbors_in_text(pattern, found, choices, settled) })
   })
 
   spec begun = conventions
@@ -83,7 +83,7 @@ pub fn list_conventions(
 
       at = conventions.find_where(it => it.ruling.forms == offer.ruling.forms) else continue
       edit convention = conventions[at]
-      word = story[index][offer.token]
+      word = settled.passages[index][offer.token]
 
       // Its offers are about the word that it was. The place that it now follows speaks for it.
       if word.reason is :spelled(:answer, _) { continue }

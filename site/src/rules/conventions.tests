@@ -41,7 +41,7 @@ test "a choice is given as a rule just if its examples outnumber the places that
   offered = loose_ends(found, choices).flat_map(end => end.extensions)
 
   // A word that the text spells two ways is offered a whole spelling instead.
-  split = split_words(found, choices, settle_story(found, choices))
+  split = split_words(found, choices, settle_story(found, choices).passages)
   for at, convention in list_conventions(found, choices) {
     (pattern, other) = (found.patterns[at], Text(convention.ruling.replaced()))
     kept = pattern.counterexamples.filter(it => it.site.found == Both { a: other, b: other })

@@ -10,6 +10,7 @@ import ./places { Place }
 import ./proposals { list_proposals, may_change, read_alone }
 import ./settling { settle_story }
 import ./shapes { Shape }
+import ./stages { all_places }
 import ./tokens { split_tokens }
 import ./writing { joined_text, shared_text }
 
@@ -48,16 +49,16 @@ pub fn finished_from_one(places: [Place], choices: Choices, shape: Shape) -> Fin
 
 // Returns the text's spelling under each `Comparison.word_of`.
 fn spelling_by_word(found: Comparison, choices: Choices) -> Map<Text, Text> {
-  story = settle_story(found, choices)
+  settled = settle_story(found, choices)
   var words = Map.of(
-    story.flat_map(settled => settled).filter(it => may_change(it.token, choices)),
+    all_places(settled.passages).filter(it => may_change(it.token, choices)),
     it => (found.word_of(it.token.key), key_of(it.text)),
   )
 
   // The word that wasn't chosen may have no place of its own, and still have been called the same.
   for answer in reverse choices.answers {
     if choices.answers.any(it => it.choice == answer.choice and not it.is_one_word) { continue }
-    place = story[standing_at(answer, found, choices) else continue][0]
+    place = settled.passages[standing_at(answer, found, choices) else continue][0]
     if not may_change(place.token, choices) { continue }
     _ = words.get_or_insert(found.word_of(answer.choice.replaced()), key_of(place.text))
   }

@@ -182,7 +182,7 @@ test "however a story was decided, its kept text gets no proposal, and keeping a
   expect keep(kept, finished, choices, usual_groups) == kept
 
   // Each word as it was pasted is led to the text's spelling, or is itself in the text.
-  places = settle_story(found, choices).flat_map(settled => settled)
+  places = all_places(settle_story(found, choices).passages)
   for place in places.filter(it => it.token.is_word and not choices.is_exempt(it.token)) {
     expect agreed_spelling(place.token.key, kept, usual_groups).spelling == key_of(place.text)
       or places.any(it => key_of(it.text) == place.token.key)

@@ -2,15 +2,14 @@
 // "qolqe" are, or two, as "kata" and "qata" are. If the text has both, the teachers are asked.
 import ./choices { Answer, Choices, Ruling, side_chosen }
 import ./comparison { Comparison, Passage }
-import ./groups { split_letters }
 import ./letters { key_of }
 import ./places { Place }
-import ./respelling { exchanges_between }
 import ./sides { Forms }
 import ./sources { has_exempt, source_of }
 import ./split_words {
-  SplitWord, are_spellings_of, has_split_word, is_spelled_so, patterns_by_word, spellings_by_word,
+  SplitWord, are_spellings_of, has_split_word, patterns_by_word, spellings_by_word,
 }
+import ./stages { SettledText, all_places }
 
 // The two words of a settled difference, which the text has both of and spells differently.
 pub data Lookalikes {
@@ -24,16 +23,16 @@ pub data Lookalikes {
 }
 
 // Each word's spellings by their keys, as `spellings_by_word` gives them.
-type Spellings = Map<Text, Map<Text, Text>>
+pub type Spellings = Map<Text, Map<Text, Text>>
 
 // Returns those that the teachers haven't called different words.
-pub fn lookalikes(found: Comparison, choices: Choices, story: [List<Place>]) -> List<Lookalikes> {
-  spec places = story.flat_map(settled => settled)
+pub fn lookalikes(found: Comparison, choices: Choices, settled: SettledText) -> List<Lookalikes> {
+  spec places = all_places(settled.passages)
   claim has_split_word(places, found, choices)
     or result.is_empty() == not has_open_pair(places, found, choices)
 
-  spellings = spellings_by_word(found, choices, story.flat_map(settled => settled))
-  patterns = patterns_by_word(found, choices, story)
+  spellings = spellings_by_word(found, choices, all_places(settled.passages))
+  patterns = patterns_by_word(found, choices, settled.passages)
   prove every forms: Forms {
     has_split_word(places, found, choices)
       or are_spelled_apart(forms, found, spellings) == has_both_words(forms, places, found, choices)
@@ -50,7 +49,12 @@ pub fn lookalikes(found: Comparison, choices: Choices, story: [List<Place>]) -> 
     if not are_spelled_apart(choice.forms, found, spellings) { return none }
     words = words_of(choice.forms, found, spellings)
     together = taken_together(words, patterns)
-    some(Lookalikes { choice, spelling: story[at][0].text, words: words.keys(), together })
+    some(Lookalikes {
+      choice,
+      spelling: settled.passages[at][0].text,
+      words: words.keys(),
+      together,
+    })
   })
 }
 
@@ -135,145 +139,6 @@ fn taken_together(words: Spellings, patterns: Map<Text, Set<Forms>>) -> SplitWor
   together
 }
 
-// Returns the key of the spelling that the answers give each word. Each goes by the text as the
-// earlier ones left it, which is what its button showed, so where they disagree the latest holds.
-pub fn answered_spellings(
-  found: Comparison,
-  choices: Choices,
-  story: [List<Place>],
-) -> Map<Text, Text> {
-  claim are_answered(result, found, choices, story)
-
-  var given = Map<Text, Text>()
-  if not choices.answers.any(it => it.is_one_word) { return given }
-  places = story.flat_map(settled => settled)
-  extended = places.filter(place => place.applied().any(offer => offer.needs_press()))
-  var spellings = spellings_by_word(found, choices, places)
-  for answer in choices.answers {
-    invariant are_answered(given, found, choices, story)
-    invariant every name, ways in spellings {
-      given.has(name) or every key, _ in ways { is_spelled_so(name, key, places, found, choices) }
-    }
-
-    if not answer.is_one_word { continue }
-    place = story[standing_at(answer, found, choices) else continue][0]
-    earlier = if choices.is_exempt(place.token) {
-      none
-    } else {
-      given.get(found.word_of(place.token.key))
-    }
-
-    spelling = Text(earlier else key_of(place.text))
-    words = words_of(answer.choice.forms, found, spellings)
-
-    // Each of these words is one of this answer's own, or else an earlier answer respelled it.
-    prove is_at_difference(spelling, found, choices, story)
-    prove every word, _ in words {
-      given.has(word) or is_either(word, answer.choice.forms, places, found, choices)
-    }
-
-    prove every word: Text {
-      if is_either(word, answer.choice.forms, story.flat_map(settled => settled), found, choices) {
-        is_answered_for(word, found, choices, story)
-      }
-    }
-
-    prove every word, _ in words {
-      not given.has(word) or is_answered_for(word, found, choices, story)
-    }
-
-    prove every word, _ in words { is_answered_for(word, found, choices, story) }
-    for word, _ in words {
-      invariant are_answered(given, found, choices, story)
-      invariant every name, ways in spellings {
-        given.has(name) or every key, _ in ways { is_spelled_so(name, key, places, found, choices) }
-      }
-
-      is_overruled = extended.any(it => {
-        answer.extended_since.has(it.token.key)
-          and found.word_of(it.token.key) == word
-          and would_lose_press(it, spelling, found)
-      })
-
-      if is_overruled { continue }
-      given[word] = spelling
-      spellings[word] = Map.of([spelling], it => (it, it))
-    }
-  }
-
-  given
-}
-
-spec fn are_answered(
-  given: Map<Text, Text>,
-  found: Comparison,
-  choices: Choices,
-  story: [List<Place>],
-) -> Bool {
-  every word, spelling in given {
-    is_answered_for(word, found, choices, story)
-      and is_at_difference(spelling, found, choices, story)
-  }
-}
-
-// Whether an answer that holds says that this word, or one that it's spelled like, is one with
-// another.
-pub spec fn is_answered_for(
-  word: Text,
-  found: Comparison,
-  choices: Choices,
-  story: [List<Place>],
-) -> Bool {
-  opaque
-
-  any answer in choices.answers {
-    answer.is_one_word
-      and standing_at(answer, found, choices) is not none
-      and is_either(word, answer.choice.forms, story.flat_map(settled => settled), found, choices)
-  }
-}
-
-spec fn is_either(
-  word: Text,
-  forms: Forms,
-  places: [Place],
-  found: Comparison,
-  choices: Choices,
-) -> Bool {
-  opaque
-
-  word == found.word_of(forms.a)
-    or word == found.word_of(forms.b)
-    or is_spelled_so(word, forms.a, places, found, choices)
-    or is_spelled_so(word, forms.b, places, found, choices)
-}
-
-// Whether the text has this spelling at a difference whose words are one.
-pub spec fn is_at_difference(
-  spelling: Text,
-  found: Comparison,
-  choices: Choices,
-  story: [List<Place>],
-) -> Bool {
-  opaque
-
-  any answer in choices.answers {
-    answer.is_one_word
-      and standing_at(answer, found, choices) is some(at)
-      and story.get(at) is some(settled)
-      and settled.first() is some(place)
-      and key_of(place.text) == spelling
-  }
-}
-
-// Whether the spelling lacks a form that was carried over to this place.
-fn would_lose_press(place: Place, spelling: Str, found: Comparison) -> Bool {
-  letters = split_letters(spelling, found.groups)
-  made = exchanges_between(place.token.letters, letters, found.pattern_forms())
-  key_of(place.text) != spelling
-    and place.applied().any(offer => offer.needs_press() and not made.has(offer.exchange()))
-}
-
 // Returns the first passage of the answer's difference, if this story has it and its choice stands.
 pub fn standing_at(answer: Answer, found: Comparison, choices: Choices) -> Int? {
   claim if result is some(at) {
@@ -299,7 +164,7 @@ fn choice_at(passage: Passage, choices: Choices) -> Ruling? {
 
 // Returns the two words that were pasted with these keys, and any that has come to be spelled like
 // one of them.
-fn words_of(forms: Forms, found: Comparison, spellings: Spellings) -> Spellings {
+pub fn words_of(forms: Forms, found: Comparison, spellings: Spellings) -> Spellings {
   claim every word, _ in result {
     spellings.get(word) is some(ways)
       and (word == found.word_of(forms.a)

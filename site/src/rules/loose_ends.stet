@@ -2,10 +2,10 @@
 import ./choices { Choices, Extension }
 import ./comparison { Comparison }
 import ./offers { exchanges_of }
-import ./places { Place }
 import ./respelling { respell }
 import ./settling { settle_story }
 import ./split_words { split_words }
+import ./stages { SettledText }
 
 // A word that's `now` one way in the shared text, and would be `respelled` with `extensions`.
 pub data LooseEnd { key word: Text, now: Text, respelled: Text, extensions: List<Extension> }
@@ -20,19 +20,19 @@ pub fn loose_ends(found: Comparison, choices: Choices) -> List<LooseEnd> {
   }
 
   apostrophe = found.apostrophes.get(choices.base)
-  story = settle_story(found, choices)
-  split = split_words(found, choices, story)
+  settled = settle_story(found, choices)
+  split = split_words(found, choices, settled.passages)
   rules = choices.patterns.filter(ruling => {
     found.patterns.any(it => it.forms == ruling.forms and not it.holds_word_by_word(ruling.side))
   })
 
   var ends = Map<Text, LooseEnd>()
-  for settled in story {
+  for places in settled.passages {
     invariant every _, end in ends {
-      every it in end.extensions { may_be_offered(it, found, story) }
+      every it in end.extensions { may_be_offered(it, found, settled) }
     }
 
-    for it in settled {
+    for it in places {
       loose = it.loose.filter(offer => {
         offer.basis == :stray or (offer.basis == :unpaired and rules.has(offer.ruling))
       })
@@ -53,13 +53,13 @@ pub fn loose_ends(found: Comparison, choices: Choices) -> List<LooseEnd> {
 }
 
 // A contradicted choice is offered only to a word whose partner has the chosen form.
-spec fn may_be_offered(extension: Extension, found: Comparison, story: [List<Place>]) -> Bool {
+spec fn may_be_offered(extension: Extension, found: Comparison, settled: SettledText) -> Bool {
   ruling = extension.ruling
   (any it in found.patterns {
     it.forms == ruling.forms and not it.is_contradicted(ruling.side)
   })
-    or any settled in story {
-      any place in settled {
+    or any places in settled.passages {
+      any place in places {
         place.token.key == extension.word and any it in place.loose {
           it.basis == :stray and it.ruling == ruling and it.span.from == extension.letter
         }

@@ -5,12 +5,12 @@ import ./columns { Column, spelling_of }
 import ./comparison { Comparison }
 import ./letters { key_text }
 import ./patterns { Evidence, Pattern }
-import ./places { Place }
 import ./respelling { Exchange }
 import ./sides { Side }
 import ./sites { Neighbor, Site, find_sites, site_around }
 import ./sources { source_of }
 import ./spans { Span }
+import ./stages { SettledText }
 
 // What the text has for some pasted letters: one letter, or else a form that's named whole.
 data Piece { span: Span, key: Text }
@@ -23,12 +23,12 @@ pub fn neighbors_in_text(
   pattern: Pattern,
   found: Comparison,
   choices: Choices,
-  story: [List<Place>],
+  settled: SettledText,
 ) -> List<Neighbor> {
   // A rule that has neighbors never becomes one that holds anywhere.
   claim result.is_empty() == pattern.neighbors.is_empty()
 
-  examples = pattern.examples.filter_map(it => example_of(it, found, choices, story))
+  examples = pattern.examples.filter_map(it => example_of(it, found, choices, settled))
   named = pattern.neighbors.flat_map(neighbor => {
     ways = examples.filter_map(it => it.name_for(neighbor, found.patterns))
     if ways.is_empty() { List.filled(1, neighbor) } else { ways }
@@ -42,10 +42,10 @@ fn example_of(
   evidence: Evidence,
   found: Comparison,
   choices: Choices,
-  story: [List<Place>],
+  settled: SettledText,
 ) -> Example? {
   word = found.words[evidence.word]
-  place = story[word.passage][0]
+  place = settled.passages[word.passage][0]
   if choices.is_exempt(place.token) { return none }
   source = source_of(found.passages[word.passage], choices)
   Example { columns: word.columns, site: evidence.site, source, made: place.exchanges() }

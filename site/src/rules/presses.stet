@@ -1,12 +1,14 @@
 // Lists the presses that are in force in this story, so that each can be taken back.
 import ./choices { Choices, Extension, Press, Ruling, side_chosen }
+import ./chosen_forms { apply_choices }
 import ./comparison { Comparison }
 import ./letters { key_of }
 import ./lookalikes { standing_at }
 import ./places { Place }
-import ./settling { settle_passages, settle_story }
-import ./split_words { whole_spellings }
+import ./settling { settle_story }
+import ./stages { AfterChoices, SettledText, all_places }
 import ./ticks { offer_at }
+import ./whole_spellings { whole_spellings }
 import ./writing { shared_text }
 
 // A press, with one place of its word as it was pasted and as the press has it.
@@ -19,20 +21,21 @@ pub fn presses_in_force(found: Comparison, choices: Choices) -> List<InForce> {
       or any it in result { it.press == :answer(answer.choice, answer.is_one_word) }
   }
 
-  passages = settle_passages(found, choices)
-  story = settle_story(found, choices)
-  places = passages.flat_map(settled => settled)
-  finished = story.flat_map(settled => settled)
-  text = finished.map(place => place.text).join("")
+  // Ticks, offers and whole spellings are found in the first stage, before any press overrules
+  // them.
+  after_choices = apply_choices(found, choices)
+  settled = settle_story(found, choices)
+  (early, final) = (all_places(after_choices.passages), all_places(settled.passages))
+  text = final.map(place => place.text).join("")
 
   // A press that another has overruled is left out, unless it still makes a difference.
-  (respelled_words(found, choices, places) + whole_words(found, choices, passages))
+  (respelled_words(found, choices, early) + whole_words(found, choices, after_choices))
       .filter(((at, it)) => {
-        finished[at].text == places[at].text
+        final[at].text == early[at].text
           or shared_text(found, (copy choices).without(it.press)) != text
       })
       .map(((_, it)) => it)
-    + answers(found, choices, story)
+    + answers(found, choices, settled)
 }
 
 // Returns each word that an offer or a tick respells, with the first place where it does.
@@ -76,10 +79,10 @@ fn ticks_for_both_spellings(found: Comparison, choices: Choices) -> List<(Extens
 fn whole_words(
   found: Comparison,
   choices: Choices,
-  passages: [List<Place>],
+  after_choices: AfterChoices,
 ) -> List<(Int, InForce)> {
-  places = passages.flat_map(settled => settled)
-  whole_spellings(found, choices, passages).map((word, spelling) => {
+  places = all_places(after_choices.passages)
+  whole_spellings(found, choices, after_choices).map((word, spelling) => {
     at = places.find_where(it => {
       found.word_of(it.token.key) == word
         and not choices.is_exempt(it.token)
@@ -96,7 +99,7 @@ fn whole_words(
 }
 
 // An answer that was given again, after another had overruled it, is listed once.
-fn answers(found: Comparison, choices: Choices, story: [List<Place>]) -> List<InForce> {
+fn answers(found: Comparison, choices: Choices, settled: SettledText) -> List<InForce> {
   claim every answer in choices.answers {
     standing_at(answer, found, choices) is none
       or any it in result { it.press == :answer(answer.choice, answer.is_one_word) }
@@ -104,7 +107,7 @@ fn answers(found: Comparison, choices: Choices, story: [List<Place>]) -> List<In
 
   var listed = List<InForce>()
   for answer in choices.answers {
-    place = story[standing_at(answer, found, choices) else continue][0]
+    place = settled.passages[standing_at(answer, found, choices) else continue][0]
     press = Press.answer(answer.choice, answer.is_one_word)
     if not listed.any(it => it.press == press) {
       listed.push(InForce { press, was: place.token.text, now: place.text })

@@ -8,6 +8,7 @@ import ./settling { settle_story }
 import ./sides { Both }
 import ./sources { has_exempt }
 import ./split_words { SplitWord, has_split_word, split_words }
+import ./stages { all_places }
 import ./tokens { Token }
 
 pub fn open_patterns(found: Comparison, choices: Choices) -> List<Pattern> {
@@ -24,7 +25,8 @@ pub fn open_differences(found: Comparison, choices: Choices) -> List<Passage> {
 
 // Returns the words that are spelled in more than one way, though their patterns are all decided.
 pub fn open_spellings(found: Comparison, choices: Choices) -> Map<Text, SplitWord> {
-  split_words(found, choices, settle_story(found, choices)).filter((_, it) => it.is_named(choices))
+  split_words(found, choices, settle_story(found, choices).passages)
+    .filter((_, it) => it.is_named(choices))
 }
 
 // Returns the pairs to ask about, which are those whose patterns are all decided.
@@ -48,7 +50,7 @@ spec fn is_settled(passage: Passage, choices: Choices) -> Bool {
 
 pub fn is_all_decided(found: Comparison, choices: Choices) -> Bool {
   // A finished text spells no word in two ways, exempt places aside.
-  spec places = settle_story(found, choices).flat_map(settled => settled)
+  spec places = all_places(settle_story(found, choices).passages)
   claim every one in places {
     every other in places {
       if result and is_same_word(found, one.token, other.token) {
@@ -91,9 +93,9 @@ pub fn is_all_decided(found: Comparison, choices: Choices) -> Bool {
     or has_open_pair(places, found, choices)
     or has_split_word(places, found, choices)
 
-  story = settle_story(found, choices)
+  settled = settle_story(found, choices)
   open_patterns(found, choices).is_empty()
     and open_differences(found, choices).is_empty()
-    and split_words(found, choices, story).is_empty()
-    and lookalikes(found, choices, story).is_empty()
+    and split_words(found, choices, settled.passages).is_empty()
+    and lookalikes(found, choices, settled).is_empty()
 }

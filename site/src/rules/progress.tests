@@ -41,8 +41,7 @@ fn story_with(slips: [Slip]) -> Comparison {
 // Compares every place with every other, straight from the definition.
 fn has_two_spellings(found: Comparison, choices: Choices) -> Bool {
   paired = Set.of(found.passages.filter(it => it.kind == :spelling).map(it => it.forms))
-  places = settle_story(found, choices)
-    .flat_map(settled => settled)
+  places = all_places(settle_story(found, choices).passages)
     .filter(it => it.token.is_word and not choices.is_exempt(it.token))
   places.any(one => places.any(other => {
     (a, b) = (one.token.key, other.token.key)
@@ -73,7 +72,7 @@ test "however the writers slip, one press for each named word finishes the text"
   var choices = choosing_by_bits(found, picks.0, picks.1, base: base)
   if exempt is some(word) { choices.add_exempt(word.spellings[0]) }
   if takes_offers { take_offers(edit choices, found) }
-  before = settle_story(found, choices).flat_map(settled => settled)
+  before = all_places(settle_story(found, choices).passages)
   named = open_spellings(found, choices)
   expect not loose_ends(found, choices).any(end => named.has(found.word_of(end.word)))
 
@@ -81,7 +80,7 @@ test "however the writers slip, one press for each named word finishes the text"
   call_pairs_different(edit choices, found)
   expect is_all_decided(found, choices) and not has_two_spellings(found, choices)
   expect not loose_ends(found, choices).any(end => named.has(found.word_of(end.word)))
-  for at, place in settle_story(found, choices).flat_map(settled => settled) {
+  for at, place in all_places(settle_story(found, choices).passages) {
     if choices.is_exempt(place.token) or not named.has(found.word_of(place.token.key)) {
       expect place == before[at]
     } else {
@@ -130,10 +129,10 @@ test "however the writers slip, a press gives a pair the spelling on its button,
     pairs = open_lookalikes(found, choices)
     if pairs.is_empty() { return }
     pair = pairs[Int(pick) % pairs.size]
-    before = settle_story(found, choices).flat_map(settled => settled)
+    before = all_places(settle_story(found, choices).passages)
     choices.answers.push(Answer { choice: pair.choice, is_one_word: true })
     expect not open_lookalikes(found, choices).any(it => it.choice == pair.choice)
-    for at, place in settle_story(found, choices).flat_map(settled => settled) {
+    for at, place in all_places(settle_story(found, choices).passages) {
       is_of_pair = Side.all.any(side => {
         key = pair.choice.forms.get(side)
         found.word_of(place.token.key) == found.word_of(key) or key_of(before[at].text) == key

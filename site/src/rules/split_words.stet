@@ -8,6 +8,7 @@ import ./pattern_alignment { align_by_patterns }
 import ./places { Place }
 import ./sides { Forms, either_way }
 import ./sources { source_of }
+import ./stages { all_places }
 
 pub data SplitWord {
   // Each spelling's key, with the way that it's first written, in the order of the text.
@@ -16,13 +17,15 @@ pub data SplitWord {
   patterns: Set<Forms>,
 }
 
-// Returns each such word under its `Comparison.word_of`. Exempt places are left out.
+// Returns each such word under its `Comparison.word_of`. Exempt places are left out. The
+// `passages` may be from any stage: the first for the whole spellings that are in force, and the
+// last for what's still open.
 pub fn split_words(
   found: Comparison,
   choices: Choices,
-  story: [List<Place>],
+  passages: [List<Place>],
 ) -> Map<Text, SplitWord> {
-  spec places = story.flat_map(settled => settled)
+  spec places = all_places(passages)
   claim every one in places {
     every other in places {
       if counts(one, choices)
@@ -46,8 +49,8 @@ pub fn split_words(
     }
   }
 
-  spellings = spellings_by_word(found, choices, story.flat_map(settled => settled))
-  patterns = patterns_by_word(found, choices, story)
+  spellings = spellings_by_word(found, choices, all_places(passages))
+  patterns = patterns_by_word(found, choices, passages)
   var words = Map<Text, SplitWord>()
   for word, ways in spellings {
     if ways.size > 1 {
@@ -135,12 +138,12 @@ pub spec fn is_spelled_so(
 pub fn patterns_by_word(
   found: Comparison,
   choices: Choices,
-  story: [List<Place>],
+  passages: [List<Place>],
 ) -> Map<Text, Set<Forms>> {
   var words = Map<Text, Set<Forms>>()
   for at, passage in found.passages {
     for offer in passage.offers.get(source_of(passage, choices)) {
-      place = story[at][offer.token]
+      place = passages[at][offer.token]
       if offer.is_attested() or place.applied().has(offer) {
         words.get_or_insert(found.word_of(place.token.key), Set()).add(offer.ruling.forms)
       }
@@ -200,29 +203,4 @@ pub fn SplitWord.preferred(self, choices: Choices, groups: [Text]) -> Text {
 
 fn is_chosen_over(form: Str, other: Str, rulings: [Ruling]) -> Bool {
   rulings.any(ruling => ruling.chosen() == form and ruling.replaced() == other)
-}
-
-// Returns the whole spellings that are in force, by word. One holds only while it's the one that
-// would be offered, so it can't outlast or overrule the choices that it came from.
-pub fn whole_spellings(
-  found: Comparison,
-  choices: Choices,
-  story: [List<Place>],
-) -> Map<Text, Text> {
-  claim every name, spelling in result {
-    any it in choices.spellings { found.word_of(it.word) == name and it.spelling == spelling }
-  }
-
-  var in_force = Map<Text, Text>()
-  if choices.spellings.is_empty() { return in_force }
-  words = split_words(found, choices, story)
-  for pressed in choices.spellings {
-    name = found.word_of(pressed.word)
-    word = words.get(name) else continue
-    if word.is_named(choices) and word.preferred(choices, found.groups) == pressed.spelling {
-      in_force[name] = pressed.spelling
-    }
-  }
-
-  in_force
 }

@@ -6,6 +6,7 @@ import ./places { Place }
 import ./settling { settle_story }
 import ./shapes { Shape, differs_only_in_shape }
 import ./sides { Both, Side }
+import ./stages { all_places }
 
 // The places may be those of a story with one version or two.
 pub fn joined_text(places: [Place], choices: Choices, shape: Shape) -> Text {
@@ -35,14 +36,14 @@ pub fn shared_text(comparison: Comparison, choices: Choices, shape: Shape = :as_
   }
 
   // It's made of the very places that the other claims are about.
-  spec places = settle_story(comparison, choices).flat_map(settled => settled)
+  spec places = all_places(settle_story(comparison, choices).passages)
   claim result == places.flat_map(place => place.written(choices, shape).bytes)
   claim if shape == :as_pasted { result == bytes_of(places) }
   claim differs_only_in_shape(result, bytes_of(places))
 
-  story = settle_story(comparison, choices)
-  proof if has_no_choices(choices) { reads_as_pasted(story, comparison, choices.base) }
-  joined_text(story.flat_map(settled => settled), choices, shape)
+  settled = settle_story(comparison, choices)
+  proof if has_no_choices(choices) { reads_as_pasted(settled.passages, comparison, choices.base) }
+  joined_text(all_places(settled.passages), choices, shape)
 }
 
 pub proof fn nothing_changes_without_a_choice(texts: Both<Text>, groups: [Text], choices: Choices) {
@@ -62,23 +63,28 @@ spec fn has_no_choices(choices: Choices) -> Bool {
 
 spec fn bytes_of(places: [Place]) -> [u8] { places.flat_map(place => place.text.bytes) }
 
-proof fn reads_as_pasted(story: [List<Place>], found: Comparison, side: Side) {
-  require story.size == found.passages.size
+proof fn reads_as_pasted(passages: [List<Place>], found: Comparison, side: Side) {
+  require passages.size == found.passages.size
   require every at, passage in found.passages {
-    story[at].map(it => it.text) == passage.tokens.get(side).map(it => it.text)
+    passages[at].map(it => it.text) == passage.tokens.get(side).map(it => it.text)
   }
 
-  claim bytes_of(story.flat_map(settled => settled)) == found.pasted(side)
+  claim bytes_of(all_places(passages)) == found.pasted(side)
 
   spec pasted = found.passages.map(passage => passage.tokens.get(side))
   prove every at, tokens in pasted {
-    bytes_of(story[at]) == tokens.flat_map(it => it.text.bytes)
+    bytes_of(passages[at]) == tokens.flat_map(it => it.text.bytes)
   } by {
-    flat_map_same(story[at], it => it.text.bytes, tokens, it => it.text.bytes)
+    flat_map_same(passages[at], it => it.text.bytes, tokens, it => it.text.bytes)
   }
 
-  joins_groups(story, it => bytes_of(it), it => it, it => it.text.bytes)
-  flat_map_same(story, it => bytes_of(it), pasted, tokens => tokens.flat_map(it => it.text.bytes))
+  joins_groups(passages, it => bytes_of(it), it => it, it => it.text.bytes)
+  flat_map_same(
+    passages,
+    it => bytes_of(it),
+    pasted,
+    tokens => tokens.flat_map(it => it.text.bytes),
+  )
   joins_groups(
     pasted,
     tokens => tokens.flat_map(it => it.text.bytes),

@@ -53,7 +53,7 @@ pub view Reading() {
   }
 
   <p class="reading" lang="qu">
-    for at, places in settle_story(workspace.found, workspace.chosen) key at {
+    for at, places in settle_story(workspace.found, workspace.chosen).passages key at {
       <MarkedPlaces
         places={places}
         source={source_of(workspace.found.passages[at], workspace.chosen)}

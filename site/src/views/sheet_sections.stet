@@ -118,21 +118,21 @@ fn convention_entry(convention: Convention, shape: Shape) -> Entry {
 }
 
 fn word_choices(found: Comparison, choices: Choices, shape: Shape) -> List<Text> {
-  story = settle_story(found, choices)
+  settled = settle_story(found, choices)
   found.differences
     .filter(it => side_chosen(choices.words, it.forms) is not none)
     .map(difference => {
       passage = found.passages[difference.passages[0]]
-      chosen = written_phrase(story[difference.passages[0]], choices, shape)
+      chosen = written_phrase(settled.passages[difference.passages[0]], choices, shape)
       other = passage.tokens.get(source_of(passage, choices).other())
       say(:word(phrase_or_nothing(chosen), words_or_nothing(other)))
     })
 }
 
 fn open_questions(found: Comparison, choices: Choices, shape: Shape) -> List<Text> {
-  story = settle_story(found, choices)
+  settled = settle_story(found, choices)
   patterns = open_patterns(found, choices).map(it => {
-    neighbors = neighbors_in_shape(neighbors_in_text(it, found, choices, story), shape)
+    neighbors = neighbors_in_shape(neighbors_in_text(it, found, choices, settled), shape)
     "{pattern_name(it.forms)}: {neighbors}"
   })
 
