@@ -1,7 +1,8 @@
 // Gathers what the style sheet says about each decided pattern, in the shared text's own words.
 import ./choices { Choices, Ruling, side_chosen }
 import ./comparison { Comparison, Passage }
-import ./offers { Offer, offers_alone }
+import ./offers { Basis, Offer, offers_alone }
+import ./places { Place }
 import ./sides { Side }
 import ./letters { key_of }
 import ./lookalikes { lookalikes }
@@ -12,6 +13,7 @@ import ./shapes { Shape }
 import ./sites { Neighbor }
 import ./sources { source_of }
 import ./split_words { split_words }
+import ./stages { SettledText }
 import ./tokens { phrase_of }
 
 const most_examples = 5
@@ -65,15 +67,7 @@ pub fn list_conventions(
     split_words(found, choices, settled.passages).keys()
       + lookalikes(found, choices, settled).flat_map(it => it.words)
   )
-  var conventions = found.patterns.filter_map(pattern => {
-    ruling = Ruling { forms: pattern.forms, side: try side_chosen(choices.patterns, pattern.forms) }
-    if pattern.holds_word_by_word(ruling.side) {
-      return some(Convention { ruling, only_in: Map<Text, Text>() })
-    }
-
-    some(Convention { ruling, neighbors: neighbors_in_text(pattern, found, choices, settled) })
-  })
-
+  var conventions = found.patterns.filter_map(it => empty_convention(it, found, choices, settled))
   spec begun = conventions
   for index, passage in found.passages {
     invariant keeps_their_kinds(conventions, begun)
@@ -82,33 +76,90 @@ pub fn list_conventions(
       invariant keeps_their_kinds(conventions, begun)
 
       at = conventions.find_where(it => it.ruling.forms == offer.ruling.forms) else continue
-      edit convention = conventions[at]
-      word = settled.passages[index][offer.token]
-
-      // Its offers are about the word that it was. The place that it now follows speaks for it.
-      if word.reason is :spelled(:answer, _) { continue }
-
-      // An offer of the other form means that the word was pasted with the chosen one.
-      has_chosen_form = (offer.ruling == convention.ruling) == word.follows(offer)
-      is_exempt = choices.is_exempt(word.token)
-      written = word.written(choices, shape)
-      if edit convention.only_in is some(words) {
-        if has_chosen_form and not is_exempt and (offer.is_attested() or word.follows(offer)) {
-          _ = words.get_or_insert(key_of(word.text), written)
-        }
-      } else if not has_chosen_form {
-        is_open = open_words.has(found.word_of(word.token.key)) and not is_exempt
-        if not is_open { convention.exceptions.add(written) }
-      } else if offer.basis is :beside_example | :stray {
-        convention.also.add(written)
-      } else if offer.basis == :example and not is_exempt {
-        other = phrase_of(passage.tokens.get(convention.ruling.side.other()))
-        convention.add_example(Example { word: written, other })
-      }
+      place = settled.passages[index][offer.token]
+      standing = standing_of(place, open_words, found, choices)
+      list = conventions[at].list_for(offer, place, standing) else continue
+      conventions[at].add_word(list, place.written(choices, shape), place, passage)
     }
   }
 
   conventions
+}
+
+// Returns a decided pattern's convention, with no words yet.
+fn empty_convention(
+  pattern: Pattern,
+  found: Comparison,
+  choices: Choices,
+  settled: SettledText,
+) -> Convention? {
+  ruling = Ruling { forms: pattern.forms, side: try side_chosen(choices.patterns, pattern.forms) }
+  if pattern.holds_word_by_word(ruling.side) {
+    return Convention { ruling, only_in: Map<Text, Text>() }
+  }
+
+  Convention { ruling, neighbors: neighbors_in_text(pattern, found, choices, settled) }
+}
+
+// A word is `open` while the teachers have still to settle its spelling.
+type Standing = exempt | open | closed
+
+fn standing_of(
+  place: Place,
+  open_words: Set<Text>,
+  found: Comparison,
+  choices: Choices,
+) -> Standing {
+  if choices.is_exempt(place.token) { return :exempt }
+  if open_words.has(found.word_of(place.token.key)) { :open } else { :closed }
+}
+
+type WordList = only_in | examples | also | exceptions
+
+// Returns the list that a word belongs in, if any, for the letters that the offer is about.
+fn Convention.list_for(self, offer: Offer, place: Place, standing: Standing) -> WordList? {
+  // Its offers are about the word that it was. The place that it now follows speaks for it.
+  if place.reason is :spelled(:answer, _) { return none }
+
+  // An offer of the other form means that the word was pasted with the chosen one.
+  is_taken = place.follows(offer)
+  has_chosen_form = (offer.ruling == @ruling) == is_taken
+  if @only_in is none { return list_for_rule(has_chosen_form, offer.basis, standing) }
+
+  // A choice that holds word by word has the words that exchange its forms, and those that it was
+  // carried over to.
+  is_its_word = has_chosen_form and (offer.is_attested() or is_taken)
+  if is_its_word and standing != :exempt { :only_in } else { none }
+}
+
+table list_for_rule(has_chosen_form: Bool, basis: Basis, standing: Standing) -> WordList? {
+  false | _                         | :open              => none
+  false | _                         | :closed or :exempt => :exceptions
+  true  | :example                  | :open or :closed   => :examples
+  true  | :example                  | :exempt            => none
+  true  | :beside_example or :stray | _                  => :also
+  true  | :exception or :unpaired   | _                  => none
+}
+
+fn Convention.add_word(edit self, list: WordList, written: Text, place: Place, passage: Passage) {
+  match list {
+    :only_in => if edit @only_in is some(words) {
+      _ = words.get_or_insert(key_of(place.text), written)
+    }
+    :examples => {
+      other = phrase_of(passage.tokens.get(@ruling.side.other()))
+      @add_example(Example { word: written, other })
+    }
+    :also => @also.add(written)
+    :exceptions => @exceptions.add(written)
+  }
+}
+
+fn Convention.add_example(edit self, example: Example) {
+  if @examples.size == most_examples { return }
+  (word, other) = (key_of(example.word), key_of(example.other))
+  if @examples.any(it => key_of(it.word) == word and key_of(it.other) == other) { return }
+  @examples.push(example)
 }
 
 // Returns an offer for each site where one version's words have a form of a pattern. Letters that
@@ -132,11 +183,4 @@ spec fn keeps_their_kinds(now: [Convention], begun: [Convention]) -> Bool {
       and (it.only_in is none) == (begun[at].only_in is none)
       and (it.only_in is none or it.exceptions.is_empty())
   }
-}
-
-fn Convention.add_example(edit self, example: Example) {
-  if @examples.size == most_examples { return }
-  (word, other) = (key_of(example.word), key_of(example.other))
-  if @examples.any(it => key_of(it.word) == word and key_of(it.other) == other) { return }
-  @examples.push(example)
 }
