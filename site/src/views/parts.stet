@@ -6,7 +6,7 @@ import ../rules/letters { written_text }
 import ../rules/sides { Both, Side }
 import ../rules/sites { Site }
 
-pub const first_few = 6
+const first_few = 6
 
 table Say                  | text: Literal? {
   version(letter: Text)    | `Version {letter}`
@@ -45,7 +45,11 @@ pub view SpellingField(edit text: Text, ...input) {
   />
 }
 
-// For a list that shows only its `first_few` until it's asked.
+// A long list shows only its first few items, until its `ShowAll` is pressed.
+pub fn shown_of<T>(items: [T], shows_all: Bool) -> [T] {
+  if shows_all { items } else { items[..min(items.size, first_few)] }
+}
+
 pub view ShowAll(count: Int, edit shows_all: Bool) {
   if count <= first_few { return }
   <button class="link small" aria-expanded={@shows_all} on.click={@shows_all = not @shows_all}>

@@ -4,7 +4,7 @@ import ../rules/choices { Ruling, side_chosen }
 import ../rules/patterns { Evidence, Pattern }
 import ../rules/ticks { is_held, offer_at }
 import ../workspace
-import ./parts { Chooser, Intro, ShowAll, Tiles, first_few }
+import ./parts { Chooser, Intro, ShowAll, Tiles, shown_of }
 import ./wording { form_name, objection, pattern_name, neighbor_phrases, quoted }
 
 table Say                     | text: Literal? {
@@ -95,7 +95,6 @@ view HereToo(evidence: Evidence, ruling: Ruling) {
 
 view EvidenceList(heading: Str, all: List<Evidence>, note: view(Evidence), ...div) {
   var shows_all = false
-  live shown = if @shows_all { all.size } else { min(all.size, first_few) }
 
   <div ...>
     <div class="row">
@@ -103,7 +102,7 @@ view EvidenceList(heading: Str, all: List<Evidence>, note: view(Evidence), ...di
       <ShowAll count={all.size} shows_all={edit @shows_all}/>
     </div>
     <ul class="evidence">
-      for at, evidence in all[..@shown] key at {
+      for at, evidence in shown_of(all, @shows_all) key at {
         <li>
           <Tiles columns={workspace.found.words[evidence.word].columns} focus={evidence.site}/>
           note(evidence)

@@ -1,4 +1,4 @@
-// The last step, which has the teachers' agreements on a sheet to hand out.
+// The step that has this story's conventions and word choices, on a sheet to hand out.
 import messages
 import ../workspace
 import ./exporting { ExportButtons }

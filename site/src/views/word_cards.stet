@@ -6,7 +6,7 @@ import ../rules/sides { Side }
 import ../rules/sources { has_exempt }
 import ../rules/tokens { text_of }
 import ../workspace
-import ./parts { Chooser, Intro, ShowAll, SideTag, first_few, version_name }
+import ./parts { Chooser, Intro, ShowAll, SideTag, shown_of, version_name }
 import ./wording { words_or_nothing }
 
 // Words and gaps alternate, so this is about three words.
@@ -36,7 +36,6 @@ pub view WordsStep() {
 view WordCard(difference: WordDifference) {
   var shows_all = false
   live places = difference.passages
-  live shown = if @shows_all { @places.size } else { min(@places.size, first_few) }
   live passage = workspace.found.passages[@places[0]]
   live words = @passage.tokens.map(tokens => words_or_nothing(tokens))
   live base = workspace.chosen.base
@@ -47,7 +46,7 @@ view WordCard(difference: WordDifference) {
       if @places.size > 1 { <span class="badge">{say(:times(@places.size))}</span> }
       <ShowAll count={@places.size} shows_all={edit @shows_all}/>
     </div>
-    for at in @places[..@shown] {
+    for at in shown_of(@places, @shows_all) {
       <div>
         for side in Side.all { <InContext at={at} side={side}/> }
       </div>
