@@ -73,6 +73,9 @@ fn letter_spans(keys: [Text], groups: [List<Text>], closing: Set<Int>) -> List<S
 }
 
 fn letter_size(keys: [Text], at: Size, groups: [List<Text>], closing: Set<Int>) -> Size {
+  claim result == 1
+    or any group in groups { stands_at(keys, at, group, closing) and result == group.size }
+
   var size: Size = 1
   for group in groups {
     if size < group.size <= keys.size - at

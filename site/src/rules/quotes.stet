@@ -21,12 +21,12 @@ type Role = opening | closing | closing_or_group | apostrophe
 // is then left over before the next quotation opens, that one closed it after all.
 pub fn closing_marks(written: [Text], keys: [Text], groups: [Text]) -> Set<Int> {
   // A mark with a letter after it is never taken from its group.
-  claim every at in result {
-    0 <= at < keys.size and keys[at] == "'" and not is_word_character(keys, at + 1)
-  }
+  claim every at in result { has_no_letter_after(keys, at) }
 
   var closing = List<Int>(), in_doubt = List<Int>(), open_quotations = 0
   for at, key in keys {
+    invariant every mark in closing + in_doubt { has_no_letter_after(keys, mark) }
+
     if key != "'" { continue }
     match role_of(written[at], keys, at, groups) {
       :opening => {
@@ -47,6 +47,11 @@ pub fn closing_marks(written: [Text], keys: [Text], groups: [Text]) -> Set<Int> 
   }
 
   Set.of(closing + in_doubt)
+}
+
+// Whether this is a mark that ends a word, or stands apart from any.
+spec fn has_no_letter_after(keys: [Text], mark: Int) -> Bool {
+  0 <= mark < keys.size and keys[mark] == "'" and not is_word_character(keys, mark + 1)
 }
 
 fn role_of(mark: Str, keys: [Text], at: Int, groups: [Text]) -> Role {
