@@ -32,6 +32,9 @@ pub fn by_rules(key: Text, rules: [Rule], groups: [Text]) -> Agreed {
 
   if not rules.any(rule => key.contains(rule.other)) { return Agreed { spelling: key } }
   letters = split_letters(key, groups)
+
+  // Read by itself, a word such as "q''aq'" seems to hold a quotation, and so isn't one word.
+  if letters.any(it => it.closes_quote) { return Agreed { spelling: key } }
   made = exchanges_by(rules, letters, groups)
   spelling = rewritten(letters, made)
   if made.is_empty() or read_word(spelling, groups) is none { return Agreed { spelling: key } }

@@ -73,6 +73,10 @@ test "rules never leave less than a word" {
   expect spelled("h hatun h'a", [rule("", "h")]) == "h atun h'a"
 }
 
+test "rules leave a word that seems to hold a quotation when it's read by itself" {
+  expect spelled("q''aq' q''aq q'aq'", [rule("q", "q'")]) == "q''aq' q'aq qaq"
+}
+
 test "an agreed word outranks every rule" {
   var agreements = Agreements()
   agreements.put_rule(rule("o", "u"))
