@@ -1,11 +1,43 @@
 // Each of these follows one story through several steps, as a teacher would.
 import test_tabs { css, open_tab, role }
 import ./helpers {
-  add_rule, agreed_rules, change_cells, choose_all, copied_text, exempt, go_to, is_decided,
-  keep_story, open_with_choice, paste_alone, presses, proposals,
+  add_rule, agreed_rules, change_cells, choose_all, choose_word, copied_text, exempt, go_to,
+  is_decided, keep_story, open_step, open_with_choice, paste_alone, presses, proposals,
 }
 
 with test_tabs
+
+const readme: [u8] = embed "../../../README.md"
+
+// Returns the lines as README.md shows them in a step of its example.
+fn as_shown(lines: Str) -> Text {
+  shown = lines.lines().map(line => if line.is_empty() { Text("") } else { "       {line}" })
+  "\n\n{shown.join("\n")}\n\n"
+}
+
+test "the example in README.md runs as it's shown" {
+  a = "Qusqupi huk irqi quri tarisqa. Qucha patapi tiyan."
+  b = "Qosqopi huk warma qori tarisqa. Qocha patapi tiyan."
+  tab = open_step("Side by side", a: a, b: b)
+  go_to(tab, "Patterns")
+  expect tab.texts(css(".pattern h3, .places li")) == ["«u» or «o»", "after «q»"]
+  tab.click("Version B: o")
+  exempt(tab, "Qusqu-")
+  choose_word(tab, "Version B: warma")
+  text = copied_text(tab)
+  expect text == "Qusqupi huk warma qori tarisqa. Qocha patapi tiyan." and is_decided(tab)
+  go_to(tab, "Style sheet")
+  tab.click("Download")
+  for lines in [Text(a), Text(b), text, Text(tab.downloads()[0].text())] {
+    expect readme.contains(as_shown(lines))
+  }
+
+  keep_story(tab)
+  paste_alone(tab, "Quri qucha.", box: each("Version A", "Version B"))
+  tab.click("Accept all")
+  expect copied_text(tab) == "Qori qocha."
+  expect readme.contains("`Quri qucha.`") and readme.contains("`Qori qocha.`")
+}
 
 test "every kind of choice shows in its own color, and an answer can be taken back alone" {
   tab = open_with_choice(
