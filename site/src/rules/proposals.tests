@@ -41,6 +41,12 @@ test "a press holds at every place, with its capitals and the text's apostrophe"
   expect pressed_places(places, Choices {}, decisions).map(it => it.text) == ["Q’ello"]
 }
 
+test "a pressed spelling keeps its marks, though alone they'd read as a quotation" {
+  decisions = Map.of(["qaq"], word => (Text(word), Decision { spelling: "q''aq'" }))
+  places = settle_alone(read_alone("qaq", usual_groups), Choices {}, decisions)
+  expect joined_text(places, Choices {}, :as_pasted) == "q''aq'"
+}
+
 test "with no press, any text is exactly as it was pasted" (text: Text) {
   places = settle_alone(read_alone(text, usual_groups), Choices {}, Map())
   expect joined_text(places, Choices {}, :as_pasted) == text
